@@ -1,0 +1,26 @@
+# Notes
+
+## Open questions
+- **Which turns are permitted?** The spec says "quarter turns", and names no vertical axis. All 24
+  rotations that quarter turns about x, y and z can make are permitted, so a window may be a copy of
+  a skylight.
+- **What is a mesh file?** The spec names no format. The program reads Wavefront OBJ, and keeps
+  triangles and materials. It drops texture coordinates, normals, smoothing groups and the names of
+  objects.
+- **When are triangles connected?** When they're in the same mesh (an `o` or `g` line starts one)
+  and have a corner at the same position, whatever its vertex number. So a roof that shares corners
+  with its walls is a part of its own only if it's a mesh of its own.
+- **Does "exactly the original triangles" include their order?** It's taken not to. The order of the
+  triangles, and which of its corners each one lists first, may change.
+- **Saved compared with what?** With the same packed file when nothing is shared, and not with the
+  OBJ text, which would make any binary file look like a saving.
+
+## Rules that must always hold
+1. Expanding gives me back exactly my triangles: none lost, added or moved, each with its material
+   and facing the same way.
+2. A mirror image, or a part in other materials, is never taken for a copy, unless a permitted turn
+   makes the two identical.
+3. Every copy is found, wherever it stands, however it's turned and in whatever order it's listed.
+4. A shape is shared only when that saves bytes, and the saving that's reported is the real one.
+5. A file that's damaged or not understood is refused, and never turned into a different city.
+6. A run never overwrites its input, and never leaves half an output file.
