@@ -1,0 +1,39 @@
+// Points, triangles and meshes.
+
+// The largest number with 18 digits. Sums and differences of a few coordinates still fit an Int.
+pub const max_coordinate = 999_999_999_999_999_999
+
+pub type Point = [Int; 3]
+
+// `corners` are indexes into a list of points. They go counterclockwise as seen from the front.
+pub data Triangle { corners: [u32; 3], material: u32 }
+
+pub data Mesh { corners: List<Point> = [], triangles: List<Triangle> = [] }
+
+// The smallest box around some points.
+pub data Bounds { low: Point, high: Point }
+
+// With no points, the box is the single point at 0, 0, 0.
+pub fn bounds_of(points: [Point]) -> Bounds {
+  first = points.first() else return Bounds { low: [0; 3], high: [0; 3] }
+  var bounds = Bounds { low: first, high: first }
+  for point in points { bounds.include(point) }
+  bounds
+}
+
+pub fn Bounds.include(edit self, point: Point) {
+  for axis in 0..3 {
+    @low[axis] = min(@low[axis], point[axis])
+    @high[axis] = max(@high[axis], point[axis])
+  }
+}
+
+pub fn Bounds.extent(self) -> Point { difference(@high, @low) }
+
+pub fn difference(a: Point, b: Point) -> Point { [a[0] - b[0], a[1] - b[1], a[2] - b[2]] }
+
+expect bounds_of([[1, 5, -2], [3, -4, -2], [2, 0, -2]])
+  == Bounds { low: [1, -4, -2], high: [3, 5, -2] }
+
+expect bounds_of([[1, 5, -2], [3, -4, -2]]).extent() == [2, 9, 0]
+expect bounds_of([]).extent() == [0, 0, 0]
