@@ -3,12 +3,28 @@
 // The largest number with 18 digits. Sums and differences of a few coordinates still fit an Int.
 pub const max_coordinate = 999_999_999_999_999_999
 
+// The most vertices, and the most triangles, in a city. A packed file numbers corners in 32 bits,
+// and each triangle can have three of its own.
+pub const max_count = 1_000_000_000
+
 pub type Point = [Int; 3]
 
 // `corners` are indexes into a list of points. They go counterclockwise as seen from the front.
 pub data Triangle { corners: [u32; 3], material: u32 }
 
 pub data Mesh { corners: List<Point> = [], triangles: List<Triangle> = [] }
+
+// A triangle's material is an index into `names`, where an empty name means that it has none.
+// `libraries` are the files that say what the materials look like.
+pub data Materials { names: List<List<u8>> = [], libraries: List<List<u8>> = [] }
+
+// A model as it was read. `mesh_starts` has the index of each mesh's first triangle.
+pub data City {
+  vertices: List<Point> = [],
+  triangles: List<Triangle> = [],
+  mesh_starts: List<Int> = [],
+  materials: Materials = Materials {},
+}
 
 // The smallest box around some points.
 pub data Bounds { low: Point, high: Point }

@@ -1,0 +1,93 @@
+// Reads the words and numbers on one line of a Wavefront OBJ file.
+import ./geometry { Point, max_coordinate }
+
+pub table Problem | message: Str {
+  bad_vertex      | "a vertex needs exactly three whole numbers"
+  far_vertex      | "a coordinate has more than 18 digits"
+  bad_face        | "a face needs three vertex numbers"
+  polygon         | "a face has more than three corners, so export the model as triangles"
+  missing_vertex  | "a face names a vertex that doesn't exist"
+  unknown_keyword | "expected v, f, o, g, usemtl, mtllib, vt, vn, s or a comment"
+  stray_return    | "a carriage return is in the middle of the line"
+  too_large       | "the model has more than a billion vertices or triangles"
+}
+
+// Returns the line's first word, and what follows it.
+pub inline fn split_keyword(line: [u8]) -> ([u8], [u8]) {
+  start = skip_blanks(line, 0)
+  var end = start
+  while end < line.size and not is_blank(line[end]) { end += 1 }
+  (line[start..end], line[end..])
+}
+
+// Reads what follows "v". Exporters often write 12 as 12.000, so that's accepted too.
+pub fn read_vertex(text: [u8]) -> Point {
+  var point = [0; 3], at = 0
+  for axis in 0..3 {
+    point[axis] = read_number(text, edit at, :bad_vertex, :far_vertex)
+    if at < text.size and text[at] == '.' {
+      at += 1
+      while at < text.size and text[at] == '0' { at += 1 }
+    }
+
+    if not ends_word(text, at) { fail Problem.bad_vertex }
+  }
+
+  if not ends_line(text, at) { fail Problem.bad_vertex }
+  point
+}
+
+// Reads what follows "f", and returns indexes from 0. The file counts its vertices from 1, or with
+// a negative number, backward through the `earlier` ones that are above this line.
+pub fn read_face(text: [u8], earlier: Int, vertex_count: Int) -> [u32; 3] {
+  var corners = [u32(0); 3], at = 0
+  for corner in 0..3 {
+    number = read_number(text, edit at, :bad_face, :missing_vertex)
+
+    // The numbers of a texture coordinate and a normal may follow, as in 7/2/5 or 7//5.
+    if at < text.size and text[at] == '/' {
+      while at < text.size and text[at] is '/' | '-' | '0'..='9' { at += 1 }
+    }
+
+    if not ends_word(text, at) { fail Problem.bad_face }
+    index = if number < 0 { earlier + number } else { number - 1 }
+    if not 0 <= index < vertex_count { fail Problem.missing_vertex }
+    corners[corner] = u32(index)
+  }
+
+  if not ends_line(text, at) { fail Problem.polygon }
+  corners
+}
+
+inline fn read_number(text: [u8], edit at: Int, if_absent: Problem, if_huge: Problem) -> Int {
+  at = skip_blanks(text, at)
+  is_negative = at < text.size and text[at] == '-'
+  if at < text.size and text[at] is '-' | '+' { at += 1 }
+  start = at
+  var number = 0
+  while at < text.size and text[at].is_digit() {
+    if number > max_coordinate / 10 { fail if_huge }
+    number = number * 10 + Int(text[at] - '0')
+    at += 1
+  }
+
+  if at == start { fail if_absent }
+  if is_negative { -number } else { number }
+}
+
+fn is_blank(byte: u8) -> Bool { byte is ' ' | '\t' }
+
+inline fn skip_blanks(text: [u8], from: Int) -> Int {
+  var at = from
+  while at < text.size and is_blank(text[at]) { at += 1 }
+  at
+}
+
+inline fn ends_word(text: [u8], at: Int) -> Bool {
+  at == text.size or is_blank(text[at]) or text[at] == '#'
+}
+
+inline fn ends_line(text: [u8], from: Int) -> Bool {
+  at = skip_blanks(text, from)
+  at == text.size or (text[at] == '#' and not text[at..].has('\r'))
+}

@@ -1,0 +1,33 @@
+test "vertices" {
+  expect read_vertex(" 1 -2 +3") == [1, -2, 3]
+  expect read_vertex("\t10.000  -0.0 007. # a comment") == [10, 0, 7]
+  expect read_vertex(" 999999999999999999 -999999999999999999 0")
+    == [max_coordinate, -max_coordinate, 0]
+}
+
+test "a coordinate is never rounded or cut" {
+  expect read_vertex(
+    each(" 1 2 3.5", " 1 2.001 3", " 1e3 2 3", " 1-2 3", " 1 2 -", " .0 2 3")
+  ) fails :bad_vertex
+  expect read_vertex(" 1 2 1000000000000000000") fails :far_vertex
+}
+
+test "a vertex has three numbers" {
+  expect read_vertex(each("", " 1 2", " 1 2 # 3", " 1 2 3 4", " 1 2 3 \\")) fails :bad_vertex
+}
+
+test "faces" {
+  expect read_face(" 1 2 9", 5, 9) == [0, 1, 8]
+  expect read_face(" -1 -5 2 # a comment", 5, 9) == [4, 0, 1]
+  expect read_face(" 1/4 2//7 3/-1/-1", 5, 9) == [0, 1, 2]
+}
+
+test "faces that are refused" {
+  expect read_face(each("", " 1 2", " 1 2 x", " 1 2 3.0", " 1/a 2 3"), 5, 9) fails :bad_face
+  expect read_face(" 1 2 3 4", 5, 9) fails :polygon
+  expect read_face(
+    each(" 0 1 2", " 1 2 10", " -6 1 2", " 1 2 99999999999999999999"),
+    5,
+    9,
+  ) fails :missing_vertex
+}
