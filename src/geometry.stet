@@ -1,4 +1,5 @@
 // Points, triangles and meshes.
+import splitmix
 
 // The largest number with 18 digits. Sums and differences of a few coordinates still fit an Int.
 pub const max_coordinate = 999_999_999_999_999_999
@@ -11,6 +12,12 @@ pub type Point = [Int; 3]
 
 // `corners` are indexes into a list of points. They go counterclockwise as seen from the front.
 pub data Triangle { corners: [u32; 3], material: u32 }
+
+// Returns the same triangle for a list of points in which corner i has moved to `numbers[i]`.
+pub inline fn Triangle.renumbered(self, numbers: [u32]) -> Triangle {
+  [a, b, c] = @corners
+  Triangle { corners: [numbers[a], numbers[b], numbers[c]], material: @material }
+}
 
 pub data Mesh { corners: List<Point> = [], triangles: List<Triangle> = [] }
 
@@ -47,6 +54,14 @@ pub fn Bounds.include(edit self, point: Point) {
 pub fn Bounds.extent(self) -> Point { difference(@high, @low) }
 
 pub fn difference(a: Point, b: Point) -> Point { [a[0] - b[0], a[1] - b[1], a[2] - b[2]] }
+
+pub fn hash_point(point: Point) -> u64 {
+  splitmix.mix(
+    u64.wrap(point[0]) *% 0x9e37_79b9_7f4a_7c15
+      +% u64.wrap(point[1]) *% 0xc2b2_ae3d_27d4_eb4f
+      +% u64.wrap(point[2]) *% 0x1656_67b1_9e37_79f9
+  )
+}
 
 expect bounds_of([[1, 5, -2], [3, -4, -2], [2, 0, -2]])
   == Bounds { low: [1, -4, -2], high: [3, 5, -2] }
