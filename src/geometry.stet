@@ -13,6 +13,8 @@ pub type Point = [Int; 3]
 // `corners` are indexes into a list of points. They go counterclockwise as seen from the front.
 pub data Triangle { corners: [u32; 3], material: u32 }
 
+pub Triangle is Ordered
+
 // Returns the same triangle for a list of points in which corner i has moved to `numbers[i]`.
 pub inline fn Triangle.renumbered(self, numbers: [u32]) -> Triangle {
   [a, b, c] = @corners
@@ -20,6 +22,8 @@ pub inline fn Triangle.renumbered(self, numbers: [u32]) -> Triangle {
 }
 
 pub data Mesh { corners: List<Point> = [], triangles: List<Triangle> = [] }
+
+pub Mesh is Ordered
 
 // A triangle's material is an index into `names`, where an empty name means that it has none.
 // `libraries` are the files that say what the materials look like.

@@ -40,3 +40,72 @@ pub fn parts_of(faces: [Face]) -> List<List<Face>> {
 }
 
 fn touch(a: Face, b: Face) -> Bool { a.corners.any(corner => b.corners.has(corner)) }
+
+pub fn moved(faces: [Face], move: fn(Point) -> Point) -> List<Face> {
+  faces.map(face => Face { ..face, corners: arrays.map(face.corners, corner => move(corner)) })
+}
+
+pub type Spin = about_x | about_y | about_z
+
+// Makes the quarter turns one after another.
+pub fn spun(faces: [Face], spins: [Spin]) -> List<Face> {
+  var result = copy faces
+  for spin in spins {
+    result = moved(result, ([x, y, z]) => match spin {
+      :about_x => [x, -z, y]
+      :about_y => [z, y, -x]
+      :about_z => [-y, x, z]
+    })
+  }
+
+  result
+}
+
+pub fn flipped(faces: [Face]) -> List<Face> {
+  faces.map(face => Face { ..face, corners: [face.corners[2], face.corners[1], face.corners[0]] })
+}
+
+// A mirror image whose fronts still point outward.
+pub fn mirrored(faces: [Face]) -> List<Face> { flipped(moved(faces, ([x, y, z]) => [-x, y, z])) }
+
+// Whether some quarter turns and a move make one part into the other.
+pub fn are_copies(a: [Face], b: [Face]) -> Bool {
+  if a.size != b.size { return false }
+  goal = from_origin(b)
+
+  // These put each of a die's six sides on top, and it's then spun about the vertical.
+  tilts: List<List<Spin>> = [
+    [],
+    [:about_x],
+    [:about_x, :about_x],
+    [:about_x, :about_x, :about_x],
+    [:about_y],
+    [:about_y, :about_y, :about_y],
+  ]
+  for tilt in tilts {
+    for count in 0..4 {
+      if from_origin(spun(a, tilt + List.filled(count, Spin.about_z))) == goal { return true }
+    }
+  }
+
+  false
+}
+
+fn from_origin(faces: [Face]) -> List<List<Int>> {
+  [a, b, c] = faces.flat_map(face => face.corners.list()).min() else return []
+  unordered(moved(faces, ([x, y, z]) => [x - a, y - b, z - c]))
+}
+
+// Returns a mesh with one corner for each position.
+pub fn mesh_of(faces: [Face]) -> Mesh {
+  corners = Set.of(faces.flat_map(face => face.corners.list())).keys()
+  triangles = faces.map(face => geometry.Triangle {
+    corners: arrays.map(
+      face.corners,
+      corner => u32(corners.find(corner) else panic("it's listed")),
+    ),
+    material: u32(face.material),
+  })
+
+  Mesh { corners, triangles }
+}

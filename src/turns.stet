@@ -1,5 +1,5 @@
 // The 24 rotations that quarter turns can make, and placements, which turn a shape and move it.
-import ./geometry { Bounds, Point }
+import ./geometry { Bounds, Mesh, Point }
 
 pub const turn_count = 24
 
@@ -69,6 +69,10 @@ pub inline fn Placement.to_city(self, corner: Point) -> Point {
 
 pub inline fn Placement.to_shape(self, corner: Point) -> Point {
   rotation(@turn).undo(geometry.difference(corner, @offset))
+}
+
+pub fn Placement.place(self, shape: Mesh) -> Mesh {
+  Mesh { corners: shape.corners.map(corner => @to_city(corner)), triangles: shape.triangles }
 }
 
 // A corner that's taken into a shape is put back exactly where it was.

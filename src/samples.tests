@@ -1,0 +1,43 @@
+// Parts for tests.
+import arrays
+import random
+import ./geometry { Point }
+import ./plain { Face, Spin }
+
+// A tetrahedron whose fronts point outward. If its three legs differ, it has no mirror symmetry.
+pub fn wedge(legs: Point, material: Int = 0) -> List<Face> {
+  (o, x, y, z) = ([0, 0, 0], [legs[0], 0, 0], [0, legs[1], 0], [0, 0, legs[2]])
+  [[o, y, x], [o, x, z], [o, z, y], [x, y, z]].map(corners => Face { corners, material })
+}
+
+// A regular octahedron, which all 24 turns leave as it is.
+pub fn diamond() -> List<Face> {
+  var faces = List<Face>()
+  for half in [List<Spin>(), [:about_x, :about_x]] {
+    for count in 0..4 {
+      face = Face { corners: [[1, 0, 0], [0, 1, 0], [0, 0, 1]], material: 0 }
+      faces.append(plain.spun([face], half + List.filled(count, Spin.about_z)))
+    }
+  }
+
+  faces
+}
+
+// A few faces on a tiny grid, so that symmetric parts, repeated faces and flat ones are common.
+pub fn scribble(edit rng: random.Rng) -> List<Face> {
+  side = 2 + rng.below(2)
+  List.filled_by(1 + rng.below(4), _ => Face {
+    corners: arrays.map([0; 3], _ => [rng.below(side), rng.below(side), rng.below(2)]),
+    material: rng.below(2),
+  })
+}
+
+// Returns a copy that's turned, moved by up to `reach` and listed in another order.
+pub fn disguised(faces: [Face], reach: Int, edit rng: random.Rng) -> List<Face> {
+  spins = List.filled_by(rng.below(8), _ => Spin.all[rng.below(3)])
+  [a, b, c] = arrays.map([0; 3], _ => rng.below(2 * reach + 1) - reach)
+  var result = plain.moved(plain.spun(faces, spins), ([x, y, z]) => [x + a, y + b, z + c])
+  for edit face in result { face.corners.rotate_left(rng.below(3)) }
+  rng.shuffle(edit result)
+  result
+}
