@@ -1,8 +1,10 @@
 // Parts for tests.
 import arrays
 import random
-import ./geometry { Point }
+import ./geometry { Materials, Point }
+import ./packed
 import ./plain { Face, Spin }
+import ./turns { Placement }
 
 // A tetrahedron whose fronts point outward. If its three legs differ, it has no mirror symmetry.
 pub fn wedge(legs: Point, material: Int = 0) -> List<Face> {
@@ -40,4 +42,22 @@ pub fn disguised(faces: [Face], reach: Int, edit rng: random.Rng) -> List<Face> 
   for edit face in result { face.corners.rotate_left(rng.below(3)) }
   rng.shuffle(edit result)
   result
+}
+
+// One loose triangle, and a shape that's placed twice.
+pub fn packed_city(width: packed.Width) -> packed.Packed {
+  packed.Packed {
+    frame: packed.Frame { origin: [-1, 100, 0], width },
+    materials: Materials { names: [[], copy "tile".bytes], libraries: [copy "a.mtl".bytes] },
+    loose: plain.mesh_of([Face { corners: [[-1, 100, 0], [1, 100, 0], [0, 103, 0]], material: 0 }]),
+    shapes: [
+      packed.Shared {
+        shape: plain.mesh_of([Face { corners: [[0, 0, 0], [0, 2, 0], [0, 0, 5]], material: 1 }]),
+        placements: [
+          Placement { turn: 0, offset: [9, 100, 0] },
+          Placement { turn: 17, offset: [19, 101, 7] },
+        ],
+      },
+    ],
+  }
 }

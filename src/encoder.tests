@@ -1,0 +1,28 @@
+import ./samples
+
+test "the format, worked by hand" {
+  words: List<List<u32>> = [
+    [4],                                            // the width
+    [0xffff_ffff, 0xffff_ffff, 100, 0, 0, 0],       // the origin
+    [2, 1],                                         // materials and shapes
+    [3, 1, 0, 0, 0, 2, 0, 0, 1, 3, 0, 0, 1, 2, 0],  // the loose mesh
+    [3, 1, 0, 0, 0, 0, 2, 0, 0, 0, 5, 0, 1, 2, 1],  // the shape
+    [2, 0, 10, 0, 0, 17, 20, 1, 7],                 // its placements
+  ]
+  numbers = words.flatten().flat_map(word => word.le_bytes().list())
+  body = concat(["PARTS 1\n", numbers, "\ntile\na.mtl\n"])
+  expect encode(samples.packed_city(:narrow)) == body + crc.crc32(0, body).le_bytes()
+}
+
+test "a file is as long as its size says" {
+  city = samples.packed_city(each(packed.Width.all))
+  expect encode(city).size == city.file_size()
+}
+
+test "coordinates are narrow for as long as the city's span fits 32 bits" {
+  low = [5_000_000_000, -7, 0]
+  expect packed.frame_around(geometry.Bounds { low, high: [5_000_000_001, (1 << 32) - 8, 0] })
+    == Frame { origin: low, width: :narrow }
+  expect packed.frame_around(geometry.Bounds { low, high: [5_000_000_001, (1 << 32) - 7, 0] })
+    == Frame { origin: low, width: :wide }
+}

@@ -1,0 +1,58 @@
+// A city whose repeated shapes are stored once, and how many bytes that takes. See FORMAT.md.
+import ./geometry { Bounds, Materials, Mesh, Point }
+import ./turns { Placement }
+
+pub const magic = "PARTS 1\n"
+
+pub const header_size = 44
+pub const count_size = 4
+pub const triangle_size = 16
+pub const checksum_size = 4
+
+pub table Width | coordinate_size: Int {
+  narrow        | 4
+  wide          | 8
+}
+
+// Positions are saved as distances from `origin`, so a city far out on a map grid is still narrow.
+pub data Frame { origin: Point, width: Width }
+
+pub data Shared { shape: Mesh, placements: List<Placement> }
+
+// The corners of `loose` and the offsets of placements are in the city's own coordinates.
+pub data Packed { frame: Frame, materials: Materials, loose: Mesh, shapes: List<Shared> }
+
+pub fn frame_around(bounds: Bounds) -> Frame {
+  is_narrow = bounds.extent().all(span => span <= u32.max_value())
+  Frame { origin: bounds.low, width: if is_narrow { :narrow } else { :wide } }
+}
+
+pub fn Width.corner_size(self) -> Int { 3 * @coordinate_size }
+
+pub fn Width.placement_size(self) -> Int { 4 + @corner_size() }
+
+// What a part's corners and triangles take, whether it's a shape or is in the loose mesh.
+pub fn Width.body_size(self, mesh: Mesh) -> Int {
+  mesh.corners.size * @corner_size() + mesh.triangles.size * triangle_size
+}
+
+// What a shape takes when it's stored once, with a placement for each copy.
+pub fn Width.shared_size(self, shape: Mesh, copies: Size) -> Int {
+  3 * count_size + @body_size(shape) + copies * @placement_size()
+}
+
+// How much smaller the file is if a shape is shared than if its copies are in the loose mesh.
+pub fn Width.saving(self, shape: Mesh, copies: Size) -> Int {
+  copies * @body_size(shape) - @shared_size(shape, copies)
+}
+
+pub fn Packed.file_size(self) -> Int {
+  width = @frame.width
+  header_size
+    + 2 * count_size
+    + width.body_size(@loose)
+    + @shapes.sum(shared => width.shared_size(shared.shape, shared.placements.size))
+    + @materials.names.sum(name => name.size + 1)
+    + @materials.libraries.sum(name => name.size + 1)
+    + checksum_size
+}
