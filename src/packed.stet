@@ -56,3 +56,8 @@ pub fn Packed.file_size(self) -> Int {
     + @materials.libraries.sum(name => name.size + 1)
     + checksum_size
 }
+
+// How many bytes more the file would take if nothing were shared.
+pub fn Packed.saving(self) -> Int {
+  @shapes.sum(shared => @frame.width.saving(shared.shape, shared.placements.size))
+}

@@ -61,3 +61,38 @@ pub fn packed_city(width: packed.Width) -> packed.Packed {
     ],
   }
 }
+
+// A few meshes, which hold copies, mirror images and repainted copies of a few parts. The parts of
+// a mesh sometimes touch, and meshes may be as far apart as coordinates allow.
+pub fn town(edit rng: random.Rng) -> List<List<Face>> {
+  reach = [3, 1000, 1 << 31, geometry.max_coordinate - 2][rng.below(4)]
+  originals = [scribble(edit rng), scribble(edit rng), wedge([1, 2, 1 + rng.below(2)])]
+  List.filled_by(rng.below(4), _ => {
+    List
+      .filled_by(1 + rng.below(4), _ => {
+        original = originals[rng.below(3)]
+        part = match rng.below(6) {
+          0 => plain.mirrored(original)
+          1 => original.map(face => Face { ..face, material: 2 })
+          else => original
+        }
+
+        disguised(part, reach, edit rng)
+      })
+      .flatten()
+  })
+}
+
+// Writes meshes as a soup, in which each triangle has three vertices of its own.
+pub fn obj_of(meshes: [List<Face>]) -> Text {
+  var text = ""
+  for faces in meshes {
+    text.add("o mesh\n")
+    for face in faces {
+      for [x, y, z] in face.corners { text.add("v {x} {y} {z}\n") }
+      text.add("usemtl {face.material}\nf -3 -2 -1\n")
+    }
+  }
+
+  text
+}
