@@ -2,23 +2,31 @@
 import cli
 import io
 import system
+import ./decoder
 import ./encoder
 import ./finder
 import ./geometry { City }
 import ./obj_reader
+import ./obj_writer
+import ./packed { Packed }
 import ./report
 
 // Finds the repeated parts of a city model, and stores each of them once.
 type Command =
-  // find the copies in an OBJ file, and report the memory saved
-  | pack(model: cli.File, Pack)
+  | pack(model: cli.File, Pack)       // find the copies in an OBJ file, and report the memory saved
+  | expand(packed: cli.File, Expand)  // turn a packed city back into an OBJ file
 
 data Pack {
   out: cli.File?,  // write the packed city to FILE
 }
 
+data Expand {
+  out: cli.File?,  // write to FILE, and not to standard output
+}
+
 Command is cli.Cli
 Pack is cli.Cli { out as "-o --out FILE" }
+Expand is cli.Cli { out as "-o --out FILE" }
 
 // The input could be read, but isn't what the command takes.
 data BadInput { message: Text }
@@ -43,6 +51,12 @@ fn read_model(model: cli.File) -> City {
   take reading.city
 }
 
+fn read_packed(file: cli.File) -> Packed {
+  decoder.decode(read_input(file)) catch decoder.Damage(damage) {
+    fail BadInput { message: damage.message }
+  }
+}
+
 fn pack(model: cli.File, out: cli.File?) {
   refuse_to_overwrite(model, out)
   findings = finder.pack(read_model(model))
@@ -50,9 +64,16 @@ fn pack(model: cli.File, out: cli.File?) {
   io.write_stdout(report.summary(findings))
 }
 
+fn expand(file: cli.File, out: cli.File?) {
+  refuse_to_overwrite(file, out)
+  city = read_packed(file)
+  io.save_or_print(out?.path(), add => obj_writer.write(city, add))
+}
+
 fn run(command: Command) {
   match command {
     :pack(model, options) => pack(model, options.out)
+    :expand(file, options) => expand(file, options.out)
   }
 }
 

@@ -85,3 +85,51 @@ test "whatever fails, the packed file is the old one or the new one" with scenar
 test "two runs with one output act as if one ran after the other" with scenarios {
   with_tool(() => check_concurrent("pack panes.obj -o old.parts", "pack empty.obj -o old.parts"))
 }
+
+test "expand prints the triangles, or saves them" with scenarios {
+  stdout = """
+    mtllib city.mtl
+    o loose
+    v 20 3 0
+    v 24 0 0
+    v 20 0 0
+    usemtl wood
+    f 1 3 2
+    o shape1_copy1
+    v 4 0 0
+    v 0 0 0
+    v 0 3 0
+    usemtl glass
+    f 4 6 5
+    o shape1_copy2
+    v 10 4 0
+    v 10 0 0
+    v 7 0 0
+    f 7 9 8
+
+    """
+  with_tool(() => {
+    expect run_command("pack panes.obj -o city").exit_code == 0
+    expect run_command("expand city") == CommandResult { stdout }
+    expect run_command("expand city -o out") == CommandResult {}
+    expect read_file("out") == stdout
+    expect run_command("expand city -o city") == refusal(2, "the output would overwrite the input")
+  })
+}
+
+test "expand refuses what pack didn't write" with scenarios {
+  with_tool(() => {
+    expect run_command("expand panes.obj") == refusal(1, "this isn't a packed city")
+    write_file("cut", "PARTS 1\nand no more")
+    expect run_command("expand cut -o out")
+      == refusal(1, "the file is damaged or incomplete: its checksum is wrong")
+    expect read_file("out") is none
+  })
+}
+
+test "whatever fails, the expanded file is the old one or the new one" with scenarios {
+  with_tool(() => {
+    expect run_command("pack panes.obj -o city").exit_code == 0
+    check_all_or_nothing("expand city -o empty.obj")
+  })
+}
