@@ -15,6 +15,7 @@ import ./report
 type Command =
   | pack(model: cli.File, Pack)       // find the copies in an OBJ file, and report the memory saved
   | expand(packed: cli.File, Expand)  // turn a packed city back into an OBJ file
+  | list(packed: cli.File)            // print each shared shape, and its placements
 
 data Pack {
   out: cli.File?,  // write the packed city to FILE
@@ -70,10 +71,16 @@ fn expand(file: cli.File, out: cli.File?) {
   io.save_or_print(out?.path(), add => obj_writer.write(city, add))
 }
 
+fn list(file: cli.File) {
+  city = read_packed(file)
+  io.with_stdout(add => report.list_shapes(city, add))
+}
+
 fn run(command: Command) {
   match command {
     :pack(model, options) => pack(model, options.out)
     :expand(file, options) => expand(file, options.out)
+    :list(file) => list(file)
   }
 }
 

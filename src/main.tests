@@ -133,3 +133,18 @@ test "whatever fails, the expanded file is the old one or the new one" with scen
     check_all_or_nothing("expand city -o empty.obj")
   })
 }
+
+// The shape's corners are 0 0 0, 0 0 4 and 0 3 4.
+test "list prints each shape and its placements" with scenarios {
+  stdout = """
+    shape 1: 1 triangle, 0 x 3 x 4, in glass, saves 8 bytes
+      copy 1: turned to -z y x, moved by 4 0 0
+      copy 2: turned to -y -z x, moved by 10 4 0
+
+    """
+  with_tool(() => {
+    expect run_command("pack panes.obj -o city").exit_code == 0
+    expect run_command("list city") == CommandResult { stdout }
+    expect run_command("list panes.obj") == refusal(1, "this isn't a packed city")
+  })
+}

@@ -1,5 +1,9 @@
 // What the commands tell the user.
+import printf
 import ./finder { Findings }
+import ./geometry { Mesh }
+import ./packed { Packed }
+import ./turns { Turn }
 
 pub fn summary(findings: Findings) -> Text {
   city = findings.city
@@ -25,3 +29,40 @@ pub fn summary(findings: Findings) -> Text {
 fn row(label: Str, number: Int) -> Text {
   "{label.pad_end(21)} {number.with_commas().pad_start(14)}"
 }
+
+// Shapes and copies are numbered as they are in the names of expanded objects.
+pub fn list_shapes<E>(city: Packed, add: fn([u8]) fails E) {
+  for i, shared in city.shapes {
+    extent = geometry.bounds_of(shared.shape.corners).extent()
+    triangles = shared.shape.triangles.size.with_noun("triangle", "triangles")
+    saving = city.frame.width.saving(shared.shape, shared.placements.size)
+    add("shape {i + 1}: {triangles}, {extent[0]} x {extent[1]} x {extent[2]}, ")
+    add("in {material_names(city, shared.shape)}, saves {saving.with_commas()} bytes\n")
+    for j, placement in shared.placements {
+      [x, y, z] = placement.offset
+      add("  copy {j + 1}: turned to {turn_text(placement.turn)}, moved by {x} {y} {z}\n")
+    }
+  }
+}
+
+fn material_names(city: Packed, shape: Mesh) -> Text {
+  Set.of(shape.triangles.map(triangle => triangle.material))
+    .map(material => {
+      name = city.materials.names[material]
+      if name.is_empty() { "no material" } else { printf.replace_control_chars(name.utf8_lossy()) }
+    })
+    .join(" + ")
+}
+
+// Says where the turn takes the point x y z, as in "-y x z".
+fn turn_text(turn: Turn) -> Text {
+  rotation = turns.rotation(turn)
+  List
+    .filled_by(3, i => {
+      sign = if rotation.flips[i] { "-" } else { "" }
+      sign + ["x", "y", "z"][rotation.axes[i]]
+    })
+    .join(" ")
+}
+
+expect turn_text(0) == "x y z" and turn_text(17) == "-y x z"
