@@ -18,16 +18,23 @@ pub fn split(city: City) -> List<Mesh> {
 
 const empty_slot = u32.max_value()
 
+// In a large mesh each new corner misses the cache, so slots are fetched this many triangles early.
+const prefetch_distance = 16
+
 // Returns the triangles as a mesh with one corner for each position that they use.
 fn weld(vertices: [Point], triangles: [Triangle]) -> Mesh {
   // An open-addressed table of corner numbers, which is never more than half full.
   slot_bits = u64(min(3 * triangles.size, vertices.size)).bit_width() + 1
   var slots = List.filled(1 << slot_bits, empty_slot)
   var mesh = Mesh { triangles: copy triangles }
-  for edit triangle in mesh.triangles {
+  for i, edit triangle in mesh.triangles {
+    if triangles.get(i + prefetch_distance) is some(later) {
+      for corner in later.corners { slots.prefetch(first_slot(vertices[corner], slot_bits)) }
+    }
+
     for edit corner in triangle.corners {
       point = vertices[corner]
-      var at = Int(geometry.hash_point(point) >> (64 - slot_bits))
+      var at = first_slot(point, slot_bits)
       while slots[at] != empty_slot and mesh.corners[slots[at]] != point {
         at = (at + 1) & (slots.size - 1)
       }
@@ -42,6 +49,10 @@ fn weld(vertices: [Point], triangles: [Triangle]) -> Mesh {
   }
 
   mesh
+}
+
+fn first_slot(point: Point, slot_bits: Int) -> Int {
+  Int(geometry.hash_point(point) >> (64 - slot_bits))
 }
 
 // A union-find forest over a mesh's corners. A corner's parent is never after it, so the root of
