@@ -60,9 +60,15 @@ fn read_packed(file: cli.File) -> Packed {
 
 fn pack(model: cli.File, out: cli.File?) {
   refuse_to_overwrite(model, out)
+  is_piped = out is some(file) and io.is_same_file(file.path(), "/dev/stdout")
   findings = finder.pack(read_model(model))
-  if out is some(file) { io.save(file.path(), encoder.encode(findings.city)) }
-  io.write_stdout(report.summary(findings))
+  if out is some(file) {
+    io.save_or_print(file.path(), add => add(encoder.encode(findings.city)))
+  }
+
+  // The report mustn't end up inside the packed file.
+  summary = report.summary(findings)
+  if is_piped { io.print_error(summary) } else { io.write_stdout(summary) }
 }
 
 fn expand(file: cli.File, out: cli.File?) {

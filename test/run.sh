@@ -25,6 +25,12 @@ expect_text out ' 8 (4.9%)'
 cat city.obj | expect_exit 0 "$PROGRAM" pack /dev/stdin -o piped.parts
 cmp city.parts piped.parts
 
+# The report moves to standard error when the packed file goes to standard output.
+expect_exit 0 "$PROGRAM" pack city.obj -o /dev/stdout
+cmp city.parts out
+expect_text err 'bytes saved'
+"$PROGRAM" pack city.obj -o /dev/stdout 2> err | cmp city.parts -
+
 expect_exit 1 "$PROGRAM" pack city.parts
 expect_text err 'line 1'
 
