@@ -17,6 +17,9 @@ pub table Damage | message: Str {
 }
 
 pub fn decode(file: [u8]) -> Packed fails Damage {
+  claim never panics
+  claim if succeeds { is_consistent(result) }
+
   if not file.starts_with(packed.magic) { fail :not_packed }
   body_end = file.size - packed.checksum_size
   if body_end < packed.magic.size or file.le32(body_end) != crc.crc32(0, file[..body_end]) {
@@ -27,7 +30,22 @@ pub fn decode(file: [u8]) -> Packed fails Damage {
   read_city(edit input) catch cursor.Error(_) { fail :truncated }
 }
 
+// Whether every triangle's corners and material exist.
+spec fn is_consistent(city: Packed) -> Bool {
+  is_whole(city.loose, city.materials.names.size)
+    and every shared in city.shapes { is_whole(shared.shape, city.materials.names.size) }
+}
+
+spec fn is_whole(mesh: Mesh, material_count: Int) -> Bool {
+  every triangle in mesh.triangles {
+    triangle.material < material_count
+      and every i in 0..3 { triangle.corners[i] < mesh.corners.size }
+  }
+}
+
 fn read_city(edit input: Cursor) -> Packed {
+  claim if succeeds { is_consistent(result) }
+
   frame = read_frame(edit input)
   material_count = input.le32()
   shape_count = input.le32()
@@ -47,6 +65,8 @@ fn read_frame(edit input: Cursor) -> Frame {
 }
 
 fn read_shared(edit input: Cursor, frame: Frame, material_count: u32) -> Shared {
+  claim if succeeds { is_whole(result.shape, material_count) }
+
   shape = read_mesh(edit input, Frame { origin: [0; 3], width: frame.width }, material_count)
   bounds = geometry.bounds_of(shape.corners)
   var placements = List<Placement>()
@@ -68,6 +88,11 @@ fn read_shared(edit input: Cursor, frame: Frame, material_count: u32) -> Shared 
 
 // The lists grow only as items are read, so a false count can't use up the memory.
 fn read_mesh(edit input: Cursor, frame: Frame, material_count: u32) -> Mesh {
+  require is_in_range(frame.origin)
+  claim if succeeds {
+    every corner in result.corners { geometry.is_small(corner) }
+  }
+
   corner_count = input.le32()
   triangle_count = input.le32()
   var mesh = Mesh {}

@@ -4,6 +4,8 @@ import ./geometry { Mesh, Point }
 import ./packed { Frame, Packed, Shared }
 
 pub fn encode(city: Packed) -> List<u8> {
+  claim result.size == city.file_size()
+
   var out = List<u8>()
   out.reserve_exact(city.file_size())
   out.extend(packed.magic)
@@ -12,7 +14,16 @@ pub fn encode(city: Packed) -> List<u8> {
   out.put_le32(u32(city.materials.names.size))
   out.put_le32(u32(city.shapes.size))
   put_mesh(edit out, city.loose, city.frame)
-  for shared in city.shapes { put_shared(edit out, shared, city.frame) }
+  spec start = out.size
+  for i, shared in city.shapes {
+    invariant out.size
+      == start + city.shapes[..i].sum(
+        each => city.frame.width.shared_size(each.shape, each.placements.size)
+      )
+
+    put_shared(edit out, shared, city.frame)
+  }
+
   put_names(edit out, city.materials.names)
   put_names(edit out, city.materials.libraries)
   out.put_le32(crc.crc32(0, out))
@@ -20,6 +31,8 @@ pub fn encode(city: Packed) -> List<u8> {
 }
 
 fn put_shared(edit out: List<u8>, shared: Shared, frame: Frame) {
+  claim out.size == old out.size + frame.width.shared_size(shared.shape, shared.placements.size)
+
   put_mesh(edit out, shared.shape, Frame { origin: [0; 3], width: frame.width })
   out.put_le32(u32(shared.placements.size))
   for placement in shared.placements {
@@ -29,6 +42,8 @@ fn put_shared(edit out: List<u8>, shared: Shared, frame: Frame) {
 }
 
 fn put_mesh(edit out: List<u8>, mesh: Mesh, frame: Frame) {
+  claim out.size == old out.size + 2 * packed.count_size + frame.width.body_size(mesh)
+
   out.put_le32(u32(mesh.corners.size))
   out.put_le32(u32(mesh.triangles.size))
   for corner in mesh.corners { put_point(edit out, corner, frame) }
@@ -39,6 +54,8 @@ fn put_mesh(edit out: List<u8>, mesh: Mesh, frame: Frame) {
 }
 
 fn put_point(edit out: List<u8>, point: Point, frame: Frame) {
+  claim out.size == old out.size + frame.width.corner_size()
+
   for distance in geometry.difference(point, frame.origin) {
     match frame.width {
       :narrow => out.put_le32(u32(distance))
@@ -48,6 +65,8 @@ fn put_point(edit out: List<u8>, point: Point, frame: Frame) {
 }
 
 fn put_names(edit out: List<u8>, names: [List<u8>]) {
+  claim out.size == old out.size + names.sum(name => name.size + 1)
+
   for name in names {
     out.extend(name)
     out.push('\n')

@@ -11,6 +11,11 @@ import ./turns { Placement }
 pub data Findings { city: Packed, parts: Size, compared: Size }
 
 pub fn pack(take city: City) -> Findings {
+  // A shape is shared only when that saves bytes, so never when it has no second copy.
+  claim every shared in result.city.shapes {
+    pays(shared, result.city.frame.width) and shared.placements.size >= 2
+  }
+
   all_parts = parts.split(city)
   part_count = all_parts.size
   frame = packed.frame_around(geometry.bounds_of_all(all_parts))
@@ -39,6 +44,8 @@ fn group_copies(take standards: List<Standard>) -> List<Shared> {
 
 // Returns the groups that are smaller when they're shared, and adds the others' copies to `loose`.
 fn share_what_pays(take groups: List<Shared>, width: Width, edit loose: Mesh) -> List<Shared> {
+  claim result == (old groups).filter(group => pays(group, width))
+
   var shapes = List<Shared>()
   for group in take groups {
     if width.saving(group.shape, group.placements.size) > 0 {
@@ -49,6 +56,13 @@ fn share_what_pays(take groups: List<Shared>, width: Width, edit loose: Mesh) ->
   }
 
   shapes
+}
+
+// Whether one copy with its placements is smaller than all the copies, by the sizes in FORMAT.md.
+spec fn pays(group: Shared, width: Width) -> Bool {
+  corner = if width == :narrow { 12 } else { 24 }
+  one_copy = group.shape.corners.size * corner + group.shape.triangles.size * 16
+  12 + one_copy + group.placements.size * (4 + corner) < group.placements.size * one_copy
 }
 
 fn add_part(edit loose: Mesh, part: Mesh) {

@@ -37,11 +37,20 @@ pub data City {
   materials: Materials = Materials {},
 }
 
+// Whether a point can be turned, and added to another such point, without overflow.
+pub spec fn is_small(point: Point) -> Bool {
+  every axis in 0..3 { point[axis].abs() <= 3 * max_coordinate }
+}
+
 // The smallest box around some points.
 pub data Bounds { low: Point, high: Point }
 
 // With no points, the box is the single point at 0, 0, 0.
 pub fn bounds_of(points: [Point]) -> Bounds {
+  claim if (every point in points { is_small(point) }) {
+    is_small(result.low) and is_small(result.high)
+  }
+
   first = points.first() else return Bounds { low: [0; 3], high: [0; 3] }
   var bounds = Bounds { low: first, high: first }
   for point in points { bounds.include(point) }
