@@ -1,13 +1,16 @@
 // Slow and obvious versions of the program's steps, for tests to compare with. They work on faces,
 // which hold their own corners, and call none of the program's code.
-import arrays
 import ./geometry { Mesh, Point }
 
 pub data Face { corners: [Point; 3], material: Int }
 
+pub fn map_three<T, U>(items: [T; 3], f: fn(T) -> U) -> [U; 3] {
+  [f(items[0]), f(items[1]), f(items[2])]
+}
+
 pub fn faces_of(mesh: Mesh) -> List<Face> {
   mesh.triangles.map(triangle => Face {
-    corners: arrays.map(triangle.corners, corner => mesh.corners[corner]),
+    corners: map_three(triangle.corners, corner => mesh.corners[corner]),
     material: triangle.material,
   })
 }
@@ -42,7 +45,7 @@ pub fn parts_of(faces: [Face]) -> List<List<Face>> {
 fn touch(a: Face, b: Face) -> Bool { a.corners.any(corner => b.corners.has(corner)) }
 
 pub fn moved(faces: [Face], move: fn(Point) -> Point) -> List<Face> {
-  faces.map(face => Face { ..face, corners: arrays.map(face.corners, corner => move(corner)) })
+  faces.map(face => Face { ..face, corners: map_three(face.corners, corner => move(corner)) })
 }
 
 pub type Spin = about_x | about_y | about_z
@@ -100,10 +103,7 @@ fn from_origin(faces: [Face]) -> List<List<Int>> {
 pub fn mesh_of(faces: [Face]) -> Mesh {
   corners = Set.of(faces.flat_map(face => face.corners.list())).keys()
   triangles = faces.map(face => geometry.Triangle {
-    corners: arrays.map(
-      face.corners,
-      corner => u32(corners.find(corner) else panic("it's listed")),
-    ),
+    corners: map_three(face.corners, corner => u32(corners.find(corner) else panic("it's listed"))),
     material: u32(face.material),
   })
 

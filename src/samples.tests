@@ -1,5 +1,4 @@
 // Parts for tests.
-import arrays
 import random
 import ./geometry { Materials, Point }
 import ./packed
@@ -29,7 +28,7 @@ pub fn diamond() -> List<Face> {
 pub fn scribble(edit rng: random.Rng) -> List<Face> {
   side = 2 + rng.below(2)
   List.filled_by(1 + rng.below(4), _ => Face {
-    corners: arrays.map([0; 3], _ => [rng.below(side), rng.below(side), rng.below(2)]),
+    corners: plain.map_three([0; 3], _ => [rng.below(side), rng.below(side), rng.below(2)]),
     material: rng.below(2),
   })
 }
@@ -37,7 +36,7 @@ pub fn scribble(edit rng: random.Rng) -> List<Face> {
 // Returns a copy that's turned, moved by up to `reach` and listed in another order.
 pub fn disguised(faces: [Face], reach: Int, edit rng: random.Rng) -> List<Face> {
   spins = List.filled_by(rng.below(8), _ => Spin.all[rng.below(3)])
-  [a, b, c] = arrays.map([0; 3], _ => rng.below(2 * reach + 1) - reach)
+  [a, b, c] = plain.map_three([0; 3], _ => rng.below(2 * reach + 1) - reach)
   var result = plain.moved(plain.spun(faces, spins), ([x, y, z]) => [x + a, y + b, z + c])
   for edit face in result { face.corners.rotate_left(rng.below(3)) }
   rng.shuffle(edit result)
