@@ -148,3 +148,14 @@ test "list prints each shape and its placements" with scenarios {
     expect run_command("list panes.obj") == refusal(1, "this isn't a packed city")
   })
 }
+
+test "list names every material of a shape, and escapes control characters" with scenarios {
+  faces = "usemtl\nf 1 2 3\nusemtl red\u{1b}[31m\nf 3 2 1\n"
+  with_tool(() => {
+    write_file("odd.obj", "v 0 0 0\nv 4 0 0\nv 0 3 0\n{faces}o second\n{faces}")
+    expect run_command("pack odd.obj -o city").exit_code == 0
+    listing = run_command("list city").stdout
+    expect listing.contains("no material") and listing.contains("red")
+    expect not listing.contains("\u{1b}")
+  })
+}

@@ -68,3 +68,9 @@ test "what isn't understood is refused, and not skipped" {
     problem: :bad_vertex,
   }
 }
+
+test "a name needn't be UTF-8, but a keyword is" {
+  name: List<u8> = [0x62, 0xe9, 0x74, 0x6f, 0x6e]
+  expect read(concat(["v 0 0 0\nusemtl ", name, "\nf 1 1 1"])).city.materials.names == [name]
+  expect read(name) fails BadLine { number: 1, problem: :unknown_keyword }
+}
