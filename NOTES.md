@@ -24,3 +24,20 @@
 4. A shape is shared only when that saves bytes, and the saving that's reported is the real one.
 5. A file that's damaged or not understood is refused, and never turned into a different city.
 6. A run never overwrites its input, and never leaves half an output file.
+
+## Other rules
+- A coordinate may be written as `12.000`, but one with a fraction or an exponent is refused.
+- A face with more than three corners is refused, and so are lines, points, curves, vertex colours
+  and any unknown keyword. The message gives the first bad line.
+- A model has at most a billion vertices and a billion triangles, as packed corners have 32-bit
+  numbers.
+- A face may name a vertex that's further down the file.
+- Repeated triangles and those with no area are kept. Vertices and materials that no triangle uses
+  are dropped.
+- A part may have several materials. Materials are the same if their names are, byte for byte, and
+  `usemtl` with no name means none. `mtllib` lines are kept, but their files aren't read.
+- Parts are copies only if they're cut into triangles in the same way.
+- Two copies are enough to save bytes, except for a single triangle with corners that coincide.
+- An expanded file has an object named `loose` for all that isn't shared, and one for each copy, named
+  as in `shape1_copy2`.
+- If `pack` writes its file to standard output, its report goes to standard error.
