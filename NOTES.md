@@ -37,7 +37,7 @@
 - A part may have several materials. Materials are the same if their names are, byte for byte, and
   `usemtl` with no name means none. `mtllib` lines are kept, but their files aren't read.
 - Parts are copies only if they're cut into triangles in the same way.
-- Two copies are enough to save bytes, except for a single triangle with corners that coincide.
+- Two copies are enough to save bytes for any part with corners at three or more positions.
 - An expanded file has an object named `loose` for all that isn't shared, and one for each copy, named
   as in `shape1_copy2`.
 - If `pack` writes its file to standard output, its report goes to standard error.

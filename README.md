@@ -49,8 +49,9 @@ three seconds and 1.5 GB.
 
 - No placement mirrors a shape or turns a triangle's front to the back, and a corner that's taken
   into a shape by a placement is put back exactly by the same placement.
-- Every shared shape has at least two copies, and takes fewer bytes than they would. Every group of
-  copies that was found and would save bytes is shared. Finding the groups is only tested.
+- Every shared shape has at least two copies, and takes fewer bytes than they would. The step that
+  chooses among the groups of copies keeps exactly those that save bytes. Finding the groups is only
+  tested.
 - A packed file has exactly the length that's worked out for it, which the report calls "bytes
   packed". The report's other numbers, and its printing, are only tested.
 - No packed file can crash the decoder, short of using up the memory, and one that it accepts names
