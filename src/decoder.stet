@@ -1,8 +1,8 @@
-// Reads a packed file, as FORMAT.md describes it, and refuses one that can't be expanded.
-import crc
+// Decodes the parts of a packed file, as FORMAT.md describes them, and refuses any that can't be
+// expanded. packed_reader.stet fetches their bytes.
 import cursor { Cursor }
 import ./geometry { Materials, Mesh, Point, Triangle, max_coordinate }
-import ./packed { Frame, Packed, Shared, Width }
+import ./packed { Frame, Width, triangle_size }
 import ./turns { Placement, Turn }
 
 pub table Damage | message: Str {
@@ -16,44 +16,34 @@ pub table Damage | message: Str {
   bad_names      | "the file's names of materials are malformed"
 }
 
-pub fn decode(file: [u8]) -> Packed fails Damage {
-  claim never panics
-  claim if succeeds { is_consistent(result) }
+// All that comes before the loose mesh's corners.
+pub data Header {
+  frame: Frame,
+  material_count: u32,
+  shape_count: u32,
+  loose_corners: u32,
+  loose_triangles: u32,
+} where is_in_range(frame.origin)
 
-  if not file.starts_with(packed.magic) { fail :not_packed }
-  body_end = file.size - packed.checksum_size
-  if body_end < packed.magic.size or file.le32(body_end) != crc.crc32(0, file[..body_end]) {
-    fail :bad_checksum
+// All that comes after the loose mesh. The placements are left in `bytes`, where they're smallest.
+pub data Tail { bytes: List<u8>, shapes: List<Shape>, materials: Materials }
+
+pub data Shape { mesh: Mesh, copies: Size, placements_at: Size }
+
+// Reads what follows the magic.
+pub fn read_header(bytes: [u8]) -> Header fails Damage {
+  tested claim never panics
+
+  var input = cursor.new(bytes)
+  (Header {
+    frame: read_frame(edit input),
+    material_count: input.le32(),
+    shape_count: input.le32(),
+    loose_corners: input.le32(),
+    loose_triangles: input.le32(),
+  }) catch cursor.Error(_) {
+    fail :truncated
   }
-
-  var input = cursor.new(file[packed.magic.size..body_end])
-  read_city(edit input) catch cursor.Error(_) { fail :truncated }
-}
-
-// Whether every triangle's corners and material exist.
-spec fn is_consistent(city: Packed) -> Bool {
-  is_whole(city.loose, city.materials.names.size)
-    and every shared in city.shapes { is_whole(shared.shape, city.materials.names.size) }
-}
-
-spec fn is_whole(mesh: Mesh, material_count: Int) -> Bool {
-  every triangle in mesh.triangles {
-    triangle.material < material_count
-      and every i in 0..3 { triangle.corners[i] < mesh.corners.size }
-  }
-}
-
-fn read_city(edit input: Cursor) -> Packed {
-  claim if succeeds { is_consistent(result) }
-
-  frame = read_frame(edit input)
-  material_count = input.le32()
-  shape_count = input.le32()
-  loose = read_mesh(edit input, frame, material_count)
-  if not loose.corners.all(corner => is_in_range(corner)) { fail Damage.far_corner }
-  var shapes = List<Shared>()
-  for _ in 0..shape_count { shapes.push(read_shared(edit input, frame, material_count)) }
-  Packed { frame, materials: read_names(input.rest, material_count), loose, shapes }
 }
 
 fn read_frame(edit input: Cursor) -> Frame {
@@ -64,71 +54,155 @@ fn read_frame(edit input: Cursor) -> Frame {
   Frame { origin, width }
 }
 
-fn read_shared(edit input: Cursor, frame: Frame, material_count: u32) -> Shared {
-  claim if succeeds { is_whole(result.shape, material_count) }
+pub fn read_corners(bytes: [u8], frame: Frame) -> List<Point> fails Damage {
+  require is_in_range(frame.origin)
+  tested claim never panics
+  tested claim if succeeds {
+    every corner in result { geometry.is_small(corner) }
+  }
 
-  shape = read_mesh(edit input, Frame { origin: [0; 3], width: frame.width }, material_count)
-  bounds = geometry.bounds_of(shape.corners)
-  var placements = List<Placement>()
-  for _ in 0..input.le32() {
-    turn = Turn.of(input.le32()) else fail Damage.bad_turn
-    placement = Placement { turn, offset: read_point(edit input, frame) }
+  size = frame.width.corner_size()
+  check_cut_point(bytes.last_items(bytes.size % size), frame.width)
+  List.filled_by(bytes.size / size, i => read_point(bytes, i * size, frame))
+}
+
+pub fn read_triangles(bytes: [u8], corner_count: u32, material_count: u32) -> List<Triangle>
+    fails Damage {
+  tested claim never panics
+  tested claim if succeeds { all_exist(result, corner_count, material_count) }
+
+  List.filled_by(bytes.size / triangle_size, i => {
+    at = i * triangle_size
+    (a, b, c) = (bytes.load_le32(at), bytes.load_le32(at + 4), bytes.load_le32(at + 8))
+    material = bytes.load_le32(at + 12)
+    if max(a, max(b, c)) >= corner_count or material >= material_count { fail Damage.bad_triangle }
+    Triangle { corners: [a, b, c], material }
+  })
+}
+
+// Whether every triangle's corners and material exist.
+spec fn all_exist(triangles: [Triangle], corner_count: Int, material_count: Int) -> Bool {
+  every triangle in triangles {
+    triangle.material < material_count and every i in 0..3 { triangle.corners[i] < corner_count }
+  }
+}
+
+pub fn read_tail(take bytes: List<u8>, header: Header) -> Tail fails Damage {
+  tested claim never panics
+  tested claim if succeeds {
+    result.materials.names.size == header.material_count and every shape in result.shapes {
+      all_exist(shape.mesh.triangles, shape.mesh.corners.size, header.material_count)
+    }
+  }
+
+  var at: Size = 0, shapes = List<Shape>()
+  for _ in 0..header.shape_count { shapes.push(read_shape(bytes, edit at, header)) }
+  materials = read_names(bytes[at..], header.material_count)
+  Tail { bytes, shapes, materials }
+}
+
+pub inline fn Tail.placement(self, shape: Shape, number: Size, frame: Frame) -> Placement {
+  read_placement(
+    @bytes,
+    shape.placements_at + number * frame.width.placement_size(),
+    frame,
+  ) catch _ {
+    panic("read_tail has checked every placement")
+  }
+}
+
+fn read_shape(bytes: [u8], edit at: Size, header: Header) -> Shape fails Damage {
+  tested claim if succeeds {
+    at <= bytes.size
+      and all_exist(result.mesh.triangles, result.mesh.corners.size, header.material_count)
+  }
+
+  frame = header.frame
+  corner_count = read_count(bytes, edit at)
+  triangle_count = read_count(bytes, edit at)
+  corners = read_array(bytes, edit at, corner_count * frame.width.corner_size(), array => {
+    read_corners(array, Frame { origin: [0; 3], width: frame.width })
+  })
+
+  triangles = read_array(bytes, edit at, Int(triangle_count) * triangle_size, array => {
+    read_triangles(array, corner_count, header.material_count)
+  })
+
+  copies = read_count(bytes, edit at)
+  placements_at = at
+  read_array(bytes, edit at, copies * frame.width.placement_size(), array => {
+    check_placements(array, geometry.bounds_of(corners), frame)
+  })
+
+  Shape { mesh: Mesh { corners, triangles }, copies, placements_at }
+}
+
+fn read_count(bytes: [u8], edit at: Size) -> u32 fails Damage {
+  count = bytes.le32(at) else fail :truncated
+  at += packed.count_size
+  count
+}
+
+// Only the bytes that are there get decoded, so a false count can't use up the memory.
+inline fn read_array<T: Owned>(
+  bytes: [u8],
+  edit at: Size,
+  size: Size,
+  decode: fn([u8]) -> T fails Damage,
+) -> T fails Damage {
+  array = bytes[at..].first_items(size)
+  items = decode(array)
+  if array.size < size { fail :truncated }
+  at += size
+  items
+}
+
+fn check_placements(bytes: [u8], shape: geometry.Bounds, frame: Frame) fails Damage {
+  // A narrow corner and a narrow offset can't take a copy far from the origin.
+  has_room = frame.width == :narrow and frame.origin.all(x => x.abs() < max_coordinate - (1 << 33))
+  size = frame.width.placement_size()
+  for i in 0..bytes.size / size {
+    placement = read_placement(bytes, i * size, frame)
+    if has_room { continue }
 
     // Every placed corner is between these two.
-    if not (is_in_range(placement.to_city(bounds.low))
-        and is_in_range(placement.to_city(bounds.high))) {
-      fail Damage.far_corner
+    if not (is_in_range(placement.to_city(shape.low))
+        and is_in_range(placement.to_city(shape.high))) {
+      fail :far_corner
     }
-
-    placements.push(placement)
   }
 
-  Shared { shape, placements }
+  cut = bytes.last_items(bytes.size % size)
+  if Turn.of(cut.le32(0) else return) is none { fail :bad_turn }
+  check_cut_point(cut[4..], frame.width)
 }
 
-// The lists grow only as items are read, so a false count can't use up the memory.
-fn read_mesh(edit input: Cursor, frame: Frame, material_count: u32) -> Mesh {
-  require is_in_range(frame.origin)
-  claim if succeeds {
-    every corner in result.corners { geometry.is_small(corner) }
-  }
-
-  corner_count = input.le32()
-  triangle_count = input.le32()
-  var mesh = Mesh {}
-  for _ in 0..corner_count { mesh.corners.push(read_point(edit input, frame)) }
-  for _ in 0..triangle_count {
-    corners = [input.le32(), input.le32(), input.le32()]
-    material = input.le32()
-    if corners.any(corner => corner >= corner_count) or material >= material_count {
-      fail Damage.bad_triangle
-    }
-
-    mesh.triangles.push(Triangle { corners, material })
-  }
-
-  mesh
+// The first damage is the one that's reported, even if it's in a point that the file ends inside.
+fn check_cut_point(bytes: [u8], width: Width) fails Damage {
+  if width == :narrow { return }
+  for i in 0..bytes.size / 8 { _ = read_wide(bytes, 8 * i) }
 }
 
-fn read_point(edit input: Cursor, frame: Frame) -> Point {
-  [
-    frame.origin[0] + read_distance(edit input, frame.width),
-    frame.origin[1] + read_distance(edit input, frame.width),
-    frame.origin[2] + read_distance(edit input, frame.width),
-  ]
+inline fn read_placement(bytes: [u8], at: Size, frame: Frame) -> Placement fails Damage {
+  turn = Turn.of(bytes.load_le32(at)) else fail :bad_turn
+  Placement { turn, offset: read_point(bytes, at + 4, frame) }
 }
 
-fn read_distance(edit input: Cursor, width: Width) -> Int {
-  distance = match width {
-    :narrow => u64(input.le32())
-    :wide => input.le64()
+inline fn read_point(bytes: [u8], at: Size, frame: Frame) -> Point fails Damage {
+  [x, y, z] = frame.origin
+  match frame.width {
+    :narrow => [x + bytes.load_le32(at), y + bytes.load_le32(at + 4), z + bytes.load_le32(at + 8)]
+    :wide => [x + read_wide(bytes, at), y + read_wide(bytes, at + 8), z + read_wide(bytes, at + 16)]
   }
+}
 
-  if distance > 2 * max_coordinate { fail Damage.far_corner }
+inline fn read_wide(bytes: [u8], at: Size) -> Int fails Damage {
+  distance = bytes.load_le64(at)
+  if distance > 2 * max_coordinate { fail :far_corner }
   Int(distance)
 }
 
-fn is_in_range(point: Point) -> Bool {
+pub fn is_in_range(point: Point) -> Bool {
   point.all(coordinate => -max_coordinate <= coordinate <= max_coordinate)
 }
 

@@ -8,8 +8,9 @@ import ./finder
 import ./geometry { City }
 import ./obj_reader
 import ./obj_writer
-import ./packed { Packed }
+import ./packed_reader
 import ./report
+import ./source
 
 // Finds the repeated parts of a city model, and stores each of them once.
 type Command =
@@ -52,12 +53,6 @@ fn read_model(model: cli.File) -> City {
   take reading.city
 }
 
-fn read_packed(file: cli.File) -> Packed {
-  decoder.decode(read_input(file)) catch decoder.Damage(damage) {
-    fail BadInput { message: damage.message }
-  }
-}
-
 fn pack(model: cli.File, out: cli.File?) {
   refuse_to_overwrite(model, out)
   is_piped = out is some(file) and io.is_same_file(file.path(), "/dev/stdout")
@@ -73,12 +68,12 @@ fn pack(model: cli.File, out: cli.File?) {
 
 fn expand(file: cli.File, out: cli.File?) {
   refuse_to_overwrite(file, out)
-  city = read_packed(file)
+  city = packed_reader.open(source.open(file.path()))
   io.save_or_print(out?.path(), add => obj_writer.write(city, add))
 }
 
 fn list(file: cli.File) {
-  city = read_packed(file)
+  city = packed_reader.open(source.open(file.path()))
   io.with_stdout(add => report.list_shapes(city, add))
 }
 
@@ -95,6 +90,7 @@ fn main() -> u8 {
   run(command) catch failure {
     return match failure {
       BadInput(e) => io.report(1, "partfinder: {system.unquoted_line(e.message)}")
+      decoder.Damage(e) => io.report(1, "partfinder: {system.unquoted_line(e.message)}")
       OutputIsInput(_) => io.report(2, "partfinder: the output would overwrite the input")
       io.Error(e) => io.report(2, "partfinder: {e}")
     }

@@ -1,7 +1,8 @@
 // Expands a packed city into a Wavefront OBJ file. The text is passed on a piece at a time, since
 // it can be far larger than the packed file.
+import io
 import ./geometry { Mesh }
-import ./packed { Packed }
+import ./packed_reader { PackedFile }
 import ./turns { Placement }
 
 const piece_size = 1 << 16
@@ -14,30 +15,30 @@ type Writer {
 }
 
 // Each copy is an object of its own, so that copies which touch can be found again.
-pub fn write<E>(city: Packed, add: fn([u8]) fails E) {
-  var writer = Writer { names: city.materials.names }
-  for library in city.materials.libraries { writer.put_named_line("mtllib", library) }
-  if not city.loose.triangles.is_empty() {
-    writer.put_object("loose", city.loose, Placement { turn: 0, offset: [0; 3] }, add)
+pub fn write(city: PackedFile, add: fn([u8]) fails io.Error) {
+  var writer = Writer { names: city.tail.materials.names }
+  for library in city.tail.materials.libraries { writer.put_named_line("mtllib", library) }
+  if city.header.loose_triangles > 0 {
+    writer.put_named_line("o", "loose")
+    for stretch in city.loose {
+      writer.put_mesh(city.read(stretch), Placement { turn: 0, offset: [0; 3] }, add)
+    }
+
+    writer.vertices_written = city.header.loose_corners
   }
 
-  for i, shared in city.shapes {
-    for j, placement in shared.placements {
-      writer.put_object("shape{i + 1}_copy{j + 1}", shared.shape, placement, add)
+  for i, shape in city.tail.shapes {
+    for j in 0..shape.copies {
+      writer.put_named_line("o", "shape{i + 1}_copy{j + 1}")
+      writer.put_mesh(shape.mesh, city.placement(shape, j), add)
+      writer.vertices_written += shape.mesh.corners.size
     }
   }
 
   add(writer.text)
 }
 
-fn Writer.put_object<E>(
-  edit self,
-  name: Str,
-  mesh: Mesh,
-  placement: Placement,
-  add: fn([u8]) fails E,
-) {
-  @put_named_line("o", name)
+fn Writer.put_mesh<E>(edit self, mesh: Mesh, placement: Placement, add: fn([u8]) fails E) {
   for corner in mesh.corners {
     @put_numbers('v', placement.to_city(corner))
     @pass_on_if_full(add)
@@ -51,7 +52,6 @@ fn Writer.put_object<E>(
     @pass_on_if_full(add)
   }
 
-  @vertices_written += mesh.corners.size
   @pass_on_if_full(add)
 }
 

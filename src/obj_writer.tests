@@ -1,20 +1,18 @@
 import random
-import ./decoder
 import ./encoder
 import ./finder
 import ./obj_reader
+import ./packed { Packed }
 import ./plain { Face }
 import ./samples
 
 fn expanded(city: Packed) -> Text {
   var text = List<u8>()
-  write(city, piece => text.extend(piece))
+  write(packed_reader.open(:memory(encoder.encode(city))), piece => text.extend(piece))
   text.utf8_lossy()
 }
 
-fn round_trip(obj: Str) -> Text {
-  expanded(decoder.decode(encoder.encode(finder.pack(obj_reader.read(obj).city).city)))
-}
+fn round_trip(obj: Str) -> Text { expanded(finder.pack(obj_reader.read(obj).city).city) }
 
 // Reads what the writer writes without the program's reader. Materials are named by numbers.
 fn plain_read(obj: Str) -> List<Face> {

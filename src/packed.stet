@@ -1,4 +1,5 @@
 // A city whose repeated shapes are stored once, and how many bytes that takes. See FORMAT.md.
+import crc
 import ./geometry { Bounds, Materials, Mesh, Point }
 import ./turns { Placement }
 
@@ -8,6 +9,20 @@ pub const header_size = 44
 pub const count_size = 4
 pub const triangle_size = 16
 pub const checksum_size = 4
+
+// Where the loose mesh's corners are, after the header and their counts.
+pub const loose_start = header_size + 2 * count_size
+
+const crc32 = crc.Crc64.of(0xedb8_8320)
+
+// Returns the CRC-32 of two strings of bytes, one after the other, from the CRC-32 of each.
+pub fn join_checksums(first: u32, second: u32, second_size: Size) -> u32 {
+  u32(crc32.combine(first, second, second_size))
+}
+
+test "checksums can be joined" (a: List<u8>, b: List<u8>) {
+  expect join_checksums(crc.crc32(0, a), crc.crc32(0, b), b.size) == crc.crc32(0, a + b)
+}
 
 pub table Width | coordinate_size: Int {
   narrow        | 4

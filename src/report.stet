@@ -2,7 +2,7 @@
 import printf
 import ./finder { Findings }
 import ./geometry { Mesh }
-import ./packed { Packed }
+import ./packed_reader { PackedFile }
 import ./turns { Turn }
 
 pub fn summary(findings: Findings) -> Text {
@@ -31,24 +31,25 @@ fn row(label: Str, number: Int) -> Text {
 }
 
 // Shapes and copies are numbered as they are in the names of expanded objects.
-pub fn list_shapes<E>(city: Packed, add: fn([u8]) fails E) {
-  for i, shared in city.shapes {
-    extent = geometry.bounds_of(shared.shape.corners).extent()
-    triangles = shared.shape.triangles.size.with_noun("triangle", "triangles")
-    saving = city.frame.width.saving(shared.shape, shared.placements.size)
+pub fn list_shapes<E>(city: PackedFile, add: fn([u8]) fails E) {
+  for i, shape in city.tail.shapes {
+    extent = geometry.bounds_of(shape.mesh.corners).extent()
+    triangles = shape.mesh.triangles.size.with_noun("triangle", "triangles")
+    saving = city.header.frame.width.saving(shape.mesh, shape.copies)
     add("shape {i + 1}: {triangles}, {extent[0]} x {extent[1]} x {extent[2]}, ")
-    add("in {material_names(city, shared.shape)}, saves {saving.with_commas()} bytes\n")
-    for j, placement in shared.placements {
+    add("in {material_names(city, shape.mesh)}, saves {saving.with_commas()} bytes\n")
+    for j in 0..shape.copies {
+      placement = city.placement(shape, j)
       [x, y, z] = placement.offset
       add("  copy {j + 1}: turned to {turn_text(placement.turn)}, moved by {x} {y} {z}\n")
     }
   }
 }
 
-fn material_names(city: Packed, shape: Mesh) -> Text {
+fn material_names(city: PackedFile, shape: Mesh) -> Text {
   Set.of(shape.triangles.map(triangle => triangle.material))
     .map(material => {
-      name = city.materials.names[material]
+      name = city.tail.materials.names[material]
       if name.is_empty() { "no material" } else { printf.replace_control_chars(name.utf8_lossy()) }
     })
     .join(" + ")

@@ -1,0 +1,36 @@
+// An input that several cores can read at once, each from an offset of its own.
+import io
+
+// A pipe has no offsets, so what comes from one is kept in memory.
+pub type Source = file(io.File, Size) | memory(List<u8>)
+
+pub fn open(path: Path) -> Source {
+  file = io.open(path)
+  if file.reader().size() is some(size) and size > 0 { return :file(file, size) }
+  :memory(file.into_reader().read_all())
+}
+
+pub fn Source.size(self) -> Size {
+  match self {
+    :file(_, size) => size
+    :memory(bytes) => bytes.size
+  }
+}
+
+pub fn Source.read_into(self, at: Size, edit into: [u8]) fails io.Error {
+  require at + into.size <= @size()
+
+  match self {
+    :file(file, _) => if file.read_at(at, edit into) < into.size { fail file.error(:busy) }
+    :memory(bytes) => into.copy_from(bytes[at..at + into.size])
+  }
+}
+
+pub fn Source.read(self, at: Size, size: Size) -> List<u8> fails io.Error {
+  require at + size <= @size()
+
+  match self {
+    :file(file, _) => file.read_exact(at, size) else fail file.error(:busy)
+    :memory(bytes) => copy bytes[at..at + size]
+  }
+}
