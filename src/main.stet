@@ -8,6 +8,7 @@ import ./finder
 import ./geometry { City }
 import ./obj_reader
 import ./obj_writer
+import ./output
 import ./packed_reader
 import ./report
 import ./source
@@ -38,7 +39,7 @@ data OutputIsInput {}
 fn read_input(file: cli.File) -> List<u8> { io.reader(file.path()).read_all() }
 
 fn refuse_to_overwrite(input: cli.File, out: cli.File?) {
-  if out is some(output) and io.is_same_file(input.path(), output.path()) { fail OutputIsInput {} }
+  if out is some(file) and io.is_same_file(input.path(), file.path()) { fail OutputIsInput {} }
 }
 
 fn read_model(model: cli.File) -> City {
@@ -74,7 +75,8 @@ fn expand(file: cli.File, out: cli.File?) {
 
 fn list(file: cli.File) {
   city = packed_reader.open(source.open(file.path()))
-  io.with_stdout(add => report.list_shapes(city, add))
+  shapes = report.list_shapes(city)
+  output.write(none, shapes.piece_count(), :nothing, i => shapes.piece(city, i))
 }
 
 fn run(command: Command) {

@@ -1,0 +1,163 @@
+// Writes an output whose pieces are made on all cores.
+import cores
+import crc
+import file_changes { SaveOptions }
+import file_details
+import io
+import system { FileId }
+import tasks
+
+// What follows the last piece. The checksum is the CRC-32 of all the pieces, in four bytes.
+pub type Ending = nothing | checksum
+
+// An output with no more pieces than this isn't worth starting the cores for.
+const few_pieces = 8
+
+const batch_size = 32
+const pause_between_syncs = 2ms
+const most_reserved = 128 << 20
+
+// How far the writing has got.
+data Progress {
+  ending: Ending,
+  pieces: Size = 0,
+  size: Size = 0,
+  checksum: u32 = 0,
+  reserved: Size = 0,
+}
+
+fn Progress.count(edit self, piece: [u8]) {
+  @pieces += 1
+  @size += piece.size
+  if @ending == :checksum { @checksum = crc.crc32(@checksum, piece) }
+}
+
+fn Progress.last_bytes(self) -> List<u8> {
+  if @ending == :checksum { @checksum.le_bytes().list() } else { [] }
+}
+
+// Writes `make(0)` to `make(count - 1)` in order, to wherever `io.save_or_print` would. Like that
+// function, it saves a file durably, and whole or not at all.
+pub fn write<E: Copy>(
+  out: Path?,
+  count: Size,
+  ending: Ending,
+  make: concurrent fn(Int) -> List<u8> fails E | io.Error,
+) fails E | io.Error {
+  if count > few_pieces {
+    path = out else return print(count, ending, make)
+    if folder_of_plain_file(path) is some(folder) { return save(folder, path, count, ending, make) }
+  }
+
+  io.save_or_print(out, add => {
+    var progress = Progress { ending }
+    for first in 0..count by batch_size {
+      batch = List.filled_by(min(batch_size, count - first), i => first + i)
+      pieces = if count > few_pieces {
+        cores.map(batch, i => make(i))
+      } else {
+        batch.map(i => make(i))
+      }
+
+      for piece in pieces {
+        add(piece)
+        progress.count(piece)
+      }
+    }
+
+    add(progress.last_bytes())
+  })
+}
+
+// Makes the pieces on all cores, and passes them to `add` one at a time.
+inline fn in_order<E: Copy>(
+  count: Size,
+  ending: Ending,
+  make: concurrent fn(Int) -> List<u8> fails E | io.Error,
+  add: concurrent fn(edit Progress, take List<u8>) fails E | io.Error,
+) -> Progress fails E | io.Error {
+  cores.fold_stream(
+    0,
+    (edit next) => if next < count { some(replace(edit next, next + 1)) } else { none },
+    :in_order,
+    Progress { ending },
+    i => make(i),
+    add,
+  ).0
+}
+
+fn print<E: Copy>(
+  count: Size,
+  ending: Ending,
+  make: concurrent fn(Int) -> List<u8> fails E | io.Error,
+) fails E | io.Error {
+  done = in_order(count, ending, make, (edit progress, take piece) => {
+    progress.count(piece)
+    io.with_stdout(add => add(piece))
+  })
+
+  io.with_stdout(add => add(done.last_bytes()))
+}
+
+// Returns none for a link, a pipe or a device, and if anything is wrong with the path, since
+// `io.save_or_print` knows what to do or say about those.
+fn folder_of_plain_file(path: Path) -> io.Folder? {
+  (if io.stat_no_follow(path) is some(stat) and stat.kind != :file {
+    none
+  } else if Disk.open_to_change(:path(path)) is :ok(handle) {
+    some(file_details.folder_of(io.File.of(handle, "")))
+  } else {
+    none
+  }) catch _ {
+    none
+  }
+}
+
+fn save<E: Copy>(
+  folder: io.Folder,
+  path: Path,
+  count: Size,
+  ending: Ending,
+  make: concurrent fn(Int) -> List<u8> fails E | io.Error,
+) fails E | io.Error {
+  text = path.display()
+  name = text.cut_last('/').1 else text
+  file_changes.with_uncommitted_file_in(folder, name, SaveOptions { mode: 0o666 }, draft => {
+    file = draft.file
+    done = tasks.cancel_when(
+      () => in_order(count, ending, make, (edit progress, take piece) => {
+        at = progress.size
+        progress.count(piece)
+        progress.reserve_ahead(file, count)
+        check(path, Disk.write_at(file, at, piece))
+      }),
+      () => keep_syncing(file),
+    )
+    last = done.last_bytes()
+    check(path, Disk.write_at(file, done.size, last))
+    if Disk.resize(file, done.size + last.size) is :failed(reason) { fail io.error(path, reason) }
+    draft.commit()
+  })
+}
+
+fn check(path: Path, outcome: Disk.write_at) fails io.Error {
+  if outcome is :failed(reason) { fail io.error(path, reason) }
+}
+
+// Writes are quicker into space that's been reserved. They work without it, so a refusal is
+// ignored.
+fn Progress.reserve_ahead(edit self, file: FileId, all_pieces: Size) {
+  if @size <= @reserved { return }
+  end = @size + min(@size / @pieces * (all_pieces - @pieces), most_reserved)
+  _ = Disk.reserve(file, @reserved, end - @reserved)
+  @reserved = end
+}
+
+// Keeps the disk busy while later pieces are made, so that the last sync has little left to do. If
+// one of these fails, so does every later write, and the commit.
+fn keep_syncing(file: FileId) {
+  while tasks.sleep(pause_between_syncs) is :woke {
+    // A sync that was canceled would run on, and could be taken for the commit's own.
+    if tasks.uncanceled(forever, () => Disk.sync_yielding(file, false)) is not :done { return }
+  }
+}

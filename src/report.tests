@@ -1,0 +1,28 @@
+import random
+import ./encoder
+import ./obj_reader
+import ./samples
+
+fn plain_list<E>(city: PackedFile, add: fn([u8]) fails E) {
+  for i, shape in city.tail.shapes {
+    extent = geometry.bounds_of(shape.mesh.corners).extent()
+    triangles = shape.mesh.triangles.size.with_noun("triangle", "triangles")
+    saving = city.header.frame.width.saving(shape.mesh, shape.copies)
+    add("shape {i + 1}: {triangles}, {extent[0]} x {extent[1]} x {extent[2]}, ")
+    add("in {material_names(city, shape.mesh)}, saves {saving.with_commas()} bytes\n")
+    for j in 0..shape.copies {
+      placement = city.placement(shape, j)
+      [x, y, z] = placement.offset
+      add("  copy {j + 1}: turned to {turn_text(placement.turn)}, moved by {x} {y} {z}\n")
+    }
+  }
+}
+
+test "the list is the plain one, wherever it's cut into pieces" (seed: Int) {
+  var rng = random.new(seed), expected = List<u8>()
+  model = obj_reader.read(samples.obj_of(samples.town(edit rng))).city
+  city = packed_reader.open(:memory(encoder.encode(finder.pack(model).city)))
+  plain_list(city, text => expected.extend(text))
+  list = list_shapes(city, 1 + rng.below(6))
+  expect List.filled_by(list.piece_count(), i => list.piece(city, i)).flatten() == expected
+}
