@@ -70,7 +70,8 @@ fn pack(model: cli.File, out: cli.File?) {
 fn expand(file: cli.File, out: cli.File?) {
   refuse_to_overwrite(file, out)
   city = packed_reader.open(source.open(file.path()))
-  io.save_or_print(out?.path(), add => obj_writer.write(city, add))
+  text = obj_writer.plan(city)
+  output.write(out?.path(), text.piece_count(), :nothing, i => text.piece(city, i))
 }
 
 fn list(file: cli.File) {

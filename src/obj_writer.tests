@@ -6,10 +6,45 @@ import ./packed { Packed }
 import ./plain { Face }
 import ./samples
 
-fn expanded(city: Packed) -> Text {
-  var text = List<u8>()
-  write(packed_reader.open(:memory(encoder.encode(city))), piece => text.extend(piece))
-  text.utf8_lossy()
+fn expanded(city: Packed, piece_size: Size = 5) -> Text {
+  file = packed_reader.open(:memory(encoder.encode(city)), piece_size)
+  text = plan(file, piece_size)
+  List.filled_by(text.piece_count(), i => text.piece(file, i)).flatten().utf8_lossy()
+}
+
+// Writes the whole text in order.
+fn plain_expanded(city: Packed) -> Text {
+  var objects = List<(Text, Mesh)>(), text = "", first = 1, material: u32? = none
+  if not city.loose.triangles.is_empty() { objects.push(("loose", city.loose)) }
+  for i, shared in city.shapes {
+    for j, each in shared.placements {
+      objects.push(("shape{i + 1}_copy{j + 1}", each.place(shared.shape)))
+    }
+  }
+
+  for library in city.materials.libraries { text.add(named_line("mtllib", library)) }
+  for (name, mesh) in objects {
+    text.add(named_line("o", name))
+    for [x, y, z] in mesh.corners { text.add("v {x} {y} {z}\n") }
+    for triangle in mesh.triangles {
+      paint = city.materials.names[triangle.material]
+      if material != triangle.material and not (material is none and paint.is_empty()) {
+        text.add(named_line("usemtl", paint))
+        material = triangle.material
+      }
+
+      [a, b, c] = triangle.corners
+      text.add("f {first + a} {first + b} {first + c}\n")
+    }
+
+    first += mesh.corners.size
+  }
+
+  text
+}
+
+fn named_line(keyword: Str, name: [u8]) -> Text {
+  if name.is_empty() { "{keyword}\n" } else { "{keyword} {name.utf8_lossy()}\n" }
 }
 
 fn round_trip(obj: Str) -> Text { expanded(finder.pack(obj_reader.read(obj).city).city) }
@@ -77,3 +112,31 @@ test "a triangle with no material doesn't get the one before it" {
 }
 
 test "an empty city expands to nothing" { expect round_trip("v 1 2 3") == "" }
+
+fn any_mesh(edit rng: random.Rng) -> Mesh {
+  mesh =
+    plain.mesh_of(samples.scribble(edit rng).map(face => Face { ..face, material: rng.below(3) }))
+  match rng.below(6) {
+    0 => Mesh {}
+    1 => Mesh { corners: mesh.corners }
+    else => mesh
+  }
+}
+
+// These have empty meshes, shapes with no copies and repeated names, which pack never writes.
+test "the text is the plain one, wherever it's cut into pieces" (seed: Int) {
+  var rng = random.new(seed)
+  var city = samples.packed_city(packed.Width.all[rng.below(2)])
+  city.materials.names.push(["", "slate"][rng.below(2)].bytes.list())
+  city.frame.origin = [-9, -9, -9]
+  city.loose = any_mesh(edit rng)
+  city.shapes = List.filled_by(rng.below(5), _ => packed.Shared {
+    shape: any_mesh(edit rng),
+    placements: List.filled_by(rng.below(4), _ => Placement {
+      turn: rng.below(24),
+      offset: [rng.below(1 << 31), 0, -1],
+    }),
+  })
+
+  expect expanded(city, 1 + rng.below(20)) == plain_expanded(city)
+}
