@@ -2,7 +2,7 @@
 // so it's cut into pieces, each of which can be made without the others.
 import ./geometry { Mesh, Point, Triangle }
 import ./packed_reader { PackedFile }
-import ./text_buffer { make_room, number_room, put_bytes, put_number, put_three }
+import ./text_buffer { Column, make_room, number_room, put_bytes, put_number }
 import ./turns { Placement }
 
 // The first piece is a heading. Then comes one for each stretch of the loose mesh, and the rest
@@ -150,58 +150,50 @@ fn Writer.put_copy_name(edit self, shape: Size, number: Size) {
   @at = put_bytes(edit @text, @at, "\n")
 }
 
-fn Writer.put_corners(edit self, corners: [Point], placement: Placement) {
+simd fn Writer.put_corners(edit self, corners: [Point], placement: Placement) {
+  var at = @at, xs = Column(), ys = Column(), zs = Column()
   for batch in corners.chunks(batch_size) {
-    make_room(edit @text, @at, batch.size * line_room)
-    @at = put_vertex_lines(edit @text, @at, batch, placement)
-  }
-}
-
-simd fn put_vertex_lines(
-  edit out: [u8],
-  from: Size,
-  corners: [Point],
-  placement: Placement,
-) -> Size {
-  var at = from
-  for corner in corners {
-    out[at] = 'v'
-    at = put_three(edit out, at + 1, placement.to_city(corner))
+    make_room(edit @text, at, batch_size * line_room)
+    edit out = @text[..]
+    for corner in batch {
+      [x, y, z] = placement.to_city(corner)
+      edit line = out[at..at + line_room]
+      line[0] = 'v'
+      var end = xs.put(edit line, 1, x)
+      end = ys.put(edit line, end, y)
+      end = zs.put(edit line, end, z)
+      line[end] = '\n'
+      at += end + 1
+    }
   }
 
-  at
+  @at = at
 }
 
 // `first` is the file's number for the mesh's first corner.
-fn Writer.put_triangles(edit self, triangles: [Triangle], first: Size) {
-  var done = 0
+simd fn Writer.put_triangles(edit self, triangles: [Triangle], first: Size) {
+  var done: Size = 0, numbers = Column()
   while done < triangles.size {
-    @use_material(triangles[done].material)
-    batch = triangles[done..].first_items(batch_size)
-    make_room(edit @text, @at, batch.size * line_room)
-    (count, end) = put_face_lines(edit @text, @at, batch, first)
-    done += count
-    @at = end
-  }
-}
+    material = triangles[done].material
+    @use_material(material)
+    make_room(edit @text, @at, batch_size * line_room)
+    var at = @at
+    edit out = @text[..]
+    for triangle in triangles[done..].first_items(batch_size) {
+      if triangle.material != material { break }
+      [a, b, c] = triangle.corners
+      edit line = out[at..at + line_room]
+      line[0] = 'f'
+      var end = numbers.put(edit line, 1, first + a)
+      end = numbers.put(edit line, end, first + b)
+      end = numbers.put(edit line, end, first + c)
+      line[end] = '\n'
+      at += end + 1
+      done += 1
+    }
 
-// Stops where the material changes, and returns the number of lines and the offset after them.
-simd fn put_face_lines(
-  edit out: [u8],
-  from: Size,
-  triangles: [Triangle],
-  first: Size,
-) -> (Size, Size) {
-  var at = from
-  material = triangles[0].material
-  for i, triangle in triangles {
-    if triangle.material != material { return (i, at) }
-    [a, b, c] = triangle.corners
-    out[at] = 'f'
-    at = put_three(edit out, at + 1, [first + a, first + b, first + c])
+    @at = at
   }
-
-  (triangles.size, at)
 }
 
 fn Writer.use_material(edit self, material: u32) {

@@ -37,6 +37,34 @@ inline fn put_spaced(edit out: [u8], at: Size, number: Int) -> Size {
   put_number(edit out, at + 1, number)
 }
 
+// Writes numbers that mostly differ from the one before only in their last four digits. `text` has
+// a space and the digits before those, and `base` is the least number that begins with them.
+pub type Column { base: Int, text: u64, size: Int where 0 <= it <= 8 }
+
+pub fn Column.new() -> Column { Column.around(10_000) }
+
+inline fn Column.around(number: Int) -> Column {
+  upper = number / 10_000
+  digits = eight_digits(u64(upper))
+  leading_zeros = digits.trailing_zeros() / 8
+  text = (((digits | zeros) >> (8 * leading_zeros)) << 8) | ' '
+  Column { base: upper * 10_000, text, size: 9 - leading_zeros }
+}
+
+// Writes a space and the number.
+pub inline fn Column.put(edit self, edit out: [u8], at: Size, number: Int) -> Size {
+  var lower = u64.wrap(number -% @base)
+  if lower >= 10_000 {
+    if not 10_000 <= number < 100_000_000_000 { return put_spaced(edit out, at, number) }
+    self = Column.around(number)
+    lower = u64(number) % 10_000
+  }
+
+  out.store_le64(at, @text)
+  out.store_le32(at + @size, quads[Int(lower)] | u32.wrap(zeros))
+  at + @size + 4
+}
+
 pub inline fn put_number(edit out: [u8], from: Size, number: Int) -> Size {
   var at = from, size = u64.wrap(number)
   if size < nine_digits { return put_short(edit out, at, size) }
