@@ -19,8 +19,9 @@ pub fn pack(take city: City) -> Findings {
   all_parts = parts.split(city)
   part_count = all_parts.size
   frame = packed.frame_around(geometry.bounds_of_all(all_parts))
-  collides =
-    signature.find_collisions(parallel.map(all_parts, part => signature.signature_of(part)))
+  collides = signature.find_collisions(
+    parallel.map(all_parts, part => signature.signature_of(part.corners, part.triangles))
+  )
   var loose = Mesh {}, suspects = List<Mesh>()
   for i, part in take all_parts {
     if collides[i] { suspects.push(part) } else { add_part(edit loose, part) }

@@ -75,7 +75,16 @@ fn Bounds.include(edit self, point: Point) {
   }
 }
 
+pub fn Bounds.joined(self, other: Bounds?) -> Bounds {
+  var both = other else return self
+  both.include(@low)
+  both.include(@high)
+  both
+}
+
 pub fn Bounds.extent(self) -> Point { difference(@high, @low) }
+
+pub fn sum(a: Point, b: Point) -> Point { [a[0] + b[0], a[1] + b[1], a[2] + b[2]] }
 
 pub fn difference(a: Point, b: Point) -> Point { [a[0] - b[0], a[1] - b[1], a[2] - b[2]] }
 

@@ -1,20 +1,20 @@
 // A cheap summary of a part that no move or turn changes. Copies always have the same signature.
 // Other parts may too, as mirror images do, so it only says which parts are worth comparing.
 import splitmix
-import ./geometry { Mesh, Point }
+import ./geometry { Point, Triangle }
 
 pub data Signature { corners: Size, triangles: Size, edge_lengths: u64 }
 
-pub fn signature_of(part: Mesh) -> Signature {
+pub fn signature_of(corners: [Point], triangles: [Triangle]) -> Signature {
   // A sum of hashes doesn't depend on the order of the edges.
   var edge_lengths = u64(0)
-  for triangle in part.triangles {
+  for triangle in triangles {
     [i, j, k] = triangle.corners
-    (a, b, c) = (part.corners[i], part.corners[j], part.corners[k])
+    (a, b, c) = (corners[i], corners[j], corners[k])
     edge_lengths +%= hash_length(a, b) +% hash_length(b, c) +% hash_length(c, a)
   }
 
-  Signature { corners: part.corners.size, triangles: part.triangles.size, edge_lengths }
+  Signature { corners: corners.size, triangles: triangles.size, edge_lengths }
 }
 
 // The squared length may wrap, which does no harm since it wraps the same way in every copy.

@@ -1,13 +1,17 @@
 import random
-import ./plain { mesh_of }
+import ./plain { Face, mesh_of }
 import ./samples { wedge }
+
+fn signature_of_faces(faces: [Face]) -> Signature {
+  mesh = mesh_of(faces)
+  signature_of(mesh.corners, mesh.triangles)
+}
 
 test "copies have the same signature, however large they are" (seed: Int, is_huge: Bool) {
   var rng = random.new(seed)
   scale = if is_huge { 123_456_789_012_345_678 } else { 1 }
   part = plain.moved(samples.scribble(edit rng), ([x, y, z]) => [x * scale, y * scale, z * scale])
-  expect signature_of(mesh_of(samples.disguised(part, 1000, edit rng)))
-    == signature_of(mesh_of(part))
+  expect signature_of_faces(samples.disguised(part, 1000, edit rng)) == signature_of_faces(part)
 }
 
 test "only parts with the same counts and edge lengths collide" {
@@ -18,6 +22,6 @@ test "only parts with the same counts and edge lengths collide" {
     plain.mirrored(wedge([1, 2, 3])),
     wedge([1, 2, 3], material: 1),
   ]
-  expect find_collisions(parts.map(part => signature_of(mesh_of(part))))
+  expect find_collisions(parts.map(part => signature_of_faces(part)))
     == [true, false, false, true, true]
 }

@@ -1,0 +1,156 @@
+// Remembers a city's parts in little memory. Exporters usually list a copy's corners and triangles
+// in the same order each time, so a part is kept as a position and a form, and each form only once.
+// Forms that are turned or listed differently may still be copies, which finder.stet works out.
+import ./geometry { Bounds, Materials, Mesh, Point, Triangle }
+import ./rows { Rows }
+import ./signature { Signature }
+
+// A part as it's listed, moved so that its lowest coordinate on each axis is 0. Parts that are
+// unlike each other, such as tiles of ground, often still have the same list of triangles.
+pub data Form {
+  corners: Rows<3>,
+  triangles: Frozen<Rows<4>>,
+  signature: Signature,
+  copies: u32 = 0,
+  palette: u32 = 0,
+}
+
+// One of the city's parts: the number of its form, and its lowest coordinates.
+pub data Sighting { form: u32, low: Point }
+
+// Up to `batch_size` sightings, in the order of the file.
+pub type Batch { sightings: Rows<4>, first_form: u32 = 0 }
+
+const batch_size = 256
+
+// What one core has seen. If two hashes collide, a form is only kept more than once.
+pub type Catalog {
+  forms: List<Form> = [],
+  form_by_hash: Map<u64, u32> = Map(),
+  triangles_by_hash: Map<u64, Frozen<Rows<4>>> = Map(),
+  bounds: Bounds? = none,
+  batches: List<Batch> = [],
+  unbatched: List<Sighting> = [],
+}
+
+pub fn Catalog.new() -> Catalog { Catalog {} }
+
+// Looks up a part's form, and adds that if it's new.
+pub simd fn Catalog.identify(edit self, corners: [Point], triangles: [Triangle]) -> Sighting {
+  low = geometry.bounds_of(corners).low
+  corner_rows = rows.filled_by(corners.size, i => geometry.difference(corners[i], low))
+  triangle_rows = rows.filled_by(triangles.size, i => {
+    [a, b, c] = triangles[i].corners
+    [Int(a), Int(b), Int(c), Int(triangles[i].material)]
+  })
+
+  triangle_hash = triangle_rows.hash()
+  hash = corner_rows.hash().rotate_left(32) ^ triangle_hash
+  if @form_by_hash.get(hash) is some(form)
+      and @forms[form].corners == corner_rows
+      and @forms[form].triangles.value == triangle_rows {
+    return Sighting { form, low }
+  }
+
+  if not (@triangles_by_hash.get(triangle_hash) is some(known) and known.value == triangle_rows) {
+    @triangles_by_hash[triangle_hash] = Frozen.of(triangle_rows)
+  }
+
+  number = u32(@forms.size)
+  @form_by_hash[hash] = number
+  @forms.push(Form {
+    corners: corner_rows,
+    triangles: @triangles_by_hash.get(triangle_hash) else panic("it was just added"),
+    signature: signature.signature_of(corners, triangles),
+  })
+
+  Sighting { form: number, low }
+}
+
+// Adds a part to the city.
+pub fn Catalog.record(edit self, part: Sighting) {
+  @forms[part.form].copies += 1
+  high = geometry.sum(part.low, @forms[part.form].corners.most)
+  @bounds = Bounds { low: part.low, high }.joined(@bounds)
+  @unbatched.push(part)
+  if @unbatched.size == batch_size { @end_batch() }
+}
+
+fn Catalog.end_batch(edit self) {
+  if @unbatched.is_empty() { return }
+  sightings = rows.filled_by(@unbatched.size, i => {
+    [x, y, z] = @unbatched[i].low
+    [Int(@unbatched[i].form), x, y, z]
+  })
+
+  @batches.push(Batch { sightings })
+  @unbatched.clear()
+}
+
+// Returns the parts that have been recorded since the last call.
+pub fn Catalog.take_batches(edit self) -> List<Batch> {
+  @end_batch()
+  @batches.take()
+}
+
+// What all the cores have seen. Each numbers the materials in its own way, and a palette turns its
+// numbers into the city's.
+pub type Inventory {
+  pub readonly materials: Materials,
+  pub readonly forms: List<Form> = [],
+  pub readonly bounds: Bounds? = none,
+  palettes: List<List<u32>> = [],
+  first_forms: List<u32> = [],
+  batches: List<Batch> = [],
+}
+
+// Names one of an inventory's parts. An earlier part has a lower number.
+pub type PartId = u32
+
+pub fn Inventory.new(take materials: Materials) -> Inventory { Inventory { materials } }
+
+pub fn Inventory.add_catalog(edit self, take catalog: Catalog, take palette: List<u32>) {
+  for edit form in catalog.forms { form.palette = u32(@palettes.size) }
+  if catalog.bounds is some(bounds) { @bounds = bounds.joined(@bounds) }
+  @palettes.push(palette)
+  @first_forms.push(u32(@forms.size))
+  @forms.append(take catalog.forms)
+}
+
+// Adds the file's next parts, which are from the catalog that was added as number `catalog`.
+pub fn Inventory.add_batches(edit self, catalog: Size, take batches: List<Batch>) {
+  for edit batch in batches { batch.first_form = @first_forms[catalog] }
+  @batches.append(batches)
+}
+
+// Calls `visit` with each part and the number of its form, in the order of the file.
+pub inline fn Inventory.each_part(self, visit: fn(PartId, Size)) {
+  for i, batch in @batches {
+    batch.sightings.each(0, batch.sightings.size, (row, numbers) => {
+      visit(u32(i * batch_size + row), batch.first_form + numbers[0])
+    })
+  }
+}
+
+pub inline fn Inventory.part(self, id: PartId) -> Sighting {
+  batch = @batches[id / batch_size]
+  [form, x, y, z] = batch.sightings.at(id % batch_size)
+  Sighting { form: batch.first_form + u32(form), low: [x, y, z] }
+}
+
+// Calls `visit` with each of a form's triangles from `from` up to `to`, in the city's materials.
+pub inline fn Inventory.each_triangle(self, form: Form, from: Size, to: Size, visit: fn(Triangle)) {
+  palette = @palettes[form.palette]
+  form.triangles.each(from, to, (_, [a, b, c, material]) => {
+    visit(Triangle { corners: [u32(a), u32(b), u32(c)], material: palette[material] })
+  })
+}
+
+pub fn Inventory.mesh_of(self, form: Form) -> Mesh {
+  var mesh = Mesh {}
+  mesh.corners.reserve_exact(form.corners.size)
+  mesh.triangles.reserve_exact(form.triangles.size)
+  form.corners.each(0, form.corners.size, (_, corner) => mesh.corners.push(corner))
+  @each_triangle(form, 0, form.triangles.size, triangle => mesh.triangles.push(triangle))
+  mesh
+}
