@@ -1,3 +1,8 @@
+import crc
+import random
+import ./obj_reader
+import ./plain_finder
+import ./plain_packed
 import ./samples
 
 test "the format, worked by hand" {
@@ -11,12 +16,17 @@ test "the format, worked by hand" {
   ]
   numbers = words.flatten().flat_map(word => word.le_bytes().list())
   body = concat(["PARTS 1\n", numbers, "\ntile\na.mtl\n"])
-  expect encode(samples.packed_city(:narrow)) == body + crc.crc32(0, body).le_bytes()
+  expect plain_packed.encode(samples.packed_city(:narrow)) == body + crc.crc32(0, body).le_bytes()
 }
 
-test "a file is as long as its size says" {
-  city = samples.packed_city(each(packed.Width.all))
-  expect encode(city).size == city.file_size()
+test "a file is the plain one, and as long as its size says, wherever it's cut" (seed: Int) {
+  var rng = random.new(seed)
+  obj = samples.obj_of(samples.town(edit rng))
+  (found, expected) = (samples.findings_of(obj), plain_finder.pack(obj_reader.read(obj).city))
+  file = samples.file_of(found.city, 1 + rng.below(200))
+  expect file == plain_packed.encode(expected.city)
+  expect file.size == found.city.file_size()
+  expect found.parts == expected.parts and found.compared == expected.compared
 }
 
 test "coordinates are narrow for as long as the city's span fits 32 bits" {

@@ -1,15 +1,13 @@
 import random
-import ./encoder { encode }
-import ./obj_reader
 import ./plain { Face }
+import ./plain_finder { add_part }
+import ./plain_packed { decode, encode }
 import ./samples { wedge }
 
-fn pack_meshes(meshes: [List<Face>]) -> Findings {
-  pack(obj_reader.read(samples.obj_of(meshes)).city)
-}
+fn pack_meshes(meshes: [List<Face>]) -> Findings { samples.findings_of(samples.obj_of(meshes)) }
 
 // The samples name each material by its number.
-fn named_faces(city: Packed, mesh: Mesh) -> List<Face> {
+fn named_faces(city: plain_packed.Packed, mesh: Mesh) -> List<Face> {
   plain.faces_of(mesh).map(face => Face {
     ..face,
     material: city.materials.names[face.material].to_int() else panic("it's a number"),
@@ -40,7 +38,7 @@ fn plain_saving(copies: [List<Face>], coordinate_size: Int) -> Int {
 test "exactly the copies that a plain search finds are shared, if that saves bytes" (seed: Int) {
   var rng = random.new(seed)
   meshes = samples.town(edit rng)
-  city = pack_meshes(meshes).city
+  city = decode(samples.file_of(pack_meshes(meshes).city))
   groups = plain_groups(meshes)
   size = city.frame.width.coordinate_size
 
@@ -56,15 +54,17 @@ test "exactly the copies that a plain search finds are shared, if that saves byt
 
 test "the saving is how much longer the file is with nothing shared" (seed: Int) {
   var rng = random.new(seed)
-  city = pack_meshes(samples.town(edit rng)).city
-  var unshared = Packed { ..city, shapes: [] }
+  found = pack_meshes(samples.town(edit rng)).city
+  file = samples.file_of(found)
+  city = decode(file)
+  var unshared = plain_packed.Packed { ..city, shapes: [] }
   for shared in city.shapes {
     for placement in shared.placements {
       add_part(edit unshared.loose, placement.place(shared.shape))
     }
   }
 
-  expect city.saving() == encode(unshared).size - encode(city).size
+  expect found.saving() == encode(unshared).size - file.size
 }
 
 test "only parts whose signatures collide are compared" {
@@ -81,5 +81,5 @@ test "a tiny shape is shared only once it has enough copies to pay" {
 
 test "vertices that no triangle uses don't widen the file" {
   text = samples.obj_of([wedge([1, 2, 3])]) + "v 0 0 99999999999\n"
-  expect pack(obj_reader.read(text).city).city.frame.width == :narrow
+  expect samples.findings_of(text).city.frame.width == :narrow
 }

@@ -57,17 +57,6 @@ pub fn bounds_of(points: [Point]) -> Bounds {
   bounds
 }
 
-// The smallest box around some meshes, each of which has a corner.
-pub fn bounds_of_all(meshes: [Mesh]) -> Bounds {
-  first = meshes.first() else return bounds_of([])
-  var bounds = bounds_of(first.corners)
-  for mesh in meshes[1..] {
-    for point in mesh.corners { bounds.include(point) }
-  }
-
-  bounds
-}
-
 fn Bounds.include(edit self, point: Point) {
   for axis in 0..3 {
     @low[axis] = min(@low[axis], point[axis])

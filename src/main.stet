@@ -57,9 +57,10 @@ fn read_model(model: cli.File) -> City {
 fn pack(model: cli.File, out: cli.File?) {
   refuse_to_overwrite(model, out)
   is_piped = out is some(file) and io.is_same_file(file.path(), "/dev/stdout")
-  findings = finder.pack(read_model(model))
+  findings = finder.pack(finder.inventory_of(read_model(model)))
   if out is some(file) {
-    io.save_or_print(file.path(), add => add(encoder.encode(findings.city)))
+    pieces = encoder.plan(findings.city)
+    output.write(file.path(), pieces.size, :checksum, i => encoder.encode(findings.city, pieces[i]))
   }
 
   // The report mustn't end up inside the packed file.

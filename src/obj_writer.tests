@@ -1,13 +1,15 @@
 import random
-import ./encoder
-import ./finder
-import ./obj_reader
-import ./packed { Packed }
+import ./packed
 import ./plain { Face }
+import ./plain_packed { Packed }
 import ./samples
 
 fn expanded(city: Packed, piece_size: Size = 5) -> Text {
-  file = packed_reader.open(:memory(encoder.encode(city)), piece_size)
+  expanded_file(plain_packed.encode(city), piece_size)
+}
+
+fn expanded_file(take bytes: List<u8>, piece_size: Size = 5) -> Text {
+  file = packed_reader.open(:memory(bytes), piece_size)
   text = plan(file, piece_size)
   List.filled_by(text.piece_count(), i => text.piece(file, i)).flatten().utf8_lossy()
 }
@@ -47,7 +49,9 @@ fn named_line(keyword: Str, name: [u8]) -> Text {
   if name.is_empty() { "{keyword}\n" } else { "{keyword} {name.utf8_lossy()}\n" }
 }
 
-fn round_trip(obj: Str) -> Text { expanded(finder.pack(obj_reader.read(obj).city).city) }
+fn round_trip(obj: Str) -> Text {
+  expanded_file(samples.file_of(samples.findings_of(obj).city))
+}
 
 // Reads what the writer writes without the program's reader. Materials are named by numbers.
 fn plain_read(obj: Str) -> List<Face> {
@@ -130,7 +134,7 @@ test "the text is the plain one, wherever it's cut into pieces" (seed: Int) {
   city.materials.names.push(["", "slate"][rng.below(2)].bytes.list())
   city.frame.origin = [-9, -9, -9]
   city.loose = any_mesh(edit rng)
-  city.shapes = List.filled_by(rng.below(5), _ => packed.Shared {
+  city.shapes = List.filled_by(rng.below(5), _ => plain_packed.Shared {
     shape: any_mesh(edit rng),
     placements: List.filled_by(rng.below(4), _ => Placement {
       turn: rng.below(24),

@@ -1,6 +1,7 @@
 // A city whose repeated shapes are stored once, and how many bytes that takes. See FORMAT.md.
 import crc
-import ./geometry { Bounds, Materials, Mesh, Point }
+import ./catalog { Inventory, PartId, Sighting }
+import ./geometry { Bounds, Mesh, Point }
 import ./turns { Placement }
 
 pub const magic = "PARTS 1\n"
@@ -32,10 +33,32 @@ pub table Width | coordinate_size: Int {
 // Positions are saved as distances from `origin`, so a city far out on a map grid is still narrow.
 pub data Frame { origin: Point, width: Width }
 
-pub data Shared { shape: Mesh, placements: List<Placement> }
+pub data Shared { shape: Mesh, copies: List<PartId> }
 
-// The corners of `loose` and the offsets of placements are in the city's own coordinates.
-pub data Packed { frame: Frame, materials: Materials, loose: Mesh, shapes: List<Shared> }
+// `turned_forms` has, for each form that was compared, the placement that makes it from its shape.
+pub data Packed {
+  frame: Frame,
+  inventory: Inventory,
+  turned_forms: List<Placement>,
+  loose: Loose,
+  shapes: List<Shared>,
+}
+
+// The parts that aren't shared, and how many corners and triangles they have in all.
+pub data Loose { parts: List<LoosePart> = [], corners: u32 = 0, triangles: u32 = 0 }
+
+pub data LoosePart { sighting: Sighting, first_corner: u32, first_triangle: u32 }
+
+pub fn Loose.add(edit self, sighting: Sighting, inventory: Inventory) {
+  @parts.push(LoosePart { sighting, first_corner: @corners, first_triangle: @triangles })
+  @corners += u32(inventory.forms[sighting.form].corners.size)
+  @triangles += u32(inventory.forms[sighting.form].triangles.size)
+}
+
+pub inline fn placement_of(part: Sighting, turned_forms: [Placement]) -> Placement {
+  Placement { turn, offset } = turned_forms[part.form]
+  Placement { turn, offset: geometry.sum(offset, part.low) }
+}
 
 pub fn frame_around(bounds: Bounds) -> Frame {
   is_narrow = bounds.extent().all(span => span <= u32.max_value())
@@ -65,14 +88,15 @@ pub fn Packed.file_size(self) -> Int {
   width = @frame.width
   header_size
     + 2 * count_size
-    + width.body_size(@loose)
-    + @shapes.sum(shared => width.shared_size(shared.shape, shared.placements.size))
-    + @materials.names.sum(name => name.size + 1)
-    + @materials.libraries.sum(name => name.size + 1)
+    + @loose.corners * width.corner_size()
+    + Int(@loose.triangles) * triangle_size
+    + @shapes.sum(shared => width.shared_size(shared.shape, shared.copies.size))
+    + @inventory.materials.names.sum(name => name.size + 1)
+    + @inventory.materials.libraries.sum(name => name.size + 1)
     + checksum_size
 }
 
 // How many bytes more the file would take if nothing were shared.
 pub fn Packed.saving(self) -> Int {
-  @shapes.sum(shared => @frame.width.saving(shared.shape, shared.placements.size))
+  @shapes.sum(shared => @frame.width.saving(shared.shape, shared.copies.size))
 }

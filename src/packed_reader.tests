@@ -1,7 +1,6 @@
-import ./encoder { encode }
 import ./geometry { max_coordinate }
-import ./packed { Packed, Shared, Width }
-import ./plain_decoder
+import ./packed { Width }
+import ./plain_packed { Packed, Shared, encode }
 import ./samples { packed_city }
 
 // Opens a file in stretches of two items, and reads all that's in it.
@@ -90,7 +89,7 @@ test "a forged file gets the plain decoder's answer" {
   for at in 8..body.size - 4 {
     cut = body[..at] + crc.crc32(0, body[..at]).le_bytes()
     for file in [0, 1, 4, 0x10, 0xff].map(byte => forged(width, at, [u8(byte)])) + [cut] {
-      expect outcome(() => decode_all(file)) == outcome(() => plain_decoder.decode(file))
+      expect outcome(() => decode_all(file)) == outcome(() => plain_packed.decode(file))
     }
   }
 }

@@ -1,6 +1,4 @@
 import random
-import ./encoder
-import ./obj_reader
 import ./samples
 
 fn plain_list<E>(city: PackedFile, add: fn([u8]) fails E) {
@@ -20,8 +18,8 @@ fn plain_list<E>(city: PackedFile, add: fn([u8]) fails E) {
 
 test "the list is the plain one, wherever it's cut into pieces" (seed: Int) {
   var rng = random.new(seed), expected = List<u8>()
-  model = obj_reader.read(samples.obj_of(samples.town(edit rng))).city
-  city = packed_reader.open(:memory(encoder.encode(finder.pack(model).city)))
+  findings = samples.findings_of(samples.obj_of(samples.town(edit rng)))
+  city = packed_reader.open(:memory(samples.file_of(findings.city)))
   plain_list(city, text => expected.extend(text))
   list = list_shapes(city, 1 + rng.below(6))
   expect List.filled_by(list.piece_count(), i => list.piece(city, i)).flatten() == expected

@@ -1,8 +1,13 @@
 // Parts for tests.
+import crc
 import random
+import ./encoder
+import ./finder
 import ./geometry { Materials, Point }
+import ./obj_reader
 import ./packed
 import ./plain { Face, Spin }
+import ./plain_packed
 import ./turns { Placement }
 
 // A tetrahedron whose fronts point outward. If its three legs differ, it has no mirror symmetry.
@@ -44,13 +49,13 @@ pub fn disguised(faces: [Face], reach: Int, edit rng: random.Rng) -> List<Face> 
 }
 
 // One loose triangle, and a shape that's placed twice.
-pub fn packed_city(width: packed.Width) -> packed.Packed {
-  packed.Packed {
+pub fn packed_city(width: packed.Width) -> plain_packed.Packed {
+  plain_packed.Packed {
     frame: packed.Frame { origin: [-1, 100, 0], width },
     materials: Materials { names: [[], copy "tile".bytes], libraries: [copy "a.mtl".bytes] },
     loose: plain.mesh_of([Face { corners: [[-1, 100, 0], [1, 100, 0], [0, 103, 0]], material: 0 }]),
     shapes: [
-      packed.Shared {
+      plain_packed.Shared {
         shape: plain.mesh_of([Face { corners: [[0, 0, 0], [0, 2, 0], [0, 0, 5]], material: 1 }]),
         placements: [
           Placement { turn: 0, offset: [9, 100, 0] },
@@ -94,4 +99,15 @@ pub fn obj_of(meshes: [List<Face>]) -> Text {
   }
 
   text
+}
+
+// What the program finds in an OBJ file.
+pub fn findings_of(obj: [u8]) -> finder.Findings {
+  finder.pack(finder.inventory_of(obj_reader.read(obj).city))
+}
+
+// The file that the program writes.
+pub fn file_of(city: packed.Packed, piece_size: Size = 100) -> List<u8> {
+  body = encoder.plan(city, piece_size).flat_map(piece => encoder.encode(city, piece))
+  body + crc.crc32(0, body).le_bytes()
 }

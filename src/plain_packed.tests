@@ -1,10 +1,66 @@
-// Reads a whole packed file in order, a number at a time, for tests to compare with.
+// Writes and reads a whole packed file in order, a number at a time, for tests to compare with.
 import crc
 import cursor { Cursor }
 import ./decoder { Damage }
 import ./geometry { Materials, Mesh, Point, Triangle, max_coordinate }
-import ./packed { Frame, Packed, Shared, Width }
+import ./packed { Frame, Width }
 import ./turns { Placement, Turn }
+
+pub data Shared { shape: Mesh, placements: List<Placement> }
+
+// The corners of `loose` and the offsets of placements are in the city's own coordinates.
+pub data Packed { frame: Frame, materials: Materials, loose: Mesh, shapes: List<Shared> }
+
+pub fn encode(city: Packed) -> List<u8> {
+  var out = List<u8>()
+  out.extend(packed.magic)
+  out.put_le32(u32(city.frame.width.coordinate_size))
+  for coordinate in city.frame.origin { out.put_le_i64(coordinate) }
+  out.put_le32(u32(city.materials.names.size))
+  out.put_le32(u32(city.shapes.size))
+  put_mesh(edit out, city.loose, city.frame)
+  for shared in city.shapes { put_shared(edit out, shared, city.frame) }
+
+  put_names(edit out, city.materials.names)
+  put_names(edit out, city.materials.libraries)
+  out.put_le32(crc.crc32(0, out))
+  out
+}
+
+fn put_shared(edit out: List<u8>, shared: Shared, frame: Frame) {
+  put_mesh(edit out, shared.shape, Frame { origin: [0; 3], width: frame.width })
+  out.put_le32(u32(shared.placements.size))
+  for placement in shared.placements {
+    out.put_le32(u32(placement.turn))
+    put_point(edit out, placement.offset, frame)
+  }
+}
+
+fn put_mesh(edit out: List<u8>, mesh: Mesh, frame: Frame) {
+  out.put_le32(u32(mesh.corners.size))
+  out.put_le32(u32(mesh.triangles.size))
+  for corner in mesh.corners { put_point(edit out, corner, frame) }
+  for triangle in mesh.triangles {
+    for corner in triangle.corners { out.put_le32(corner) }
+    out.put_le32(triangle.material)
+  }
+}
+
+fn put_point(edit out: List<u8>, point: Point, frame: Frame) {
+  for distance in geometry.difference(point, frame.origin) {
+    match frame.width {
+      :narrow => out.put_le32(u32(distance))
+      :wide => out.put_le64(u64(distance))
+    }
+  }
+}
+
+fn put_names(edit out: List<u8>, names: [List<u8>]) {
+  for name in names {
+    out.extend(name)
+    out.push('\n')
+  }
+}
 
 pub fn decode(file: [u8]) -> Packed fails Damage {
   if not file.starts_with(packed.magic) { fail :not_packed }
