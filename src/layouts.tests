@@ -1,0 +1,63 @@
+import ./obj_lines
+
+fn padded(line: [u8]) -> List<u8> { line + [u8('7'); row_size] }
+
+// What the plain reader makes of a line, with the numbers of a face as they're written.
+fn plain_numbers(line: [u8]) -> Numbers? {
+  body = try line.strip_suffix("\n")
+  (keyword, rest) = obj_lines.split_keyword(body.strip_suffix("\r") else body)
+  if keyword is ['v'] {
+    [x, y, z] = obj_lines.read_vertex(rest) catch _ { return none }
+    return [x, y, z, 0]
+  }
+
+  if keyword is not ['f'] { return none }
+  _ = obj_lines.read_face(rest, 1 << 30, 1 << 30) catch _ { return none }
+  [a, b, c, ..] =
+    rest.words().filter_map(word => word.cut('/').0.cut('#').0.to_int()) else return none
+  [a, b, c, 0]
+}
+
+test "a line with any byte changed fits only if the plain reader gives the same numbers" {
+  line = each(
+    "v 1 -2 +3\n",
+    "v 412345678 5812345678 -1234567890123456\r\n",
+    " v\t10.000  -0.0 007. # 12\n",
+    "f 12345678 987654321 7\n",
+    "f -1 -10 -234#5\n",
+    "f 1/4 22//7 -3/-1/-1\r\n",
+  ).bytes
+  layout = layout_of(line, if line.has('v') { :vertex } else { :face }) else panic("it's short")
+  expect layout.fits(padded(line), 0)
+  for at in 0..line.size {
+    for byte in "0159/:-. \n\rx".bytes {
+      var text = padded(line)
+      text[at] = byte
+      if layout.fits(text, 0) {
+        expect plain_numbers(text[..line.size]) == layout.numbers(text, 0)
+      }
+    }
+  }
+}
+
+test "long lines and long numbers have no layout" {
+  expect layout_of("v 1 2 12345678901234567\n", :vertex) is none
+  expect layout_of("f 1 2 1000000000\n", :face) is none
+  expect layout_of("v 1 2 3".pad_end(64) + "\n", :vertex) is none
+  expect layout_of("v 1 2 3".pad_end(63) + "\n", :vertex) is not none
+}
+
+test "a learned layout is found for lines that differ only in their numbers" {
+  var known = Layouts()
+  for (line, kind) in [
+    ("v 1 20 3\n", Kind.vertex),
+    ("usemtl tile1\n", :material(1)),
+    ("usemtl tile2\n", :material(2)),
+  ] {
+    known.learn(padded(line), 0, line.size, kind)
+  }
+
+  expect known.find(padded("v 9 99 0\n"), 0)?.kind == :vertex
+  expect known.find(padded("usemtl tile1\n"), 0)?.kind == :material(1)
+  expect known.find(padded(each("v 10 2 3\n", "f 1 20 3\n", "usemtl tile3\n", "")), 0) is none
+}
