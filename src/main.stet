@@ -6,6 +6,7 @@ import ./decoder
 import ./encoder
 import ./finder
 import ./geometry { City }
+import ./obj_checker
 import ./obj_reader
 import ./obj_writer
 import ./output
@@ -43,7 +44,7 @@ fn refuse_to_overwrite(input: cli.File, out: cli.File?) {
 }
 
 fn read_model(model: cli.File) -> City {
-  reading = obj_reader.read(read_input(model)) catch obj_reader.BadLine { number, problem } {
+  reading = obj_reader.read(read_input(model)) catch obj_checker.BadLine { number, problem } {
     fail BadInput { message: "line {number}: {problem.message}" }
   }
 

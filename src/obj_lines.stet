@@ -12,6 +12,45 @@ pub table Problem | message: Str {
   too_large       | "the model has more than a billion vertices or triangles"
 }
 
+pub const byte_order_mark: [u8; 3] = [0xef, 0xbb, 0xbf]
+
+pub type Line =
+  | vertex(Point)
+  | face([u32; 3])
+  | start_mesh
+  | use_material([u8])
+  | add_library([u8])
+  | shading
+  | nothing
+
+// Reads a line that has no line feed. `look_up` returns none for a vertex that doesn't exist.
+pub inline fn read_line(line: [u8], look_up: fn(Int) -> u32?) -> Line fails Problem {
+  (keyword, rest) = split_keyword(without_return(line))
+  match keyword {
+    ['v'] => :vertex(read_vertex(rest))
+    ['f'] => :face(read_corners(rest, look_up))
+    else => read_other_line(keyword, rest)
+  }
+}
+
+pub inline fn without_return(line: [u8]) -> [u8] {
+  if line.last() == '\r' { line[..line.size - 1] } else { line }
+}
+
+fn read_other_line(keyword: [u8], rest: [u8]) -> Line fails Problem {
+  // A file whose lines end with CR alone would otherwise be read as one long comment or name.
+  if keyword.has('\r') or rest.has('\r') { fail :stray_return }
+  if keyword.is_empty() or keyword[0] == '#' { return :nothing }
+  match keyword.utf8() else fail :unknown_keyword {
+    "o" | "g" => :start_mesh
+    "usemtl" => :use_material(rest.trim())
+    "mtllib" => :add_library(rest.trim())
+    "vt" | "vn" => :shading
+    "s" => :nothing
+    else => fail :unknown_keyword
+  }
+}
+
 // Returns the line's first word, and what follows it.
 pub inline fn split_keyword(line: [u8]) -> ([u8], [u8]) {
   start = skip_blanks(line, 0)
@@ -40,6 +79,15 @@ pub fn read_vertex(text: [u8]) -> Point {
 // Reads what follows "f", and returns indexes from 0. The file counts its vertices from 1, or with
 // a negative number, backward through the `earlier` ones that are above this line.
 pub fn read_face(text: [u8], earlier: Int, vertex_count: Int) -> [u32; 3] {
+  read_corners(text, number => vertex_index(number, earlier, vertex_count))
+}
+
+pub fn vertex_index(number: Int, earlier: Int, vertex_count: Int) -> u32? {
+  index = if number < 0 { earlier + number } else { number - 1 }
+  if 0 <= index < vertex_count { u32(index) } else { none }
+}
+
+inline fn read_corners(text: [u8], look_up: fn(Int) -> u32?) -> [u32; 3] {
   var corners = [u32(0); 3], at = 0
   for corner in 0..3 {
     number = read_number(text, edit at, :bad_face, :missing_vertex)
@@ -50,9 +98,7 @@ pub fn read_face(text: [u8], earlier: Int, vertex_count: Int) -> [u32; 3] {
     }
 
     if not ends_word(text, at) { fail Problem.bad_face }
-    index = if number < 0 { earlier + number } else { number - 1 }
-    if not 0 <= index < vertex_count { fail Problem.missing_vertex }
-    corners[corner] = u32(index)
+    corners[corner] = look_up(number) else fail Problem.missing_vertex
   }
 
   if not ends_line(text, at) { fail Problem.polygon }

@@ -2,9 +2,8 @@
 // cores. A first pass counts each piece's lines and vertices, so that the second can number them.
 import parallel
 import ./geometry { City, Point, Triangle, max_count }
+import ./obj_checker { BadLine }
 import ./obj_lines { Problem, read_face, read_vertex, split_keyword }
-
-pub data BadLine { number: Int, problem: Problem }
 
 // `dropped_shading` says whether the file had texture coordinates or normals, which aren't kept.
 pub data Reading { city: City, dropped_shading: Bool }

@@ -111,3 +111,49 @@ pub fn file_of(city: packed.Packed, piece_size: Size = 100) -> List<u8> {
   body = encoder.plan(city, piece_size).flat_map(piece => encoder.encode(city, piece))
   body + crc.crc32(0, body).le_bytes()
 }
+
+// Lines of every kind in any order. A face mostly names vertices of its own object.
+pub fn jumble(edit rng: random.Rng, has_mistakes: Bool = false) -> List<u8> {
+  others = [
+    "", "# note", "s 1", "vt 0.5 1", "mtllib a", "mtllib b", "usemtl", "usemtl 1", "usemtl 2", "g",
+  ]
+  mistakes = [
+    "v 1 2", "f 0 1 1", "f -0 1 1", "f 1 1 99", "f -99 1 x", "f 1 1 1 1", "l 1 2", "o \r ",
+  ]
+  (east, ending) = ([0, 9, -1, 99_999_999, 1 << 55][rng.below(5)], ["\n", "\r\n"][rng.below(2)])
+  reaches_far = rng.below(4) == 0
+  counts = List.filled_by(rng.below(6), _ => 1 + rng.below(5))
+  var text = if rng.below(8) == 0 { "\u{feff}" } else { "" }, written = 0
+  for count in counts {
+    var lines = List.filled_by(count, _ => "v {east + rng.below(3)} {rng.below(2)} 0")
+    lines.insert([0, count][rng.below(2)], "o part")
+    written += count
+    for _ in 0..rng.below(5) {
+      [a, b, c] = plain.map_three([0; 3], _ => {
+        back = 1 + rng.below(count)
+        if reaches_far {
+          1 + rng.below(counts.sum())
+        } else if rng.below(4) == 0 {
+          -back
+        } else {
+          written + 1 - back
+        }
+      })
+
+      lines.push("f {a} {b} {c}")
+    }
+
+    for _ in 0..rng.below(3) {
+      lines.insert(rng.below(lines.size + 1), others[rng.below(others.size)])
+    }
+
+    if has_mistakes and rng.below(3) == 0 {
+      lines.insert(rng.below(lines.size + 1), mistakes[rng.below(mistakes.size)])
+    }
+
+    text.add(lines.join(ending) + ending)
+  }
+
+  if rng.below(2) == 0 { _ = text.pop() }
+  text.into_bytes()
+}

@@ -1,0 +1,74 @@
+// Finds the first bad line of an OBJ file, once the reader has refused it. A first pass counts each
+// section's lines and vertices, so that the second can number them.
+import cores
+import io
+import ./geometry { max_count }
+import ./line_window { Window }
+import ./obj_lines { Problem }
+import ./source { Source }
+
+pub data BadLine { number: Int, problem: Problem }
+
+data Counts { lines: Int = 0, vertices: Int = 0, triangles: Int = 0 }
+
+pub fn check(input: Source, section_size: Size) fails BadLine | io.Error {
+  starts = List.filled_by(input.size().ceil_div(section_size), i => i * section_size)
+  var total = Counts {}, sections = List<(Int, Counts)>()
+  for i, counts in cores.map(starts, start => count_lines(input, start, section_size)) {
+    sections.push((starts[i], total))
+    total.lines += counts.lines
+    total.vertices += counts.vertices
+    total.triangles += counts.triangles
+  }
+
+  if max(total.vertices, total.triangles) > max_count {
+    fail BadLine { number: total.lines, problem: :too_large }
+  }
+
+  _ = cores.map(
+    sections,
+    ((start, above)) => check_lines(input, start, section_size, above, total.vertices),
+  )
+}
+
+// Calls `visit` with each line that begins in a section, without its line feed.
+inline fn each_line<E>(input: Source, start: Size, size: Size, visit: fn([u8]) fails E | io.Error)
+    fails E | io.Error {
+  limit = min(start + size, input.size())
+  var window = Window(min(size, 1 << 17))
+  window.seek(start)
+  while window.advance(input, limit) {
+    var at = window.start
+    while at < window.end and window.line_offset(at) < limit {
+      end = at + window.text[at..].find_or_end('\n')
+      visit(window.text[at..end])
+      at = end + 1
+    }
+  }
+}
+
+fn count_lines(input: Source, start: Size, size: Size) -> Counts {
+  var counts = Counts {}
+  each_line(input, start, size, line => {
+    counts.lines += 1
+    (keyword, _) = obj_lines.split_keyword(obj_lines.without_return(line))
+    if keyword is ['v'] { counts.vertices += 1 } else if keyword is ['f'] { counts.triangles += 1 }
+  })
+
+  counts
+}
+
+fn check_lines(input: Source, start: Size, size: Size, above: Counts, vertex_count: Int) {
+  var done = above
+  each_line(input, start, size, text => {
+    done.lines += 1
+    line = obj_lines.read_line(
+      text,
+      number => obj_lines.vertex_index(number, done.vertices, vertex_count),
+    ) catch problem {
+      fail BadLine { number: done.lines, problem }
+    }
+
+    if line is :vertex(_) { done.vertices += 1 }
+  })
+}
