@@ -1,20 +1,7 @@
 import ./plain
-import ./samples { wedge }
+import ./samples { placed_parts, wedge }
 
 fn Catalog.add(edit self, part: Mesh) { @record(@identify(part.corners, part.triangles)) }
-
-fn placed_parts(inventory: Inventory) -> List<Mesh> {
-  var parts = List<Mesh>()
-  inventory.each_part((id, form) => {
-    mesh = inventory.mesh_of(inventory.forms[form])
-    parts.push(Mesh {
-      ..mesh,
-      corners: mesh.corners.map(corner => geometry.sum(corner, inventory.part(id).low)),
-    })
-  })
-
-  parts
-}
 
 fn moved_wedge(legs: Point, material: Int, east: Int) -> Mesh {
   plain.mesh_of(plain.moved(wedge(legs, material), ([x, y, z]) => [x + east, y - 5, z]))

@@ -1,6 +1,6 @@
 import crc
 import random
-import ./obj_reader
+import ./plain_reader
 import ./plain_finder
 import ./plain_packed
 import ./samples
@@ -22,7 +22,7 @@ test "the format, worked by hand" {
 test "a file is the plain one, and as long as its size says, wherever it's cut" (seed: Int) {
   var rng = random.new(seed)
   obj = samples.obj_of(samples.town(edit rng))
-  (found, expected) = (samples.findings_of(obj), plain_finder.pack(obj_reader.read(obj).city))
+  (found, expected) = (samples.findings_of(obj), plain_finder.pack(plain_reader.read(obj).city))
   file = samples.file_of(found.city, 1 + rng.below(200))
   expect file == plain_packed.encode(expected.city)
   expect file.size == found.city.file_size()

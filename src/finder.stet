@@ -1,24 +1,14 @@
 // Finds the parts of a city that are copies of each other, and shares those that save bytes.
 import parallel
 import ./catalog { Catalog, Inventory, PartId, Sighting }
-import ./geometry { City, Mesh }
+import ./geometry { Mesh }
 import ./packed { Loose, Packed, Shared, Width }
-import ./parts
 import ./signature
 import ./standard
 import ./turns { Placement }
 
 // `compared` is how many of the parts had a signature that collided.
 pub data Findings { city: Packed, parts: Size, compared: Size }
-
-pub fn inventory_of(take city: City) -> Inventory {
-  var seen = Catalog(), inventory = Inventory(city.materials)
-  for part in take parts.split(city) { seen.record(seen.identify(part.corners, part.triangles)) }
-  batches = seen.take_batches()
-  inventory.add_catalog(seen, List.filled_by(city.materials.names.size, i => u32(i)))
-  inventory.add_batches(0, batches)
-  inventory
-}
 
 pub fn pack(take inventory: Inventory) -> Findings {
   // A shape is shared only when that saves bytes, so never when it has no second copy.

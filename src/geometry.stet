@@ -29,14 +29,6 @@ pub Mesh is Ordered
 // `libraries` are the files that say what the materials look like.
 pub data Materials { names: List<List<u8>> = [], libraries: List<List<u8>> = [] }
 
-// A model as it was read. `mesh_starts` has the index of each mesh's first triangle.
-pub data City {
-  vertices: List<Point> = [],
-  triangles: List<Triangle> = [],
-  mesh_starts: List<Int> = [],
-  materials: Materials = Materials {},
-}
-
 // Whether a point can be turned, and added to another such point, without overflow.
 pub spec fn is_small(point: Point) -> Bool {
   every axis in 0..3 { point[axis].abs() <= 3 * max_coordinate }

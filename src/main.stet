@@ -1,18 +1,18 @@
-// The command line and the files. The other modules only compute.
+// The command line. source.stet reads the files, and output.stet writes them.
 import cli
 import io
 import system
+import ./catalog { Inventory }
 import ./decoder
 import ./encoder
 import ./finder
-import ./geometry { City }
 import ./obj_checker
-import ./obj_reader
 import ./obj_writer
 import ./output
 import ./packed_reader
 import ./report
 import ./source
+import ./survey
 
 // Finds the repeated parts of a city model, and stores each of them once.
 type Command =
@@ -37,14 +37,12 @@ data BadInput { message: Text }
 
 data OutputIsInput {}
 
-fn read_input(file: cli.File) -> List<u8> { io.reader(file.path()).read_all() }
-
 fn refuse_to_overwrite(input: cli.File, out: cli.File?) {
   if out is some(file) and io.is_same_file(input.path(), file.path()) { fail OutputIsInput {} }
 }
 
-fn read_model(model: cli.File) -> City {
-  reading = obj_reader.read(read_input(model)) catch obj_checker.BadLine { number, problem } {
+fn read_model(model: cli.File) -> Inventory {
+  reading = survey.survey(source.open(model.path())) catch obj_checker.BadLine { number, problem } {
     fail BadInput { message: "line {number}: {problem.message}" }
   }
 
@@ -52,13 +50,13 @@ fn read_model(model: cli.File) -> City {
     io.print_error("partfinder: warning: texture coordinates and normals aren't kept")
   }
 
-  take reading.city
+  take reading.inventory
 }
 
 fn pack(model: cli.File, out: cli.File?) {
   refuse_to_overwrite(model, out)
   is_piped = out is some(file) and io.is_same_file(file.path(), "/dev/stdout")
-  findings = finder.pack(finder.inventory_of(read_model(model)))
+  findings = finder.pack(read_model(model))
   if out is some(file) {
     pieces = encoder.plan(findings.city)
     output.write(file.path(), pieces.size, :checksum, i => encoder.encode(findings.city, pieces[i]))

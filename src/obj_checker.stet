@@ -59,16 +59,16 @@ fn count_lines(input: Source, start: Size, size: Size) -> Counts {
 }
 
 fn check_lines(input: Source, start: Size, size: Size, above: Counts, vertex_count: Int) {
-  var done = above
+  var lines = above.lines, vertices = above.vertices
   each_line(input, start, size, text => {
-    done.lines += 1
+    lines += 1
     line = obj_lines.read_line(
       text,
-      number => obj_lines.vertex_index(number, done.vertices, vertex_count),
+      number => obj_lines.vertex_index(number, vertices, vertex_count),
     ) catch problem {
-      fail BadLine { number: done.lines, problem }
+      fail BadLine { number: lines, problem }
     }
 
-    if line is :vertex(_) { done.vertices += 1 }
+    if line is :vertex(_) { vertices += 1 }
   })
 }

@@ -1,5 +1,5 @@
 import random
-import ./obj_reader
+import ./plain_reader
 import ./samples
 
 fn bad_line_in(text: [u8], section_size: Size) -> BadLine? {
@@ -11,7 +11,7 @@ test "the first bad line is the one that the plain reader finds" (seed: Int) {
   var rng = random.new(seed)
   text = samples.jumble(edit rng, has_mistakes: true)
   var expected: BadLine? = none
-  _ = obj_reader.read(text) catch line { expected = line }
+  _ = plain_reader.read(text) catch line { expected = line }
   expect bad_line_in(text, 1 + rng.below(60)) == expected
 }
 

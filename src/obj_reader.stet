@@ -1,150 +1,293 @@
-// Reads a Wavefront OBJ file. The text is cut into pieces of whole lines, which are read on all
-// cores. A first pass counts each piece's lines and vertices, so that the second can number them.
-import parallel
-import ./geometry { City, Point, Triangle, max_count }
-import ./obj_checker { BadLine }
-import ./obj_lines { Problem, read_face, read_vertex, split_keyword }
+// Reads one section of a Wavefront OBJ file, a block at a time.
+//
+// Most files give each object's vertices and then its faces. So a block ends after a face if both a
+// vertex and the start of a mesh come before the next one. A section has the blocks that follow
+// such a face in its range of bytes, and the first section has the first block too.
+import io
+import ./geometry { max_count }
+import ./layouts { Layout, Layouts, row_size }
+import ./line_window { Window }
+import ./obj_lines
+import ./source { Source }
 
-// `dropped_shading` says whether the file had texture coordinates or normals, which aren't kept.
-pub data Reading { city: City, dropped_shading: Bool }
+// x, y, z and a 0, which fills up a vector.
+pub type Vertex = [Int; 4]
 
-data Counts { lines: Int = 0, vertices: Int = 0, triangles: Int = 0 }
+// Three vertices and a material.
+pub type Face = [u32; 4]
 
-// A line that's about the triangles after it, which may be in later pieces.
-type Directive = start_mesh | use_material(List<u8>) | add_library(List<u8>)
+// A face's vertex is first kept as the file's own number. If that's negative, it's kept as its
+// index in the block, plus this.
+const relative_mark = 3 << 30
 
-// Each directive comes with the number of triangles that are above it in the whole file.
-data Piece {
-  vertices: List<Point> = [],
-  triangles: List<Triangle> = [],
-  directives: List<(Int, Directive)> = [],
+// A section can't know which material is in use at its start.
+pub type Paint = named(List<u8>) | in_use_at(offset: Size)
+
+// The file has a bad line, or is too large. obj_checker.stet says which.
+pub data Refused {}
+
+// `new_paints` are those of the section's faces that no earlier face of this reader had.
+pub data Section {
+  new_paints: List<u32> = [],
+  last_paint: u32? = none,
+  libraries: Set<List<u8>> = Set(),
   has_shading: Bool = false,
 }
 
-const byte_order_mark: [u8; 3] = [0xef, 0xbb, 0xbf]
-
-pub fn read(text: [u8], piece_size: Size = 1 << 20) -> Reading fails BadLine {
-  texts = cut_into_pieces(text.strip_prefix(byte_order_mark) else text, piece_size)
-  var total = Counts {}, above = List<Counts>()
-  for counts in parallel.map(texts, piece => count_lines(piece)) {
-    above.push(total)
-    total.lines += counts.lines
-    total.vertices += counts.vertices
-    total.triangles += counts.triangles
-  }
-
-  if max(total.vertices, total.triangles) > max_count {
-    fail BadLine { number: total.lines, problem: :too_large }
-  }
-
-  pieces = parallel.filled_by(texts.size, i => read_piece(texts[i], above[i], total.vertices))
-  dropped_shading = pieces.any(piece => piece.has_shading)
-  Reading { city: join(pieces, total), dropped_shading }
+// The lists are longer than their counts, so that there's room to write in.
+pub type Block {
+  vertex_room: List<Vertex> = [],
+  vertex_count: Size = 0,
+  face_room: List<Face> = [],
+  face_count: Size = 0,
+  pub readonly mesh_starts: List<Size> = [],
 }
 
-fn cut_into_pieces(text: [u8], piece_size: Size) -> List<[u8]> {
-  var pieces = List<[u8]>(), start = 0
-  while start < text.size {
-    least = min(start + piece_size, text.size)
-    end = min(least + text[least..].find_or_end('\n') + 1, text.size)
-    pieces.push(text[start..end])
-    start = end
+pub fn Block.vertices(self) -> [Vertex] { @vertex_room[..@vertex_count] }
+
+pub fn Block.faces(self) -> [Face] { @face_room[..@face_count] }
+
+// The least positive vertex number that a face has.
+pub simd fn Block.least_number(self) -> Size? {
+  var least = [u32.max_value(); 4]
+  for face in @faces() {
+    for k in 0..4 { least[k] = min(least[k], face[k]) }
   }
 
-  pieces
+  number = min(least[0], min(least[1], least[2]))
+  if number <= max_count { number } else { none }
 }
 
-// Calls `visit` with each line, without its LF or CR LF.
-inline fn each_line<E>(text: [u8], visit: fn([u8]) fails E) {
-  var start = 0
-  while start < text.size {
-    end = start + text[start..].find_or_end('\n')
-    visit(text[start..if end > start and text[end - 1] == '\r' { end - 1 } else { end }])
-    start = end + 1
+// Turns the faces' vertices into indexes, given the file's number for the block's first vertex.
+// Returns false if any is outside the block.
+pub simd fn Block.resolve(edit self, first_number: u32) -> Bool {
+  firsts = [first_number, first_number, first_number, 0]
+  var most = [u32(0); 4]
+  for edit face in @face_room[..@face_count] {
+    var row = face
+    for k in 0..4 {
+      row[k] -%= if row[k] >= 1 << 31 { relative_mark } else { firsts[k] }
+    }
+
+    for k in 0..4 { most[k] = max(most[k], row[k]) }
+    face = row
   }
+
+  @face_count == 0 or max(most[0], max(most[1], most[2])) < @vertex_count
 }
 
-fn count_lines(text: [u8]) -> Counts {
-  var counts = Counts {}
-  each_line(text, line => {
-    counts.lines += 1
-    (keyword, _) = split_keyword(line)
-    if keyword is ['v'] { counts.vertices += 1 } else if keyword is ['f'] { counts.triangles += 1 }
-  })
+// What a core keeps from one section to the next. A face's material is an index into `paints`.
+pub type Reader { window: Window, layouts: Layouts = Layouts(), state: State = State {} }
 
-  counts
+type State {
+  block: Block = Block {},
+  paints: Map<Paint, u32> = Map(),
+  is_paint_used: List<Bool> = [],
+  paint: u32 = 0,
+  section: Section = Section {},
+  gap: Gap = Gap {},
+  is_skipping: Bool = false,  // The block began in an earlier section.
 }
 
-fn read_piece(text: [u8], above: Counts, vertex_count: Int) -> Piece fails BadLine {
-  var piece = Piece {}, number = above.lines
-  each_line(text, line => {
-    number += 1
-    (keyword, rest) = split_keyword(line)
-    match keyword {
-      ['v'] => piece.vertices.push(read_vertex(rest))
-      ['f'] => {
-        corners = read_face(rest, above.vertices + piece.vertices.size, vertex_count)
-        piece.triangles.push(Triangle { corners, material: 0 })
+// What has come since the last face. `face_offset` is where that face is in the file.
+data Gap { face_offset: Size? = none, first_vertex: Size = 0, starts_mesh: Bool = true }
+
+pub fn Reader.new(window_size: Size) -> Reader { Reader { window: Window(window_size) } }
+
+pub fn Reader.paints(self) -> List<Paint> { @state.paints.keys() }
+
+// Reads the section from offset `from` up to `to`, and calls `visit` with each of its blocks.
+// Unless it `may_cut`, all that follows `from` is one block.
+pub fn Reader.read<E>(
+  edit self,
+  input: Source,
+  from: Size,
+  to: Size,
+  may_cut: Bool,
+  visit: fn(edit Block) fails E | Refused | io.Error,
+) -> Section fails E | Refused | io.Error {
+  @state.begin(from)
+  @window.seek(from)
+  while @window.advance(
+    input,
+    if @state.is_skipping and @state.gap.face_offset is none { to } else { input.size() },
+  ) {
+    var at = @window.start
+    while @read_until_cut(edit at, may_cut) {
+      is_last = @state.is_past(to)
+      @state.end_block(@state.gap.first_vertex, visit)
+      if is_last { return @state.section }
+    }
+
+    if @state.is_skipping and @state.is_past(to) { break }
+  }
+
+  @state.end_block(@state.block.vertex_count, visit)
+  @state.section
+}
+
+// Returns true if it stops at the first face of another block, and false at the end of the window.
+simd fn Reader.read_until_cut(edit self, edit position: Size, may_cut: Bool) -> Bool fails Refused {
+  text = @window.text[..@window.end + row_size]
+  var at = position
+  while at < @window.end {
+    layout = @layouts.find(text, at) else {
+      position = at
+      at = read_new_line(@window, at, may_cut, edit @layouts, edit @state) else return true
+      continue
+    }
+
+    match layout.kind {
+      :vertex => at = @state.block.read_vertices(text, at, layout)
+      :face => {
+        position = at
+        if may_cut and @state.is_at_cut() { return true }
+        @state.begin_faces()
+        at = @state.block.read_faces(text, at, layout, @state.paint)
+        @state.end_faces(@window.offset + at - layout.size)
       }
-      else => piece.read_other_line(keyword, rest, above.triangles + piece.triangles.size)
-    }
-  }) catch problem {
-    fail BadLine { number, problem }
-  }
-
-  piece
-}
-
-fn Piece.read_other_line(edit self, keyword: [u8], rest: [u8], triangles_above: Int) {
-  // A file whose lines end with CR alone would otherwise be read as one long comment or name.
-  if keyword.has('\r') or rest.has('\r') { fail Problem.stray_return }
-  if keyword.is_empty() or keyword[0] == '#' { return }
-  match keyword.utf8() else fail Problem.unknown_keyword {
-    "o" | "g" => @directives.push((triangles_above, :start_mesh))
-    "usemtl" => @directives.push((triangles_above, :use_material(copy rest.trim())))
-    "mtllib" => @directives.push((triangles_above, :add_library(copy rest.trim())))
-    "vt" | "vn" => @has_shading = true
-    "s" => {}
-    else => fail Problem.unknown_keyword
-  }
-}
-
-fn join(take pieces: List<Piece>, total: Counts) -> City {
-  var city = City {}, directives = List<(Int, Directive)>()
-  city.vertices.reserve_exact(total.vertices)
-  city.triangles.reserve_exact(total.triangles)
-  for piece in take pieces {
-    city.vertices.extend(piece.vertices)
-    city.triangles.extend(piece.triangles)
-    directives.append(take piece.directives)
-  }
-
-  apply_directives(edit city, directives)
-  city
-}
-
-// Gives each triangle its material and its mesh. A material or a mesh with no triangles is left
-// out.
-fn apply_directives(edit city: City, directives: [(Int, Directive)]) {
-  var numbers = Map<List<u8>, u32>(), libraries = Set<List<u8>>()
-  var material = List<u8>(), is_new_mesh = true, start = 0
-  for i in 0..=directives.size {
-    end = if i < directives.size { directives[i].0 } else { city.triangles.size }
-    if start < end {
-      if is_new_mesh { city.mesh_starts.push(start) }
-      next_number = u32(numbers.size)
-      number = numbers.get_or_insert(material, next_number)
-      for edit triangle in city.triangles[start..end] { triangle.material = number }
-      (is_new_mesh, start) = (false, end)
-    }
-
-    (_, directive) = directives.get(i) else break
-    match directive {
-      :start_mesh => is_new_mesh = true
-      :use_material(name) => material = name
-      :add_library(name) => libraries.add(name)
+      :material(paint) => (@state.paint, at) = (paint, at + layout.size)
+      :shading => (@state.section.has_shading, at) = (true, at + layout.size)
     }
   }
 
-  city.materials = geometry.Materials { names: numbers.keys(), libraries: libraries.keys() }
+  false
+}
+
+// Reads a line that fits no layout, and returns where it ends, or none if a block ends before it.
+fn read_new_line(
+  window: Window,
+  at: Size,
+  may_cut: Bool,
+  edit known: Layouts,
+  edit state: State,
+) -> Size? fails Refused {
+  text = window.text
+  end = at + text[at..].find_or_end('\n') + 1
+  line = obj_lines.read_line(text[at..end - 1], number => state.block.kept_number(number)) catch _ {
+    fail Refused {}
+  }
+
+  match line {
+    :vertex([x, y, z]) => {
+      make_room(edit state.block.vertex_room, state.block.vertex_count, [0; 4])
+      state.block.vertex_room[state.block.vertex_count] = [x, y, z, 0]
+      state.block.vertex_count += 1
+      known.learn(text, at, end, :vertex)
+    }
+    :face([a, b, c]) => {
+      if may_cut and state.is_at_cut() { return none }
+      state.begin_faces()
+      make_room(edit state.block.face_room, state.block.face_count, [0; 4])
+      state.block.face_room[state.block.face_count] = [a, b, c, state.paint]
+      state.block.face_count += 1
+      state.end_faces(window.line_offset(at))
+      known.learn(text, at, end, :face)
+    }
+    :use_material(name) => {
+      state.use_paint(:named(copy name))
+      known.learn(text, at, end, :material(state.paint))
+    }
+    :shading => {
+      state.section.has_shading = true
+      known.learn(text, at, end, :shading)
+    }
+    :start_mesh => state.gap.starts_mesh = true
+    :add_library(name) => state.section.libraries.add(copy name)
+    :nothing => {}
+  }
+
+  end
+}
+
+fn Block.kept_number(self, number: Int) -> u32? {
+  if number == 0 or max(number.abs(), @vertex_count) > max_count { return none }
+  u32(if number < 0 { relative_mark + @vertex_count + number } else { number })
+}
+
+inline fn make_room<T: Plain>(edit items: List<T>, count: Size, filler: T) {
+  if count == items.size { items.grow_by(256, filler) }
+}
+
+// Reads lines for as long as they fit the layout, and returns where they end.
+inline fn Block.read_vertices(edit self, text: [u8], from: Size, layout: Layout) -> Size {
+  make_room(edit @vertex_room, @vertex_count, [0; 4])
+  edit room = @vertex_room[..]
+  var at = from, count = @vertex_count
+  while count < room.size and at < text.size - row_size and layout.fits(text, at) {
+    room[count] = layout.numbers(text, at)
+    count += 1
+    at += layout.size
+  }
+
+  @vertex_count = count
+  at
+}
+
+inline fn Block.read_faces(edit self, text: [u8], from: Size, layout: Layout, paint: u32) -> Size {
+  make_room(edit @face_room, @face_count, [0; 4])
+  var added = [0, 0, 0, Int(paint)]
+  for k in 0..4 {
+    added[k] |= layout.signs[k] & (relative_mark + @vertex_count)
+  }
+
+  edit room = @face_room[..]
+  var at = from, count = @face_count
+  while count < room.size and at < text.size - row_size and layout.fits(text, at) {
+    numbers = layout.numbers(text, at)
+    var face = [u32(0); 4]
+
+    // This fits, in any block that `end_block` doesn't refuse.
+    for k in 0..4 { face[k] = u32.wrap(numbers[k] +% added[k]) }
+    room[count] = face
+    count += 1
+    at += layout.size
+  }
+
+  @face_count = count
+  at
+}
+
+fn State.begin(edit self, offset: Size) {
+  (@block.vertex_count, @block.face_count) = (0, 0)
+  @block.mesh_starts.clear()
+  (@section, @gap, @is_skipping) = (Section {}, Gap {}, offset > 0)
+  @use_paint(:in_use_at(offset))
+}
+
+fn State.use_paint(edit self, take paint: Paint) {
+  next_number = u32(@paints.size)
+  @paint = @paints.get_or_insert(paint, next_number)
+  @is_paint_used.grow_to(@paints.size, false)
+}
+
+fn State.is_at_cut(self) -> Bool {
+  @gap.starts_mesh and @block.face_count > 0 and @block.vertex_count > @gap.first_vertex
+}
+
+fn State.is_past(self, end: Size) -> Bool { @gap.face_offset is some(offset) and offset >= end }
+
+inline fn State.begin_faces(edit self) {
+  if @gap.starts_mesh { @block.mesh_starts.push(@block.face_count) }
+  if @is_skipping { return }
+  if not replace(edit @is_paint_used[@paint], true) { @section.new_paints.push(@paint) }
+  @section.last_paint = @paint
+}
+
+inline fn State.end_faces(edit self, face_offset: Size) {
+  @gap = Gap { face_offset, first_vertex: @block.vertex_count, starts_mesh: false }
+}
+
+// The vertices after the first `vertex_count` stay, and begin the next block.
+inline fn State.end_block<E>(
+  edit self,
+  vertex_count: Size,
+  visit: fn(edit Block) fails E | Refused | io.Error,
+) fails E | Refused | io.Error {
+  later = replace(edit @block.vertex_count, vertex_count) - vertex_count
+  if max(vertex_count, @block.face_count) > max_count { fail Refused {} }
+  if not replace(edit @is_skipping, false) { visit(edit @block) }
+  @block.vertex_room.copy_items(vertex_count, 0, later)
+  (@block.vertex_count, @block.face_count, @gap.first_vertex) = (later, 0, 0)
+  @block.mesh_starts.clear()
 }

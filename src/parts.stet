@@ -1,19 +1,30 @@
 // Separates a city into connected parts. Two triangles are connected if they're in the same mesh
 // and have a corner at the same position.
-import parallel
-import ./geometry { City, Mesh, Point, Triangle }
+import ./catalog { Catalog }
+import ./geometry { Mesh, Point, Triangle }
+import ./obj_reader { Face, Vertex }
 
-// Returns the parts in the order of their first triangles. No part has two corners at one position,
-// or a corner that none of its triangles use.
-pub fn split(city: City) -> List<Mesh> {
-  by_mesh = parallel.filled_by(city.mesh_starts.size, i => {
-    end = if i + 1 < city.mesh_starts.size { city.mesh_starts[i + 1] } else { city.triangles.size }
-    separate(weld(city.vertices, city.triangles[city.mesh_starts[i]..end]))
-  })
+pub type Splitter {}
 
-  var parts = List<Mesh>()
-  for some_parts in take by_mesh { parts.append(some_parts) }
-  parts
+pub fn Splitter.new() -> Splitter { Splitter {} }
+
+// Records the parts in the order of their first triangles. No part has two corners at one position,
+// or a corner that none of its triangles use. `mesh_starts` has the index of each mesh's first
+// face.
+pub fn Splitter.split(
+  edit self,
+  vertices: [Vertex],
+  faces: [Face],
+  mesh_starts: [Size],
+  edit seen: Catalog,
+) {
+  points: List<Point> = vertices.map(([x, y, z, _]) => [x, y, z])
+  triangles = faces.map(([a, b, c, material]) => Triangle { corners: [a, b, c], material })
+  for i, start in mesh_starts {
+    for part in separate(weld(points, triangles[start..mesh_starts.get(i + 1) else faces.size])) {
+      seen.record(seen.identify(part.corners, part.triangles))
+    }
+  }
 }
 
 const empty_slot = u32.max_value()

@@ -1,8 +1,25 @@
-import ./obj_reader
 import ./plain
+import ./plain_reader { City }
+import ./samples
+
+fn split(city: City) -> List<Mesh> {
+  var splitter = Splitter(), seen = Catalog(), inventory = catalog.Inventory(city.materials)
+  faces: List<Face> =
+    city.triangles.map(each => [each.corners[0], each.corners[1], each.corners[2], each.material])
+  splitter.split(
+    city.vertices.map(([x, y, z]) => [x, y, z, 0]),
+    faces,
+    city.mesh_starts.map(start => Size(start)),
+    edit seen,
+  )
+  batches = seen.take_batches()
+  inventory.add_catalog(seen, List.filled_by(8, i => u32(i)))
+  inventory.add_batches(0, batches)
+  samples.placed_parts(inventory)
+}
 
 fn part_sizes(obj: Str) -> List<Int> {
-  split(obj_reader.read(obj).city).map(part => part.triangles.size)
+  split(plain_reader.read(obj).city).map(part => part.triangles.size)
 }
 
 // Vertices 3 and 4 are at the same position.

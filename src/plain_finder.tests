@@ -1,16 +1,31 @@
 // Packs a city a step at a time, with every part in memory, for tests to compare with.
-import ./geometry { City, Mesh, Triangle }
+import ./geometry { Mesh, Triangle }
 import ./packed
-import ./parts
+import ./plain
 import ./plain_packed { Packed, Shared }
+import ./plain_reader { City }
 import ./signature
 import ./standard
 import ./turns { Placement }
 
 pub data Findings { city: Packed, parts: Size, compared: Size }
 
+// A part's triangles are in the order of the file, and its corners in the order of their first use.
+pub fn split(city: City) -> List<Mesh> {
+  all_faces = plain.faces_of(Mesh { corners: city.vertices, triangles: city.triangles })
+  var parts = List<Mesh>()
+  for i, start in city.mesh_starts {
+    faces = all_faces[start..city.mesh_starts.get(i + 1) else all_faces.size]
+    for part in plain.parts_of(faces) {
+      parts.push(plain.mesh_of(faces.filter(face => part.has(face))))
+    }
+  }
+
+  parts
+}
+
 pub fn pack(city: City) -> Findings {
-  all_parts = parts.split(city)
+  all_parts = split(city)
   frame = packed.frame_around(geometry.bounds_of(all_parts.flat_map(part => part.corners)))
   signatures = all_parts.map(part => signature.signature_of(part.corners, part.triangles))
   var loose = Mesh {}, groups = Map<Mesh, List<Placement>>(), shapes = List<Shared>(), compared = 0

@@ -1,13 +1,14 @@
 // Parts for tests.
 import crc
 import random
+import ./catalog { Inventory }
 import ./encoder
 import ./finder
-import ./geometry { Materials, Point }
-import ./obj_reader
+import ./geometry { Materials, Mesh, Point }
 import ./packed
 import ./plain { Face, Spin }
 import ./plain_packed
+import ./survey
 import ./turns { Placement }
 
 // A tetrahedron whose fronts point outward. If its three legs differ, it has no mirror symmetry.
@@ -103,7 +104,7 @@ pub fn obj_of(meshes: [List<Face>]) -> Text {
 
 // What the program finds in an OBJ file.
 pub fn findings_of(obj: [u8]) -> finder.Findings {
-  finder.pack(finder.inventory_of(obj_reader.read(obj).city))
+  finder.pack(survey.survey(:memory(copy obj), 300).inventory)
 }
 
 // The file that the program writes.
@@ -156,4 +157,18 @@ pub fn jumble(edit rng: random.Rng, has_mistakes: Bool = false) -> List<u8> {
 
   if rng.below(2) == 0 { _ = text.pop() }
   text.into_bytes()
+}
+
+// An inventory's parts, where they stand in the city.
+pub fn placed_parts(inventory: Inventory) -> List<Mesh> {
+  var parts = List<Mesh>()
+  inventory.each_part((id, form) => {
+    mesh = inventory.mesh_of(inventory.forms[form])
+    parts.push(Mesh {
+      ..mesh,
+      corners: mesh.corners.map(corner => geometry.sum(corner, inventory.part(id).low)),
+    })
+  })
+
+  parts
 }

@@ -34,3 +34,9 @@ pub fn Source.read(self, at: Size, size: Size) -> List<u8> fails io.Error {
     :memory(bytes) => copy bytes[at..at + size]
   }
 }
+
+// The failure for an input that gave different bytes when it was read again.
+pub fn Source.changed(self) -> io.Error {
+  :file(file, _) = self else panic("bytes in memory don't change")
+  file.error(:changed)
+}

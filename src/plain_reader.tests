@@ -1,0 +1,110 @@
+// Reads a whole OBJ file into memory, a line at a time, for tests to compare with.
+import ./geometry { Materials, Point, Triangle }
+import ./obj_checker { BadLine }
+import ./obj_lines { Problem, read_face, read_vertex, split_keyword }
+
+// `dropped_shading` says whether the file had texture coordinates or normals, which aren't kept.
+pub data Reading { city: City, dropped_shading: Bool }
+
+// A model as it was read. `mesh_starts` has the index of each mesh's first triangle.
+pub data City {
+  vertices: List<Point> = [],
+  triangles: List<Triangle> = [],
+  mesh_starts: List<Int> = [],
+  materials: Materials = Materials {},
+}
+
+// A line that's about the triangles after it.
+type Directive = start_mesh | use_material(List<u8>) | add_library(List<u8>)
+
+// Each directive comes with the number of triangles that are above it.
+data Lines {
+  vertices: List<Point> = [],
+  triangles: List<Triangle> = [],
+  directives: List<(Int, Directive)> = [],
+  has_shading: Bool = false,
+}
+
+pub fn read(file: [u8]) -> Reading fails BadLine {
+  text = file.strip_prefix("\u{feff}") else file
+  lines = read_lines(text, count_vertices(text))
+  var city = City { vertices: lines.vertices, triangles: lines.triangles }
+  apply_directives(edit city, lines.directives)
+  Reading { city, dropped_shading: lines.has_shading }
+}
+
+// Calls `visit` with each line, without its LF or CR LF.
+inline fn each_line<E>(text: [u8], visit: fn([u8]) fails E) {
+  var start = 0
+  while start < text.size {
+    end = start + text[start..].find_or_end('\n')
+    visit(text[start..if end > start and text[end - 1] == '\r' { end - 1 } else { end }])
+    start = end + 1
+  }
+}
+
+fn count_vertices(text: [u8]) -> Int {
+  var count = 0
+  each_line(text, line => { count += Int(split_keyword(line).0 is ['v']) })
+  count
+}
+
+fn read_lines(text: [u8], vertex_count: Int) -> Lines fails BadLine {
+  var lines = Lines {}, number = 0
+  each_line(text, line => {
+    number += 1
+    (keyword, rest) = split_keyword(line)
+    match keyword {
+      ['v'] => lines.vertices.push(read_vertex(rest))
+      ['f'] => {
+        corners = read_face(rest, lines.vertices.size, vertex_count)
+        lines.triangles.push(Triangle { corners, material: 0 })
+      }
+      else => lines.read_other_line(keyword, rest, lines.triangles.size)
+    }
+  }) catch problem {
+    fail BadLine { number, problem }
+  }
+
+  lines
+}
+
+fn Lines.read_other_line(edit self, keyword: [u8], rest: [u8], triangles_above: Int) {
+  // A file whose lines end with CR alone would otherwise be read as one long comment or name.
+  if keyword.has('\r') or rest.has('\r') { fail Problem.stray_return }
+  if keyword.is_empty() or keyword[0] == '#' { return }
+  match keyword.utf8() else fail Problem.unknown_keyword {
+    "o" | "g" => @directives.push((triangles_above, :start_mesh))
+    "usemtl" => @directives.push((triangles_above, :use_material(copy rest.trim())))
+    "mtllib" => @directives.push((triangles_above, :add_library(copy rest.trim())))
+    "vt" | "vn" => @has_shading = true
+    "s" => {}
+    else => fail Problem.unknown_keyword
+  }
+}
+
+// Gives each triangle its material and its mesh. A material or a mesh with no triangles is left
+// out.
+fn apply_directives(edit city: City, directives: [(Int, Directive)]) {
+  var numbers = Map<List<u8>, u32>(), libraries = Set<List<u8>>()
+  var material = List<u8>(), is_new_mesh = true, start = 0
+  for i in 0..=directives.size {
+    end = if i < directives.size { directives[i].0 } else { city.triangles.size }
+    if start < end {
+      if is_new_mesh { city.mesh_starts.push(start) }
+      next_number = u32(numbers.size)
+      number = numbers.get_or_insert(material, next_number)
+      for edit triangle in city.triangles[start..end] { triangle.material = number }
+      (is_new_mesh, start) = (false, end)
+    }
+
+    (_, directive) = directives.get(i) else break
+    match directive {
+      :start_mesh => is_new_mesh = true
+      :use_material(name) => material = name
+      :add_library(name) => libraries.add(name)
+    }
+  }
+
+  city.materials = Materials { names: numbers.keys(), libraries: libraries.keys() }
+}

@@ -1,0 +1,147 @@
+import random
+import ./geometry { Triangle }
+import ./obj_lines { byte_order_mark }
+import ./plain_finder
+import ./plain_reader { City }
+import ./samples
+
+// Returns what the plain reader does, after checking that a survey agrees with it.
+fn read_both_ways(text: [u8], section_size: Size = 99) -> plain_reader.Reading fails BadLine {
+  expected = plain_reader.read(text) catch line {
+    _ = survey(:memory(copy text), section_size) catch failure {
+      expect failure is BadLine(found) and found == line
+      fail line
+    }
+
+    panic("the survey accepted a bad file")
+  }
+
+  found = survey(:memory(copy text), section_size) catch _ {
+    panic("the survey refused a good file")
+  }
+
+  expect samples.placed_parts(found.inventory) == plain_finder.split(expected.city)
+  expect found.inventory.materials == expected.city.materials
+  expect found.dropped_shading == expected.dropped_shading
+  expected
+}
+
+const sample = """
+  # Two meshes
+  mtllib city.mtl
+  v 0 0 0
+  v 4 0 0
+  f 1 2 3
+
+    v 0 5 0
+  o empty
+  g roof
+  usemtl unused
+  usemtl red tile
+  s off
+  f -1 -2 -3
+  v 7 7 7
+  usemtl
+  f 1 2 -1
+  mtllib city.mtl
+  usemtl red tile
+  f 2 3 4
+  o last
+  """
+
+test "a file is read the same way wherever it's cut into pieces" {
+  text = each(sample.bytes.list(), byte_order_mark[..] + sample.bytes.replace("\n", "\r\n"))
+  city = City {
+    vertices: [[0, 0, 0], [4, 0, 0], [0, 5, 0], [7, 7, 7]],
+    triangles: [
+      Triangle { corners: [0, 1, 2], material: 0 },
+      Triangle { corners: [2, 1, 0], material: 1 },
+      Triangle { corners: [0, 1, 3], material: 0 },
+      Triangle { corners: [1, 2, 3], material: 1 },
+    ],
+    mesh_starts: [0, 1],
+    materials: geometry.Materials {
+      names: [[], copy "red tile".bytes],
+      libraries: [copy "city.mtl".bytes],
+    },
+  }
+
+  for piece_size in 1..=text.size {
+    expect read_both_ways(text, piece_size) == plain_reader.Reading { city, dropped_shading: false }
+  }
+}
+
+test "an empty file is an empty city" { expect read_both_ways("").city == City {} }
+
+test "texture coordinates and normals are noticed" {
+  expect read_both_ways(each("vt 0.5 0.5", "vn 0 0 1")).dropped_shading
+}
+
+test "the first bad line is reported by its number" {
+  expect read_both_ways(
+    "v 0 0 0\n\n# fine\nf 1 1 2\nv 0.5 0 0\nf 1 1 9\n",
+    each(1, 10, 99),
+  ) fails BadLine { number: 5, problem: :bad_vertex }
+}
+
+test "what isn't understood is refused, and not skipped" {
+  expect read_both_ways(each("l 1 2", "p 1", "solid cube", "v1 2 3")) fails BadLine {
+    number: 1,
+    problem: :unknown_keyword,
+  }
+
+  expect read_both_ways("# old line ends\rv 0 0 0\r") fails BadLine {
+    number: 1,
+    problem: :stray_return,
+  }
+
+  expect read_both_ways("v 0 0 0 # old line ends\rf 1 1 1\r") fails BadLine {
+    number: 1,
+    problem: :bad_vertex,
+  }
+}
+
+test "a name needn't be UTF-8, but a keyword is" {
+  name: List<u8> = [0x62, 0xe9, 0x74, 0x6f, 0x6e]
+  expect read_both_ways(concat(["v 0 0 0\nusemtl ", name, "\nf 1 1 1"])).city.materials.names
+    == [name]
+  expect read_both_ways(name) fails BadLine { number: 1, problem: :unknown_keyword }
+}
+
+test "any lines are read as the plain reader reads them" (seed: Int) {
+  var rng = random.new(seed)
+  text = samples.jumble(edit rng, has_mistakes: rng.below(4) == 0)
+  _ = read_both_ways(text, 1 + rng.below(120)) catch _ {}
+}
+
+// Each object has a vertex that's unused if it `has_spare`, and only every third names its
+// material.
+fn objects(count: Size, has_spare: Bool) -> Text {
+  var text = "", written = 0
+  for i in 0..count {
+    text.add(
+      "o\n"
+        + (if has_spare { "v 9 9 9\n" } else { "" })
+        + "v {i} 0 0\nv {i} 4 0\nv {i} 0 {1 + i % 2}\n"
+    )
+    written += 3 + Int(has_spare)
+    if i % 3 == 1 { text.add("usemtl {i % 2}\n") }
+    text.add("f {written - 2} {written - 1} {written}\n")
+  }
+
+  text
+}
+
+test "objects that keep to their own vertices are read in blocks, even after a wrong guess" {
+  text = objects(8, each(false, true))
+  for section_size in [7, 50, 90] {
+    expect read_in_blocks(:memory(copy text.bytes), section_size).results
+        .count(result => result.tally.triangles > 0)
+      > 2
+    _ = read_both_ways(text, section_size)
+  }
+}
+
+test "the parts are the same whichever cores get the sections" {
+  simulate(() => { _ = read_both_ways(objects(8, false), 40) })
+}
