@@ -1,16 +1,24 @@
 // Separates a city into connected parts. Two triangles are connected if they're in the same mesh
 // and have a corner at the same position.
-import ./catalog { Catalog }
+import ./catalog { Catalog, Sighting }
 import ./geometry { Mesh, Point, Triangle }
 import ./obj_reader { Face, Vertex }
+import ./runs { Run, Welder }
 
-pub type Splitter {}
+// Lists that are used again for each mesh.
+pub type Splitter {
+  by_number: List<Run> = [],
+  apart: List<Run> = [],
+  welder: Welder = Welder(),
+  corner_numbers: List<u32> = [],
+  mesh: Mesh = Mesh {},
+  found: List<Sighting> = [],
+}
 
 pub fn Splitter.new() -> Splitter { Splitter {} }
 
 // Records the parts in the order of their first triangles. No part has two corners at one position,
-// or a corner that none of its triangles use. `mesh_starts` has the index of each mesh's first
-// face.
+// or a corner that none of its triangles use. `mesh_starts` has each mesh's first face.
 pub fn Splitter.split(
   edit self,
   vertices: [Vertex],
@@ -18,52 +26,90 @@ pub fn Splitter.split(
   mesh_starts: [Size],
   edit seen: Catalog,
 ) {
-  points: List<Point> = vertices.map(([x, y, z, _]) => [x, y, z])
-  triangles = faces.map(([a, b, c, material]) => Triangle { corners: [a, b, c], material })
   for i, start in mesh_starts {
-    for part in separate(weld(points, triangles[start..mesh_starts.get(i + 1) else faces.size])) {
-      seen.record(seen.identify(part.corners, part.triangles))
+    own_faces = faces[start..mesh_starts.get(i + 1) else faces.size]
+    runs.find(own_faces, edit @by_number)
+    if @by_number[@by_number.size - 1].high - @by_number[0].low < 3 * own_faces.size {
+      @split_runs(vertices, own_faces, edit seen)
+    } else {
+      // Other meshes' vertices lie between this one's, and it would take too long to weld those
+      // too.
+      (near_vertices, near_faces) = with_own_vertices(vertices, own_faces)
+      runs.find(near_faces, edit @by_number)
+      @split_runs(near_vertices, near_faces, edit seen)
     }
   }
 }
 
-const empty_slot = u32.max_value()
-
-// In a large mesh each new corner misses the cache, so slots are fetched this many triangles early.
-const prefetch_distance = 16
-
-// Returns the triangles as a mesh with one corner for each position that they use.
-fn weld(vertices: [Point], triangles: [Triangle]) -> Mesh {
-  // An open-addressed table of corner numbers, which is never more than half full.
-  slot_bits = u64(min(3 * triangles.size, vertices.size)).bit_width() + 1
-  var slots = List.filled(1 << slot_bits, empty_slot)
-  var mesh = Mesh { triangles: copy triangles }
-  for i, edit triangle in mesh.triangles {
-    if triangles.get(i + prefetch_distance) is some(later) {
-      for corner in later.corners { slots.prefetch(first_slot(vertices[corner], slot_bits)) }
-    }
-
-    for edit corner in triangle.corners {
-      point = vertices[corner]
-      var at = first_slot(point, slot_bits)
-      while slots[at] != empty_slot and mesh.corners[slots[at]] != point {
-        at = (at + 1) & (slots.size - 1)
-      }
-
-      if slots[at] == empty_slot {
-        slots[at] = u32(mesh.corners.size)
-        mesh.corners.push(point)
-      }
-
-      corner = slots[at]
-    }
-  }
-
-  mesh
+// Gives each face three vertices of its own.
+fn with_own_vertices(vertices: [Vertex], faces: [Face]) -> (List<Vertex>, List<Face>) {
+  (
+    List.filled_by(3 * faces.size, i => vertices[faces[i / 3][i % 3]]),
+    List.filled_by(faces.size, i => [u32(3 * i), u32(3 * i + 1), u32(3 * i + 2), faces[i][3]]),
+  )
 }
 
-fn first_slot(point: Point, slot_bits: Int) -> Int {
-  Int(geometry.hash_point(point) >> (64 - slot_bits))
+fn Splitter.split_runs(edit self, vertices: [Vertex], faces: [Face], edit seen: Catalog) {
+  @welder.weld(vertices, @by_number, edit @apart)
+  for i in 0..@apart.size {
+    run = @apart[i]
+    @identify_parts(vertices, faces[run.first_face..run.end_face], run, edit seen)
+    for part in @found { seen.record(part) }
+  }
+}
+
+const unnumbered = u32.max_value()
+
+// Fills `found` with a run's parts.
+fn Splitter.identify_parts(
+  edit self,
+  vertices: [Vertex],
+  faces: [Face],
+  run: Run,
+  edit seen: Catalog,
+) {
+  @corner_numbers.grow_to(vertices.size, 0)
+  @corner_numbers[run.low..run.high + 1].fill(unnumbered)
+  islands = fill_mesh(vertices, faces, @welder.twins, edit @corner_numbers, edit @mesh)
+  @found.clear()
+  if islands > 1 and separate(@mesh) is some(parts) {
+    for part in take parts { @found.push(seen.identify(part.corners, part.triangles)) }
+  } else {
+    @found.push(seen.identify(@mesh.corners, @mesh.triangles))
+  }
+}
+
+// Makes a mesh with one corner for each position that the faces use. Returns how many of the faces
+// touch none before them, which is the most parts that it can have.
+fn fill_mesh(
+  vertices: [Vertex],
+  faces: [Face],
+  twins: [u32],
+  edit numbers: [u32],
+  edit mesh: Mesh,
+) -> Size {
+  mesh.corners.clear()
+  mesh.triangles.clear()
+  var islands: Size = 0
+  for face in faces {
+    corners_before = mesh.corners.size
+    var corners = [u32(0); 3]
+    for k in 0..3 {
+      vertex = twins[face[k]]
+      if numbers[vertex] == unnumbered {
+        numbers[vertex] = u32(mesh.corners.size)
+        [x, y, z, _] = vertices[vertex]
+        mesh.corners.push([x, y, z])
+      }
+
+      corners[k] = numbers[vertex]
+    }
+
+    islands += Int(min(corners[0], min(corners[1], corners[2])) >= corners_before)
+    mesh.triangles.push(Triangle { corners, material: face[3] })
+  }
+
+  islands
 }
 
 // A union-find forest over a mesh's corners. A corner's parent is never after it, so the root of
@@ -105,9 +151,10 @@ fn number_parts(mesh: Mesh) -> (List<u32>, Int) {
   (numbers, count)
 }
 
-fn separate(take mesh: Mesh) -> List<Mesh> {
+// Returns none if the mesh is all one part.
+fn separate(mesh: Mesh) -> List<Mesh>? {
   (part_of, count) = number_parts(mesh)
-  if count == 1 { return [mesh] }
+  if count == 1 { return none }
   var parts = List.filled(count, Mesh {}), index_in_part = List<u32>()
   for corner, point in mesh.corners {
     edit part = parts[part_of[corner]]
