@@ -35,6 +35,8 @@ pub type Catalog {
 
 pub fn Catalog.new() -> Catalog { Catalog {} }
 
+pub fn Catalog.form_count(self) -> Size { @forms.size }
+
 // Looks up a part's form, and adds that if it's new.
 pub simd fn Catalog.identify(edit self, corners: [Point], triangles: [Triangle]) -> Sighting {
   low = geometry.bounds_of(corners).low

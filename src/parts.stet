@@ -3,6 +3,7 @@
 import ./catalog { Catalog, Sighting }
 import ./geometry { Mesh, Point, Triangle }
 import ./obj_reader { Face, Vertex }
+import ./repeats { Listing, Repeats }
 import ./runs { Run, Welder }
 
 // Lists that are used again for each mesh.
@@ -10,6 +11,7 @@ pub type Splitter {
   by_number: List<Run> = [],
   apart: List<Run> = [],
   welder: Welder = Welder(),
+  repeats: Repeats = Repeats(),
   corner_numbers: List<u32> = [],
   mesh: Mesh = Mesh {},
   found: List<Sighting> = [],
@@ -53,8 +55,19 @@ fn Splitter.split_runs(edit self, vertices: [Vertex], faces: [Face], edit seen: 
   @welder.weld(vertices, @by_number, edit @apart)
   for i in 0..@apart.size {
     run = @apart[i]
-    @identify_parts(vertices, faces[run.first_face..run.end_face], run, edit seen)
+    listing = Listing {
+      vertices: vertices[run.low..run.high + 1],
+      faces: faces[run.first_face..run.end_face],
+      first: run.low,
+    }
+
+    if @repeats.recall(listing, part => seen.record(part)) { continue }
+    forms_before = seen.form_count()
+    @identify_parts(vertices, listing.faces, run, edit seen)
     for part in @found { seen.record(part) }
+
+    // A run with a new form, such as a building's walls, will probably never come again.
+    if seen.form_count() == forms_before { @repeats.remember(listing, @found) }
   }
 }
 

@@ -1,4 +1,6 @@
+import random
 import ./plain
+import ./plain_finder
 import ./plain_reader { City }
 import ./samples
 
@@ -55,4 +57,18 @@ test "the parts are those of a plain search" (first: List<[Spot; 3]>, second: Li
     used = Set.of(plain.faces_of(part).flat_map(face => face.corners.list()))
     expect part.corners.sorted() == used.keys().sorted()
   }
+}
+
+test "parts that are listed alike again and again, and sometimes touch" (seed: Int) {
+  var rng = random.new(seed), city = City {}
+  kinds = List.filled_by(2, _ => plain.mesh_of(samples.scribble(edit rng)))
+  for i in 0..12 {
+    if i == 0 or rng.below(4) == 0 { city.mesh_starts.push(city.triangles.size) }
+    (kind, east, first) = (kinds[rng.below(2)], rng.below(20), city.vertices.size)
+    numbers = List.filled_by(kind.corners.size, corner => u32(first + corner))
+    city.vertices.append(kind.corners.map(corner => geometry.sum(corner, [east, 0, 0])))
+    city.triangles.append(kind.triangles.map(triangle => triangle.renumbered(numbers)))
+  }
+
+  expect split(city) == plain_finder.split(city)
 }
