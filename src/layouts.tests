@@ -61,3 +61,26 @@ test "a learned layout is found for lines that differ only in their numbers" {
   expect known.find(padded("usemtl tile1\n"), 0)?.kind == :material(1)
   expect known.find(padded(each("v 10 2 3\n", "f 1 20 3\n", "usemtl tile3\n", "")), 0) is none
 }
+
+test "two lines at a time are read as each would be alone, and none past the end" {
+  line = each(
+    "f 12345678 -87654321 7\n",
+    "f 1/4 22//7 -3/-1/-1\r\n",
+    "f 1 2 3".pad_end(31) + "\n",
+  ).bytes.list()
+  layout = layout_of(line, :face) else panic("it's short")
+  var rows = [[u32(0); 4]; 4]
+  expect layout.read_in_twos(line.repeat(9)[..3 * line.size + row_size], [0; 4], edit rows) == 2
+  for at in 0..2 * line.size {
+    for byte in "05- ".bytes {
+      var text = padded(line.repeat(2))
+      text[at] = byte
+      both_fit = layout.fits(text, 0) and layout.fits(text, line.size)
+      expect layout.read_in_twos(text, [0, 0, 0, 0], edit rows) == if both_fit { 2 } else { 0 }
+      for i in 0..2 * Int(both_fit) {
+        expect rows[i].map(number => Int(i32.wrap(number)))
+          == layout.numbers(text, i * line.size).list()
+      }
+    }
+  }
+}

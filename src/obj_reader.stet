@@ -232,7 +232,8 @@ inline fn Block.read_faces(edit self, text: [u8], from: Size, layout: Layout, pa
   }
 
   edit room = @face_room[..]
-  var at = from, count = @face_count
+  in_twos = layout.read_in_twos(text[from..], added, edit room[@face_count..])
+  var at: Size = from + in_twos * layout.size, count: Size = @face_count + in_twos
   while count < room.size and at < text.size - row_size and layout.fits(text, at) {
     numbers = layout.numbers(text, at)
     var face = [u32(0); 4]

@@ -14,7 +14,7 @@ pub type Ending = nothing | checksum
 const few_pieces = 8
 
 const batch_size = 32
-const pause_between_syncs = 2ms
+const pause_between_syncs = 200us
 const most_reserved = 128 << 20
 
 // How far the writing has got.

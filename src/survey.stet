@@ -34,7 +34,7 @@ data Reading { harvests: List<Harvest>, results: List<Result> }
 
 const window_size = 1 << 17
 
-pub fn survey(input: Source, section_size: Size = 1 << 23) -> Survey fails BadLine | io.Error {
+pub fn survey(input: Source, section_size: Size = 1 << 22) -> Survey fails BadLine | io.Error {
   reading = (read_in_blocks(input, section_size) catch Tangled(_) {
     read(input, input.size(), :one_block)
   }) catch failure {
