@@ -59,7 +59,50 @@ fn fingerprint(part: Mesh, placement: Placement, edit corner_hashes: [u64]) -> u
   sum
 }
 
+// Most shapes are small enough for a corner or a triangle to be sorted as one number, which has
+// four fields of this many bits.
+const field_bits = 16
+
 fn sorted_shape(part: Mesh, placement: Placement) -> Mesh {
+  sorted_small_shape(part, placement) else sorted_any_shape(part, placement)
+}
+
+fn sorted_small_shape(part: Mesh, placement: Placement) -> Mesh? {
+  var keys = List.filled(part.corners.size, u64(0))
+  for i, corner in part.corners {
+    [x, y, z] = placement.to_shape(corner)
+    keys[i] = try key_of([x, y, z, i])
+  }
+
+  keys.sort()
+  var ranks = List.filled(keys.size, u32(0))
+  for rank, key in keys { ranks[field(key, 3)] = u32(rank) }
+  corners: List<Point> =
+    keys.map(key => [Int(field(key, 0)), Int(field(key, 1)), Int(field(key, 2))])
+  keys.clear()
+  for triangle in part.triangles {
+    [a, b, c] = with_least_first(triangle.renumbered(ranks)).corners
+    keys.push(try key_of([a, b, c, triangle.material]))
+  }
+
+  keys.sort()
+  triangles = keys.map(key => Triangle {
+    corners: [field(key, 0), field(key, 1), field(key, 2)],
+    material: field(key, 3),
+  })
+
+  Mesh { corners, triangles }
+}
+
+inline fn key_of(fields: [Int; 4]) -> u64? {
+  var key = u64(0)
+  for number in fields { key = key.rotate_left(field_bits) | u64(try u16.of(number)) }
+  key
+}
+
+inline fn field(key: u64, index: Int) -> u32 { u16.wrap(key >> (field_bits * (3 - index))) }
+
+fn sorted_any_shape(part: Mesh, placement: Placement) -> Mesh {
   var corners =
     List.filled_by(part.corners.size, i => (placement.to_shape(part.corners[i]), u32(i)))
   corners.sort()

@@ -45,3 +45,12 @@ test "a part with every symmetry has one shape" (seed: Int) {
   var rng = random.new(seed)
   expect shape_of(disguised(samples.diamond(), 1000, edit rng)) == shape_of(samples.diamond())
 }
+
+test "a shape is sorted the same way whether or not its numbers fit a key" (seed: Int) {
+  var rng = random.new(seed)
+  (scale, material) = ([1, 32_767, 32_768, 65_535][rng.below(4)], [0, 65_535][rng.below(2)])
+  faces = plain.moved(scribble(edit rng), ([x, y, z]) => [x * scale, y * scale, z * scale])
+  part = plain.mesh_of(faces.map(face => Face { ..face, material: face.material + material }))
+  placement = turns.placement_within(geometry.bounds_of(part.corners), rng.below(turn_count))
+  expect sorted_shape(part, placement) == sorted_any_shape(part, placement)
+}
