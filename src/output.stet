@@ -137,7 +137,10 @@ fn save<E: Copy>(
     check(path, Disk.write_at(file, done.size, last))
     if Disk.resize(file, done.size + last.size) is :failed(reason) { fail io.error(path, reason) }
     draft.commit()
-  })
+  }) catch io.Error(e) {
+    // The folder has no name of its own to put in a message.
+    fail if e.path == folder.name_of(name) { io.error(path, e.reason) } else { e }
+  }
 }
 
 fn check(path: Path, outcome: Disk.write_at) fails io.Error {

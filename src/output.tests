@@ -46,6 +46,15 @@ test "if a piece can't be made, the old file stays" with scenarios {
   })
 }
 
+test "a bad path gets the same message, however many pieces there are" with scenarios {
+  with_counter(() => {
+    for name in ["a", "new/", "a/new/", "none/new", "old/new"] {
+      refusal = run_command("1 {name}")
+      expect refusal.exit_code == 2 and run_command("{few_pieces + 1} {name}") == refusal
+    }
+  })
+}
+
 test "whatever fails, a file of many pieces is the old one or the new one" with scenarios {
   with_counter(() => check_all_or_nothing("{few_pieces + 1} old"))
 }
