@@ -32,7 +32,7 @@ pub data Shape { mesh: Mesh, copies: Size, placements_at: Size }
 
 // Reads what follows the magic.
 pub fn read_header(bytes: [u8]) -> Header fails Damage {
-  tested claim never panics
+  claim never panics
 
   var input = cursor.new(bytes)
   (Header {
@@ -56,8 +56,8 @@ fn read_frame(edit input: Cursor) -> Frame {
 
 pub fn read_corners(bytes: [u8], frame: Frame) -> List<Point> fails Damage {
   require is_in_range(frame.origin)
-  tested claim never panics
-  tested claim if succeeds {
+  claim never panics
+  claim if succeeds {
     every corner in result { geometry.is_small(corner) }
   }
 
@@ -68,8 +68,8 @@ pub fn read_corners(bytes: [u8], frame: Frame) -> List<Point> fails Damage {
 
 pub fn read_triangles(bytes: [u8], corner_count: u32, material_count: u32) -> List<Triangle>
     fails Damage {
-  tested claim never panics
-  tested claim if succeeds { all_exist(result, corner_count, material_count) }
+  claim never panics
+  claim if succeeds { all_exist(result, corner_count, material_count) }
 
   List.filled_by(bytes.size / triangle_size, i => {
     at = i * triangle_size
@@ -88,8 +88,8 @@ spec fn all_exist(triangles: [Triangle], corner_count: Int, material_count: Int)
 }
 
 pub fn read_tail(take bytes: List<u8>, header: Header) -> Tail fails Damage {
-  tested claim never panics
-  tested claim if succeeds {
+  claim never panics
+  claim if succeeds {
     result.materials.names.size == header.material_count and every shape in result.shapes {
       all_exist(shape.mesh.triangles, shape.mesh.corners.size, header.material_count)
     }
@@ -112,7 +112,7 @@ pub inline fn Tail.placement(self, shape: Shape, number: Size, frame: Frame) -> 
 }
 
 fn read_shape(bytes: [u8], edit at: Size, header: Header) -> Shape fails Damage {
-  tested claim if succeeds {
+  claim if succeeds {
     at <= bytes.size
       and all_exist(result.mesh.triangles, result.mesh.corners.size, header.material_count)
   }

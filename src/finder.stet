@@ -12,7 +12,7 @@ pub data Findings { city: Packed, parts: Size, compared: Size }
 
 pub fn pack(take inventory: Inventory) -> Findings {
   // A shape is shared only when that saves bytes, so never when it has no second copy.
-  tested claim every shared in result.city.shapes {
+  claim every shared in result.city.shapes {
     pays(shared, result.city.frame.width) and shared.copies.size >= 2
   }
 
@@ -92,7 +92,7 @@ fn share_what_pays(
   width: Width,
   edit unshared: List<Shared>,
 ) -> List<Shared> {
-  tested claim result == (old groups).filter(group => pays(group, width))
+  claim result == (old groups).filter(group => pays(group, width))
 
   var shapes = List<Shared>()
   for group in take groups {
