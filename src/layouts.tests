@@ -1,4 +1,5 @@
 import ./obj_lines
+import ./plain_reader
 
 fn padded(line: [u8]) -> List<u8> { line + [u8('7'); row_size] }
 
@@ -12,7 +13,7 @@ fn plain_numbers(line: [u8]) -> Numbers? {
   }
 
   if keyword is not ['f'] { return none }
-  _ = obj_lines.read_face(rest, 1 << 30, 1 << 30) catch _ { return none }
+  _ = plain_reader.read_face(rest, 1 << 30, 1 << 30) catch _ { return none }
   [a, b, c, ..] =
     rest.words().filter_map(word => word.cut('/').0.cut('#').0.to_int()) else return none
   [a, b, c, 0]

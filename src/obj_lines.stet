@@ -76,18 +76,15 @@ pub fn read_vertex(text: [u8]) -> Point {
   point
 }
 
-// Reads what follows "f", and returns indexes from 0. The file counts its vertices from 1, or with
-// a negative number, backward through the `earlier` ones that are above this line.
-pub fn read_face(text: [u8], earlier: Int, vertex_count: Int) -> [u32; 3] {
-  read_corners(text, number => vertex_index(number, earlier, vertex_count))
-}
-
+// Returns an index from 0. The file counts its vertices from 1, or with a negative number, backward
+// through the `earlier` ones that are above this line.
 pub fn vertex_index(number: Int, earlier: Int, vertex_count: Int) -> u32? {
   index = if number < 0 { earlier + number } else { number - 1 }
   if 0 <= index < vertex_count { u32(index) } else { none }
 }
 
-inline fn read_corners(text: [u8], look_up: fn(Int) -> u32?) -> [u32; 3] {
+// Reads what follows "f".
+pub inline fn read_corners(text: [u8], look_up: fn(Int) -> u32?) -> [u32; 3] {
   var corners = [u32(0); 3], at = 0
   for corner in 0..3 {
     number = read_number(text, edit at, :bad_face, :missing_vertex)

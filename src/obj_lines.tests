@@ -1,3 +1,5 @@
+import ./plain_reader { read_face }
+
 test "vertices" {
   expect read_vertex(" 1 -2 +3") == [1, -2, 3]
   expect read_vertex("\t10.000  -0.0 007. # a comment") == [10, 0, 7]

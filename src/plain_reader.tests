@@ -1,7 +1,7 @@
 // Reads a whole OBJ file into memory, a line at a time, for tests to compare with.
 import ./geometry { Materials, Point, Triangle }
 import ./obj_checker { BadLine }
-import ./obj_lines { Problem, read_face, read_vertex, split_keyword }
+import ./obj_lines { Problem, read_vertex, split_keyword }
 
 // `dropped_shading` says whether the file had texture coordinates or normals, which aren't kept.
 pub data Reading { city: City, dropped_shading: Bool }
@@ -41,6 +41,10 @@ inline fn each_line<E>(text: [u8], visit: fn([u8]) fails E) {
     visit(text[start..if end > start and text[end - 1] == '\r' { end - 1 } else { end }])
     start = end + 1
   }
+}
+
+pub fn read_face(text: [u8], earlier: Int, vertex_count: Int) -> [u32; 3] {
+  obj_lines.read_corners(text, number => obj_lines.vertex_index(number, earlier, vertex_count))
 }
 
 fn count_vertices(text: [u8]) -> Int {
