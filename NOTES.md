@@ -41,3 +41,5 @@
 - An expanded file has an object named `loose` for all that isn't shared, and one for each copy, named
   as in `shape1_copy2`.
 - If `pack` writes its file to standard output, its report goes to standard error.
+- `expand` reads a packed file twice. If it's changed in place in between, the run fails and saves
+  nothing, though some text may already have been printed.

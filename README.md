@@ -41,9 +41,24 @@ warning. [FORMAT.md](FORMAT.md) describes the packed file, and [NOTES.md](NOTES.
 4. Those that are then equal in every corner, triangle and material are copies, and are shared if
    that saves bytes (src/finder.stet).
 
-On four cores, a 370 MB file of ten thousand balconies, with a thousand triangles each, is packed in
-about a second and 1 GB of memory. As many triangles in a million tiny symmetric parts take under
-three seconds and 1.5 GB.
+A part that's listed exactly as an earlier one was, apart from where it stands, reuses that one's
+results (src/repeats.stet and src/catalog.stet).
+
+## Speed
+
+bench/make_city.py writes a city of 2.2 GB and 47 million triangles, and bench/time.sh times it. On
+four cores with AVX-512, with the input in the page cache:
+
+| Command | Time | Memory | |
+|-|-|-|-|
+| `pack` | 0.5 s | 73 MB | |
+| `expand` | 0.7 to 1.3 s | 30 MB | It's as fast as 2.3 GB can be written and synced. The text takes 0.25 s. |
+| `list` | 0.05 s | 25 MB | |
+
+`pack` reads an object at a time on each core (src/survey.stet), if each object comes with its own
+vertices. If they all come first, or the file is one mesh, or a face names another object's vertex,
+it takes three to five times as long, and about the file's size in memory. Copies that are each listed
+in another order take about three times as long too. Input from a pipe is held in memory.
 
 ## What's proved
 
@@ -52,10 +67,10 @@ three seconds and 1.5 GB.
 - Every shared shape has at least two copies, and takes fewer bytes than they would. The step that
   chooses among the groups of copies keeps exactly those that save bytes. Finding the groups is only
   tested.
-- A packed file has exactly the length that's worked out for it, which the report calls "bytes
-  packed". The report's other numbers, and its printing, are only tested.
-- No packed file can crash the decoder, short of using up the memory, and one that it accepts names
-  only corners and materials that exist. Which files it accepts is only tested.
+- No bytes can crash the decoding of a packed file's header, corners, triangles or shapes, short of
+  using up the memory, and the triangles that it accepts name only corners and materials within the
+  counts that it's given. Cutting a file into those parts, passing on the counts, and which files are
+  accepted are only tested.
 
 ## What's only tested
 
@@ -63,6 +78,9 @@ three seconds and 1.5 GB.
   is tried on generated towns, and by the built program on a city with ten thousand balconies.
 - The parts and the copies are those that a slow, plain search finds, among mirror images, repainted
   parts, symmetric ones and flat ones.
+- The packed file, the expanded text, the list and each refusal are those of plain versions that work
+  in order on one core, wherever the work is cut into pieces.
+- A packed file has exactly the length that the report calls "bytes packed".
 - The saving is how much longer the file would be with nothing shared.
 - Malformed OBJ lines and damaged packed files are refused.
 - The input isn't overwritten, and an output file is whole or untouched after a crash or a disk fault.
