@@ -61,6 +61,35 @@ test "a bad model is refused, and the old output stays" with scenarios {
   })
 }
 
+test "a refusal names the first bad line, and what's wrong with it" with scenarios {
+  (model, message) = each(
+    (
+      "v 0 0 0\nV 4 0 0\nv 0 3 0\nf 1 2 3\n",
+      "line 2: expected v, f, o, g, usemtl, mtllib, vt, vn, s or a comment",
+    ),
+    (
+      "v 0 0 0\nv 4 0 0\nv 0 3 0\nv 1.5 0 0\nf 1 2 3 4\n",
+      "line 4: a vertex needs exactly three whole numbers",
+    ),
+    (
+      "v 0 0 0\nv 4 0 0\nv 0 3 0\nf 1 2 9\nv 1 2\n",
+      "line 4: a face names a vertex that doesn't exist",
+    ),
+    (
+      "f 1 2 3\nv 0 0 0\nv 4 0 0\nv 0 3 0\nf 1 2 3 1\nl 1 2\n",
+      "line 5: a face has more than three corners, so export the model as triangles",
+    ),
+    (
+      "# a city\r\n\r\nv 0 0 0\r\nv 4 0 0\r\nf -1 -2 -3\r\nv 0 3 0\r\nf 1 2",
+      "line 5: a face names a vertex that doesn't exist",
+    ),
+  )
+  with_tool(() => {
+    write_file("city.obj", model)
+    expect run_command("pack city.obj") == refusal(1, message)
+  })
+}
+
 test "the input is never overwritten" with scenarios {
   with_tool(() => {
     expect run_command("pack panes.obj -o ./panes.obj")

@@ -1,0 +1,36 @@
+#!/usr/bin/env python3
+"""Runs the built program, $PROGRAM, on bad models that are long enough to be checked on several
+cores. It runs in an empty folder."""
+import os
+import subprocess
+
+UNKNOWN_KEYWORD = "expected v, f, o, g, usemtl, mtllib, vt, vn, s or a comment"
+BAD_VERTEX = "a vertex needs exactly three whole numbers"
+
+
+def expect_refusal(lines, number, problem):
+    with open("bad.obj", "w") as file:
+        file.write("\n".join(lines) + "\n")
+    for cores in ["1", "2", "4", "16"]:
+        run = subprocess.run(
+            [os.environ["PROGRAM"], "pack", "bad.obj", "-o", "bad.parts"],
+            env={**os.environ, "STET_CORES": cores},
+            capture_output=True,
+            text=True,
+        )
+        expected = (1, "", f"partfinder: line {number}: {problem}\n")
+        found = (run.returncode, run.stdout, run.stderr)
+        assert found == expected, f"on {cores} cores, expected {expected}, but got {found}"
+        assert os.listdir() == ["bad.obj"]
+
+
+# In both models, the first bad line is near the end of one core's section, and another is near the
+# start of the next section.
+model = ["v 0 0 0"] * 530_000 + ["f 1 2 530000"]
+model[500_000 - 1] = "V 0 0 0"
+expect_refusal(model, 500_000, UNKNOWN_KEYWORD)
+
+model = ["v 0 0 0"] * 2_000_000
+model[500_000 - 1] = "v 1.5 0 0"
+model[530_000 - 1] = "f 1 2 3 4"
+expect_refusal(model, 500_000, BAD_VERTEX)
