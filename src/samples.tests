@@ -113,13 +113,14 @@ pub fn file_of(city: packed.Packed, piece_size: Size = 100) -> List<u8> {
   body + crc.crc32(0, body).le_bytes()
 }
 
+const mistakes: List<Text> = [
+  "v 1 2", "V 1 2 3", "f 0 1 1", "f -0 1 1", "f 1 1 99", "f -99 1 x", "f 1 1 1 1", "l 1 2", "o \r ",
+]
+
 // Lines of every kind in any order. A face mostly names vertices of its own object.
 pub fn jumble(edit rng: random.Rng, has_mistakes: Bool = false) -> List<u8> {
   others = [
     "", "# note", "s 1", "vt 0.5 1", "mtllib a", "mtllib b", "usemtl", "usemtl 1", "usemtl 2", "g",
-  ]
-  mistakes = [
-    "v 1 2", "f 0 1 1", "f -0 1 1", "f 1 1 99", "f -99 1 x", "f 1 1 1 1", "l 1 2", "o \r ",
   ]
   (east, ending) = ([0, 9, -1, 99_999_999, 1 << 55][rng.below(5)], ["\n", "\r\n"][rng.below(2)])
   reaches_far = rng.below(4) == 0
@@ -157,6 +158,16 @@ pub fn jumble(edit rng: random.Rng, has_mistakes: Bool = false) -> List<u8> {
 
   if rng.below(2) == 0 { _ = text.pop() }
   text.into_bytes()
+}
+
+// Replaces up to `count` lines with bad ones.
+pub fn spoiled(text: [u8], count: Size, edit rng: random.Rng) -> List<u8> {
+  var lines = text.split('\n').map(line => copy line)
+  for _ in 0..count {
+    lines[rng.below(lines.size)] = copy mistakes[rng.below(mistakes.size)].bytes
+  }
+
+  lines.join("\n")
 }
 
 // An inventory's parts, where they stand in the city.

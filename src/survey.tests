@@ -1,4 +1,5 @@
 import random
+import system { FakeDisk }
 import ./geometry { Triangle }
 import ./obj_lines { byte_order_mark }
 import ./plain_finder
@@ -144,4 +145,23 @@ test "objects that keep to their own vertices are read in blocks, even after a w
 
 test "the parts are the same whichever cores get the sections" {
   simulate(() => { _ = read_both_ways(objects(8, false), 40) })
+}
+
+// Unlike reads from memory, those from a file are canceled when another core fails.
+test "a file's first bad line is named, whichever core finds one first" (seed: Int)
+    with Fs, Disk, FileInfo, FileControl = FakeDisk.new() {
+  var rng = random.new(seed)
+  text = samples.spoiled(samples.jumble(edit rng), 2 + rng.below(4), edit rng)
+  section_size = 1 + rng.below(text.size)
+  Fs.files["city.obj"] = text
+  input = source.open("city.obj")
+  _ = plain_reader.read(text) catch expected {
+    simulate(only: [], () => {
+      expect survey(input, section_size) fails BadLine(found) and found == expected
+    })
+
+    return
+  }
+
+  panic("the plain reader accepted a bad file")
 }

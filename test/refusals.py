@@ -2,10 +2,18 @@
 """Runs the built program, $PROGRAM, on bad models that are long enough to be checked on several
 cores. It runs in an empty folder."""
 import os
+import random
 import subprocess
+import sys
 
 UNKNOWN_KEYWORD = "expected v, f, o, g, usemtl, mtllib, vt, vn, s or a comment"
 BAD_VERTEX = "a vertex needs exactly three whole numbers"
+MISTAKES = [
+    ("V 0 0 0", UNKNOWN_KEYWORD),
+    ("v 1.5 0 0", BAD_VERTEX),
+    ("f 1 2", "a face needs three vertex numbers"),
+    ("f 1 2 99999999", "a face names a vertex that doesn't exist"),
+]
 
 
 def expect_refusal(lines, number, problem):
@@ -34,3 +42,13 @@ model = ["v 0 0 0"] * 2_000_000
 model[500_000 - 1] = "v 1.5 0 0"
 model[530_000 - 1] = "f 1 2 3 4"
 expect_refusal(model, 500_000, BAD_VERTEX)
+
+# The city's faces name only vertices above them, so no spoiled line makes an earlier one bad.
+rng = random.Random(1)
+make_city = os.path.join(os.path.dirname(__file__), "../bench/make_city.py")
+city = subprocess.check_output([sys.executable, make_city, "200"], text=True).splitlines()
+for _ in range(10):
+    model, problems = city.copy(), {}
+    for index in rng.sample(range(len(city)), rng.randint(2, 30)):
+        model[index], problems[index + 1] = rng.choice(MISTAKES)
+    expect_refusal(model, *min(problems.items()))
