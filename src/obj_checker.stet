@@ -25,9 +25,14 @@ pub fn check(input: Source, section_size: Size) fails BadLine | io.Error {
     fail BadLine { number: total.lines, problem: :too_large }
   }
 
-  _ = cores.map(
+  // A section that failed would cancel the earlier ones, which may not have reached their own bad
+  // lines yet. So each returns what it finds, and those are looked at in the order of the file.
+  cores.fold(
     sections,
-    ((start, above)) => check_lines(input, start, section_size, above, total.vertices),
+    :in_order,
+    (),
+    ((start, above)) => first_bad_line(input, start, section_size, above, total.vertices),
+    (edit _, take found) => if found is some(line) { fail line },
   )
 }
 
@@ -58,17 +63,22 @@ fn count_lines(input: Source, start: Size, size: Size) -> Counts {
   counts
 }
 
-fn check_lines(input: Source, start: Size, size: Size, above: Counts, vertex_count: Int) {
+fn first_bad_line(
+  input: Source,
+  start: Size,
+  size: Size,
+  above: Counts,
+  vertex_count: Int,
+) -> BadLine? fails io.Error {
   var lines = above.lines, vertices = above.vertices
   each_line(input, start, size, text => {
     lines += 1
-    line = obj_lines.read_line(
-      text,
-      number => obj_lines.vertex_index(number, vertices, vertex_count),
-    ) catch problem {
-      fail BadLine { number: lines, problem }
-    }
-
+    line =
+      obj_lines.read_line(text, number => obj_lines.vertex_index(number, vertices, vertex_count))
     if line is :vertex(_) { vertices += 1 }
-  })
+  }) catch Problem(problem) {
+    return BadLine { number: lines, problem }
+  }
+
+  none
 }
