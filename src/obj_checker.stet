@@ -11,7 +11,8 @@ pub data BadLine { number: Int, problem: Problem }
 
 data Counts { lines: Int = 0, vertices: Int = 0, triangles: Int = 0 }
 
-pub fn check(input: Source, section_size: Size) fails BadLine | io.Error {
+// A model may have up to `most` vertices, and as many triangles.
+pub fn check(input: Source, section_size: Size, most: Size = max_count) fails BadLine | io.Error {
   starts = List.filled_by(input.size().ceil_div(section_size), i => i * section_size)
   var total = Counts {}, sections = List<(Int, Counts)>()
   for i, counts in cores.map(starts, start => count_lines(input, start, section_size)) {
@@ -21,7 +22,7 @@ pub fn check(input: Source, section_size: Size) fails BadLine | io.Error {
     total.triangles += counts.triangles
   }
 
-  if max(total.vertices, total.triangles) > max_count {
+  if max(total.vertices, total.triangles) > most {
     fail BadLine { number: total.lines, problem: :too_large }
   }
 

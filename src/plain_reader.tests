@@ -1,5 +1,5 @@
 // Reads a whole OBJ file into memory, a line at a time, for tests to compare with.
-import ./geometry { Materials, Point, Triangle }
+import ./geometry { Materials, Point, Triangle, max_count }
 import ./obj_checker { BadLine }
 import ./obj_lines { Problem, read_vertex, split_keyword }
 
@@ -25,9 +25,10 @@ data Lines {
   has_shading: Bool = false,
 }
 
-pub fn read(file: [u8]) -> Reading fails BadLine {
+// A model may have up to `most` vertices, and as many triangles.
+pub fn read(file: [u8], most: Size = max_count) -> Reading fails BadLine {
   text = file.strip_prefix("\u{feff}") else file
-  lines = read_lines(text, count_vertices(text))
+  lines = read_lines(text, count_vertices(text), most)
   var city = City { vertices: lines.vertices, triangles: lines.triangles }
   apply_directives(edit city, lines.directives)
   Reading { city, dropped_shading: lines.has_shading }
@@ -53,7 +54,7 @@ fn count_vertices(text: [u8]) -> Int {
   count
 }
 
-fn read_lines(text: [u8], vertex_count: Int) -> Lines fails BadLine {
+fn read_lines(text: [u8], vertex_count: Int, most: Size) -> Lines fails BadLine {
   var lines = Lines {}, number = 0
   each_line(text, line => {
     number += 1
@@ -66,6 +67,8 @@ fn read_lines(text: [u8], vertex_count: Int) -> Lines fails BadLine {
       }
       else => lines.read_other_line(keyword, rest, lines.triangles.size)
     }
+
+    if lines.vertices.size > most or lines.triangles.size > most { fail Problem.too_large }
   }) catch problem {
     fail BadLine { number, problem }
   }
