@@ -22,17 +22,13 @@ pub fn check(input: Source, section_size: Size, most: Size = max_count) fails Ba
     total.triangles += counts.triangles
   }
 
-  if max(total.vertices, total.triangles) > most {
-    fail BadLine { number: total.lines, problem: :too_large }
-  }
-
   // A section that failed would cancel the earlier ones, which may not have reached their own bad
   // lines yet. So each returns what it finds, and those are looked at in the order of the file.
   cores.fold(
     sections,
     :in_order,
     (),
-    ((start, above)) => first_bad_line(input, start, section_size, above, total.vertices),
+    ((start, above)) => first_bad_line(input, start, section_size, above, total.vertices, most),
     (edit _, take found) => if found is some(line) { fail line },
   )
 }
@@ -70,15 +66,21 @@ fn first_bad_line(
   size: Size,
   above: Counts,
   vertex_count: Int,
+  most: Size,
 ) -> BadLine? fails io.Error {
-  var lines = above.lines, vertices = above.vertices
+  var seen = above
   each_line(input, start, size, text => {
-    lines += 1
-    line =
-      obj_lines.read_line(text, number => obj_lines.vertex_index(number, vertices, vertex_count))
-    if line is :vertex(_) { vertices += 1 }
+    seen.lines += 1
+
+    // A vertex only has to exist. In a model that's too large, its index may not fit a u32.
+    line = obj_lines.read_line(
+      text,
+      number => obj_lines.vertex_index(number, seen.vertices, vertex_count).map(_ => u32(0)),
+    )
+    if line is :vertex(_) { seen.vertices += 1 } else if line is :face(_) { seen.triangles += 1 }
+    if max(seen.vertices, seen.triangles) > most { fail Problem.too_large }
   }) catch Problem(problem) {
-    return BadLine { number: lines, problem }
+    return BadLine { number: seen.lines, problem }
   }
 
   none

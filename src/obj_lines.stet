@@ -78,9 +78,9 @@ pub fn read_vertex(text: [u8]) -> Point {
 
 // Returns an index from 0. The file counts its vertices from 1, or with a negative number, backward
 // through the `earlier` ones that are above this line.
-pub fn vertex_index(number: Int, earlier: Int, vertex_count: Int) -> u32? {
+pub fn vertex_index(number: Int, earlier: Int, vertex_count: Int) -> Int? {
   index = if number < 0 { earlier + number } else { number - 1 }
-  if 0 <= index < vertex_count { u32(index) } else { none }
+  if 0 <= index < vertex_count { index } else { none }
 }
 
 // Reads what follows "f".

@@ -24,6 +24,10 @@ test "faces" {
   expect read_face(" 1/4 2//7 3/-1/-1", 5, 9) == [0, 1, 2]
 }
 
+test "a vertex's index may need more than 32 bits" {
+  expect vertex_index(5_000_000_000, 0, 5_000_000_000) == 4_999_999_999
+}
+
 test "faces that are refused" {
   expect read_face(each("", " 1 2", " 1 2 x", " 1 2 3.0", " 1/a 2 3"), 5, 9) fails :bad_face
   expect read_face(" 1 2 3 4", 5, 9) fails :polygon

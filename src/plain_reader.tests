@@ -45,7 +45,10 @@ inline fn each_line<E>(text: [u8], visit: fn([u8]) fails E) {
 }
 
 pub fn read_face(text: [u8], earlier: Int, vertex_count: Int) -> [u32; 3] {
-  obj_lines.read_corners(text, number => obj_lines.vertex_index(number, earlier, vertex_count))
+  obj_lines.read_corners(
+    text,
+    number => obj_lines.vertex_index(number, earlier, vertex_count).map(i => u32(i)),
+  )
 }
 
 fn count_vertices(text: [u8]) -> Int {
