@@ -1,3 +1,4 @@
+import system { FakeDisk }
 import ./geometry { max_coordinate }
 import ./packed { Width }
 import ./plain_packed { Packed, Shared, encode }
@@ -96,6 +97,17 @@ test "a forged file gets the plain decoder's answer" {
 
 fn outcome(read: fn() -> Packed fails Damage) -> (Packed?, Damage?) {
   (some(read() catch damage { return (none, some(damage)) }), none)
+}
+
+test "a file with two faults gets one refusal, whichever core finds one first"
+    with Fs, Disk, FileInfo, FileControl = FakeDisk.new() {
+  var city = packed_city(:narrow)
+  city.loose.triangles[0].material = 9
+  city.materials.names[1].push('\r')
+  Fs.files["city"] = encode(city)
+  simulate(only: [], () => {
+    expect open(source.open("city"), 1) fails Damage.bad_triangle
+  })
 }
 
 test "a narrow city at the edge of the range is checked too" {
