@@ -1,19 +1,10 @@
 # Notes
 
 ## Open questions
-- **Which turns are permitted?** The spec says "quarter turns", and names no vertical axis. All 24
-  rotations that quarter turns about x, y and z can make are permitted, so a window may be a copy of
-  a skylight.
-- **What is a mesh file?** The spec names no format. The program reads Wavefront OBJ, and keeps
-  triangles and materials. It drops texture coordinates, normals, smoothing groups and the names of
-  objects.
-- **When are triangles connected?** When they're in the same mesh (an `o` or `g` line starts one)
-  and have a corner at the same position, whatever its vertex number. So a roof that shares corners
-  with its walls is a part of its own only if it's a mesh of its own.
-- **Does "exactly the original triangles" include their order?** It's taken not to. The order of the
-  triangles, and which of its corners each one lists first, may change.
-- **Saved compared with what?** With the same packed file when nothing is shared, and not with the
-  OBJ text, which would make any binary file look like a saving.
+- **Which line is bad if a face comes above a mistyped vertex?** Only a line that begins with the
+  word `v` counts as a vertex, even if its numbers are bad. So if a face names the file's last vertex,
+  and a `v` below the face is mistyped as `V`, the face is the first bad line, though mending the `V`
+  would mend both.
 
 ## Rules that must always hold
 1. Expanding gives me back exactly my triangles: none lost, added or moved, each with its material
@@ -24,13 +15,25 @@
 4. A shape is shared only when that saves bytes, and the saving that's reported is the real one.
 5. A file that's damaged or not understood is refused, and never turned into a different city.
 6. A run never overwrites its input, and never leaves half an output file.
+7. A refusal names the first bad line, and what's wrong with that line, however large the model is.
+8. The same input gets the same refusal on every run, on any number of cores.
 
 ## Other rules
+- All 24 rotations that quarter turns about x, y and z can make are permitted, so a window may be a
+  copy of a skylight.
+- A model is a Wavefront OBJ file. Its triangles and materials are kept. Texture coordinates,
+  normals, smoothing groups and the names of objects are dropped.
+- Triangles are connected when they're in the same mesh (an `o` or `g` line starts one) and have a
+  corner at the same position, whatever its vertex number. So a roof that shares corners with its
+  walls is a part of its own only if it's a mesh of its own.
+- The order of the triangles, and which of its corners each one lists first, needn't be kept.
+- The saving is measured against the same packed file with nothing shared, and not the OBJ text.
 - A coordinate may be written as `12.000`, but one with a fraction or an exponent is refused.
 - A face with more than three corners is refused, and so are lines, points, curves, vertex colours
-  and any unknown keyword. The message gives the first bad line.
+  and any unknown keyword.
 - A model has at most a billion vertices and a billion triangles, as packed corners have 32-bit
-  numbers.
+  numbers. The first vertex or triangle over that limit is a bad line, and a face that names such a
+  vertex isn't.
 - A face may name a vertex that's further down the file.
 - Repeated triangles and those with no area are kept. Vertices and materials that no triangle uses
   are dropped.

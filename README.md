@@ -83,6 +83,9 @@ in another order take about three times as long too. Input from a pipe is held i
 - A packed file has exactly the length that the report calls "bytes packed".
 - The saving is how much longer the file would be with nothing shared.
 - Malformed OBJ lines and damaged packed files are refused.
+- A model's refusal names its first bad line, and a refusal is the same whichever core is quickest.
+  This is tried in simulations that reorder the cores, and by the built program on 1 to 16 cores.
+  The limit on a model's size is tried with small limits, and at full size by slow/too_large.sh.
 - The input isn't overwritten, and an output file is whole or untouched after a crash or a disk fault.
 
 Indexes and arithmetic outside the decoder are checked at run time wherever they aren't proved.
