@@ -11,21 +11,65 @@ pub type Piece =
   | shapes(from: Size, to: Size)
   | names
 
+// The pieces and their checksum are as long as FORMAT.md says, wherever the file is cut.
+pub proof fn file_has_its_size(city: Packed, piece_size: Size) {
+  claim if plan(city, piece_size) returns pieces {
+    if every piece in pieces { encode(city, piece) returns _ } {
+      pieces.sum(piece => encode(city, piece).size) + packed.checksum_size
+        == packed.size_in_format(city)
+    }
+  }
+}
+
+pub spec fn size_of(city: Packed, piece: Piece) -> Int {
+  width = city.frame.width
+  match piece {
+    :header => packed.loose_start
+    :corners(from, to) => (to - from) * width.corner_size()
+    :triangles(from, to) => (to - from) * triangle_size
+    :shapes(from, to) => if from <= to <= city.shapes.size {
+      packed.shapes_size(city.shapes[from..to], width)
+    } else {
+      0
+    }
+    :names => packed.names_size(city.inventory.materials.names)
+      + packed.names_size(city.inventory.materials.libraries)
+  }
+}
+
+pub spec fn size_of_all(city: Packed, pieces: [Piece]) -> Int {
+  pieces.sum(piece => size_of(city, piece))
+}
+
 pub fn plan(city: Packed, piece_size: Size = 1 << 18) -> List<Piece> {
+  claim size_of_all(city, result) + packed.checksum_size == packed.size_in_format(city)
+
   width = city.frame.width
   var pieces: List<Piece> = [:header]
   corners = piece_size.ceil_div(width.corner_size())
   for from in 0..Int(city.loose.corners) by corners {
+    invariant size_of_all(city, pieces)
+      == packed.loose_start + min(from, city.loose.corners) * width.corner_size()
+
     pieces.push(:corners(from, min(from + corners, city.loose.corners)))
   }
 
+  spec triangles_at = packed.loose_start + city.loose.corners * width.corner_size()
   triangles = piece_size.ceil_div(triangle_size)
   for from in 0..Int(city.loose.triangles) by triangles {
+    invariant size_of_all(city, pieces)
+      == triangles_at + min(from, city.loose.triangles) * triangle_size
+
     pieces.push(:triangles(from, min(from + triangles, city.loose.triangles)))
   }
 
+  spec shapes_at = triangles_at + city.loose.triangles * triangle_size
   var first = 0, size = 0
   for i, shared in city.shapes {
+    invariant 0 <= first <= i and (i < city.shapes.size or first == i)
+    invariant size_of_all(city, pieces)
+      == shapes_at + packed.shapes_size(city.shapes[..first], width)
+
     size += width.shared_size(shared.shape, shared.copies.size)
     if size >= piece_size or i + 1 == city.shapes.size {
       pieces.push(:shapes(first, i + 1))
@@ -38,6 +82,8 @@ pub fn plan(city: Packed, piece_size: Size = 1 << 18) -> List<Piece> {
 }
 
 pub fn encode(city: Packed, piece: Piece) -> List<u8> {
+  claim result.size == size_of(city, piece)
+
   match piece {
     :header => encode_header(city)
     :corners(from, to) => encode_corners(city, from, to)
@@ -105,6 +151,8 @@ fn encode_triangles(city: Packed, from: Size, to: Size) -> List<u8> {
 }
 
 fn encode_shapes(city: Packed, shapes: [Shared]) -> List<u8> {
+  claim result.size == packed.shapes_size(shapes, city.frame.width)
+
   width = city.frame.width
   var out =
     List.filled(shapes.sum(shared => width.shared_size(shared.shape, shared.copies.size)), u8(0))
@@ -154,6 +202,8 @@ inline fn store_triangle(edit out: [u8], at: Size, triangle: Triangle, first_cor
 }
 
 fn encode_names(names: [List<u8>]) -> List<u8> {
+  claim result.size == packed.names_size(names)
+
   var out = List<u8>()
   for name in names {
     out.extend(name)

@@ -54,6 +54,19 @@ fn read_model(model: cli.File) -> Inventory {
 }
 
 fn pack(model: cli.File, out: cli.File?) {
+  // The report is about the city that's written, and the file gets every piece and a checksum.
+  claim before output.write(_, count, ending, _) {
+    ending == :checksum
+      and last finder.pack returned found
+      and any encoder.plan(planned, _) returned pieces {
+        identical(planned, found.city) and count == pieces.size
+      }
+  }
+
+  claim before report.summary(reported) {
+    last finder.pack returned found and identical(reported, found)
+  }
+
   refuse_to_overwrite(model, out)
   is_piped = out is some(file) and io.is_same_file(file.path(), "/dev/stdout")
   findings = finder.pack(read_model(model))

@@ -85,6 +85,8 @@ pub fn Width.saving(self, shape: Mesh, copies: Size) -> Int {
 }
 
 pub fn Packed.file_size(self) -> Int {
+  claim result == size_in_format(self)
+
   width = @frame.width
   header_size
     + 2 * count_size
@@ -98,5 +100,50 @@ pub fn Packed.file_size(self) -> Int {
 
 // How many bytes more the file would take if nothing were shared.
 pub fn Packed.saving(self) -> Int {
+  claim result == size_unshared(self) - size_in_format(self)
+
   @shapes.sum(shared => @frame.width.saving(shared.shape, shared.copies.size))
 }
+
+// The sizes that FORMAT.md gives, which use none of the constants above.
+pub spec fn size_in_format(city: Packed) -> Int {
+  Packed { frame, inventory, loose, shapes, .. } = city
+  44
+    + 8
+    + items_size(loose.corners, loose.triangles, frame.width)
+    + shapes_size(shapes, frame.width)
+    + names_size(inventory.materials.names)
+    + names_size(inventory.materials.libraries)
+    + 4
+}
+
+// The size of a file that has no shapes, and every copy's corners and triangles in its loose mesh.
+pub spec fn size_unshared(city: Packed) -> Int {
+  Packed { frame, inventory, loose, shapes, .. } = city
+  44
+    + 8
+    + items_size(loose.corners, loose.triangles, frame.width)
+    + shapes.sum(shared => shared.copies.size * mesh_size(shared.shape, frame.width))
+    + names_size(inventory.materials.names)
+    + names_size(inventory.materials.libraries)
+    + 4
+}
+
+pub spec fn items_size(corners: Int, triangles: Int, width: Width) -> Int {
+  (if width == :narrow { 12 * corners } else { 24 * corners }) + 16 * triangles
+}
+
+pub spec fn mesh_size(mesh: Mesh, width: Width) -> Int {
+  items_size(mesh.corners.size, mesh.triangles.size, width)
+}
+
+pub spec fn shape_size(shared: Shared, width: Width) -> Int {
+  copies = shared.copies.size
+  12 + mesh_size(shared.shape, width) + if width == :narrow { 16 * copies } else { 28 * copies }
+}
+
+pub spec fn shapes_size(shapes: [Shared], width: Width) -> Int {
+  shapes.sum(shared => shape_size(shared, width))
+}
+
+pub spec fn names_size(names: [List<u8>]) -> Int { names.sum(name => name.size + 1) }
