@@ -25,6 +25,12 @@ pub data Header {
   loose_triangles: u32,
 } where is_in_range(frame.origin)
 
+pub fn Header.triangles_at(self) -> Size {
+  packed.loose_start + @loose_corners * @frame.width.corner_size()
+}
+
+pub fn Header.tail_at(self) -> Size { @triangles_at() + Int(@loose_triangles) * triangle_size }
+
 // All that comes after the loose mesh. The placements are left in `bytes`, where they're smallest.
 pub data Tail { bytes: List<u8>, shapes: List<Shape>, materials: Materials }
 
@@ -81,19 +87,38 @@ pub fn read_triangles(bytes: [u8], corner_count: u32, material_count: u32) -> Li
 }
 
 // Whether every triangle's corners and material exist.
-spec fn all_exist(triangles: [Triangle], corner_count: Int, material_count: Int) -> Bool {
+pub spec fn all_exist(triangles: [Triangle], corner_count: Int, material_count: Int) -> Bool {
   every triangle in triangles {
     triangle.material < material_count and every i in 0..3 { triangle.corners[i] < corner_count }
   }
 }
 
+// Whether the tail has what the header counts, and each shape can be expanded.
+pub spec fn is_consistent(tail: Tail, header: Header) -> Bool {
+  tail.materials.names.size == header.material_count
+    and tail.shapes.size == header.shape_count
+    and every shape in tail.shapes { is_whole(shape, tail.bytes, header) }
+}
+
+pub spec fn is_whole(shape: Shape, bytes: [u8], header: Header) -> Bool {
+  all_exist(shape.mesh.triangles, shape.mesh.corners.size, header.material_count)
+    and are_placements(bytes, shape.placements_at, shape.copies, header.frame.width)
+}
+
+spec fn are_placements(bytes: [u8], at: Int, count: Int, width: Width) -> Bool {
+  every i in 0..count { is_placement(bytes, at + i * width.placement_size(), width) }
+}
+
+spec fn is_placement(bytes: [u8], at: Int, width: Width) -> Bool {
+  0 <= at <= bytes.size - width.placement_size()
+    and bytes.load_le32(at) < turns.turn_count
+    and (width == :narrow
+      or every axis in 0..3 { bytes.load_le64(at + 4 + 8 * axis) <= 2 * max_coordinate })
+}
+
 pub fn read_tail(take bytes: List<u8>, header: Header) -> Tail fails Damage {
   claim never panics
-  claim if succeeds {
-    result.materials.names.size == header.material_count and every shape in result.shapes {
-      all_exist(shape.mesh.triangles, shape.mesh.corners.size, header.material_count)
-    }
-  }
+  claim if succeeds { is_consistent(result, header) }
 
   var at: Size = 0, shapes = List<Shape>()
   for _ in 0..header.shape_count { shapes.push(read_shape(bytes, edit at, header)) }
@@ -102,20 +127,17 @@ pub fn read_tail(take bytes: List<u8>, header: Header) -> Tail fails Damage {
 }
 
 pub inline fn Tail.placement(self, shape: Shape, number: Size, frame: Frame) -> Placement {
-  read_placement(
-    @bytes,
-    shape.placements_at + number * frame.width.placement_size(),
-    frame,
-  ) catch _ {
-    panic("read_tail has checked every placement")
-  }
+  proved require is_in_range(frame.origin) and number < shape.copies
+  proved require are_placements(@bytes, shape.placements_at, shape.copies, frame.width)
+  claim never panics
+
+  at = shape.placements_at + number * frame.width.placement_size()
+  prove is_placement(@bytes, at, frame.width)
+  read_placement(@bytes, at, frame) catch _ { panic("read_tail has checked every placement") }
 }
 
 fn read_shape(bytes: [u8], edit at: Size, header: Header) -> Shape fails Damage {
-  claim if succeeds {
-    at <= bytes.size
-      and all_exist(result.mesh.triangles, result.mesh.corners.size, header.material_count)
-  }
+  claim if succeeds { at <= bytes.size and is_whole(result, bytes, header) }
 
   frame = header.frame
   corner_count = read_count(bytes, edit at)
@@ -158,6 +180,10 @@ inline fn read_array<T: Owned>(
 }
 
 fn check_placements(bytes: [u8], shape: geometry.Bounds, frame: Frame) fails Damage {
+  claim if succeeds {
+    are_placements(bytes, 0, bytes.size / frame.width.placement_size(), frame.width)
+  }
+
   // A narrow corner and a narrow offset can't take a copy far from the origin.
   has_room = frame.width == :narrow and frame.origin.all(x => x.abs() < max_coordinate - (1 << 33))
   size = frame.width.placement_size()
@@ -184,6 +210,10 @@ fn check_cut_point(bytes: [u8], width: Width) fails Damage {
 }
 
 inline fn read_placement(bytes: [u8], at: Size, frame: Frame) -> Placement fails Damage {
+  claim if at + frame.width.placement_size() <= bytes.size {
+    succeeds == is_placement(bytes, at, frame.width)
+  }
+
   turn = Turn.of(bytes.load_le32(at)) else fail :bad_turn
   Placement { turn, offset: read_point(bytes, at + 4, frame) }
 }

@@ -18,7 +18,7 @@ const crc32 = crc.Crc64.of(0xedb8_8320)
 
 // Returns the CRC-32 of two strings of bytes, one after the other, from the CRC-32 of each.
 pub fn join_checksums(first: u32, second: u32, second_size: Size) -> u32 {
-  u32(crc32.combine(first, second, second_size))
+  u32.wrap(crc32.combine(first, second, second_size))
 }
 
 test "checksums can be joined" (a: List<u8>, b: List<u8>) {

@@ -5,7 +5,7 @@ import crc
 import io
 import ./decoder { Damage, Header, Shape, Tail }
 import ./geometry { Mesh }
-import ./packed { checksum_size, loose_start, magic, triangle_size }
+import ./packed { Width, checksum_size, loose_start, magic, triangle_size }
 import ./source { Source }
 import ./turns { Placement }
 
@@ -15,8 +15,16 @@ pub type PackedFile {
   pub readonly loose: List<Stretch>,
   pub readonly tail: Tail,
 }
+  // The stretches are the whole loose mesh, in order, and the file has all of it.
+  claim are_cut_from(@loose.map(stretch => stretch.range), @header, @header.tail_at())
+  claim @header.tail_at() + @tail.bytes.size + checksum_size == @input.size()
+  claim decoder.is_consistent(@tail, @header)
 
 type Items = corners | triangles
+
+fn Items.size(self, width: Width) -> Int {
+  if self == :corners { width.corner_size() } else { triangle_size }
+}
 
 data Range { items: Items, at: Size, size: Size }
 
@@ -30,8 +38,12 @@ data Checked { checksum: u32, size: Size, finding: Finding }
 
 type Finding = tail(Tail) | loose(Stretch, is_in_range: Bool) | damage(Damage)
 
-pub fn open(take input: Source, items_in_stretch: Size = 1 << 13) -> PackedFile
+pub type StretchLength = Int where 0 < it <= u32.max_value()
+
+pub fn open(take input: Source, items_in_stretch: StretchLength = 1 << 13) -> PackedFile
     fails Damage | io.Error {
+  claim never panics
+
   start = input.read(0, min(input.size(), loose_start))
   if not start.starts_with(magic) { fail Damage.not_packed }
   body_end = input.size() - checksum_size
@@ -45,23 +57,19 @@ pub fn open(take input: Source, items_in_stretch: Size = 1 << 13) -> PackedFile
     }
   }
 
-  triangles_at = loose_start + header.loose_corners * header.frame.width.corner_size()
-  tail_at = triangles_at + Int(header.loose_triangles) * triangle_size
+  end = min(header.tail_at(), body_end)
+  ranges = cut_loose(header, end, items_in_stretch)
 
   // The tail is the longest job, so it starts first.
-  var jobs: List<Job> = [:tail(min(tail_at, body_end))]
-  for (items, from, to, item_size) in [
-    (Items.corners, loose_start, min(triangles_at, body_end), header.frame.width.corner_size()),
-    (Items.triangles, triangles_at, min(tail_at, body_end), triangle_size),
-  ] {
-    step = items_in_stretch * item_size
-    for at in from..to by step {
-      jobs.push(:loose(Range { items, at, size: min(step, to - at) }))
-    }
+  jobs = [Job.tail(end)][..] + ranges.map(range => Job.loose(range))
+  prove every job in jobs { is_within(job, body_end) }
+  var results = check_all(input, header, jobs)
+  results.rotate_left(1)
+  prove answers(results[ranges.size].finding, :tail(end), header, input.size())
+  prove every i, range in ranges {
+    answers(results[i].finding, :loose(range), header, input.size())
   }
 
-  var results = cores.map(jobs, job => check(input, header, job))
-  results.rotate_left(1)
   var checksum = crc.crc32(0, start)
   for each in results {
     checksum = packed.join_checksums(checksum, each.checksum, each.size)
@@ -70,7 +78,9 @@ pub fn open(take input: Source, items_in_stretch: Size = 1 << 13) -> PackedFile
   if checksum != expected { fail Damage.bad_checksum }
   last = results.pop() else panic("the tail was a job")
   var loose = List<Stretch>(), is_in_range = true
-  for each in results {
+  for i, each in results {
+    invariant loose.map(stretch => stretch.range) == ranges[..i]
+
     if each.finding is :damage(damage) { fail damage }
     if each.finding is :loose(stretch, fits) {
       loose.push(stretch)
@@ -78,7 +88,7 @@ pub fn open(take input: Source, items_in_stretch: Size = 1 << 13) -> PackedFile
     }
   }
 
-  if tail_at > body_end { fail Damage.truncated }
+  if header.tail_at() > body_end { fail Damage.truncated }
   if not is_in_range { fail Damage.far_corner }
   match take last.finding {
     :tail(tail) => PackedFile { input, header, loose, tail }
@@ -87,7 +97,93 @@ pub fn open(take input: Source, items_in_stretch: Size = 1 << 13) -> PackedFile
   }
 }
 
+// Cuts up as much of the loose mesh as comes before `end`.
+fn cut_loose(header: Header, end: Size, items_in_stretch: StretchLength) -> List<Range> {
+  proved require loose_start <= end <= header.tail_at()
+  claim are_cut_from(result, header, end)
+
+  middle = min(header.triangles_at(), end)
+  cut(:corners, loose_start, middle, header.frame.width, items_in_stretch)
+    + cut(:triangles, middle, end, header.frame.width, items_in_stretch)
+}
+
+fn cut(items: Items, from: Size, to: Size, width: Width, count: StretchLength) -> List<Range> {
+  proved require from <= to
+  claim are_end_to_end(result, from, to)
+  claim every range in result { range.items == items }
+  claim if (to - from) % items.size(width) == 0 {
+    every range in result { range.size % items.size(width) == 0 }
+  }
+
+  var ranges = List<Range>(), at = from
+  while at < to {
+    invariant at <= to and are_end_to_end(ranges, from, at)
+    invariant if (to - from) % items.size(width) == 0 {
+      (to - at) % items.size(width) == 0
+        and every range in ranges { range.size % items.size(width) == 0 }
+    }
+
+    size = min(count * items.size(width), to - at)
+    ranges.push(Range { items, at, size })
+    at += size
+  }
+
+  ranges
+}
+
+spec fn are_end_to_end(ranges: [Range], from: Int, to: Int) -> Bool {
+  (ranges.first()?.at else to) == from and every i, range in ranges {
+    from <= range.at
+      and range.at + range.size == (ranges.get(i + 1)?.at else to)
+      and range.at + range.size <= to
+  }
+}
+
+// Only a file that ends early has a range with part of an item.
+spec fn are_cut_from(ranges: [Range], header: Header, end: Int) -> Bool {
+  are_end_to_end(ranges, loose_start, end) and every range in ranges {
+    (end < header.tail_at() or range.size % range.items.size(header.frame.width) == 0)
+      and match range.items {
+        :corners => range.at + range.size <= header.triangles_at()
+        :triangles => range.at >= header.triangles_at()
+      }
+  }
+}
+
+spec fn is_within(job: Job, end: Int) -> Bool {
+  match job {
+    :tail(at) => at <= end
+    :loose(range) => range.at + range.size <= end
+  }
+}
+
+// Whether a finding is about the bytes that the job names.
+spec fn answers(finding: Finding, job: Job, header: Header, file_size: Int) -> Bool {
+  match finding {
+    :tail(tail) => job is :tail(at)
+      and at + tail.bytes.size + checksum_size == file_size
+      and decoder.is_consistent(tail, header)
+    :loose(stretch, _) => job == :loose(stretch.range)
+    :damage(_) => true
+  }
+}
+
+fn check_all(input: Source, header: Header, jobs: [Job]) -> List<Checked> fails io.Error {
+  proved require every job in jobs { is_within(job, input.size() - checksum_size) }
+  claim never panics
+  claim if succeeds {
+    result.size == jobs.size
+      and every i, job in jobs { answers(result[i].finding, job, header, input.size()) }
+  }
+
+  cores.map(jobs, job => check(input, header, job))
+}
+
 fn check(input: Source, header: Header, job: Job) -> Checked fails io.Error {
+  proved require is_within(job, input.size() - checksum_size)
+  claim never panics
+  claim if succeeds { answers(result.finding, job, header, input.size()) }
+
   bytes = match job {
     :tail(at) => input.read(at, input.size() - checksum_size - at)
     :loose(range) => input.read(range.at, range.size)
@@ -117,11 +213,21 @@ fn decode(bytes: [u8], items: Items, header: Header) -> Mesh fails Damage {
 
 // Returns only corners or only triangles. It fails if they aren't the ones that `open` checked.
 pub fn PackedFile.read(self, stretch: Stretch) -> Mesh fails Damage | io.Error {
+  proved require @loose.has(stretch)
+  claim never panics
+  claim if succeeds {
+    decoder.all_exist(result.triangles, @header.loose_corners, @tail.materials.names.size)
+  }
+
   bytes = @input.read(stretch.range.at, stretch.range.size)
   if crc.crc32(0, bytes) != stretch.checksum { fail Damage.bad_checksum }
   decode(bytes, stretch.range.items, @header)
 }
 
 pub inline fn PackedFile.placement(self, shape: Shape, number: Size) -> Placement {
+  require number < shape.copies
+  proved require @tail.shapes.has(shape)
+  claim never panics
+
   @tail.placement(shape, number, @header.frame)
 }
