@@ -6,15 +6,21 @@
 //   1. Its extents along x, y and z don't fall. That usually leaves 4 turns.
 //   2. It has the least fingerprint. That leaves one turn, unless the part is symmetric.
 //   3. It's the least once its corners and triangles are sorted.
+part proofs/standard
+
 import splitmix
 import ./geometry { Mesh, Point, Triangle }
+import ./surface { spot }
 import ./turns { Placement, turn_count }
 
-// `shape`, once it's placed, has the triangles of the part that it came from.
 pub data Standard { shape: Mesh, placement: Placement }
 
 // The part's corners have to be at different positions, as `parts.split` leaves them.
 pub fn standardize(part: Mesh) -> Standard {
+  // The placed shape has exactly the part's triangles, in their materials and facing the same way.
+  claim surface.are_same(result.placement.facets(result.shape), surface.of_mesh(part))
+  claim surface.has_corners(result.shape.corners.size, result.shape.triangles)
+
   bounds = geometry.bounds_of(part.corners)
   var candidates = List<Placement>(), least = u64.max_value()
   var corner_hashes = List.filled(part.corners.size, u64(0))
@@ -33,6 +39,8 @@ pub fn standardize(part: Mesh) -> Standard {
 
   var best = Standard { shape: sorted_shape(part, candidates[0]), placement: candidates[0] }
   for placement in candidates[1..] {
+    invariant is_shape_of(best.shape, best.placement, part)
+
     shape = sorted_shape(part, placement)
     if shape < best.shape { best = Standard { shape, placement } }
   }
@@ -64,37 +72,56 @@ fn fingerprint(part: Mesh, placement: Placement, edit corner_hashes: [u64]) -> u
 const field_bits = 16
 
 fn sorted_shape(part: Mesh, placement: Placement) -> Mesh {
+  claim is_shape_of(result, placement, part)
+
   sorted_small_shape(part, placement) else sorted_any_shape(part, placement)
 }
 
 fn sorted_small_shape(part: Mesh, placement: Placement) -> Mesh? {
+  claim if result is some(shape) { is_shape_of(shape, placement, part) }
+
   var keys = List.filled(part.corners.size, u64(0))
   for i, corner in part.corners {
+    invariant every j in 0..i {
+      field(keys[j], 3) == j and placement.position(corner_in(keys[j])) == spot(part.corners[j])
+    }
+
     [x, y, z] = placement.to_shape(corner)
     keys[i] = try key_of([x, y, z, i])
   }
 
   keys.sort()
-  var ranks = List.filled(keys.size, u32(0))
-  for rank, key in keys { ranks[field(key, 3)] = u32(rank) }
-  corners: List<Point> =
-    keys.map(key => [Int(field(key, 0)), Int(field(key, 1)), Int(field(key, 2))])
+  ranks = ranks_of(keys, key => field(key, 3))
+  corners = keys.map(key => corner_in(key))
+  prove are_ranks(ranks, corners, placement, part)
   keys.clear()
-  for triangle in part.triangles {
+  for i, triangle in part.triangles {
+    invariant keys.size == i
+      and every j, key in keys { is_relisted(triangle_in(key), part.triangles[j], ranks) }
+
     [a, b, c] = with_least_first(triangle.renumbered(ranks)).corners
     keys.push(try key_of([a, b, c, triangle.material]))
   }
 
+  spec unsorted = keys
   keys.sort()
-  triangles = keys.map(key => Triangle {
-    corners: [field(key, 0), field(key, 1), field(key, 2)],
-    material: field(key, 3),
-  })
-
-  Mesh { corners, triangles }
+  shape = Mesh { corners, triangles: keys.map(key => triangle_in(key)) }
+  proof permutation_map(keys, unsorted, key => triangle_in(key))
+  proof relisting_keeps_triangles(
+    part,
+    placement,
+    ranks,
+    unsorted.map(key => triangle_in(key)),
+    shape,
+  )
+  shape
 }
 
 inline fn key_of(fields: [Int; 4]) -> u64? {
+  claim if result is some(key) {
+    every i in 0..4 { field(key, i) == fields[i] }
+  }
+
   var key = u64(0)
   for number in fields { key = key.rotate_left(field_bits) | u64(try u16.of(number)) }
   key
@@ -102,15 +129,45 @@ inline fn key_of(fields: [Int; 4]) -> u64? {
 
 inline fn field(key: u64, index: Int) -> u32 { u16.wrap(key >> (field_bits * (3 - index))) }
 
+inline fn corner_in(key: u64) -> Point {
+  [Int(field(key, 0)), Int(field(key, 1)), Int(field(key, 2))]
+}
+
+inline fn triangle_in(key: u64) -> Triangle {
+  Triangle { corners: [field(key, 0), field(key, 1), field(key, 2)], material: field(key, 3) }
+}
+
+// Returns where each item has got to, given the index that each had before they were sorted.
+inline fn ranks_of<T>(sorted: [T], index_of: fn(T) -> u32) -> List<u32> {
+  claim result.size == sorted.size
+  claim every item in sorted {
+    result.get(index_of(item)) is some(rank)
+      and rank < sorted.size
+      and index_of(sorted[rank]) == index_of(item)
+  }
+
+  var ranks = List.filled(sorted.size, u32(0))
+  for rank, item in sorted { ranks[index_of(item)] = u32(rank) }
+  ranks
+}
+
 fn sorted_any_shape(part: Mesh, placement: Placement) -> Mesh {
+  claim is_shape_of(result, placement, part)
+
   var corners =
     List.filled_by(part.corners.size, i => (placement.to_shape(part.corners[i]), u32(i)))
+  prove every i, (point, index) in corners {
+    index == i and placement.position(point) == spot(part.corners[i])
+  }
+
   corners.sort()
-  var ranks = List.filled(corners.size, u32(0))
-  for rank, (_, index) in corners { ranks[index] = u32(rank) }
+  ranks = ranks_of(corners, ((_, index)) => index)
   var triangles = part.triangles.map(triangle => with_least_first(triangle.renumbered(ranks)))
+  spec unsorted = triangles
   triangles.sort()
-  Mesh { corners: corners.map(((point, _)) => point), triangles }
+  shape = Mesh { corners: corners.map(((point, _)) => point), triangles }
+  proof relisting_keeps_triangles(part, placement, ranks, unsorted, shape)
+  shape
 }
 
 // Chooses one of the three ways to list a triangle that keep it facing the same way.

@@ -1,5 +1,6 @@
 // The 24 rotations that quarter turns can make, and placements, which turn a shape and move it.
 import ./geometry { Bounds, Mesh, Point }
+import ./surface { spot }
 
 pub const turn_count = 24
 
@@ -63,16 +64,35 @@ pub fn placement_within(bounds: Bounds, turn: Turn) -> Placement {
 }
 
 pub inline fn Placement.to_city(self, corner: Point) -> Point {
+  claim spot(result) == @position(corner) by { cases @turn }
+
   turned = rotation(@turn).apply(corner)
   [turned[0] + @offset[0], turned[1] + @offset[1], turned[2] + @offset[2]]
 }
 
 pub inline fn Placement.to_shape(self, corner: Point) -> Point {
+  claim @position(result) == spot(corner) by { cases @turn }
+
   rotation(@turn).undo(geometry.difference(corner, @offset))
 }
 
 pub fn Placement.place(self, shape: Mesh) -> Mesh {
+  claim if surface.has_corners(shape.corners.size, shape.triangles) {
+    surface.of_mesh(result) == @facets(shape)
+  }
+
+  claim result.corners.size == shape.corners.size and result.triangles == shape.triangles
+
   Mesh { corners: shape.corners.map(corner => @to_city(corner)), triangles: shape.triangles }
+}
+
+// Where FORMAT.md puts a shape's corner.
+pub spec fn Placement.position(self, corner: Point) -> surface.Spot {
+  surface.placed_point(spot(corner), @turn, spot(@offset))
+}
+
+pub spec fn Placement.facets(self, shape: Mesh) -> List<surface.Facet> {
+  surface.placed(surface.of_mesh(shape), @turn, spot(@offset))
 }
 
 // A corner that's taken into a shape is put back exactly where it was.

@@ -1,0 +1,95 @@
+// What claims mean by "the same triangles". None of this is compiled, and it calls no code that is.
+part proofs/surface
+
+import ./geometry { Mesh, Point, Triangle }
+
+// A point whose coordinates can't overflow.
+pub spec data Spot { x: Int, y: Int, z: Int }
+
+pub spec fn spot(point: Point) -> Spot { Spot { x: point[0], y: point[1], z: point[2] } }
+
+pub spec fn plus(a: Spot, b: Spot) -> Spot { Spot { x: a.x + b.x, y: a.y + b.y, z: a.z + b.z } }
+
+pub spec fn minus(a: Spot, b: Spot) -> Spot { Spot { x: a.x - b.x, y: a.y - b.y, z: a.z - b.z } }
+
+// A triangle that holds its own corners, which go counterclockwise as seen from the front.
+pub spec data Facet { a: Spot, b: Spot, c: Spot, material: Int }
+
+// Whether two lists have the same facets, as often as each other and facing the same way.
+pub spec fn are_same(these: [Facet], those: [Facet]) -> Bool {
+  every facet: Facet { times(these, facet) == times(those, facet) }
+}
+
+pub spec fn times(facets: [Facet], facet: Facet) -> Int {
+  facets.count(each => is_like(each, facet))
+}
+
+// It doesn't matter which corner comes first.
+pub spec fn is_like(one: Facet, other: Facet) -> Bool {
+  one == other or rolled(one) == other or rolled(rolled(one)) == other
+}
+
+pub spec fn rolled(facet: Facet) -> Facet { Facet { ..facet, a: facet.b, b: facet.c, c: facet.a } }
+
+pub spec fn of_mesh(mesh: Mesh) -> List<Facet> { of(spots(mesh.corners), mesh.triangles) }
+
+pub spec fn spots(points: [Point]) -> List<Spot> { points.map(point => spot(point)) }
+
+pub spec fn of(corners: [Spot], triangles: [Triangle]) -> List<Facet> {
+  triangles.map(triangle => facet_of(corners, triangle))
+}
+
+pub spec fn facet_of(corners: [Spot], triangle: Triangle) -> Facet {
+  missing = Spot { x: 0, y: 0, z: 0 }
+  Facet {
+    a: corners.get(triangle.corners[0]) else missing,
+    b: corners.get(triangle.corners[1]) else missing,
+    c: corners.get(triangle.corners[2]) else missing,
+    material: triangle.material,
+  }
+}
+
+// Whether every corner that the triangles name exists.
+pub spec fn has_corners(count: Int, triangles: [Triangle]) -> Bool {
+  every each in triangles {
+    each.corners[0] < count and each.corners[1] < count and each.corners[2] < count
+  }
+}
+
+pub spec fn placed(facets: [Facet], turn: Int, offset: Spot) -> List<Facet> {
+  facets.map(facet => placed_facet(facet, turn, offset))
+}
+
+pub spec fn placed_facet(facet: Facet, turn: Int, offset: Spot) -> Facet {
+  Facet {
+    a: placed_point(facet.a, turn, offset),
+    b: placed_point(facet.b, turn, offset),
+    c: placed_point(facet.c, turn, offset),
+    material: facet.material,
+  }
+}
+
+pub spec fn placed_point(point: Spot, turn: Int, offset: Spot) -> Spot {
+  plus(turned(point, turn), offset)
+}
+
+// The table of turns in FORMAT.md, by its row and then its column.
+pub spec fn turned(point: Spot, turn: Int) -> Spot {
+  opaque
+  Spot { x, y, z } = point
+  (u, v, w) = match turn / 4 {
+    0 => (x, y, z)
+    1 => (y, z, x)
+    2 => (z, x, y)
+    3 => (x, z, -y)
+    4 => (y, x, -z)
+    else => (z, y, -x)
+  }
+
+  match turn % 4 {
+    0 => Spot { x: u, y: v, z: w }
+    1 => Spot { x: -u, y: v, z: -w }
+    2 => Spot { x: u, y: -v, z: -w }
+    else => Spot { x: -u, y: -v, z: w }
+  }
+}
