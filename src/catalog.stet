@@ -1,25 +1,30 @@
 // Remembers a city's parts in little memory. Exporters usually list a copy's corners and triangles
 // in the same order each time, so a part is kept as a position and a form, and each form only once.
 // Forms that are turned or listed differently may still be copies, which finder.stet works out.
+part proofs/catalog
+
 import ./geometry { Bounds, Materials, Mesh, Point, Triangle }
 import ./rows { Rows }
 import ./signature { Signature }
+import ./surface { Facet, Spot, spot }
 
 // A part as it's listed, moved so that its lowest coordinate on each axis is 0. Parts that are
 // unlike each other, such as tiles of ground, often still have the same list of triangles.
-pub data Form {
-  corners: Rows<3>,
-  triangles: Frozen<Rows<4>>,
-  signature: Signature,
-  copies: u32 = 0,
+pub type Form {
+  pub readonly corners: Rows<3>,
+  pub readonly triangles: Frozen<Rows<4>>,
+  pub readonly signature: Signature,
+  pub readonly copies: u32 = 0,
   palette: u32 = 0,
 }
+  claim surface.has_corners(@corners.size, triangles_in(@triangles.value))
 
 // One of the city's parts: the number of its form, and its lowest coordinates.
 pub data Sighting { form: u32, low: Point }
 
 // Up to `batch_size` sightings, in the order of the file.
 pub type Batch { sightings: Rows<4>, first_form: u32 = 0 }
+  claim @sightings.size <= batch_size
 
 const batch_size = 256
 
@@ -32,6 +37,7 @@ pub type Catalog {
   batches: List<Batch> = [],
   unbatched: List<Sighting> = [],
 }
+  claim @unbatched.size < batch_size
 
 pub fn Catalog.new() -> Catalog { Catalog {} }
 
@@ -39,12 +45,27 @@ pub fn Catalog.form_count(self) -> Size { @forms.size }
 
 // Looks up a part's form, and adds that if it's new.
 pub simd fn Catalog.identify(edit self, corners: [Point], triangles: [Triangle]) -> Sighting {
+  // Whichever hashes collide, the form is exactly the part.
+  claim result.facets(@surfaces()) == surface.of(surface.spots(corners), triangles)
+  claim result.form < @surfaces().size and (old self).surfaces().is_prefix_of(@surfaces())
+  claim @parts() == (old self).parts()
+
   low = geometry.bounds_of(corners).low
   corner_rows = rows.filled_by(corners.size, i => geometry.difference(corners[i], low))
   triangle_rows = rows.filled_by(triangles.size, i => {
     [a, b, c] = triangles[i].corners
     [Int(a), Int(b), Int(c), Int(triangles[i].material)]
   })
+
+  prove triangles_in(triangle_rows) == triangles
+  prove every i, corner in corners {
+    surface.plus(spots_in(corner_rows)[i], spot(low)) == spot(corner)
+  }
+
+  prove if surface.has_corners(corners.size, triangles) {
+    surface.moved(surface.of(spots_in(corner_rows), triangles), spot(low))
+      == surface.of(surface.spots(corners), triangles)
+  }
 
   triangle_hash = triangle_rows.hash()
   hash = corner_rows.hash().rotate_left(32) ^ triangle_hash
@@ -71,27 +92,38 @@ pub simd fn Catalog.identify(edit self, corners: [Point], triangles: [Triangle])
 
 // Adds a part to the city.
 pub fn Catalog.record(edit self, part: Sighting) {
+  claim @parts() == (old self).parts() + [part] and @surfaces() == (old self).surfaces()
+  claim part.form < @surfaces().size
+
   @forms[part.form].copies += 1
   high = geometry.sum(part.low, @forms[part.form].corners.most)
   @bounds = Bounds { low: part.low, high }.joined(@bounds)
   @unbatched.push(part)
-  if @unbatched.size == batch_size { @end_batch() }
+  if @unbatched.size == batch_size { end_batch(edit @unbatched, edit @batches) }
 }
 
-fn Catalog.end_batch(edit self) {
-  if @unbatched.is_empty() { return }
-  sightings = rows.filled_by(@unbatched.size, i => {
-    [x, y, z] = @unbatched[i].low
-    [Int(@unbatched[i].form), x, y, z]
+fn end_batch(edit unbatched: List<Sighting>, edit batches: List<Batch>) {
+  proved require unbatched.size <= batch_size
+  claim parts_in(batches) == parts_in(old batches) + old unbatched and unbatched.is_empty()
+
+  if unbatched.is_empty() { return }
+  sightings = rows.filled_by(unbatched.size, i => {
+    [x, y, z] = unbatched[i].low
+    [Int(unbatched[i].form), x, y, z]
   })
 
-  @batches.push(Batch { sightings })
-  @unbatched.clear()
+  batch = Batch { sightings }
+  prove batch.parts() == unbatched
+  batches.push(batch)
+  unbatched.clear()
 }
 
 // Returns the parts that have been recorded since the last call.
 pub fn Catalog.take_batches(edit self) -> List<Batch> {
-  @end_batch()
+  claim parts_in(result) == (old self).parts() and @parts().is_empty()
+  claim @surfaces() == (old self).surfaces()
+
+  end_batch(edit @unbatched, edit @batches)
   @batches.take()
 }
 
@@ -105,6 +137,7 @@ pub type Inventory {
   first_forms: List<u32> = [],
   batches: List<Batch> = [],
 }
+  claim every form in @forms { form.palette < @palettes.size }
 
 // Names one of an inventory's parts. An earlier part has a lower number.
 pub type PartId = u32
@@ -112,6 +145,10 @@ pub type PartId = u32
 pub fn Inventory.new(take materials: Materials) -> Inventory { Inventory { materials } }
 
 pub fn Inventory.add_catalog(edit self, take catalog: Catalog, take palette: List<u32>) {
+  claim @surfaces() == (old self).surfaces() + (old catalog).painted_surfaces(old palette)
+  claim (old @forms).is_prefix_of(@forms)
+  claim every id: PartId { @sighting(id) == (old self).sighting(id) }
+
   for edit form in catalog.forms { form.palette = u32(@palettes.size) }
   if catalog.bounds is some(bounds) { @bounds = bounds.joined(@bounds) }
   @palettes.push(palette)
@@ -135,24 +172,41 @@ pub inline fn Inventory.each_part(self, visit: fn(PartId, Size)) {
 }
 
 pub inline fn Inventory.part(self, id: PartId) -> Sighting {
+  claim result == @sighting(id)
+
   batch = @batches[id / batch_size]
   [form, x, y, z] = batch.sightings.at(id % batch_size)
   Sighting { form: batch.first_form + u32(form), low: [x, y, z] }
 }
 
 // Calls `visit` with each of a form's triangles from `from` up to `to`, in the city's materials.
-pub inline fn Inventory.each_triangle(self, form: Form, from: Size, to: Size, visit: fn(Triangle)) {
+pub inline fn Inventory.each_triangle(
+  self,
+  form: Form,
+  from: Size,
+  to: Size,
+  visit: fn(Int, Triangle),
+) {
   palette = @palettes[form.palette]
-  form.triangles.each(from, to, (_, [a, b, c, material]) => {
-    visit(Triangle { corners: [u32(a), u32(b), u32(c)], material: palette[material] })
+  form.triangles.each(from, to, (i, [a, b, c, material]) => {
+    triangle = Triangle { corners: [u32(a), u32(b), u32(c)], material: palette[u32(material)] }
+    prove triangle == @listed(form)[i]
+    visit(i, triangle)
   })
 }
 
 pub fn Inventory.mesh_of(self, form: Form) -> Mesh {
+  claim surface.spots(result.corners) == form.spots() and result.triangles == @listed(form)
+
   var mesh = Mesh {}
   mesh.corners.reserve_exact(form.corners.size)
   mesh.triangles.reserve_exact(form.triangles.size)
   form.corners.each(0, form.corners.size, (_, corner) => mesh.corners.push(corner))
-  @each_triangle(form, 0, form.triangles.size, triangle => mesh.triangles.push(triangle))
+  @each_triangle(form, 0, form.triangles.size, (i, triangle) => {
+    invariant mesh.triangles == @listed(form)[..i]
+
+    mesh.triangles.push(triangle)
+  })
+
   mesh
 }

@@ -141,7 +141,7 @@ fn encode_triangles(city: Packed, from: Size, to: Size) -> List<u8> {
   for part in parts_within(city.loose.parts, from, to, each => each.first_triangle) {
     form = city.inventory.forms[part.sighting.form]
     end = min(to - part.first_triangle, form.triangles.size)
-    city.inventory.each_triangle(form, max(from - part.first_triangle, 0), end, triangle => {
+    city.inventory.each_triangle(form, max(from - part.first_triangle, 0), end, (_, triangle) => {
       store_triangle(edit out, at, triangle, part.first_corner)
       at += triangle_size
     })

@@ -22,6 +22,9 @@ const masks: List<u64> =
 // The number in a row and a column.
 pub spec fn Rows.cell<n>(self, index: Int, column: Int) -> Int {
   opaque
+
+  claim Int.min_value() <= result <= Int.max_value()
+
   if not 0 <= column < n { return 0 }
   @least[column] +% Int.wrap(stored(@bytes, position(@widths, index, column), @widths[column]))
 }
@@ -124,7 +127,7 @@ inline fn store(edit bytes: [u8], at: Size, number: u64) {
 }
 
 // Calls `visit` with the index and the numbers of each row from `from` up to `to`.
-pub inline fn Rows.each<n>(self, from: Size, to: Size, visit: fn(Size, [Int; n])) {
+pub inline fn Rows.each<n>(self, from: Size, to: Size, visit: fn(Int, [Int; n])) {
   require from <= to <= @size
 
   layout = @layout()

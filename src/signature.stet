@@ -25,6 +25,7 @@ pub proof fn copies_have_one_signature(part: Mesh, other: Mesh, turn: Turn, offs
 
 pub fn signature_of(corners: [Point], triangles: [Triangle]) -> Signature {
   spec facets = surface.of(surface.spots(corners), triangles)
+  claim surface.has_corners(corners.size, triangles)
   claim result.corners == corners.size and result.triangles == triangles.size
   claim result.edge_lengths == facets.sum(hash_edges).floor_mod(1 << 64)
 

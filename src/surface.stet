@@ -56,6 +56,14 @@ pub spec fn has_corners(count: Int, triangles: [Triangle]) -> Bool {
   }
 }
 
+pub spec fn moved(facets: [Facet], offset: Spot) -> List<Facet> {
+  facets.map(facet => moved_facet(facet, offset))
+}
+
+pub spec fn moved_facet(facet: Facet, offset: Spot) -> Facet {
+  Facet { ..facet, a: plus(facet.a, offset), b: plus(facet.b, offset), c: plus(facet.c, offset) }
+}
+
 pub spec fn placed(facets: [Facet], turn: Int, offset: Spot) -> List<Facet> {
   facets.map(facet => placed_facet(facet, turn, offset))
 }
