@@ -28,6 +28,15 @@ pub type Batch { sightings: Rows<4>, first_form: u32 = 0 }
 
 const batch_size = 256
 
+pub fn Batch.size(self) -> Size { @sightings.size }
+
+pub inline fn Batch.part(self, row: Size) -> Sighting {
+  claim result == @sighting(row)
+
+  [form, x, y, z] = @sightings.at(row)
+  Sighting { form: @first_form + u32(form), low: [x, y, z] }
+}
+
 // What one core has seen. If two hashes collide, a form is only kept more than once.
 pub type Catalog {
   forms: List<Form> = [],
@@ -48,7 +57,7 @@ pub simd fn Catalog.identify(edit self, corners: [Point], triangles: [Triangle])
   // Whichever hashes collide, the form is exactly the part.
   claim result.facets(@surfaces()) == surface.of(surface.spots(corners), triangles)
   claim result.form < @surfaces().size and (old self).surfaces().is_prefix_of(@surfaces())
-  claim @parts() == (old self).parts()
+  claim @parts() == (old self).parts() and surface.has_corners(corners.size, triangles)
 
   low = geometry.bounds_of(corners).low
   corner_rows = rows.filled_by(corners.size, i => geometry.difference(corners[i], low))
@@ -88,6 +97,19 @@ pub simd fn Catalog.identify(edit self, corners: [Point], triangles: [Triangle])
   })
 
   Sighting { form: number, low }
+}
+
+// Adds a part to a list of those that this catalog has identified.
+pub inline fn Catalog.identify_into(edit self, part: Mesh, edit found: List<Sighting>) {
+  proved require every each in found { each.form < @surfaces().size }
+  claim every each in found { each.form < @surfaces().size }
+  claim facets_of(found, @surfaces())
+    == facets_of(old found, (old self).surfaces()) + surface.of_mesh(part)
+  claim (old self).surfaces().is_prefix_of(@surfaces()) and @parts() == (old self).parts()
+  claim surface.has_corners(part.corners.size, part.triangles)
+
+  found.push(@identify(part.corners, part.triangles))
+  proof new_forms_change_no_part(old found, (old self).surfaces(), @surfaces())
 }
 
 // Adds a part to the city.
@@ -133,9 +155,9 @@ pub type Inventory {
   pub readonly materials: Materials,
   pub readonly forms: List<Form> = [],
   pub readonly bounds: Bounds? = none,
+  pub readonly batches: List<Batch> = [],
   palettes: List<List<u32>> = [],
   first_forms: List<u32> = [],
-  batches: List<Batch> = [],
 }
   claim every form in @forms { form.palette < @palettes.size }
 
@@ -162,21 +184,17 @@ pub fn Inventory.add_batches(edit self, catalog: Size, take batches: List<Batch>
   @batches.append(batches)
 }
 
-// Calls `visit` with each part and the number of its form, in the order of the file.
-pub inline fn Inventory.each_part(self, visit: fn(PartId, Size)) {
-  for i, batch in @batches {
-    batch.sightings.each(0, batch.sightings.size, (row, numbers) => {
-      visit(u32(i * batch_size + row), batch.first_form + numbers[0])
-    })
-  }
+pub inline fn Inventory.part_id(self, batch: Size, row: Size) -> PartId {
+  proved require batch < @batches.size and row < @batches[batch].size()
+  claim @sighting(result) == @batches[batch].sighting(row)
+
+  u32(batch * batch_size + row)
 }
 
 pub inline fn Inventory.part(self, id: PartId) -> Sighting {
   claim result == @sighting(id)
 
-  batch = @batches[id / batch_size]
-  [form, x, y, z] = batch.sightings.at(id % batch_size)
-  Sighting { form: batch.first_form + u32(form), low: [x, y, z] }
+  @batches[id / batch_size].part(id % batch_size)
 }
 
 // Calls `visit` with each of a form's triangles from `from` up to `to`, in the city's materials.

@@ -1,16 +1,23 @@
 // Finds the parts of a city that are copies of each other, and shares those that save bytes.
+part proofs/finder
+
 import parallel
 import ./catalog { Catalog, Inventory, PartId, Sighting }
 import ./geometry { Mesh }
 import ./packed { Loose, Packed, Shared, Width }
 import ./signature
-import ./standard
+import ./standard { Standard }
+import ./surface { Facet, are_same, spot, times }
 import ./turns { Placement }
 
 // `compared` is how many of the parts had a signature that collided.
 pub data Findings { city: Packed, parts: Size, compared: Size }
 
 pub fn pack(take inventory: Inventory) -> Findings {
+  // The loose parts and the placed shapes have exactly the triangles of the parts that were read.
+  claim are_same(result.city.facets(), (old inventory).facets())
+  claim result.city.loose.is_laid_out(result.city.inventory.forms)
+
   // A shape is shared only when that saves bytes, so never when it has no second copy.
   claim every shared in result.city.shapes {
     pays(shared, result.city.frame.width) and shared.copies.size >= 2
@@ -20,10 +27,14 @@ pub fn pack(take inventory: Inventory) -> Findings {
   Comparison { shapes, shape_of_form, turned_forms } = take compare_forms(inventory)
   var loose = Loose {}, unshared = List<Shared>()
   groups = group_copies(inventory, shapes, shape_of_form, edit loose)
+  proof placing_restores_the_parts(groups, turned_forms, inventory)
+  proof choosing_keeps_the_parts(groups, frame.width, turned_forms, inventory)
   compared = groups.sum(group => group.copies.size)
   part_count = compared + loose.parts.size
   paying = share_what_pays(groups, frame.width, edit unshared)
   loosen(unshared, turned_forms, edit inventory, edit loose)
+  prove packed.shared_facets(paying, turned_forms, inventory)
+    == packed.shared_facets(paying, turned_forms, old inventory)
   Findings {
     city: Packed { frame, inventory, turned_forms, loose, shapes: paying },
     parts: part_count,
@@ -39,21 +50,62 @@ const forms_at_once = 1024
 
 // The map compares whole shapes, so no collision of hashes can make two different ones a group.
 fn compare_forms(inventory: Inventory) -> Comparison {
+  claim are_shapes(result.shapes, result.shape_of_form, result.turned_forms, inventory.surfaces())
+
   forms = inventory.forms
   collides = signature.find_collisions(forms.map(form => form.signature))
   suspects = List.filled_by(forms.size, i => i).filter(i => collides[i] or forms[i].copies > 1)
   var numbers = Map<Mesh, u32>(), shape_of_form = List<u32?>.filled(forms.size, none)
   var turned_forms = List.filled(forms.size, Placement { turn: 0, offset: [0; 3] })
   for batch in suspects.chunks(forms_at_once) {
-    standards = parallel.map(batch, i => standard.standardize(inventory.mesh_of(forms[i])))
+    invariant is_numbered(numbers)
+      and are_shapes(numbers.keys(), shape_of_form, turned_forms, inventory.surfaces())
+
+    standards = parallel.map(batch, i => standardize_form(inventory, i))
+    prove every i, each in standards { has_standard(batch[i], each, inventory) }
     for i, each in take standards {
-      next_number = u32(numbers.size)
-      shape_of_form[batch[i]] = numbers.get_or_insert(each.shape, next_number)
+      invariant is_numbered(numbers)
+        and are_shapes(numbers.keys(), shape_of_form, turned_forms, inventory.surfaces())
+
+      spec before = numbers.keys()
+      number = number_of(each.shape, edit numbers)
+      prove has_shape(
+        batch[i],
+        numbers.keys()[number],
+        turned_forms.with_item_at(batch[i], each.placement),
+        inventory.surfaces(),
+      )
+      proof one_more_form(
+        before,
+        numbers.keys(),
+        shape_of_form,
+        turned_forms,
+        inventory.surfaces(),
+        batch[i],
+        number,
+        each.placement,
+      )
+      shape_of_form[batch[i]] = number
       turned_forms[batch[i]] = each.placement
     }
   }
 
   Comparison { shapes: numbers.keys(), shape_of_form, turned_forms }
+}
+
+inline fn number_of(shape: Mesh, edit numbers: Map<Mesh, u32>) -> u32 {
+  proved require is_numbered(numbers)
+  claim is_numbered(numbers) and (old numbers).keys().is_prefix_of(numbers.keys())
+  claim numbers.keys().get(result) == shape
+
+  next_number = u32(numbers.size)
+  numbers.get_or_insert(shape, next_number)
+}
+
+fn standardize_form(inventory: Inventory, form: Int) -> Standard {
+  claim has_standard(form, result, inventory)
+
+  standard.standardize(inventory.mesh_of(inventory.forms[form]))
 }
 
 // Returns the copies of each shape, in the order of their first parts. Other parts go to `loose`.
@@ -63,26 +115,58 @@ fn group_copies(
   shape_of_form: [u32?],
   edit loose: Loose,
 ) -> List<Shared> {
+  proved require loose.parts.is_empty() and loose.is_laid_out(inventory.forms)
+  claim loose.is_laid_out(inventory.forms)
+  claim every group in result { is_grouped_by(group, old shapes, shape_of_form, inventory) }
+  claim are_same(
+    loose.facets(inventory.surfaces()) + all_originals(result, inventory),
+    inventory.facets(),
+  )
+
   var counts = List.filled(shapes.size, 0), groups = List<Shared>()
   for i, form in inventory.forms {
     if shape_of_form[i] is some(number) { counts[number] += form.copies }
   }
 
   for number, shape in take shapes {
+    invariant groups.size == number
+      and every i, group in groups { group.shape == (old shapes)[i] and group.copies.is_empty() }
+
     var copies = List<PartId>()
     copies.reserve_exact(counts[number])
     groups.push(Shared { shape, copies })
   }
 
-  inventory.each_part((id, form) => {
-    if shape_of_form[form] is some(number) {
-      groups[number].copies.push(id)
-    } else {
-      loose.add(inventory.part(id), inventory)
-    }
-  })
+  for i, batch in inventory.batches {
+    spec earlier = catalog.parts_in(inventory.batches[..i])
 
+    invariant are_groups(groups, old shapes, shape_of_form, inventory)
+    invariant have_parts(groups, loose, earlier, inventory)
+
+    for row in 0..batch.size() {
+      spec done = earlier + batch.parts()[..row]
+
+      invariant are_groups(groups, old shapes, shape_of_form, inventory)
+      invariant have_parts(groups, loose, done, inventory)
+
+      part = batch.part(row)
+      prove earlier + batch.parts()[..row + 1] == done + [part]
+      prove catalog.facets_of(done + [part], inventory.surfaces())
+        == catalog.facets_of(done, inventory.surfaces()) + part.facets(inventory.surfaces())
+      if shape_of_form[part.form] is some(number) {
+        id = inventory.part_id(i, row)
+        spec before = groups
+        groups[number].copies.push(id)
+        proof one_more_copy(before, groups, number, id, inventory)
+      } else {
+        loose.add(part, inventory)
+      }
+    }
+  }
+
+  spec unsorted = groups
   groups.sort_by_int(group => group.copies[0])
+  proof surface.reordered_pieces_are_same(groups, unsorted, group => originals(group, inventory))
   groups
 }
 
@@ -93,6 +177,7 @@ fn share_what_pays(
   edit unshared: List<Shared>,
 ) -> List<Shared> {
   claim result == (old groups).filter(group => pays(group, width))
+  claim unshared == old unshared + (old groups).filter(group => not pays(group, width))
 
   var shapes = List<Shared>()
   for group in take groups {
@@ -113,17 +198,44 @@ fn loosen(
   edit inventory: Inventory,
   edit loose: Loose,
 ) {
+  proved require loose.is_laid_out(inventory.forms)
+  claim loose.is_laid_out(inventory.forms)
+  claim every id: PartId { inventory.sighting(id) == (old inventory).sighting(id) }
+  claim loose.facets(inventory.surfaces())
+    == (old loose).facets((old inventory).surfaces())
+      + packed.shared_facets(old groups, turned_forms, old inventory)
+
   var relisted = Catalog(), sightings = List<Sighting>()
-  for group in take groups {
-    for id in group.copies {
+  for g, group in take groups {
+    invariant every each in sightings { each.form < relisted.surfaces().size }
+    invariant catalog.facets_of(sightings, relisted.surfaces())
+      == packed.shared_facets((old groups)[..g], turned_forms, inventory)
+
+    for i, id in group.copies {
+      invariant every each in sightings { each.form < relisted.surfaces().size }
+      invariant catalog.facets_of(sightings, relisted.surfaces())
+        == packed.shared_facets((old groups)[..g], turned_forms, inventory)
+          + group.copies[..i].flat_map(
+            each => packed.copy_facets(group.shape, inventory.sighting(each), turned_forms)
+          )
+
       part = packed.placement_of(inventory.part(id), turned_forms).place(group.shape)
-      sightings.push(relisted.identify(part.corners, part.triangles))
+      relisted.identify_into(part, edit sightings)
     }
   }
 
   first_form = u32(inventory.forms.size)
-  inventory.add_catalog(relisted, List.filled_by(inventory.materials.names.size, i => u32(i)))
-  for each in sightings {
+  palette = List.filled_by(inventory.materials.names.size, i => u32(i))
+  spec added = relisted.surfaces()
+  proof catalog.plain_palette_changes_nothing(relisted, palette)
+  spec before = loose.facets(inventory.surfaces())
+  inventory.add_catalog(relisted, palette)
+  prove loose.facets(inventory.surfaces()) == before
+  for i, each in sightings {
+    invariant loose.is_laid_out(inventory.forms)
+    invariant loose.facets(inventory.surfaces())
+      == before + catalog.facets_of(sightings[..i], added)
+
     loose.add(Sighting { ..each, form: first_form + each.form }, inventory)
   }
 }

@@ -1,7 +1,8 @@
 // A city whose repeated shapes are stored once, and how many bytes that takes. See FORMAT.md.
 import crc
-import ./catalog { Inventory, PartId, Sighting }
+import ./catalog { Form, Inventory, PartId, Sighting }
 import ./geometry { Bounds, Mesh, Point }
+import ./surface { Facet, spot }
 import ./turns { Placement }
 
 pub const magic = "PARTS 1\n"
@@ -50,6 +51,11 @@ pub data Loose { parts: List<LoosePart> = [], corners: u32 = 0, triangles: u32 =
 pub data LoosePart { sighting: Sighting, first_corner: u32, first_triangle: u32 }
 
 pub fn Loose.add(edit self, sighting: Sighting, inventory: Inventory) {
+  proved require @is_laid_out(inventory.forms)
+  claim @is_laid_out(inventory.forms)
+  claim @facets(inventory.surfaces())
+    == (old self).facets(inventory.surfaces()) + sighting.facets(inventory.surfaces())
+
   @parts.push(LoosePart { sighting, first_corner: @corners, first_triangle: @triangles })
   @corners += u32(inventory.forms[sighting.form].corners.size)
   @triangles += u32(inventory.forms[sighting.form].triangles.size)
@@ -103,6 +109,49 @@ pub fn Packed.saving(self) -> Int {
   claim result == size_unshared(self) - size_in_format(self)
 
   @shapes.sum(shared => @frame.width.saving(shared.shape, shared.copies.size))
+}
+
+// The loose parts' triangles, and those that placing each shared shape makes.
+pub spec fn Packed.facets(self) -> List<Facet> {
+  @loose.facets(@inventory.surfaces()) + shared_facets(@shapes, @turned_forms, @inventory)
+}
+
+pub spec fn Loose.facets(self, surfaces: [List<Facet>]) -> List<Facet> {
+  @parts.flat_map(part => part.sighting.facets(surfaces))
+}
+
+pub spec fn shared_facets(
+  shapes: [Shared],
+  turned_forms: [Placement],
+  inventory: Inventory,
+) -> List<Facet> {
+  shapes.flat_map(shared => shared.facets(turned_forms, inventory))
+}
+
+pub spec fn Shared.facets(self, turned_forms: [Placement], inventory: Inventory) -> List<Facet> {
+  @copies.flat_map(id => copy_facets(@shape, inventory.sighting(id), turned_forms))
+}
+
+pub spec fn copy_facets(shape: Mesh, part: Sighting, turned_forms: [Placement]) -> List<Facet> {
+  Placement { turn, offset } = turned_forms.get(part.form) else return []
+  surface.placed(surface.of_mesh(shape), turn, surface.plus(spot(offset), spot(part.low)))
+}
+
+// Whether each part's corners and triangles begin where those of the one before it end.
+pub spec fn Loose.is_laid_out(self, forms: [Form]) -> Bool {
+  @corners_before(0) == 0 and @triangles_before(0) == 0 and every i, part in @parts {
+    forms.get(part.sighting.form) is some(form)
+      and @corners_before(i + 1) == part.first_corner + form.corners.size
+      and @triangles_before(i + 1) == part.first_triangle + form.triangles.size
+  }
+}
+
+pub spec fn Loose.corners_before(self, index: Int) -> Int {
+  @parts.get(index)?.first_corner else @corners
+}
+
+pub spec fn Loose.triangles_before(self, index: Int) -> Int {
+  @parts.get(index)?.first_triangle else @triangles
 }
 
 // The sizes that FORMAT.md gives, which use none of the constants above.

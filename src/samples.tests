@@ -172,14 +172,9 @@ pub fn spoiled(text: [u8], count: Size, edit rng: random.Rng) -> List<u8> {
 
 // An inventory's parts, where they stand in the city.
 pub fn placed_parts(inventory: Inventory) -> List<Mesh> {
-  var parts = List<Mesh>()
-  inventory.each_part((id, form) => {
-    mesh = inventory.mesh_of(inventory.forms[form])
-    parts.push(Mesh {
-      ..mesh,
-      corners: mesh.corners.map(corner => geometry.sum(corner, inventory.part(id).low)),
-    })
-  })
-
-  parts
+  inventory.batches.flat_map(batch => List.filled_by(batch.size(), row => {
+    part = batch.part(row)
+    mesh = inventory.mesh_of(inventory.forms[part.form])
+    Mesh { ..mesh, corners: mesh.corners.map(corner => geometry.sum(corner, part.low)) }
+  }))
 }

@@ -28,14 +28,14 @@ spec fn triangles_in(table: Rows<4>) -> List<Triangle> {
   })
 }
 
-spec fn Batch.sighting(self, row: Int) -> Sighting {
+pub spec fn Batch.sighting(self, row: Int) -> Sighting {
   Sighting {
     form: @first_form +% u32.wrap(@sightings.cell(row, 0)),
     low: [@sightings.cell(row, 1), @sightings.cell(row, 2), @sightings.cell(row, 3)],
   }
 }
 
-spec fn Batch.parts(self) -> List<Sighting> {
+pub spec fn Batch.parts(self) -> List<Sighting> {
   range_list(0, @sightings.size).map(row => @sighting(row))
 }
 
@@ -78,4 +78,20 @@ pub spec fn Inventory.facets(self) -> List<Facet> { facets_of(@parts(), @surface
 
 pub spec fn Catalog.painted_surfaces(self, palette: [u32]) -> List<List<Facet>> {
   @forms.map(form => surface.of(form.spots(), painted(form.listed(), palette)))
+}
+
+pub proof fn plain_palette_changes_nothing(catalog: Catalog, palette: [u32]) {
+  require every i, material in palette { material == i }
+  claim catalog.painted_surfaces(palette) == catalog.surfaces()
+
+  prove every form in catalog.forms { painted(form.listed(), palette) == form.listed() }
+}
+
+pub proof fn new_forms_change_no_part(
+  parts: [Sighting],
+  before: [List<Facet>],
+  after: [List<Facet>],
+) {
+  require before.is_prefix_of(after), every part in parts { part.form < before.size }
+  claim facets_of(parts, after) == facets_of(parts, before)
 }

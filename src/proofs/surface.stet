@@ -40,3 +40,65 @@ pub proof fn same_have_one_sum(these: [Facet], those: [Facet], value: fn(Facet) 
     same_have_one_sum(these[1..], those.without(at), value)
   }
 }
+
+pub proof fn joined_are_same(a: [Facet], b: [Facet], c: [Facet], d: [Facet]) {
+  require are_same(a, c), are_same(b, d)
+  claim are_same(a + b, c + d)
+}
+
+pub proof fn moved_are_same(these: [Facet], those: [Facet], offset: Spot) {
+  require are_same(these, those)
+  claim are_same(moved(these, offset), moved(those, offset))
+
+  prove every facet: Facet {
+    times(moved(these, offset), facet) == times(moved(those, offset), facet)
+  } by {
+    origin = moved_facet(facet, minus(Spot { x: 0, y: 0, z: 0 }, offset))
+    moving_keeps_times(these, origin, offset)
+    moving_keeps_times(those, origin, offset)
+  }
+}
+
+proof fn moving_keeps_times(facets: [Facet], facet: Facet, offset: Spot) {
+  claim times(moved(facets, offset), moved_facet(facet, offset)) == times(facets, facet)
+
+  prove every each in facets {
+    is_like(moved_facet(each, offset), moved_facet(facet, offset)) == is_like(each, facet)
+  }
+}
+
+pub proof fn pieces_are_same<T: Exact>(
+  items: [T],
+  these: fn(T) -> List<Facet>,
+  those: fn(T) -> List<Facet>,
+) {
+  require every item in items { are_same(these(item), those(item)) }
+  decreases items.size
+  claim are_same(items.flat_map(these), items.flat_map(those))
+
+  last = items.last() else return
+  others = items[..items.size - 1]
+  pieces_are_same(others, these, those)
+  joined_are_same(others.flat_map(these), these(last), others.flat_map(those), those(last))
+}
+
+pub proof fn times_in_pieces<T: Exact>(items: [T], piece: fn(T) -> List<Facet>, facet: Facet) {
+  claim times(items.flat_map(piece), facet) == items.sum(item => times(piece(item), facet))
+}
+
+pub proof fn reordered_pieces_are_same<T: Exact>(
+  these: [T],
+  those: [T],
+  piece: fn(T) -> List<Facet>,
+) {
+  require is_permutation(these, those)
+  claim are_same(these.flat_map(piece), those.flat_map(piece))
+
+  prove every facet: Facet {
+    times(these.flat_map(piece), facet) == times(those.flat_map(piece), facet)
+  } by {
+    times_in_pieces(these, piece, facet)
+    times_in_pieces(those, piece, facet)
+    permutation_sum(these, those, item => times(piece(item), facet))
+  }
+}
