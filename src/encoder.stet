@@ -1,7 +1,13 @@
 // Writes a packed file, as FORMAT.md describes it, in pieces that can each be made without the
 // others. The checksum of them all has to follow the last.
+part proofs/encoder
+
+import ./catalog { Form, Inventory, PartId }
+import ./format
 import ./geometry { Mesh, Point, Triangle }
-import ./packed { Frame, LoosePart, Packed, Shared, count_size, triangle_size }
+import ./packed { Frame, Loose, LoosePart, Packed, Shared, Width, count_size, triangle_size }
+import ./surface { Spot, spot }
+import ./turns { Placement }
 
 // A range is of the loose mesh's corners or triangles, or of the shapes.
 pub type Piece =
@@ -83,6 +89,7 @@ pub fn plan(city: Packed, piece_size: Size = 1 << 18) -> List<Piece> {
 
 pub fn encode(city: Packed, piece: Piece) -> List<u8> {
   claim result.size == size_of(city, piece)
+  claim spells_piece(result, content(city), piece)
 
   match piece {
     :header => encode_header(city)
@@ -95,6 +102,9 @@ pub fn encode(city: Packed, piece: Piece) -> List<u8> {
 }
 
 fn encode_header(city: Packed) -> List<u8> {
+  claim spells_piece(result, content(city), :header)
+
+  proof parts_add_up(city.loose, city.inventory, city.loose.parts.size)
   var out = copy packed.magic.bytes
   out.put_le32(u32(city.frame.width.coordinate_size))
   for coordinate in city.frame.origin { out.put_le_i64(coordinate) }
@@ -105,104 +115,276 @@ fn encode_header(city: Packed) -> List<u8> {
   out
 }
 
-// Returns the parts that have any of the items from `from` up to `to`, given each one's first item.
+// Returns the range of the parts that have any of the items from `from` up to `to`, given each
+// one's first item.
 inline fn parts_within(
   parts: [LoosePart],
   from: Size,
   to: Size,
   first: fn(LoosePart) -> u32,
-) -> [LoosePart] {
-  parts[
-    parts.partition_point(part => first(part) <= from) - 1
-      ..parts.partition_point(part => first(part) < to)
-  ]
+) -> (Int, Int) {
+  (
+    parts.partition_point(part => first(part) <= from) - 1,
+    parts.partition_point(part => first(part) < to),
+  )
 }
 
 fn encode_corners(city: Packed, from: Size, to: Size) -> List<u8> {
-  size = city.frame.width.corner_size()
-  var out = List.filled((to - from) * size, u8(0)), at: Size = 0
-  for part in parts_within(city.loose.parts, from, to, each => each.first_corner) {
-    corners = city.inventory.forms[part.sighting.form].corners
-    corners.each(
-      max(from - part.first_corner, 0),
-      min(to - part.first_corner, corners.size),
-      (_, corner) => {
-        store_point(edit out, at, geometry.sum(corner, part.sighting.low), city.frame)
-        at += size
-      },
-    )
+  spec all = loose_corners(city.loose.parts, city.inventory)
+  require from < to <= city.loose.corners
+  claim to <= all.size and format.spells_corners(result, all[from..to], city.frame)
+
+  Packed { frame, inventory, loose, .. } = city
+  var out = List.filled((to - from) * frame.width.corner_size(), u8(0)), at: Size = 0
+  proof parts_are_in_order(loose, inventory)
+  (first, end) = parts_within(loose.parts, from, to, each => each.first_corner)
+  prove 0 <= first < end and loose.corners_before(first) <= from and to <= loose.corners_before(end)
+  for i in first..end {
+    spec done = loose.corners_before(i).clamp(from, to)
+
+    invariant at <= out.size and format.spells_corners(out[..at], all[from..done], frame)
+
+    part = loose.parts[i]
+    form = inventory.forms[part.sighting.form]
+    (start, stop) =
+      (max(from - part.first_corner, 0), min(to - part.first_corner, form.corners.size))
+    spec next = loose.corners_before(i + 1).clamp(from, to)
+    prove done == part.first_corner + start and next == part.first_corner + stop
+    prove all[done..next] == corners_of(part, inventory)[start..stop] by {
+      part_is_in_place(loose, inventory, i)
+    }
+
+    spec was = at
+    put_corners(edit out, edit at, form, start, stop, part.sighting.low, frame)
+    proof format.corners_join(out[..was], all[from..done], out[was..at], all[done..next], frame)
   }
 
   out
+}
+
+inline fn put_corners(
+  edit out: [u8],
+  edit at: Size,
+  form: Form,
+  from: Size,
+  to: Size,
+  low: Point,
+  frame: Frame,
+) {
+  spec corners = form.spots().map(corner => surface.plus(corner, spot(low)))
+  proved require at <= out.size
+  claim has_grown(out, at, old out, old at)
+  claim from <= to <= corners.size
+    and format.spells_corners(out[old at..at], corners[from..to], frame)
+
+  form.corners.each(from, to, (i, corner) => {
+    invariant has_grown(out, at, old out, old at)
+    invariant format.spells_corners(out[old at..at], corners[from..i], frame)
+
+    spec was = at
+    put_point(edit out, edit at, geometry.sum(corner, low), frame)
+    proof format.corners_join(out[old at..was], corners[from..i], out[was..at], [corners[i]], frame)
+  })
 }
 
 fn encode_triangles(city: Packed, from: Size, to: Size) -> List<u8> {
+  spec all = loose_triangles(city.loose.parts, city.inventory)
+  require from < to <= city.loose.triangles
+  claim to <= all.size and format.spells_triangles(result, all[from..to])
+
+  Packed { inventory, loose, .. } = city
   var out = List.filled((to - from) * triangle_size, u8(0)), at: Size = 0
-  for part in parts_within(city.loose.parts, from, to, each => each.first_triangle) {
-    form = city.inventory.forms[part.sighting.form]
-    end = min(to - part.first_triangle, form.triangles.size)
-    city.inventory.each_triangle(form, max(from - part.first_triangle, 0), end, (_, triangle) => {
-      store_triangle(edit out, at, triangle, part.first_corner)
-      at += triangle_size
-    })
+  proof parts_are_in_order(loose, inventory)
+  (first, end) = parts_within(loose.parts, from, to, each => each.first_triangle)
+  prove 0 <= first < end
+    and loose.triangles_before(first) <= from
+    and to <= loose.triangles_before(end)
+  for i in first..end {
+    spec done = loose.triangles_before(i).clamp(from, to)
+
+    invariant at <= out.size and format.spells_triangles(out[..at], all[from..done])
+
+    part = loose.parts[i]
+    form = inventory.forms[part.sighting.form]
+    (start, stop) =
+      (max(from - part.first_triangle, 0), min(to - part.first_triangle, form.triangles.size))
+    spec next = loose.triangles_before(i + 1).clamp(from, to)
+    prove done == part.first_triangle + start and next == part.first_triangle + stop
+    prove all[done..next] == triangles_of(part, inventory)[start..stop] by {
+      part_is_in_place(loose, inventory, i)
+    }
+
+    spec was = at
+    put_triangles(edit out, edit at, form, start, stop, part.first_corner, inventory)
+    proof format.triangles_join(out[..was], all[from..done], out[was..at], all[done..next])
   }
 
   out
 }
 
+inline fn put_triangles(
+  edit out: [u8],
+  edit at: Size,
+  form: Form,
+  from: Size,
+  to: Size,
+  first_corner: u32,
+  inventory: Inventory,
+) {
+  spec triangles = inventory.listed(form).map(triangle => shifted(triangle, first_corner))
+  proved require at <= out.size
+  claim has_grown(out, at, old out, old at)
+  claim from <= to <= triangles.size
+    and format.spells_triangles(out[old at..at], triangles[from..to])
+
+  inventory.each_triangle(form, from, to, (i, triangle) => {
+    invariant has_grown(out, at, old out, old at)
+    invariant format.spells_triangles(out[old at..at], triangles[from..i])
+
+    spec was = at
+    put_triangle(edit out, edit at, triangle, first_corner)
+    proof format.triangles_join(out[old at..was], triangles[from..i], out[was..at], [triangles[i]])
+  })
+}
+
 fn encode_shapes(city: Packed, shapes: [Shared]) -> List<u8> {
+  spec all = shapes_of(shapes, city)
   claim result.size == packed.shapes_size(shapes, city.frame.width)
+  claim format.spells_shapes(result, all, city.frame)
 
   width = city.frame.width
   var out =
     List.filled(shapes.sum(shared => width.shared_size(shared.shape, shared.copies.size)), u8(0))
+  prove out.size == packed.shapes_size(shapes, width)
+  prove out.size == format.shapes_size(all, width)
   var at: Size = 0
-  for shared in shapes {
-    put_mesh(edit out, edit at, shared.shape, Frame { origin: [0; 3], width })
-    out.store_le32(at, u32(shared.copies.size))
-    at += count_size
-    for id in shared.copies {
-      placement = packed.placement_of(city.inventory.part(id), city.turned_forms)
-      out.store_le32(at, u32(placement.turn))
-      store_point(edit out, at + 4, placement.offset, city.frame)
-      at += width.placement_size()
-    }
+  for i, shared in shapes {
+    invariant at <= out.size and format.spells_shapes(out[..at], all[..i], city.frame)
+
+    spec was = at
+    put_shape(edit out, edit at, shared, city)
+    proof format.one_more_shape(out[..was], all[..i], out[was..at], all[i], city.frame)
   }
 
   out
 }
 
-fn put_mesh(edit out: [u8], edit at: Size, mesh: Mesh, frame: Frame) {
-  out.store_le32(at, u32(mesh.corners.size))
-  out.store_le32(at + count_size, u32(mesh.triangles.size))
-  at += 2 * count_size
-  for corner in mesh.corners {
-    store_point(edit out, at, corner, frame)
-    at += frame.width.corner_size()
-  }
+fn put_shape(edit out: [u8], edit at: Size, shared: Shared, city: Packed) {
+  claim has_grown(out, at, old out, old at)
+  claim format.spells_shape(out[old at..at], shape_of(shared, city), city.frame)
 
-  for triangle in mesh.triangles {
-    store_triangle(edit out, at, triangle, 0)
-    at += triangle_size
+  put_mesh(edit out, edit at, shared.shape, city.frame.width)
+  spec count_at = at
+  put_count(edit out, edit at, shared.copies.size)
+  put_placements(edit out, edit at, shared.copies, city)
+  proof format.shape_is_at(out, old at, count_at, at, shape_of(shared, city), city.frame)
+}
+
+inline fn put_placements(edit out: [u8], edit at: Size, copies: [PartId], city: Packed) {
+  spec all = copies.map(id => placement_of(id, city))
+  proved require at <= out.size
+  claim has_grown(out, at, old out, old at)
+  claim format.spells_placements(out[old at..at], all, city.frame)
+
+  for i, id in copies {
+    invariant has_grown(out, at, old out, old at)
+    invariant format.spells_placements(out[old at..at], all[..i], city.frame)
+
+    spec was = at
+    put_placement(
+      edit out,
+      edit at,
+      packed.placement_of(city.inventory.part(id), city.turned_forms),
+      city.frame,
+    )
+    proof format.placements_join(out[old at..was], all[..i], out[was..at], [all[i]], city.frame)
   }
 }
 
-inline fn store_point(edit out: [u8], at: Size, point: Point, frame: Frame) {
+fn put_mesh(edit out: [u8], edit at: Size, mesh: Mesh, width: Width) {
+  claim has_grown(out, at, old out, old at)
+  claim format.spells_mesh(out[old at..at], mesh, width)
+
+  put_count(edit out, edit at, mesh.corners.size)
+  put_count(edit out, edit at, mesh.triangles.size)
+  frame = Frame { origin: [0; 3], width }
+  spec corners = surface.spots(mesh.corners)
+  spec counted = out
+  spec corners_at = at
+  for i, corner in mesh.corners {
+    invariant has_grown(out, at, counted, corners_at)
+    invariant format.spells_corners(out[corners_at..at], corners[..i], frame)
+
+    spec was = at
+    put_point(edit out, edit at, corner, frame)
+    proof format.corners_join(out[corners_at..was], corners[..i], out[was..at], [corners[i]], frame)
+  }
+
+  spec cornered = out
+  spec triangles_at = at
+  for i, triangle in mesh.triangles {
+    invariant has_grown(out, at, cornered, triangles_at)
+    invariant format.spells_triangles(out[triangles_at..at], mesh.triangles[..i])
+
+    spec was = at
+    put_triangle(edit out, edit at, triangle, 0)
+    proof format.triangles_join(out[triangles_at..was], mesh.triangles[..i], out[was..at], [
+      triangle,
+    ])
+  }
+
+  proof format.mesh_is_at(out, old at, triangles_at, at, mesh, width)
+}
+
+inline fn put_placement(edit out: [u8], edit at: Size, placement: Placement, frame: Frame) {
+  claim has_grown(out, at, old out, old at)
+  claim format.spells_placements(
+    out[old at..at],
+    [format.Placement { turn: placement.turn, offset: spot(placement.offset) }],
+    frame,
+  )
+
+  put_count(edit out, edit at, placement.turn)
+  put_point(edit out, edit at, placement.offset, frame)
+  prove out[old at..at][4..] == format.row(out[old at + 4..at], 0, format.corner_size(frame.width))
+}
+
+inline fn put_count(edit out: [u8], edit at: Size, count: Int) {
+  claim has_grown(out, at, old out, old at)
+  claim at == old at + 4 and out.load_le32(old at) == count
+
+  out.store_le32(at, u32(count))
+  at += count_size
+}
+
+inline fn put_point(edit out: [u8], edit at: Size, point: Point, frame: Frame) {
+  claim has_grown(out, at, old out, old at)
+  claim format.spells_corners(out[old at..at], [spot(point)], frame)
+
   distances = geometry.difference(point, frame.origin)
   match frame.width {
     :narrow => for axis in 0..3 { out.store_le32(at + 4 * axis, u32(distances[axis])) }
     :wide => for axis in 0..3 { out.store_le64(at + 8 * axis, u64(distances[axis])) }
   }
+
+  at += frame.width.corner_size()
+  prove at <= out.size and format.corner_in(out[old at..at], frame) == spot(point)
 }
 
-inline fn store_triangle(edit out: [u8], at: Size, triangle: Triangle, first_corner: u32) {
+inline fn put_triangle(edit out: [u8], edit at: Size, triangle: Triangle, first_corner: u32) {
+  claim has_grown(out, at, old out, old at)
+  claim format.spells_triangles(out[old at..at], [shifted(triangle, first_corner)])
+
   edit bytes = out[at..at + triangle_size]
   for k in 0..3 { bytes.store_le32(4 * k, first_corner + triangle.corners[k]) }
   bytes.store_le32(12, triangle.material)
+  at += triangle_size
+  prove format.triangle_in(out[old at..at]) == shifted(triangle, first_corner)
 }
 
 fn encode_names(names: [List<u8>]) -> List<u8> {
   claim result.size == packed.names_size(names)
+  claim result == lines_of(names)
 
   var out = List<u8>()
   for name in names {

@@ -16,7 +16,6 @@ pub data Findings { city: Packed, parts: Size, compared: Size }
 pub fn pack(take inventory: Inventory) -> Findings {
   // The loose parts and the placed shapes have exactly the triangles of the parts that were read.
   claim are_same(result.city.facets(), (old inventory).facets())
-  claim result.city.loose.is_laid_out(result.city.inventory.forms)
 
   // A shape is shared only when that saves bytes, so never when it has no second copy.
   claim every shared in result.city.shapes {
@@ -36,7 +35,7 @@ pub fn pack(take inventory: Inventory) -> Findings {
   prove packed.shared_facets(paying, turned_forms, inventory)
     == packed.shared_facets(paying, turned_forms, old inventory)
   Findings {
-    city: Packed { frame, inventory, turned_forms, loose, shapes: paying },
+    city: Packed(frame, inventory, turned_forms, loose, paying),
     parts: part_count,
     compared,
   }
@@ -56,7 +55,7 @@ fn compare_forms(inventory: Inventory) -> Comparison {
   collides = signature.find_collisions(forms.map(form => form.signature))
   suspects = List.filled_by(forms.size, i => i).filter(i => collides[i] or forms[i].copies > 1)
   var numbers = Map<Mesh, u32>(), shape_of_form = List<u32?>.filled(forms.size, none)
-  var turned_forms = List.filled(forms.size, Placement { turn: 0, offset: [0; 3] })
+  var turned_forms = List.filled(forms.size, turns.unmoved)
   for batch in suspects.chunks(forms_at_once) {
     invariant is_numbered(numbers)
       and are_shapes(numbers.keys(), shape_of_form, turned_forms, inventory.surfaces())

@@ -86,7 +86,7 @@ pub fn Expansion.piece(self, city: PackedFile, number: Size) -> List<u8> {
     stretch = city.read(city.loose[number - 1])
     writer.text.reserve(lines_in_copy(stretch) * usual_line_size)
     writer.material = @loose_starts[number - 1]
-    writer.put_corners(stretch.corners, Placement { turn: 0, offset: [0; 3] })
+    writer.put_corners(stretch.corners, turns.unmoved)
     writer.put_triangles(stretch.triangles, 1)
   } else {
     from = (number - 1 - @loose_starts.size) * @lines_in_piece

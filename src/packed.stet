@@ -37,12 +37,25 @@ pub data Frame { origin: Point, width: Width }
 pub data Shared { shape: Mesh, copies: List<PartId> }
 
 // `turned_forms` has, for each form that was compared, the placement that makes it from its shape.
-pub data Packed {
+pub type Packed {
+  pub readonly frame: Frame,
+  pub readonly inventory: Inventory,
+  pub readonly turned_forms: List<Placement>,
+  pub readonly loose: Loose,
+  pub readonly shapes: List<Shared>,
+}
+  claim @loose.is_laid_out(@inventory.forms)
+
+pub fn Packed.new(
   frame: Frame,
-  inventory: Inventory,
-  turned_forms: List<Placement>,
-  loose: Loose,
-  shapes: List<Shared>,
+  take inventory: Inventory,
+  take turned_forms: List<Placement>,
+  take loose: Loose,
+  take shapes: List<Shared>,
+) -> Packed {
+  proved require loose.is_laid_out(inventory.forms)
+
+  Packed { frame, inventory, turned_forms, loose, shapes }
 }
 
 // The parts that aren't shared, and how many corners and triangles they have in all.
@@ -133,7 +146,7 @@ pub spec fn Shared.facets(self, turned_forms: [Placement], inventory: Inventory)
 }
 
 pub spec fn copy_facets(shape: Mesh, part: Sighting, turned_forms: [Placement]) -> List<Facet> {
-  Placement { turn, offset } = turned_forms.get(part.form) else return []
+  Placement { turn, offset } = (turned_forms.get(part.form) else turns.unmoved)
   surface.placed(surface.of_mesh(shape), turn, surface.plus(spot(offset), spot(part.low)))
 }
 

@@ -52,6 +52,8 @@ pub fn Rotation.undo(self, turned: Point) -> Point {
 // Where a copy of a shape stands. The shape is turned about 0, 0, 0, and then moved by `offset`.
 pub data Placement { turn: Turn, offset: Point }
 
+pub const unmoved = Placement { turn: 0, offset: [0; 3] }
+
 // Returns the placement with this turn whose shape has its lowest coordinate at 0 on each axis.
 pub fn placement_within(bounds: Bounds, turn: Turn) -> Placement {
   flips = rotation(turn).flips
