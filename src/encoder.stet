@@ -1,6 +1,6 @@
 // Writes a packed file, as FORMAT.md describes it, in pieces that can each be made without the
 // others. The checksum of them all has to follow the last.
-part proofs/encoder
+part proofs/encoder, proofs/whole_file
 
 import ./catalog { Form, Inventory, PartId }
 import ./format
@@ -27,6 +27,23 @@ pub proof fn file_has_its_size(city: Packed, piece_size: Size) {
   }
 }
 
+// The pieces, end to end, are a file that has the city's triangles, wherever it's cut.
+pub proof fn file_has_the_city(city: Packed, pieces: [Piece], written: [List<u8>]) {
+  require is_plan(pieces, city), format.has_plain_names(city.inventory.materials)
+  require written.size == pieces.size,
+    every i, piece in pieces { spells_piece(written[i], content(city), piece) }
+  claim format.spells(written.flat_map(bytes => bytes), content(city))
+  claim content(city).facets() == city.facets()
+
+  parts_are_in_order(city.loose, city.inventory)
+  pieces_spell_their_steps(city, pieces, written, steps_of(:names, city).1)
+  content_has_the_facets(city)
+}
+
+pub spec fn is_plan(pieces: [Piece], city: Packed) -> Bool {
+  are_in_order(pieces, city, steps_of(:names, city).1)
+}
+
 pub spec fn size_of(city: Packed, piece: Piece) -> Int {
   width = city.frame.width
   match piece {
@@ -49,6 +66,7 @@ pub spec fn size_of_all(city: Packed, pieces: [Piece]) -> Int {
 
 pub fn plan(city: Packed, piece_size: Size = 1 << 18) -> List<Piece> {
   claim size_of_all(city, result) + packed.checksum_size == packed.size_in_format(city)
+  claim is_plan(result, city)
 
   width = city.frame.width
   var pieces: List<Piece> = [:header]
@@ -56,6 +74,8 @@ pub fn plan(city: Packed, piece_size: Size = 1 << 18) -> List<Piece> {
   for from in 0..Int(city.loose.corners) by corners {
     invariant size_of_all(city, pieces)
       == packed.loose_start + min(from, city.loose.corners) * width.corner_size()
+
+    invariant are_in_order(pieces, city, 1 + min(from, city.loose.corners))
 
     pieces.push(:corners(from, min(from + corners, city.loose.corners)))
   }
@@ -66,6 +86,12 @@ pub fn plan(city: Packed, piece_size: Size = 1 << 18) -> List<Piece> {
     invariant size_of_all(city, pieces)
       == triangles_at + min(from, city.loose.triangles) * triangle_size
 
+    invariant are_in_order(
+      pieces,
+      city,
+      1 + Int(city.loose.corners) + min(from, city.loose.triangles),
+    )
+
     pieces.push(:triangles(from, min(from + triangles, city.loose.triangles)))
   }
 
@@ -75,6 +101,8 @@ pub fn plan(city: Packed, piece_size: Size = 1 << 18) -> List<Piece> {
     invariant 0 <= first <= i and (i < city.shapes.size or first == i)
     invariant size_of_all(city, pieces)
       == shapes_at + packed.shapes_size(city.shapes[..first], width)
+
+    invariant are_in_order(pieces, city, 1 + Int(city.loose.corners) + city.loose.triangles + first)
 
     size += width.shared_size(shared.shape, shared.copies.size)
     if size >= piece_size or i + 1 == city.shapes.size {

@@ -151,6 +151,10 @@ pub spec fn spells_names(bytes: [u8], materials: Materials) -> Bool {
   bytes.line_list() == materials.names + materials.libraries
 }
 
+pub spec fn has_plain_names(materials: Materials) -> Bool {
+  every name in materials.names + materials.libraries { is_one_line(name) }
+}
+
 // Whether a name can be saved on a line of its own.
 pub spec fn is_one_line(name: [u8]) -> Bool { not name.has('\n') and not name.has('\r') }
 
