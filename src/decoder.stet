@@ -1,8 +1,10 @@
 // Decodes the parts of a packed file, as FORMAT.md describes them, and refuses any that can't be
 // expanded. packed_reader.stet fetches their bytes.
 import cursor { Cursor }
+import ./format
 import ./geometry { Materials, Mesh, Point, Triangle, max_coordinate }
 import ./packed { Frame, Width, triangle_size }
+import ./surface { spot }
 import ./turns { Placement, Turn }
 
 pub table Damage | message: Str {
@@ -31,14 +33,47 @@ pub fn Header.triangles_at(self) -> Size {
 
 pub fn Header.tail_at(self) -> Size { @triangles_at() + Int(@loose_triangles) * triangle_size }
 
+pub spec fn Header.is_spelled_by(self, bytes: [u8]) -> Bool {
+  format.spells_header(
+    bytes, @frame, @material_count, @shape_count, @loose_corners, @loose_triangles,
+  )
+}
+
 // All that comes after the loose mesh. The placements are left in `bytes`, where they're smallest.
 pub data Tail { bytes: List<u8>, shapes: List<Shape>, materials: Materials }
 
 pub data Shape { mesh: Mesh, copies: Size, placements_at: Size }
 
+pub spec fn Tail.content(self, frame: Frame) -> List<format.Shape> {
+  @shapes.map(shape => shape.content(@bytes, frame))
+}
+
+pub spec fn Shape.content(self, bytes: [u8], frame: Frame) -> format.Shape {
+  format.Shape {
+    mesh: @mesh,
+    placements: range_list(0, @copies).map(
+      i => placement_at(bytes, @placements_at + i * format.placement_size(frame.width), frame)
+    ),
+  }
+}
+
+spec fn placement_at(bytes: [u8], at: Int, frame: Frame) -> format.Placement {
+  end = at + format.placement_size(frame.width)
+  found = if 0 <= at and end <= bytes.size {
+    format.placement_in(bytes[at..end], frame)
+  } else {
+    none
+  }
+
+  found else format.Placement { turn: 0, offset: spot([0; 3]) }
+}
+
 // Reads what follows the magic.
 pub fn read_header(bytes: [u8]) -> Header fails Damage {
   claim never panics
+  claim if succeeds {
+    bytes.size >= 44 and result.is_spelled_by(packed.magic.bytes + bytes[..44])
+  }
 
   var input = cursor.new(bytes)
   (Header {
@@ -67,6 +102,10 @@ pub fn read_corners(bytes: [u8], frame: Frame) -> List<Point> fails Damage {
     every corner in result { geometry.is_small(corner) }
   }
 
+  claim if succeeds and bytes.size % frame.width.corner_size() == 0 {
+    format.spells_corners(bytes, surface.spots(result), frame)
+  }
+
   size = frame.width.corner_size()
   check_cut_point(bytes.last_items(bytes.size % size), frame.width)
   List.filled_by(bytes.size / size, i => read_point(bytes, i * size, frame))
@@ -76,6 +115,7 @@ pub fn read_triangles(bytes: [u8], corner_count: u32, material_count: u32) -> Li
     fails Damage {
   claim never panics
   claim if succeeds { all_exist(result, corner_count, material_count) }
+  claim if succeeds and bytes.size % triangle_size == 0 { format.spells_triangles(bytes, result) }
 
   List.filled_by(bytes.size / triangle_size, i => {
     at = i * triangle_size
@@ -97,6 +137,7 @@ pub spec fn all_exist(triangles: [Triangle], corner_count: Int, material_count: 
 pub spec fn is_consistent(tail: Tail, header: Header) -> Bool {
   tail.materials.names.size == header.material_count
     and tail.shapes.size == header.shape_count
+    and format.spells_tail(tail.bytes, tail.content(header.frame), tail.materials, header.frame)
     and every shape in tail.shapes { is_whole(shape, tail.bytes, header) }
 }
 
@@ -118,10 +159,28 @@ spec fn is_placement(bytes: [u8], at: Int, width: Width) -> Bool {
 
 pub fn read_tail(take bytes: List<u8>, header: Header) -> Tail fails Damage {
   claim never panics
-  claim if succeeds { is_consistent(result, header) }
+  claim if succeeds { is_consistent(result, header) and result.bytes == old bytes }
 
   var at: Size = 0, shapes = List<Shape>()
-  for _ in 0..header.shape_count { shapes.push(read_shape(bytes, edit at, header)) }
+  for _ in 0..header.shape_count {
+    spec done = shapes.map(shape => shape.content(bytes, header.frame))
+
+    invariant at <= bytes.size and format.spells_shapes(bytes[..at], done, header.frame)
+    invariant every shape in shapes { is_whole(shape, bytes, header) }
+
+    spec was = at
+    spec earlier = done
+    shape = read_shape(bytes, edit at, header)
+    proof format.one_more_shape(
+      bytes[..was],
+      earlier,
+      bytes[was..at],
+      shape.content(bytes, header.frame),
+      header.frame,
+    )
+    shapes.push(shape)
+  }
+
   materials = read_names(bytes[at..], header.material_count)
   Tail { bytes, shapes, materials }
 }
@@ -130,6 +189,8 @@ pub inline fn Tail.placement(self, shape: Shape, number: Size, frame: Frame) -> 
   proved require is_in_range(frame.origin) and number < shape.copies
   proved require are_placements(@bytes, shape.placements_at, shape.copies, frame.width)
   claim never panics
+  claim shape.content(@bytes, frame).placements[number]
+    == format.Placement { turn: result.turn, offset: spot(result.offset) }
 
   at = shape.placements_at + number * frame.width.placement_size()
   prove is_placement(@bytes, at, frame.width)
@@ -138,6 +199,10 @@ pub inline fn Tail.placement(self, shape: Shape, number: Size, frame: Frame) -> 
 
 fn read_shape(bytes: [u8], edit at: Size, header: Header) -> Shape fails Damage {
   claim if succeeds { at <= bytes.size and is_whole(result, bytes, header) }
+  claim if succeeds {
+    old at <= at
+      and format.spells_shape(bytes[old at..at], result.content(bytes, header.frame), header.frame)
+  }
 
   frame = header.frame
   corner_count = read_count(bytes, edit at)
@@ -146,17 +211,22 @@ fn read_shape(bytes: [u8], edit at: Size, header: Header) -> Shape fails Damage 
     read_corners(array, Frame { origin: [0; 3], width: frame.width })
   })
 
+  spec triangles_at = at
   triangles = read_array(bytes, edit at, Int(triangle_count) * triangle_size, array => {
     read_triangles(array, corner_count, header.material_count)
   })
 
+  proof format.mesh_is_at(bytes, old at, triangles_at, at, Mesh { corners, triangles }, frame.width)
   copies = read_count(bytes, edit at)
   placements_at = at
   read_array(bytes, edit at, copies * frame.width.placement_size(), array => {
     check_placements(array, geometry.bounds_of(corners), frame)
   })
 
-  Shape { mesh: Mesh { corners, triangles }, copies, placements_at }
+  shape = Shape { mesh: Mesh { corners, triangles }, copies, placements_at }
+  proof placements_are_spelled(shape, bytes, at, frame)
+  proof format.shape_is_at(bytes, old at, placements_at - 4, at, shape.content(bytes, frame), frame)
+  shape
 }
 
 fn read_count(bytes: [u8], edit at: Size) -> u32 fails Damage {
@@ -219,6 +289,11 @@ inline fn read_placement(bytes: [u8], at: Size, frame: Frame) -> Placement fails
 }
 
 inline fn read_point(bytes: [u8], at: Size, frame: Frame) -> Point fails Damage {
+  claim if succeeds {
+    at + frame.width.corner_size() <= bytes.size
+      and format.corner_in(bytes[at..at + frame.width.corner_size()], frame) == spot(result)
+  }
+
   [x, y, z] = frame.origin
   match frame.width {
     :narrow => [x + bytes.load_le32(at), y + bytes.load_le32(at + 4), z + bytes.load_le32(at + 8)]
@@ -237,10 +312,31 @@ pub fn is_in_range(point: Point) -> Bool {
 }
 
 fn read_names(text: [u8], material_count: u32) -> Materials {
+  claim if succeeds {
+    format.spells_names(text, result) and result.names.size == material_count
+  }
+
   // A carriage return could start a line of its own in the expanded file.
   if text.has('\r') or not (text.is_empty() or text.ends_with("\n")) { fail Damage.bad_names }
   var names = text.lines().map(name => name.list())
   if names.size < material_count { fail Damage.bad_names }
   libraries = names.split_off(material_count)
   Materials { names, libraries }
+}
+
+proof fn placements_are_spelled(shape: Shape, bytes: [u8], end: Int, frame: Frame) {
+  spec size = format.placement_size(frame.width)
+
+  require end == shape.placements_at + shape.copies * size, end <= bytes.size
+
+  claim format.spells_placements(
+    bytes[shape.placements_at..end],
+    shape.content(bytes, frame).placements,
+    frame,
+  )
+
+  from = shape.placements_at
+  prove every i in 0..shape.copies {
+    format.row(bytes[from..end], i, size) == bytes[from + i * size..from + i * size + size]
+  }
 }

@@ -1,12 +1,16 @@
 // Opens a packed file, and checks all of it on all cores. The loose mesh is most of a file, so it
 // isn't kept in memory, and is read again a stretch at a time when it's needed.
+part proofs/packed_reader
+
 import cores
 import crc
 import io
 import ./decoder { Damage, Header, Shape, Tail }
-import ./geometry { Mesh }
-import ./packed { Width, checksum_size, loose_start, magic, triangle_size }
+import ./format
+import ./geometry { Mesh, Triangle }
+import ./packed { Frame, Width, checksum_size, loose_start, magic, triangle_size }
 import ./source { Source }
+import ./surface { Spot, spot }
 import ./turns { Placement }
 
 pub type PackedFile {
@@ -38,11 +42,68 @@ data Checked { checksum: u32, size: Size, finding: Finding }
 
 type Finding = tail(Tail) | loose(Stretch, is_in_range: Bool) | damage(Damage)
 
+// A file that's accepted, and doesn't change, is read as the one city that it spells.
+pub proof fn reading_gives_the_city(
+  file: PackedFile,
+  contents: [u8],
+  meshes: [Mesh],
+  city: format.City,
+) {
+  require file.is_read_from(contents, meshes)
+
+  spec body = contents[..contents.size - checksum_size]
+  claim format.spells(body, file.content(meshes))
+  claim if format.spells(body, city) { file.content(meshes) == city }
+
+  stretches_join(file, contents, meshes, meshes.size)
+  prove corners_in(meshes).size == file.header.loose_corners
+    and triangles_in(meshes).size == file.header.loose_triangles
+  format.parts_spell_the_whole(body, file.content(meshes))
+  prove format.spells_in_parts(body, file.content(meshes))
+  if format.spells(body, city) { format.city_is_unique(body, file.content(meshes), city) }
+}
+
+// `meshes` has what `read` returned for each stretch.
+pub spec fn PackedFile.content(self, meshes: [Mesh]) -> format.City {
+  format.City {
+    frame: @header.frame,
+    materials: @tail.materials,
+    corners: corners_in(meshes),
+    triangles: triangles_in(meshes),
+    shapes: @tail.content(@header.frame),
+  }
+}
+
+pub spec fn corners_in(meshes: [Mesh]) -> List<Spot> {
+  meshes.flat_map(mesh => surface.spots(mesh.corners))
+}
+
+pub spec fn triangles_in(meshes: [Mesh]) -> List<Triangle> {
+  meshes.flat_map(mesh => mesh.triangles)
+}
+
+// What `open` and `read` claim, put together.
+pub spec fn PackedFile.is_read_from(self, contents: [u8], meshes: [Mesh]) -> Bool {
+  @is_opened_from(contents) and meshes.size == @loose.size and every i, stretch in @loose {
+    spells_stretch(contents, stretch.range, meshes[i], @header.frame)
+  }
+}
+
+pub spec fn PackedFile.is_opened_from(self, contents: [u8]) -> Bool {
+  contents.size == @input.size()
+    and @header.is_spelled_by(contents[..loose_start])
+    and @tail.bytes == contents[@header.tail_at()..contents.size - checksum_size]
+}
+
 pub type StretchLength = Int where 0 < it <= u32.max_value()
 
 pub fn open(take input: Source, items_in_stretch: StretchLength = 1 << 13) -> PackedFile
     fails Damage | io.Error {
   claim never panics
+  claim never uses files except [files.read]
+  claim every contents: List<u8> {
+    if succeeds and (old input).holds(contents) { result.is_opened_from(contents) }
+  }
 
   start = input.read(0, min(input.size(), loose_start))
   if not start.starts_with(magic) { fail Damage.not_packed }
@@ -131,49 +192,18 @@ fn cut(items: Items, from: Size, to: Size, width: Width, count: StretchLength) -
   ranges
 }
 
-spec fn are_end_to_end(ranges: [Range], from: Int, to: Int) -> Bool {
-  (ranges.first()?.at else to) == from and every i, range in ranges {
-    from <= range.at
-      and range.at + range.size == (ranges.get(i + 1)?.at else to)
-      and range.at + range.size <= to
-  }
-}
-
-// Only a file that ends early has a range with part of an item.
-spec fn are_cut_from(ranges: [Range], header: Header, end: Int) -> Bool {
-  are_end_to_end(ranges, loose_start, end) and every range in ranges {
-    (end < header.tail_at() or range.size % range.items.size(header.frame.width) == 0)
-      and match range.items {
-        :corners => range.at + range.size <= header.triangles_at()
-        :triangles => range.at >= header.triangles_at()
-      }
-  }
-}
-
-spec fn is_within(job: Job, end: Int) -> Bool {
-  match job {
-    :tail(at) => at <= end
-    :loose(range) => range.at + range.size <= end
-  }
-}
-
-// Whether a finding is about the bytes that the job names.
-spec fn answers(finding: Finding, job: Job, header: Header, file_size: Int) -> Bool {
-  match finding {
-    :tail(tail) => job is :tail(at)
-      and at + tail.bytes.size + checksum_size == file_size
-      and decoder.is_consistent(tail, header)
-    :loose(stretch, _) => job == :loose(stretch.range)
-    :damage(_) => true
-  }
-}
-
 fn check_all(input: Source, header: Header, jobs: [Job]) -> List<Checked> fails io.Error {
   proved require every job in jobs { is_within(job, input.size() - checksum_size) }
   claim never panics
   claim if succeeds {
     result.size == jobs.size
       and every i, job in jobs { answers(result[i].finding, job, header, input.size()) }
+  }
+
+  claim every contents: List<u8> {
+    if succeeds and input.holds(contents) {
+      every each in result { is_end_of(each.finding, contents) }
+    }
   }
 
   cores.map(jobs, job => check(input, header, job))
@@ -183,6 +213,9 @@ fn check(input: Source, header: Header, job: Job) -> Checked fails io.Error {
   proved require is_within(job, input.size() - checksum_size)
   claim never panics
   claim if succeeds { answers(result.finding, job, header, input.size()) }
+  claim every contents: List<u8> {
+    if succeeds and input.holds(contents) { is_end_of(result.finding, contents) }
+  }
 
   bytes = match job {
     :tail(at) => input.read(at, input.size() - checksum_size - at)
@@ -219,6 +252,12 @@ pub fn PackedFile.read(self, stretch: Stretch) -> Mesh fails Damage | io.Error {
     decoder.all_exist(result.triangles, @header.loose_corners, @tail.materials.names.size)
   }
 
+  claim every contents: List<u8> {
+    if succeeds and @input.holds(contents) {
+      spells_stretch(contents, stretch.range, result, @header.frame)
+    }
+  }
+
   bytes = @input.read(stretch.range.at, stretch.range.size)
   if crc.crc32(0, bytes) != stretch.checksum { fail Damage.bad_checksum }
   decode(bytes, stretch.range.items, @header)
@@ -228,6 +267,8 @@ pub inline fn PackedFile.placement(self, shape: Shape, number: Size) -> Placemen
   require number < shape.copies
   proved require @tail.shapes.has(shape)
   claim never panics
+  claim shape.content(@tail.bytes, @header.frame).placements[number]
+    == format.Placement { turn: result.turn, offset: spot(result.offset) }
 
   @tail.placement(shape, number, @header.frame)
 }

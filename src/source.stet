@@ -17,6 +17,14 @@ pub fn Source.size(self) -> Size {
   }
 }
 
+// Whether the input is these bytes. For a file, it means that every read has agreed with them.
+pub spec fn Source.holds(self, contents: [u8]) -> Bool {
+  match self {
+    :file(file, size) => size == contents.size and io.holds(file.name, contents)
+    :memory(bytes) => bytes == contents
+  }
+}
+
 pub fn Source.read_into(self, at: Size, edit into: [u8]) fails io.Error {
   require at + into.size <= @size()
 
@@ -28,6 +36,9 @@ pub fn Source.read_into(self, at: Size, edit into: [u8]) fails io.Error {
 
 pub fn Source.read(self, at: Size, size: Size) -> List<u8> fails io.Error {
   require at + size <= @size()
+  claim every contents: List<u8> {
+    if succeeds and @holds(contents) { result == contents[at..at + size] }
+  }
 
   match self {
     :file(file, _) => file.read_exact(at, size) else fail file.error(:busy)

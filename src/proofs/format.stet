@@ -110,3 +110,131 @@ pub proof fn shape_is_at(
   require spells_placements(bytes[count_at + 4..to], shape.placements, frame)
   claim spells_shape(bytes[from..to], shape, frame)
 }
+
+proof fn corners_are_unique(bytes: [u8], these: [Spot], those: [Spot], frame: Frame) {
+  require spells_corners(bytes, these, frame), spells_corners(bytes, those, frame)
+  claim these == those
+}
+
+proof fn triangles_are_unique(bytes: [u8], these: [Triangle], those: [Triangle]) {
+  require spells_triangles(bytes, these), spells_triangles(bytes, those)
+  claim these == those
+}
+
+proof fn mesh_is_unique(bytes: [u8], a: Int, one: Mesh, b: Int, other: Mesh, width: Width) {
+  require 0 <= a <= bytes.size, spells_mesh(bytes[..a], one, width)
+  require 0 <= b <= bytes.size, spells_mesh(bytes[..b], other, width)
+  claim one == other
+
+  prove one.corners.size == other.corners.size
+    and one.triangles.size == other.triangles.size
+    and a == b
+
+  at = 8 + one.corners.size * corner_size(width)
+  corners_are_unique(bytes[8..at], surface.spots(one.corners), surface.spots(other.corners), Frame {
+    origin: [0; 3],
+    width,
+  })
+
+  prove every i, corner in one.corners { spot(corner) == spot(other.corners[i]) }
+  triangles_are_unique(bytes[at..a], one.triangles, other.triangles)
+}
+
+proof fn shape_is_unique(bytes: [u8], a: Int, one: Shape, b: Int, other: Shape, frame: Frame) {
+  require 0 <= a <= bytes.size, spells_shape(bytes[..a], one, frame)
+  require 0 <= b <= bytes.size, spells_shape(bytes[..b], other, frame)
+  claim one == other
+
+  mesh_is_unique(
+    bytes,
+    mesh_size(one.mesh, frame.width),
+    one.mesh,
+    mesh_size(other.mesh, frame.width),
+    other.mesh,
+    frame.width,
+  )
+  prove one.placements.size == other.placements.size and a == b
+}
+
+proof fn shapes_are_unique(
+  bytes: [u8],
+  a: Int,
+  these: [Shape],
+  b: Int,
+  those: [Shape],
+  frame: Frame,
+) {
+  require 0 <= a <= bytes.size, spells_shapes(bytes[..a], these, frame)
+  require 0 <= b <= bytes.size, spells_shapes(bytes[..b], those, frame)
+  require these.size == those.size
+  decreases these.size
+  claim these == those
+
+  if these.is_empty() { return }
+  count = these.size - 1
+  at = a - these[count].size(frame.width)
+  shapes_are_unique(
+    bytes,
+    at,
+    these[..count],
+    b - those[count].size(frame.width),
+    those[..count],
+    frame,
+  )
+  prove at == b - those[count].size(frame.width)
+  shape_is_unique(bytes[at..], a - at, these[count], b - at, those[count], frame)
+}
+
+// The same as `spells`, cut where a reader cuts it.
+pub spec fn spells_in_parts(body: [u8], city: City) -> Bool {
+  City { frame, materials, corners, triangles, shapes } = city
+  triangles_at = 52 + corners.size * corner_size(frame.width)
+  tail_at = triangles_at + 16 * triangles.size
+  tail_at <= body.size
+    and spells_header(
+      body[..52],
+      frame,
+      materials.names.size,
+      shapes.size,
+      corners.size,
+      triangles.size,
+    )
+    and spells_corners(body[52..triangles_at], corners, frame)
+    and spells_triangles(body[triangles_at..tail_at], triangles)
+    and spells_tail(body[tail_at..], shapes, materials, frame)
+}
+
+pub spec fn spells_tail(bytes: [u8], shapes: [Shape], materials: Materials, frame: Frame) -> Bool {
+  at = shapes_size(shapes, frame.width)
+  0 <= at <= bytes.size
+    and spells_shapes(bytes[..at], shapes, frame)
+    and spells_names(bytes[at..], materials)
+}
+
+pub proof fn parts_spell_the_whole(body: [u8], city: City) {
+  claim spells(body, city) == spells_in_parts(body, city)
+}
+
+pub proof fn city_is_unique(body: [u8], one: City, other: City) {
+  require spells(body, one), spells(body, other)
+  claim one == other
+
+  parts_spell_the_whole(body, one)
+  parts_spell_the_whole(body, other)
+  frame = one.frame
+  prove frame == other.frame and one.materials.names.size == other.materials.names.size
+  prove one.corners.size == other.corners.size and one.triangles.size == other.triangles.size
+  triangles_at = 52 + one.corners.size * corner_size(frame.width)
+  tail_at = triangles_at + 16 * one.triangles.size
+  corners_are_unique(body[52..triangles_at], one.corners, other.corners, frame)
+  triangles_are_unique(body[triangles_at..tail_at], one.triangles, other.triangles)
+  shapes_are_unique(
+    body[tail_at..],
+    shapes_size(one.shapes, frame.width),
+    one.shapes,
+    shapes_size(other.shapes, frame.width),
+    other.shapes,
+    frame,
+  )
+  prove one.materials == other.materials
+}

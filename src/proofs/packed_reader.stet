@@ -1,0 +1,100 @@
+part of packed_reader
+
+spec fn spells_stretch(contents: [u8], range: Range, mesh: Mesh, frame: Frame) -> Bool {
+  if range.at + range.size > contents.size { return false }
+  bytes = contents[range.at..range.at + range.size]
+  match range.items {
+    :corners =>
+      mesh.triangles.is_empty() and format.spells_corners(bytes, surface.spots(mesh.corners), frame)
+    :triangles => mesh.corners.is_empty() and format.spells_triangles(bytes, mesh.triangles)
+  }
+}
+
+// The first `count` stretches have the corners and triangles that come before the next one.
+proof fn stretches_join(file: PackedFile, contents: [u8], meshes: [Mesh], count: Int) {
+  require file.is_read_from(contents, meshes), 0 <= count <= meshes.size
+  decreases count
+
+  spec middle = file.header.triangles_at()
+  spec end = file.loose.get(count)?.range.at else file.header.tail_at()
+  claim loose_start <= end <= contents.size
+    and format.spells_corners(
+      contents[loose_start..min(end, middle)],
+      corners_in(meshes[..count]),
+      file.header.frame,
+    )
+    and format.spells_triangles(contents[middle..max(end, middle)], triangles_in(meshes[..count]))
+
+  ranges = file.loose.map(stretch => stretch.range)
+  if count == 0 {
+    prove end == loose_start
+    return
+  }
+
+  (range, mesh, earlier) = (ranges[count - 1], meshes[count - 1], meshes[..count - 1])
+  stretches_join(file, contents, meshes, count - 1)
+  prove range.at + range.size == end and spells_stretch(contents, range, mesh, file.header.frame)
+  prove corners_in(meshes[..count]) == corners_in(earlier) + surface.spots(mesh.corners)
+  prove triangles_in(meshes[..count]) == triangles_in(earlier) + mesh.triangles
+  if range.items == :corners {
+    prove end <= middle
+    format.corners_join(
+      contents[loose_start..range.at],
+      corners_in(earlier),
+      contents[range.at..end],
+      surface.spots(mesh.corners),
+      file.header.frame,
+    )
+  } else {
+    prove middle <= range.at
+    format.triangles_join(
+      contents[middle..range.at],
+      triangles_in(earlier),
+      contents[range.at..end],
+      mesh.triangles,
+    )
+  }
+}
+
+spec fn is_end_of(finding: Finding, contents: [u8]) -> Bool {
+  :tail(tail) = finding else return true
+  end = contents.size - checksum_size
+  tail.bytes.size <= end and tail.bytes == contents[end - tail.bytes.size..end]
+}
+
+spec fn are_end_to_end(ranges: [Range], from: Int, to: Int) -> Bool {
+  (ranges.first()?.at else to) == from and every i, range in ranges {
+    from <= range.at
+      and range.at + range.size == (ranges.get(i + 1)?.at else to)
+      and range.at + range.size <= to
+  }
+}
+
+// Only a file that ends early has a range with part of an item.
+spec fn are_cut_from(ranges: [Range], header: Header, end: Int) -> Bool {
+  are_end_to_end(ranges, loose_start, end) and every range in ranges {
+    (end < header.tail_at() or range.size % range.items.size(header.frame.width) == 0)
+      and match range.items {
+        :corners => range.at + range.size <= header.triangles_at()
+        :triangles => range.at >= header.triangles_at()
+      }
+  }
+}
+
+spec fn is_within(job: Job, end: Int) -> Bool {
+  match job {
+    :tail(at) => at <= end
+    :loose(range) => range.at + range.size <= end
+  }
+}
+
+// Whether a finding is about the bytes that the job names.
+spec fn answers(finding: Finding, job: Job, header: Header, file_size: Int) -> Bool {
+  match finding {
+    :tail(tail) => job is :tail(at)
+      and at + tail.bytes.size + checksum_size == file_size
+      and decoder.is_consistent(tail, header)
+    :loose(stretch, _) => job == :loose(stretch.range)
+    :damage(_) => true
+  }
+}
