@@ -52,7 +52,10 @@ fn with_own_vertices(vertices: [Vertex], faces: [Face]) -> (List<Vertex>, List<F
 }
 
 fn Splitter.split_runs(edit self, vertices: [Vertex], faces: [Face], edit seen: Catalog) {
-  @welder.weld(vertices, @by_number, edit @apart)
+  proved require runs.are_in_order(@by_number, faces.size)
+    and every run in @by_number { run.encloses(faces) }
+
+  @welder.weld(vertices, @by_number, edit @apart, proof_only(faces))
   for i in 0..@apart.size {
     run = @apart[i]
     listing = Listing {

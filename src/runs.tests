@@ -1,7 +1,7 @@
 fn face_ranges(xs: [Int], faces: [Face], edit welder: Welder) -> List<(Size, Size)> {
   var by_number = List<Run>(), apart = List<Run>()
   find(faces, edit by_number)
-  welder.weld(xs.map(x => [x, 0, 0, 0]), by_number, edit apart)
+  welder.weld(xs.map(x => [x, 0, 0, 0]), by_number, edit apart, proof_only(faces))
   apart.map(run => (run.first_face, run.end_face))
 }
 
