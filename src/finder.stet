@@ -7,7 +7,7 @@ import ./geometry { Mesh }
 import ./packed { Loose, Packed, Shared, Width }
 import ./signature
 import ./standard { Standard }
-import ./surface { Facet, are_same, spot, times }
+import ./surface { Facet, are_same, spot }
 import ./turns { Placement }
 
 // `compared` is how many of the parts had a signature that collided.

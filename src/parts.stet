@@ -1,10 +1,13 @@
 // Separates a city into connected parts. Two triangles are connected if they're in the same mesh
 // and have a corner at the same position.
+part proofs/parts
+
 import ./catalog { Catalog, Sighting }
 import ./geometry { Mesh, Point, Triangle }
 import ./obj_reader { Face, Vertex }
 import ./repeats { Listing, Repeats }
 import ./runs { Run, Welder }
+import ./surface { Facet, are_same }
 
 // Lists that are used again for each mesh.
 pub type Splitter {
@@ -131,10 +134,20 @@ fn fill_mesh(
 // A union-find forest over a mesh's corners. A corner's parent is never after it, so the root of
 // each tree is its first corner.
 type Forest { parents: List<u32> }
+  claim every corner, parent in @parents { parent <= corner }
 
 fn Forest.root(edit self, corner: u32) -> u32 {
+  claim corner < @parents.size and result == root_of(@parents, corner)
+  claim have_same_roots(@parents, old @parents)
+
   var at = corner
   while @parents[at] != at {
+    invariant have_same_roots(@parents, old @parents)
+      and root_of(old @parents, at) == root_of(old @parents, corner)
+    invariant (at == corner or corner < @parents.size)
+      and every i, parent in @parents { parent <= i }
+
+    proof new_parent(@parents, at, @parents[@parents[at]])
     @parents[at] = @parents[@parents[at]]
     at = @parents[at]
   }
@@ -143,19 +156,56 @@ fn Forest.root(edit self, corner: u32) -> u32 {
 }
 
 fn Forest.join(edit self, corners: [u32; 3]) {
+  claim are_together(corners, @parents) and keeps_together(@parents, old @parents)
+
   roots = [@root(corners[0]), @root(corners[1]), @root(corners[2])]
   first = min(roots[0], min(roots[1], roots[2]))
-  for root in roots { @parents[root] = first }
+  spec before = @parents
+  for i, root in roots {
+    invariant @parents.size == before.size and every corner, parent in @parents {
+      parent == (if roots[..i].any(done => done == corner) { first } else { before[corner] })
+    }
+
+    invariant every corner in 0..before.size {
+      root_of(@parents, corner)
+        == if roots[..i].any(done => done == root_of(before, corner)) {
+          first
+        } else {
+          root_of(before, corner)
+        }
+    }
+
+    proof new_parent(@parents, root, first)
+    @parents[root] = first
+  }
 }
 
 // Returns the number of each corner's part, and how many parts there are.
 fn number_parts(mesh: Mesh) -> (List<u32>, Int) {
+  claim every triangle in mesh.triangles {
+    every k in 0..3 {
+      triangle.corners[k] < mesh.corners.size
+        and result.0.get(triangle.corners[k]) == result.0.get(triangle.corners[0])
+    }
+  }
+
   var forest = Forest { parents: List.filled_by(mesh.corners.size, corner => u32(corner)) }
-  for triangle in mesh.triangles { forest.join(triangle.corners) }
+  for i, triangle in mesh.triangles {
+    invariant forest.parents.size == mesh.corners.size
+    invariant every done in mesh.triangles[..i] { are_together(done.corners, forest.parents) }
+
+    forest.join(triangle.corners)
+  }
+
+  spec parents = forest.parents
 
   // A parent's entry has already become its part's number by the time that its children need it.
   var numbers = take forest.parents, count = 0
   for corner in 0..numbers.size {
+    invariant every i, number in numbers {
+      number == if i < corner { numbers[root_of(parents, i)] } else { parents[i] }
+    }
+
     if numbers[corner] == u32(corner) {
       numbers[corner] = u32(count)
       count += 1
@@ -169,17 +219,34 @@ fn number_parts(mesh: Mesh) -> (List<u32>, Int) {
 
 // Returns none if the mesh is all one part.
 fn separate(mesh: Mesh) -> List<Mesh>? {
+  claim if result is some(parts) { are_same(facets_of_all(parts), surface.of_mesh(mesh)) }
+
   (part_of, count) = number_parts(mesh)
   if count == 1 { return none }
   var parts = List.filled(count, Mesh {}), index_in_part = List<u32>()
   for corner, point in mesh.corners {
+    invariant are_dealt(corner, mesh.corners, parts, part_of, index_in_part)
+    invariant every each in parts { each.triangles.is_empty() }
+
     edit part = parts[part_of[corner]]
     index_in_part.push(u32(part.corners.size))
     part.corners.push(point)
   }
 
-  for triangle in mesh.triangles {
-    parts[part_of[triangle.corners[0]]].triangles.push(triangle.renumbered(index_in_part))
+  for i, triangle in mesh.triangles {
+    invariant are_dealt(mesh.corners.size, mesh.corners, parts, part_of, index_in_part)
+    invariant are_same(facets_of_all(parts), surface.of_mesh(mesh)[..i])
+
+    number = part_of[triangle.corners[0]]
+    spec before = parts
+    parts[number].triangles.push(triangle.renumbered(index_in_part))
+    proof surface.one_piece_grows(
+      before,
+      parts,
+      number,
+      [surface.of_mesh(mesh)[i]],
+      part => surface.of_mesh(part),
+    )
   }
 
   parts

@@ -69,14 +69,7 @@ proof fn one_more_copy(
   claim are_same(all_originals(after, inventory), all_originals(before, inventory) + added)
 
   prove originals(after[number], inventory) == originals(before[number], inventory) + added
-  prove every facet: Facet {
-    times(all_originals(after, inventory), facet)
-      == times(all_originals(before, inventory), facet) + times(added, facet)
-  } by {
-    surface.times_in_pieces(before, group => originals(group, inventory), facet)
-    surface.times_in_pieces(after, group => originals(group, inventory), facet)
-    sum_with(before, number, after[number], group => times(originals(group, inventory), facet))
-  }
+  surface.one_piece_grows(before, after, number, added, group => originals(group, inventory))
 }
 
 proof fn placing_restores_a_part(

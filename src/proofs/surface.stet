@@ -102,3 +102,25 @@ pub proof fn reordered_pieces_are_same<T: Exact>(
     permutation_sum(these, those, item => times(piece(item), facet))
   }
 }
+
+pub proof fn one_piece_grows<T: Exact>(
+  before: [T],
+  after: [T],
+  at: Int,
+  added: [Facet],
+  piece: fn(T) -> List<Facet>,
+) {
+  require 0 <= at < before.size, after.size == before.size
+  require identical(after, before.with_item_at(at, after[at])),
+    piece(after[at]) == piece(before[at]) + added
+  claim are_same(after.flat_map(piece), before.flat_map(piece) + added)
+
+  prove every facet: Facet {
+    times(after.flat_map(piece), facet)
+      == times(before.flat_map(piece), facet) + times(added, facet)
+  } by {
+    times_in_pieces(before, piece, facet)
+    times_in_pieces(after, piece, facet)
+    sum_with(before, at, after[at], item => times(piece(item), facet))
+  }
+}
