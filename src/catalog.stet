@@ -47,6 +47,7 @@ pub type Catalog {
   unbatched: List<Sighting> = [],
 }
   claim @unbatched.size < batch_size
+  claim every part in parts_in(@batches) + @unbatched { part.form < @forms.size }
 
 pub fn Catalog.new() -> Catalog { Catalog {} }
 
@@ -105,11 +106,12 @@ pub inline fn Catalog.identify_into(edit self, part: Mesh, edit found: List<Sigh
   claim every each in found { each.form < @surfaces().size }
   claim facets_of(found, @surfaces())
     == facets_of(old found, (old self).surfaces()) + surface.of_mesh(part)
-  claim (old self).surfaces().is_prefix_of(@surfaces()) and @parts() == (old self).parts()
+  claim (old self).surfaces().is_prefix_of(@surfaces()) and @facets() == (old self).facets()
   claim surface.has_corners(part.corners.size, part.triangles)
 
   found.push(@identify(part.corners, part.triangles))
   proof new_forms_change_no_part(old found, (old self).surfaces(), @surfaces())
+  proof new_forms_change_no_part(@parts(), (old self).surfaces(), @surfaces())
 }
 
 // Adds a part to the city.
@@ -122,6 +124,17 @@ pub fn Catalog.record(edit self, part: Sighting) {
   @bounds = Bounds { low: part.low, high }.joined(@bounds)
   @unbatched.push(part)
   if @unbatched.size == batch_size { end_batch(edit @unbatched, edit @batches) }
+}
+
+pub inline fn Catalog.record_all(edit self, parts: [Sighting]) {
+  claim @facets() == (old self).facets() + facets_of(parts, @surfaces())
+    and @surfaces() == (old self).surfaces()
+
+  for i, part in parts {
+    invariant @parts() == (old self).parts() + parts[..i] and @surfaces() == (old self).surfaces()
+
+    @record(part)
+  }
 }
 
 fn end_batch(edit unbatched: List<Sighting>, edit batches: List<Batch>) {

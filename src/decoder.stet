@@ -2,7 +2,7 @@
 // expanded. packed_reader.stet fetches their bytes.
 import cursor { Cursor }
 import ./format
-import ./geometry { Materials, Mesh, Point, Triangle, max_coordinate }
+import ./geometry { Materials, Mesh, Point, Triangle, is_in_range, max_coordinate }
 import ./packed { Frame, Width, triangle_size }
 import ./surface { spot }
 import ./turns { Placement, Turn }
@@ -305,10 +305,6 @@ inline fn read_wide(bytes: [u8], at: Size) -> Int fails Damage {
   distance = bytes.load_le64(at)
   if distance > 2 * max_coordinate { fail :far_corner }
   Int(distance)
-}
-
-pub fn is_in_range(point: Point) -> Bool {
-  point.all(coordinate => -max_coordinate <= coordinate <= max_coordinate)
 }
 
 fn read_names(text: [u8], material_count: u32) -> Materials {

@@ -29,6 +29,10 @@ pub Mesh is Ordered
 // `libraries` are the files that say what the materials look like.
 pub data Materials { names: List<List<u8>> = [], libraries: List<List<u8>> = [] }
 
+pub fn is_in_range(point: Point) -> Bool {
+  point.all(coordinate => -max_coordinate <= coordinate <= max_coordinate)
+}
+
 // Whether a point can be turned, and added to another such point, without overflow.
 pub spec fn is_small(point: Point) -> Bool {
   every axis in 0..3 { point[axis].abs() <= 3 * max_coordinate }

@@ -231,7 +231,7 @@ fn examine(take bytes: List<u8>, checksum: u32, header: Header, job: Job) -> Fin
   mesh = decode(bytes, range.items, header)
   :loose(
     Stretch { range, checksum, last_material: mesh.triangles.last()?.material },
-    mesh.corners.all(corner => decoder.is_in_range(corner)),
+    mesh.corners.all(corner => geometry.is_in_range(corner)),
   )
 }
 

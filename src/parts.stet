@@ -4,10 +4,10 @@ part proofs/parts
 
 import ./catalog { Catalog, Sighting }
 import ./geometry { Mesh, Point, Triangle }
-import ./obj_reader { Face, Vertex }
+import ./obj_reader { Face, Vertex, facets_of }
 import ./repeats { Listing, Repeats }
 import ./runs { Run, Welder }
-import ./surface { Facet, are_same }
+import ./surface { Facet, are_same, spot }
 
 // Lists that are used again for each mesh.
 pub type Splitter {
@@ -22,6 +22,9 @@ pub type Splitter {
 
 pub fn Splitter.new() -> Splitter { Splitter {} }
 
+// Whether all that the splitter remembers is true of this catalog's forms, as it is of a new one.
+pub spec fn Splitter.knows(self, seen: Catalog) -> Bool { @repeats.are_right(seen.surfaces()) }
+
 // Records the parts in the order of their first triangles. No part has two corners at one position,
 // or a corner that none of its triangles use. `mesh_starts` has each mesh's first face.
 pub fn Splitter.split(
@@ -31,8 +34,25 @@ pub fn Splitter.split(
   mesh_starts: [Size],
   edit seen: Catalog,
 ) {
+  spec first = mesh_starts.first() else faces.size
+  proved require @knows(seen)
+  claim @knows(seen)
+
+  // The parts that are recorded have exactly the meshes' triangles.
+  claim are_same(seen.facets(), (old seen).facets() + facets_of(vertices, faces[first..]))
+
   for i, start in mesh_starts {
+    spec done = mesh_starts.get(i) else faces.size
+
+    invariant @knows(seen) and (i == 0 or first <= done <= faces.size)
+    invariant are_same(
+      seen.facets(),
+      (old seen).facets() + facets_of(vertices, if i == 0 { [] } else { faces[first..done] }),
+    )
+
     own_faces = faces[start..mesh_starts.get(i + 1) else faces.size]
+    prove facets_of(vertices, faces[first..start + own_faces.size])
+      == facets_of(vertices, faces[first..start]) + facets_of(vertices, own_faces)
     runs.find(own_faces, edit @by_number)
     if @by_number[@by_number.size - 1].high - @by_number[0].low < 3 * own_faces.size {
       @split_runs(vertices, own_faces, edit seen)
@@ -48,6 +68,8 @@ pub fn Splitter.split(
 
 // Gives each face three vertices of its own.
 fn with_own_vertices(vertices: [Vertex], faces: [Face]) -> (List<Vertex>, List<Face>) {
+  claim facets_of(result.0, result.1) == facets_of(vertices, faces)
+
   (
     List.filled_by(3 * faces.size, i => vertices[faces[i / 3][i % 3]]),
     List.filled_by(faces.size, i => [u32(3 * i), u32(3 * i + 1), u32(3 * i + 2), faces[i][3]]),
@@ -57,63 +79,117 @@ fn with_own_vertices(vertices: [Vertex], faces: [Face]) -> (List<Vertex>, List<F
 fn Splitter.split_runs(edit self, vertices: [Vertex], faces: [Face], edit seen: Catalog) {
   proved require runs.are_in_order(@by_number, faces.size)
     and every run in @by_number { run.encloses(faces) }
+  proved require @knows(seen)
+  claim @knows(seen) and are_same(seen.facets(), (old seen).facets() + facets_of(vertices, faces))
 
   @welder.weld(vertices, @by_number, edit @apart, proof_only(faces))
+  spec apart = @apart
+  spec twins = @welder.twins
   for i in 0..@apart.size {
+    spec done = apart.get(i)?.first_face else faces.size
+
+    invariant @apart == apart and @welder.twins == twins and @knows(seen)
+    invariant are_same(seen.facets(), (old seen).facets() + facets_of(vertices, faces[..done]))
+
     run = @apart[i]
-    listing = Listing {
-      vertices: vertices[run.low..run.high + 1],
-      faces: faces[run.first_face..run.end_face],
-      first: run.low,
-    }
-
-    if @repeats.recall(listing, part => seen.record(part)) { continue }
-    forms_before = seen.form_count()
-    @identify_parts(vertices, listing.faces, run, edit seen)
-    for part in @found { seen.record(part) }
-
-    // A run with a new form, such as a building's walls, will probably never come again.
-    if seen.form_count() == forms_before { @repeats.remember(listing, @found) }
+    prove facets_of(vertices, faces[..run.end_face])
+      == facets_of(vertices, faces[..done])
+        + facets_of(vertices, faces[run.first_face..run.end_face])
+    @find_parts(vertices, faces, run, edit seen)
+    seen.record_all(@found)
   }
 }
 
-const unnumbered = u32.max_value()
-
 // Fills `found` with a run's parts.
-fn Splitter.identify_parts(
+inline fn Splitter.find_parts(
   edit self,
   vertices: [Vertex],
   faces: [Face],
   run: Run,
   edit seen: Catalog,
 ) {
+  proved require @knows(seen)
+    and run.low <= run.high
+    and run.is_welded(faces, vertices, @welder.twins)
+  claim @knows(seen) and seen.facets() == (old seen).facets()
+  claim catalog.are_parts_of(
+    @found,
+    facets_of(vertices, faces[run.first_face..run.end_face]),
+    seen.surfaces(),
+  )
+
+  listing = Listing {
+    vertices: vertices[run.low..run.high + 1],
+    faces: faces[run.first_face..run.end_face],
+    first: run.low,
+  }
+
+  prove have_twins(listing.faces, run, vertices, @welder.twins)
+  prove listing.facets() == facets_of(vertices, listing.faces)
+  if @repeats.recall(listing, edit @found) {
+    prove @repeats.are_right(catalog.Surfaces { of_forms: seen.surfaces() }.of_forms)
+    return
+  }
+
+  forms_before = seen.form_count()
   @corner_numbers.grow_to(vertices.size, 0)
-  @corner_numbers[run.low..run.high + 1].fill(unnumbered)
-  islands = fill_mesh(vertices, faces, @welder.twins, edit @corner_numbers, edit @mesh)
-  @found.clear()
-  if islands > 1 and separate(@mesh) is some(parts) {
-    for part in take parts { @found.push(seen.identify(part.corners, part.triangles)) }
+  islands = fill_mesh(vertices, listing.faces, run, @welder.twins, edit @corner_numbers, edit @mesh)
+  identify_parts(@mesh, islands, edit seen, edit @found)
+  proof repeats.new_forms_change_no_repeat(@repeats, (old seen).surfaces(), seen.surfaces())
+
+  // A run with a new form, such as a building's walls, will probably never come again.
+  if seen.form_count() == forms_before { @repeats.remember(listing, @found) }
+}
+
+fn identify_parts(mesh: Mesh, islands: Size, edit seen: Catalog, edit found: List<Sighting>) {
+  claim catalog.are_parts_of(found, surface.of_mesh(mesh), seen.surfaces())
+  claim has_only_new_forms(seen, old seen)
+
+  found.clear()
+  if islands > 1 and separate(mesh) is some(parts) {
+    spec all = parts
+    for i, part in take parts {
+      invariant has_only_new_forms(seen, old seen)
+        and every each in found { each.form < seen.surfaces().size }
+      invariant catalog.facets_of(found, seen.surfaces()) == facets_of_all(all[..i])
+
+      seen.identify_into(part, edit found)
+    }
   } else {
-    @found.push(seen.identify(@mesh.corners, @mesh.triangles))
+    seen.identify_into(mesh, edit found)
   }
 }
+
+const unnumbered = u32.max_value()
 
 // Makes a mesh with one corner for each position that the faces use. Returns how many of the faces
 // touch none before them, which is the most parts that it can have.
 fn fill_mesh(
   vertices: [Vertex],
   faces: [Face],
+  run: Run,
   twins: [u32],
   edit numbers: [u32],
   edit mesh: Mesh,
 ) -> Size {
+  proved require have_twins(faces, run, vertices, twins)
+  claim surface.of_mesh(mesh) == facets_of(vertices, faces)
+
+  numbers[run.low..run.high + 1].fill(unnumbered)
   mesh.corners.clear()
   mesh.triangles.clear()
   var islands: Size = 0
-  for face in faces {
+  for i, face in faces {
+    invariant are_numbered(run, numbers, vertices, mesh.corners)
+      and has_faces(mesh, vertices, faces[..i])
+
     corners_before = mesh.corners.size
     var corners = [u32(0); 3]
     for k in 0..3 {
+      invariant are_numbered(run, numbers, vertices, mesh.corners)
+        and has_faces(mesh, vertices, faces[..i])
+      invariant every j in 0..k { is_at(mesh.corners, corners[j], vertices, face[j]) }
+
       vertex = twins[face[k]]
       if numbers[vertex] == unnumbered {
         numbers[vertex] = u32(mesh.corners.size)

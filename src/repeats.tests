@@ -6,7 +6,7 @@ fn panels(first: u32) -> List<Face> {
 
 fn Repeats.parts_of(self, listing: Listing) -> List<Sighting>? {
   var parts = List<Sighting>()
-  if @recall(listing, part => parts.push(part)) { parts } else { none }
+  if @recall(listing, edit parts) { parts } else { none }
 }
 
 fn with_fence() -> Repeats {

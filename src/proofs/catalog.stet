@@ -95,3 +95,12 @@ pub proof fn new_forms_change_no_part(
   require before.is_prefix_of(after), every part in parts { part.form < before.size }
   claim facets_of(parts, after) == facets_of(parts, before)
 }
+
+// The facets of some catalog's forms, for a claim about every catalog.
+pub spec data Surfaces { of_forms: List<List<Facet>> }
+
+// Whether the parts have exactly these facets between them.
+pub spec fn are_parts_of(parts: [Sighting], facets: [Facet], surfaces: [List<Facet>]) -> Bool {
+  (every part in parts { part.form < surfaces.size })
+    and surface.are_same(facets_of(parts, surfaces), facets)
+}

@@ -61,3 +61,36 @@ spec fn are_dealt(
 spec fn facets_of_all(parts: [Mesh]) -> List<Facet> {
   parts.flat_map(part => surface.of_mesh(part))
 }
+
+// Whether each of the run's vertices that has a number is at that corner.
+spec fn are_numbered(run: Run, numbers: [u32], vertices: [Vertex], corners: [Point]) -> Bool {
+  every vertex, number in numbers {
+    if run.low <= vertex <= run.high and number != unnumbered {
+      is_at(corners, number, vertices, vertex)
+    }
+  }
+}
+
+spec fn is_at(corners: [Point], corner: u32, vertices: [Vertex], vertex: Int) -> Bool {
+  corner < corners.size and spot(corners[corner]) == obj_reader.spot_of(vertices, vertex)
+}
+
+spec fn has_faces(mesh: Mesh, vertices: [Vertex], faces: [Face]) -> Bool {
+  mesh.triangles.size == faces.size and every i, triangle in mesh.triangles {
+    triangle.material == faces[i][3] and every k in 0..3 {
+      is_at(mesh.corners, triangle.corners[k], vertices, faces[i][k])
+    }
+  }
+}
+
+spec fn have_twins(faces: [Face], run: Run, vertices: [Vertex], twins: [u32]) -> Bool {
+  every face in faces {
+    every k in 0..3 {
+      face[k] <= run.high and runs.has_twin(face[k], run.low, vertices, twins)
+    }
+  }
+}
+
+spec fn has_only_new_forms(now: Catalog, before: Catalog) -> Bool {
+  before.surfaces().is_prefix_of(now.surfaces()) and now.facets() == before.facets()
+}

@@ -47,15 +47,21 @@ pub proof fn joined_are_same(a: [Facet], b: [Facet], c: [Facet], d: [Facet]) {
 }
 
 pub proof fn moved_are_same(these: [Facet], those: [Facet], offset: Spot) {
-  require are_same(these, those)
-  claim are_same(moved(these, offset), moved(those, offset))
+  claim are_same(moved(these, offset), moved(those, offset)) == are_same(these, those)
 
-  prove every facet: Facet {
-    times(moved(these, offset), facet) == times(moved(those, offset), facet)
-  } by {
-    origin = moved_facet(facet, minus(Spot { x: 0, y: 0, z: 0 }, offset))
-    moving_keeps_times(these, origin, offset)
-    moving_keeps_times(those, origin, offset)
+  if are_same(these, those) {
+    prove every facet: Facet {
+      times(moved(these, offset), facet) == times(moved(those, offset), facet)
+    } by {
+      origin = moved_facet(facet, minus(Spot { x: 0, y: 0, z: 0 }, offset))
+      moving_keeps_times(these, origin, offset)
+      moving_keeps_times(those, origin, offset)
+    }
+  } else if are_same(moved(these, offset), moved(those, offset)) {
+    prove every facet: Facet { times(these, facet) == times(those, facet) } by {
+      moving_keeps_times(these, facet, offset)
+      moving_keeps_times(those, facet, offset)
+    }
   }
 }
 
