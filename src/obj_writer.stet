@@ -1,8 +1,13 @@
 // Expands a packed city into a Wavefront OBJ file. The text can be far larger than the packed file,
 // so it's cut into pieces, each of which can be made without the others.
+part proofs/obj_writer
+
+import ./format
 import ./geometry { Mesh, Point, Triangle }
+import ./obj_text { Line, paint_after, shows }
 import ./packed_reader { PackedFile }
-import ./text_buffer { Column, make_room, number_room, put_bytes, put_number }
+import ./surface { spot }
+import ./text_buffer { Column, has_put, make_room, number_room, put_bytes, put_number, spaced }
 import ./turns { Placement }
 
 // The first piece is a heading. Then comes one for each stretch of the loose mesh, and the rest
@@ -78,58 +83,95 @@ pub fn Expansion.piece_count(self) -> Size {
 }
 
 pub fn Expansion.piece(self, city: PackedFile, number: Size) -> List<u8> {
-  var writer = Writer { names: city.tail.materials.names }
-  if number == 0 {
-    for library in city.tail.materials.libraries { writer.put_named_line("mtllib", library) }
-    if city.header.loose_triangles > 0 { writer.put_named_line("o", "loose") }
-  } else if number <= @loose_starts.size {
-    stretch = city.read(city.loose[number - 1])
-    writer.text.reserve(lines_in_copy(stretch) * usual_line_size)
-    writer.material = @loose_starts[number - 1]
-    writer.put_corners(stretch.corners, turns.unmoved)
-    writer.put_triangles(stretch.triangles, 1)
-  } else {
-    from = (number - 1 - @loose_starts.size) * @lines_in_piece
-    writer.text.reserve(@lines_in_piece * usual_line_size)
-    @put_copies(edit writer, city, from, min(from + @lines_in_piece, @line_count))
+  if number == 0 { return heading(city) }
+  if number <= @loose_starts.size {
+    return loose_text(
+      city.read(city.loose[number - 1]),
+      @loose_starts[number - 1],
+      city.tail.materials.names,
+    )
   }
 
-  writer.text.truncate(writer.at)
-  take writer.text
+  from = (number - 1 - @loose_starts.size) * @lines_in_piece
+  @copies_text(city, from, min(from + @lines_in_piece, @line_count))
+}
+
+fn heading(city: PackedFile) -> List<u8> {
+  var writer = Writer(city.tail.materials.names, none, 0)
+  for library in city.tail.materials.libraries { writer.put_label("mtllib", library) }
+  if city.header.loose_triangles > 0 { writer.put_label("o", "loose") }
+  writer.finish()
+}
+
+fn loose_text(stretch: Mesh, material: Material, names: [List<u8>]) -> List<u8> {
+  spec lines = stretch.corners.map(corner => Line.vertex(spot(corner)))
+    + obj_text.face_lines(stretch.triangles, 1, names)
+  spec paint = paint_of(material, names)
+  claim shows(result, lines, paint, paint_after(lines, paint))
+
+  var writer = Writer(names, material, lines_in_copy(stretch))
+  writer.put_corners(stretch.corners, turns.unmoved)
+  writer.put_triangles(stretch.triangles, 1)
+  prove writer.lines == lines
+  writer.finish()
 }
 
 // Each copy is an object of its own, so that copies which touch can be found again.
-fn Expansion.put_copies(self, edit writer: Writer, city: PackedFile, from: Size, to: Size) {
+fn Expansion.copies_text(self, city: PackedFile, from: Size, to: Size) -> List<u8> {
   var line = from, index = @shape_starts.partition_point(start => start.lines <= from) - 1
+  var writer =
+    Writer(city.tail.materials.names, @material_before(city, index, from), @lines_in_piece)
   while line < to {
     while @shape_starts.get(index + 1) is some(next) and next.lines <= line { index += 1 }
-    start = @shape_starts[index]
-    shape = city.tail.shapes[index]
-    Mesh { corners, triangles } = shape.mesh
-    size = lines_in_copy(shape.mesh)
-
-    // This piece has the copy's lines from `first` up to `end`.
-    (number, first) = ((line - start.lines) / size, (line - start.lines) % size)
-    end = min(first + to - line, size)
-    (first_triangle, end_triangle) =
-      (max(first - 1 - corners.size, 0), max(end - 1 - corners.size, 0))
-    if line == from {
-      before =
-        @material_after(start.material, if number > 0 { triangles } else { [] }, writer.names)
-      writer.material = @material_after(before, triangles[..first_triangle], writer.names)
-    }
-
-    if first == 0 { writer.put_copy_name(index + 1, number + 1) }
-    writer.put_corners(
-      corners[max(first - 1, 0) - first_triangle..end - 1 - end_triangle],
-      city.placement(shape, number),
-    )
-    writer.put_triangles(
-      triangles[first_triangle..end_triangle],
-      start.vertices + number * corners.size + 1,
-    )
-    line += end - first
+    line = writer.put_copy(city, index, @shape_starts[index], line, to)
   }
+
+  writer.finish()
+}
+
+// The material that's in use at one of a shape's lines.
+fn Expansion.material_before(self, city: PackedFile, index: Size, line: Size) -> Material {
+  start = @shape_starts[index]
+  mesh = city.tail.shapes[index].mesh
+  names = city.tail.materials.names
+  (number, first) = start.copy_at(line, mesh)
+  before = @material_after(start.material, if number > 0 { mesh.triangles } else { [] }, names)
+  @material_after(before, mesh.triangles[..max(first - 1 - mesh.corners.size, 0)], names)
+}
+
+// Returns the number of the copy that has a line, and how many of its lines come before that one.
+inline fn Start.copy_at(self, line: Size, shape: Mesh) -> (Int, Int) {
+  ((line - @lines) / lines_in_copy(shape), (line - @lines) % lines_in_copy(shape))
+}
+
+// Writes from `line` to the end of its copy, or up to `to` if that's sooner. Returns the next line.
+inline fn Writer.put_copy(
+  edit self,
+  city: PackedFile,
+  index: Size,
+  start: Start,
+  line: Size,
+  to: Size,
+) -> Size {
+  proved require @is_right()
+  claim @is_right()
+
+  shape = city.tail.shapes[index]
+  Mesh { corners, triangles } = shape.mesh
+  (number, first) = start.copy_at(line, shape.mesh)
+  end = min(first + to - line, lines_in_copy(shape.mesh))
+  (first_triangle, end_triangle) =
+    (max(first - 1 - corners.size, 0), max(end - 1 - corners.size, 0))
+  if first == 0 { @put_copy_name(index + 1, number + 1) }
+  @put_corners(
+    corners[max(first - 1, 0) - first_triangle..end - 1 - end_triangle],
+    city.placement(shape, number),
+  )
+  @put_triangles(
+    triangles[first_triangle..end_triangle],
+    start.vertices + number * corners.size + 1,
+  )
+  line + end - first
 }
 
 const usual_line_size = 36
@@ -139,73 +181,186 @@ const line_room = 2 + 3 * (1 + number_room)
 const batch_size = 64
 
 // `text` has been written up to `at`.
-type Writer { names: [List<u8>], text: List<u8> = [], at: Size = 0, material: Material = none }
+type Writer {
+  names: [List<u8>],
+  text: List<u8> = [],
+  at: Size = 0,
+  material: Material,
+  lines: ProofOnly<List<Line>> = proof_only([]),
+  first_paint: ProofOnly<List<u8>>,
+}
+
+fn Writer.new(names: [List<u8>], material: Material, line_count: Size) -> Writer {
+  claim result.is_right() and result.lines.is_empty()
+  claim result.names == names and result.first_paint == paint_of(material, names)
+
+  var writer = Writer { names, material, first_paint: proof_only(paint_of(material, names)) }
+  writer.text.reserve(line_count * usual_line_size)
+  writer
+}
+
+fn Writer.finish(edit self) -> List<u8> {
+  @text.truncate(@at)
+  @text.take()
+}
 
 fn Writer.put_copy_name(edit self, shape: Size, number: Size) {
+  spec label = obj_text.copy_label(shape, number)
+  proved require @is_right()
+  claim @has_added(old self, [label])
+
+  proof obj_text.one_more_line(
+    @text[..@at],
+    @lines,
+    @first_paint,
+    paint_of(@material, @names),
+    label,
+  )
   make_room(edit @text, @at, line_room)
   @at = put_bytes(edit @text, @at, "o shape")
   @at = put_number(edit @text, @at, shape)
   @at = put_bytes(edit @text, @at, "_copy")
   @at = put_number(edit @text, @at, number)
   @at = put_bytes(edit @text, @at, "\n")
+  prove @has_put(old self, label.text())
+  @lines = proof_only(@lines + [label])
 }
 
 simd fn Writer.put_corners(edit self, corners: [Point], placement: Placement) {
+  spec added = obj_text.vertex_lines(surface.spots(corners), format.Placement {
+    turn: placement.turn,
+    offset: spot(placement.offset),
+  })
+
+  proved require @is_right()
+  claim @has_added(old self, added)
+
+  spec paint = paint_of(@material, @names)
   var at = @at, xs = Column(), ys = Column(), zs = Column()
-  for batch in corners.chunks(batch_size) {
+  for from in 0..corners.size by batch_size {
+    invariant at <= @text.size
+      and shows(@text[..at], @lines + added[..min(from, corners.size)], @first_paint, paint)
+
     make_room(edit @text, at, batch_size * line_room)
     edit out = @text[..]
-    for corner in batch {
-      [x, y, z] = placement.to_city(corner)
-      edit line = out[at..at + line_room]
-      line[0] = 'v'
-      var end = xs.put(edit line, 1, x)
-      end = ys.put(edit line, end, y)
-      end = zs.put(edit line, end, z)
-      line[end] = '\n'
-      at += end + 1
+    for i in from..min(from + batch_size, corners.size) {
+      invariant at <= out.size and shows(out[..at], @lines + added[..i], @first_paint, paint)
+
+      proof obj_text.one_more_line(out[..at], @lines + added[..i], @first_paint, paint, added[i])
+      at += put_vertex(
+        edit out[at..at + line_room],
+        placement.to_city(corners[i]),
+        edit xs,
+        edit ys,
+        edit zs,
+      )
     }
   }
 
-  @at = at
+  proof obj_text.only_faces_count(@lines, added, @first_paint)
+  (@at, @lines) = (at, proof_only(@lines + added))
+}
+
+// Returns the size of the line.
+inline fn put_vertex(
+  edit line: [u8],
+  point: Point,
+  edit xs: Column,
+  edit ys: Column,
+  edit zs: Column,
+) -> Size {
+  claim has_put(line, result, old line, 0, Line.vertex(spot(point)).text())
+
+  line[0] = 'v'
+  var end = xs.put(edit line, 1, point[0])
+  end = ys.put(edit line, end, point[1])
+  end = zs.put(edit line, end, point[2])
+  line[end] = '\n'
+  end + 1
 }
 
 // `first` is the file's number for the mesh's first corner.
 simd fn Writer.put_triangles(edit self, triangles: [Triangle], first: Size) {
+  spec added = obj_text.face_lines(triangles, first, old @names)
+  proved require @is_right()
+  claim @has_added(old self, added)
+
   var done: Size = 0, numbers = Column()
   while done < triangles.size {
+    invariant done <= triangles.size and @has_added(old self, added[..done])
+
     material = triangles[done].material
     @use_material(material)
     make_room(edit @text, @at, batch_size * line_room)
     var at = @at
     edit out = @text[..]
-    for triangle in triangles[done..].first_items(batch_size) {
+    spec paint = paint_of(material, @names)
+    spec start = done
+    for i, triangle in triangles[done..].first_items(batch_size) {
+      spec lines = old @lines + added[..done]
+
+      invariant done == start + i
+        and at <= out.size
+        and shows(out[..at], lines, @first_paint, paint)
+      invariant i == 0 or paint_after(lines, @first_paint) == paint
+
       if triangle.material != material { break }
+      proof obj_text.one_more_line(out[..at], lines, @first_paint, paint, added[done])
       [a, b, c] = triangle.corners
-      edit line = out[at..at + line_room]
-      line[0] = 'f'
-      var end = numbers.put(edit line, 1, first + a)
-      end = numbers.put(edit line, end, first + b)
-      end = numbers.put(edit line, end, first + c)
-      line[end] = '\n'
-      at += end + 1
+      at += put_face(edit out[at..at + line_room], first + a, first + b, first + c, edit numbers)
       done += 1
     }
 
-    @at = at
+    (@at, @lines) = (at, proof_only(old @lines + added[..done]))
   }
 }
 
+inline fn put_face(edit line: [u8], a: Int, b: Int, c: Int, edit numbers: Column) -> Size {
+  claim has_put(line, result, old line, 0, "f".bytes + spaced(a) + spaced(b) + spaced(c) + ['\n'])
+
+  line[0] = 'f'
+  var end = numbers.put(edit line, 1, a)
+  end = numbers.put(edit line, end, b)
+  end = numbers.put(edit line, end, c)
+  line[end] = '\n'
+  end + 1
+}
+
 fn Writer.use_material(edit self, material: u32) {
+  spec paint = paint_of(material, old @names)
+  proved require @is_right()
+  claim paint_of(@material, @names) == paint
+  claim @at <= @text.size and shows(@text[..@at], @lines, @first_paint, paint)
+
   if @material == material { return }
 
   // A file starts with no material, so a model that has none gets no usemtl line.
   if @material is none and @names[material].is_empty() { return }
+  proof obj_text.another_paint(@text[..@at], @lines, @first_paint, paint)
   @put_named_line("usemtl", @names[material])
   @material = material
 }
 
+fn Writer.put_label(edit self, keyword: Str, name: [u8]) {
+  spec label = Line.label(keyword.bytes, name)
+  proved require @is_right()
+  claim @has_added(old self, [label])
+
+  proof obj_text.one_more_line(
+    @text[..@at],
+    @lines,
+    @first_paint,
+    paint_of(@material, @names),
+    label,
+  )
+  @put_named_line(keyword, name)
+  @lines = proof_only(@lines + [label])
+}
+
 fn Writer.put_named_line(edit self, keyword: Str, name: [u8]) {
+  proved require @at <= @text.size
+  claim @has_put(old self, obj_text.named_line(keyword.bytes, name))
+
   make_room(edit @text, @at, keyword.size + name.size + 2)
   @at = put_bytes(edit @text, @at, keyword)
   if not name.is_empty() { @at = put_bytes(edit @text, @at, " ") }
