@@ -4,7 +4,7 @@ part proofs/obj_writer
 
 import ./format
 import ./geometry { Mesh, Point, Triangle }
-import ./obj_text { Line, paint_after, shows }
+import ./obj_text { Copies, Line, paint_after, shows }
 import ./packed_reader { PackedFile }
 import ./surface { spot }
 import ./text_buffer { Column, has_put, make_room, number_room, put_bytes, put_number, spaced }
@@ -18,6 +18,7 @@ pub type Expansion {
   line_count: Size,
   lines_in_piece: Size,
   has_two_blank_names: Bool,
+  paint_after_loose: ProofOnly<List<u8>> = proof_only([]),
 }
 
 // The material that the last usemtl line named.
@@ -27,6 +28,8 @@ type Material = u32?
 data Start { lines: Size, vertices: Size, material: Material }
 
 pub fn plan(city: PackedFile, lines_in_piece: Size = 1 << 13) -> Expansion {
+  claim if succeeds { result.is_plan_of(city) }
+
   names = city.tail.materials.names
   var whole = Expansion {
     loose_starts: [],
@@ -49,7 +52,15 @@ pub fn plan(city: PackedFile, lines_in_piece: Size = 1 << 13) -> Expansion {
     }
   }
 
-  for shape in city.tail.shapes {
+  spec copies = copies_of(city)
+  spec paint = paint_of(material, names)
+  whole.paint_after_loose = proof_only(paint)
+  for i, shape in city.tail.shapes {
+    invariant whole.shape_starts.size == i
+      and every j, start in whole.shape_starts { start.is_before(j, copies, paint) }
+    invariant Start { lines: whole.line_count, vertices, material }.is_before(i, copies, paint)
+
+    proof after_some_copies(copies, i, shape.copies, paint)
     whole.shape_starts.push(Start { lines: whole.line_count, vertices, material })
     whole.line_count += shape.copies * lines_in_copy(shape.mesh)
     vertices += shape.copies * shape.mesh.corners.size
@@ -71,6 +82,8 @@ fn Expansion.material_after(
   triangles: [Triangle],
   names: [List<u8>],
 ) -> Material {
+  claim paint_of(result, names) == last_paint(triangles, paint_of(before, names), names)
+
   last = triangles.last() else return before
   is_still_unnamed = before is none
     and @has_two_blank_names
@@ -83,6 +96,9 @@ pub fn Expansion.piece_count(self) -> Size {
 }
 
 pub fn Expansion.piece(self, city: PackedFile, number: Size) -> List<u8> {
+  proved require @is_plan_of(city)
+  require number < @piece_count()
+
   if number == 0 { return heading(city) }
   if number <= @loose_starts.size {
     return loose_text(
@@ -118,29 +134,59 @@ fn loose_text(stretch: Mesh, material: Material, names: [List<u8>]) -> List<u8> 
 
 // Each copy is an object of its own, so that copies which touch can be found again.
 fn Expansion.copies_text(self, city: PackedFile, from: Size, to: Size) -> List<u8> {
+  spec copies = copies_of(city)
+  proved require @is_plan_of(city) and from < to <= @line_count
+  claim shows_part(result, copies.lines(), from, to, @paint_after_loose)
+
   var line = from, index = @shape_starts.partition_point(start => start.lines <= from) - 1
+  proof after_some_copies(copies, index, city.tail.shapes[index].copies, [])
   var writer =
     Writer(city.tail.materials.names, @material_before(city, index, from), @lines_in_piece)
   while line < to {
+    invariant from <= line <= to
+      and 0 <= index < @shape_starts.size
+      and @shape_starts[index].lines <= line
+    invariant writer.is_right() and writer.lines == copies.lines()[from..line]
+    invariant writer.names == copies.names
+      and writer.first_paint == paint_after(copies.lines()[..from], @paint_after_loose)
+
     while @shape_starts.get(index + 1) is some(next) and next.lines <= line { index += 1 }
+    proof after_some_copies(copies, index, city.tail.shapes[index].copies, [])
     line = writer.put_copy(city, index, @shape_starts[index], line, to)
   }
 
+  proof obj_text.paint_after_join(
+    copies.lines()[..from],
+    copies.lines()[from..to],
+    @paint_after_loose,
+  )
   writer.finish()
 }
 
 // The material that's in use at one of a shape's lines.
 fn Expansion.material_before(self, city: PackedFile, index: Size, line: Size) -> Material {
+  spec copies = copies_of(city)
+  proved require @is_plan_of(city) and has_line(copies, index, line)
+  claim line <= copies.lines().size
+    and paint_of(result, copies.names) == paint_after(copies.lines()[..line], @paint_after_loose)
+
   start = @shape_starts[index]
   mesh = city.tail.shapes[index].mesh
   names = city.tail.materials.names
   (number, first) = start.copy_at(line, mesh)
+  proof paint_within_a_copy(copies, index, number, first, @paint_after_loose)
   before = @material_after(start.material, if number > 0 { mesh.triangles } else { [] }, names)
   @material_after(before, mesh.triangles[..max(first - 1 - mesh.corners.size, 0)], names)
 }
 
 // Returns the number of the copy that has a line, and how many of its lines come before that one.
 inline fn Start.copy_at(self, line: Size, shape: Mesh) -> (Int, Int) {
+  claim if line >= @lines {
+    result.0 >= 0
+      and 0 <= result.1 < copy_size(shape)
+      and line == @lines + result.0 * copy_size(shape) + result.1
+  }
+
   ((line - @lines) / lines_in_copy(shape), (line - @lines) % lines_in_copy(shape))
 }
 
@@ -153,8 +199,15 @@ inline fn Writer.put_copy(
   line: Size,
   to: Size,
 ) -> Size {
+  spec copies = copies_of(city)
   proved require @is_right()
-  claim @is_right()
+    and @names == copies.names
+    and line < to
+    and has_line(copies, index, line)
+  proved require start.lines == copies.lines_before(index).size
+    and start.vertices == copies.vertices_before(index)
+  claim line < result <= min(to, copies.lines().size)
+    and @has_added(old self, copies.lines()[line..result])
 
   shape = city.tail.shapes[index]
   Mesh { corners, triangles } = shape.mesh
@@ -171,6 +224,8 @@ inline fn Writer.put_copy(
     triangles[first_triangle..end_triangle],
     start.vertices + number * corners.size + 1,
   )
+  proof copy_is_in_place(copies, index, number)
+  prove @lines == old @lines + copies.copy_lines(index, number)[first..end]
   line + end - first
 }
 
