@@ -115,6 +115,7 @@ pub fn read_triangles(bytes: [u8], corner_count: u32, material_count: u32) -> Li
     fails Damage {
   claim never panics
   claim if succeeds { all_exist(result, corner_count, material_count) }
+  claim if succeeds { result.size == bytes.size / triangle_size }
   claim if succeeds and bytes.size % triangle_size == 0 { format.spells_triangles(bytes, result) }
 
   List.filled_by(bytes.size / triangle_size, i => {

@@ -1,6 +1,6 @@
 // Expands a packed city into a Wavefront OBJ file. The text can be far larger than the packed file,
 // so it's cut into pieces, each of which can be made without the others.
-part proofs/obj_writer
+part proofs/obj_writer, proofs/whole_text
 
 import ./format
 import ./geometry { Mesh, Point, Triangle }
@@ -27,7 +27,37 @@ type Material = u32?
 // What has been written before a shape's first copy.
 data Start { lines: Size, vertices: Size, material: Material }
 
+// The pieces, end to end, are OBJ text that has exactly the packed city's triangles. `meshes` has
+// what was read for each stretch, and `written` has each piece.
+pub proof fn text_has_the_city(
+  whole: Expansion,
+  city: PackedFile,
+  contents: [u8],
+  meshes: [Mesh],
+  written: [List<u8>],
+) {
+  spec lines = all_lines(city, meshes)
+
+  require whole.is_plan_of(city), city.tail.materials.names.count(name => name.is_empty()) <= 1
+  require city.is_read_from(contents, meshes)
+  require every mesh in meshes {
+    surface.has_corners(city.header.loose_corners, mesh.triangles)
+  }
+
+  require written.size == whole.pieces()
+  require every i, text in written {
+    whole.shows_piece(text, city, i, meshes.get(i - 1) else Mesh {})
+  }
+
+  claim shows(written.flat_map(text => text), lines, [], paint_after(lines, []))
+  claim obj_text.facets_in(lines) == city.content(meshes).facets()
+
+  pieces_show_the_lines(whole, city, contents, meshes, written, written.size)
+  lines_have_the_city(city, contents, meshes)
+}
+
 pub fn plan(city: PackedFile, lines_in_piece: Size = 1 << 13) -> Expansion {
+  require lines_in_piece > 0
   claim if succeeds { result.is_plan_of(city) }
 
   names = city.tail.materials.names
@@ -42,7 +72,12 @@ pub fn plan(city: PackedFile, lines_in_piece: Size = 1 << 13) -> Expansion {
   var vertices: Size = 0, material: Material = none
   if city.header.loose_triangles > 0 {
     vertices = city.header.loose_corners
-    for stretch in city.loose {
+    for i, stretch in city.loose {
+      invariant whole.loose_starts.size == i
+      invariant whole.has_two_blank_names
+        or (material == material_above(city, i)
+          and every j, start in whole.loose_starts { start == material_above(city, j) })
+
       whole.loose_starts.push(material)
       material = if whole.has_two_blank_names {
         whole.material_after(material, city.read(stretch).triangles, names)
@@ -92,12 +127,23 @@ fn Expansion.material_after(
 }
 
 pub fn Expansion.piece_count(self) -> Size {
+  claim result == @pieces()
+
   1 + @loose_starts.size + @line_count.ceil_div(@lines_in_piece)
 }
 
 pub fn Expansion.piece(self, city: PackedFile, number: Size) -> List<u8> {
   proved require @is_plan_of(city)
   require number < @piece_count()
+  claim if succeeds {
+    if 1 <= number <= @loose_starts.size {
+      last PackedFile.read(_, stretch) returned mesh
+        and stretch == city.loose[number - 1]
+        and @shows_piece(result, city, number, mesh)
+    } else {
+      every mesh: Mesh { @shows_piece(result, city, number, mesh) }
+    }
+  }
 
   if number == 0 { return heading(city) }
   if number <= @loose_starts.size {
@@ -113,17 +159,26 @@ pub fn Expansion.piece(self, city: PackedFile, number: Size) -> List<u8> {
 }
 
 fn heading(city: PackedFile) -> List<u8> {
+  claim shows_all(result, heading_lines(city), [])
+
   var writer = Writer(city.tail.materials.names, none, 0)
-  for library in city.tail.materials.libraries { writer.put_label("mtllib", library) }
+  libraries = city.tail.materials.libraries
+  for i, library in libraries {
+    invariant writer.is_right()
+      and writer.first_paint.is_empty()
+      and writer.lines == library_lines(libraries[..i])
+
+    writer.put_label("mtllib", library)
+  }
+
   if city.header.loose_triangles > 0 { writer.put_label("o", "loose") }
+  prove writer.lines == heading_lines(city)
   writer.finish()
 }
 
 fn loose_text(stretch: Mesh, material: Material, names: [List<u8>]) -> List<u8> {
-  spec lines = stretch.corners.map(corner => Line.vertex(spot(corner)))
-    + obj_text.face_lines(stretch.triangles, 1, names)
-  spec paint = paint_of(material, names)
-  claim shows(result, lines, paint, paint_after(lines, paint))
+  spec lines = stretch_lines(stretch, names)
+  claim shows_all(result, lines, paint_of(material, names))
 
   var writer = Writer(names, material, lines_in_copy(stretch))
   writer.put_corners(stretch.corners, turns.unmoved)

@@ -53,6 +53,8 @@ pub proof fn reading_gives_the_city(
 
   spec body = contents[..contents.size - checksum_size]
   claim format.spells(body, file.content(meshes))
+  claim corners_in(meshes).size == file.header.loose_corners
+  claim triangles_in(meshes).size == file.header.loose_triangles
   claim if format.spells(body, city) { file.content(meshes) == city }
 
   stretches_join(file, contents, meshes, meshes.size)
@@ -93,6 +95,9 @@ pub spec fn PackedFile.is_opened_from(self, contents: [u8]) -> Bool {
   contents.size == @input.size()
     and @header.is_spelled_by(contents[..loose_start])
     and @tail.bytes == contents[@header.tail_at()..contents.size - checksum_size]
+    and every stretch in @loose {
+      stretch.last_material == last_material_in(contents, stretch.range)
+    }
 }
 
 pub type StretchLength = Int where 0 < it <= u32.max_value()
@@ -202,7 +207,7 @@ fn check_all(input: Source, header: Header, jobs: [Job]) -> List<Checked> fails 
 
   claim every contents: List<u8> {
     if succeeds and input.holds(contents) {
-      every each in result { is_end_of(each.finding, contents) }
+      every each in result { is_found_in(each.finding, contents) }
     }
   }
 
@@ -214,7 +219,7 @@ fn check(input: Source, header: Header, job: Job) -> Checked fails io.Error {
   claim never panics
   claim if succeeds { answers(result.finding, job, header, input.size()) }
   claim every contents: List<u8> {
-    if succeeds and input.holds(contents) { is_end_of(result.finding, contents) }
+    if succeeds and input.holds(contents) { is_found_in(result.finding, contents) }
   }
 
   bytes = match job {
@@ -227,6 +232,24 @@ fn check(input: Source, header: Header, job: Job) -> Checked fails io.Error {
 }
 
 fn examine(take bytes: List<u8>, checksum: u32, header: Header, job: Job) -> Finding fails Damage {
+  claim if succeeds {
+    answers(
+      result,
+      job,
+      header,
+      (if job is :tail(at) { at } else { 0 }) + (old bytes).size + checksum_size,
+    )
+  }
+
+  claim if succeeds {
+    match result {
+      :tail(tail) => tail.bytes == old bytes
+      :loose(stretch, _) => stretch.last_material
+        == last_material_in(old bytes, Range { ..stretch.range, at: 0, size: (old bytes).size })
+      :damage(_) => false
+    }
+  }
+
   :loose(range) = job else return :tail(decoder.read_tail(bytes, header))
   mesh = decode(bytes, range.items, header)
   :loose(

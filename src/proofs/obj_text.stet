@@ -37,7 +37,7 @@ pub proof fn only_faces_count(above: [Line], lines: [Line], before: [u8]) {
   if lines.size > 0 { only_faces_count(above, lines[..lines.size - 1], before) }
 }
 
-proof fn faces_have_their_corners(
+pub proof fn faces_have_their_corners(
   above: [Line],
   earlier: [Spot],
   corners: [Spot],
@@ -126,4 +126,32 @@ proof fn lines_have_the_shapes(above: [Line], copies: Copies, count: Int) {
     index,
     copies.shapes[index].placements.size,
   )
+}
+
+pub proof fn texts_join(first: [u8], above: [Line], second: [u8], below: [Line], after: [u8]) {
+  spec paint = paint_after(above, [])
+
+  require shows(first, above, [], paint), shows(second, below, paint, after)
+  decreases second.size
+
+  claim shows(first + second, above + below, [], after)
+
+  if second.is_empty() { return }
+  use = named_line("usemtl".bytes, after)
+  if second.ends_with(use)
+      and shows(second[..second.size - use.size], below, paint, paint_after(below, paint)) {
+    rest = second[..second.size - use.size]
+    texts_join(first, above, rest, below, paint_after(below, paint))
+    paint_after_join(above, below, [])
+    another_paint(first + rest, above + below, [], after)
+    prove first + rest + use == first + second
+  } else {
+    prove below.size > 0
+    (others, last) = (below[..below.size - 1], below[below.size - 1])
+    prove second.ends_with(last.text())
+    rest = second[..second.size - last.text().size]
+    texts_join(first, above, rest, others, after)
+    one_more_line(first + rest, above + others, [], after, last)
+    prove first + rest + last.text() == first + second and above + others + [last] == above + below
+  }
 }

@@ -35,7 +35,10 @@ spec fn copies_of(city: PackedFile) -> Copies {
 
 pub spec fn Expansion.is_plan_of(self, city: PackedFile) -> Bool {
   copies = copies_of(city)
-  @line_count == copies.lines().size
+  @lines_in_piece > 0
+    and @loose_starts.size == (if city.header.loose_triangles > 0 { city.loose.size } else { 0 })
+    and (copies.names.count(name => name.is_empty()) > 1 or @follows_the_stretches(city))
+    and @line_count == copies.lines().size
     and @shape_starts.size == copies.shapes.size
     and every i, start in @shape_starts { start.is_before(i, copies, @paint_after_loose) }
 }

@@ -56,7 +56,11 @@ proof fn stretches_join(file: PackedFile, contents: [u8], meshes: [Mesh], count:
   }
 }
 
-spec fn is_end_of(finding: Finding, contents: [u8]) -> Bool {
+spec fn is_found_in(finding: Finding, contents: [u8]) -> Bool {
+  if finding is :loose(stretch, _) {
+    return stretch.last_material == last_material_in(contents, stretch.range)
+  }
+
   :tail(tail) = finding else return true
   end = contents.size - checksum_size
   tail.bytes.size <= end and tail.bytes == contents[end - tail.bytes.size..end]
@@ -65,6 +69,7 @@ spec fn is_end_of(finding: Finding, contents: [u8]) -> Bool {
 spec fn are_end_to_end(ranges: [Range], from: Int, to: Int) -> Bool {
   (ranges.first()?.at else to) == from and every i, range in ranges {
     from <= range.at
+      and range.size > 0
       and range.at + range.size == (ranges.get(i + 1)?.at else to)
       and range.at + range.size <= to
   }
@@ -96,5 +101,30 @@ spec fn answers(finding: Finding, job: Job, header: Header, file_size: Int) -> B
       and decoder.is_consistent(tail, header)
     :loose(stretch, _) => job == :loose(stretch.range)
     :damage(_) => true
+  }
+}
+
+spec fn last_material_in(contents: [u8], range: Range) -> u32? {
+  end = range.at + range.size / triangle_size * triangle_size
+  if range.items == :triangles and range.at < end <= contents.size {
+    contents.load_le32(end - 4)
+  } else {
+    none
+  }
+}
+
+pub proof fn corners_come_first(file: PackedFile, contents: [u8], meshes: [Mesh], i: Int) {
+  require file.is_read_from(contents, meshes), 0 <= i < meshes.size
+  claim triangles_in(meshes[..i]).is_empty()
+    or (meshes[i].corners.is_empty() and meshes[i].triangles.size > 0)
+  claim file.loose[i].last_material == meshes[i].triangles.last()?.material
+
+  stretches_join(file, contents, meshes, i)
+  range = file.loose.map(stretch => stretch.range)[i]
+  prove spells_stretch(contents, range, meshes[i], file.header.frame)
+  prove if meshes[i].triangles.last() is some(last) {
+    format.triangle_in(
+      format.row(contents[range.at..range.at + range.size], meshes[i].triangles.size - 1, 16)
+    ) == last
   }
 }
