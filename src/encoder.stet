@@ -17,16 +17,6 @@ pub type Piece =
   | shapes(from: Size, to: Size)
   | names
 
-// The pieces and their checksum are as long as FORMAT.md says, wherever the file is cut.
-pub proof fn file_has_its_size(city: Packed, piece_size: Size) {
-  claim if plan(city, piece_size) returns pieces {
-    if every piece in pieces { encode(city, piece) returns _ } {
-      pieces.sum(piece => encode(city, piece).size) + packed.checksum_size
-        == packed.size_in_format(city)
-    }
-  }
-}
-
 // The pieces, end to end, are a file that has the city's triangles, wherever it's cut.
 pub proof fn file_has_the_city(city: Packed, pieces: [Piece], written: [List<u8>]) {
   require is_plan(pieces, city), format.has_plain_names(city.inventory.materials)
@@ -65,6 +55,7 @@ pub spec fn size_of_all(city: Packed, pieces: [Piece]) -> Int {
 }
 
 pub fn plan(city: Packed, piece_size: Size = 1 << 18) -> List<Piece> {
+  // The pieces and their checksum have the length that the report gives.
   claim size_of_all(city, result) + packed.checksum_size == packed.size_in_format(city)
   claim is_plan(result, city)
 

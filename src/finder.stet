@@ -16,6 +16,7 @@ pub data Findings { city: Packed, parts: Size, compared: Size }
 pub fn pack(take inventory: Inventory) -> Findings {
   // The loose parts and the placed shapes have exactly the triangles of the parts that were read.
   claim are_same(result.city.facets(), (old inventory).facets())
+  claim result.city.inventory.materials == (old inventory).materials
 
   // A shape is shared only when that saves bytes, so never when it has no second copy.
   claim every shared in result.city.shapes {

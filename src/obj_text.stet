@@ -55,6 +55,13 @@ pub spec fn paint_after(lines: [Line], before: [u8]) -> [u8] {
   if last is :face(face) { face.paint } else { paint_after(lines[..lines.size - 1], before) }
 }
 
+// Whether each face's paint is the name of its material.
+pub spec fn have_paints(lines: [Line], names: [List<u8>]) -> Bool {
+  every line in lines {
+    if line is :face(face) { face.paint == (names.get(face.material) else []) }
+  }
+}
+
 // The triangles that a reader of these lines sees.
 pub spec fn facets_in(lines: [Line]) -> List<Facet> {
   decreases lines.size
@@ -102,6 +109,8 @@ pub spec fn Copies.lines(self) -> List<Line> { @lines_before(@shapes.size) }
 // The lines of the first `count` shapes.
 pub spec fn Copies.lines_before(self, count: Int) -> List<Line> {
   decreases count
+
+  claim have_paints(result, @names)
 
   shape = @shapes.get(count - 1) else return []
   @lines_before(count - 1) + @shape_lines(count - 1, shape.placements.size)

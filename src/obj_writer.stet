@@ -50,6 +50,7 @@ pub proof fn text_has_the_city(
   }
 
   claim shows(written.flat_map(text => text), lines, [], paint_after(lines, []))
+  claim obj_text.have_paints(lines, city.tail.materials.names)
   claim obj_text.facets_in(lines) == city.content(meshes).facets()
 
   pieces_show_the_lines(whole, city, contents, meshes, written, written.size)
@@ -135,23 +136,28 @@ pub fn Expansion.piece_count(self) -> Size {
 pub fn Expansion.piece(self, city: PackedFile, number: Size) -> List<u8> {
   proved require @is_plan_of(city)
   require number < @piece_count()
-  claim if succeeds {
-    if 1 <= number <= @loose_starts.size {
-      last PackedFile.read(_, stretch) returned mesh
-        and stretch == city.loose[number - 1]
-        and @shows_piece(result, city, number, mesh)
-    } else {
-      every mesh: Mesh { @shows_piece(result, city, number, mesh) }
+  claim every contents: List<u8> {
+    every meshes: List<Mesh> {
+      if succeeds and city.holds(contents) and city.is_read_from(contents, meshes) {
+        @shows_piece(result, city, number, meshes.get(number - 1) else Mesh {})
+      }
     }
   }
 
   if number == 0 { return heading(city) }
   if number <= @loose_starts.size {
-    return loose_text(
-      city.read(city.loose[number - 1]),
-      @loose_starts[number - 1],
-      city.tail.materials.names,
-    )
+    stretch = city.read(city.loose[number - 1])
+    prove every contents: List<u8> {
+      every meshes: List<Mesh> {
+        if city.holds(contents) and city.is_read_from(contents, meshes) {
+          stretch == meshes[number - 1]
+        }
+      }
+    } by {
+      packed_reader.stretch_is_unique(city, contents, meshes, number - 1, stretch)
+    }
+
+    return loose_text(stretch, @loose_starts[number - 1], city.tail.materials.names)
   }
 
   from = (number - 1 - @loose_starts.size) * @lines_in_piece

@@ -2,7 +2,9 @@ import random
 import ./packed
 import ./plain { Face }
 import ./plain_packed { Packed }
+import ./round_trip { pack_and_expand }
 import ./samples
+import ./survey
 
 fn expanded(city: Packed, piece_size: Size = 5) -> Text {
   expanded_file(plain_packed.encode(city), piece_size)
@@ -49,8 +51,9 @@ fn named_line(keyword: Str, name: [u8]) -> Text {
   if name.is_empty() { "{keyword}\n" } else { "{keyword} {name.utf8_lossy()}\n" }
 }
 
-fn round_trip(obj: Str) -> Text {
-  expanded_file(samples.file_of(samples.findings_of(obj).city))
+fn packed_and_expanded(obj: Str) -> Text {
+  inventory = survey.survey(:memory(copy obj.bytes), 300).inventory
+  pack_and_expand(inventory, 5).text.utf8_lossy()
 }
 
 // Reads what the writer writes without the program's reader. Materials are named by numbers.
@@ -95,7 +98,7 @@ test "an expansion, worked by hand" {
 test "expanding gives exactly the original triangles, facing the same way" (seed: Int) {
   var rng = random.new(seed)
   meshes = samples.town(edit rng)
-  expect plain.unordered(plain_read(round_trip(samples.obj_of(meshes))))
+  expect plain.unordered(plain_read(packed_and_expanded(samples.obj_of(meshes))))
     == plain.unordered(meshes.flatten())
 }
 
@@ -104,18 +107,18 @@ test "a city that spans every coordinate comes back" {
   part =
     plain.moved(samples.wedge([2 * far, 2 * far, 1]), ([x, y, z]) => [x - far, y - far, z - far])
   meshes = [part, plain.spun(part, [:about_x, :about_y]), plain.mirrored(part)]
-  expect plain.unordered(plain_read(round_trip(samples.obj_of(meshes))))
+  expect plain.unordered(plain_read(packed_and_expanded(samples.obj_of(meshes))))
     == plain.unordered(meshes.flatten())
 }
 
 test "a triangle with no material doesn't get the one before it" {
   start = "v 0 0 0\nv 1 0 0\nv 0 1 0\n"
-  expect round_trip("{start}f 1 2 3") == "o loose\n{start}f 1 2 3\n"
+  expect packed_and_expanded("{start}f 1 2 3") == "o loose\n{start}f 1 2 3\n"
   faces = "f 1 2 3\nusemtl a\nf 1 2 3\nusemtl\nf 1 2 3\n"
-  expect round_trip(start + faces) == "o loose\n{start}{faces}"
+  expect packed_and_expanded(start + faces) == "o loose\n{start}{faces}"
 }
 
-test "an empty city expands to nothing" { expect round_trip("v 1 2 3") == "" }
+test "an empty city expands to nothing" { expect packed_and_expanded("v 1 2 3") == "" }
 
 fn any_mesh(edit rng: random.Rng) -> Mesh {
   mesh =

@@ -84,6 +84,8 @@ pub spec fn triangles_in(meshes: [Mesh]) -> List<Triangle> {
   meshes.flat_map(mesh => mesh.triangles)
 }
 
+pub spec fn PackedFile.holds(self, contents: [u8]) -> Bool { @input.holds(contents) }
+
 // What `open` and `read` claim, put together.
 pub spec fn PackedFile.is_read_from(self, contents: [u8], meshes: [Mesh]) -> Bool {
   @is_opened_from(contents) and meshes.size == @loose.size and every i, stretch in @loose {
@@ -108,6 +110,10 @@ pub fn open(take input: Source, items_in_stretch: StretchLength = 1 << 13) -> Pa
   claim never uses files except [files.read]
   claim every contents: List<u8> {
     if succeeds and (old input).holds(contents) { result.is_opened_from(contents) }
+  }
+
+  claim if succeeds and old input is :memory(bytes) {
+    result.input is :memory(kept) and kept == bytes
   }
 
   start = input.read(0, min(input.size(), loose_start))

@@ -1,13 +1,12 @@
 // Parts for tests.
-import crc
 import random
 import ./catalog { Inventory }
-import ./encoder
 import ./finder
 import ./geometry { Materials, Mesh, Point }
 import ./packed
 import ./plain { Face, Spin }
 import ./plain_packed
+import ./round_trip
 import ./survey
 import ./turns { Placement }
 
@@ -109,8 +108,7 @@ pub fn findings_of(obj: [u8]) -> finder.Findings {
 
 // The file that the program writes.
 pub fn file_of(city: packed.Packed, piece_size: Size = 100) -> List<u8> {
-  body = encoder.plan(city, piece_size).flat_map(piece => encoder.encode(city, piece))
-  body + crc.crc32(0, body).le_bytes()
+  round_trip.file_of(city, piece_size)
 }
 
 const mistakes: List<Text> = [

@@ -111,12 +111,12 @@ pub proof fn shape_is_at(
   claim spells_shape(bytes[from..to], shape, frame)
 }
 
-proof fn corners_are_unique(bytes: [u8], these: [Spot], those: [Spot], frame: Frame) {
+pub proof fn corners_are_unique(bytes: [u8], these: [Spot], those: [Spot], frame: Frame) {
   require spells_corners(bytes, these, frame), spells_corners(bytes, those, frame)
   claim these == those
 }
 
-proof fn triangles_are_unique(bytes: [u8], these: [Triangle], those: [Triangle]) {
+pub proof fn triangles_are_unique(bytes: [u8], these: [Triangle], those: [Triangle]) {
   require spells_triangles(bytes, these), spells_triangles(bytes, those)
   claim these == those
 }

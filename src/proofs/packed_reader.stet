@@ -128,3 +128,29 @@ pub proof fn corners_come_first(file: PackedFile, contents: [u8], meshes: [Mesh]
     ) == last
   }
 }
+
+pub proof fn stretch_is_unique(
+  file: PackedFile,
+  contents: [u8],
+  meshes: [Mesh],
+  i: Int,
+  mesh: Mesh,
+) {
+  require file.is_read_from(contents, meshes), 0 <= i < meshes.size
+  require spells_stretch(contents, file.loose[i].range, mesh, file.header.frame)
+  claim mesh == meshes[i]
+
+  range = file.loose[i].range
+  bytes = contents[range.at..range.at + range.size]
+  if range.items == :corners {
+    format.corners_are_unique(
+      bytes,
+      surface.spots(mesh.corners),
+      surface.spots(meshes[i].corners),
+      file.header.frame,
+    )
+    prove every k, corner in mesh.corners { spot(corner) == spot(meshes[i].corners[k]) }
+  } else {
+    format.triangles_are_unique(bytes, mesh.triangles, meshes[i].triangles)
+  }
+}

@@ -1,7 +1,7 @@
 // Why the pieces make up the whole text.
 part of obj_writer
 
-spec fn all_lines(city: PackedFile, meshes: [Mesh]) -> List<Line> {
+pub spec fn all_lines(city: PackedFile, meshes: [Mesh]) -> List<Line> {
   top_lines(city, if city.header.loose_triangles > 0 { meshes } else { [] })
     + copies_of(city).lines()
 }
@@ -61,7 +61,13 @@ spec fn Expansion.pieces(self) -> Int {
 }
 
 // `mesh` only matters for a piece of the loose mesh.
-spec fn Expansion.shows_piece(self, text: [u8], city: PackedFile, number: Int, mesh: Mesh) -> Bool {
+pub spec fn Expansion.shows_piece(
+  self,
+  text: [u8],
+  city: PackedFile,
+  number: Int,
+  mesh: Mesh,
+) -> Bool {
   names = city.tail.materials.names
   if number == 0 { return shows_all(text, heading_lines(city), []) }
   if @loose_starts.get(number - 1) is some(material) {
