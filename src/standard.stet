@@ -6,7 +6,7 @@
 //   1. Its extents along x, y and z don't fall. That usually leaves 4 turns.
 //   2. It has the least fingerprint. That leaves one turn, unless the part is symmetric.
 //   3. It's the least once its corners and triangles are sorted.
-part proofs/standard
+part proofs/standard, proofs/standard_order
 
 import splitmix
 import ./geometry { Mesh, Point, Triangle }
@@ -72,13 +72,13 @@ fn fingerprint(part: Mesh, placement: Placement, edit corner_hashes: [u64]) -> u
 const field_bits = 16
 
 fn sorted_shape(part: Mesh, placement: Placement) -> Mesh {
-  claim is_shape_of(result, placement, part)
+  claim is_sorted_shape_of(result, placement, part)
 
   sorted_small_shape(part, placement) else sorted_any_shape(part, placement)
 }
 
 fn sorted_small_shape(part: Mesh, placement: Placement) -> Mesh? {
-  claim if result is some(shape) { is_shape_of(shape, placement, part) }
+  claim if result is some(shape) { is_sorted_shape_of(shape, placement, part) }
 
   var keys = List.filled(part.corners.size, u64(0))
   for i, corner in part.corners {
@@ -93,6 +93,15 @@ fn sorted_small_shape(part: Mesh, placement: Placement) -> Mesh? {
   keys.sort()
   ranks = ranks_of(keys, key => field(key, 3))
   corners = keys.map(key => corner_in(key))
+  prove every a in keys {
+    every b in keys {
+      if corner_in(a) < corner_in(b) { a < b }
+    }
+  } by {
+    keys_sort_as_their_fields(a, b)
+  }
+
+  prove corners.sorted((a, b) => a < b)
   prove are_ranks(ranks, corners, placement, part)
   keys.clear()
   for i, triangle in part.triangles {
@@ -106,6 +115,14 @@ fn sorted_small_shape(part: Mesh, placement: Placement) -> Mesh? {
   spec unsorted = keys
   keys.sort()
   shape = Mesh { corners, triangles: keys.map(key => triangle_in(key)) }
+  prove every a in keys {
+    every b in keys {
+      if triangle_in(a) < triangle_in(b) { a < b }
+    }
+  } by {
+    keys_sort_as_their_fields(a, b)
+  }
+
   proof permutation_map(keys, unsorted, key => triangle_in(key))
   proof relisting_keeps_triangles(
     part,
@@ -114,6 +131,7 @@ fn sorted_small_shape(part: Mesh, placement: Placement) -> Mesh? {
     unsorted.map(key => triangle_in(key)),
     shape,
   )
+  proof relisting_keeps_it_tidy(part, placement, ranks, shape)
   shape
 }
 
@@ -152,7 +170,7 @@ inline fn ranks_of<T>(sorted: [T], index_of: fn(T) -> u32) -> List<u32> {
 }
 
 fn sorted_any_shape(part: Mesh, placement: Placement) -> Mesh {
-  claim is_shape_of(result, placement, part)
+  claim is_sorted_shape_of(result, placement, part)
 
   var corners =
     List.filled_by(part.corners.size, i => (placement.to_shape(part.corners[i]), u32(i)))
@@ -161,18 +179,22 @@ fn sorted_any_shape(part: Mesh, placement: Placement) -> Mesh {
   }
 
   corners.sort()
+  prove corners.sorted((a, b) => a < b)
+  prove corners.sorted((a, b) => a.0 < b.0)
   ranks = ranks_of(corners, ((_, index)) => index)
   var triangles = part.triangles.map(triangle => with_least_first(triangle.renumbered(ranks)))
   spec unsorted = triangles
   triangles.sort()
+  prove triangles.sorted((a, b) => a < b)
   shape = Mesh { corners: corners.map(((point, _)) => point), triangles }
   proof relisting_keeps_triangles(part, placement, ranks, unsorted, shape)
+  proof relisting_keeps_it_tidy(part, placement, ranks, shape)
   shape
 }
 
 // Chooses one of the three ways to list a triangle that keep it facing the same way.
 fn with_least_first(triangle: Triangle) -> Triangle {
-  claim result.material == triangle.material
+  claim result.material == triangle.material and has_least_first(result)
   claim any start in 0..3 {
     every i in 0..3 { result.corners[i] == triangle.corners[(start + i) % 3] }
   }

@@ -56,6 +56,17 @@ pub spec fn has_corners(count: Int, triangles: [Triangle]) -> Bool {
   }
 }
 
+// Whether a mesh has exactly one corner for each position that its triangles use.
+pub spec fn is_tidy(mesh: Mesh) -> Bool {
+  has_corners(mesh.corners.size, mesh.triangles)
+    and mesh.corners.all_distinct(corner => corner)
+    and every corner in mesh.corners {
+      any facet in of_mesh(mesh) { facet.has(spot(corner)) }
+    }
+}
+
+pub spec fn Facet.has(self, corner: Spot) -> Bool { corner == @a or corner == @b or corner == @c }
+
 pub spec fn moved(facets: [Facet], offset: Spot) -> List<Facet> {
   facets.map(facet => moved_facet(facet, offset))
 }
@@ -99,5 +110,38 @@ pub spec fn turned(point: Spot, turn: Int) -> Spot {
     1 => Spot { x: -u, y: v, z: -w }
     2 => Spot { x: u, y: -v, z: -w }
     else => Spot { x: -u, y: -v, z: w }
+  }
+}
+
+pub spec fn unplaced_facet(facet: Facet, turn: Int, offset: Spot) -> Facet {
+  Facet {
+    a: unplaced_point(facet.a, turn, offset),
+    b: unplaced_point(facet.b, turn, offset),
+    c: unplaced_point(facet.c, turn, offset),
+    material: facet.material,
+  }
+}
+
+pub spec fn unplaced_point(point: Spot, turn: Int, offset: Spot) -> Spot {
+  unturned(minus(point, offset), turn)
+}
+
+pub spec fn unturned(point: Spot, turn: Int) -> Spot {
+  opaque
+  Spot { x, y, z } = point
+  (u, v, w) = match turn % 4 {
+    0 => (x, y, z)
+    1 => (-x, y, -z)
+    2 => (x, -y, -z)
+    else => (-x, -y, z)
+  }
+
+  match turn / 4 {
+    0 => Spot { x: u, y: v, z: w }
+    1 => Spot { x: w, y: u, z: v }
+    2 => Spot { x: v, y: w, z: u }
+    3 => Spot { x: u, y: -w, z: v }
+    4 => Spot { x: v, y: u, z: -w }
+    else => Spot { x: -w, y: v, z: u }
   }
 }

@@ -12,12 +12,13 @@ spec fn are_ranks(ranks: [u32], corners: [Point], placement: Placement, part: Me
   }
 }
 
-// Whether `listed` is the triangle with its corners' ranks, starting at any of the three.
+// Whether `listed` is the triangle with its corners' ranks, starting at the least.
 spec fn is_relisted(listed: Triangle, triangle: Triangle, ranks: [u32]) -> Bool {
   [i, j, k] = triangle.corners
   if i >= ranks.size or j >= ranks.size or k >= ranks.size { return false }
   (a, b, c) = (ranks[i], ranks[j], ranks[k])
   listed.material == triangle.material
+    and has_least_first(listed)
     and (listed.corners == [a, b, c] or listed.corners == [b, c, a] or listed.corners == [c, a, b])
 }
 

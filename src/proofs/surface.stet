@@ -130,3 +130,92 @@ pub proof fn one_piece_grows<T: Exact>(
     sum_with(before, at, after[at], item => times(piece(item), facet))
   }
 }
+
+pub proof fn unplacing_undoes_placing(point: Spot, turn: Int, offset: Spot) {
+  require 0 <= turn < 24
+  claim unplaced_point(placed_point(point, turn, offset), turn, offset) == point by { cases turn }
+  claim placed_point(unplaced_point(point, turn, offset), turn, offset) == point by { cases turn }
+}
+
+pub proof fn placed_are_same(these: [Facet], those: [Facet], turn: Int, offset: Spot) {
+  require 0 <= turn < 24
+  claim are_same(placed(these, turn, offset), placed(those, turn, offset)) == are_same(these, those)
+
+  if are_same(these, those) {
+    prove every facet: Facet {
+      times(placed(these, turn, offset), facet) == times(placed(those, turn, offset), facet)
+    } by {
+      origin = unplaced_facet(facet, turn, offset)
+      unplacing_undoes_a_facet(facet, turn, offset)
+      placing_keeps_times(these, origin, turn, offset)
+      placing_keeps_times(those, origin, turn, offset)
+    }
+  } else if are_same(placed(these, turn, offset), placed(those, turn, offset)) {
+    prove every facet: Facet { times(these, facet) == times(those, facet) } by {
+      placing_keeps_times(these, facet, turn, offset)
+      placing_keeps_times(those, facet, turn, offset)
+    }
+  }
+}
+
+pub proof fn unplacing_undoes_a_facet(facet: Facet, turn: Int, offset: Spot) {
+  require 0 <= turn < 24
+  claim unplaced_facet(placed_facet(facet, turn, offset), turn, offset) == facet
+  claim placed_facet(unplaced_facet(facet, turn, offset), turn, offset) == facet
+
+  unplacing_undoes_placing(facet.a, turn, offset)
+  unplacing_undoes_placing(facet.b, turn, offset)
+  unplacing_undoes_placing(facet.c, turn, offset)
+}
+
+proof fn placing_keeps_times(facets: [Facet], facet: Facet, turn: Int, offset: Spot) {
+  require 0 <= turn < 24
+  claim times(placed(facets, turn, offset), placed_facet(facet, turn, offset))
+    == times(facets, facet)
+
+  prove every each in facets {
+    is_like(placed_facet(each, turn, offset), placed_facet(facet, turn, offset))
+      == is_like(each, facet)
+  } by {
+    unplacing_undoes_a_facet(each, turn, offset)
+    unplacing_undoes_a_facet(facet, turn, offset)
+  }
+}
+
+pub proof fn same_have_the_corner(these: [Facet], those: [Facet], corner: Spot) {
+  require are_same(these, those), any facet in these { facet.has(corner) }
+  claim any facet in those { facet.has(corner) }
+
+  if these.first_where(facet => facet.has(corner)) is some(facet) { prove times(those, facet) > 0 }
+}
+
+// If one tidy mesh is another that's been placed, so are its corners.
+pub proof fn corners_correspond(shape: Mesh, turn: Int, offset: Spot, part: Mesh) {
+  require is_tidy(shape),
+    is_tidy(part),
+    are_same(placed(of_mesh(shape), turn, offset), of_mesh(part))
+  claim every from in shape.corners {
+    any to in part.corners { spot(to) == placed_point(spot(from), turn, offset) }
+  }
+
+  claim every to in part.corners {
+    any from in shape.corners { spot(to) == placed_point(spot(from), turn, offset) }
+  }
+
+  moved_shape = placed(of_mesh(shape), turn, offset)
+  prove every from in shape.corners {
+    any to in part.corners { spot(to) == placed_point(spot(from), turn, offset) }
+  } by {
+    if of_mesh(shape).find_where(facet => facet.has(spot(from))) is some(i) {
+      prove moved_shape[i].has(placed_point(spot(from), turn, offset))
+    }
+
+    same_have_the_corner(moved_shape, of_mesh(part), placed_point(spot(from), turn, offset))
+  }
+
+  prove every to in part.corners {
+    any from in shape.corners { spot(to) == placed_point(spot(from), turn, offset) }
+  } by {
+    same_have_the_corner(of_mesh(part), moved_shape, spot(to))
+  }
+}
