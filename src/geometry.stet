@@ -41,19 +41,41 @@ pub spec fn is_small(point: Point) -> Bool {
 // The smallest box around some points.
 pub data Bounds { low: Point, high: Point }
 
+pub spec fn Bounds.is_tight_on(self, axis: Int, points: [Point]) -> Bool {
+  0 <= axis < 3
+    and (every point in points { @low[axis] <= point[axis] <= @high[axis] })
+    and (any point in points { point[axis] == @low[axis] })
+    and any point in points { point[axis] == @high[axis] }
+}
+
 // With no points, the box is the single point at 0, 0, 0.
 pub fn bounds_of(points: [Point]) -> Bounds {
   claim if (every point in points { is_small(point) }) {
     is_small(result.low) and is_small(result.high)
   }
 
+  claim every axis in 0..3 {
+    result.low[axis] <= result.high[axis]
+      and (points.is_empty() or result.is_tight_on(axis, points))
+  }
+
   first = points.first() else return Bounds { low: [0; 3], high: [0; 3] }
   var bounds = Bounds { low: first, high: first }
-  for point in points { bounds.include(point) }
+  for i, point in points {
+    invariant every axis in 0..3 { bounds.is_tight_on(axis, points[..max(i, 1)]) }
+
+    bounds.include(point)
+  }
+
   bounds
 }
 
 fn Bounds.include(edit self, point: Point) {
+  claim every axis in 0..3 {
+    @low[axis] == min((old @low)[axis], point[axis])
+      and @high[axis] == max((old @high)[axis], point[axis])
+  }
+
   for axis in 0..3 {
     @low[axis] = min(@low[axis], point[axis])
     @high[axis] = max(@high[axis], point[axis])

@@ -6,29 +6,90 @@
 //   1. Its extents along x, y and z don't fall. That usually leaves 4 turns.
 //   2. It has the least fingerprint. That leaves one turn, unless the part is symmetric.
 //   3. It's the least once its corners and triangles are sorted.
-part proofs/standard, proofs/standard_order
+part proofs/standard, proofs/standard_order, proofs/standard_choice
 
 import splitmix
-import ./geometry { Mesh, Point, Triangle }
-import ./surface { spot }
-import ./turns { Placement, turn_count }
+import ./geometry { Bounds, Mesh, Point, Triangle }
+import ./surface { Facet, Spot, spot }
+import ./turns { Placement, Turn, turn_count }
 
 pub data Standard { shape: Mesh, placement: Placement }
 
-// The part's corners have to be at different positions, as `parts.split` leaves them.
+// What `parts.split` makes. That it does is only tested.
+pub spec fn is_part(mesh: Mesh) -> Bool { surface.is_tidy(mesh) and mesh.corners.size > 0 }
+
+// Copies get the same shape, wherever they stand, however they're turned and however they're
+// listed.
+pub proof fn copies_have_one_shape(
+  part: Mesh,
+  first: Standard,
+  other: Mesh,
+  second: Standard,
+  turn: Turn,
+  offset: Spot,
+) {
+  require surface.is_copy(other, part, turn, offset),
+    first.is_best_for(part),
+    second.is_best_for(other)
+  claim first.shape == second.shape
+
+  copy_is_no_worse(part, first, other, second, turn, offset)
+  copying_goes_both_ways(part, other, turn, offset)
+  copy_is_no_worse(
+    other,
+    second,
+    part,
+    first,
+    turn_back(turn),
+    surface.unplaced_point(spot([0; 3]), turn, offset),
+  )
+}
+
 pub fn standardize(part: Mesh) -> Standard {
   // The placed shape has exactly the part's triangles, in their materials and facing the same way.
   claim surface.are_same(result.placement.facets(result.shape), surface.of_mesh(part))
   claim surface.has_corners(result.shape.corners.size, result.shape.triangles)
+  claim if is_part(part) { result.is_best_for(part) }
+
+  candidates = find_candidates(part)
+  var best = Standard { shape: sorted_shape(part, candidates[0]), placement: candidates[0] }
+  proof placement_has_one_shape(best.shape, best.placement, part)
+  for i, placement in candidates[1..] {
+    invariant is_sorted_shape_of(best.shape, best.placement, part)
+      and candidates.has(best.placement)
+    invariant if is_part(part) {
+      every each in candidates[..i + 1] { beats(best.shape, each, part) }
+    }
+
+    shape = sorted_shape(part, placement)
+    proof placement_has_one_shape(shape, placement, part)
+    proof lesser_shape_beats_more(shape, best.shape, part)
+    if shape < best.shape { best = Standard { shape, placement } }
+  }
+
+  prove if is_part(part) { best.is_best_for(part) } by {
+    least_candidate_is_best(best, candidates, part)
+  }
+
+  best
+}
+
+// Returns the placements that pass the first two tests.
+fn find_candidates(part: Mesh) -> List<Placement> {
+  claim every each in result {
+    are_candidates(result, part, turn_count, hash_of_turn(part, each.turn))
+  }
 
   bounds = geometry.bounds_of(part.corners)
   var candidates = List<Placement>(), least = u64.max_value()
   var corner_hashes = List.filled(part.corners.size, u64(0))
   for turn in 0..turn_count {
-    [x, y, z] = turns.rotation(turn).undo(bounds.extent())
-    if not x.abs() <= y.abs() <= z.abs() { continue }
+    invariant are_candidates(candidates, part, turn, Int(least))
+
+    if not extents_rise(bounds, turn) { continue }
     placement = turns.placement_within(bounds, turn)
     hash = fingerprint(part, placement, edit corner_hashes)
+    prove hash == hash_of_turn(part, turn)
     if hash < least {
       candidates.clear()
       least = hash
@@ -37,34 +98,49 @@ pub fn standardize(part: Mesh) -> Standard {
     if hash == least { candidates.push(placement) }
   }
 
-  var best = Standard { shape: sorted_shape(part, candidates[0]), placement: candidates[0] }
-  for placement in candidates[1..] {
-    invariant is_shape_of(best.shape, best.placement, part)
+  candidates
+}
 
-    shape = sorted_shape(part, placement)
-    if shape < best.shape { best = Standard { shape, placement } }
-  }
+inline fn extents_rise(bounds: Bounds, turn: Turn) -> Bool {
+  claim result == has_rising_extents(bounds, turn) by { cases turn }
 
-  best
+  [x, y, z] = turns.rotation(turn).undo(bounds.extent())
+  x.abs() <= y.abs() <= z.abs()
 }
 
 // A hash of the candidate that doesn't depend on the order of its corners or its triangles.
 fn fingerprint(part: Mesh, placement: Placement, edit corner_hashes: [u64]) -> u64 {
+  spec facets = unplaced(part, placement.turn, spot(placement.offset))
+  proved require corner_hashes.size == part.corners.size
+  claim result == hash_facets(facets)
+
   for i, corner in part.corners {
-    corner_hashes[i] = geometry.hash_point(placement.to_shape(corner))
+    invariant every j in 0..i {
+      corner_hashes[j] == hash_spot(
+        surface.unplaced_point(spot(part.corners[j]), placement.turn, spot(placement.offset))
+      )
+    }
+
+    point = placement.to_shape(corner)
+    proof surface.unplacing_undoes_placing(spot(point), placement.turn, spot(placement.offset))
+    corner_hashes[i] = geometry.hash_point(point)
   }
 
   var sum = u64(0)
-  for triangle in part.triangles {
-    [i, j, k] = triangle.corners
-    (a, b, c) = (corner_hashes[i], corner_hashes[j], corner_hashes[k])
+  for done, triangle in part.triangles {
+    invariant sum == hash_facets(facets[..done])
 
-    // This is the same whichever corner comes first, but not if the triangle faces the other way.
-    edges = a *% b.rotate_left(29) +% b *% c.rotate_left(29) +% c *% a.rotate_left(29)
-    sum +%= splitmix.mix(edges +% u64(triangle.material))
+    [i, j, k] = triangle.corners
+    sum +%= hash_triangle(corner_hashes[i], corner_hashes[j], corner_hashes[k], triangle.material)
   }
 
   sum
+}
+
+// This is the same whichever corner comes first, but not if the triangle faces the other way.
+inline fn hash_triangle(a: u64, b: u64, c: u64, material: u32) -> u64 {
+  edges = a *% b.rotate_left(29) +% b *% c.rotate_left(29) +% c *% a.rotate_left(29)
+  splitmix.mix(edges +% u64(material))
 }
 
 // Most shapes are small enough for a corner or a triangle to be sorted as one number, which has

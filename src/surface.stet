@@ -56,6 +56,11 @@ pub spec fn has_corners(count: Int, triangles: [Triangle]) -> Bool {
   }
 }
 
+// Whether turning and moving `part` gives exactly the triangles of `other`.
+pub spec fn is_copy(other: Mesh, part: Mesh, turn: Int, offset: Spot) -> Bool {
+  are_same(of_mesh(other), placed(of_mesh(part), turn, offset))
+}
+
 // Whether a mesh has exactly one corner for each position that its triangles use.
 pub spec fn is_tidy(mesh: Mesh) -> Bool {
   has_corners(mesh.corners.size, mesh.triangles)

@@ -56,6 +56,8 @@ pub const unmoved = Placement { turn: 0, offset: [0; 3] }
 
 // Returns the placement with this turn whose shape has its lowest coordinate at 0 on each axis.
 pub fn placement_within(bounds: Bounds, turn: Turn) -> Placement {
+  claim result.turn == turn and spot(result.offset) == offset_within(bounds, turn) by { cases turn }
+
   flips = rotation(turn).flips
   var offset = bounds.low
   for axis in 0..3 {
@@ -63,6 +65,15 @@ pub fn placement_within(bounds: Bounds, turn: Turn) -> Placement {
   }
 
   Placement { turn, offset }
+}
+
+pub spec fn offset_within(bounds: Bounds, turn: Int) -> surface.Spot {
+  signs = surface.turned(spot([1; 3]), turn)
+  surface.Spot {
+    x: if signs.x < 0 { bounds.high[0] } else { bounds.low[0] },
+    y: if signs.y < 0 { bounds.high[1] } else { bounds.low[1] },
+    z: if signs.z < 0 { bounds.high[2] } else { bounds.low[2] },
+  }
 }
 
 pub inline fn Placement.to_city(self, corner: Point) -> Point {

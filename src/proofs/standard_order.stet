@@ -58,7 +58,7 @@ proof fn relisting_keeps_it_tidy(part: Mesh, placement: Placement, ranks: [u32],
   }
 }
 
-pub proof fn sorted_shape_is_unique(one: Mesh, other: Mesh) {
+proof fn sorted_shape_is_unique(one: Mesh, other: Mesh) {
   require surface.is_tidy(one), surface.is_tidy(other), is_in_order(one), is_in_order(other)
   require surface.are_same(surface.of_mesh(one), surface.of_mesh(other))
   claim one == other
