@@ -18,6 +18,7 @@ pub type Form {
   palette: u32 = 0,
 }
   claim surface.has_corners(@corners.size, triangles_in(@triangles.value))
+  claim @signature.describes(spots_in(@corners), triangles_in(@triangles.value))
 
 // One of the city's parts: the number of its form, and its lowest coordinates.
 pub data Sighting { form: u32, low: Point }
@@ -89,12 +90,22 @@ pub simd fn Catalog.identify(edit self, corners: [Point], triangles: [Triangle])
     @triangles_by_hash[triangle_hash] = Frozen.of(triangle_rows)
   }
 
+  summary = signature.signature_of(corners, triangles)
+  prove spots_in(corner_rows).map(corner => surface.plus(corner, spot(low)))
+    == surface.spots(corners)
+  proof signature.position_and_paint_are_ignored(
+    summary,
+    spots_in(corner_rows),
+    triangles,
+    spot(low),
+    triangles,
+  )
   number = u32(@forms.size)
   @form_by_hash[hash] = number
   @forms.push(Form {
     corners: corner_rows,
     triangles: @triangles_by_hash.get(triangle_hash) else panic("it was just added"),
-    signature: signature.signature_of(corners, triangles),
+    signature: summary,
   })
 
   Sighting { form: number, low }
@@ -227,7 +238,7 @@ pub inline fn Inventory.each_triangle(
 }
 
 pub fn Inventory.mesh_of(self, form: Form) -> Mesh {
-  claim surface.spots(result.corners) == form.spots() and result.triangles == @listed(form)
+  claim @has_mesh(form, result)
 
   var mesh = Mesh {}
   mesh.corners.reserve_exact(form.corners.size)

@@ -2,7 +2,7 @@
 part proofs/finder
 
 import parallel
-import ./catalog { Catalog, Inventory, PartId, Sighting }
+import ./catalog { Catalog, Form, Inventory, PartId, Sighting }
 import ./geometry { Mesh }
 import ./packed { Loose, Packed, Shared, Width }
 import ./signature
@@ -52,20 +52,51 @@ const forms_at_once = 1024
 fn compare_forms(inventory: Inventory) -> Comparison {
   claim are_shapes(result.shapes, result.shape_of_form, result.turned_forms, inventory.surfaces())
 
+  // Any two forms that are copies get the same shape, and a form that recurs gets one too.
+  claim every pair: Pair {
+    if pair.are_copies(inventory) {
+      result.shape_of_form.get(pair.first) is some(some(number))
+        and result.shape_of_form.get(pair.second) == some(some(number))
+    }
+  }
+
+  claim every i, form in inventory.forms {
+    if form.copies > 1 { result.shape_of_form.get(i) is some(some(_)) }
+  }
+
+  claim result.shapes.all_distinct(shape => shape)
+
   forms = inventory.forms
-  collides = signature.find_collisions(forms.map(form => form.signature))
-  suspects = List.filled_by(forms.size, i => i).filter(i => collides[i] or forms[i].copies > 1)
+  suspects = find_suspects(forms)
   var numbers = Map<Mesh, u32>(), shape_of_form = List<u32?>.filled(forms.size, none)
   var turned_forms = List.filled(forms.size, turns.unmoved)
-  for batch in suspects.chunks(forms_at_once) {
+  for from in 0..suspects.size by forms_at_once {
     invariant is_numbered(numbers)
       and are_shapes(numbers.keys(), shape_of_form, turned_forms, inventory.surfaces())
+    invariant are_compared(
+      suspects[..min(from, suspects.size)],
+      numbers.keys(),
+      shape_of_form,
+      turned_forms,
+      inventory,
+    )
 
+    batch = suspects[from..].first_items(forms_at_once)
     standards = parallel.map(batch, i => standardize_form(inventory, i))
-    prove every i, each in standards { has_standard(batch[i], each, inventory) }
+    prove every i, each in standards {
+      has_standard(batch[i], each, inventory) and is_best(batch[i], each, inventory)
+    }
+
     for i, each in take standards {
       invariant is_numbered(numbers)
         and are_shapes(numbers.keys(), shape_of_form, turned_forms, inventory.surfaces())
+      invariant are_compared(
+        suspects[..from + i],
+        numbers.keys(),
+        shape_of_form,
+        turned_forms,
+        inventory,
+      )
 
       spec before = numbers.keys()
       number = number_of(each.shape, edit numbers)
@@ -90,7 +121,29 @@ fn compare_forms(inventory: Inventory) -> Comparison {
     }
   }
 
+  prove every pair: Pair {
+    if pair.are_copies(inventory) {
+      shape_of_form.get(pair.first) is some(some(number))
+        and shape_of_form.get(pair.second) == some(some(number))
+    }
+  } by {
+    copies_have_one_number(pair, suspects, numbers.keys(), shape_of_form, turned_forms, inventory)
+  }
+
   Comparison { shapes: numbers.keys(), shape_of_form, turned_forms }
+}
+
+// Returns the forms whose parts have a signature that another part has too.
+fn find_suspects(forms: [Form]) -> List<Int> {
+  claim are_suspects(result, forms)
+
+  collides = signature.find_collisions(forms.map(form => form.signature))
+  all = List.filled_by(forms.size, i => i)
+  prove every i in 0..forms.size {
+    all[i] == i and (collides[i] or forms[i].copies > 1) == is_suspect(i, forms)
+  }
+
+  all.filter(i => collides[i] or forms[i].copies > 1)
 }
 
 inline fn number_of(shape: Mesh, edit numbers: Map<Mesh, u32>) -> u32 {
@@ -103,9 +156,16 @@ inline fn number_of(shape: Mesh, edit numbers: Map<Mesh, u32>) -> u32 {
 }
 
 fn standardize_form(inventory: Inventory, form: Int) -> Standard {
-  claim has_standard(form, result, inventory)
+  claim has_standard(form, result, inventory) and is_best(form, result, inventory)
 
-  standard.standardize(inventory.mesh_of(inventory.forms[form]))
+  mesh = inventory.mesh_of(inventory.forms[form])
+  prove every other: Mesh {
+    if inventory.has_mesh(inventory.forms[form], other) { other == mesh }
+  } by {
+    prove every i, corner in mesh.corners { spot(other.corners[i]) == spot(corner) }
+  }
+
+  standard.standardize(mesh)
 }
 
 // Returns the copies of each shape, in the order of their first parts. Other parts go to `loose`.
@@ -117,6 +177,8 @@ fn group_copies(
 ) -> List<Shared> {
   proved require loose.parts.is_empty() and loose.is_laid_out(inventory.forms)
   claim loose.is_laid_out(inventory.forms)
+  claim have_no_shapes(loose, shape_of_form)
+  claim if (old shapes).all_distinct(shape => shape) { result.all_distinct(group => group.shape) }
   claim every group in result { is_grouped_by(group, old shapes, shape_of_form, inventory) }
   claim are_same(
     loose.facets(inventory.surfaces()) + all_originals(result, inventory),
@@ -142,12 +204,14 @@ fn group_copies(
 
     invariant are_groups(groups, old shapes, shape_of_form, inventory)
     invariant have_parts(groups, loose, earlier, inventory)
+    invariant have_no_shapes(loose, shape_of_form)
 
     for row in 0..batch.size() {
       spec done = earlier + batch.parts()[..row]
 
       invariant are_groups(groups, old shapes, shape_of_form, inventory)
       invariant have_parts(groups, loose, done, inventory)
+      invariant have_no_shapes(loose, shape_of_form)
 
       part = batch.part(row)
       prove earlier + batch.parts()[..row + 1] == done + [part]

@@ -10,24 +10,39 @@ import ./turns { Turn }
 pub data Signature { corners: Size, triangles: Size, edge_lengths: u64 }
 
 // A part keeps its signature however it's turned and moved, and in whatever order it's listed.
-pub proof fn copies_have_one_signature(part: Mesh, other: Mesh, turn: Turn, offset: Spot) {
-  spec placed = surface.placed(surface.of_mesh(part), turn, offset)
+pub proof fn copies_have_one_signature(
+  part: Mesh,
+  first: Signature,
+  other: Mesh,
+  second: Signature,
+  turn: Turn,
+  offset: Spot,
+) {
+  require surface.is_copy(other, part, turn, offset), surface.is_tidy(part), surface.is_tidy(other)
+  require first.describes(surface.spots(part.corners), part.triangles)
+  require second.describes(surface.spots(other.corners), other.triangles)
+  claim first == second
 
-  require surface.are_same(surface.of_mesh(other), placed), other.corners.size == part.corners.size
-
-  claim if signature_of(part.corners, part.triangles) returns first {
-    if signature_of(other.corners, other.triangles) returns second { first == second }
-  }
-
-  surface.same_have_one_sum(surface.of_mesh(other), placed, hash_edges)
+  surface.copies_have_as_many_corners(part, turn, offset, other)
+  surface.same_have_one_sum(
+    surface.of_mesh(other),
+    surface.placed(surface.of_mesh(part), turn, offset),
+    hash_edges,
+  )
   placing_keeps_edges(surface.of_mesh(part), turn, offset)
 }
 
+pub spec fn Signature.describes(self, corners: [Spot], triangles: [Triangle]) -> Bool {
+  @corners == corners.size
+    and @triangles == triangles.size
+    and @edge_lengths == surface.of(corners, triangles).sum(hash_edges).floor_mod(1 << 64)
+}
+
 pub fn signature_of(corners: [Point], triangles: [Triangle]) -> Signature {
-  spec facets = surface.of(surface.spots(corners), triangles)
   claim surface.has_corners(corners.size, triangles)
-  claim result.corners == corners.size and result.triangles == triangles.size
-  claim result.edge_lengths == facets.sum(hash_edges).floor_mod(1 << 64)
+  claim result.describes(surface.spots(corners), triangles)
+
+  spec facets = surface.of(surface.spots(corners), triangles)
 
   // A sum of hashes doesn't depend on the order of the edges.
   var edge_lengths = u64(0)

@@ -104,3 +104,22 @@ pub spec fn are_parts_of(parts: [Sighting], facets: [Facet], surfaces: [List<Fac
   (every part in parts { part.form < surfaces.size })
     and surface.are_same(facets_of(parts, surfaces), facets)
 }
+
+pub spec fn Inventory.has_mesh(self, form: Form, mesh: Mesh) -> Bool {
+  surface.spots(mesh.corners) == form.spots() and mesh.triangles == @listed(form)
+}
+
+pub proof fn mesh_has_the_signature(inventory: Inventory, form: Form, mesh: Mesh) {
+  require inventory.has_mesh(form, mesh)
+  claim form.signature.describes(surface.spots(mesh.corners), mesh.triangles)
+
+  prove form.spots().map(corner => surface.plus(corner, spot([0; 3]))) == form.spots()
+
+  signature.position_and_paint_are_ignored(
+    form.signature,
+    form.spots(),
+    form.listed(),
+    spot([0; 3]),
+    mesh.triangles,
+  )
+}

@@ -205,3 +205,94 @@ spec fn have_parts(
       catalog.facets_of(parts, inventory.surfaces()),
     )
 }
+
+// Two forms and their meshes, with a turn and a move that may take one to the other.
+spec data Pair { first: Int, part: Mesh, second: Int, other: Mesh, turn: Int, offset: surface.Spot }
+
+spec fn Pair.are_copies(self, inventory: Inventory) -> Bool {
+  @first != @second
+    and is_part_of(@first, @part, inventory)
+    and is_part_of(@second, @other, inventory)
+    and 0 <= @turn < 24
+    and surface.is_copy(@other, @part, @turn, @offset)
+}
+
+spec fn is_part_of(form: Int, mesh: Mesh, inventory: Inventory) -> Bool {
+  0 <= form < inventory.forms.size
+    and inventory.has_mesh(inventory.forms[form], mesh)
+    and standard.is_part(mesh)
+}
+
+spec fn is_best(form: Int, found: Standard, inventory: Inventory) -> Bool {
+  opaque
+  every mesh: Mesh {
+    if is_part_of(form, mesh, inventory) { found.is_best_for(mesh) }
+  }
+}
+
+spec fn is_suspect(i: Int, forms: [Form]) -> Bool {
+  own = forms.get(i) else return false
+  own.copies > 1 or any j, other in forms { j != i and other.signature == own.signature }
+}
+
+spec fn are_suspects(suspects: [Int], forms: [Form]) -> Bool {
+  every i in 0..forms.size { suspects.has(i) == is_suspect(i, forms) }
+}
+
+spec fn are_compared(
+  done: [Int],
+  shapes: [Mesh],
+  shape_of_form: [u32?],
+  turned_forms: [Placement],
+  inventory: Inventory,
+) -> Bool {
+  every form in done {
+    shape_of_form.get(form) is some(some(number))
+      and shapes.get(number) is some(shape)
+      and turned_forms.get(form) is some(placement)
+      and is_best(form, Standard { shape, placement }, inventory)
+  }
+}
+
+proof fn copies_have_one_number(
+  pair: Pair,
+  suspects: [Int],
+  shapes: [Mesh],
+  shape_of_form: [u32?],
+  turned_forms: [Placement],
+  inventory: Inventory,
+) {
+  require pair.are_copies(inventory), are_suspects(suspects, inventory.forms)
+  require are_compared(suspects, shapes, shape_of_form, turned_forms, inventory),
+    shapes.all_distinct(shape => shape)
+  claim shape_of_form.get(pair.first) is some(some(number))
+    and shape_of_form.get(pair.second) == some(some(number))
+
+  Pair { first, part, second, other, turn, offset } = pair
+  forms = inventory.forms
+  catalog.mesh_has_the_signature(inventory, forms[first], part)
+  catalog.mesh_has_the_signature(inventory, forms[second], other)
+  signature.copies_have_one_signature(
+    part,
+    forms[first].signature,
+    other,
+    forms[second].signature,
+    turn,
+    offset,
+  )
+  prove suspects.has(first) and suspects.has(second)
+  if shape_of_form[first] is some(a) and shape_of_form[second] is some(b) {
+    standard.copies_have_one_shape(
+      part,
+      Standard { shape: shapes[a], placement: turned_forms[first] },
+      other,
+      Standard { shape: shapes[b], placement: turned_forms[second] },
+      turn,
+      offset,
+    )
+  }
+}
+
+spec fn have_no_shapes(loose: Loose, shape_of_form: [u32?]) -> Bool {
+  every part in loose.parts { shape_of_form.get(part.sighting.form) is some(none) }
+}

@@ -36,3 +36,27 @@ proof fn placing_keeps_edges(facets: [Facet], turn: Turn, offset: Spot) {
     placing_keeps_length(facet.c, facet.a, turn, offset)
   }
 }
+
+pub proof fn position_and_paint_are_ignored(
+  signature: Signature,
+  corners: [Spot],
+  triangles: [Triangle],
+  offset: Spot,
+  repainted: [Triangle],
+) {
+  spec moved = corners.map(corner => surface.plus(corner, offset))
+
+  require surface.has_corners(corners.size, triangles), repainted.size == triangles.size
+  require every i, triangle in triangles { repainted[i].corners == triangle.corners }
+
+  claim signature.describes(moved, repainted) == signature.describes(corners, triangles)
+
+  (before, after) = (surface.of(corners, triangles), surface.of(moved, repainted))
+  prove every i, facet in before { hash_edges(after[i]) == hash_edges(facet) } by {
+    prove after[i] == Facet { ..surface.moved_facet(facet, offset), material: after[i].material }
+  }
+
+  prove every count in 0..before.size + 1 {
+    after[..count].sum(hash_edges) == before[..count].sum(hash_edges)
+  }
+}

@@ -219,3 +219,20 @@ pub proof fn corners_correspond(shape: Mesh, turn: Int, offset: Spot, part: Mesh
     same_have_the_corner(of_mesh(part), moved_shape, spot(to))
   }
 }
+
+pub proof fn copies_have_as_many_corners(part: Mesh, turn: Int, offset: Spot, other: Mesh) {
+  require 0 <= turn < 24, is_tidy(part), is_tidy(other), is_copy(other, part, turn, offset)
+  claim other.corners.size == part.corners.size
+
+  corners_correspond(part, turn, offset, other)
+  (these, those) =
+    (part.corners.map(corner => placed_point(spot(corner), turn, offset)), spots(other.corners))
+  prove every i, corner in part.corners {
+    unplaced_point(these[i], turn, offset) == spot(corner)
+  } by {
+    unplacing_undoes_placing(spot(corner), turn, offset)
+  }
+
+  pigeonhole(these, corner => corner, those)
+  pigeonhole(those, corner => corner, these)
+}
