@@ -28,10 +28,9 @@ pub fn Repeats.new() -> Repeats { Repeats {} }
 
 // Fills `found` with the listing's parts and returns true, if they're known.
 pub inline fn Repeats.recall(self, listing: Listing, edit found: List<Sighting>) -> Bool {
-  proved require listing.has_its_vertices()
   require geometry.is_in_range(listing.start())  // Further out, the comparison's sums could wrap.
   claim every surfaces: Surfaces {
-    if result and @are_right(surfaces.of_forms) {
+    if result and listing.has_its_vertices() and @are_right(surfaces.of_forms) {
       catalog.are_parts_of(found, listing.facets(), surfaces.of_forms)
     }
   }
@@ -46,8 +45,9 @@ pub inline fn Repeats.recall(self, listing: Listing, edit found: List<Sighting>)
   }
 
   prove every surfaces: Surfaces {
-    repeat.is_right(surfaces.of_forms)
-      == catalog.are_parts_of(found, listing.facets(), surfaces.of_forms)
+    if listing.has_its_vertices() and repeat.is_right(surfaces.of_forms) {
+      catalog.are_parts_of(found, listing.facets(), surfaces.of_forms)
+    }
   } by {
     moving_keeps_the_parts(repeat, listing, found, surfaces.of_forms)
   }
@@ -109,8 +109,8 @@ fn repeat_of(listing: Listing, parts: [Sighting]) -> Repeat? {
 }
 
 simd fn Repeat.is_same_as(self, listing: Listing) -> Bool {
-  proved require listing.has_its_vertices() and geometry.is_in_range(listing.start())
-  claim if result { @is_moved_to(listing) }
+  proved require listing.vertices.size > 0 and geometry.is_in_range(listing.start())
+  claim if result and listing.has_its_vertices() { @is_moved_to(listing) }
 
   Listing { vertices, faces, first } = listing
   if vertices.size != @vertices.size or faces.size != @faces.size { return false }
