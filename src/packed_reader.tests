@@ -125,3 +125,12 @@ test "a file that changes after it was checked is refused" {
   city.input = :memory(forged(:narrow, loose_start, [9]))
   expect city.read(city.loose[0]) fails Damage.bad_checksum
 }
+
+test "a file that's cut short while it's open is refused"
+    with Fs, Disk, FileInfo, FileControl = FakeDisk.new() {
+  io.save("city", encode(packed_city(:narrow)))
+  (unread, city) = (source.open("city"), open(source.open("city")))
+  io.open_to_write("city").resize(loose_start + 12)
+  expect open(unread) fails io.Error { reason: :busy, .. }
+  expect city.read(city.loose[0]) fails io.Error { reason: :busy, .. }
+}

@@ -44,3 +44,20 @@ test "a listing that's too wide isn't remembered" {
   known.remember(Listing { vertices, faces, first: 0 }, [])
   expect known.rows == 0
 }
+
+test "listings that have one sample each get their own parts, or none once there are too many" {
+  var known = Repeats(), vertices = fence(0)
+  faces = panels(0)
+  for is_recalled in [false, true] {
+    for i in 0..most_alike + 2 {
+      vertices[1][2] = i  // The sample leaves this vertex out.
+      listing = Listing { vertices, faces, first: 0 }
+      part = Sighting { form: u32(i), low: [0, 0, i] }
+      if is_recalled {
+        expect known.parts_of(listing)?.first() == if i < most_alike { some(part) } else { none }
+      } else {
+        known.remember(listing, [part])
+      }
+    }
+  }
+}

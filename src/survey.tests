@@ -165,3 +165,11 @@ test "a file's first bad line is named, whichever core finds one first" (seed: I
 
   panic("the plain reader accepted a bad file")
 }
+
+test "a file that's cut short while it's open isn't taken for a smaller city"
+    with Fs, Disk, FileInfo, FileControl = FakeDisk.new() {
+  io.save("city.obj", objects(8, false))
+  input = source.open("city.obj")
+  io.open_to_write("city.obj").resize(objects(each(0, 4, 7), false).size)
+  expect survey(input, each(40, 1000)) fails io.Error { reason: :busy, .. }
+}
