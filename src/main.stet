@@ -67,6 +67,11 @@ fn pack(model: cli.File, out: cli.File?) {
     last finder.pack returned found and identical(reported, found)
   }
 
+  // Nothing is saved until the output is known to be another file.
+  claim before output.write(_, _, _, _) {
+    if out is some(target) { io.is_same_file(model.path(), target.path()) returned false }
+  }
+
   refuse_to_overwrite(model, out)
   is_piped = out is some(file) and io.is_same_file(file.path(), "/dev/stdout")
   findings = finder.pack(read_model(model))
@@ -81,6 +86,14 @@ fn pack(model: cli.File, out: cli.File?) {
 }
 
 fn expand(file: cli.File, out: cli.File?) {
+  claim before output.write(_, count, ending, _) {
+    ending == :nothing and last obj_writer.plan returned text and count == text.pieces()
+  }
+
+  claim before output.write(_, _, _, _) {
+    if out is some(target) { io.is_same_file(file.path(), target.path()) returned false }
+  }
+
   refuse_to_overwrite(file, out)
   city = packed_reader.open(source.open(file.path()))
   text = obj_writer.plan(city)

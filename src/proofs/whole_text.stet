@@ -56,7 +56,7 @@ spec fn Expansion.follows_the_stretches(self, city: PackedFile) -> Bool {
     and every i, material in @loose_starts { material == material_above(city, i) }
 }
 
-spec fn Expansion.pieces(self) -> Int {
+pub spec fn Expansion.pieces(self) -> Int {
   1 + @loose_starts.size + @line_count.ceil_div(max(@lines_in_piece, 1))
 }
 
