@@ -122,7 +122,6 @@ pub inline fn Catalog.identify_into(edit self, part: Mesh, edit found: List<Sigh
 
   found.push(@identify(part.corners, part.triangles))
   proof new_forms_change_no_part(old found, (old self).surfaces(), @surfaces())
-  proof new_forms_change_no_part(@parts(), (old self).surfaces(), @surfaces())
 }
 
 // Adds a part to the city.

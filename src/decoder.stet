@@ -331,9 +331,4 @@ proof fn placements_are_spelled(shape: Shape, bytes: [u8], end: Int, frame: Fram
     shape.content(bytes, frame).placements,
     frame,
   )
-
-  from = shape.placements_at
-  prove every i in 0..shape.copies {
-    format.row(bytes[from..end], i, size) == bytes[from + i * size..from + i * size + size]
-  }
 }

@@ -66,8 +66,6 @@ pub fn plan(city: Packed, piece_size: Size = 1 << 18) -> List<Piece> {
     invariant size_of_all(city, pieces)
       == packed.loose_start + min(from, city.loose.corners) * width.corner_size()
 
-    invariant are_in_order(pieces, city, 1 + min(from, city.loose.corners))
-
     pieces.push(:corners(from, min(from + corners, city.loose.corners)))
   }
 
@@ -157,7 +155,6 @@ fn encode_corners(city: Packed, from: Size, to: Size) -> List<u8> {
   var out = List.filled((to - from) * frame.width.corner_size(), u8(0)), at: Size = 0
   proof parts_are_in_order(loose, inventory)
   (first, end) = parts_within(loose.parts, from, to, each => each.first_corner)
-  prove 0 <= first < end and loose.corners_before(first) <= from and to <= loose.corners_before(end)
   for i in first..end {
     spec done = loose.corners_before(i).clamp(from, to)
 
@@ -197,7 +194,6 @@ inline fn put_corners(
     and format.spells_corners(out[old at..at], corners[from..to], frame)
 
   form.corners.each(from, to, (i, corner) => {
-    invariant has_grown(out, at, old out, old at)
     invariant format.spells_corners(out[old at..at], corners[from..i], frame)
 
     spec was = at
@@ -215,9 +211,6 @@ fn encode_triangles(city: Packed, from: Size, to: Size) -> List<u8> {
   var out = List.filled((to - from) * triangle_size, u8(0)), at: Size = 0
   proof parts_are_in_order(loose, inventory)
   (first, end) = parts_within(loose.parts, from, to, each => each.first_triangle)
-  prove 0 <= first < end
-    and loose.triangles_before(first) <= from
-    and to <= loose.triangles_before(end)
   for i in first..end {
     spec done = loose.triangles_before(i).clamp(from, to)
 
@@ -293,10 +286,8 @@ fn put_shape(edit out: [u8], edit at: Size, shared: Shared, city: Packed) {
   claim format.spells_shape(out[old at..at], shape_of(shared, city), city.frame)
 
   put_mesh(edit out, edit at, shared.shape, city.frame.width)
-  spec count_at = at
   put_count(edit out, edit at, shared.copies.size)
   put_placements(edit out, edit at, shared.copies, city)
-  proof format.shape_is_at(out, old at, count_at, at, shape_of(shared, city), city.frame)
 }
 
 inline fn put_placements(edit out: [u8], edit at: Size, copies: [PartId], city: Packed) {
@@ -306,17 +297,14 @@ inline fn put_placements(edit out: [u8], edit at: Size, copies: [PartId], city: 
   claim format.spells_placements(out[old at..at], all, city.frame)
 
   for i, id in copies {
-    invariant has_grown(out, at, old out, old at)
     invariant format.spells_placements(out[old at..at], all[..i], city.frame)
 
-    spec was = at
     put_placement(
       edit out,
       edit at,
       packed.placement_of(city.inventory.part(id), city.turned_forms),
       city.frame,
     )
-    proof format.placements_join(out[old at..was], all[..i], out[was..at], [all[i]], city.frame)
   }
 }
 
@@ -334,9 +322,7 @@ fn put_mesh(edit out: [u8], edit at: Size, mesh: Mesh, width: Width) {
     invariant has_grown(out, at, counted, corners_at)
     invariant format.spells_corners(out[corners_at..at], corners[..i], frame)
 
-    spec was = at
     put_point(edit out, edit at, corner, frame)
-    proof format.corners_join(out[corners_at..was], corners[..i], out[was..at], [corners[i]], frame)
   }
 
   spec cornered = out
@@ -345,14 +331,8 @@ fn put_mesh(edit out: [u8], edit at: Size, mesh: Mesh, width: Width) {
     invariant has_grown(out, at, cornered, triangles_at)
     invariant format.spells_triangles(out[triangles_at..at], mesh.triangles[..i])
 
-    spec was = at
     put_triangle(edit out, edit at, triangle, 0)
-    proof format.triangles_join(out[triangles_at..was], mesh.triangles[..i], out[was..at], [
-      triangle,
-    ])
   }
-
-  proof format.mesh_is_at(out, old at, triangles_at, at, mesh, width)
 }
 
 inline fn put_placement(edit out: [u8], edit at: Size, placement: Placement, frame: Frame) {
@@ -365,7 +345,6 @@ inline fn put_placement(edit out: [u8], edit at: Size, placement: Placement, fra
 
   put_count(edit out, edit at, placement.turn)
   put_point(edit out, edit at, placement.offset, frame)
-  prove out[old at..at][4..] == format.row(out[old at + 4..at], 0, format.corner_size(frame.width))
 }
 
 inline fn put_count(edit out: [u8], edit at: Size, count: Int) {
@@ -387,7 +366,6 @@ inline fn put_point(edit out: [u8], edit at: Size, point: Point, frame: Frame) {
   }
 
   at += frame.width.corner_size()
-  prove at <= out.size and format.corner_in(out[old at..at], frame) == spot(point)
 }
 
 inline fn put_triangle(edit out: [u8], edit at: Size, triangle: Triangle, first_corner: u32) {

@@ -33,8 +33,6 @@ pub fn pack(take inventory: Inventory) -> Findings {
   part_count = compared + loose.parts.size
   paying = share_what_pays(groups, frame.width, edit unshared)
   loosen(unshared, turned_forms, edit inventory, edit loose)
-  prove packed.shared_facets(paying, turned_forms, inventory)
-    == packed.shared_facets(paying, turned_forms, old inventory)
   Findings {
     city: Packed(frame, inventory, turned_forms, loose, paying),
     parts: part_count,
@@ -73,13 +71,6 @@ fn compare_forms(inventory: Inventory) -> Comparison {
   for from in 0..suspects.size by forms_at_once {
     invariant is_numbered(numbers)
       and are_shapes(numbers.keys(), shape_of_form, turned_forms, inventory.surfaces())
-    invariant are_compared(
-      suspects[..min(from, suspects.size)],
-      numbers.keys(),
-      shape_of_form,
-      turned_forms,
-      inventory,
-    )
 
     batch = suspects[from..].first_items(forms_at_once)
     standards = parallel.map(batch, i => standardize_form(inventory, i))
@@ -88,8 +79,6 @@ fn compare_forms(inventory: Inventory) -> Comparison {
     }
 
     for i, each in take standards {
-      invariant is_numbered(numbers)
-        and are_shapes(numbers.keys(), shape_of_form, turned_forms, inventory.surfaces())
       invariant are_compared(
         suspects[..from + i],
         numbers.keys(),
@@ -100,12 +89,6 @@ fn compare_forms(inventory: Inventory) -> Comparison {
 
       spec before = numbers.keys()
       number = number_of(each.shape, edit numbers)
-      prove has_shape(
-        batch[i],
-        numbers.keys()[number],
-        turned_forms.with_item_at(batch[i], each.placement),
-        inventory.surfaces(),
-      )
       proof one_more_form(
         before,
         numbers.keys(),
@@ -139,9 +122,6 @@ fn find_suspects(forms: [Form]) -> List<Int> {
 
   collides = signature.find_collisions(forms.map(form => form.signature))
   all = List.filled_by(forms.size, i => i)
-  prove every i in 0..forms.size {
-    all[i] == i and (collides[i] or forms[i].copies > 1) == is_suspect(i, forms)
-  }
 
   all.filter(i => collides[i] or forms[i].copies > 1)
 }
@@ -161,8 +141,6 @@ fn standardize_form(inventory: Inventory, form: Int) -> Standard {
   mesh = inventory.mesh_of(inventory.forms[form])
   prove every other: Mesh {
     if inventory.has_mesh(inventory.forms[form], other) { other == mesh }
-  } by {
-    prove every i, corner in mesh.corners { spot(other.corners[i]) == spot(corner) }
   }
 
   standard.standardize(mesh)
@@ -204,12 +182,10 @@ fn group_copies(
 
     invariant are_groups(groups, old shapes, shape_of_form, inventory)
     invariant have_parts(groups, loose, earlier, inventory)
-    invariant have_no_shapes(loose, shape_of_form)
 
     for row in 0..batch.size() {
       spec done = earlier + batch.parts()[..row]
 
-      invariant are_groups(groups, old shapes, shape_of_form, inventory)
       invariant have_parts(groups, loose, done, inventory)
       invariant have_no_shapes(loose, shape_of_form)
 

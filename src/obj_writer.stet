@@ -178,7 +178,6 @@ fn heading(city: PackedFile) -> List<u8> {
   }
 
   if city.header.loose_triangles > 0 { writer.put_label("o", "loose") }
-  prove writer.lines == heading_lines(city)
   writer.finish()
 }
 
@@ -452,7 +451,6 @@ fn Writer.use_material(edit self, material: u32) {
 
   // A file starts with no material, so a model that has none gets no usemtl line.
   if @material is none and @names[material].is_empty() { return }
-  proof obj_text.another_paint(@text[..@at], @lines, @first_paint, paint)
   @put_named_line("usemtl", @names[material])
   @material = material
 }
@@ -462,13 +460,6 @@ fn Writer.put_label(edit self, keyword: Str, name: [u8]) {
   proved require @is_right()
   claim @has_added(old self, [label])
 
-  proof obj_text.one_more_line(
-    @text[..@at],
-    @lines,
-    @first_paint,
-    paint_of(@material, @names),
-    label,
-  )
   @put_named_line(keyword, name)
   @lines = proof_only(@lines + [label])
 }

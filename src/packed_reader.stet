@@ -58,10 +58,6 @@ pub proof fn reading_gives_the_city(
   claim if format.spells(body, city) { file.content(meshes) == city }
 
   stretches_join(file, contents, meshes, meshes.size)
-  prove corners_in(meshes).size == file.header.loose_corners
-    and triangles_in(meshes).size == file.header.loose_triangles
-  format.parts_spell_the_whole(body, file.content(meshes))
-  prove format.spells_in_parts(body, file.content(meshes))
   if format.spells(body, city) { format.city_is_unique(body, file.content(meshes), city) }
 }
 
@@ -134,13 +130,8 @@ pub fn open(take input: Source, items_in_stretch: StretchLength = 1 << 13) -> Pa
 
   // The tail is the longest job, so it starts first.
   jobs = [Job.tail(end)][..] + ranges.map(range => Job.loose(range))
-  prove every job in jobs { is_within(job, body_end) }
   var results = check_all(input, header, jobs)
   results.rotate_left(1)
-  prove answers(results[ranges.size].finding, :tail(end), header, input.size())
-  prove every i, range in ranges {
-    answers(results[i].finding, :loose(range), header, input.size())
-  }
 
   var checksum = crc.crc32(0, start)
   for each in results {
@@ -189,7 +180,6 @@ fn cut(items: Items, from: Size, to: Size, width: Width, count: StretchLength) -
 
   var ranges = List<Range>(), at = from
   while at < to {
-    invariant at <= to and are_end_to_end(ranges, from, at)
     invariant if (to - from) % items.size(width) == 0 {
       (to - at) % items.size(width) == 0
         and every range in ranges { range.size % items.size(width) == 0 }

@@ -124,12 +124,8 @@ inline fn Splitter.find_parts(
     first: run.low,
   }
 
-  prove have_twins(listing.faces, run, vertices, @welder.twins)
   prove listing.facets() == facets_of(vertices, listing.faces)
-  if @repeats.recall(listing, edit @found) {
-    prove @repeats.are_right(catalog.Surfaces { of_forms: seen.surfaces() }.of_forms)
-    return
-  }
+  if @repeats.recall(listing, edit @found) { return }
 
   forms_before = seen.form_count()
   @corner_numbers.grow_to(vertices.size, 0)
@@ -149,8 +145,6 @@ fn identify_parts(mesh: Mesh, islands: Size, edit seen: Catalog, edit found: Lis
   if islands > 1 and separate(mesh) is some(parts) {
     spec all = parts
     for i, part in take parts {
-      invariant has_only_new_forms(seen, old seen)
-        and every each in found { each.form < seen.surfaces().size }
       invariant catalog.facets_of(found, seen.surfaces()) == facets_of_all(all[..i])
 
       seen.identify_into(part, edit found)
@@ -220,8 +214,6 @@ fn Forest.root(edit self, corner: u32) -> u32 {
   while @parents[at] != at {
     invariant have_same_roots(@parents, old @parents)
       and root_of(old @parents, at) == root_of(old @parents, corner)
-    invariant (at == corner or corner < @parents.size)
-      and every i, parent in @parents { parent <= i }
 
     proof new_parent(@parents, at, @parents[@parents[at]])
     @parents[at] = @parents[@parents[at]]
@@ -238,10 +230,6 @@ fn Forest.join(edit self, corners: [u32; 3]) {
   first = min(roots[0], min(roots[1], roots[2]))
   spec before = @parents
   for i, root in roots {
-    invariant @parents.size == before.size and every corner, parent in @parents {
-      parent == (if roots[..i].any(done => done == corner) { first } else { before[corner] })
-    }
-
     invariant every corner in 0..before.size {
       root_of(@parents, corner)
         == if roots[..i].any(done => done == root_of(before, corner)) {
@@ -267,7 +255,6 @@ fn number_parts(mesh: Mesh) -> (List<u32>, Int) {
 
   var forest = Forest { parents: List.filled_by(mesh.corners.size, corner => u32(corner)) }
   for i, triangle in mesh.triangles {
-    invariant forest.parents.size == mesh.corners.size
     invariant every done in mesh.triangles[..i] { are_together(done.corners, forest.parents) }
 
     forest.join(triangle.corners)

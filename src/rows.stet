@@ -45,12 +45,6 @@ pub inline fn filled_by<n>(size: Size, row: fn(Size) -> [Int; n]) -> Rows<n> {
 
     numbers = row(i)
     for k in 0..n {
-      invariant every j in 0..i {
-        every c in 0..n { least[c] <= row(j)[c] <= most[c] }
-      }
-
-      invariant every c in 0..k { least[c] <= numbers[c] <= most[c] }
-
       (least[k], most[k]) = (min(least[k], numbers[k]), max(most[k], numbers[k]))
     }
   }
@@ -86,7 +80,6 @@ pub inline fn filled_by<n>(size: Size, row: fn(Size) -> [Int; n]) -> Rows<n> {
         is_stored(bytes, position(widths, i, c), widths[c], distance(least[c], numbers[c]), at)
       }
 
-      prove distance(least[k], numbers[k]) <= distance(least[k], most[k])
       store(edit bytes, at, distance(least[k], numbers[k]))
       at += widths[k]
     }
@@ -103,7 +96,7 @@ inline fn distance(from: Int, to: Int) -> u64 {
 }
 
 inline fn width_of(spread: u64) -> Width {
-  claim spread <= masks[result] by { cases result }
+  claim spread <= masks[result]
 
   u8(spread.bit_width().ceil_div(8))
 }
@@ -111,8 +104,6 @@ inline fn width_of(spread: u64) -> Width {
 inline fn store(edit bytes: [u8], at: Size, number: u64) {
   claim every width: Width {
     if number <= masks[width] { stored(bytes, at, width) == number }
-  } by {
-    cases width
   }
 
   claim every from in 0..at + 1 {
@@ -149,11 +140,6 @@ inline fn Rows.layout<n>(self) -> Layout<n> {
 
   var stride: Size = 0, starts = [0; n], kept = [u64(0); n]
   for k in 0..n {
-    invariant stride == start_of(@widths, k)
-    invariant every c in 0..k {
-      starts[c] == start_of(@widths, c) and kept[c] == masks[@widths[c]]
-    }
-
     (starts[k], kept[k]) = (stride, masks[@widths[k]])
     stride += @widths[k]
   }

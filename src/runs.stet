@@ -14,6 +14,7 @@ pub simd fn find(faces: [Face], edit runs: List<Run>) {
   runs.clear()
   var at: Size = 0
   while at < faces.size {
+    // The runs so far have exactly the faces before `at`.
     invariant at <= faces.size
       and are_in_order(runs, at)
       and every each in runs { each.encloses(faces) }
@@ -50,9 +51,6 @@ inline fn absorb_down_to(vertex: u32, edit run: Run, edit earlier: List<Run>) {
   claim are_in_order(earlier, run.first_face) and every each in earlier { each.high < vertex }
 
   while earlier.last() is some(last) and last.high >= vertex {
-    invariant earlier.is_prefix_of(old earlier)
-      and has_absorbed(run, old run, old earlier, earlier.size)
-
     run = Run {
       ..run,
       first_face: last.first_face,
@@ -127,7 +125,6 @@ pub simd fn Welder.weld(
 
     spec earlier = apart
     absorb_down_to(earliest, edit run, edit apart)
-    prove run.low <= earliest
     proof absorbing_keeps_faces_welded(run, each, earlier, apart.size, faces, vertices, @twins)
     apart.push(run)
   }
@@ -157,7 +154,6 @@ inline fn weld_run(
   edit own_twins = twins[..end]
   own_vertices = vertices[..end]
   for i in Int(run.low)..end {
-    invariant has_welded(i, run, earliest, vertices, twins, old twins)
     invariant has_listed(i, run, earliest, serials, slots, old slots)
 
     if is_large and vertices.get(i + prefetch_distance) is some(later) {

@@ -55,13 +55,13 @@ pub fn standardize(part: Mesh) -> Standard {
   var best = Standard { shape: sorted_shape(part, candidates[0]), placement: candidates[0] }
   proof placement_has_one_shape(best.shape, best.placement, part)
   for i, placement in candidates[1..] {
-    invariant is_sorted_shape_of(best.shape, best.placement, part)
-      and candidates.has(best.placement)
     invariant if is_part(part) {
       every each in candidates[..i + 1] { beats(best.shape, each, part) }
     }
 
     shape = sorted_shape(part, placement)
+
+    // A placement has only one sorted shape, so this stands for every rival that has it.
     proof placement_has_one_shape(shape, placement, part)
     proof lesser_shape_beats_more(shape, best.shape, part)
     if shape < best.shape { best = Standard { shape, placement } }
@@ -102,7 +102,7 @@ fn find_candidates(part: Mesh) -> List<Placement> {
 }
 
 inline fn extents_rise(bounds: Bounds, turn: Turn) -> Bool {
-  claim result == has_rising_extents(bounds, turn) by { cases turn }
+  claim result == has_rising_extents(bounds, turn)
 
   [x, y, z] = turns.rotation(turn).undo(bounds.extent())
   x.abs() <= y.abs() <= z.abs()
@@ -169,13 +169,6 @@ fn sorted_small_shape(part: Mesh, placement: Placement) -> Mesh? {
   keys.sort()
   ranks = ranks_of(keys, key => field(key, 3))
   corners = keys.map(key => corner_in(key))
-  prove every a in keys {
-    every b in keys {
-      if corner_in(a) < corner_in(b) { a < b }
-    }
-  } by {
-    keys_sort_as_their_fields(a, b)
-  }
 
   prove corners.sorted((a, b) => a < b)
   prove are_ranks(ranks, corners, placement, part)
@@ -195,8 +188,6 @@ fn sorted_small_shape(part: Mesh, placement: Placement) -> Mesh? {
     every b in keys {
       if triangle_in(a) < triangle_in(b) { a < b }
     }
-  } by {
-    keys_sort_as_their_fields(a, b)
   }
 
   proof permutation_map(keys, unsorted, key => triangle_in(key))

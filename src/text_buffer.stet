@@ -76,7 +76,6 @@ inline fn Column.around(number: Int) -> Column {
   upper = number / 10_000
   digits = eight_digits(u64(upper))
   leading_zeros = digits.trailing_zeros() / 8
-  prove leading_zeros == padding(upper)
   proof up_to_eight_digits(upper)
   proof shifting_drops_bytes(digits | zeros, eight(upper), leading_zeros)
   text = (((digits | zeros) >> (8 * leading_zeros)) << 8) | ' '

@@ -56,7 +56,7 @@ pub const unmoved = Placement { turn: 0, offset: [0; 3] }
 
 // Returns the placement with this turn whose shape has its lowest coordinate at 0 on each axis.
 pub fn placement_within(bounds: Bounds, turn: Turn) -> Placement {
-  claim result.turn == turn and spot(result.offset) == offset_within(bounds, turn) by { cases turn }
+  claim result.turn == turn and spot(result.offset) == offset_within(bounds, turn)
 
   flips = rotation(turn).flips
   var offset = bounds.low
@@ -77,14 +77,14 @@ pub spec fn offset_within(bounds: Bounds, turn: Int) -> surface.Spot {
 }
 
 pub inline fn Placement.to_city(self, corner: Point) -> Point {
-  claim spot(result) == @position(corner) by { cases @turn }
+  claim spot(result) == @position(corner)
 
   turned = rotation(@turn).apply(corner)
   [turned[0] + @offset[0], turned[1] + @offset[1], turned[2] + @offset[2]]
 }
 
 pub inline fn Placement.to_shape(self, corner: Point) -> Point {
-  claim @position(result) == spot(corner) by { cases @turn }
+  claim @position(result) == spot(corner)
 
   rotation(@turn).undo(geometry.difference(corner, @offset))
 }

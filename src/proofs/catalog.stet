@@ -83,8 +83,6 @@ pub spec fn Catalog.painted_surfaces(self, palette: [u32]) -> List<List<Facet>> 
 pub proof fn plain_palette_changes_nothing(catalog: Catalog, palette: [u32]) {
   require every i, material in palette { material == i }
   claim catalog.painted_surfaces(palette) == catalog.surfaces()
-
-  prove every form in catalog.forms { painted(form.listed(), palette) == form.listed() }
 }
 
 pub proof fn new_forms_change_no_part(
@@ -112,8 +110,6 @@ pub spec fn Inventory.has_mesh(self, form: Form, mesh: Mesh) -> Bool {
 pub proof fn mesh_has_the_signature(inventory: Inventory, form: Form, mesh: Mesh) {
   require inventory.has_mesh(form, mesh)
   claim form.signature.describes(surface.spots(mesh.corners), mesh.triangles)
-
-  prove form.spots().map(corner => surface.plus(corner, spot([0; 3]))) == form.spots()
 
   signature.position_and_paint_are_ignored(
     form.signature,

@@ -80,9 +80,6 @@ proof fn parts_are_in_order(loose: Loose, inventory: Inventory) {
   }
 
   parts_add_up(loose, inventory, loose.parts.size)
-  prove every i in 0..loose.parts.size + 1 {
-    every j in i..loose.parts.size + 1 { is_before(loose, i, j) }
-  }
 }
 
 spec fn is_before(loose: Loose, i: Int, j: Int) -> Bool {
@@ -114,7 +111,6 @@ proof fn part_is_in_place(loose: Loose, inventory: Inventory, i: Int) {
 
   parts_add_up(loose, inventory, i)
   around_an_item(loose.parts, i, part => corners_of(part, inventory))
-  around_an_item(loose.parts, i, part => triangles_of(part, inventory))
 }
 
 proof fn around_an_item<T: Exact, U: Exact>(items: [T], i: Int, piece: fn(T) -> List<U>) {
@@ -123,6 +119,4 @@ proof fn around_an_item<T: Exact, U: Exact>(items: [T], i: Int, piece: fn(T) -> 
     items.flat_map(piece),
     items[..i].flat_map(piece) + piece(items[i]) + items[i + 1..].flat_map(piece),
   )
-
-  flat_map_join(items[..i + 1], items[i + 1..], piece)
 }

@@ -68,7 +68,6 @@ proof fn one_more_copy(
   spec added = inventory.sighting(id).facets(inventory.surfaces())
   claim are_same(all_originals(after, inventory), all_originals(before, inventory) + added)
 
-  prove originals(after[number], inventory) == originals(before[number], inventory) + added
   surface.one_piece_grows(before, after, number, added, group => originals(group, inventory))
 }
 
@@ -142,13 +141,11 @@ proof fn choosing_keeps_the_parts(
     packed.shared_facets(groups, turned_forms, inventory),
   )
 
-  permutation_partition(groups, group => pays(group, width), group => not pays(group, width))
   surface.reordered_pieces_are_same(
     paying + others,
     groups,
     group => group.facets(turned_forms, inventory),
   )
-  flat_map_join(paying, others, group => group.facets(turned_forms, inventory))
 }
 
 spec fn has_standard(form: Int, found: Standard, inventory: Inventory) -> Bool {
@@ -271,7 +268,6 @@ proof fn copies_have_one_number(
   Pair { first, part, second, other, turn, offset } = pair
   forms = inventory.forms
   catalog.mesh_has_the_signature(inventory, forms[first], part)
-  catalog.mesh_has_the_signature(inventory, forms[second], other)
   signature.copies_have_one_signature(
     part,
     forms[first].signature,

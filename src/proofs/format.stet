@@ -1,26 +1,13 @@
 part of format
 
-proof fn rows_join(a: [u8], b: [u8], first: Int, second: Int, size: Int) {
-  require size is 12 | 16 | 24 | 28, a.size == first * size, b.size == second * size
-  claim every i in 0..first + second {
-    row(a + b, i, size) == if i < first { row(a, i, size) } else { row(b, i - first, size) }
-  } by {
-    cases size
-  }
-}
-
 pub proof fn corners_join(a: [u8], these: [Spot], b: [u8], those: [Spot], frame: Frame) {
   require spells_corners(a, these, frame), spells_corners(b, those, frame)
   claim spells_corners(a + b, these + those, frame)
-
-  rows_join(a, b, these.size, those.size, corner_size(frame.width))
 }
 
 pub proof fn triangles_join(a: [u8], these: [Triangle], b: [u8], those: [Triangle]) {
   require spells_triangles(a, these), spells_triangles(b, those)
   claim spells_triangles(a + b, these + those)
-
-  rows_join(a, b, these.size, those.size, 16)
 }
 
 pub proof fn placements_join(
@@ -32,8 +19,6 @@ pub proof fn placements_join(
 ) {
   require spells_placements(a, these, frame), spells_placements(b, those, frame)
   claim spells_placements(a + b, these + those, frame)
-
-  rows_join(a, b, these.size, those.size, placement_size(frame.width))
 }
 
 pub proof fn shapes_join(a: [u8], these: [Shape], b: [u8], those: [Shape], frame: Frame) {
@@ -44,8 +29,6 @@ pub proof fn shapes_join(a: [u8], these: [Shape], b: [u8], those: [Shape], frame
   last = those.last() else return
   (at, others) = (b.size - last.size(frame.width), those[..those.size - 1])
   shapes_join(a, these, b[..at], others, frame)
-  one_more_shape(a + b[..at], these + others, b[at..], last, frame)
-  prove a + b[..at] + b[at..] == a + b and these + others + [last] == these + those
 }
 
 pub proof fn one_more_shape(a: [u8], shapes: [Shape], b: [u8], shape: Shape, frame: Frame) {
@@ -63,17 +46,6 @@ pub proof fn names_read_back(names: [List<u8>]) {
   names_read_back(names[1..])
   flat_map_join(names[..1], names[1..], name => name + ['\n'])
   prove names.flat_map(name => name + ['\n']) == first + ['\n'] + rest
-  first_line_reads_back(first, rest)
-}
-
-proof fn first_line_reads_back(line: [u8], rest: [u8]) {
-  require is_one_line(line)
-
-  spec text = line + ['\n'] + rest
-  claim text.line_list() == [line][..] + rest.line_list()
-
-  prove text[line.size] == '\n' and text.find_or_end('\n') == line.size
-  prove text[..line.size] == line and text[line.size + 1..] == rest
 }
 
 pub proof fn mesh_is_at(
@@ -121,39 +93,10 @@ pub proof fn triangles_are_unique(bytes: [u8], these: [Triangle], those: [Triang
   claim these == those
 }
 
-proof fn mesh_is_unique(bytes: [u8], a: Int, one: Mesh, b: Int, other: Mesh, width: Width) {
-  require 0 <= a <= bytes.size, spells_mesh(bytes[..a], one, width)
-  require 0 <= b <= bytes.size, spells_mesh(bytes[..b], other, width)
-  claim one == other
-
-  prove one.corners.size == other.corners.size
-    and one.triangles.size == other.triangles.size
-    and a == b
-
-  at = 8 + one.corners.size * corner_size(width)
-  corners_are_unique(bytes[8..at], surface.spots(one.corners), surface.spots(other.corners), Frame {
-    origin: [0; 3],
-    width,
-  })
-
-  prove every i, corner in one.corners { spot(corner) == spot(other.corners[i]) }
-  triangles_are_unique(bytes[at..a], one.triangles, other.triangles)
-}
-
 proof fn shape_is_unique(bytes: [u8], a: Int, one: Shape, b: Int, other: Shape, frame: Frame) {
   require 0 <= a <= bytes.size, spells_shape(bytes[..a], one, frame)
   require 0 <= b <= bytes.size, spells_shape(bytes[..b], other, frame)
   claim one == other
-
-  mesh_is_unique(
-    bytes,
-    mesh_size(one.mesh, frame.width),
-    one.mesh,
-    mesh_size(other.mesh, frame.width),
-    other.mesh,
-    frame.width,
-  )
-  prove one.placements.size == other.placements.size and a == b
 }
 
 proof fn shapes_are_unique(
@@ -181,7 +124,6 @@ proof fn shapes_are_unique(
     those[..count],
     frame,
   )
-  prove at == b - those[count].size(frame.width)
   shape_is_unique(bytes[at..], a - at, these[count], b - at, those[count], frame)
 }
 
@@ -222,12 +164,8 @@ pub proof fn city_is_unique(body: [u8], one: City, other: City) {
   parts_spell_the_whole(body, one)
   parts_spell_the_whole(body, other)
   frame = one.frame
-  prove frame == other.frame and one.materials.names.size == other.materials.names.size
-  prove one.corners.size == other.corners.size and one.triangles.size == other.triangles.size
   triangles_at = 52 + one.corners.size * corner_size(frame.width)
   tail_at = triangles_at + 16 * one.triangles.size
-  corners_are_unique(body[52..triangles_at], one.corners, other.corners, frame)
-  triangles_are_unique(body[triangles_at..tail_at], one.triangles, other.triangles)
   shapes_are_unique(
     body[tail_at..],
     shapes_size(one.shapes, frame.width),
@@ -236,5 +174,4 @@ pub proof fn city_is_unique(body: [u8], one: City, other: City) {
     other.shapes,
     frame,
   )
-  prove one.materials == other.materials
 }

@@ -2,11 +2,7 @@ part of obj_text
 
 pub proof fn one_more_line(text: [u8], lines: [Line], before: [u8], paint: [u8], line: Line) {
   require shows(text, lines, before, paint), if line is :face(face) { face.paint == paint }
-  claim shows(text + line.text(), lines + [line], before, paint) by {
-    unfold shows(text + line.text(), lines + [line], before, paint) 1
-  }
-
-  prove (text + line.text()).ends_with(line.text()) and (text + line.text())[..text.size] == text
+  claim shows(text + line.text(), lines + [line], before, paint)
 }
 
 pub proof fn another_paint(text: [u8], lines: [Line], before: [u8], paint: [u8]) {
@@ -14,11 +10,7 @@ pub proof fn another_paint(text: [u8], lines: [Line], before: [u8], paint: [u8])
 
   require shows(text, lines, before, paint_after(lines, before))
 
-  claim shows(text + use, lines, before, paint) by {
-    unfold shows(text + use, lines, before, paint) 1
-  }
-
-  prove (text + use).ends_with(use) and (text + use)[..text.size] == text
+  claim shows(text + use, lines, before, paint)
 }
 
 pub proof fn paint_after_join(first: [Line], second: [Line], before: [u8]) {
@@ -77,7 +69,6 @@ proof fn lines_have_the_copy(above: [Line], copies: Copies, index: Int, number: 
   listed = vertex_lines(surface.spots(mesh.corners), placement)
   top = [copy_label(index + 1, number + 1)][..] + listed
   only_faces_count(above, top, [])
-  prove every count in 0..corners.size + 1 { vertices_in(listed[..count]) == corners[..count] }
   prove vertices_in(top) == corners
   faces_have_their_corners(above + top, vertices_in(above), corners, mesh.triangles, copies.names)
   prove surface.of(corners, mesh.triangles)
@@ -144,14 +135,9 @@ pub proof fn texts_join(first: [u8], above: [Line], second: [u8], below: [Line],
     texts_join(first, above, rest, below, paint_after(below, paint))
     paint_after_join(above, below, [])
     another_paint(first + rest, above + below, [], after)
-    prove first + rest + use == first + second
   } else {
-    prove below.size > 0
     (others, last) = (below[..below.size - 1], below[below.size - 1])
-    prove second.ends_with(last.text())
     rest = second[..second.size - last.text().size]
     texts_join(first, above, rest, others, after)
-    one_more_line(first + rest, above + others, [], after, last)
-    prove first + rest + last.text() == first + second and above + others + [last] == above + below
   }
 }

@@ -91,10 +91,6 @@ proof fn after_part_of_a_copy(
     paint_after(above, paint),
     copies.names,
   )
-
-  if count <= 1 + mesh.corners.size {
-    obj_text.only_faces_count(above, copies.copy_lines(index, number)[..count], paint)
-  }
 }
 
 proof fn after_some_copies(copies: Copies, index: Int, count: Int, paint: [u8]) {
@@ -132,7 +128,6 @@ proof fn copy_is_in_place(copies: Copies, index: Int, number: Int) {
     == copies.lines_before(index).size + number * copy_size(copies.shapes[index].mesh)
   claim (above + copies.copy_lines(index, number)).is_prefix_of(copies.lines())
 
-  after_some_copies(copies, index, number, [])
   prove every count in number + 1..copies.shapes[index].placements.size + 1 {
     copies.shape_lines(index, number + 1).is_prefix_of(copies.shape_lines(index, count))
   }
@@ -163,5 +158,4 @@ proof fn paint_within_a_copy(copies: Copies, index: Int, number: Int, first: Int
   copy_is_in_place(copies, index, number)
   after_some_copies(copies, index, number, paint)
   after_part_of_a_copy(copies, index, number, first, above, paint)
-  prove copies.lines()[..line] == above + copies.copy_lines(index, number)[..first]
 }

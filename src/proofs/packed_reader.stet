@@ -35,18 +35,7 @@ proof fn stretches_join(file: PackedFile, contents: [u8], meshes: [Mesh], count:
   stretches_join(file, contents, meshes, count - 1)
   prove range.at + range.size == end and spells_stretch(contents, range, mesh, file.header.frame)
   prove corners_in(meshes[..count]) == corners_in(earlier) + surface.spots(mesh.corners)
-  prove triangles_in(meshes[..count]) == triangles_in(earlier) + mesh.triangles
-  if range.items == :corners {
-    prove end <= middle
-    format.corners_join(
-      contents[loose_start..range.at],
-      corners_in(earlier),
-      contents[range.at..end],
-      surface.spots(mesh.corners),
-      file.header.frame,
-    )
-  } else {
-    prove middle <= range.at
+  if range.items == :corners {} else {
     format.triangles_join(
       contents[middle..range.at],
       triangles_in(earlier),
@@ -121,7 +110,6 @@ pub proof fn corners_come_first(file: PackedFile, contents: [u8], meshes: [Mesh]
 
   stretches_join(file, contents, meshes, i)
   range = file.loose.map(stretch => stretch.range)[i]
-  prove spells_stretch(contents, range, meshes[i], file.header.frame)
   prove if meshes[i].triangles.last() is some(last) {
     format.triangle_in(
       format.row(contents[range.at..range.at + range.size], meshes[i].triangles.size - 1, 16)
@@ -139,18 +127,4 @@ pub proof fn stretch_is_unique(
   require file.is_read_from(contents, meshes), 0 <= i < meshes.size
   require spells_stretch(contents, file.loose[i].range, mesh, file.header.frame)
   claim mesh == meshes[i]
-
-  range = file.loose[i].range
-  bytes = contents[range.at..range.at + range.size]
-  if range.items == :corners {
-    format.corners_are_unique(
-      bytes,
-      surface.spots(mesh.corners),
-      surface.spots(meshes[i].corners),
-      file.header.frame,
-    )
-    prove every k, corner in mesh.corners { spot(corner) == spot(meshes[i].corners[k]) }
-  } else {
-    format.triangles_are_unique(bytes, mesh.triangles, meshes[i].triangles)
-  }
 }

@@ -20,9 +20,7 @@ proof fn placing_keeps_length(from: Spot, to: Spot, turn: Turn, offset: Spot) {
   claim squared_length(
     surface.placed_point(from, turn, offset),
     surface.placed_point(to, turn, offset),
-  ) == squared_length(from, to) by {
-    cases turn
-  }
+  ) == squared_length(from, to)
 }
 
 proof fn placing_keeps_edges(facets: [Facet], turn: Turn, offset: Spot) {
@@ -54,9 +52,5 @@ pub proof fn position_and_paint_are_ignored(
   (before, after) = (surface.of(corners, triangles), surface.of(moved, repainted))
   prove every i, facet in before { hash_edges(after[i]) == hash_edges(facet) } by {
     prove after[i] == Facet { ..surface.moved_facet(facet, offset), material: after[i].material }
-  }
-
-  prove every count in 0..before.size + 1 {
-    after[..count].sum(hash_edges) == before[..count].sum(hash_edges)
   }
 }

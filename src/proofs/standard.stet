@@ -40,11 +40,4 @@ proof fn relisting_keeps_triangles(
   corners = surface.spots(shape.corners)
   before = surface.placed(surface.of(corners, unsorted), placement.turn, spot(placement.offset))
   surface.alike_are_same(before, surface.of_mesh(part))
-  permutation_map(shape.triangles, unsorted, triangle => surface.facet_of(corners, triangle))
-  permutation_map(
-    surface.of_mesh(shape),
-    surface.of(corners, unsorted),
-    facet => surface.placed_facet(facet, placement.turn, spot(placement.offset)),
-  )
-  surface.reordered_are_same(placement.facets(shape), before)
 }

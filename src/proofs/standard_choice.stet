@@ -120,7 +120,6 @@ proof fn placed_axis(
     == shift + if is_flipped { -inner.low[from_axis] } else { inner.high[from_axis] }
 
   surface.corners_correspond(rival.shape, rival.turn, rival.offset, part)
-  prove rival.shape.corners.size > 0 by { prove part.corners.has(part.corners[0]) }
   prove inner.is_tight_on(from_axis, rival.shape.corners) and outer.is_tight_on(axis, part.corners)
 }
 
@@ -134,13 +133,11 @@ proof fn turned_axis(at: Spot, turn: Turn, axis: Int) {
   require 0 <= axis < 3
 
   claim along(surface.turned(at, turn), axis)
-      == if rotation.flips[axis] {
-        -along(at, rotation.axes[axis])
-      } else {
-        along(at, rotation.axes[axis])
-      } by {
-    cases turn
-  }
+    == if rotation.flips[axis] {
+      -along(at, rotation.axes[axis])
+    } else {
+      along(at, rotation.axes[axis])
+    }
 }
 
 proof fn box_is_placed_too(rival: Rival, part: Mesh) {
@@ -165,8 +162,6 @@ proof fn box_is_placed_too(rival: Rival, part: Mesh) {
     prove every from in shape.corners {
       along(surface.turned(spot(from), turn), axis)
         == if is_flipped { -from[from_axis] } else { from[from_axis] }
-    } by {
-      turned_axis(spot(from), turn, axis)
     }
 
     placed_axis(rival, part, axis, from_axis, is_flipped, along(offset, axis))
@@ -178,9 +173,7 @@ proof fn box_is_placed_too(rival: Rival, part: Mesh) {
 proof fn upright_box(inner: Bounds, turn: Turn, offset: Spot, outer: Bounds) {
   require is_placed_box(inner, turn, offset, outer)
   claim is_upright_box(inner)
-      == (offset == turns.offset_within(outer, turn) and has_rising_extents(outer, turn)) by {
-    cases turn
-  }
+    == (offset == turns.offset_within(outer, turn) and has_rising_extents(outer, turn))
 }
 
 // The first two tests say the same of a rival as the code does of its turn.
@@ -297,9 +290,7 @@ spec fn turn_back(turn: Int) -> Int { turn_to(surface.unturned(spot([1, 2, 3]), 
 
 proof fn two_turns_are_one(at: Spot, first: Turn, second: Turn) {
   claim surface.turned(surface.turned(at, first), second)
-      == surface.turned(at, both_turns(first, second)) by {
-    cases first
-  }
+    == surface.turned(at, both_turns(first, second))
 }
 
 proof fn a_turn_has_an_opposite(at: Spot, turn: Turn, offset: Spot) {
@@ -307,9 +298,7 @@ proof fn a_turn_has_an_opposite(at: Spot, turn: Turn, offset: Spot) {
     surface.placed_point(at, turn, offset),
     turn_back(turn),
     surface.unplaced_point(spot([0; 3]), turn, offset),
-  ) == at by {
-    cases turn
-  }
+  ) == at
 }
 
 // A shape that makes a part also makes its copy, so the copy's best shape is no worse.
@@ -336,7 +325,6 @@ proof fn copy_is_no_worse(
       == surface.placed_point(at, rival.turn, rival.offset)
   } by {
     two_turns_are_one(at, first.turn, turn)
-    turning_keeps_sums(surface.turned(at, first.turn), first.offset, turn)
   }
 
   once = own.placement.facets(own.shape)
@@ -344,13 +332,6 @@ proof fn copy_is_no_worse(
     == surface.placed(surface.of_mesh(own.shape), rival.turn, rival.offset)
   surface.placed_are_same(once, surface.of_mesh(part), turn, offset)
   prove rival.makes(other)
-}
-
-proof fn turning_keeps_sums(a: Spot, b: Spot, turn: Turn) {
-  claim surface.turned(surface.plus(a, b), turn)
-      == surface.plus(surface.turned(a, turn), surface.turned(b, turn)) by {
-    cases turn
-  }
 }
 
 proof fn copying_goes_both_ways(part: Mesh, other: Mesh, turn: Turn, offset: Spot) {

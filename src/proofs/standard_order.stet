@@ -18,10 +18,6 @@ spec fn is_sorted_shape_of(shape: Mesh, placement: Placement, part: Mesh) -> Boo
     and (surface.is_tidy(shape) or not surface.is_tidy(part))
 }
 
-proof fn keys_sort_as_their_fields(a: u64, b: u64) {
-  claim if corner_in(a) < corner_in(b) or triangle_in(a) < triangle_in(b) { a < b }
-}
-
 proof fn relisting_keeps_it_tidy(part: Mesh, placement: Placement, ranks: [u32], shape: Mesh) {
   require are_ranks(ranks, shape.corners, placement, part), shape.corners.size == part.corners.size
   require is_shape_of(shape, placement, part)
@@ -31,15 +27,11 @@ proof fn relisting_keeps_it_tidy(part: Mesh, placement: Placement, ranks: [u32],
   all = range_list(0, ranks.size)
   prove every rank in ranks { all[rank] == rank }
   pigeonhole(ranks, rank => Int(rank), all)
-  prove every at in 0..ranks.size {
-    any rank in ranks { rank == all[at] }
-  }
 
   prove shape.corners.all_distinct(corner => corner)
   prove every corner in shape.corners {
     any facet in surface.of_mesh(shape) { facet.has(spot(corner)) }
   } by {
-    prove any to in part.corners { spot(to) == placement.position(corner) }
     surface.same_have_the_corner(
       surface.of_mesh(part),
       placement.facets(shape),
@@ -53,7 +45,6 @@ proof fn relisting_keeps_it_tidy(part: Mesh, placement: Placement, ranks: [u32],
         spot(placement.offset),
       )
       surface.unplacing_undoes_placing(spot(corner), placement.turn, spot(placement.offset))
-      prove surface.of_mesh(shape)[i].has(spot(corner))
     }
   }
 }
@@ -66,8 +57,6 @@ proof fn sorted_shape_is_unique(one: Mesh, other: Mesh) {
   prove surface.placed(surface.of_mesh(one), 0, spot([0; 3])) == surface.of_mesh(one)
 
   surface.corners_correspond(one, 0, spot([0; 3]), other)
-  prove every corner in one.corners { other.corners.has(corner) }
-  prove every corner in other.corners { one.corners.has(corner) }
   same_members_sorted(one.corners, other.corners, (a, b) => a < b)
   prove every triangle in one.triangles + other.triangles {
     one.triangles.count_of(triangle) == other.triangles.count_of(triangle)
@@ -93,10 +82,5 @@ proof fn triangles_count_as_facets(shape: Mesh, triangle: Triangle) {
 
   prove every i, each in shape.triangles {
     surface.is_like(surface.of_mesh(shape)[i], facet) == (each == triangle)
-  }
-
-  prove every count in 0..shape.triangles.size + 1 {
-    shape.triangles[..count].count_of(triangle)
-      == surface.times(surface.of_mesh(shape)[..count], facet)
   }
 }

@@ -3,11 +3,6 @@ part of surface
 pub proof fn alike_are_same(these: [Facet], those: [Facet]) {
   require these.size == those.size, every i, facet in these { is_like(facet, those[i]) }
   claim are_same(these, those)
-
-  prove every facet: Facet { times(these, facet) == times(those, facet) } by {
-    prove every i, each in these { is_like(each, facet) == is_like(those[i], facet) }
-    prove every n in 0..these.size + 1 { times(these[..n], facet) == times(those[..n], facet) }
-  }
 }
 
 pub proof fn reordered_are_same(these: [Facet], those: [Facet]) {
@@ -30,12 +25,8 @@ pub proof fn same_have_one_sum(these: [Facet], those: [Facet], value: fn(Facet) 
   first = these[0]
   prove times(those, first) > 0
   if those.find_where(each => is_like(each, first)) is some(at) {
-    prove every facet: Facet { times(these[1..], facet) == times(those.without(at), facet) } by {
-      prove is_like(those[at], facet) == is_like(first, facet)
-      prove times(these, facet) == times(those, facet)
-    }
+    prove every facet: Facet { times(these[1..], facet) == times(those.without(at), facet) }
 
-    prove value(those[at]) == value(first)
     sum_without(those, at, value)
     same_have_one_sum(these[1..], those.without(at), value)
   }
@@ -59,7 +50,6 @@ pub proof fn moved_are_same(these: [Facet], those: [Facet], offset: Spot) {
     }
   } else if are_same(moved(these, offset), moved(those, offset)) {
     prove every facet: Facet { times(these, facet) == times(those, facet) } by {
-      moving_keeps_times(these, facet, offset)
       moving_keeps_times(those, facet, offset)
     }
   }
@@ -67,10 +57,6 @@ pub proof fn moved_are_same(these: [Facet], those: [Facet], offset: Spot) {
 
 proof fn moving_keeps_times(facets: [Facet], facet: Facet, offset: Spot) {
   claim times(moved(facets, offset), moved_facet(facet, offset)) == times(facets, facet)
-
-  prove every each in facets {
-    is_like(moved_facet(each, offset), moved_facet(facet, offset)) == is_like(each, facet)
-  }
 }
 
 pub proof fn pieces_are_same<T: Exact>(
@@ -104,8 +90,6 @@ pub proof fn reordered_pieces_are_same<T: Exact>(
     times(these.flat_map(piece), facet) == times(those.flat_map(piece), facet)
   } by {
     times_in_pieces(these, piece, facet)
-    times_in_pieces(those, piece, facet)
-    permutation_sum(these, those, item => times(piece(item), facet))
   }
 }
 
@@ -125,16 +109,14 @@ pub proof fn one_piece_grows<T: Exact>(
     times(after.flat_map(piece), facet)
       == times(before.flat_map(piece), facet) + times(added, facet)
   } by {
-    times_in_pieces(before, piece, facet)
     times_in_pieces(after, piece, facet)
-    sum_with(before, at, after[at], item => times(piece(item), facet))
   }
 }
 
 pub proof fn unplacing_undoes_placing(point: Spot, turn: Int, offset: Spot) {
   require 0 <= turn < 24
-  claim unplaced_point(placed_point(point, turn, offset), turn, offset) == point by { cases turn }
-  claim placed_point(unplaced_point(point, turn, offset), turn, offset) == point by { cases turn }
+  claim unplaced_point(placed_point(point, turn, offset), turn, offset) == point
+  claim placed_point(unplaced_point(point, turn, offset), turn, offset) == point
 }
 
 pub proof fn placed_are_same(these: [Facet], those: [Facet], turn: Int, offset: Spot) {
@@ -185,8 +167,6 @@ proof fn placing_keeps_times(facets: [Facet], facet: Facet, turn: Int, offset: S
 pub proof fn same_have_the_corner(these: [Facet], those: [Facet], corner: Spot) {
   require are_same(these, those), any facet in these { facet.has(corner) }
   claim any facet in those { facet.has(corner) }
-
-  if these.first_where(facet => facet.has(corner)) is some(facet) { prove times(those, facet) > 0 }
 }
 
 // If one tidy mesh is another that's been placed, so are its corners.
@@ -206,10 +186,6 @@ pub proof fn corners_correspond(shape: Mesh, turn: Int, offset: Spot, part: Mesh
   prove every from in shape.corners {
     any to in part.corners { spot(to) == placed_point(spot(from), turn, offset) }
   } by {
-    if of_mesh(shape).find_where(facet => facet.has(spot(from))) is some(i) {
-      prove moved_shape[i].has(placed_point(spot(from), turn, offset))
-    }
-
     same_have_the_corner(moved_shape, of_mesh(part), placed_point(spot(from), turn, offset))
   }
 
@@ -227,11 +203,6 @@ pub proof fn copies_have_as_many_corners(part: Mesh, turn: Int, offset: Spot, ot
   corners_correspond(part, turn, offset, other)
   (these, those) =
     (part.corners.map(corner => placed_point(spot(corner), turn, offset)), spots(other.corners))
-  prove every i, corner in part.corners {
-    unplaced_point(these[i], turn, offset) == spot(corner)
-  } by {
-    unplacing_undoes_placing(spot(corner), turn, offset)
-  }
 
   pigeonhole(these, corner => corner, those)
   pigeonhole(those, corner => corner, these)

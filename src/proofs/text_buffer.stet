@@ -32,12 +32,6 @@ spec fn has_bytes(word: u64, text: [u8]) -> Bool {
 proof fn four_more_digits(number: Int) {
   require number >= 10_000
   claim decimal(number) == decimal(number / 10_000) + four(number % 10_000)
-
-  prove decimal(number) == decimal(number / 10) + [digit(number)]
-  prove decimal(number / 10) == decimal(number / 100) + [digit(number / 10)]
-  prove decimal(number / 100) == decimal(number / 1000) + [digit(number / 100)]
-  prove decimal(number / 1000) == decimal(number / 10_000) + [digit(number / 1000)]
-  prove four(number % 10_000) == four(number)
 }
 
 proof fn eight_more_digits(number: Int) {
@@ -45,43 +39,27 @@ proof fn eight_more_digits(number: Int) {
     decimal(number) == decimal(number / 100_000_000) + eight(number % 100_000_000)
   }
 
-  if number >= nine_digits {
-    four_more_digits(number)
-    four_more_digits(number / 10_000)
-    prove number % 100_000_000 / 10_000 == number / 10_000 % 10_000
-      and number % 100_000_000 % 10_000 == number % 10_000
-    prove number / 10_000 / 10_000 == number / 100_000_000
-  }
+  if number >= nine_digits { four_more_digits(number) }
 }
 
 proof fn up_to_four_digits(number: Int) {
   require 0 <= number < 10_000
-  claim decimal(number) == four(number)[padding(number) - 4..] by { unfold decimal(number) 4 }
+  claim decimal(number) == four(number)[padding(number) - 4..]
 }
 
 proof fn up_to_eight_digits(number: Int) {
   require 0 <= number < nine_digits
   claim decimal(number) == eight(number)[padding(number)..]
 
-  if number < 10_000 {
-    up_to_four_digits(number)
-  } else {
-    four_more_digits(number)
-    up_to_four_digits(number / 10_000)
-    prove padding(number / 10_000) == padding(number) + 4
-  }
+  if number < 10_000 { up_to_four_digits(number) } else { four_more_digits(number) }
 }
 
 proof fn shifting_drops_bytes(word: u64, text: [u8], count: Int) {
   require has_bytes(word, text), text.size == 8, 0 <= count < 8
-  claim has_bytes(word >> (8 * count), text[count..]) by { cases count }
+  claim has_bytes(word >> (8 * count), text[count..])
 }
 
 proof fn after_a_space(word: u64, text: [u8]) {
   require has_bytes(word, text), text.size < 8, word < 1 << 56
   claim has_bytes((word <<% 8) | ' ', " ".bytes + text)
-
-  prove every k in 0..8 {
-    byte_of((word <<% 8) | ' ', k) == if k == 0 { ' ' } else { byte_of(word, k - 1) }
-  }
 }

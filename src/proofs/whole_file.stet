@@ -77,8 +77,6 @@ proof fn pieces_spell_their_steps(city: Packed, pieces: [Piece], written: [List<
   (earlier, added) = (written[..count].flat_map(bytes => bytes), written[count])
   parts_are_in_order(city.loose, city.inventory)
   pieces_spell_their_steps(city, pieces[..count], written[..count], steps_of(last, city).0)
-  prove written.flat_map(bytes => bytes) == earlier + added
-    and spells_piece(added, content(city), last)
   match last {
     :header => header_starts_it(added, content(city))
     :corners(from, to) => more_corners(earlier, added, content(city), from, to)
@@ -97,9 +95,6 @@ proof fn more_corners(earlier: [u8], added: [u8], city: format.City, from: Size,
   require spells_start(earlier, city, from, 0, 0), spells_piece(added, city, :corners(from, to))
   claim spells_start(earlier + added, city, to, 0, 0)
 
-  prove (earlier + added)[..52] == earlier[..52]
-    and (earlier + added)[52..] == earlier[52..] + added
-
   format.corners_join(
     earlier[52..],
     city.corners[..from],
@@ -113,11 +108,6 @@ proof fn more_triangles(earlier: [u8], added: [u8], city: format.City, from: Siz
   require spells_start(earlier, city, city.corners.size, from, 0),
     spells_piece(added, city, :triangles(from, to))
   claim spells_start(earlier + added, city, city.corners.size, to, 0)
-
-  at = 52 + city.corners.size * format.corner_size(city.frame.width)
-  prove (earlier + added)[..at] == earlier[..at]
-    and (earlier + added)[at..] == earlier[at..] + added
-  format.triangles_join(earlier[at..], city.triangles[..from], added, city.triangles[from..to])
 }
 
 proof fn more_shapes(earlier: [u8], added: [u8], city: format.City, from: Size, to: Size) {
@@ -126,8 +116,6 @@ proof fn more_shapes(earlier: [u8], added: [u8], city: format.City, from: Size, 
   claim spells_start(earlier + added, city, city.corners.size, city.triangles.size, to)
 
   at = 52 + packed.items_size(city.corners.size, city.triangles.size, city.frame.width)
-  prove (earlier + added)[..at] == earlier[..at]
-    and (earlier + added)[at..] == earlier[at..] + added
   format.shapes_join(earlier[at..], city.shapes[..from], added, city.shapes[from..to], city.frame)
 }
 
@@ -136,9 +124,6 @@ proof fn names_end_it(earlier: [u8], added: [u8], city: format.City) {
     spells_piece(added, city, :names)
   require format.has_plain_names(city.materials)
   claim format.spells(earlier + added, city)
-
-  prove earlier.size
-    == 52 + format.meshes_size(city.corners, city.triangles, city.shapes, city.frame.width)
 
   format.names_read_back(city.materials.names + city.materials.libraries)
 }

@@ -96,7 +96,6 @@ proof fn paint_after_stretches(city: PackedFile, contents: [u8], meshes: [Mesh],
   triangles = packed_reader.triangles_in(meshes[..count])
   if count > 0 {
     packed_reader.corners_come_first(city, contents, meshes, count - 1)
-    prove triangles == packed_reader.triangles_in(meshes[..count - 1]) + meshes[count - 1].triangles
   }
 
   prove material_above(city, count) == triangles.last()?.material
@@ -111,10 +110,6 @@ proof fn one_more_stretch(city: PackedFile, contents: [u8], meshes: [Mesh], i: I
     == top_lines(city, meshes[..i]) + stretch_lines(meshes[i], city.tail.materials.names)
 
   packed_reader.corners_come_first(city, contents, meshes, i)
-  prove packed_reader.corners_in(meshes[..i + 1])
-    == packed_reader.corners_in(meshes[..i]) + surface.spots(meshes[i].corners)
-  prove packed_reader.triangles_in(meshes[..i + 1])
-    == packed_reader.triangles_in(meshes[..i]) + meshes[i].triangles
 }
 
 // The lines of the first `count` pieces.
@@ -144,7 +139,6 @@ proof fn pieces_show_the_lines(
   last = count - 1
   (earlier, above) = (written[..last].flat_map(text => text), whole.lines_of(city, meshes, last))
   prove written[..count].flat_map(text => text) == earlier + written[last]
-  prove whole.shows_piece(written[last], city, last, meshes.get(last - 1) else Mesh {})
   if last == 0 {
     prove whole.lines_of(city, meshes, count) == heading_lines(city)
     return
@@ -161,9 +155,6 @@ proof fn pieces_show_the_lines(
   } else {
     (top, copies) = (top_lines(city, meshes[..whole.loose_starts.size]), copies_of(city).lines())
     (from, to) = (whole.first_line(last), whole.first_line(count))
-    prove shows_part(written[last], copies, from, to, whole.paint_after_loose)
-    prove above == top + copies[..from]
-      and whole.lines_of(city, meshes, count) == above + copies[from..to]
     obj_text.paint_after_join(top, copies[..from], [])
     obj_text.paint_after_join(copies[..from], copies[from..to], whole.paint_after_loose)
     one_more_piece(earlier, above, written[last], copies[from..to])
@@ -174,7 +165,6 @@ proof fn one_more_piece(first: [u8], above: [Line], second: [u8], below: [Line])
   require shows_all(first, above, []), shows_all(second, below, paint_after(above, []))
   claim shows_all(first + second, above + below, [])
 
-  obj_text.paint_after_join(above, below, [])
   obj_text.texts_join(first, above, second, below, paint_after(above + below, []))
 }
 
