@@ -62,30 +62,56 @@ in another order take about three times as long too. Input from a pipe is held i
 
 ## What's proved
 
-- No placement mirrors a shape or turns a triangle's front to the back, and a corner that's taken
-  into a shape by a placement is put back exactly by the same placement.
-- Every shared shape has at least two copies, and takes fewer bytes than they would. The step that
-  chooses among the groups of copies keeps exactly those that save bytes. Finding the groups is only
-  tested.
-- No bytes can crash the decoding of a packed file's header, corners, triangles or shapes, short of
-  using up the memory, and the triangles that it accepts name only corners and materials within the
-  counts that it's given. Cutting a file into those parts, passing on the counts, and which files are
-  accepted are only tested.
+The proofs begin at the vertices and faces that the OBJ reader hands over, and end at the pieces that
+are handed to src/output.stet. They're about runs that finish. Only the packed file's reader is also
+proved not to crash.
+
+- **Expanding gives back exactly the triangles,** each as often, in its material and facing the same
+  way, wherever the work is cut into pieces. This is proved in two halves.
+  - Splitting meshes into parts keeps every triangle, whichever hashes collide, and when a part is
+    recalled from an earlier one (`Splitter.split`).
+  - So does all that follows: standardizing, grouping, encoding, decoding, placing each copy, and
+    writing the text, down to its digits (`pack_and_expand` in src/round_trip.stet). That function
+    makes the commands' calls with the file in memory. It supposes that no name has a line break, and
+    that at most one material has a blank name.
+
+  Joining the cores' parts and numbering their materials comes between the halves, and is only tested.
+- **A mirror image or a repainted part isn't taken for a copy.** A part joins a shape only if one of
+  the 24 turns in FORMAT.md and a move make that shape into exactly its triangles (`compare_forms`,
+  `group_copies`), and no such turn mirrors (`placing_keeps_the_front`).
+- **Copies are grouped together,** however they're moved, turned and listed. They get one signature
+  (`copies_have_one_signature`), one standard shape (`copies_have_one_shape`) and one group
+  (`compare_forms`, `group_copies`). That supposes that a part has exactly one corner for each position
+  that it uses, and that parts which are listed alike were counted rightly. Those two are only tested,
+  and so is where one part ends and the next begins.
+- **A shape is shared only if that saves bytes,** so it has at least two copies (`finder.pack`). The
+  step that chooses among the groups keeps exactly those that save bytes (`share_what_pays`).
+- **The sizes are the real ones.** The pieces and their checksum have the length that's worked out for
+  "bytes packed" (`encoder.plan`, `encoder.encode`, `Packed.file_size`). The saving is how much longer
+  FORMAT.md would make the file with nothing shared (`Packed.saving`). Printing them is only tested.
+- **No bytes can crash the reading of a packed file,** short of using up the memory
+  (`packed_reader.open`, `PackedFile.read`, `PackedFile.placement`). A file that's accepted has all that
+  its counts say, and its triangles name only corners and materials that exist. If it doesn't change
+  meanwhile, it's read as the one city that FORMAT.md says it holds (`reading_gives_the_city`).
+- **`pack` and `expand` write to `--out` only after the system has said that it isn't their input.**
+
+The claims are in the terms of src/surface.stet (the same triangles), src/format.stet (the packed file)
+and src/obj_text.stet (the expanded text). Their lemmas are in src/proofs/.
 
 ## What's only tested
 
-- Expanding gives exactly the original triangles, with their materials and facing the same way. This
-  is tried on generated towns, and by the built program on a city with ten thousand balconies.
+- The OBJ text is read as a plain reader reads it, wherever it's cut, and malformed lines are refused.
+- A valid model is packed and expanded without a crash, and its packed file is accepted. This is tried
+  on generated models, and by the built program on a city with ten thousand balconies.
 - The parts and the copies are those that a slow, plain search finds, among mirror images, repainted
-  parts, symmetric ones and flat ones.
-- The packed file, the expanded text, the list and each refusal are those of plain versions that work
-  in order on one core, wherever the work is cut into pieces.
-- A packed file has exactly the length that the report calls "bytes packed".
-- The saving is how much longer the file would be with nothing shared.
-- Malformed OBJ lines and damaged packed files are refused.
+  parts, symmetric ones and flat ones. src/round_trip.tests tries what the proofs suppose.
+- The checksum is right, and a packed file that's damaged, cut short or out of range is refused.
+- The commands write the pieces in order, and the report and the list say what's in the file.
 - A model's refusal names its first bad line, and a refusal is the same whichever core is quickest.
   This is tried in simulations that reorder the cores, and by the built program on 1 to 16 cores.
   The limit on a model's size is tried with small limits, and at full size by slow/too_large.sh.
-- The input isn't overwritten, and an output file is whole or untouched after a crash or a disk fault.
+- The input isn't overwritten through a link, and an output file is whole or untouched after a crash
+  or a disk fault.
 
-Indexes and arithmetic outside the decoder are checked at run time wherever they aren't proved.
+Indexes and arithmetic outside the packed file's reader are checked at run time wherever they aren't
+proved. So a number that doesn't fit its place in the file stops the run, and is never cut down.
