@@ -38,6 +38,9 @@ ln -s city.obj link.obj
 expect_exit 2 "$PROGRAM" pack city.obj --out link.obj
 expect_text err 'would overwrite the input'
 
+expect_exit 2 sh -c '"$PROGRAM" expand city.parts >> city.parts'
+cmp city.parts piped.parts
+
 expect_exit 2 "$PROGRAM" pack missing
 expect_text err 'no such file or folder'
 
