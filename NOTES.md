@@ -44,5 +44,7 @@
 - An expanded file has an object named `loose` for all that isn't shared, and one for each copy, named
   as in `shape1_copy2`.
 - If `pack` writes its file to standard output, its report goes to standard error.
+- A run whose standard output or standard error is redirected to its input file exits with 2. If it's
+  standard error, there's no message.
 - `expand` reads a packed file twice. If it's changed in place in between, the run fails and saves
   nothing, though some text may already have been printed.

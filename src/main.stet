@@ -32,13 +32,28 @@ Command is cli.Cli
 Pack is cli.Cli { out as "-o --out FILE" }
 Expand is cli.Cli { out as "-o --out FILE" }
 
+fn Command.input(self) -> cli.File {
+  match self {
+    :pack(file, _) | :expand(file, _) | :list(file) => file
+  }
+}
+
 // The input could be read, but isn't what the command takes.
 data BadInput { message: Text }
 
 data OutputIsInput {}
 
+// Standard error is the input, so even a message would change it.
+data StderrIsInput {}
+
 fn refuse_to_overwrite(input: cli.File, out: cli.File?) {
   if out is some(file) and io.is_same_file(input.path(), file.path()) { fail OutputIsInput {} }
+}
+
+// Whether printing to a standard stream would change the input, as it does after `>> INPUT`. A
+// terminal or a socket can safely be both.
+fn prints_into(input: cli.File, stream: Path) -> Bool {
+  io.is_same_file(input.path(), stream) and io.stat(input.path())?.kind == :file
 }
 
 fn read_model(model: cli.File) -> Inventory {
@@ -107,6 +122,9 @@ fn list(file: cli.File) {
 }
 
 fn run(command: Command) {
+  input = command.input()
+  if prints_into(input, "/dev/stderr") { fail StderrIsInput {} }
+  if prints_into(input, "/dev/stdout") { fail OutputIsInput {} }
   match command {
     :pack(model, options) => pack(model, options.out)
     :expand(file, options) => expand(file, options.out)
@@ -121,6 +139,7 @@ fn main() -> u8 {
       BadInput(e) => io.report(1, "partfinder: {system.unquoted_line(e.message)}")
       decoder.Damage(e) => io.report(1, "partfinder: {system.unquoted_line(e.message)}")
       OutputIsInput(_) => io.report(2, "partfinder: the output would overwrite the input")
+      StderrIsInput(_) => 2
       io.Error(e) => io.report(2, "partfinder: {e}")
     }
   }
