@@ -1,6 +1,8 @@
 import server/scenarios {
-  CommandResult, check_all_or_nothing, check_concurrent, read_file, read_file_bytes, run_command,
+  CommandResult, check_all_or_nothing, check_concurrent, main_host, read_file, read_file_bytes,
+  run_command, start_command,
 }
+import unix { SignalKind }
 
 fn piece(number: Int) -> List<u8> { "{number},".repeat(20 - number % 20).into_bytes() }
 
@@ -61,4 +63,26 @@ test "whatever fails, a file of many pieces is the old one or the new one" with 
 
 test "two runs that write many pieces act as if one ran after the other" with scenarios {
   with_counter(() => check_concurrent("{few_pieces + 1} old", "{few_pieces + 2} old"))
+}
+
+fn file_names() -> List<Text> {
+  main_host().edit_disk((edit disk) => disk.files.keys().sorted())
+}
+
+test "a run that's asked to stop at any moment leaves a whole file, and no other" with scenarios {
+  signal = each(SignalKind.int, SignalKind.term, SignalKind.hup)
+  count = each(few_pieces, 45)
+  delay = each(1ms, 4ms, 10ms, 23ms, 35ms, 1s)
+  with_counter(() => {
+    names = file_names()
+    run = start_command("{count} old")
+    has_finished = run.wait_for_exit(delay) is not none
+    if not has_finished { run.signal(signal) }
+    expect run.wait_for_exit(1s) == if has_finished { 0 } else { Int(signal.exit_code()) }
+    expect run.stderr() == ""
+    expect file_names() == names
+
+    whole = joined(count) + crc.crc32(0, joined(count)).le_bytes()
+    expect read_file_bytes("old") == whole or (not has_finished and read_file("old") == "old")
+  })
 }
