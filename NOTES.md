@@ -48,3 +48,5 @@
   standard error, there's no message.
 - `expand` reads a packed file twice. If it's changed in place in between, the run fails and saves
   nothing, though some text may already have been printed.
+- A save that's stopped by SIGINT, SIGTERM or SIGHUP removes its temporary file. A kill or a crash may
+  leave that beside the output, hidden, until the next save of the same name.

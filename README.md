@@ -111,7 +111,7 @@ and src/obj_text.stet (the expanded text). Their lemmas are in src/proofs/.
   This is tried in simulations that reorder the cores, and by the built program on 1 to 16 cores.
   The limit on a model's size is tried with small limits, and at full size by slow/too_large.sh.
 - The input isn't changed through a link or a redirection, and an output file is whole or untouched
-  after a crash or a disk fault.
+  after a crash or a disk fault. Ctrl-C leaves no temporary file.
 
 Indexes and arithmetic outside the packed file's reader are checked at run time wherever they aren't
 proved. So a number that doesn't fit its place in the file stops the run, and is never cut down.

@@ -4,6 +4,7 @@ import crc
 import file_changes { SaveOptions }
 import file_details
 import io
+import sockets
 import system { FileId }
 import tasks
 
@@ -16,6 +17,9 @@ const few_pieces = 8
 const batch_size = 32
 const pause_between_syncs = 200us
 const most_reserved = 128 << 20
+
+// A save that's stopped has to wait for the sync that's under way. A second Ctrl-C doesn't.
+const time_to_clean_up = 30s
 
 // How far the writing has got.
 data Progress {
@@ -37,8 +41,35 @@ fn Progress.last_bytes(self) -> List<u8> {
 }
 
 // Writes `make(0)` to `make(count - 1)` in order, to wherever `io.save_or_print` would. Like that
-// function, it saves a file durably, and whole or not at all.
+// function, it saves a file durably, and whole or not at all. A signal such as Ctrl-C still ends
+// the program, but only once the unfinished file has been removed.
 pub fn write<E: Copy>(
+  out: Path?,
+  count: Size,
+  ending: Ending,
+  make: concurrent fn(Int) -> List<u8> fails E | io.Error,
+) fails E | io.Error {
+  if is_stream(out) { return write_pieces(out, count, ending, make) }
+  (_, received) = sockets.until_signal([:int, :term, :hup], time_to_clean_up, () => {
+    write_pieces(out, count, ending, make) catch e {
+      if not tasks.is_canceled() { fail e }
+    }
+  })
+
+  if received is some(signal) {
+    Signals.exit_with_signal(signal)
+    tasks.quit(signal.exit_code())
+  }
+}
+
+// A pipe or a device has nothing to clean up, and a write that's stuck there would delay a signal.
+// If the path is bad, the save will say so.
+fn is_stream(out: Path?) -> Bool {
+  path = out else return true
+  (io.stat(path) catch _ { none }) is some(stat) and stat.kind != :file
+}
+
+fn write_pieces<E: Copy>(
   out: Path?,
   count: Size,
   ending: Ending,
