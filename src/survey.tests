@@ -173,3 +173,11 @@ test "a file that's cut short while it's open isn't taken for a smaller city"
   io.open_to_write("city.obj").resize(objects(each(0, 4, 7), false).size)
   expect survey(input, each(40, 1000)) fails io.Error { reason: :busy, .. }
 }
+
+test "a file that's still being written isn't taken for a smaller city"
+    with Fs, Disk, FileInfo, FileControl = FakeDisk.new() {
+  io.save("city.obj", objects(4, false) + "f 10 11 1")
+  input = source.open("city.obj")
+  io.open_to_write("city.obj").add("2\n")
+  expect survey(input) fails io.Error { reason: :changed, .. }
+}
