@@ -1,5 +1,6 @@
 import random
 import system { FakeDisk }
+import tasks
 import ./geometry { Triangle }
 import ./obj_lines { byte_order_mark }
 import ./plain_finder
@@ -180,4 +181,35 @@ test "a file that's still being written isn't taken for a smaller city"
   input = source.open("city.obj")
   io.open_to_write("city.obj").add("2\n")
   expect survey(input) fails io.Error { reason: :changed, .. }
+}
+
+test "a file that's rewritten at any moment gives one of its two cities, or is refused" (seed: Int)
+    with Fs, Disk, FileInfo, FileControl = FakeDisk.new() {
+  var rng = random.new(seed)
+  before = objects(4, false)
+  after = objects(4 + rng.below(2), false).replace(" 4 0\n", " 5 0\n")
+  cities = [before, after].map(text => plain_finder.split(plain_reader.read(text).city))
+  (section_size, turns_to_wait) = (20 + rng.below(100), rng.below(20))
+  io.save("city.obj", before)
+  input = source.open("city.obj")
+  writer = io.open_to_write("city.obj")
+  _ = tasks.sleep(1s)
+  simulate(only: [], () => tasks.each_index(2, task => {
+    if task == 0 {
+      for _ in 0..turns_to_wait { _ = tasks.yield_now() }
+      return writer.write_at(0, after)
+    }
+
+    found = survey(input, section_size) catch io.Error { reason: :changed, .. } { return }
+    expect cities.has(samples.placed_parts(found.inventory))
+  }))
+}
+
+test "a file that's replaced by a rename is still read as it was"
+    with Fs, Disk, FileInfo, FileControl = FakeDisk.new() {
+  io.save("city.obj", objects(4, false))
+  input = source.open("city.obj")
+  _ = tasks.sleep(1s)
+  io.save("city.obj", objects(8, false))
+  expect samples.placed_parts(survey(input).inventory).size == 4
 }
