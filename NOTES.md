@@ -46,6 +46,7 @@
 - If `pack` writes its file to standard output, its report goes to standard error.
 - A run whose standard output or standard error is redirected to its input file exits with 2. If it's
   standard error, there's no message.
+- If a model's size or modification time changes while `pack` reads it, the run fails and saves nothing.
 - `expand` reads a packed file twice. If it's changed in place in between, the run fails and saves
   nothing, though some text may already have been printed.
 - A save that's stopped by SIGINT, SIGTERM or SIGHUP removes its temporary file. A kill or a crash may

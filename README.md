@@ -101,6 +101,7 @@ and src/obj_text.stet (the expanded text). Their lemmas are in src/proofs/.
 ## What's only tested
 
 - The OBJ text is read as a plain reader reads it, wherever it's cut, and malformed lines are refused.
+- A model that's written to while it's read is refused.
 - A valid model is packed and expanded without a crash, and its packed file is accepted. This is tried
   on generated models, and by the built program on a city with ten thousand balconies.
 - The parts and the copies are those that a slow, plain search finds, among mirror images, repainted

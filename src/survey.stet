@@ -45,6 +45,7 @@ pub fn survey(input: Source, section_size: Size = 1 << 22) -> Survey fails BadLi
     fail input.changed()
   }
 
+  if input.has_changed() { fail input.changed() }
   gather(reading)
 }
 
