@@ -37,3 +37,7 @@ test "faces that are refused" {
     9,
   ) fails :missing_vertex
 }
+
+test "a quad that has lost a space isn't taken for a triangle" {
+  expect read_face(each(" 1/1/12/2/2 3/3/3 4/4/4", " -4/1-3/2 -2/3 -1/4"), 5, 9) fails :bad_face
+}
