@@ -1,3 +1,4 @@
+import random
 import ./plain_reader { read_face }
 
 test "vertices" {
@@ -40,4 +41,60 @@ test "faces that are refused" {
 
 test "a quad that has lost a space isn't taken for a triangle" {
   expect read_face(each(" 1/1/12/2/2 3/3/3 4/4/4", " -4/1-3/2 -2/3 -1/4"), 5, 9) fails :bad_face
+}
+
+// plain_reader.tests shares this module's code, so these functions read whole words with none of
+// it.
+fn plain_corner(word: Str) -> Int? {
+  fields = word.split('/').list()
+  if fields.size > 3 { return none }
+  for field in fields[1..] {
+    if not field.is_empty() and field.trim_prefix("-").to_u64() is none { return none }
+  }
+
+  fields[0].to_int()
+}
+
+fn plain_coordinate(word: Str) -> Int? {
+  (whole, fraction) = word.cut('.')
+  if (fraction else "").bytes.all(digit => digit == '0') { whole.to_int() } else { none }
+}
+
+fn plain_numbers(keyword: Str, rest: Str) -> List<Int?> {
+  rest.cut('#').0.words().map(word => {
+    if keyword == "v" { plain_coordinate(word) } else { plain_corner(word) }
+  })
+}
+
+// About three numbers, some of which have other things stuck to them.
+fn any_words(edit rng: random.Rng) -> Text {
+  scraps = ["/", "/2", "/-3", "//4", "-", "+", ".", ".0", "5", "x", "#", "\t", " ", " -6"]
+  var text = ""
+  for _ in 0..[2, 3, 3, 3, 4][rng.below(5)] {
+    text.add(" {1 + rng.below(9)}")
+    for _ in 0..max(rng.below(8) - 4, 0) { text.add(scraps[rng.below(scraps.size)]) }
+  }
+
+  text
+}
+
+test "a vertex or a face is accepted exactly if it's three well-formed words" (seed: Int) {
+  var rng = random.new(seed)
+  for _ in 0..100 {
+    (keyword, rest) = (["v", "f"][rng.below(2)], any_words(edit rng))
+    expected: Point? = if plain_numbers(keyword, rest) is [some(a), some(b), some(c)] {
+      [a, b, c]
+    } else {
+      none
+    }
+
+    line = keyword + rest
+    found: Point? = match read_line(line, number => u32.wrap(number)) catch _ { :nothing } {
+      :vertex(point) => point
+      :face([a, b, c]) => [Int(i32.wrap(a)), Int(i32.wrap(b)), Int(i32.wrap(c))]
+      else => none
+    }
+
+    expect (line, found) == (line, expected)
+  }
 }
