@@ -34,6 +34,7 @@
 - A model has at most a billion vertices and a billion triangles, as packed corners have 32-bit
   numbers. The first vertex or triangle over that limit is a bad line, and a face that names such a
   vertex isn't.
+- A face's corner is a vertex's number and at most two more after slashes, which may be empty.
 - A face may name a vertex that's further down the file.
 - Repeated triangles and those with no area are kept. Vertices and materials that no triangle uses
   are dropped.

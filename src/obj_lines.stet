@@ -88,18 +88,26 @@ pub inline fn read_corners(text: [u8], look_up: fn(Int) -> u32?) -> [u32; 3] {
   var corners = [u32(0); 3], at = 0
   for corner in 0..3 {
     number = read_number(text, edit at, :bad_face, :missing_vertex)
-
-    // The numbers of a texture coordinate and a normal may follow, as in 7/2/5 or 7//5.
-    if at < text.size and text[at] == '/' {
-      while at < text.size and text[at] is '/' | '-' | '0'..='9' { at += 1 }
-    }
-
+    at = skip_shading(text, at)
     if not ends_word(text, at) { fail Problem.bad_face }
     corners[corner] = look_up(number) else fail Problem.missing_vertex
   }
 
   if not ends_line(text, at) { fail Problem.polygon }
   corners
+}
+
+// The numbers of a texture coordinate and a normal may follow a vertex's, as in 7/2/5 or 7//5.
+inline fn skip_shading(text: [u8], from: Int) -> Int {
+  var at = from
+  for _ in 0..2 {
+    if text.get(at) != '/' { break }
+    at += 1
+    if text[at..] is ['-', '0'..='9', ..] { at += 1 }
+    while at < text.size and text[at].is_digit() { at += 1 }
+  }
+
+  at
 }
 
 inline fn read_number(text: [u8], edit at: Int, if_absent: Problem, if_huge: Problem) -> Int {
