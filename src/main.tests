@@ -83,6 +83,9 @@ test "a refusal names the first bad line, and what's wrong with it" with scenari
       "# a city\r\n\r\nv 0 0 0\r\nv 4 0 0\r\nf -1 -2 -3\r\nv 0 3 0\r\nf 1 2",
       "line 5: a face names a vertex that doesn't exist",
     ),
+    ("v 0 0 0\nf 1 1 1 ;\n", "line 2: a face needs three vertex numbers"),
+    ("v 0 0 0\nf 1 1 1 \r\r\n", "line 2: a carriage return is in the middle of the line"),
+    ("v 0 0 0\r\r\n", "line 1: a carriage return is in the middle of the line"),
   )
   with_tool(() => {
     write_file("city.obj", model)
