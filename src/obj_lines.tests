@@ -68,7 +68,7 @@ fn plain_numbers(keyword: Str, rest: Str) -> List<Int?> {
 
 // About three numbers, some of which have other things stuck to them.
 fn any_words(edit rng: random.Rng) -> Text {
-  scraps = ["/", "/2", "/-3", "//4", "-", "+", ".", ".0", "5", "x", "#", "\t", " ", " -6"]
+  scraps = ["/", "/2", "/-3", "//4", "-", "+", ".", ".0", "5", "x", "#", "\t", " ", " -6", "\r "]
   var text = ""
   for _ in 0..[2, 3, 3, 3, 4][rng.below(5)] {
     text.add(" {1 + rng.below(9)}")
@@ -82,7 +82,8 @@ test "a vertex or a face is accepted exactly if it's three well-formed words" (s
   var rng = random.new(seed)
   for _ in 0..100 {
     (keyword, rest) = (["v", "f"][rng.below(2)], any_words(edit rng))
-    expected: Point? = if plain_numbers(keyword, rest) is [some(a), some(b), some(c)] {
+    expected: Point? = if plain_numbers(keyword, rest) is [some(a), some(b), some(c)]
+        and not rest.has('\r') {
       [a, b, c]
     } else {
       none
@@ -96,5 +97,25 @@ test "a vertex or a face is accepted exactly if it's three well-formed words" (s
     }
 
     expect (line, found) == (line, expected)
+  }
+}
+
+test "what a refusal says of a vertex or a face is true" (seed: Int) {
+  var rng = random.new(seed)
+  for _ in 0..100 {
+    (keyword, rest) = (["v", "f"][rng.below(2)], any_words(edit rng))
+    (line, numbers) = (keyword + rest, plain_numbers(keyword, rest))
+    _ = read_line(line, number => if number == 9 { none } else { u32(0) }) catch problem {
+      is_true = match problem {
+        :stray_return => rest.has('\r')
+        :bad_vertex => keyword == "v" and numbers is not [some(_), some(_), some(_)]
+        :bad_face => keyword == "f" and numbers is not [some(_), some(_), some(_)]
+        :polygon => keyword == "f" and numbers is [some(_), some(_), some(_), some(_), ..]
+        :missing_vertex => keyword == "f" and numbers.has(9)
+        else => false
+      }
+
+      if not is_true { panic("{line}: {problem.message}") }
+    }
   }
 }
