@@ -25,7 +25,11 @@ pub type Line =
 
 // Reads a line that has no line feed. `look_up` returns none for a vertex that doesn't exist.
 pub inline fn read_line(line: [u8], look_up: fn(Int) -> u32?) -> Line fails Problem {
-  (keyword, rest) = split_keyword(without_return(line))
+  text = without_return(line)
+
+  // A file whose lines end with CR alone would otherwise be read as one long comment or name.
+  if text.has('\r') { fail :stray_return }
+  (keyword, rest) = split_keyword(text)
   match keyword {
     ['v'] => :vertex(read_vertex(rest))
     ['f'] => :face(read_corners(rest, look_up))
@@ -38,8 +42,6 @@ pub inline fn without_return(line: [u8]) -> [u8] {
 }
 
 fn read_other_line(keyword: [u8], rest: [u8]) -> Line fails Problem {
-  // A file whose lines end with CR alone would otherwise be read as one long comment or name.
-  if keyword.has('\r') or rest.has('\r') { fail :stray_return }
   if keyword.is_empty() or keyword[0] == '#' { return :nothing }
   match keyword.utf8() else fail :unknown_keyword {
     "o" | "g" => :start_mesh
@@ -87,14 +89,20 @@ pub fn vertex_index(number: Int, earlier: Int, vertex_count: Int) -> Int? {
 pub inline fn read_corners(text: [u8], look_up: fn(Int) -> u32?) -> [u32; 3] {
   var corners = [u32(0); 3], at = 0
   for corner in 0..3 {
-    number = read_number(text, edit at, :bad_face, :missing_vertex)
-    at = skip_shading(text, at)
-    if not ends_word(text, at) { fail Problem.bad_face }
+    number = read_corner(text, edit at, :missing_vertex)
     corners[corner] = look_up(number) else fail Problem.missing_vertex
   }
 
-  if not ends_line(text, at) { fail Problem.polygon }
-  corners
+  if ends_line(text, at) { return corners }
+  _ = read_corner(text, edit at, :polygon)
+  fail Problem.polygon
+}
+
+inline fn read_corner(text: [u8], edit at: Int, if_huge: Problem) -> Int {
+  number = read_number(text, edit at, :bad_face, if_huge)
+  at = skip_shading(text, at)
+  if not ends_word(text, at) { fail Problem.bad_face }
+  number
 }
 
 // The numbers of a texture coordinate and a normal may follow a vertex's, as in 7/2/5 or 7//5.
@@ -140,5 +148,5 @@ inline fn ends_word(text: [u8], at: Int) -> Bool {
 
 inline fn ends_line(text: [u8], from: Int) -> Bool {
   at = skip_blanks(text, from)
-  at == text.size or (text[at] == '#' and not text[at..].has('\r'))
+  at == text.size or text[at] == '#'
 }

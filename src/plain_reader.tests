@@ -61,6 +61,7 @@ fn read_lines(text: [u8], vertex_count: Int, most: Size) -> Lines fails BadLine 
   var lines = Lines {}, number = 0
   each_line(text, line => {
     number += 1
+    if line.has('\r') { fail Problem.stray_return }
     (keyword, rest) = split_keyword(line)
     match keyword {
       ['v'] => lines.vertices.push(read_vertex(rest))
@@ -80,8 +81,6 @@ fn read_lines(text: [u8], vertex_count: Int, most: Size) -> Lines fails BadLine 
 }
 
 fn Lines.read_other_line(edit self, keyword: [u8], rest: [u8], triangles_above: Int) {
-  // A file whose lines end with CR alone would otherwise be read as one long comment or name.
-  if keyword.has('\r') or rest.has('\r') { fail Problem.stray_return }
   if keyword.is_empty() or keyword[0] == '#' { return }
   match keyword.utf8() else fail Problem.unknown_keyword {
     "o" | "g" => @directives.push((triangles_above, :start_mesh))

@@ -99,7 +99,7 @@ test "what isn't understood is refused, and not skipped" {
 
   expect read_both_ways("v 0 0 0 # old line ends\rf 1 1 1\r") fails BadLine {
     number: 1,
-    problem: :bad_vertex,
+    problem: :stray_return,
   }
 }
 
