@@ -67,3 +67,15 @@ test "a name with any byte in it is refused or comes back" {
     }
   }
 }
+
+test "only a space or a tab is dropped from either end of a name" {
+  keyword = each("usemtl", "mtllib")
+  for byte in 0..256 {
+    if byte is 10 | 13 { continue }
+    name: List<u8> = [u8(byte), 'a', u8(byte)]
+    text = concat(["v 0 0 0\n{keyword} ", name, "\nf 1 1 1\n"])
+    expanded = pack_and_expand(survey.survey(:memory(text), 99).inventory, 5).text
+    kept = if byte is 9 | 32 { name[1..2] } else { name[..] }
+    expect expanded.contains(concat(["{keyword} ", kept, "\n"]))
+  }
+}
