@@ -14,6 +14,8 @@ pub table Problem | message: Str {
 
 pub const byte_order_mark: [u8; 3] = [0xef, 0xbb, 0xbf]
 
+const blanks = ascii_set(" \t")
+
 pub type Line =
   | vertex(Point)
   | face([u32; 3])
@@ -45,8 +47,8 @@ fn read_other_line(keyword: [u8], rest: [u8]) -> Line fails Problem {
   if keyword.is_empty() or keyword[0] == '#' { return :nothing }
   match keyword.utf8() else fail :unknown_keyword {
     "o" | "g" => :start_mesh
-    "usemtl" => :use_material(rest.trim())
-    "mtllib" => :add_library(rest.trim())
+    "usemtl" => :use_material(rest.trim_chars(blanks))
+    "mtllib" => :add_library(rest.trim_chars(blanks))
     "vt" | "vn" => :shading
     "s" => :nothing
     else => fail :unknown_keyword

@@ -3,6 +3,8 @@ import ./geometry { Materials, Point, Triangle, max_count }
 import ./obj_checker { BadLine }
 import ./obj_lines { Problem, read_vertex, split_keyword }
 
+const blanks = ascii_set(" \t")
+
 // `dropped_shading` says whether the file had texture coordinates or normals, which aren't kept.
 pub data Reading { city: City, dropped_shading: Bool }
 
@@ -84,8 +86,8 @@ fn Lines.read_other_line(edit self, keyword: [u8], rest: [u8], triangles_above: 
   if keyword.is_empty() or keyword[0] == '#' { return }
   match keyword.utf8() else fail Problem.unknown_keyword {
     "o" | "g" => @directives.push((triangles_above, :start_mesh))
-    "usemtl" => @directives.push((triangles_above, :use_material(copy rest.trim())))
-    "mtllib" => @directives.push((triangles_above, :add_library(copy rest.trim())))
+    "usemtl" => @directives.push((triangles_above, :use_material(copy rest.trim_chars(blanks))))
+    "mtllib" => @directives.push((triangles_above, :add_library(copy rest.trim_chars(blanks))))
     "vt" | "vn" => @has_shading = true
     "s" => {}
     else => fail Problem.unknown_keyword
