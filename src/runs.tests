@@ -1,3 +1,5 @@
+import random
+
 fn face_ranges(xs: [Int], faces: [Face], edit welder: Welder) -> List<(Size, Size)> {
   var by_number = List<Run>(), apart = List<Run>()
   find(faces, edit by_number)
@@ -32,4 +34,42 @@ test "a mesh whose table is too large for the cache" {
   count = 1 << cached_slot_bits
   _ = face_ranges(List.filled_by(count, i => i % 50_000), [[0, 1, u32(count - 1), 0]], edit welder)
   expect welder.twins == List.filled_by(count, i => u32(i % 50_000))
+}
+
+fn weld_all(vertices: [Vertex], edit welder: Welder) {
+  faces: List<Face> = [[0, 0, u32(vertices.size - 1), 0]]
+  var by_number = List<Run>(), apart = List<Run>()
+  find(faces, edit by_number)
+  welder.weld(vertices, by_number, edit apart, proof_only(faces))
+}
+
+// The most slots that the search for any vertex has to look at, in a new welder.
+fn longest_search(vertices: [Vertex]) -> Int {
+  var welder = Welder()
+  weld_all(vertices, edit welder)
+  welder.slots.split_where(slot => slot == 0).map(filled => filled.size).max() else 0
+}
+
+test "vertices that crowd one welder's table are spread out in the next one's" (seed: Int) {
+  var rng = random.new(seed), watched = Welder(), crowd = List<Vertex>()
+  while crowd.size < 1000 {
+    vertex = [rng.below(1 << 40), rng.below(1 << 40), rng.below(1 << 40), 0]
+    weld_all([vertex], edit watched)
+    if watched.slots[0] == watched.next_serial - 1 { crowd.push(vertex) }
+  }
+
+  expect longest_search(crowd) < 100
+}
+
+test "a line, a sheet or a block of vertices is spread out, whatever its spacing" {
+  [xs, ys, zs] = each([4000, 1, 1], [1, 4000, 1], [1, 1, 4000], [63, 63, 1], [15, 15, 15])
+  for shift in 0..=60 - u64(max(xs, max(ys, zs))).bit_width() {
+    grid = List.filled_by(xs * ys * zs, i => [
+      (i % xs) << shift,
+      (i / xs % ys) << shift,
+      (i / xs / ys) << shift,
+      0,
+    ])
+    expect longest_search(grid) < 100
+  }
 }
