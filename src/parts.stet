@@ -13,14 +13,14 @@ import ./surface { Facet, are_same, spot }
 pub type Splitter {
   by_number: List<Run> = [],
   apart: List<Run> = [],
-  welder: Welder = Welder(),
+  welder: Welder,
   repeats: Repeats = Repeats(),
   corner_numbers: List<u32> = [],
   mesh: Mesh = Mesh {},
   found: List<Sighting> = [],
 }
 
-pub fn Splitter.new() -> Splitter { Splitter {} }
+pub fn Splitter.new() -> Splitter { Splitter { welder: Welder() } }
 
 // Whether all that the splitter remembers is true of this catalog's forms, as it is of a new one.
 pub spec fn Splitter.knows(self, seen: Catalog) -> Bool { @repeats.are_right(seen.surfaces()) }

@@ -68,6 +68,7 @@ inline fn absorb_down_to(vertex: u32, edit run: Run, edit earlier: List<Run>) {
 // the last mesh's, and a slot with an older one is empty, so the table isn't cleared between
 // meshes.
 pub type Welder {
+  key: HashKey,
   slots: List<u32> = [],
   next_serial: u32 = 1,
 
@@ -76,7 +77,13 @@ pub type Welder {
 }
   claim @next_serial > 0 and every slot in @slots { slot < @next_serial }
 
-pub fn Welder.new() -> Welder { Welder {} }
+// It's random, so that no model can be made to crowd the table. It never changes the twins.
+type HashKey = [u64; 3]
+
+pub fn Welder.new() -> Welder {
+  bytes = Random.bytes(24)
+  Welder { key: [bytes.load_le64(0), bytes.load_le64(8), bytes.load_le64(16)] }
+}
 
 // In a large mesh each vertex misses the cache, so its slot is fetched this many vertices early.
 const prefetch_distance = 16
@@ -118,9 +125,9 @@ pub simd fn Welder.weld(
 
     var run = each
     earliest = if bits > cached_slot_bits {
-      weld_run(vertices, each, serials, bits, true, edit @slots[..1 << bits], edit @twins)
+      weld_run(vertices, each, serials, @key, bits, true, edit @slots[..1 << bits], edit @twins)
     } else {
-      weld_run(vertices, each, serials, bits, false, edit @slots[..1 << bits], edit @twins)
+      weld_run(vertices, each, serials, @key, bits, false, edit @slots[..1 << bits], edit @twins)
     }
 
     spec earlier = apart
@@ -137,6 +144,7 @@ inline fn weld_run(
   vertices: [Vertex],
   run: Run,
   serials: Serials,
+  key: HashKey,
   bits: Int,
   is_large: Bool,
   edit slots: [u32],
@@ -157,10 +165,10 @@ inline fn weld_run(
     invariant has_listed(i, run, earliest, serials, slots, old slots)
 
     if is_large and vertices.get(i + prefetch_distance) is some(later) {
-      slots.prefetch(first_slot(later, bits))
+      slots.prefetch(first_slot(later, key, bits))
     }
 
-    var at = first_slot(own_vertices[i], bits), twin = u32(i)
+    var at = first_slot(own_vertices[i], key, bits), twin = u32(i)
     while slots[at] >= serials.first {
       if vertices[slots[at] -% shift] == own_vertices[i] {
         twin = slots[at] -% shift
@@ -178,8 +186,12 @@ inline fn weld_run(
   earliest
 }
 
-inline fn first_slot(vertex: Vertex, bits: Int) -> Int {
-  across =
-    u64.wrap(vertex[0]) *% 0x9e37_79b9_7f4a_7c15 +% u64.wrap(vertex[1]) *% 0xc2b2_ae3d_27d4_eb4f
-  Int(((across.rotate_left(32) ^ u64.wrap(vertex[2])) *% 0xd6e8_feb8_6659_fd93) >> (64 - bits))
+inline fn first_slot(vertex: Vertex, key: HashKey, bits: Int) -> Int {
+  across = folded_product(u64.wrap(vertex[0]) ^ key[0], u64.wrap(vertex[1]) ^ key[1])
+  Int(
+    (folded_product(across, u64.wrap(vertex[2]) ^ key[2]) *% 0xd6e8_feb8_6659_fd93) >> (64 - bits)
+  )
 }
+
+// Both halves of the product, so that the numbers' upper bits count as much as their lower ones.
+inline fn folded_product(a: u64, b: u64) -> u64 { a.mul_high(b) ^ (a *% b) }
