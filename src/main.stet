@@ -82,9 +82,9 @@ fn pack(model: cli.File, out: cli.File?) {
     last finder.pack returned found and identical(reported, found)
   }
 
-  // Nothing is saved until the output is known to be another file.
-  claim before output.write(_, _, _, _) {
-    if out is some(target) { io.is_same_file(model.path(), target.path()) returned false }
+  // No path is saved to until it's known to be another file than the input.
+  claim before output.write(target, _, _, _) {
+    if target is some(path) { io.is_same_file(model.path(), path) returned false }
   }
 
   refuse_to_overwrite(model, out)
@@ -105,8 +105,8 @@ fn expand(file: cli.File, out: cli.File?) {
     ending == :nothing and last obj_writer.plan returned text and count == text.pieces()
   }
 
-  claim before output.write(_, _, _, _) {
-    if out is some(target) { io.is_same_file(file.path(), target.path()) returned false }
+  claim before output.write(target, _, _, _) {
+    if target is some(path) { io.is_same_file(file.path(), path) returned false }
   }
 
   refuse_to_overwrite(file, out)
@@ -116,12 +116,16 @@ fn expand(file: cli.File, out: cli.File?) {
 }
 
 fn list(file: cli.File) {
+  claim before output.write(target, _, _, _) { target is none }
+
   city = packed_reader.open(source.open(file.path()))
   shapes = report.list_shapes(city)
   output.write(none, shapes.piece_count(), :nothing, i => shapes.piece(city, i))
 }
 
 fn run(command: Command) {
+  claim never uses files except [files.read, output.write]
+
   input = command.input()
   if prints_into(input, "/dev/stderr") { fail StderrIsInput {} }
   if prints_into(input, "/dev/stdout") { fail OutputIsInput {} }
