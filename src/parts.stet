@@ -34,25 +34,25 @@ pub fn Splitter.split(
   mesh_starts: [Size],
   edit seen: Catalog,
 ) {
-  spec first = mesh_starts.first() else faces.size
+  require (mesh_starts.first() else faces.size) == 0  // Every face is in a mesh.
   proved require @knows(seen)
   claim @knows(seen)
 
   // The parts that are recorded have exactly the meshes' triangles.
-  claim are_same(seen.facets(), (old seen).facets() + facets_of(vertices, faces[first..]))
+  claim are_same(seen.facets(), (old seen).facets() + facets_of(vertices, faces))
 
   for i, start in mesh_starts {
     spec done = mesh_starts.get(i) else faces.size
 
-    invariant @knows(seen) and (i == 0 or first <= done <= faces.size)
+    invariant @knows(seen) and (i == 0 or done <= faces.size)
     invariant are_same(
       seen.facets(),
-      (old seen).facets() + facets_of(vertices, if i == 0 { [] } else { faces[first..done] }),
+      (old seen).facets() + facets_of(vertices, if i == 0 { [] } else { faces[..done] }),
     )
 
     own_faces = faces[start..mesh_starts.get(i + 1) else faces.size]
-    prove facets_of(vertices, faces[first..start + own_faces.size])
-      == facets_of(vertices, faces[first..start]) + facets_of(vertices, own_faces)
+    prove facets_of(vertices, faces[..start + own_faces.size])
+      == facets_of(vertices, faces[..start]) + facets_of(vertices, own_faces)
     runs.find(own_faces, edit @by_number)
     if @by_number[@by_number.size - 1].high - @by_number[0].low < 3 * own_faces.size {
       @split_runs(vertices, own_faces, edit seen)
