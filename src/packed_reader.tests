@@ -120,6 +120,25 @@ test "a narrow city at the edge of the range is checked too" {
   expect decode_all(encode(city)) fails :far_corner
 }
 
+test "a copy at either end of the range is refused exactly if a corner is past it" {
+  (width, axis, sign) = (each(Width.all), each(0..3), each(-1, 1))
+  var city = packed_city(width)
+  city.loose = Mesh {}
+  city.frame.origin[axis] = if sign < 0 { -max_coordinate } else { max_coordinate - 6 }
+  for turn in 0..turns.turn_count {
+    for distance in 0..8 {
+      var placement = Placement { turn, offset: city.frame.origin }
+      placement.offset[axis] += distance
+      city.shapes[0].placements = [placement]
+      if placement.place(city.shapes[0].shape).corners.all(at => at[axis].abs() <= max_coordinate) {
+        expect decode_all(encode(city)) == city
+      } else {
+        expect decode_all(encode(city)) fails :far_corner
+      }
+    }
+  }
+}
+
 test "a file that changes after it was checked is refused" {
   var city = open(:memory(encode(packed_city(:narrow))))
   city.input = :memory(forged(:narrow, loose_start, [9]))

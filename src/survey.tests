@@ -144,6 +144,15 @@ test "objects that keep to their own vertices are read in blocks, even after a w
   }
 }
 
+// The face's numbers would also fit its own object's vertices, if fewer or more were above them.
+test "a face that names another object's vertices doesn't get its own object's" {
+  (own, other) = (each(0..4), each(0..4))
+  text = objects(4, false).replace(face_of_object(own), face_of_object(other))
+  for section_size in [7, 50, 90] { _ = read_both_ways(text, section_size) }
+}
+
+fn face_of_object(i: Int) -> Text { "f {3 * i + 1} {3 * i + 2} {3 * i + 3}\n" }
+
 test "the parts are the same whichever cores get the sections" {
   simulate(() => { _ = read_both_ways(objects(8, false), 40) })
 }
