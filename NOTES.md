@@ -5,6 +5,11 @@
   word `v` counts as a vertex, even if its numbers are bad. So if a face names the file's last vertex,
   and a `v` below the face is mistyped as `V`, the face is the first bad line, though mending the `V`
   would mend both.
+- **Should a model be refused if its last line has no line break?** It's accepted, as such files are
+  common. But OBJ has no checksum, so a download that's cut off at `f 10 11 1`, for `f 10 11 12`, is
+  packed with a wrong triangle.
+- **Should what follows `vt`, `vn` or `s` be checked?** It isn't, since it's dropped, and a model with
+  `vn nan nan nan` has good triangles. But if a line break is lost, as in `s off f 1 2 3`, so is the face.
 
 ## Rules that must always hold
 1. Expanding gives me back exactly my triangles: none lost, added or moved, each with its material
@@ -40,11 +45,14 @@
   are dropped.
 - A part may have several materials. Materials are the same if their names are, byte for byte, and
   `usemtl` with no name means none. `mtllib` lines are kept, but their files aren't read.
+- A name is the rest of its line, even after a `#`, less any spaces and tabs at its ends.
 - Parts are copies only if they're cut into triangles in the same way.
 - Two copies are enough to save bytes for any part with corners at three or more positions.
 - An expanded file has an object named `loose` for all that isn't shared, and one for each copy, named
   as in `shape1_copy2`.
-- If `pack` writes its file to standard output, its report goes to standard error.
+- If `pack` writes its file to standard output, its report goes to standard error. If standard error
+  also leads to the packed file, as after `2>&1`, what's printed there spoils it, and `expand` refuses it.
+- If a pipe closes early, as after `| head`, `expand` and `list` end quietly with 141.
 - A run whose standard output or standard error is redirected to its input file exits with 2. If it's
   standard error, there's no message.
 - If a model's size or modification time changes while `pack` reads it, the run fails and saves nothing.

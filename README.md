@@ -69,7 +69,7 @@ proved not to crash.
 - **Expanding gives back exactly the triangles,** each as often, in its material and facing the same
   way, wherever the work is cut into pieces. This is proved in two halves.
   - Splitting meshes into parts keeps every triangle, whichever hashes collide, and when a part is
-    recalled from an earlier one (`Splitter.split`).
+    recalled from an earlier one (`Splitter.split`). That every face is in a mesh is checked on every call.
   - So does all that follows: standardizing, grouping, encoding, decoding, placing each copy, and
     writing the text, down to its digits (`pack_and_expand` in src/round_trip.stet). That function
     makes the commands' calls with the file in memory. It supposes that no name has a line break, and
@@ -78,22 +78,26 @@ proved not to crash.
   Joining the cores' parts and numbering their materials comes between the halves, and is only tested.
 - **A mirror image or a repainted part isn't taken for a copy.** A part joins a shape only if one of
   the 24 turns in FORMAT.md and a move make that shape into exactly its triangles (`compare_forms`,
-  `group_copies`), and no such turn mirrors (`placing_keeps_the_front`).
+  `group_copies`), and no such turn mirrors (`placing_keeps_the_front`). Materials are numbers here, and
+  that different names get different numbers is only tested.
 - **Copies are grouped together,** however they're moved, turned and listed. They get one signature
   (`copies_have_one_signature`), one standard shape (`copies_have_one_shape`) and one group
   (`compare_forms`, `group_copies`). That supposes that a part has exactly one corner for each position
   that it uses, and that parts which are listed alike were counted rightly. Those two are only tested,
   and so is where one part ends and the next begins.
 - **A shape is shared only if that saves bytes,** so it has at least two copies (`finder.pack`). The
-  step that chooses among the groups keeps exactly those that save bytes (`share_what_pays`).
+  step that chooses among the groups keeps exactly those that save bytes (`share_what_pays`). That
+  `finder.pack` gives it all the groups, and shares all that it keeps, is only tested.
 - **The sizes are the real ones.** The pieces and their checksum have the length that's worked out for
   "bytes packed" (`encoder.plan`, `encoder.encode`, `Packed.file_size`). The saving is how much longer
-  FORMAT.md would make the file with nothing shared (`Packed.saving`). Printing them is only tested.
+  FORMAT.md would make the file with nothing shared (`Packed.saving`). Printing them is only tested,
+  and so is choosing the narrower coordinates when they fit.
 - **No bytes can crash the reading of a packed file,** short of using up the memory
   (`packed_reader.open`, `PackedFile.read`, `PackedFile.placement`). A file that's accepted has all that
   its counts say, and its triangles name only corners and materials that exist. If it doesn't change
   meanwhile, it's read as the one city that FORMAT.md says it holds (`reading_gives_the_city`).
-- **`pack` and `expand` write to `--out` only after the system has said that it isn't their input.**
+- **`pack` and `expand` ask to save only to a path that the system has said isn't their input,** and no
+  command changes a file except through `output.write`. That it saves to that path is only tested.
 
 The claims are in the terms of src/surface.stet (the same triangles), src/format.stet (the packed file)
 and src/obj_text.stet (the expanded text). Their lemmas are in src/proofs/.
@@ -101,6 +105,7 @@ and src/obj_text.stet (the expanded text). Their lemmas are in src/proofs/.
 ## What's only tested
 
 - The OBJ text is read as a plain reader reads it, wherever it's cut, and malformed lines are refused.
+  That reader shares the code for a line's numbers, which is compared with a reader of whole words.
 - A model that's written to while it's read is refused.
 - A valid model is packed and expanded without a crash, and its packed file is accepted. This is tried
   on generated models, and by the built program on a city with ten thousand balconies.
