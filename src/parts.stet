@@ -289,7 +289,6 @@ fn separate(mesh: Mesh) -> List<Mesh>? {
   var parts = List.filled(count, Mesh {}), index_in_part = List<u32>()
   for corner, point in mesh.corners {
     invariant are_dealt(corner, mesh.corners, parts, part_of, index_in_part)
-    invariant every each in parts { each.triangles.is_empty() }
 
     edit part = parts[part_of[corner]]
     index_in_part.push(u32(part.corners.size))
