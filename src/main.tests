@@ -93,6 +93,43 @@ test "a refusal names the first bad line, and what's wrong with it" with scenari
   })
 }
 
+const cut_off =
+  "the last line has no line break, so the model may be cut off; if it's whole, add one"
+
+const four_vertices = "v 0 0 0\nv 4 0 0\nv 0 3 0\nv 4 3 0\n"
+const twelve_vertices = [0, 10, 20, 30].map(x => "v {x} 0 0\nv {x + 4} 0 0\nv {x} 3 0\n").join("")
+
+test "a last line with no line break is refused, and nothing is saved" with scenarios {
+  (model, message) = each(
+    ("{twelve_vertices}f 1 2 3\nf 10 11 1", "line 14: {cut_off}"),
+    ("f 1 2 3\r\nv 0 0 0\r\nv 4 0 0\r\nv 0 3 0\r", "line 4: {cut_off}"),
+    ("{four_vertices}f 1 2 3\nf 2 4", "line 6: a face needs three vertex numbers"),
+  )
+  with_tool(() => {
+    write_file("city.obj", model)
+    expect run_command("pack city.obj -o out") == refusal(1, message)
+    expect read_file_bytes("out") is none
+  })
+}
+
+test "a last comment needs no line break" with scenarios {
+  stdout = """
+    triangles                          2
+    connected parts                    2
+    parts compared fully               2
+    shared shapes                      1
+    placements                         2
+    bytes with no sharing            161
+    bytes packed                     153
+    bytes saved                        8 (4.9%)
+
+    """
+  with_tool(() => {
+    write_file("city.obj", "{twelve_vertices}f 1 2 3\nf 10 11 12\n# End of File")
+    expect run_command("pack city.obj") == CommandResult { stdout }
+  })
+}
+
 test "the input is never overwritten" with scenarios {
   with_tool(() => {
     expect run_command("pack panes.obj -o ./panes.obj")
