@@ -1,8 +1,9 @@
 import random
 import system { FakeDisk }
 import tasks
-import ./geometry { Triangle }
+import ./geometry { Point, Triangle }
 import ./obj_lines { byte_order_mark }
+import ./plain
 import ./plain_finder
 import ./plain_reader { City }
 import ./samples
@@ -114,6 +115,26 @@ test "any lines are read as the plain reader reads them" (seed: Int) {
   var rng = random.new(seed)
   text = samples.jumble(edit rng, has_mistakes: rng.below(4) == 0)
   _ = read_both_ways(text, 1 + rng.below(120)) catch _ {}
+}
+
+// Each triangle that a survey finds, as its corners and its material's name.
+fn triangles_in(text: [u8], section_size: Size) -> List<([Point; 3], List<u8>)> {
+  inventory = survey(:memory(copy text), section_size).inventory
+  samples.placed_parts(inventory)
+    .flat_map(part => plain.faces_of(part))
+    .map(face => (face.corners, copy inventory.materials.names[face.material]))
+}
+
+test "a model that's cut off anywhere is refused, or has only the whole one's triangles" (
+  seed: Int,
+) {
+  var rng = random.new(seed)
+  (text, section_size) = (samples.jumble(edit rng), 1 + rng.below(120))
+  whole = triangles_in(text, section_size)
+  for end in 0..text.size {
+    kept = triangles_in(text[..end], section_size) catch BadLine(_) { continue }
+    expect kept.all(triangle => kept.count(t => t == triangle) <= whole.count(t => t == triangle))
+  }
 }
 
 // Each object has a vertex that's unused if it `has_spare`, and only every third names its
