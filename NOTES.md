@@ -5,9 +5,6 @@
   word `v` counts as a vertex, even if its numbers are bad. So if a face names the file's last vertex,
   and a `v` below the face is mistyped as `V`, the face is the first bad line, though mending the `V`
   would mend both.
-- **Should a model be refused if its last line has no line break?** It's accepted, as such files are
-  common. But OBJ has no checksum, so a download that's cut off at `f 10 11 1`, for `f 10 11 12`, is
-  packed with a wrong triangle.
 - **Should what follows `vt`, `vn` or `s` be checked?** It isn't, since it's dropped, and a model with
   `vn nan nan nan` has good triangles. But if a line break is lost, as in `s off f 1 2 3`, so is the face.
 
@@ -21,7 +18,9 @@
 5. A file that's damaged or not understood is refused, and never turned into a different city.
 6. A run never overwrites its input, and never leaves half an output file.
 7. A refusal names the first bad line, and what's wrong with that line, however large the model is.
-8. The same input gets the same refusal on every run, on any number of cores.
+8. The same input gets the same refusal on every run, from a file or a pipe, on any number of cores.
+9. A model that's cut off anywhere is refused, or is packed with only triangles of the whole model,
+   each in its own material.
 
 ## Other rules
 - All 24 rotations that quarter turns about x, y and z can make are permitted, so a window may be a
@@ -39,6 +38,8 @@
 - A model has at most a billion vertices and a billion triangles, as packed corners have 32-bit
   numbers. The first vertex or triangle over that limit is a bad line, and a face that names such a
   vertex isn't.
+- A carriage return alone doesn't end a line. A last line that has no line break, and something else
+  wrong with it, is refused for that other fault.
 - A face's corner is a vertex's number and at most two more after slashes, which may be empty.
 - A face may name a vertex that's further down the file.
 - Repeated triangles and those with no area are kept. Vertices and materials that no triangle uses

@@ -33,6 +33,10 @@ The model is a Wavefront OBJ file of triangles, whose coordinates are whole numb
 digits. Triangles and materials are kept. Texture coordinates and normals are dropped, with a
 warning. [FORMAT.md](FORMAT.md) describes the packed file, and [NOTES.md](NOTES.md) the finer rules.
 
+A model whose last line doesn't end in a line feed is refused, since it may have been cut off, unless
+that line is blank or only a comment. A model that's cut off exactly at the end of a line, or in a
+blank or comment line, can't be told from a whole one.
+
 ## How it works
 
 1. Each mesh is separated into parts, whose triangles are connected by corners (src/parts.stet).

@@ -1,7 +1,7 @@
 // A buffer that slides along a text, and holds some whole lines at a time.
 import io
 import ./layouts { row_size }
-import ./obj_lines { byte_order_mark }
+import ./obj_lines { byte_order_mark, is_blank_or_comment, without_return }
 import ./source { Source }
 
 // `text` has the input's bytes from `offset`, up to `filled`. The lines are from `start` up to
@@ -59,6 +59,12 @@ fn Window.read_more(edit self, input: Source) fails io.Error {
   }
 
   @filled += max(size, 1)
+}
+
+// Whether the window has a last line that needs a line feed, and has none in the input. Such a line
+// is alone in its window, since `advance` stops at any line feed before it adds one.
+pub fn Window.is_cut_off(self, input: Source) -> Bool {
+  @offset + @end > input.size() and not is_blank_or_comment(without_return(@text[@start..@end - 1]))
 }
 
 // Where the line at `at` begins in the input. The first line begins with any byte order mark.

@@ -21,6 +21,7 @@ const panes = """
   f 5 6 4
   usemtl wood
   f 7 8 9
+
   """
 
 fn with_tool(scene: fn()) {
@@ -140,7 +141,7 @@ test "the input is never overwritten" with scenarios {
 
 test "pack warns of what it drops" with scenarios {
   with_tool(() => {
-    write_file("textured.obj", "v 0 0 0\nvt 0 0\nf 1/1 1/1 1/1")
+    write_file("textured.obj", "v 0 0 0\nvt 0 0\nf 1/1 1/1 1/1\n")
     result = run_command("pack textured.obj")
     expect result.exit_code == 0
     expect result.stderr == "partfinder: warning: texture coordinates and normals aren't kept\n"

@@ -33,17 +33,23 @@ pub fn check(input: Source, section_size: Size, most: Size = max_count) fails Ba
   )
 }
 
-// Calls `visit` with each line that begins in a section, without its line feed.
-inline fn each_line<E>(input: Source, start: Size, size: Size, visit: fn([u8]) fails E | io.Error)
-    fails E | io.Error {
+// Calls `visit` with each line that begins in a section, without its line feed, and with whether
+// it may be cut off.
+inline fn each_line<E>(
+  input: Source,
+  start: Size,
+  size: Size,
+  visit: fn([u8], Bool) fails E | io.Error,
+) fails E | io.Error {
   limit = min(start + size, input.size())
   var window = Window(min(size, 1 << 17))
   window.seek(start)
   while window.advance(input, limit) {
+    is_cut_off = window.is_cut_off(input)
     var at = window.start
     while at < window.end and window.line_offset(at) < limit {
       end = at + window.text[at..].find_or_end('\n')
-      visit(window.text[at..end])
+      visit(window.text[at..end], is_cut_off)
       at = end + 1
     }
   }
@@ -51,7 +57,7 @@ inline fn each_line<E>(input: Source, start: Size, size: Size, visit: fn([u8]) f
 
 fn count_lines(input: Source, start: Size, size: Size) -> Counts {
   var counts = Counts {}
-  each_line(input, start, size, line => {
+  each_line(input, start, size, (line, _) => {
     counts.lines += 1
     (keyword, _) = obj_lines.split_keyword(obj_lines.without_return(line))
     if keyword is ['v'] { counts.vertices += 1 } else if keyword is ['f'] { counts.triangles += 1 }
@@ -69,7 +75,7 @@ fn first_bad_line(
   most: Size,
 ) -> BadLine? fails io.Error {
   var seen = above
-  each_line(input, start, size, text => {
+  each_line(input, start, size, (text, is_cut_off) => {
     seen.lines += 1
 
     // A vertex only has to exist. In a model that's too large, its index may not fit a u32.
@@ -79,6 +85,7 @@ fn first_bad_line(
     )
     if line is :vertex(_) { seen.vertices += 1 } else if line is :face(_) { seen.triangles += 1 }
     if max(seen.vertices, seen.triangles) > most { fail Problem.too_large }
+    if is_cut_off { fail Problem.cut_off }
   }) catch Problem(problem) {
     return BadLine { number: seen.lines, problem }
   }

@@ -29,6 +29,7 @@ test "a model that's too large is refused where it passes the limit, or at an ea
     ("v 0 0 0\nv 0 0 0\nf 1 1 2\nf 1 1 2\n# fine", none),
     ("f 1 1 3\nv 0 0 0\nv 0 0 0\nv 0 0 0\nl", some(BadLine { number: 4, problem: :too_large })),
     ("v 0 0 0\nf 1 1 1\nf 1 1 1\nf 1 1 1\nl", some(BadLine { number: 4, problem: :too_large })),
+    ("v 0 0 0\nv 0 0 0\nv 0 0 0", some(BadLine { number: 3, problem: :too_large })),
     ("l\nv 0 0 0\nv 0 0 0\nv 0 0 0", some(BadLine { number: 1, problem: :unknown_keyword })),
     ("v 0 0 0\nv 0 0 0\nv 0.5 0 0\nl", some(BadLine { number: 3, problem: :bad_vertex })),
   )

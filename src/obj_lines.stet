@@ -10,6 +10,7 @@ pub table Problem | message: Str {
   unknown_keyword | "expected v, f, o, g, usemtl, mtllib, vt, vn, s or a comment"
   stray_return    | "a carriage return is in the middle of the line"
   too_large       | "the model has more than a billion vertices or triangles"
+  cut_off         | "the last line has no line break, so the model may be cut off; if it's whole, add one"
 }
 
 pub const byte_order_mark: [u8; 3] = [0xef, 0xbb, 0xbf]
@@ -43,8 +44,10 @@ pub inline fn without_return(line: [u8]) -> [u8] {
   if line.last() == '\r' { line[..line.size - 1] } else { line }
 }
 
+pub fn is_blank_or_comment(text: [u8]) -> Bool { ends_line(text, 0) }
+
 fn read_other_line(keyword: [u8], rest: [u8]) -> Line fails Problem {
-  if keyword.is_empty() or keyword[0] == '#' { return :nothing }
+  if is_blank_or_comment(keyword) { return :nothing }
   match keyword.utf8() else fail :unknown_keyword {
     "o" | "g" => :start_mesh
     "usemtl" => :use_material(rest.trim_chars(blanks))

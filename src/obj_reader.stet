@@ -133,6 +133,7 @@ pub fn Reader.read<E>(
     input,
     if @state.is_skipping and @state.gap.face_offset is none { to } else { input.size() },
   ) {
+    if @window.is_cut_off(input) { fail Refused {} }
     var at = @window.start
     while @read_until_cut(edit at, may_cut) {
       is_last = @state.is_past(to)

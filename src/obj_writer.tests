@@ -113,12 +113,12 @@ test "a city that spans every coordinate comes back" {
 
 test "a triangle with no material doesn't get the one before it" {
   start = "v 0 0 0\nv 1 0 0\nv 0 1 0\n"
-  expect packed_and_expanded("{start}f 1 2 3") == "o loose\n{start}f 1 2 3\n"
+  expect packed_and_expanded("{start}f 1 2 3\n") == "o loose\n{start}f 1 2 3\n"
   faces = "f 1 2 3\nusemtl a\nf 1 2 3\nusemtl\nf 1 2 3\n"
   expect packed_and_expanded(start + faces) == "o loose\n{start}{faces}"
 }
 
-test "an empty city expands to nothing" { expect packed_and_expanded("v 1 2 3") == "" }
+test "an empty city expands to nothing" { expect packed_and_expanded("v 1 2 3\n") == "" }
 
 fn any_mesh(edit rng: random.Rng) -> Mesh {
   mesh =

@@ -28,13 +28,13 @@ fn part_sizes(obj: Str) -> List<Int> {
 const vertices = "v 0 0 0\nv 1 0 0\nv 0 1 0\nv 0 1 0\nv 5 5 5\nv 6 5 5\nv 5 6 5\n"
 
 test "one corner at the same position connects two triangles of a mesh" {
-  expect part_sizes("{vertices}f 1 2 3\nf 5 6 7") == [1, 1]
-  expect part_sizes("{vertices}f 1 2 3\nusemtl glass\nf 4 5 6") == [2]
-  expect part_sizes("{vertices}f 1 2 3\nf 5 6 7\nf 7 7 1") == [3]
+  expect part_sizes("{vertices}f 1 2 3\nf 5 6 7\n") == [1, 1]
+  expect part_sizes("{vertices}f 1 2 3\nusemtl glass\nf 4 5 6\n") == [2]
+  expect part_sizes("{vertices}f 1 2 3\nf 5 6 7\nf 7 7 1\n") == [3]
 }
 
 test "a roof that's a mesh of its own isn't part of the wall that it touches" {
-  expect part_sizes("{vertices}o wall\nf 1 2 3\no roof\nf 3 5 6") == [1, 1]
+  expect part_sizes("{vertices}o wall\nf 1 2 3\no roof\nf 3 5 6\n") == [1, 1]
 }
 
 type Spot = Int where 0 <= it < 60

@@ -60,6 +60,7 @@ fn count_vertices(text: [u8]) -> Int {
 }
 
 fn read_lines(text: [u8], vertex_count: Int, most: Size) -> Lines fails BadLine {
+  line_feeds = text.count(byte => byte == '\n')
   var lines = Lines {}, number = 0
   each_line(text, line => {
     number += 1
@@ -75,6 +76,7 @@ fn read_lines(text: [u8], vertex_count: Int, most: Size) -> Lines fails BadLine 
     }
 
     if lines.vertices.size > most or lines.triangles.size > most { fail Problem.too_large }
+    if number > line_feeds and keyword is not [] | ['#', ..] { fail Problem.cut_off }
   }) catch problem {
     fail BadLine { number, problem }
   }

@@ -154,7 +154,10 @@ pub fn jumble(edit rng: random.Rng, has_mistakes: Bool = false) -> List<u8> {
     text.add(lines.join(ending) + ending)
   }
 
-  if rng.below(2) == 0 { _ = text.pop() }
+  if rng.below(2) == 0 {
+    if has_mistakes { _ = text.pop() } else { text.add([" \t", "\r", "# end"][rng.below(3)]) }
+  }
+
   text.into_bytes()
 }
 

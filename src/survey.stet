@@ -39,7 +39,11 @@ pub fn survey(input: Source, section_size: Size = 1 << 22) -> Survey fails BadLi
     read(input, input.size(), :one_block)
   }) catch failure {
     if failure is io.Error(e) { fail e }
-    obj_checker.check(input, section_size)
+    obj_checker.check(input, section_size) catch BadLine(line) {
+      // A file that's still being written only seems to be cut off.
+      if line.problem == :cut_off and input.has_changed() { fail input.changed() }
+      fail line
+    }
 
     // The reader refuses only what the checker does, unless they saw different bytes.
     fail input.changed()

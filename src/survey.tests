@@ -50,6 +50,7 @@ const sample = """
   usemtl red tile
   f 2 3 4
   o last
+
   """
 
 test "a file is read the same way wherever it's cut into pieces" {
@@ -74,10 +75,12 @@ test "a file is read the same way wherever it's cut into pieces" {
   }
 }
 
-test "an empty file is an empty city" { expect read_both_ways("").city == City {} }
+test "an empty file is an empty city" {
+  expect read_both_ways(each("", "\u{feff}")).city == City {}
+}
 
 test "texture coordinates and normals are noticed" {
-  expect read_both_ways(each("vt 0.5 0.5", "vn 0 0 1")).dropped_shading
+  expect read_both_ways(each("vt 0.5 0.5\n", "vn 0 0 1\n")).dropped_shading
 }
 
 test "the first bad line is reported by its number" {
@@ -106,7 +109,7 @@ test "what isn't understood is refused, and not skipped" {
 
 test "a name needn't be UTF-8, but a keyword is" {
   name: List<u8> = [0x62, 0xe9, 0x74, 0x6f, 0x6e]
-  expect read_both_ways(concat(["v 0 0 0\nusemtl ", name, "\nf 1 1 1"])).city.materials.names
+  expect read_both_ways(concat(["v 0 0 0\nusemtl ", name, "\nf 1 1 1\n"])).city.materials.names
     == [name]
   expect read_both_ways(name) fails BadLine { number: 1, problem: :unknown_keyword }
 }
@@ -115,6 +118,29 @@ test "any lines are read as the plain reader reads them" (seed: Int) {
   var rng = random.new(seed)
   text = samples.jumble(edit rng, has_mistakes: rng.below(4) == 0)
   _ = read_both_ways(text, 1 + rng.below(120)) catch _ {}
+}
+
+test "a last line of any kind needs a line feed, wherever the sections begin" {
+  // The same line comes before it, so that it fits a known layout.
+  line = each("v 1 2 3", "f 1 1 1", "f 1 1 1 # a", " o", "g a", "usemtl", "mtllib a", "vn 0", "s 1")
+  ending = each("", "\r")
+  text = "v 0 0 0\n{line}{ending}\n{line}{ending}"
+  for size in 1..=text.size {
+    expect read_both_ways(text, size) fails BadLine { number: 3, problem: :cut_off }
+  }
+}
+
+test "a last line that's blank or a comment needs no line feed" {
+  text = each("", "\u{feff}", "v 0 0 0\nf 1 1 1\n") + each(" \t", "\r", "#", " # f 1 1\r")
+  for size in 1..=text.size { expect read_both_ways(text, size) succeeds }
+}
+
+test "a model that's cut off anywhere is read as the plain reader reads it" (seed: Int) {
+  var rng = random.new(seed)
+  text = samples.jumble(edit rng, has_mistakes: rng.below(4) == 0)
+  for end in 0..text.size {
+    _ = read_both_ways(text[..end], 1 + rng.below(120)) catch _ {}
+  }
 }
 
 // Each triangle that a survey finds, as its corners and its material's name.
