@@ -131,6 +131,41 @@ test "a last comment needs no line break" with scenarios {
   })
 }
 
+test "a line that hides in a vt, vn or s line is refused, and nothing is saved" with scenarios {
+  bad_shading = "vt and vn take at most three numbers, and nothing else"
+  (lines, message) = each(
+    ("s off f 1 2 3\nf 2 4 3\n", "line 5: s takes only on, off or a group's number"),
+    ("vn 0 0 1f 1 2 3\nf 2 4 3 1\n", "line 5: {bad_shading}"),
+    ("usemtl brick\nf 1 2 3\nvt 0 1usemtl glass\nf 2 4 3", "line 7: {bad_shading}"),
+  )
+  with_tool(() => {
+    write_file("city.obj", four_vertices + lines)
+    expect run_command("pack city.obj -o out") == refusal(1, message)
+    expect read_file_bytes("out") is none
+  })
+}
+
+test "the vt, vn and s lines that exporters write are accepted" with scenarios {
+  lines = "vt 0.5\nvt\t1e-05 .5 0 # f 1 2 3\nvn NaN -nan(ind) +Infinity\n"
+    + "vn -1.#IND00 -1.#IND00 -1.#IND00\ns\ns 12\nf 1/1/1 2/2/1 3/1/2\ns off # flat\nf 2 4 3\n  "
+  stderr = "partfinder: warning: texture coordinates and normals aren't kept\n"
+  stdout = """
+    triangles                          2
+    connected parts                    1
+    parts compared fully               0
+    shared shapes                      0
+    placements                         0
+    bytes with no sharing            137
+    bytes packed                     137
+    bytes saved                        0 (0.0%)
+
+    """
+  with_tool(() => {
+    write_file("city.obj", four_vertices + lines)
+    expect run_command("pack city.obj") == CommandResult { stdout, stderr }
+  })
+}
+
 test "the input is never overwritten" with scenarios {
   with_tool(() => {
     expect run_command("pack panes.obj -o ./panes.obj")
