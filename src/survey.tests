@@ -163,6 +163,26 @@ test "a model that's cut off anywhere is refused, or has only the whole one's tr
   }
 }
 
+// Some of the words would be finished by the next line's keyword, as "in" is by "f".
+test "a lost line break is refused or harmless, except after a name or a comment" (seed: Int) {
+  keywords = ["vt", "vn", "s", "v", "f", ""]
+  words = [" 1", " 1", "\t-1", " 1e", " nan", " in", " on", " of", " "]
+  next_lines = ["v 1 1 1", "f 1 1 1", "usemtl", "usemtl 1", "mtllib 1", "o", "g 1"]
+  var rng = random.new(seed)
+  for _ in 0..100 {
+    var above = "v 0 0 0\nusemtl brick\nf 1 1 1\n" + keywords[rng.below(keywords.size)]
+    for _ in 0..rng.below(5) { above.add(words[rng.below(words.size)]) }
+    below = ["", " "][rng.below(2)] + next_lines[rng.below(next_lines.size)] + "\nf 1 1 -1\n"
+    whole = read_both_ways("{above}\n{below}") catch _ { continue }
+    joined = read_both_ways(above + ["", "", "\r"][rng.below(3)] + below) catch line {
+      expect line.number == 4
+      continue
+    }
+
+    expect (above, below, joined) == (above, below, whole)
+  }
+}
+
 // Each object has a vertex that's unused if it `has_spare`, and only every third names its
 // material.
 fn objects(count: Size, has_spare: Bool) -> Text {
