@@ -1,12 +1,9 @@
 # Notes
 
 ## Open questions
-- **Which line is bad if a face comes above a mistyped vertex?** Only a line that begins with the
-  word `v` counts as a vertex, even if its numbers are bad. So if a face names the file's last vertex,
-  and a `v` below the face is mistyped as `V`, the face is the first bad line, though mending the `V`
-  would mend both.
-- **Should what follows `vt`, `vn` or `s` be checked?** It isn't, since it's dropped, and a model with
-  `vn nan nan nan` has good triangles. But if a line break is lost, as in `s off f 1 2 3`, so is the face.
+- **Which message does a bad `vt`, `vn` or `s` line get if it's also last, with no line break?** Both
+  rules refuse a model that ends in `s of`. It gets the message about its words, as `f 2 4` does, and
+  not the one about being cut off.
 
 ## Rules that must always hold
 1. Expanding gives me back exactly my triangles: none lost, added or moved, each with its material
@@ -21,6 +18,8 @@
 8. The same input gets the same refusal on every run, from a file or a pipe, on any number of cores.
 9. A model that's cut off anywhere is refused, or is packed with only triangles of the whole model,
    each in its own material.
+10. A line break that's lost after a `vt`, `vn` or `s` line with no comment never loses me a vertex, a
+    face or a material unnoticed.
 
 ## Other rules
 - All 24 rotations that quarter turns about x, y and z can make are permitted, so a window may be a
@@ -40,8 +39,14 @@
   vertex isn't.
 - A carriage return alone doesn't end a line. A last line that has no line break, and something else
   wrong with it, is refused for that other fault.
+- Before any comment, `vt` and `vn` may have up to three words. Each is made only of digits, `+`, `-`,
+  `.`, `e` and `E`, or is `nan`, `nan(ind)`, `inf` or `infinity`, in any capitals, with at most one sign.
+  `s` may have one word, which is `on`, `off` or all digits. Spaces and tabs separate those words, and
+  a `#` begins a comment even inside one.
 - A face's corner is a vertex's number and at most two more after slashes, which may be empty.
-- A face may name a vertex that's further down the file.
+- A face may name a vertex that's further down the file. Any line that begins with the word `v` counts
+  as one, even if it's bad or cut off, and no other does. So a face above a mistyped `V` may be the
+  first bad line.
 - Repeated triangles and those with no area are kept. Vertices and materials that no triangle uses
   are dropped.
 - A part may have several materials. Materials are the same if their names are, byte for byte, and

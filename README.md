@@ -37,6 +37,9 @@ A model whose last line doesn't end in a line feed is refused, since it may have
 that line is blank or only a comment. A model that's cut off exactly at the end of a line, or in a
 blank or comment line, can't be told from a whole one.
 
+A `vt`, `vn` or `s` line is refused if it has more than its own values, as `s off f 1 2 3` does after
+losing a line break. A line break that's lost after a name or a comment can't be noticed.
+
 ## How it works
 
 1. Each mesh is separated into parts, whose triangles are connected by corners (src/parts.stet).

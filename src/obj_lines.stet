@@ -7,6 +7,8 @@ pub table Problem | message: Str {
   bad_face        | "a face needs three vertex numbers"
   polygon         | "a face has more than three corners, so export the model as triangles"
   missing_vertex  | "a face names a vertex that doesn't exist"
+  bad_shading     | "vt and vn take at most three numbers, and nothing else"
+  bad_smoothing   | "s takes only on, off or a group's number"
   unknown_keyword | "expected v, f, o, g, usemtl, mtllib, vt, vn, s or a comment"
   stray_return    | "a carriage return is in the middle of the line"
   too_large       | "the model has more than a billion vertices or triangles"
@@ -16,6 +18,8 @@ pub table Problem | message: Str {
 pub const byte_order_mark: [u8; 3] = [0xef, 0xbb, 0xbf]
 
 const blanks = ascii_set(" \t")
+const digits = ascii_set("0123456789")
+const numerals = ascii_set("0123456789+-.eE")
 
 pub type Line =
   | vertex(Point)
@@ -52,10 +56,38 @@ fn read_other_line(keyword: [u8], rest: [u8]) -> Line fails Problem {
     "o" | "g" => :start_mesh
     "usemtl" => :use_material(rest.trim_chars(blanks))
     "mtllib" => :add_library(rest.trim_chars(blanks))
-    "vt" | "vn" => :shading
-    "s" => :nothing
+    "vt" | "vn" => if is_shading(rest) { :shading } else { fail :bad_shading }
+    "s" => if is_smoothing(rest) { :nothing } else { fail :bad_smoothing }
     else => fail :unknown_keyword
   }
+}
+
+// These lines are dropped, but one that has lost its line break would take the next line with it.
+fn is_shading(text: [u8]) -> Bool { has_only(text, 3, numerals, is_nan_or_infinity) }
+
+fn is_smoothing(text: [u8]) -> Bool {
+  has_only(text, 1, digits, word => word == "on".bytes or word == "off".bytes)
+}
+
+// Whether there are at most `most` words before any comment, and each is made of the `usual` bytes
+// or is special.
+inline fn has_only(text: [u8], most: Size, usual: AsciiSet, is_special: fn([u8]) -> Bool) -> Bool {
+  var at = 0
+  for _ in 0..most {
+    start = skip_blanks(text, at)
+    at = text.skip(start, usual)
+    if ends_word(text, at) { continue }
+    while not ends_word(text, at) { at += 1 }
+    if not is_special(text[start..at]) { return false }
+  }
+
+  ends_line(text, at)
+}
+
+// Exporters write these beside good triangles.
+fn is_nan_or_infinity(word: [u8]) -> Bool {
+  unsigned = if word is ['+' | '-', ..] { word[1..] } else { word }
+  ["nan", "nan(ind)", "inf", "infinity"].any(name => unsigned.equals_no_case_ascii(name))
 }
 
 // Returns the line's first word, and what follows it.

@@ -119,3 +119,35 @@ test "what a refusal says of a vertex or a face is true" (seed: Int) {
     }
   }
 }
+
+fn problem_with(line: Str) -> Problem? {
+  _ = read_line(line, _ => none) catch problem { return problem }
+  none
+}
+
+test "vt and vn take up to three words that look like numbers" {
+  keyword = each("vt", "vn")
+  for rest in ["", " #x", " 1\t2  3 ", " 1 2 3#4 5", " e +-. 1E-5", " +NAN(Ind) -iNf infinity"] {
+    expect problem_with(keyword + rest) is none
+  }
+
+  for rest in [" 1 2 3 4", " 1,5", " --nan", " 1nan", " nan1", " nan()", " infinit", " 1\u{c}2"] {
+    expect problem_with(keyword + rest) == :bad_shading
+  }
+}
+
+test "s takes up to one word, which is on, off or digits" {
+  for rest in ["", " #x", "\ton ", " off#x y", " 0", " 99999999999999999999999"] {
+    expect problem_with("s" + rest) is none
+  }
+
+  for rest in [" 1 2", " on off", " OFF", " of", " offo", " -1", " +1", " 1.0"] {
+    expect problem_with("s" + rest) == :bad_smoothing
+  }
+}
+
+test "a stray return or an unknown keyword is named before a bad word" {
+  keyword = each("vt", "vn", "s")
+  expect problem_with("{keyword} 1\rf 1 2 3") == :stray_return
+  expect problem_with("{keyword}# x") == :unknown_keyword
+}

@@ -86,14 +86,33 @@ fn read_lines(text: [u8], vertex_count: Int, most: Size) -> Lines fails BadLine 
 
 fn Lines.read_other_line(edit self, keyword: [u8], rest: [u8], triangles_above: Int) {
   if keyword.is_empty() or keyword[0] == '#' { return }
+  words =
+    rest.cut('#').0.split_in(blanks).filter(word => word.size > 0).map(word => word.utf8_lossy())
   match keyword.utf8() else fail Problem.unknown_keyword {
     "o" | "g" => @directives.push((triangles_above, :start_mesh))
     "usemtl" => @directives.push((triangles_above, :use_material(copy rest.trim_chars(blanks))))
     "mtllib" => @directives.push((triangles_above, :add_library(copy rest.trim_chars(blanks))))
-    "vt" | "vn" => @has_shading = true
-    "s" => {}
+    "vt" | "vn" => {
+      if words.size > 3 or not words.all(is_number) { fail Problem.bad_shading }
+      @has_shading = true
+    }
+    "s" => if words.size > 1 or not words.all(is_group) { fail Problem.bad_smoothing }
     else => fail Problem.unknown_keyword
   }
+}
+
+fn is_number(word: Text) -> Bool {
+  for sign in ["", "+", "-"] {
+    for name in ["nan", "nan(ind)", "inf", "infinity"] {
+      if word.lower_ascii() == sign + name { return true }
+    }
+  }
+
+  word.bytes.all(byte => byte is '0'..='9' | '+' | '-' | '.' | 'e' | 'E')
+}
+
+fn is_group(word: Text) -> Bool {
+  word is "on" | "off" or word.bytes.all(byte => byte is '0'..='9')
 }
 
 // Gives each triangle its material and its mesh. A material or a mesh with no triangles is left

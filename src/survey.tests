@@ -83,6 +83,18 @@ test "texture coordinates and normals are noticed" {
   expect read_both_ways(each("vt 0.5 0.5\n", "vn 0 0 1\n")).dropped_shading
 }
 
+// The line is unchanged the first time, so that its layout is known.
+test "a vt, vn or s line with any byte changed is read as the plain reader reads it" {
+  line = each("vt 0.5 1 2 #3\n", "vn -inf 1e5\n", "s 12\n", "s on\n")
+  for at in line.size..2 * line.size {
+    for byte in 0..256 {
+      var text = line.repeat(2).into_bytes()
+      text[at] = u8(byte)
+      _ = read_both_ways(text) catch _ {}
+    }
+  }
+}
+
 test "the first bad line is reported by its number" {
   expect read_both_ways(
     "v 0 0 0\n\n# fine\nf 1 1 2\nv 0.5 0 0\nf 1 1 9\n",
