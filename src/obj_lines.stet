@@ -1,4 +1,5 @@
 // Reads the words and numbers on one line of a Wavefront OBJ file.
+import masks
 import ./geometry { Point, max_coordinate }
 
 pub table Problem | message: Str {
@@ -63,7 +64,9 @@ fn read_other_line(keyword: [u8], rest: [u8]) -> Line fails Problem {
 }
 
 // These lines are dropped, but one that has lost its line break would take the next line with it.
-fn is_shading(text: [u8]) -> Bool { has_only(text, 3, numerals, is_nan_or_infinity) }
+fn is_shading(text: [u8]) -> Bool {
+  is_long_decimals(text) or has_only(text, 3, numerals, is_nan_or_infinity)
+}
 
 fn is_smoothing(text: [u8]) -> Bool {
   has_only(text, 1, digits, word => word == "on".bytes or word == "off".bytes)
@@ -82,6 +85,23 @@ inline fn has_only(text: [u8], most: Size, usual: AsciiSet, is_special: fn([u8])
   }
 
   ends_line(text, at)
+}
+
+// A shortcut for normals with many digits, which seldom fit a layout. What follows a keyword begins
+// with a blank, so it has no more words than spaces.
+simd fn is_long_decimals(text: [u8]) -> Bool {
+  if text.size < 16 { return false }
+  var others = u16(0), space_count = 0
+  for from in 0..text.size by 16 {
+    at = min(from, text.size - 16)  // The last row overlaps the one before.
+    spaces = masks.bitmask_x16(k => text[at + k] == ' ')
+    figures = masks.bitmask_x16(k => text[at + k] is '0'..='9')
+    marks = masks.bitmask_x16(k => text[at + k] is '-' | '.')
+    others |= ~(spaces | figures | marks)
+    space_count += (spaces >> (from - at)).count_ones()
+  }
+
+  others == 0 and space_count <= 3
 }
 
 // Exporters write these beside good triangles.

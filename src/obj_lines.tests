@@ -136,6 +136,19 @@ test "vt and vn take up to three words that look like numbers" {
   }
 }
 
+test "the shortcut for long decimals changes no answer, whichever byte is changed" {
+  normal = " -0.57735026918962573 0.57735026918962573 -0.57735026918962573"
+  size = each(15, 16, 17, 32, 44, normal.size)
+  expect is_long_decimals(normal[..size]) == (size >= 16)
+  for at in 1..size {
+    for byte in 0..256 {
+      var text = copy normal.bytes[..size]
+      text[at] = u8(byte)
+      expect is_shading(text) == has_only(text, 3, numerals, is_nan_or_infinity)
+    }
+  }
+}
+
 test "s takes up to one word, which is on, off or digits" {
   for rest in ["", " #x", "\ton ", " off#x y", " 0", " 99999999999999999999999"] {
     expect problem_with("s" + rest) is none
