@@ -113,6 +113,8 @@ and src/obj_text.stet (the expanded text). Their lemmas are in src/proofs/.
 
 - The OBJ text is read as a plain reader reads it, wherever it's cut, and malformed lines are refused.
   That reader shares the code for a line's numbers, which is compared with a reader of whole words.
+- A model that's cut off at any byte is refused, or has only the whole model's triangles, in their
+  materials. A lost line break is refused or changes nothing, unless it's after a name or a comment.
 - A model that's written to while it's read is refused.
 - A valid model is packed and expanded without a crash, and its packed file is accepted. This is tried
   on generated models, and by the built program on a city with ten thousand balconies.
@@ -121,8 +123,9 @@ and src/obj_text.stet (the expanded text). Their lemmas are in src/proofs/.
 - The checksum is right, and a packed file that's damaged, cut short or out of range is refused.
 - The commands write the pieces in order, and the report and the list say what's in the file.
 - A model's refusal names its first bad line, and a refusal is the same whichever core is quickest.
-  This is tried in simulations that reorder the cores, and by the built program on 1 to 16 cores.
-  The limit on a model's size is tried with small limits, and at full size by slow/too_large.sh.
+  This is tried in simulations that reorder the cores, and by the built program on 1 to 16 cores,
+  from a file and a pipe. The limit on a model's size is tried with small limits, and at full size by
+  slow/too_large.sh.
 - The input isn't changed through a link or a redirection, and an output file is whole or untouched
   after a crash or a disk fault. Ctrl-C leaves no temporary file.
 

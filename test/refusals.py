@@ -1,6 +1,7 @@
 #!/usr/bin/env python3
 """Runs the built program, $PROGRAM, on bad models that are long enough to be checked on several
 cores. It runs in an empty folder."""
+import itertools
 import os
 import random
 import subprocess
@@ -8,27 +9,32 @@ import sys
 
 UNKNOWN_KEYWORD = "expected v, f, o, g, usemtl, mtllib, vt, vn, s or a comment"
 BAD_VERTEX = "a vertex needs exactly three whole numbers"
+CUT_OFF = "the last line has no line break, so the model may be cut off; if it's whole, add one"
 MISTAKES = [
     ("V 0 0 0", UNKNOWN_KEYWORD),
     ("v 1.5 0 0", BAD_VERTEX),
     ("f 1 2", "a face needs three vertex numbers"),
     ("f 1 2 99999999", "a face names a vertex that doesn't exist"),
+    ("vn 0 0 1f 1 2 3", "vt and vn take at most three numbers, and nothing else"),
+    ("s off f 1 2 3", "s takes only on, off or a group's number"),
 ]
 
 
-def expect_refusal(lines, number, problem):
+def expect_refusal(lines, number, problem, ending="\n"):
+    text = "\n".join(lines) + ending
     with open("bad.obj", "w") as file:
-        file.write("\n".join(lines) + "\n")
-    for cores in ["1", "2", "4", "16"]:
+        file.write(text)
+    for path, cores in itertools.product(["bad.obj", "/dev/stdin"], ["1", "2", "4", "16"]):
         run = subprocess.run(
-            [os.environ["PROGRAM"], "pack", "bad.obj", "-o", "bad.parts"],
+            [os.environ["PROGRAM"], "pack", path, "-o", "bad.parts"],
+            input=text if path == "/dev/stdin" else "",
             env={**os.environ, "STET_CORES": cores},
             capture_output=True,
             text=True,
         )
         expected = (1, "", f"partfinder: line {number}: {problem}\n")
         found = (run.returncode, run.stdout, run.stderr)
-        assert found == expected, f"on {cores} cores, expected {expected}, but got {found}"
+        assert found == expected, f"{path} on {cores} cores, expected {expected}, but got {found}"
         assert os.listdir() == ["bad.obj"]
 
 
@@ -52,3 +58,12 @@ for _ in range(10):
     for index in rng.sample(range(len(city)), rng.randint(2, 30)):
         model[index], problems[index + 1] = rng.choice(MISTAKES)
     expect_refusal(model, *min(problems.items()))
+
+# A cut is named only if no line above it is bad.
+expect_refusal(city, len(city), CUT_OFF, ending="")
+expect_refusal(model, *min(problems.items()), ending="")
+
+# The last line ends one core's section, runs past its end, or begins the next.
+SECTION_LINES = (1 << 22) // len("v 0 0 0\n")
+for count, last in [(SECTION_LINES, "f 1 2 34"), (SECTION_LINES, "f 10 11 1"), (SECTION_LINES + 1, "s")]:
+    expect_refusal(["v 0 0 0"] * (count - 1) + [last], count, CUT_OFF, ending="")
