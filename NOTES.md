@@ -1,15 +1,13 @@
 # Notes
 
 ## Open questions
-- **Which message does a bad `vt`, `vn` or `s` line get if it's also last, with no line break?** Both
-  rules refuse a model that ends in `s of`. It gets the message about its words, as `f 2 4` does, and
-  not the one about being cut off.
+None.
 
 ## Rules that must always hold
 1. Expanding gives me back exactly my triangles: none lost, added or moved, each with its material
    and facing the same way.
-2. A mirror image, or a part in other materials, is never taken for a copy, unless a permitted turn
-   makes the two identical.
+2. A mirrored or repainted part or patch is never taken for a copy, unless a permitted turn makes the
+   two identical.
 3. Every copy is found, wherever it stands, however it's turned and in whatever order it's listed.
 4. A shape is shared only when that saves bytes, and the saving that's reported is the real one.
 5. A file that's damaged or not understood is refused, and never turned into a different city.
@@ -20,6 +18,8 @@
    each in its own material.
 10. A line break that's lost after a `vt`, `vn` or `s` line with no comment never loses me a vertex, a
     face or a material unnoticed.
+11. With `--by-material` the packed file is never larger than without it, and every shape that it adds
+    makes the file smaller. The report's bytes are the real ones.
 
 ## Other rules
 - All 24 rotations that quarter turns about x, y and z can make are permitted, so a window may be a
@@ -30,7 +30,8 @@
   corner at the same position, whatever its vertex number. So a roof that shares corners with its
   walls is a part of its own only if it's a mesh of its own.
 - The order of the triangles, and which of its corners each one lists first, needn't be kept.
-- The saving is measured against the same packed file with nothing shared, and not the OBJ text.
+- The report's saving is measured against the packed file that has every part whole and nothing
+  shared, and not the OBJ text.
 - A coordinate may be written as `12.000`, but one with a fraction or an exponent is refused.
 - A face with more than three corners is refused, and so are lines, points, curves, vertex colours
   and any unknown keyword.
@@ -38,7 +39,7 @@
   numbers. The first vertex or triangle over that limit is a bad line, and a face that names such a
   vertex isn't.
 - A carriage return alone doesn't end a line. A last line that has no line break, and something else
-  wrong with it, is refused for that other fault.
+  wrong with it, is refused for that other fault, even if it's `s of`.
 - Before any comment, `vt` and `vn` may have up to three words. Each is made only of digits, `+`, `-`,
   `.`, `e` and `E`, or is `nan`, `nan(ind)`, `inf` or `infinity`, in any capitals, with at most one sign.
   `s` may have one word, which is `on`, `off` or all digits. Spaces and tabs separate those words, and
@@ -54,6 +55,20 @@
 - A name is the rest of its line, even after a `#`, less any spaces and tabs at its ends.
 - Parts are copies only if they're cut into triangles in the same way.
 - Two copies are enough to save bytes for any part with corners at three or more positions.
+- `--by-material` doesn't look into a part that's shared whole. It divides every other part into
+  patches, which are the largest sets of its triangles that have one material and are connected by
+  corners. Having no material counts as one. Patches are copies by the same rules as parts, even within
+  one part.
+- A patch's own corners are those that no other patch of its part has. Its worth is the bytes of its
+  triangles and its own corners, less those of a placement, before anything is taken out.
+- A patch that's worth 0 or less stays in its part, and joins no group. Any other copy of a part that's
+  shared whole is one more placement of it. The rest are grouped with their copies, and a group is
+  shared exactly when its total worth is more than the bytes of its shape's mesh and count of placements.
+- What's left of a part is stored loose, with one corner for each position that it still uses, even if
+  it's no longer connected. It isn't compared again.
+- With `--by-material`, the report's `triangles`, `connected parts`, `parts compared fully` and `bytes
+  with no sharing` are as without it. `patches shared` and `bytes lost to seams` are printed even if
+  they're 0. If no patch is shared, the packed file is the one that's written without the option.
 - An expanded file has an object named `loose` for all that isn't shared, and one for each copy, named
   as in `shape1_copy2`.
 - If `pack` writes its file to standard output, its report goes to standard error. If standard error
