@@ -245,7 +245,7 @@ fn Forest.join(edit self, corners: [u32; 3]) {
 }
 
 // Returns the number of each corner's part, and how many parts there are.
-fn number_parts(mesh: Mesh) -> (List<u32>, Int) {
+pub fn number_parts(mesh: Mesh) -> (List<u32>, Int) {
   claim every triangle in mesh.triangles {
     every k in 0..3 {
       triangle.corners[k] < mesh.corners.size

@@ -42,6 +42,23 @@ pub fn parts_of(faces: [Face]) -> List<List<Face>> {
   parts
 }
 
+// Returns the patches of one part: the connected parts of each of its materials.
+pub fn patches_of(part: [Face]) -> List<List<Face>> {
+  Set.of(part.map(face => face.material))
+    .keys()
+    .flat_map(material => parts_of(part.filter(face => face.material == material)))
+}
+
+pub fn positions_of(faces: [Face]) -> List<Point> {
+  Set.of(faces.flat_map(face => face.corners.list())).keys()
+}
+
+// How many of one patch's positions no other patch has.
+pub fn own_corners(patches: [List<Face>], index: Int) -> Int {
+  others = positions_of((patches[..index] + patches[index + 1..]).flatten())
+  positions_of(patches[index]).count(corner => not others.has(corner))
+}
+
 fn touch(a: Face, b: Face) -> Bool { a.corners.any(corner => b.corners.has(corner)) }
 
 pub fn moved(faces: [Face], move: fn(Point) -> Point) -> List<Face> {
@@ -101,7 +118,7 @@ fn from_origin(faces: [Face]) -> List<List<Int>> {
 
 // Returns a mesh with one corner for each position.
 pub fn mesh_of(faces: [Face]) -> Mesh {
-  corners = Set.of(faces.flat_map(face => face.corners.list())).keys()
+  corners = positions_of(faces)
   triangles = faces.map(face => geometry.Triangle {
     corners: map_three(face.corners, corner => u32(corners.find(corner) else panic("it's listed"))),
     material: u32(face.material),
