@@ -93,7 +93,7 @@ pub fn plan(city: Packed, piece_size: Size = 1 << 18) -> List<Piece> {
 
     invariant are_in_order(pieces, city, 1 + Int(city.loose.corners) + city.loose.triangles + first)
 
-    size += width.shared_size(shared.shape, shared.copies.size)
+    size += width.shared_size(shared.shape, shared.placement_count())
     if size >= piece_size or i + 1 == city.shapes.size {
       pieces.push(:shapes(first, i + 1))
       (first, size) = (i + 1, 0)
@@ -265,8 +265,10 @@ fn encode_shapes(city: Packed, shapes: [Shared]) -> List<u8> {
   claim format.spells_shapes(result, all, city.frame)
 
   width = city.frame.width
-  var out =
-    List.filled(shapes.sum(shared => width.shared_size(shared.shape, shared.copies.size)), u8(0))
+  var out = List.filled(
+    shapes.sum(shared => width.shared_size(shared.shape, shared.placement_count())),
+    u8(0),
+  )
   prove out.size == packed.shapes_size(shapes, width)
   prove out.size == format.shapes_size(all, width)
   var at: Size = 0
@@ -286,17 +288,17 @@ fn put_shape(edit out: [u8], edit at: Size, shared: Shared, city: Packed) {
   claim format.spells_shape(out[old at..at], shape_of(shared, city), city.frame)
 
   put_mesh(edit out, edit at, shared.shape, city.frame.width)
-  put_count(edit out, edit at, shared.copies.size)
-  put_placements(edit out, edit at, shared.copies, city)
+  put_count(edit out, edit at, shared.placement_count())
+  put_placements(edit out, edit at, shared, city)
 }
 
-inline fn put_placements(edit out: [u8], edit at: Size, copies: [PartId], city: Packed) {
-  spec all = copies.map(id => placement_of(id, city))
+inline fn put_placements(edit out: [u8], edit at: Size, shared: Shared, city: Packed) {
+  spec all = shape_of(shared, city).placements
   proved require at <= out.size
   claim has_grown(out, at, old out, old at)
   claim format.spells_placements(out[old at..at], all, city.frame)
 
-  for i, id in copies {
+  for i, id in shared.copies {
     invariant format.spells_placements(out[old at..at], all[..i], city.frame)
 
     put_placement(
@@ -305,6 +307,12 @@ inline fn put_placements(edit out: [u8], edit at: Size, copies: [PartId], city: 
       packed.placement_of(city.inventory.part(id), city.turned_forms),
       city.frame,
     )
+  }
+
+  for i, placement in shared.patches {
+    invariant format.spells_placements(out[old at..at], all[..shared.copies.size + i], city.frame)
+
+    put_placement(edit out, edit at, placement, city.frame)
   }
 }
 

@@ -29,6 +29,17 @@ test "a file is the plain one, and as long as its size says, wherever it's cut" 
   expect found.parts == expected.parts and found.compared == expected.compared
 }
 
+test "a shape's patches are placed after its whole copies" {
+  wedge = samples.wedge([1, 2, 3])
+  Packed { frame, inventory, turned_forms, loose, shapes } =
+    samples.findings_of(samples.obj_of([wedge, wedge])).city
+  patch = Placement { turn: 17, offset: [7, 8, 9] }
+  city = Packed(frame, inventory, turned_forms, loose, [Shared { ..shapes[0], patches: [patch] }])
+  file = samples.file_of(city)
+  expect plain_packed.decode(file).shapes[0].placements.get(2) == patch
+  expect file.size == city.file_size() and city.saving() == 3 * 112 - (12 + 112 + 3 * 16)
+}
+
 test "coordinates are narrow for as long as the city's span fits 32 bits" {
   low = [5_000_000_000, -7, 0]
   expect packed.frame_around(geometry.Bounds { low, high: [5_000_000_001, (1 << 32) - 8, 0] })

@@ -34,7 +34,10 @@ pub table Width | coordinate_size: Int {
 // Positions are saved as distances from `origin`, so a city far out on a map grid is still narrow.
 pub data Frame { origin: Point, width: Width }
 
-pub data Shared { shape: Mesh, copies: List<PartId> }
+// `copies` are whole parts, and `patches` says where the shape was taken out of other parts.
+pub data Shared { shape: Mesh, copies: List<PartId>, patches: List<Placement> = [] }
+
+pub fn Shared.placement_count(self) -> Size { @copies.size + @patches.size }
 
 // `turned_forms` has, for each form that was compared, the placement that makes it from its shape.
 pub type Packed {
@@ -111,7 +114,7 @@ pub fn Packed.file_size(self) -> Int {
     + 2 * count_size
     + @loose.corners * width.corner_size()
     + Int(@loose.triangles) * triangle_size
-    + @shapes.sum(shared => width.shared_size(shared.shape, shared.copies.size))
+    + @shapes.sum(shared => width.shared_size(shared.shape, shared.placement_count()))
     + @inventory.materials.names.sum(name => name.size + 1)
     + @inventory.materials.libraries.sum(name => name.size + 1)
     + checksum_size
@@ -121,7 +124,7 @@ pub fn Packed.file_size(self) -> Int {
 pub fn Packed.saving(self) -> Int {
   claim result == size_unshared(self) - size_in_format(self)
 
-  @shapes.sum(shared => @frame.width.saving(shared.shape, shared.copies.size))
+  @shapes.sum(shared => @frame.width.saving(shared.shape, shared.placement_count()))
 }
 
 // The loose parts' triangles, and those that placing each shared shape makes.
@@ -143,6 +146,7 @@ pub spec fn shared_facets(
 
 pub spec fn Shared.facets(self, turned_forms: [Placement], inventory: Inventory) -> List<Facet> {
   @copies.flat_map(id => copy_facets(@shape, inventory.sighting(id), turned_forms))
+    + @patches.flat_map(placement => placement.facets(@shape))
 }
 
 pub spec fn copy_facets(shape: Mesh, part: Sighting, turned_forms: [Placement]) -> List<Facet> {
@@ -185,7 +189,7 @@ pub spec fn size_unshared(city: Packed) -> Int {
   44
     + 8
     + items_size(loose.corners, loose.triangles, frame.width)
-    + shapes.sum(shared => shared.copies.size * mesh_size(shared.shape, frame.width))
+    + shapes.sum(shared => times_placed(shared) * mesh_size(shared.shape, frame.width))
     + names_size(inventory.materials.names)
     + names_size(inventory.materials.libraries)
     + 4
@@ -199,8 +203,10 @@ pub spec fn mesh_size(mesh: Mesh, width: Width) -> Int {
   items_size(mesh.corners.size, mesh.triangles.size, width)
 }
 
+pub spec fn times_placed(shared: Shared) -> Int { shared.copies.size + shared.patches.size }
+
 pub spec fn shape_size(shared: Shared, width: Width) -> Int {
-  copies = shared.copies.size
+  copies = times_placed(shared)
   12 + mesh_size(shared.shape, width) + if width == :narrow { 16 * copies } else { 28 * copies }
 }
 

@@ -9,8 +9,8 @@ import ./turns { Placement, Turn }
 pub fn summary(findings: Findings) -> Text {
   city = findings.city
   triangles = Int(city.loose.triangles)
-    + city.shapes.sum(shared => shared.shape.triangles.size * shared.copies.size)
-  placements = city.shapes.sum(shared => shared.copies.size)
+    + city.shapes.sum(shared => shared.shape.triangles.size * shared.placement_count())
+  placements = city.shapes.sum(shared => shared.placement_count())
   unshared = city.file_size() + city.saving()
 
   // This rounds down, so that it never says more was saved than really was.

@@ -39,7 +39,11 @@ spec fn shapes_of(shapes: [Shared], city: Packed) -> List<format.Shape> {
 }
 
 spec fn shape_of(shared: Shared, city: Packed) -> format.Shape {
-  format.Shape { mesh: shared.shape, placements: shared.copies.map(id => placement_of(id, city)) }
+  format.Shape {
+    mesh: shared.shape,
+    placements: shared.copies.map(id => placement_of(id, city))
+      + shared.patches.map(each => format.Placement { turn: each.turn, offset: spot(each.offset) }),
+  }
 }
 
 spec fn placement_of(id: PartId, city: Packed) -> format.Placement {
