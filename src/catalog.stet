@@ -201,6 +201,17 @@ pub fn Inventory.add_catalog(edit self, take catalog: Catalog, take palette: Lis
   @forms.append(take catalog.forms)
 }
 
+// Adds a catalog whose materials already have the city's numbers.
+pub fn Inventory.add_painted(edit self, take catalog: Catalog) {
+  claim @surfaces() == (old self).surfaces() + (old catalog).surfaces()
+  claim (old @forms).is_prefix_of(@forms)
+  claim every id: PartId { @sighting(id) == (old self).sighting(id) }
+
+  palette = List.filled_by(@materials.names.size, i => u32(i))
+  proof plain_palette_changes_nothing(catalog, palette)
+  @add_catalog(catalog, palette)
+}
+
 // Adds the file's next parts, which are from the catalog that was added as number `catalog`.
 pub fn Inventory.add_batches(edit self, catalog: Size, take batches: List<Batch>) {
   for edit batch in batches { batch.first_form = @first_forms[catalog] }
@@ -249,5 +260,12 @@ pub fn Inventory.mesh_of(self, form: Form) -> Mesh {
     mesh.triangles.push(triangle)
   })
 
+  mesh
+}
+
+// A part's mesh, where it stands in the city.
+pub fn Inventory.mesh_at(self, part: Sighting) -> Mesh {
+  var mesh = @mesh_of(@forms[part.form])
+  for edit corner in mesh.corners { corner = geometry.sum(corner, part.low) }
   mesh
 }

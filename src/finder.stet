@@ -10,8 +10,9 @@ import ./standard { Standard }
 import ./surface { Facet, are_same, spot }
 import ./turns { Placement }
 
-// `compared` is how many of the parts had a signature that collided.
-pub data Findings { city: Packed, parts: Size, compared: Size }
+// `compared` is how many of the parts had a signature that collided. If patches were looked for,
+// `lost_to_seams` is how much the shapes' savings overstate the file's.
+pub data Findings { city: Packed, parts: Size, compared: Size, lost_to_seams: Int? = none }
 
 pub fn pack(take inventory: Inventory) -> Findings {
   // The loose parts and the placed shapes have exactly the triangles of the parts that were read.
@@ -41,13 +42,13 @@ pub fn pack(take inventory: Inventory) -> Findings {
 }
 
 // A form has a shape only if its parts' signature collides.
-data Comparison { shapes: List<Mesh>, shape_of_form: List<u32?>, turned_forms: List<Placement> }
+pub data Comparison { shapes: List<Mesh>, shape_of_form: List<u32?>, turned_forms: List<Placement> }
 
 // So many forms are put into the standard orientation at once, before their copies are dropped.
 const forms_at_once = 1024
 
 // The map compares whole shapes, so no collision of hashes can make two different ones a group.
-fn compare_forms(inventory: Inventory) -> Comparison {
+pub fn compare_forms(inventory: Inventory) -> Comparison {
   claim are_shapes(result.shapes, result.shape_of_form, result.turned_forms, inventory.surfaces())
 
   // Any two forms that are copies get the same shape, and a form that recurs gets one too.
@@ -264,20 +265,7 @@ fn loosen(
     }
   }
 
-  first_form = u32(inventory.forms.size)
-  palette = List.filled_by(inventory.materials.names.size, i => u32(i))
-  spec added = relisted.surfaces()
-  proof catalog.plain_palette_changes_nothing(relisted, palette)
-  spec before = loose.facets(inventory.surfaces())
-  inventory.add_catalog(relisted, palette)
-  prove loose.facets(inventory.surfaces()) == before
-  for i, each in sightings {
-    invariant loose.is_laid_out(inventory.forms)
-    invariant loose.facets(inventory.surfaces())
-      == before + catalog.facets_of(sightings[..i], added)
-
-    loose.add(Sighting { ..each, form: first_form + each.form }, inventory)
-  }
+  loose.add_relisted(relisted, sightings, edit inventory)
 }
 
 // Whether one copy with its placements is smaller than all the copies, by the sizes in FORMAT.md.

@@ -2,54 +2,25 @@ import random
 import ./plain { Face }
 import ./plain_finder { add_part }
 import ./plain_packed { decode, encode }
-import ./samples { wedge }
+import ./samples { named_faces, wedge }
 
 fn pack_meshes(meshes: [List<Face>]) -> Findings { samples.findings_of(samples.obj_of(meshes)) }
-
-// The samples name each material by its number.
-fn named_faces(city: plain_packed.Packed, mesh: Mesh) -> List<Face> {
-  plain.faces_of(mesh).map(face => Face {
-    ..face,
-    material: city.materials.names[face.material].to_int() else panic("it's a number"),
-  })
-}
-
-// Sorts the parts into lists of copies, by comparing each with every list so far.
-fn plain_groups(meshes: [List<Face>]) -> List<List<List<Face>>> {
-  var groups = List<List<List<Face>>>()
-  for part in meshes.flat_map(faces => plain.parts_of(faces)) {
-    if edit groups.first_where(group => plain.are_copies(group[0], part)) is some(group) {
-      group.push(part)
-    } else {
-      groups.push([part])
-    }
-  }
-
-  groups
-}
-
-// The bytes that sharing a list of copies saves, from FORMAT.md.
-fn plain_saving(copies: [List<Face>], coordinate_size: Int) -> Int {
-  mesh = plain.mesh_of(copies[0])
-  body = mesh.corners.size * 3 * coordinate_size + mesh.triangles.size * 16
-  copies.size * body - (12 + body + copies.size * (4 + 3 * coordinate_size))
-}
 
 test "exactly the copies that a plain search finds are shared, if that saves bytes" (seed: Int) {
   var rng = random.new(seed)
   meshes = samples.town(edit rng)
   city = decode(samples.file_of(pack_meshes(meshes).city))
-  groups = plain_groups(meshes)
+  groups = plain.groups_of(meshes)
   size = city.frame.width.coordinate_size
 
   expect city.shapes.map(shared => {
     shared.placements.map(each => plain.unordered(named_faces(city, each.place(shared.shape))))
   })
     == groups
-      .filter(copies => plain_saving(copies, size) > 0)
+      .filter(copies => plain.saving(copies, size) > 0)
       .map(copies => copies.map(part => plain.unordered(part)))
   expect plain.unordered(named_faces(city, city.loose))
-    == plain.unordered(groups.filter(copies => plain_saving(copies, size) <= 0).flatten().flatten())
+    == plain.unordered(groups.filter(copies => plain.saving(copies, size) <= 0).flatten().flatten())
 }
 
 test "the saving is how much longer the file is with nothing shared" (seed: Int) {

@@ -1,6 +1,6 @@
 // A city whose repeated shapes are stored once, and how many bytes that takes. See FORMAT.md.
 import crc
-import ./catalog { Form, Inventory, PartId, Sighting }
+import ./catalog { Catalog, Form, Inventory, PartId, Sighting }
 import ./geometry { Bounds, Mesh, Point }
 import ./surface { Facet, spot }
 import ./turns { Placement }
@@ -61,6 +61,12 @@ pub fn Packed.new(
   Packed { frame, inventory, turned_forms, loose, shapes }
 }
 
+// Gives back what `new` took, so that it can be changed without a copy.
+pub fn Packed.take_apart(take self) -> (Inventory, List<Placement>, Loose, List<Shared>) {
+  Packed { inventory, turned_forms, loose, shapes, .. } = take self
+  (inventory, turned_forms, loose, shapes)
+}
+
 // The parts that aren't shared, and how many corners and triangles they have in all.
 pub data Loose { parts: List<LoosePart> = [], corners: u32 = 0, triangles: u32 = 0 }
 
@@ -75,6 +81,32 @@ pub fn Loose.add(edit self, sighting: Sighting, inventory: Inventory) {
   @parts.push(LoosePart { sighting, first_corner: @corners, first_triangle: @triangles })
   @corners += u32(inventory.forms[sighting.form].corners.size)
   @triangles += u32(inventory.forms[sighting.form].triangles.size)
+}
+
+// Adds parts that `relisted` has identified, and gives its forms to the inventory.
+pub fn Loose.add_relisted(
+  edit self,
+  take relisted: Catalog,
+  sightings: [Sighting],
+  edit inventory: Inventory,
+) {
+  spec added = (old relisted).surfaces()
+  proved require @is_laid_out(inventory.forms)
+  claim @is_laid_out(inventory.forms)
+  claim every id: PartId { inventory.sighting(id) == (old inventory).sighting(id) }
+  claim @facets(inventory.surfaces())
+    == (old self).facets((old inventory).surfaces()) + catalog.facets_of(sightings, added)
+
+  first_form = u32(inventory.forms.size)
+  spec before = @facets(inventory.surfaces())
+  inventory.add_painted(relisted)
+  prove @facets(inventory.surfaces()) == before
+  for i, each in sightings {
+    invariant @is_laid_out(inventory.forms)
+    invariant @facets(inventory.surfaces()) == before + catalog.facets_of(sightings[..i], added)
+
+    @add(Sighting { ..each, form: first_form + each.form }, inventory)
+  }
 }
 
 pub inline fn placement_of(part: Sighting, turned_forms: [Placement]) -> Placement {

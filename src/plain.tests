@@ -111,6 +111,31 @@ pub fn are_copies(a: [Face], b: [Face]) -> Bool {
   false
 }
 
+// Sorts the parts into lists of copies, by comparing each with every list so far.
+pub fn groups_of(meshes: [List<Face>]) -> List<List<List<Face>>> {
+  var groups = List<List<List<Face>>>()
+  for part in meshes.flat_map(faces => parts_of(faces)) {
+    if edit groups.first_where(group => are_copies(group[0], part)) is some(group) {
+      group.push(part)
+    } else {
+      groups.push([part])
+    }
+  }
+
+  groups
+}
+
+// The bytes of some faces' corners and triangles, from FORMAT.md.
+pub fn body_size(faces: [Face], coordinate_size: Int) -> Int {
+  positions_of(faces).size * 3 * coordinate_size + faces.size * 16
+}
+
+// The bytes that sharing a list of copies saves.
+pub fn saving(copies: [List<Face>], coordinate_size: Int) -> Int {
+  body = body_size(copies[0], coordinate_size)
+  copies.size * body - (12 + body + copies.size * (4 + 3 * coordinate_size))
+}
+
 fn from_origin(faces: [Face]) -> List<List<Int>> {
   [a, b, c] = faces.flat_map(face => face.corners.list()).min() else return []
   unordered(moved(faces, ([x, y, z]) => [x - a, y - b, z - c]))

@@ -4,6 +4,7 @@ import ./catalog { Inventory }
 import ./finder
 import ./geometry { Materials, Mesh, Point }
 import ./packed
+import ./patch_finder
 import ./plain { Face, Spin }
 import ./plain_packed
 import ./round_trip
@@ -87,6 +88,34 @@ pub fn town(edit rng: random.Rng) -> List<List<Face>> {
   })
 }
 
+// A few meshes, each a chain of copies, mirror images and repainted copies of a few pieces. A piece
+// is joined to those before it by a corner or more. Some meshes are copies of earlier ones.
+pub fn district(edit rng: random.Rng) -> List<List<Face>> {
+  reach = [3, 1 << 33][rng.below(2)]
+  originals = [scribble(edit rng), scribble(edit rng), wedge([1, 2, 1 + rng.below(3)], 3)]
+  var meshes = List<List<Face>>()
+  for _ in 0..1 + rng.below(6) {
+    var faces = List<Face>()
+    for _ in 0..1 + rng.below(5) {
+      original = originals[rng.below(3)]
+      piece = match rng.below(6) {
+        0 => plain.mirrored(original)
+        1 => original.map(face => Face { ..face, material: 2 })
+        else => original
+      }
+
+      turned = disguised(piece, 0, edit rng)
+      joint = rng.choice(plain.positions_of(faces)) else [0, 0, 0]
+      step = geometry.difference(joint, turned[0].corners[0])
+      faces.append(plain.moved(turned, corner => geometry.sum(corner, step)))
+    }
+
+    for _ in 0..1 + rng.below(5) / 4 { meshes.push(disguised(faces, reach, edit rng)) }
+  }
+
+  meshes
+}
+
 // Writes meshes as a soup, in which each triangle has three vertices of its own.
 pub fn obj_of(meshes: [List<Face>]) -> Text {
   var text = ""
@@ -101,9 +130,17 @@ pub fn obj_of(meshes: [List<Face>]) -> Text {
   text
 }
 
+// A packed mesh's faces, in the materials that `obj_of` named by their numbers.
+pub fn named_faces(city: plain_packed.Packed, mesh: Mesh) -> List<Face> {
+  plain.faces_of(mesh).map(face => Face {
+    ..face,
+    material: city.materials.names[face.material].to_int() else panic("it's a number"),
+  })
+}
+
 // What the program finds in an OBJ file.
-pub fn findings_of(obj: [u8]) -> finder.Findings {
-  finder.pack(survey.survey(:memory(copy obj), 300).inventory)
+pub fn findings_of(obj: [u8], by_material: Bool = false) -> finder.Findings {
+  patch_finder.pack(survey.survey(:memory(copy obj), 300).inventory, by_material)
 }
 
 // The file that the program writes.
