@@ -5,11 +5,11 @@ import system
 import ./catalog { Inventory }
 import ./decoder
 import ./encoder
-import ./finder
 import ./obj_checker
 import ./obj_writer
 import ./output
 import ./packed_reader
+import ./patch_finder
 import ./report
 import ./source
 import ./survey
@@ -21,7 +21,8 @@ type Command =
   | list(packed: cli.File)            // print each shared shape, and its placements
 
 data Pack {
-  out: cli.File?,  // write the packed city to FILE
+  out: cli.File?,     // write the packed city to FILE
+  by_material: Bool,  // also find roofs and windows that are joined to walls of another material
 }
 
 data Expand {
@@ -29,7 +30,7 @@ data Expand {
 }
 
 Command is cli.Cli
-Pack is cli.Cli { out as "-o --out FILE" }
+Pack is cli.Cli { out as "-o --out FILE", by_material as "--by-material" }
 Expand is cli.Cli { out as "-o --out FILE" }
 
 fn Command.input(self) -> cli.File {
@@ -68,18 +69,18 @@ fn read_model(model: cli.File) -> Inventory {
   take reading.inventory
 }
 
-fn pack(model: cli.File, out: cli.File?) {
+fn pack(model: cli.File, out: cli.File?, by_material: Bool) {
   // The report is about the city that's written, and the file gets every piece and a checksum.
   claim before output.write(_, count, ending, _) {
     ending == :checksum
-      and last finder.pack returned found
+      and last patch_finder.pack returned found
       and any encoder.plan(planned, _) returned pieces {
         identical(planned, found.city) and count == pieces.size
       }
   }
 
   claim before report.summary(reported) {
-    last finder.pack returned found and identical(reported, found)
+    last patch_finder.pack returned found and identical(reported, found)
   }
 
   // No path is saved to until it's known to be another file than the input.
@@ -89,7 +90,7 @@ fn pack(model: cli.File, out: cli.File?) {
 
   refuse_to_overwrite(model, out)
   is_piped = out is some(file) and io.is_same_file(file.path(), "/dev/stdout")
-  findings = finder.pack(read_model(model))
+  findings = patch_finder.pack(read_model(model), by_material)
   if out is some(file) {
     pieces = encoder.plan(findings.city)
     output.write(file.path(), pieces.size, :checksum, i => encoder.encode(findings.city, pieces[i]))
@@ -130,7 +131,7 @@ fn run(command: Command) {
   if prints_into(input, "/dev/stderr") { fail StderrIsInput {} }
   if prints_into(input, "/dev/stdout") { fail OutputIsInput {} }
   match command {
-    :pack(model, options) => pack(model, options.out)
+    :pack(model, options) => pack(model, options.out, options.by_material)
     :expand(file, options) => expand(file, options.out)
     :list(file) => list(file)
   }

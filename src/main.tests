@@ -3,6 +3,7 @@ import server/scenarios {
   CommandResult, check_all_or_nothing, check_concurrent, read_file, read_file_bytes, run_command,
   write_file,
 }
+import ./joined_models
 
 // A pane, a copy that's turned, and one in another material.
 const panes = """
@@ -52,10 +53,69 @@ test "pack reports the memory saved, and writes a file of that size" with scenar
   })
 }
 
+test "roofs that are joined to their walls are found only with --by-material" with scenarios {
+  without = """
+    triangles                         42
+    connected parts                    3
+    parts compared fully               0
+    shared shapes                      0
+    placements                         0
+    bytes with no sharing          1,099
+    bytes packed                   1,099
+    bytes saved                        0 (0.0%)
+
+    """
+  stdout = """
+    triangles                         42
+    connected parts                    3
+    parts compared fully               0
+    shared shapes                      1
+    placements                         3
+    bytes with no sharing          1,099
+    bytes packed                     967
+    bytes saved                      132 (12.0%)
+    patches shared                     3
+    bytes lost to seams              144
+
+    """
+  with_tool(() => {
+    write_file("city.obj", joined_models.houses)
+    expect run_command("pack city.obj") == CommandResult { stdout: without }
+    expect run_command("pack city.obj --by-material --out city.parts") == CommandResult { stdout }
+    expect read_file_bytes("city.parts")?.size == 967
+    expect run_command("list city.parts").stdout.contains("in tile, saves {132 + 144} bytes")
+    expect run_command("list city.parts --by-material").exit_code == 2
+    expect run_command("expand city.parts --by-material").exit_code == 2
+  })
+}
+
+// The report's rows, without their labels.
+fn figures(summary: Str) -> Text { summary.lines().map(row => row[21..].trim()).join(" ") }
+
+test "--by-material shares the patches that are worth it" with scenarios {
+  (model, expected) = each(
+    (joined_models.facade, "108 1 0 2 12 2,546 1,818 728 (28.5%) 12 576"),
+    (joined_models.tied_panes, "12 4 0 1 2 537 525 12 (2.2%) 2 24"),
+    (joined_models.twin_houses, "54 5 4 2 5 1,435 907 528 (36.7%) 1 48"),
+    (joined_models.wedges, "20 4 0 1 2 681 637 44 (6.4%) 2 24"),
+    (joined_models.small_panes, "7 4 2 1 3 348 328 20 (5.7%) 1 24"),
+    (joined_models.far_panes, "7 4 2 1 3 516 484 32 (6.2%) 1 48"),
+    (panes, "3 3 3 1 2 232 224 8 (3.4%) 0 0"),
+    ("", "0 0 0 0 0 56 56 0 (0.0%) 0 0"),
+  )
+  with_tool(() => {
+    write_file("city.obj", model)
+    result = run_command("pack city.obj --by-material")
+    expect result.exit_code == 0 and result.stderr == "" and figures(result.stdout) == expected
+  })
+}
+
 test "a bad model is refused, and the old output stays" with scenarios {
   with_tool(() => {
     write_file("bad.obj", "v 0 0 0\nv 1.5 0 0")
     expect run_command("pack bad.obj -o old.parts")
+      == refusal(1, "line 2: a vertex needs exactly three whole numbers")
+    expect run_command("pack bad.obj --by-material -o old.parts")
       == refusal(1, "line 2: a vertex needs exactly three whole numbers")
     expect run_command("pack x -o old.parts") == refusal(2, "\"x\": no such file or folder")
     expect read_file("old.parts") == "old"
@@ -105,6 +165,7 @@ test "a last line with no line break is refused, and nothing is saved" with scen
     ("{twelve_vertices}f 1 2 3\nf 10 11 1", "line 14: {cut_off}"),
     ("f 1 2 3\r\nv 0 0 0\r\nv 4 0 0\r\nv 0 3 0\r", "line 4: {cut_off}"),
     ("{four_vertices}f 1 2 3\nf 2 4", "line 6: a face needs three vertex numbers"),
+    ("{four_vertices}s of", "line 5: s takes only on, off or a group's number"),
   )
   with_tool(() => {
     write_file("city.obj", model)

@@ -11,11 +11,12 @@ pub fn summary(findings: Findings) -> Text {
   triangles = Int(city.loose.triangles)
     + city.shapes.sum(shared => shared.shape.triangles.size * shared.placement_count())
   placements = city.shapes.sum(shared => shared.placement_count())
-  unshared = city.file_size() + city.saving()
+  saved = city.saving() - (findings.lost_to_seams else 0)
+  unshared = city.file_size() + saved
 
   // This rounds down, so that it never says more was saved than really was.
-  permille = city.saving() * 1000 / unshared
-  [
+  permille = saved * 1000 / unshared
+  var rows: List<Text> = [
     row("triangles", triangles),
     row("connected parts", findings.parts),
     row("parts compared fully", findings.compared),
@@ -23,8 +24,14 @@ pub fn summary(findings: Findings) -> Text {
     row("placements", placements),
     row("bytes with no sharing", unshared),
     row("bytes packed", city.file_size()),
-    row("bytes saved", city.saving()) + " ({permille / 10}.{permille % 10}%)\n",
-  ].join("\n")
+    row("bytes saved", saved) + " ({permille / 10}.{permille % 10}%)",
+  ]
+  if findings.lost_to_seams is some(lost) {
+    rows.push(row("patches shared", city.shapes.sum(shared => shared.patches.size)))
+    rows.push(row("bytes lost to seams", lost))
+  }
+
+  rows.join("\n") + "\n"
 }
 
 fn row(label: Str, number: Int) -> Text {

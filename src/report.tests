@@ -24,3 +24,31 @@ test "the list is the plain one, wherever it's cut into pieces" (seed: Int) {
   list = list_shapes(city, 1 + rng.below(6))
   expect List.filled_by(list.piece_count(), i => list.piece(city, i)).flatten() == expected
 }
+
+test "sharing patches leaves four rows alone, and the others describe the file" (seed: Int) {
+  var rng = random.new(seed)
+  obj = samples.obj_of(samples.district(edit rng))
+  found = samples.findings_of(obj, true)
+  (before, after) = (rows_of(summary(samples.findings_of(obj))), rows_of(summary(found)))
+  for label in ["triangles", "connected parts", "parts compared fully", "bytes with no sharing"] {
+    expect after.get(label) == before.get(label)
+  }
+
+  file = samples.file_of(found.city)
+  city = packed_reader.open(:memory(copy file))
+  shapes = city.tail.shapes
+  placements = shapes.sum(shape => shape.copies)
+  listed_savings = shapes.sum(shape => city.header.frame.width.saving(shape.mesh, shape.copies))
+  saved = (before.get("bytes with no sharing") else panic("it's a row")) - file.size
+  expect after.get("shared shapes") == shapes.size and after.get("placements") == placements
+  expect after.get("bytes packed") == file.size and after.get("bytes saved") == saved
+  expect after.get("patches shared") == before.get("placements").map(whole => placements - whole)
+  expect after.get("bytes lost to seams") == listed_savings - saved
+}
+
+fn rows_of(report: Str) -> Map<Text, Int> {
+  Map.of(report.lines(), line => {
+    number = line[21..36].trim().replace(",", "").to_int() else panic("it's a number")
+    (copy line[..21].trim(), number)
+  })
+}

@@ -3,19 +3,23 @@
 import crc
 import ./catalog { Inventory }
 import ./encoder
-import ./finder
 import ./format
 import ./geometry { Materials, Mesh }
 import ./obj_text { Line }
 import ./obj_writer
 import ./packed { Packed }
 import ./packed_reader
+import ./patch_finder
 import ./surface
 
 pub data Expanded { text: List<u8>, lines: ProofOnly<List<Line>> }
 
 // Packing and expanding gives exactly the original triangles, wherever the work is cut into pieces.
-pub fn pack_and_expand(take inventory: Inventory, piece_size: Size) -> Expanded {
+pub fn pack_and_expand(
+  take inventory: Inventory,
+  piece_size: Size,
+  by_material: Bool = false,
+) -> Expanded {
   spec materials = (old inventory).materials
   claim if succeeds
       and format.has_plain_names(materials)
@@ -24,7 +28,7 @@ pub fn pack_and_expand(take inventory: Inventory, piece_size: Size) -> Expanded 
       and surface.are_same(obj_text.facets_in(result.lines), (old inventory).facets())
   }
 
-  found = finder.pack(inventory).city
+  found = patch_finder.pack(inventory, by_material).city
   bytes = file_of(found, piece_size)
   city = packed_reader.open(:memory(copy bytes), piece_size)
   meshes = city.loose.map(stretch => city.read(stretch))

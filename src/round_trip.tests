@@ -12,10 +12,10 @@ fn inventory_of(text: [u8], edit rng: random.Rng) -> Inventory {
 }
 
 fn any_model(edit rng: random.Rng) -> List<u8> {
-  if rng.below(2) == 0 {
-    samples.jumble(edit rng)
-  } else {
-    samples.obj_of(samples.town(edit rng)).into_bytes()
+  match rng.below(3) {
+    0 => samples.jumble(edit rng)
+    1 => samples.obj_of(samples.town(edit rng)).into_bytes()
+    else => samples.obj_of(samples.district(edit rng)).into_bytes()
   }
 }
 
@@ -35,7 +35,10 @@ test "any model's packed file is accepted, and gives back its triangles and mate
   var rng = random.new(seed)
   text = any_model(edit rng)
   inventory = inventory_of(text, edit rng)
-  expect plain_content(pack_and_expand(inventory, 1 + rng.below(60)).text) == plain_content(text)
+  for by_material in [false, true] {
+    expanded = pack_and_expand(inventory, 1 + rng.below(60), by_material)
+    expect plain_content(expanded.text) == plain_content(text)
+  }
 }
 
 test "any model's inventory is as the proofs suppose" (seed: Int) {
