@@ -265,6 +265,8 @@ pub fn Inventory.mesh_of(self, form: Form) -> Mesh {
 
 // A part's mesh, where it stands in the city.
 pub fn Inventory.mesh_at(self, part: Sighting) -> Mesh {
+  claim surface.of_mesh(result) == part.facets(@surfaces())
+
   var mesh = @mesh_of(@forms[part.form])
   for edit corner in mesh.corners { corner = geometry.sum(corner, part.low) }
   mesh

@@ -170,8 +170,9 @@ fn group_copies(
   }
 
   for number, shape in take shapes {
-    invariant groups.size == number
-      and every i, group in groups { group.shape == (old shapes)[i] and group.copies.is_empty() }
+    invariant groups.size == number and every i, group in groups {
+      group.shape == (old shapes)[i] and group.placement_count() == 0
+    }
 
     var copies = List<PartId>()
     copies.reserve_exact(counts[number])
@@ -240,6 +241,7 @@ fn loosen(
   edit loose: Loose,
 ) {
   proved require loose.is_laid_out(inventory.forms)
+  proved require every group in groups { group.patches.is_empty() }
   claim loose.is_laid_out(inventory.forms)
   claim every id: PartId { inventory.sighting(id) == (old inventory).sighting(id) }
   claim loose.facets(inventory.surfaces())

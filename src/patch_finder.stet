@@ -1,54 +1,66 @@
 // Finds the patches that repeat among the parts that aren't shared whole, and shares those that are
 // worth it.
+part proofs/patch_finder
+
 import ./catalog { Catalog, Inventory, Sighting }
 import ./finder { Comparison, Findings }
 import ./geometry { Mesh }
-import ./packed { Loose, Packed, Shared, Width }
+import ./packed { Loose, LoosePart, Packed, Shared, Width }
 import ./patches { Extractor, Patch }
+import ./surface { Facet, are_same }
+import ./turns { Placement }
 
 // Shares whole parts, and then patches if `by_material`.
 pub fn pack(take inventory: Inventory, by_material: Bool) -> Findings {
+  // What's loose and the placed shapes have exactly the triangles of the parts that were read.
+  claim are_same(result.city.facets(), (old inventory).facets())
+  claim result.city.inventory.materials == (old inventory).materials
+
   whole = finder.pack(inventory)
   if not by_material { return whole }
   unshared_size = whole.city.file_size() + whole.city.saving()
   city = share_patches(take whole.city)
-  Findings {
-    city,
-    parts: whole.parts,
-    compared: whole.compared,
-    lost_to_seams: city.file_size() + city.saving() - unshared_size,
-  }
+  lost_to_seams = city.file_size() + city.saving() - unshared_size
+  Findings { city, parts: whole.parts, compared: whole.compared, lost_to_seams }
 }
 
 // A patch, with its form and its position.
 data Seen { patch: Patch, sighting: Sighting }
 
 fn share_patches(take city: Packed) -> Packed {
+  claim are_same(result.facets(), (old city).facets())
+  claim result.inventory.materials == (old city).inventory.materials
+
   frame = city.frame
   (divided, patch_forms) = divide_parts(city)
   comparison = finder.compare_forms(patch_forms)
   var (inventory, turned_forms, loose, shapes) = city.take_apart()
   homes = choose_shapes(divided, comparison, frame.width, edit shapes)
   choice = Choice { comparison, homes, width: frame.width }
-  left = take_out(loose, divided, choice, edit inventory, edit shapes)
+  proof unplaced_shapes_add_nothing((old city).shapes, shapes, turned_forms, inventory)
+  spec chosen = shapes
+  left = take_out(
+    loose,
+    divided,
+    choice,
+    edit inventory,
+    edit shapes,
+    proof_only(patch_forms.surfaces()),
+  )
+  proof only_patches_were_added(chosen, shapes, turned_forms, (old city).inventory, inventory)
   Packed(frame, inventory, turned_forms, left, shapes)
 }
 
 // Returns each loose part's patches, and an inventory of their forms.
 fn divide_parts(city: Packed) -> (List<List<Seen>>, Inventory) {
+  claim are_divided(city.loose.parts, city.inventory, result.0, result.1.surfaces())
+
   Packed { inventory, loose, shapes, .. } = city
   var seen = Catalog(), extractor = Extractor(), divided = List<List<Seen>>()
-  for part in loose.parts {
-    mesh = inventory.mesh_at(part.sighting)
-    var found = List<Seen>()
-    for patch in take patches.divide(mesh) {
-      piece = extractor.extract(mesh, patch.triangles)
-      sighting = seen.identify(piece.corners, piece.triangles)
-      seen.record(sighting)
-      found.push(Seen { patch, sighting })
-    }
+  for i, part in loose.parts {
+    invariant are_divided(loose.parts[..i], inventory, divided, seen.surfaces())
 
-    divided.push(found)
+    divided.push(record_patches(inventory.mesh_at(part.sighting), edit extractor, edit seen))
   }
 
   // The shared shapes get forms of their own, so that even a lone copy's signature collides.
@@ -60,6 +72,27 @@ fn divide_parts(city: Packed) -> (List<List<Seen>>, Inventory) {
   forms.add_painted(seen)
   forms.add_painted(known)
   (divided, forms)
+}
+
+fn record_patches(part: Mesh, edit extractor: Extractor, edit seen: Catalog) -> List<Seen> {
+  claim is_divided(surface.of_mesh(part), result, seen.surfaces())
+  claim (old seen).surfaces().is_prefix_of(seen.surfaces())
+
+  all = patches.divide(part)
+  spec listed = all
+  var found = List<Seen>()
+  for i, patch in take all {
+    invariant patches_in(found) == listed[..i]
+      and (old seen).surfaces().is_prefix_of(seen.surfaces())
+    invariant every each in found { each.is_in(surface.of_mesh(part), seen.surfaces()) }
+
+    mesh = extractor.extract(part, patch.triangles)
+    sighting = seen.identify(mesh.corners, mesh.triangles)
+    seen.record(sighting)
+    found.push(Seen { patch, sighting })
+  }
+
+  found
 }
 
 // The least that the file shrinks by when a patch becomes a placement.
@@ -82,6 +115,8 @@ fn choose_shapes(
   width: Width,
   edit shapes: List<Shared>,
 ) -> List<Size?> {
+  claim are_homes(result, comparison.shapes, shapes) and has_only_unplaced_after(old shapes, shapes)
+
   var worths = List.filled(comparison.shapes.size, 0)
   for part in divided {
     for seen in part {
@@ -92,8 +127,16 @@ fn choose_shapes(
   }
 
   var known = Map<Mesh, Size>(), homes = List<Size?>()
-  for index, shared in shapes { known[shared.shape] = index }
+  for index, shared in shapes {
+    invariant every shape, at in known { shapes.get(at)?.shape == shape }
+
+    known[shared.shape] = index
+  }
+
   for group, shape in comparison.shapes {
+    invariant homes.size == group and are_homes(homes, comparison.shapes, shapes)
+    invariant has_only_unplaced_after(old shapes, shapes)
+
     if known.get(shape) is some(index) {
       homes.push(index)
     } else if worths[group] > width.shared_size(shape, 0) {
@@ -111,40 +154,101 @@ data Choice { comparison: Comparison, homes: List<Size?>, width: Width }
 
 fn Choice.home_of(self, seen: Seen) -> Size? { @homes[try group_of(seen, @comparison, @width)] }
 
-// Makes each patch that's shared a placement, and returns what's still loose.
+// Takes the patches that are shared out of their parts, and returns what's still loose.
 fn take_out(
   loose: Loose,
   divided: [List<Seen>],
   choice: Choice,
   edit inventory: Inventory,
   edit shapes: List<Shared>,
+  surfaces: ProofOnly<List<List<Facet>>>,
 ) -> Loose {
+  proved require are_divided(loose.parts, inventory, divided, surfaces)
+  proved require choice.is_right(shapes, surfaces)
+  claim result.is_laid_out(inventory.forms) and have_same_copies(shapes, old shapes)
+  claim inventory.materials == (old inventory).materials
+  claim every id: catalog.PartId { inventory.sighting(id) == (old inventory).sighting(id) }
+  claim are_same(
+    result.facets(inventory.surfaces()) + placed_patches(shapes),
+    loose.facets((old inventory).surfaces()) + placed_patches(old shapes),
+  )
+
   var left = Loose {}, extractor = Extractor(), relisted = Catalog(), remains = List<Sighting>()
   for i, part in loose.parts {
+    invariant left.is_laid_out(inventory.forms) and have_same_copies(shapes, old shapes)
+    invariant every each in remains { each.form < relisted.surfaces().size }
+    invariant are_same(
+      left.facets(inventory.surfaces())
+        + catalog.facets_of(remains, relisted.surfaces())
+        + placed_patches(shapes),
+      loose.parts[..i].flat_map(each => each.sighting.facets(inventory.surfaces()))
+        + placed_patches(old shapes),
+    )
+
     if divided[i].all(seen => choice.home_of(seen) is none) {
       left.add(part.sighting, inventory)
       continue
     }
 
-    var kept = List<u32>()
-    for seen in divided[i] {
-      if choice.home_of(seen) is some(home) {
-        shapes[home].patches.push(
-          packed.placement_of(seen.sighting, choice.comparison.turned_forms)
-        )
-      } else {
-        kept.extend(seen.patch.triangles)
-      }
-    }
-
+    kept = place_patches(
+      divided[i],
+      choice,
+      edit shapes,
+      proof_only(part.sighting.facets(inventory.surfaces())),
+      surfaces,
+    )
     if not kept.is_empty() {
-      relisted.identify_into(
-        extractor.extract(inventory.mesh_at(part.sighting), kept),
-        edit remains,
-      )
+      mesh = extractor.extract(inventory.mesh_at(part.sighting), kept)
+      relisted.identify_into(mesh, edit remains)
     }
   }
 
   left.add_relisted(relisted, remains, edit inventory)
   left
+}
+
+// Makes each of a part's patches that's shared a placement. Returns the others' triangles.
+fn place_patches(
+  found: [Seen],
+  choice: Choice,
+  edit shapes: List<Shared>,
+  part: ProofOnly<List<Facet>>,
+  surfaces: ProofOnly<List<List<Facet>>>,
+) -> List<u32> {
+  proved require is_divided(part, found, surfaces) and choice.is_right(shapes, surfaces)
+  claim have_same_copies(shapes, old shapes)
+  claim are_same(
+    placed_patches(shapes) + surface.picked(part, result),
+    placed_patches(old shapes) + part,
+  )
+
+  var kept = List<u32>()
+  for i, seen in found {
+    invariant have_same_copies(shapes, old shapes)
+    invariant are_same(
+      placed_patches(shapes) + surface.picked(part, kept),
+      placed_patches(old shapes) + patches.facets_of(patches_in(found)[..i], part),
+    )
+
+    if choice.home_of(seen) is some(home) {
+      placement = packed.placement_of(seen.sighting, choice.comparison.turned_forms)
+      spec before = shapes
+      shapes[home].patches.push(placement)
+      proof one_more_patch(before, shapes, home, placement)
+      proof finder.placing_restores_a_part(
+        seen.sighting,
+        shapes[home].shape,
+        choice.comparison.turned_forms,
+        surfaces,
+      )
+      prove are_same(
+        placement.facets(shapes[home].shape),
+        surface.picked(part, seen.patch.triangles),
+      )
+    } else {
+      kept.extend(seen.patch.triangles)
+    }
+  }
+
+  kept
 }

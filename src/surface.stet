@@ -49,6 +49,12 @@ pub spec fn facet_of(corners: [Spot], triangle: Triangle) -> Facet {
   }
 }
 
+// The facets at some indexes of a list.
+pub spec fn picked(facets: [Facet], indexes: [u32]) -> List<Facet> {
+  origin = Spot { x: 0, y: 0, z: 0 }
+  indexes.map(i => facets.get(i) else Facet { a: origin, b: origin, c: origin, material: 0 })
+}
+
 // Whether every corner that the triangles name exists.
 pub spec fn has_corners(count: Int, triangles: [Triangle]) -> Bool {
   every each in triangles {

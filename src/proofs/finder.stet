@@ -1,7 +1,7 @@
 part of finder
 
 // Whether the form's placement makes it from this shape.
-spec fn has_shape(
+pub spec fn has_shape(
   form: Int,
   shape: Mesh,
   turned_forms: [Placement],
@@ -14,7 +14,7 @@ spec fn has_shape(
     and are_same(placement.facets(shape), facets)
 }
 
-spec fn are_shapes(
+pub spec fn are_shapes(
   shapes: [Mesh],
   shape_of_form: [u32?],
   turned_forms: [Placement],
@@ -33,14 +33,14 @@ spec fn is_grouped_by(
   shape_of_form: [u32?],
   inventory: Inventory,
 ) -> Bool {
-  every id in group.copies {
+  group.patches.is_empty() and every id in group.copies {
     shape_of_form.get(inventory.sighting(id).form) is some(some(number))
       and shapes.get(number) == group.shape
   }
 }
 
 spec fn are_copies(group: Shared, turned_forms: [Placement], inventory: Inventory) -> Bool {
-  every id in group.copies {
+  group.patches.is_empty() and every id in group.copies {
     has_shape(inventory.sighting(id).form, group.shape, turned_forms, inventory.surfaces())
   }
 }
@@ -71,7 +71,7 @@ proof fn one_more_copy(
   surface.one_piece_grows(before, after, number, added, group => originals(group, inventory))
 }
 
-proof fn placing_restores_a_part(
+pub proof fn placing_restores_a_part(
   part: Sighting,
   shape: Mesh,
   turned_forms: [Placement],

@@ -148,10 +148,16 @@ proof fn content_has_the_facets(city: Packed) {
     shape_of(shared, city).facets() == shared.facets(turned_forms, inventory)
   } by {
     flat_map_same(
-      shape_of(shared, city).placements,
+      shape_of(shared, city).placements[..shared.copies.size],
       each => surface.placed(surface.of_mesh(shared.shape), each.turn, each.offset),
       shared.copies,
       id => packed.copy_facets(shared.shape, inventory.sighting(id), turned_forms),
+    )
+    flat_map_same(
+      shape_of(shared, city).placements[shared.copies.size..],
+      each => surface.placed(surface.of_mesh(shared.shape), each.turn, each.offset),
+      shared.patches,
+      placement => placement.facets(shared.shape),
     )
   }
 
