@@ -60,6 +60,8 @@ pub simd fn Catalog.identify(edit self, corners: [Point], triangles: [Triangle])
   claim result.facets(@surfaces()) == surface.of(surface.spots(corners), triangles)
   claim result.form < @surfaces().size and (old self).surfaces().is_prefix_of(@surfaces())
   claim @parts() == (old self).parts() and surface.has_corners(corners.size, triangles)
+  claim @corner_counts().get(result.form) == corners.size
+    and (old self).corner_counts().is_prefix_of(@corner_counts())
 
   low = geometry.bounds_of(corners).low
   corner_rows = rows.filled_by(corners.size, i => geometry.difference(corners[i], low))
@@ -119,6 +121,8 @@ pub inline fn Catalog.identify_into(edit self, part: Mesh, edit found: List<Sigh
     == facets_of(old found, (old self).surfaces()) + surface.of_mesh(part)
   claim (old self).surfaces().is_prefix_of(@surfaces()) and @facets() == (old self).facets()
   claim surface.has_corners(part.corners.size, part.triangles)
+  claim corners_of(found, @corner_counts())
+    == corners_of(old found, (old self).corner_counts()) + part.corners.size
 
   found.push(@identify(part.corners, part.triangles))
   proof new_forms_change_no_part(old found, (old self).surfaces(), @surfaces())
@@ -191,6 +195,7 @@ pub fn Inventory.new(take materials: Materials) -> Inventory { Inventory { mater
 
 pub fn Inventory.add_catalog(edit self, take catalog: Catalog, take palette: List<u32>) {
   claim @surfaces() == (old self).surfaces() + (old catalog).painted_surfaces(old palette)
+  claim corner_counts(@forms) == corner_counts(old @forms) + (old catalog).corner_counts()
   claim (old @forms).is_prefix_of(@forms)
   claim every id: PartId { @sighting(id) == (old self).sighting(id) }
 
@@ -204,6 +209,7 @@ pub fn Inventory.add_catalog(edit self, take catalog: Catalog, take palette: Lis
 // Adds a catalog whose materials already have the city's numbers.
 pub fn Inventory.add_painted(edit self, take catalog: Catalog) {
   claim @surfaces() == (old self).surfaces() + (old catalog).surfaces()
+  claim corner_counts(@forms) == corner_counts(old @forms) + (old catalog).corner_counts()
   claim (old @forms).is_prefix_of(@forms)
   claim every id: PartId { @sighting(id) == (old self).sighting(id) }
 
@@ -266,6 +272,9 @@ pub fn Inventory.mesh_of(self, form: Form) -> Mesh {
 // A part's mesh, where it stands in the city.
 pub fn Inventory.mesh_at(self, part: Sighting) -> Mesh {
   claim surface.of_mesh(result) == part.facets(@surfaces())
+  claim @forms.get(part.form) is some(form)
+    and result.corners.size == form.corners.size
+    and result.triangles == @listed(form)
 
   var mesh = @mesh_of(@forms[part.form])
   for edit corner in mesh.corners { corner = geometry.sum(corner, part.low) }

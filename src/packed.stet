@@ -91,11 +91,14 @@ pub fn Loose.add_relisted(
   edit inventory: Inventory,
 ) {
   spec added = (old relisted).surfaces()
+  spec counts = (old relisted).corner_counts()
   proved require @is_laid_out(inventory.forms)
   claim @is_laid_out(inventory.forms)
   claim every id: PartId { inventory.sighting(id) == (old inventory).sighting(id) }
   claim @facets(inventory.surfaces())
     == (old self).facets((old inventory).surfaces()) + catalog.facets_of(sightings, added)
+  claim @corners == old @corners + catalog.corners_of(sightings, counts)
+  claim @triangles == old @triangles + catalog.facets_of(sightings, added).size
 
   first_form = u32(inventory.forms.size)
   spec before = @facets(inventory.surfaces())
@@ -104,6 +107,8 @@ pub fn Loose.add_relisted(
   for i, each in sightings {
     invariant @is_laid_out(inventory.forms)
     invariant @facets(inventory.surfaces()) == before + catalog.facets_of(sightings[..i], added)
+    invariant @corners == old @corners + catalog.corners_of(sightings[..i], counts)
+    invariant @triangles == old @triangles + catalog.facets_of(sightings[..i], added).size
 
     @add(Sighting { ..each, form: first_form + each.form }, inventory)
   }

@@ -16,12 +16,20 @@ pub fn pack(take inventory: Inventory, by_material: Bool) -> Findings {
   claim are_same(result.city.facets(), (old inventory).facets())
   claim result.city.inventory.materials == (old inventory).materials
 
-  whole = finder.pack(inventory)
-  if not by_material { return whole }
-  unshared_size = whole.city.file_size() + whole.city.saving()
-  city = share_patches(take whole.city)
+  // The option never makes the file larger, and the report's saving is still measured from the file
+  // that has every part whole.
+  claim last finder.pack returned whole
+    and packed.size_in_format(result.city) <= packed.size_in_format(whole.city)
+    and packed.size_unshared(result.city) - (result.lost_to_seams else 0)
+      == packed.size_unshared(whole.city)
+    and (by_material or identical(result, whole))
+
+  found = finder.pack(inventory)
+  if not by_material { return found }
+  unshared_size = found.city.file_size() + found.city.saving()
+  city = share_patches(take found.city)
   lost_to_seams = city.file_size() + city.saving() - unshared_size
-  Findings { city, parts: whole.parts, compared: whole.compared, lost_to_seams }
+  Findings { city, parts: found.parts, compared: found.compared, lost_to_seams }
 }
 
 // A patch, with its form and its position.
@@ -30,6 +38,12 @@ data Seen { patch: Patch, sighting: Sighting }
 fn share_patches(take city: Packed) -> Packed {
   claim are_same(result.facets(), (old city).facets())
   claim result.inventory.materials == (old city).inventory.materials
+  claim packed.size_in_format(result) <= packed.size_in_format(old city)
+
+  // The parts that were shared whole still are.
+  claim every i, shared in (old city).shapes {
+    result.shapes.get(i) is some(now) and now.shape == shared.shape and now.copies == shared.copies
+  }
 
   frame = city.frame
   (divided, patch_forms) = divide_parts(city)
@@ -76,6 +90,7 @@ fn divide_parts(city: Packed) -> (List<List<Seen>>, Inventory) {
 
 fn record_patches(part: Mesh, edit extractor: Extractor, edit seen: Catalog) -> List<Seen> {
   claim is_divided(surface.of_mesh(part), result, seen.surfaces())
+  claim patches.are_counted(patches_in(result), part.corners.size, part.triangles)
   claim (old seen).surfaces().is_prefix_of(seen.surfaces())
 
   all = patches.divide(part)
@@ -115,20 +130,24 @@ fn choose_shapes(
   width: Width,
   edit shapes: List<Shared>,
 ) -> List<Size?> {
+  spec all = divided.flat_map(found => found)
   claim are_homes(result, comparison.shapes, shapes) and has_only_unplaced_after(old shapes, shapes)
 
-  var worths = List.filled(comparison.shapes.size, 0)
-  for part in divided {
-    for seen in part {
-      if group_of(seen, comparison, width) is some(group) {
-        worths[group] += worth(seen.patch, width)
-      }
-    }
+  // A group is shared exactly if its shape is already, or it's worth more than its shape costs.
+  claim result.size == comparison.shapes.size and every group, shape in comparison.shapes {
+    (result[group] is not none)
+      == ((old shapes).any(shared => shared.shape == shape)
+        or worth_of_group(group, all, comparison, width) > 12 + packed.mesh_size(shape, width))
   }
 
+  claim packed.shapes_size(shapes, width)
+    <= packed.shapes_size(old shapes, width) + worth_taken(all, comparison, result, width)
+
+  worths = add_up_worths(divided, comparison, width)
   var known = Map<Mesh, Size>(), homes = List<Size?>()
   for index, shared in shapes {
     invariant every shape, at in known { shapes.get(at)?.shape == shape }
+    invariant every each in shapes[..index] { known.has(each.shape) }
 
     known[shared.shape] = index
   }
@@ -136,6 +155,14 @@ fn choose_shapes(
   for group, shape in comparison.shapes {
     invariant homes.size == group and are_homes(homes, comparison.shapes, shapes)
     invariant has_only_unplaced_after(old shapes, shapes)
+    invariant every i, home in homes {
+      (home is not none)
+        == (known.has(comparison.shapes[i])
+          or worths[i] > 12 + packed.mesh_size(comparison.shapes[i], width))
+    }
+
+    invariant packed.shapes_size(shapes, width)
+      <= packed.shapes_size(old shapes, width) + worth_taken(all, comparison, homes, width)
 
     if known.get(shape) is some(index) {
       homes.push(index)
@@ -145,9 +172,33 @@ fn choose_shapes(
     } else {
       homes.push(none)
     }
+
+    proof one_more_home(all, comparison, homes, width)
   }
 
   homes
+}
+
+// Returns each group's total worth.
+fn add_up_worths(divided: [List<Seen>], comparison: Comparison, width: Width) -> List<Int> {
+  claim are_worths(result, divided.flat_map(found => found), comparison, width)
+
+  var worths = List.filled(comparison.shapes.size, 0)
+  for i, part in divided {
+    spec earlier = divided[..i].flat_map(found => found)
+
+    invariant are_worths(worths, earlier, comparison, width)
+
+    for j, seen in part {
+      invariant are_worths(worths, earlier + part[..j], comparison, width)
+
+      if group_of(seen, comparison, width) is some(group) {
+        worths[group] += worth(seen.patch, width)
+      }
+    }
+  }
+
+  worths
 }
 
 data Choice { comparison: Comparison, homes: List<Size?>, width: Width }
@@ -163,6 +214,8 @@ fn take_out(
   edit shapes: List<Shared>,
   surfaces: ProofOnly<List<List<Facet>>>,
 ) -> Loose {
+  spec width = choice.width
+  proved require loose.is_laid_out(inventory.forms)
   proved require are_divided(loose.parts, inventory, divided, surfaces)
   proved require choice.is_right(shapes, surfaces)
   claim result.is_laid_out(inventory.forms) and have_same_copies(shapes, old shapes)
@@ -173,38 +226,80 @@ fn take_out(
     loose.facets((old inventory).surfaces()) + placed_patches(old shapes),
   )
 
-  var left = Loose {}, extractor = Extractor(), relisted = Catalog(), remains = List<Sighting>()
+  // The file shrinks by at least the worth of the patches that are taken out.
+  claim packed.items_size(result.corners, result.triangles, width)
+      + packed.shapes_size(shapes, width)
+      + choice.worth_taken(divided.flat_map(found => found))
+    <= packed.items_size(loose.corners, loose.triangles, width)
+      + packed.shapes_size(old shapes, width)
+
+  var left = Left {}
   for i, part in loose.parts {
-    invariant left.is_laid_out(inventory.forms) and have_same_copies(shapes, old shapes)
-    invariant every each in remains { each.form < relisted.surfaces().size }
+    invariant left.is_sound(inventory) and have_same_copies(shapes, old shapes)
     invariant are_same(
-      left.facets(inventory.surfaces())
-        + catalog.facets_of(remains, relisted.surfaces())
-        + placed_patches(shapes),
+      left.facets(inventory) + placed_patches(shapes),
       loose.parts[..i].flat_map(each => each.sighting.facets(inventory.surfaces()))
         + placed_patches(old shapes),
     )
+    invariant left.size(width)
+        + packed.shapes_size(shapes, width)
+        + choice.worth_taken(divided[..i].flat_map(found => found))
+      <= packed.items_size(loose.corners_before(i), loose.triangles_before(i), width)
+        + packed.shapes_size(old shapes, width)
 
-    if divided[i].all(seen => choice.home_of(seen) is none) {
-      left.add(part.sighting, inventory)
-      continue
-    }
-
-    kept = place_patches(
-      divided[i],
-      choice,
-      edit shapes,
-      proof_only(part.sighting.facets(inventory.surfaces())),
-      surfaces,
-    )
-    if not kept.is_empty() {
-      mesh = extractor.extract(inventory.mesh_at(part.sighting), kept)
-      relisted.identify_into(mesh, edit remains)
-    }
+    prove choice.worth_taken(divided[..i + 1].flat_map(found => found))
+      == choice.worth_taken(divided[..i].flat_map(found => found)) + choice.worth_taken(divided[i])
+    left.add(part.sighting, divided[i], choice, inventory, edit shapes, surfaces)
   }
 
-  left.add_relisted(relisted, remains, edit inventory)
-  left
+  left.whole.add_relisted(take left.relisted, left.remains, edit inventory)
+  take left.whole
+}
+
+// The parts that have lost no patch, and the remains of those that have.
+data Left {
+  whole: Loose = Loose {},
+  remains: List<Sighting> = [],
+  relisted: Catalog = Catalog(),
+  extractor: Extractor = Extractor(),
+}
+
+// Adds what's left of a part once its shared patches have gone to `shapes`.
+fn Left.add(
+  edit self,
+  part: Sighting,
+  found: [Seen],
+  choice: Choice,
+  inventory: Inventory,
+  edit shapes: List<Shared>,
+  surfaces: ProofOnly<List<List<Facet>>>,
+) {
+  spec facets = part.facets(inventory.surfaces())
+  spec width = choice.width
+  proved require @is_sound(inventory) and choice.is_right(shapes, surfaces)
+  proved require is_divided_part(part, inventory, found, surfaces)
+  claim @is_sound(inventory) and have_same_copies(shapes, old shapes)
+  claim are_same(
+    @facets(inventory) + placed_patches(shapes),
+    (old self).facets(inventory) + placed_patches(old shapes) + facets,
+  )
+  claim @size(width) + packed.shapes_size(shapes, width) + choice.worth_taken(found)
+    <= (old self).size(width)
+      + packed.shapes_size(old shapes, width)
+      + part_size(part, inventory, width)
+
+  if found.all(seen => choice.home_of(seen) is none) {
+    prove choice.worth_taken(found) == 0
+    @whole.add(part, inventory)
+    return
+  }
+
+  spec form = inventory.forms[part.form]
+  proof part_shrinks(found, choice, form.corners.size, inventory.listed(form))
+  kept = place_patches(found, choice, edit shapes, proof_only(facets), surfaces)
+  if not kept.is_empty() {
+    @relisted.identify_into(@extractor.extract(inventory.mesh_at(part), kept), edit @remains)
+  }
 }
 
 // Makes each of a part's patches that's shared a placement. Returns the others' triangles.
@@ -216,7 +311,9 @@ fn place_patches(
   surfaces: ProofOnly<List<List<Facet>>>,
 ) -> List<u32> {
   proved require is_divided(part, found, surfaces) and choice.is_right(shapes, surfaces)
-  claim have_same_copies(shapes, old shapes)
+  claim have_same_copies(shapes, old shapes) and result == choice.kept(found)
+  claim packed.shapes_size(shapes, choice.width)
+    == packed.shapes_size(old shapes, choice.width) + choice.placements_size(found)
   claim are_same(
     placed_patches(shapes) + surface.picked(part, result),
     placed_patches(old shapes) + part,
@@ -224,7 +321,9 @@ fn place_patches(
 
   var kept = List<u32>()
   for i, seen in found {
-    invariant have_same_copies(shapes, old shapes)
+    invariant have_same_copies(shapes, old shapes) and kept == choice.kept(found[..i])
+    invariant packed.shapes_size(shapes, choice.width)
+      == packed.shapes_size(old shapes, choice.width) + choice.placements_size(found[..i])
     invariant are_same(
       placed_patches(shapes) + surface.picked(part, kept),
       placed_patches(old shapes) + patches.facets_of(patches_in(found)[..i], part),

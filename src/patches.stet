@@ -15,11 +15,16 @@ pub fn divide(part: Mesh) -> List<Patch> {
   // The patches have exactly the part's triangles between them.
   claim are_same(facets_of(result, facets), facets)
 
+  // A patch's own corners are exactly those that no other patch has.
+  claim are_counted(result, part.corners.size, part.triangles)
+
   cut = cut_between_materials(part)
   (patch_of, count) = parts.number_parts(cut)
   var found = List.filled(count, Patch {})
   for i, triangle in cut.triangles {
     invariant are_same(facets_of(found, facets), facets[..i])
+    invariant every patch in found { patch.own_corners == 0 }
+    invariant found.sum(patch => patch.triangles.size) == i
 
     number = patch_of[triangle.corners[0]]
     spec before = found
@@ -34,11 +39,27 @@ pub fn divide(part: Mesh) -> List<Patch> {
   }
 
   spec dealt = found
-  for user in find_users(part, found) {
+  users = find_users(part, found)
+  for corner, user in users {
+    invariant every i, patch in found {
+      patch.own_corners
+        == range_list(0, corner).count(each => is_own(each, i, dealt, part.triangles))
+    }
+
     invariant found.size == dealt.size
       and every i, patch in found { patch.triangles == dealt[i].triangles }
 
     if user is :only(number) { found[number].own_corners += 1 }
+  }
+
+  prove every i in 0..found.size {
+    found[i].own_corners == count_own(i, found, part.corners.size, part.triangles)
+  } by {
+    count_same(
+      range_list(0, part.corners.size),
+      each => is_own(each, i, dealt, part.triangles),
+      each => is_own(each, i, found, part.triangles),
+    )
   }
 
   found
@@ -73,18 +94,50 @@ fn cut_between_materials(part: Mesh) -> Mesh {
 // Which patches have a corner.
 type Users = nobody | only(u32) | several
 
+// The users of a corner once `patch` has it too.
+fn Users.and_also(self, patch: Users) -> Users {
+  if self == :nobody or self == patch { patch } else { :several }
+}
+
 fn find_users(part: Mesh, found: [Patch]) -> List<Users> {
+  claim result.size == part.corners.size
+  claim every corner, user in result { user.fits(corner, found, part.triangles) }
+
   var users = List.filled(part.corners.size, Users.nobody)
   for number, patch in found {
+    invariant every corner, user in users { user.fits(corner, found[..number], part.triangles) }
+
     own = Users.only(u32(number))
-    for i in patch.triangles {
-      for corner in part.triangles[i].corners {
-        users[corner] = if users[corner] == :nobody or users[corner] == own {
-          own
-        } else {
-          :several
-        }
+    spec before = users
+    for done, i in patch.triangles {
+      invariant every corner, user in users {
+        user
+          == if uses(patch.triangles[..done], corner, part.triangles) {
+            before[corner].and_also(own)
+          } else {
+            before[corner]
+          }
       }
+
+      spec so_far = users
+      for k, corner in part.triangles[i].corners {
+        invariant every each, user in users {
+          user
+            == if part.triangles[i].corners[..k].any(c => c == each) {
+              so_far[each].and_also(own)
+            } else {
+              so_far[each]
+            }
+        }
+
+        users[corner] = users[corner].and_also(own)
+      }
+    }
+
+    prove every corner, user in users {
+      user.fits(corner, found[..number + 1], part.triangles)
+    } by {
+      one_more_user(before[corner], user, corner, found[..number], patch, part.triangles)
     }
   }
 
@@ -100,6 +153,7 @@ pub fn Extractor.new() -> Extractor { Extractor {} }
 // The mesh has each of the part's corners that those triangles use, once.
 pub fn Extractor.extract(edit self, part: Mesh, triangles: [u32]) -> Mesh {
   claim surface.of_mesh(result) == surface.picked(surface.of_mesh(part), triangles)
+  claim result.corners.size <= count_used(triangles, part.corners.size, part.triangles)
 
   @numbers.grow_to(part.corners.size, 0)
 
@@ -109,9 +163,11 @@ pub fn Extractor.extract(edit self, part: Mesh, triangles: [u32]) -> Mesh {
   mesh.triangles.reserve_exact(triangles.size)
   for done, i in triangles {
     invariant are_extracted(mesh.triangles, sources, part, triangles[..done])
+    invariant are_used_once(sources, @numbers, triangles, part.triangles)
 
     for k, corner in part.triangles[i].corners {
       invariant are_extracted(mesh.triangles, sources, part, triangles[..done])
+      invariant are_used_once(sources, @numbers, triangles, part.triangles)
       invariant every each in part.triangles[i].corners[..k] { leads_back(each, @numbers, sources) }
 
       if sources.get(@numbers[corner]) != corner {
@@ -124,5 +180,12 @@ pub fn Extractor.extract(edit self, part: Mesh, triangles: [u32]) -> Mesh {
   }
 
   mesh.corners = sources.map(corner => part.corners[corner])
+  prove sources.all_distinct(corner => Int(corner))
+  prove every corner in sources { range_list(0, part.corners.size).get(corner) == Int(corner) }
+  proof pigeonhole(
+    sources,
+    corner => Int(corner),
+    range_list(0, part.corners.size).filter(corner => uses(triangles, corner, part.triangles)),
+  )
   mesh
 }

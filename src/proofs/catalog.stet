@@ -45,6 +45,15 @@ pub spec fn parts_in(batches: [Batch]) -> List<Sighting> {
 
 pub spec fn Catalog.surfaces(self) -> List<List<Facet>> { @forms.map(form => form.facets()) }
 
+pub spec fn Catalog.corner_counts(self) -> List<Int> { corner_counts(@forms) }
+
+pub spec fn corner_counts(forms: [Form]) -> List<Int> { forms.map(form => Int(form.corners.size)) }
+
+// How many corners some parts have. `counts` has each form's.
+pub spec fn corners_of(parts: [Sighting], counts: [Int]) -> Int {
+  parts.sum(part => counts.get(part.form) else 0)
+}
+
 // The parts that have been recorded and not yet taken.
 pub spec fn Catalog.parts(self) -> List<Sighting> { parts_in(@batches) + @unbatched }
 

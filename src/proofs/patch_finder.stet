@@ -20,8 +20,43 @@ spec fn are_divided(
   surfaces: [List<Facet>],
 ) -> Bool {
   divided.size == parts.size and every i, part in parts {
-    is_divided(part.sighting.facets(inventory.surfaces()), divided[i], surfaces)
+    is_divided_part(part.sighting, inventory, divided[i], surfaces)
   }
+}
+
+spec fn is_divided_part(
+  part: Sighting,
+  inventory: Inventory,
+  found: [Seen],
+  surfaces: [List<Facet>],
+) -> Bool {
+  opaque
+  is_divided(part.facets(inventory.surfaces()), found, surfaces)
+    and inventory.forms.get(part.form) is some(form)
+    and patches.are_counted(patches_in(found), form.corners.size, inventory.listed(form))
+}
+
+spec fn Left.is_sound(self, inventory: Inventory) -> Bool {
+  @whole.is_laid_out(inventory.forms)
+    and every part in @remains { part.form < @relisted.surfaces().size }
+}
+
+spec fn Left.facets(self, inventory: Inventory) -> List<Facet> {
+  @whole.facets(inventory.surfaces()) + catalog.facets_of(@remains, @relisted.surfaces())
+}
+
+// The bytes that it will take in the loose mesh.
+spec fn Left.size(self, width: Width) -> Int {
+  packed.items_size(
+    @whole.corners + catalog.corners_of(@remains, @relisted.corner_counts()),
+    @whole.triangles + catalog.facets_of(@remains, @relisted.surfaces()).size,
+    width,
+  )
+}
+
+spec fn part_size(part: Sighting, inventory: Inventory, width: Width) -> Int {
+  form = inventory.forms.get(part.form) else return 0
+  packed.items_size(form.corners.size, form.triangles.size, width)
 }
 
 // Whether each group's home has its shape.
@@ -117,4 +152,169 @@ proof fn only_patches_were_added(
     last.copies,
     id => packed.copy_facets(last.shape, earlier.sighting(id), turned_forms),
   )
+}
+
+// A patch's worth, by the sizes in FORMAT.md.
+spec fn worth_in_format(patch: Patch, width: Width) -> Int {
+  packed.items_size(patch.own_corners, patch.triangles.size, width) - placement_in_format(width)
+}
+
+spec fn placement_in_format(width: Width) -> Int {
+  if width == :narrow { 16 } else { 28 }
+}
+
+spec fn Seen.group(self, comparison: Comparison, width: Width) -> u32? {
+  if worth_in_format(@patch, width) <= 0 { return none }
+  try comparison.shape_of_form.get(@sighting.form)
+}
+
+spec fn worth_of_group(group: Int, found: [Seen], comparison: Comparison, width: Width) -> Int {
+  found.sum(seen => {
+    if seen.group(comparison, width) is some(own) and own == group {
+      worth_in_format(seen.patch, width)
+    } else {
+      0
+    }
+  })
+}
+
+spec fn are_worths(worths: [Int], found: [Seen], comparison: Comparison, width: Width) -> Bool {
+  worths.size == comparison.shapes.size and every group, total in worths {
+    total == worth_of_group(group, found, comparison, width) and total >= 0
+  }
+}
+
+spec fn Seen.is_taken(self, comparison: Comparison, homes: [Size?], width: Width) -> Bool {
+  @group(comparison, width) is some(group) and homes.get(group) is some(some(_))
+}
+
+spec fn worth_taken(found: [Seen], comparison: Comparison, homes: [Size?], width: Width) -> Int {
+  found.sum(seen => if seen.is_taken(comparison, homes, width) {
+    worth_in_format(seen.patch, width)
+  } else {
+    0
+  })
+}
+
+proof fn one_more_home(found: [Seen], comparison: Comparison, homes: [Size?], width: Width) {
+  require homes.size > 0
+
+  spec group = homes.size - 1
+  claim worth_taken(found, comparison, homes, width)
+    == worth_taken(found, comparison, homes[..group], width)
+      + if homes[group] is none { 0 } else { worth_of_group(group, found, comparison, width) }
+}
+
+spec fn Choice.takes(self, seen: Seen) -> Bool { seen.is_taken(@comparison, @homes, @width) }
+
+spec fn Choice.worth_taken(self, found: [Seen]) -> Int {
+  worth_taken(found, @comparison, @homes, @width)
+}
+
+spec fn Choice.kept(self, found: [Seen]) -> List<u32> {
+  found.flat_map(seen => if @takes(seen) { [] } else { seen.patch.triangles })
+}
+
+spec fn Choice.placements_size(self, found: [Seen]) -> Int {
+  found.sum(seen => if @takes(seen) { placement_in_format(@width) } else { 0 })
+}
+
+spec fn Choice.corners_taken(self, found: [Seen]) -> Int {
+  found.sum(seen => if @takes(seen) { seen.patch.own_corners } else { 0 })
+}
+
+// What's left of a part, with the placements and their worth, is no larger than the part was.
+proof fn part_shrinks(
+  found: [Seen],
+  choice: Choice,
+  corners: Size,
+  triangles: [geometry.Triangle],
+) {
+  require patches.are_counted(patches_in(found), corners, triangles)
+
+  spec kept = choice.kept(found)
+  claim packed.items_size(patches.count_used(kept, corners, triangles), kept.size, choice.width)
+      + choice.placements_size(found)
+      + choice.worth_taken(found)
+    <= packed.items_size(corners, triangles.size, choice.width)
+
+  own_corners_are_freed(found, choice, corners, triangles, found.size)
+  worth_is_what_was_taken(found, choice)
+}
+
+proof fn worth_is_what_was_taken(found: [Seen], choice: Choice) {
+  decreases found.size
+  claim choice.placements_size(found) + choice.worth_taken(found) == packed.items_size(
+    choice.corners_taken(found),
+    patches_in(found).sum(patch => patch.triangles.size) - choice.kept(found).size,
+    choice.width,
+  )
+
+  if found.size > 0 { worth_is_what_was_taken(found[..found.size - 1], choice) }
+}
+
+// Whether the corner is the own corner of a patch before `end` that's taken.
+spec fn is_freed(
+  corner: Int,
+  found: [Seen],
+  choice: Choice,
+  triangles: [geometry.Triangle],
+  end: Int,
+) -> Bool {
+  any i, seen in found {
+    i < end and choice.takes(seen) and patches.is_own(corner, i, patches_in(found), triangles)
+  }
+}
+
+proof fn own_corners_are_freed(
+  found: [Seen],
+  choice: Choice,
+  corners: Size,
+  triangles: [geometry.Triangle],
+  end: Int,
+) {
+  require patches.are_counted(patches_in(found), corners, triangles), 0 <= end <= found.size
+  decreases end
+
+  spec all = range_list(0, corners)
+  claim choice.corners_taken(found[..end])
+    <= all.count(corner => is_freed(corner, found, choice, triangles, end))
+  claim choice.corners_taken(found[..end])
+      + patches.count_used(choice.kept(found), corners, triangles)
+    <= corners
+
+  if end > 0 {
+    own_corners_are_freed(found, choice, corners, triangles, end - 1)
+    is_taken = choice.takes(found[end - 1])
+    counts_add_up(
+      all,
+      corner => is_freed(corner, found, choice, triangles, end - 1),
+      corner => is_taken and patches.is_own(corner, end - 1, patches_in(found), triangles),
+      corner => is_freed(corner, found, choice, triangles, end),
+    )
+  }
+
+  prove every corner in all {
+    if patches.uses(choice.kept(found), corner, triangles) {
+      any seen in found {
+        not choice.takes(seen) and patches.uses(seen.patch.triangles, corner, triangles)
+      }
+    }
+  }
+
+  counts_overlap(
+    all,
+    corner => is_freed(corner, found, choice, triangles, end),
+    corner => patches.uses(choice.kept(found), corner, triangles),
+  )
+}
+
+proof fn counts_add_up(
+  items: [Int],
+  one: fn(Int) -> Bool,
+  other: fn(Int) -> Bool,
+  either: fn(Int) -> Bool,
+) {
+  require every item in items { Int(one(item)) + Int(other(item)) <= Int(either(item)) }
+  claim items.count(one) + items.count(other) <= items.count(either)
 }
