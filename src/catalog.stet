@@ -214,7 +214,6 @@ pub fn Inventory.add_painted(edit self, take catalog: Catalog) {
   claim every id: PartId { @sighting(id) == (old self).sighting(id) }
 
   palette = List.filled_by(@materials.names.size, i => u32(i))
-  proof plain_palette_changes_nothing(catalog, palette)
   @add_catalog(catalog, palette)
 }
 

@@ -99,7 +99,6 @@ fn record_patches(part: Mesh, edit extractor: Extractor, edit seen: Catalog) -> 
   for i, patch in take all {
     invariant patches_in(found) == listed[..i]
       and (old seen).surfaces().is_prefix_of(seen.surfaces())
-    invariant every each in found { each.is_in(surface.of_mesh(part), seen.surfaces()) }
 
     mesh = extractor.extract(part, patch.triangles)
     sighting = seen.identify(mesh.corners, mesh.triangles)
@@ -186,8 +185,6 @@ fn add_up_worths(divided: [List<Seen>], comparison: Comparison, width: Width) ->
   var worths = List.filled(comparison.shapes.size, 0)
   for i, part in divided {
     spec earlier = divided[..i].flat_map(found => found)
-
-    invariant are_worths(worths, earlier, comparison, width)
 
     for j, seen in part {
       invariant are_worths(worths, earlier + part[..j], comparison, width)

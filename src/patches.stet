@@ -165,11 +165,7 @@ pub fn Extractor.extract(edit self, part: Mesh, triangles: [u32]) -> Mesh {
     invariant are_extracted(mesh.triangles, sources, part, triangles[..done])
     invariant are_used_once(sources, @numbers, triangles, part.triangles)
 
-    for k, corner in part.triangles[i].corners {
-      invariant are_extracted(mesh.triangles, sources, part, triangles[..done])
-      invariant are_used_once(sources, @numbers, triangles, part.triangles)
-      invariant every each in part.triangles[i].corners[..k] { leads_back(each, @numbers, sources) }
-
+    for corner in part.triangles[i].corners {
       if sources.get(@numbers[corner]) != corner {
         @numbers[corner] = u32(sources.size)
         sources.push(corner)
@@ -180,7 +176,6 @@ pub fn Extractor.extract(edit self, part: Mesh, triangles: [u32]) -> Mesh {
   }
 
   mesh.corners = sources.map(corner => part.corners[corner])
-  prove sources.all_distinct(corner => Int(corner))
   prove every corner in sources { range_list(0, part.corners.size).get(corner) == Int(corner) }
   proof pigeonhole(
     sources,

@@ -89,11 +89,6 @@ pub spec fn Catalog.painted_surfaces(self, palette: [u32]) -> List<List<Facet>> 
   @forms.map(form => surface.of(form.spots(), painted(form.listed(), palette)))
 }
 
-proof fn plain_palette_changes_nothing(catalog: Catalog, palette: [u32]) {
-  require every i, material in palette { material == i }
-  claim catalog.painted_surfaces(palette) == catalog.surfaces()
-}
-
 pub proof fn new_forms_change_no_part(
   parts: [Sighting],
   before: [List<Facet>],

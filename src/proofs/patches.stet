@@ -5,10 +5,6 @@ pub spec fn facets_of(found: [Patch], part: [Facet]) -> List<Facet> {
   found.flat_map(patch => surface.picked(part, patch.triangles))
 }
 
-spec fn leads_back(corner: u32, numbers: [u32], sources: [u32]) -> Bool {
-  numbers.get(corner) is some(number) and sources.get(number) == corner
-}
-
 // Whether `listed` are the part's triangles at `indexes`, with corners that `sources` leads back
 // from.
 spec fn are_extracted(listed: [Triangle], sources: [u32], part: Mesh, indexes: [u32]) -> Bool {
