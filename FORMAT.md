@@ -10,7 +10,7 @@ Numbers are little-endian. A *count* is an unsigned 32-bit number.
 | origin | 24 | the city's lowest x, y and z, as signed 64-bit numbers |
 | materials | 4 | a count |
 | shapes | 4 | a count |
-| loose mesh | | every part that isn't shared, as one mesh whose corners are measured from the origin |
+| loose mesh | | all that isn't shared, as one mesh whose corners are measured from the origin |
 | each shape | | a mesh, a count of placements, and the placements |
 | names | | each material's name, and then each material library's, with a line feed after each |
 | checksum | 4 | the CRC-32 of all that's before it |

@@ -40,6 +40,32 @@ blank or comment line, can't be told from a whole one.
 A `vt`, `vn` or `s` line is refused if it has more than its own values, as `s off f 1 2 3` does after
 losing a line break. A line break that's lost after a name or a comment can't be noticed.
 
+### Roofs and windows that are joined to their walls
+
+A watertight building is one connected part. With `--by-material`, each part that isn't shared whole
+is divided into patches, whose triangles are connected and have one material. The patches that repeat
+are shared too, if they're worth it.
+
+    $ tmp/partfinder pack examples/houses.obj --by-material --out tmp/houses.parts
+    triangles                         42
+    connected parts                    3
+    parts compared fully               0
+    shared shapes                      1
+    placements                         3
+    bytes with no sharing          1,099
+    bytes packed                     967
+    bytes saved                      132 (12.0%)
+    patches shared                     3
+    bytes lost to seams              144
+
+`patches shared` is how many placements the option added. The file is never larger than without it,
+and `expand` and `list` read it as they do any other. There are two limits:
+
+- A window in its wall's own material isn't found.
+- `list` measures a saving against storing each copy separately, so it leaves out what the seams cost,
+  where a patch and its neighbours each need the same corner. Its savings add up to `bytes saved` plus
+  `bytes lost to seams`.
+
 ## How it works
 
 1. Each mesh is separated into parts, whose triangles are connected by corners (src/parts.stet).
@@ -47,6 +73,8 @@ losing a line break. A line break that's lost after a name or a comment can't be
 3. Only the parts whose signatures collide are put into a standard orientation (src/standard.stet).
 4. Those that are then equal in every corner, triangle and material are copies, and are shared if
    that saves bytes (src/finder.stet).
+5. With `--by-material`, the other parts are divided into patches (src/patches.stet), which are
+   compared in the same way, and taken out if they're worth it (src/patch_finder.stet).
 
 A part that's listed exactly as an earlier one was, apart from where it stands, reuses that one's
 results (src/repeats.stet and src/catalog.stet).
@@ -67,6 +95,10 @@ vertices. If they all come first, or the file is one mesh, or a face names anoth
 it takes three to five times as long, and about the file's size in memory. Copies that are each listed
 in another order take about three times as long too. Input from a pipe is held in memory.
 
+`--by-material` divides the parts on one core. bench/make_district.py writes 20,000 watertight buildings
+in 600 MB, and the option takes `pack` from 0.2 s and 77 MB to about 2 s and 450 MB on those. One
+building with a million patches takes 2 to 3 s.
+
 ## What's proved
 
 The proofs begin at the vertices and faces that the OBJ reader hands over, and end at the pieces that
@@ -77,28 +109,38 @@ proved not to crash.
   way, wherever the work is cut into pieces. This is proved in two halves.
   - Splitting meshes into parts keeps every triangle, whichever hashes collide, and when a part is
     recalled from an earlier one (`Splitter.split`). That every face is in a mesh is checked on every call.
-  - So does all that follows: standardizing, grouping, encoding, decoding, placing each copy, and
-    writing the text, down to its digits (`pack_and_expand` in src/round_trip.stet). That function
-    makes the commands' calls with the file in memory. It supposes that no name has a line break, and
-    that at most one material has a blank name.
+  - So does all that follows: standardizing, grouping, taking out patches, encoding, decoding, placing
+    each copy, and writing the text, down to its digits (`pack_and_expand` in src/round_trip.stet).
+    That function makes the commands' calls with the file in memory, with `--by-material` or without.
+    It supposes that no name has a line break, and that at most one material has a blank name.
 
   Joining the cores' parts and numbering their materials comes between the halves, and is only tested.
 - **A mirror image or a repainted part isn't taken for a copy.** A part joins a shape only if one of
   the 24 turns in FORMAT.md and a move make that shape into exactly its triangles (`compare_forms`,
-  `group_copies`), and no such turn mirrors (`placing_keeps_the_front`). Materials are numbers here, and
-  that different names get different numbers is only tested.
-- **Copies are grouped together,** however they're moved, turned and listed. They get one signature
+  `group_copies`), and no such turn mirrors (`placing_keeps_the_front`). Patches go through
+  `compare_forms` too, and the placements that are taken out of a part make exactly the triangles that
+  it loses (`place_patches`). Materials are numbers here, and that different names get different numbers
+  is only tested.
+- **Parts that are copies are grouped together,** however they're moved, turned and listed. They get one signature
   (`copies_have_one_signature`), one standard shape (`copies_have_one_shape`) and one group
   (`compare_forms`, `group_copies`). That supposes that a part has exactly one corner for each position
   that it uses, and that parts which are listed alike were counted rightly. Those two are only tested,
   and so is where one part ends and the next begins.
-- **A shape is shared only if that saves bytes,** so it has at least two copies (`finder.pack`). The
+- **A whole part is shared only if that saves bytes,** so it has at least two copies (`finder.pack`). The
   step that chooses among the groups keeps exactly those that save bytes (`share_what_pays`). That
   `finder.pack` gives it all the groups, and shares all that it keeps, is only tested.
+- **`--by-material` never makes the file larger** (`patch_finder.pack`), and parts that are shared whole
+  stay so (`share_patches`). A patch's own corners are exactly those that no other patch of its part has
+  (`patches.divide`). A group of patches is chosen exactly if its shape is shared already, or its total
+  worth is more than its shape's bytes (`choose_shapes`). Taking patches out shrinks the file by at least
+  their worth (`take_out`). Where one patch ends and the next begins, and that every copy of a patch is
+  in its group, are only tested.
 - **The sizes are the real ones.** The pieces and their checksum have the length that's worked out for
   "bytes packed" (`encoder.plan`, `encoder.encode`, `Packed.file_size`). The saving is how much longer
-  FORMAT.md would make the file with nothing shared (`Packed.saving`). Printing them is only tested,
-  and so is choosing the narrower coordinates when they fit.
+  FORMAT.md would make the file with nothing shared (`Packed.saving`). With `--by-material`, that
+  less the bytes lost to seams is measured from the same unshared file as without it
+  (`patch_finder.pack`). Printing them is only tested, and so is choosing the narrower coordinates when
+  they fit.
 - **No bytes can crash the reading of a packed file,** short of using up the memory
   (`packed_reader.open`, `PackedFile.read`, `PackedFile.placement`). A file that's accepted has all that
   its counts say, and its triangles name only corners and materials that exist. If it doesn't change
@@ -120,6 +162,10 @@ and src/obj_text.stet (the expanded text). Their lemmas are in src/proofs/.
   on generated models, and by the built program on a city with ten thousand balconies.
 - The parts and the copies are those that a slow, plain search finds, among mirror images, repainted
   parts, symmetric ones and flat ones. src/round_trip.tests tries what the proofs suppose.
+- The patches that are shared, and the corners and triangles that are left, are those that a plain
+  search finds. The file would be larger without any one shape that `--by-material` adds, and is the same
+  as without the option if no patch is shared. The built program is tried on 20,000 buildings, where it
+  writes the same bytes from a file and a pipe on 1 to 16 cores, and on parts with a million patches.
 - The checksum is right, and a packed file that's damaged, cut short or out of range is refused.
 - The commands write the pieces in order, and the report and the list say what's in the file.
 - A model's refusal names its first bad line, and a refusal is the same whichever core is quickest.
