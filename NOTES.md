@@ -20,6 +20,8 @@ None.
     face or a material unnoticed.
 11. With `--by-material` the packed file is never larger than without it, and every shape that it adds
     makes the file smaller. The report's bytes are the real ones.
+12. Every quad that's packed counts as exactly two triangles, wherever it is in the model, from a file
+    or a pipe, on any number of cores.
 
 ## Other rules
 - All 24 rotations that quarter turns about x, y and z can make are permitted, so a window may be a
@@ -33,11 +35,15 @@ None.
 - The report's saving is measured against the packed file that has every part whole and nothing
   shared, and not the OBJ text.
 - A coordinate may be written as `12.000`, but one with a fraction or an exponent is refused.
-- A face with more than three corners is refused, and so are lines, points, curves, vertex colours
-  and any unknown keyword.
+- A quad is cut from its first corner into two triangles in its material, with no warning, even if it
+  isn't flat or repeats a corner. `f 1 2 3 4` is read as `f 1 2 3` and then `f 1 3 4`.
+- A face's corners are checked from left to right, the fourth like the others. A fifth is refused as one
+  too many, whether or not its vertex exists. A word that isn't written as a corner gets `a face needs
+  three vertex numbers`, even in the fourth or fifth place.
+- Lines, points, curves, vertex colours and any unknown keyword are refused.
 - A model has at most a billion vertices and a billion triangles, as packed corners have 32-bit
-  numbers. The first vertex or triangle over that limit is a bad line, and a face that names such a
-  vertex isn't.
+  numbers. A quad counts as two. The line with the first vertex or triangle over that limit is bad, and
+  a face that names such a vertex isn't.
 - A carriage return alone doesn't end a line. A last line that has no line break, and something else
   wrong with it, is refused for that other fault, even if it's `s of`.
 - Before any comment, `vt` and `vn` may have up to three words. Each is made only of digits, `+`, `-`,
@@ -53,7 +59,8 @@ None.
 - A part may have several materials. Materials are the same if their names are, byte for byte, and
   `usemtl` with no name means none. `mtllib` lines are kept, but their files aren't read.
 - A name is the rest of its line, even after a `#`, less any spaces and tabs at its ends.
-- Parts are copies only if they're cut into triangles in the same way.
+- Parts are copies only if they're cut into triangles in the same way. So two parts may not be matched
+  if their quads begin at different corners.
 - Two copies are enough to save bytes for any part with corners at three or more positions.
 - `--by-material` doesn't look into a part that's shared whole. It divides every other part into
   patches, which are the largest sets of its triangles that have one material and are connected by
