@@ -1,5 +1,6 @@
 // Finds the first bad line of an OBJ file, once the reader has refused it. A first pass counts each
-// section's lines and vertices, so that the second can number them.
+// section's lines and vertices, so that the second can number them. Triangles are counted by the
+// second, as it reads the faces.
 import cores
 import io
 import ./geometry { max_count }
@@ -9,27 +10,41 @@ import ./source { Source }
 
 pub data BadLine { number: Int, problem: Problem }
 
-data Counts { lines: Int = 0, vertices: Int = 0, triangles: Int = 0 }
+data Counts { lines: Int = 0, vertices: Int = 0 }
+
+data Section { start: Size, size: Size, above: Counts }
+
+// `triangles` are the section's own, as far as any bad line.
+data Checked { section: Section, triangles: Int = 0, bad_line: BadLine? = none }
 
 // A model may have up to `most` vertices, and as many triangles.
 pub fn check(input: Source, section_size: Size, most: Size = max_count) fails BadLine | io.Error {
   starts = List.filled_by(input.size().ceil_div(section_size), i => i * section_size)
-  var total = Counts {}, sections = List<(Int, Counts)>()
+  var total = Counts {}, sections = List<Section>()
   for i, counts in cores.map(starts, start => count_lines(input, start, section_size)) {
-    sections.push((starts[i], total))
+    sections.push(Section { start: starts[i], size: section_size, above: total })
     total.lines += counts.lines
     total.vertices += counts.vertices
-    total.triangles += counts.triangles
   }
 
   // A section that failed would cancel the earlier ones, which may not have reached their own bad
   // lines yet. So each returns what it finds, and those are looked at in the order of the file.
-  cores.fold(
+  _ = cores.fold(
     sections,
     :in_order,
-    (),
-    ((start, above)) => first_bad_line(input, start, section_size, above, total.vertices, most),
-    (edit _, take found) => if found is some(line) { fail line },
+    0,
+    section => check_section(input, section, 0, total.vertices, most),
+    (edit triangles_above, take checked) => {
+      // Only now is it known whether the triangles pass their limit in this section.
+      bad_line = if triangles_above + checked.triangles > most {
+        check_section(input, checked.section, triangles_above, total.vertices, most).bad_line
+      } else {
+        checked.bad_line
+      }
+
+      if bad_line is some(line) { fail line }
+      triangles_above += checked.triangles
+    },
   )
 }
 
@@ -60,22 +75,21 @@ fn count_lines(input: Source, start: Size, size: Size) -> Counts {
   each_line(input, start, size, (line, _) => {
     counts.lines += 1
     (keyword, _) = obj_lines.split_keyword(obj_lines.without_return(line))
-    if keyword is ['v'] { counts.vertices += 1 } else if keyword is ['f'] { counts.triangles += 1 }
+    if keyword is ['v'] { counts.vertices += 1 }
   })
 
   counts
 }
 
-fn first_bad_line(
+fn check_section(
   input: Source,
-  start: Size,
-  size: Size,
-  above: Counts,
+  section: Section,
+  triangles_above: Int,
   vertex_count: Int,
   most: Size,
-) -> BadLine? fails io.Error {
-  var seen = above
-  each_line(input, start, size, (text, is_cut_off) => {
+) -> Checked fails io.Error {
+  var seen = section.above, checked = Checked { section }
+  each_line(input, section.start, section.size, (text, is_cut_off) => {
     seen.lines += 1
 
     // A vertex only has to exist. In a model that's too large, its index may not fit a u32.
@@ -83,12 +97,13 @@ fn first_bad_line(
       text,
       number => obj_lines.vertex_index(number, seen.vertices, vertex_count).map(_ => u32(0)),
     )
-    if line is :vertex(_) { seen.vertices += 1 } else if line is :face(_) { seen.triangles += 1 }
-    if max(seen.vertices, seen.triangles) > most { fail Problem.too_large }
+    if line is :vertex(_) { seen.vertices += 1 }
+    if line is :face(_) { checked.triangles += 1 }
+    if max(seen.vertices, triangles_above + checked.triangles) > most { fail Problem.too_large }
     if is_cut_off { fail Problem.cut_off }
   }) catch Problem(problem) {
-    return BadLine { number: seen.lines, problem }
+    checked.bad_line = BadLine { number: seen.lines, problem }
   }
 
-  none
+  checked
 }
