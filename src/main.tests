@@ -4,6 +4,7 @@ import server/scenarios {
   write_file,
 }
 import ./joined_models
+import ./quad_models
 
 // A pane, a copy that's turned, and one in another material.
 const panes = """
@@ -110,6 +111,40 @@ test "--by-material shares the patches that are worth it" with scenarios {
   })
 }
 
+test "a quad counts as two triangles, with no warning" with scenarios {
+  (model, option, expected) = each(
+    (quad_models.slopes, "--out city.parts", "6 3 3 1 3 301 201 100 (33.2%)"),
+    (quad_models.bent_and_collapsed, "", "4 2 0 0 0 205 205 0 (0.0%)"),
+    (quad_models.houses, "--by-material", "42 3 0 1 3 1,099 967 132 (12.0%) 3 144"),
+  )
+  with_tool(() => {
+    write_file("city.obj", model)
+    result = run_command("pack city.obj {option}")
+    expect result.exit_code == 0 and result.stderr == "" and figures(result.stdout) == expected
+  })
+}
+
+test "a fourth corner may be negative, have slashes or name a later vertex" with scenarios {
+  with_tool(() => {
+    write_file("city.obj", quad_models.textured_panes)
+    result = run_command("pack city.obj")
+    expect result.exit_code == 0 and figures(result.stdout) == "6 3 3 1 2 308 272 36 (11.6%)"
+  })
+}
+
+test "a fifth corner or a missing fourth is refused, and nothing is saved" with scenarios {
+  (fourth, message) = each(
+    (5, "line 7: a face has more than four corners, so export the model as triangles or quads"),
+    (6, "line 6: a face names a vertex that doesn't exist"),
+  )
+  vertices = "v 0 0 0\nv 6 0 0\nv 6 0 4\nv 3 0 6\nv 0 0 4\n"
+  with_tool(() => {
+    write_file("city.obj", "{vertices}f 1 2 3 {fourth}\nf 1 2 3 4 5\n")
+    expect run_command("pack city.obj -o out") == refusal(1, message)
+    expect read_file_bytes("out") is none
+  })
+}
+
 test "a bad model is refused, and the old output stays" with scenarios {
   with_tool(() => {
     write_file("bad.obj", "v 0 0 0\nv 1.5 0 0")
@@ -138,7 +173,7 @@ test "a refusal names the first bad line, and what's wrong with it" with scenari
     ),
     (
       "f 1 2 3\nv 0 0 0\nv 4 0 0\nv 0 3 0\nf 1 2 3 1\nl 1 2\n",
-      "line 5: a face has more than three corners, so export the model as triangles",
+      "line 6: expected v, f, o, g, usemtl, mtllib, vt, vn, s or a comment",
     ),
     (
       "# a city\r\n\r\nv 0 0 0\r\nv 4 0 0\r\nf -1 -2 -3\r\nv 0 3 0\r\nf 1 2",
@@ -165,6 +200,7 @@ test "a last line with no line break is refused, and nothing is saved" with scen
     ("{twelve_vertices}f 1 2 3\nf 10 11 1", "line 14: {cut_off}"),
     ("f 1 2 3\r\nv 0 0 0\r\nv 4 0 0\r\nv 0 3 0\r", "line 4: {cut_off}"),
     ("{four_vertices}f 1 2 3\nf 2 4", "line 6: a face needs three vertex numbers"),
+    ("v 0 0 0\nv 6 0 0\nv 6 0 4\nv 0 0 4\nf 1 2 3 4", "line 5: {cut_off}"),
     ("{four_vertices}s of", "line 5: s takes only on, off or a group's number"),
   )
   with_tool(() => {

@@ -98,7 +98,10 @@ fn check_section(
       number => obj_lines.vertex_index(number, seen.vertices, vertex_count).map(_ => u32(0)),
     )
     if line is :vertex(_) { seen.vertices += 1 }
-    if line is :face(_) { checked.triangles += 1 }
+    if line is :face(_, fourth) {
+      checked.triangles += if fourth is none { 1 } else { 2 }
+    }
+
     if max(seen.vertices, triangles_above + checked.triangles) > most { fail Problem.too_large }
     if is_cut_off { fail Problem.cut_off }
   }) catch Problem(problem) {

@@ -36,6 +36,17 @@ test "a model that's too large is refused where it passes the limit, or at an ea
   for size in 1..=text.size { expect bad_line_in(text, size, most: 2) == expected }
 }
 
+test "a quad counts as two triangles toward the limit, wherever the sections begin" {
+  text = "v 0 0 0\nf 1 1 1 1\nf 1 1 1 # 1\nf 1 1 1\t-1\r\nf 1 1 1 1 1\n"
+  for size in 1..=text.size {
+    for (most, number) in [(0, 1), (1, 2), (2, 3), (3, 4), (4, 4)] {
+      expect bad_line_in(text, size, most) == BadLine { number, problem: :too_large }
+    }
+
+    expect bad_line_in(text, size, most: 5) == BadLine { number: 5, problem: :polygon }
+  }
+}
+
 test "a line is counted once, wherever the sections begin" {
   text = concat([obj_lines.byte_order_mark, "v 0 0 0\r\n\n# fine\nf 1 1 2\nv 0 0 0\nf 1 1 3"])
   for size in 1..=text.size {

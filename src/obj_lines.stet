@@ -6,7 +6,7 @@ pub table Problem | message: Str {
   bad_vertex      | "a vertex needs exactly three whole numbers"
   far_vertex      | "a coordinate has more than 18 digits"
   bad_face        | "a face needs three vertex numbers"
-  polygon         | "a face has more than three corners, so export the model as triangles"
+  polygon         | "a face has more than four corners, so export the model as triangles or quads"
   missing_vertex  | "a face names a vertex that doesn't exist"
   bad_shading     | "vt and vn take at most three numbers, and nothing else"
   bad_smoothing   | "s takes only on, off or a group's number"
@@ -24,7 +24,7 @@ const numerals = ascii_set("0123456789+-.eE")
 
 pub type Line =
   | vertex(Point)
-  | face([u32; 3])
+  | face(corners: [u32; 3], fourth: u32?)
   | start_mesh
   | use_material([u8])
   | add_library([u8])
@@ -40,7 +40,7 @@ pub inline fn read_line(line: [u8], look_up: fn(Int) -> u32?) -> Line fails Prob
   (keyword, rest) = split_keyword(text)
   match keyword {
     ['v'] => :vertex(read_vertex(rest))
-    ['f'] => :face(read_corners(rest, look_up))
+    ['f'] => read_corners(rest, look_up)
     else => read_other_line(keyword, rest)
   }
 }
@@ -143,14 +143,16 @@ pub fn vertex_index(number: Int, earlier: Int, vertex_count: Int) -> Int? {
 }
 
 // Reads what follows "f".
-pub inline fn read_corners(text: [u8], look_up: fn(Int) -> u32?) -> [u32; 3] {
+pub inline fn read_corners(text: [u8], look_up: fn(Int) -> u32?) -> Line {
   var corners = [u32(0); 3], at = 0
   for corner in 0..3 {
     number = read_corner(text, edit at, :missing_vertex)
     corners[corner] = look_up(number) else fail Problem.missing_vertex
   }
 
-  if ends_line(text, at) { return corners }
+  if ends_line(text, at) { return :face(corners, none) }
+  fourth = look_up(read_corner(text, edit at, :missing_vertex)) else fail Problem.missing_vertex
+  if ends_line(text, at) { return :face(corners, fourth) }
   _ = read_corner(text, edit at, :polygon)
   fail Problem.polygon
 }

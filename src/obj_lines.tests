@@ -25,18 +25,43 @@ test "faces" {
   expect read_face(" 1/4 2//7 3/-1/-1", 5, 9) == [0, 1, 2]
 }
 
+test "a fourth corner is written like the others" {
+  expect read_face(" 1 2 3" + each(" 9", "\t9/1/1 ", " +9//2#5", " 9 # 5"), 5, 9) == [0, 1, 2, 8]
+  expect read_face(" 1 2 3 " + each("3", "-3"), 5, 9) == [0, 1, 2, 2]
+  expect read_face(" 1 2 3 # 4", 5, 9) == [0, 1, 2]
+}
+
 test "a vertex's index may need more than 32 bits" {
   expect vertex_index(5_000_000_000, 0, 5_000_000_000) == 4_999_999_999
 }
 
 test "faces that are refused" {
   expect read_face(each("", " 1 2", " 1 2 x", " 1 2 3.0", " 1/a 2 3"), 5, 9) fails :bad_face
-  expect read_face(" 1 2 3 4", 5, 9) fails :polygon
   expect read_face(
     each(" 0 1 2", " 1 2 10", " -6 1 2", " 1 2 99999999999999999999"),
     5,
     9,
   ) fails :missing_vertex
+}
+
+test "a fourth corner is checked like the others, and before a fifth" {
+  fifth = each("", " 5", " x")
+  for fourth in ["0", "10", "-6", "99999999999999999999"] {
+    expect read_face(" 1 2 3 {fourth}{fifth}", 5, 9) fails :missing_vertex
+  }
+
+  for fourth in ["x", "4.0", "4/1/1/1", "-"] {
+    expect read_face(" 1 2 3 {fourth}{fifth}", 5, 9) fails :bad_face
+    expect read_face(" 1 2 10 {fourth}{fifth}", 5, 9) fails :missing_vertex
+  }
+}
+
+test "a fifth corner is refused, whether or not its vertex exists" {
+  for more in ["5", "-1/1/1", "0", "10", "99999999999999999999", "5 6", "5 x"] {
+    expect read_face(" 1 2 3 4 {more}", 5, 9) fails :polygon
+  }
+
+  expect read_face(" 1 2 3 4 x", 5, 9) fails :bad_face
 }
 
 test "a quad that has lost a space isn't taken for a triangle" {
@@ -66,11 +91,15 @@ fn plain_numbers(keyword: Str, rest: Str) -> List<Int?> {
   })
 }
 
-// About three numbers, some of which have other things stuck to them.
+fn is_well_formed(keyword: Str, numbers: [Int?]) -> Bool {
+  (numbers.size == 3 or (keyword == "f" and numbers.size == 4)) and not numbers.has(none)
+}
+
+// Two to five numbers, some of which have other things stuck to them.
 fn any_words(edit rng: random.Rng) -> Text {
   scraps = ["/", "/2", "/-3", "//4", "-", "+", ".", ".0", "5", "x", "#", "\t", " ", " -6", "\r "]
   var text = ""
-  for _ in 0..[2, 3, 3, 3, 4][rng.below(5)] {
+  for _ in 0..[2, 3, 3, 3, 4, 4, 5][rng.below(7)] {
     text.add(" {1 + rng.below(9)}")
     for _ in 0..max(rng.below(8) - 4, 0) { text.add(scraps[rng.below(scraps.size)]) }
   }
@@ -78,21 +107,24 @@ fn any_words(edit rng: random.Rng) -> Text {
   text
 }
 
-test "a vertex or a face is accepted exactly if it's three well-formed words" (seed: Int) {
+test "a line is accepted exactly if it has three well-formed words, or four for a face" (
+  seed: Int,
+) {
   var rng = random.new(seed)
   for _ in 0..100 {
     (keyword, rest) = (["v", "f"][rng.below(2)], any_words(edit rng))
-    expected: Point? = if plain_numbers(keyword, rest) is [some(a), some(b), some(c)]
-        and not rest.has('\r') {
-      [a, b, c]
+    numbers = plain_numbers(keyword, rest)
+    expected: List<Int>? = if is_well_formed(keyword, numbers) and not rest.has('\r') {
+      numbers.filter_map(number => number)
     } else {
       none
     }
 
     line = keyword + rest
-    found: Point? = match read_line(line, number => u32.wrap(number)) catch _ { :nothing } {
-      :vertex(point) => point
-      :face([a, b, c]) => [Int(i32.wrap(a)), Int(i32.wrap(b)), Int(i32.wrap(c))]
+    found: List<Int>? = match read_line(line, number => u32.wrap(number)) catch _ { :nothing } {
+      :vertex(point) => point.list()
+      :face(corners, none) => corners.map(corner => Int(i32.wrap(corner)))
+      :face([a, b, c], some(d)) => [a, b, c, d].map(corner => Int(i32.wrap(corner)))
       else => none
     }
 
@@ -108,9 +140,9 @@ test "what a refusal says of a vertex or a face is true" (seed: Int) {
     _ = read_line(line, number => if number == 9 { none } else { u32(0) }) catch problem {
       is_true = match problem {
         :stray_return => rest.has('\r')
-        :bad_vertex => keyword == "v" and numbers is not [some(_), some(_), some(_)]
-        :bad_face => keyword == "f" and numbers is not [some(_), some(_), some(_)]
-        :polygon => keyword == "f" and numbers is [some(_), some(_), some(_), some(_), ..]
+        :bad_vertex => keyword == "v" and not is_well_formed(keyword, numbers)
+        :bad_face => keyword == "f" and not is_well_formed(keyword, numbers)
+        :polygon => keyword == "f" and numbers is [some(_), some(_), some(_), some(_), some(_), ..]
         :missing_vertex => keyword == "f" and numbers.has(9)
         else => false
       }

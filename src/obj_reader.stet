@@ -14,7 +14,7 @@ import ./surface { Facet, Spot }
 // x, y, z and a 0, which fills up a vector.
 pub type Vertex = [Int; 4]
 
-// Three vertices and a material.
+// Three vertices and a material. A quad is read as two of these.
 pub type Face = [u32; 4]
 
 // The triangles that some faces stand for.
@@ -197,14 +197,13 @@ fn read_new_line(
       state.block.vertex_count += 1
       known.learn(text, at, end, :vertex)
     }
-    :face([a, b, c]) => {
+    :face([a, b, c], fourth) => {
       if may_cut and state.is_at_cut() { return none }
       state.begin_faces()
-      make_room(edit state.block.face_room, state.block.face_count, [0; 4])
-      state.block.face_room[state.block.face_count] = [a, b, c, state.paint]
-      state.block.face_count += 1
+      state.block.add_face([a, b, c, state.paint])
+      if fourth is some(d) { state.block.add_face([a, c, d, state.paint]) }
       state.end_faces(window.line_offset(at))
-      known.learn(text, at, end, :face)
+      if fourth is none { known.learn(text, at, end, :face) }
     }
     :use_material(name) => {
       state.use_paint(:named(copy name))
@@ -229,6 +228,12 @@ fn Block.kept_number(self, number: Int) -> u32? {
 
 inline fn make_room<T: Plain>(edit items: List<T>, count: Size, filler: T) {
   if count == items.size { items.grow_by(256, filler) }
+}
+
+inline fn Block.add_face(edit self, face: Face) {
+  make_room(edit @face_room, @face_count, [0; 4])
+  @face_room[@face_count] = face
+  @face_count += 1
 }
 
 // Reads lines for as long as they fit the layout, and returns where they end.

@@ -46,11 +46,12 @@ inline fn each_line<E>(text: [u8], visit: fn([u8]) fails E) {
   }
 }
 
-pub fn read_face(text: [u8], earlier: Int, vertex_count: Int) -> [u32; 3] {
-  obj_lines.read_corners(
+pub fn read_face(text: [u8], earlier: Int, vertex_count: Int) -> List<u32> {
+  :face(corners, fourth) = obj_lines.read_corners(
     text,
     number => obj_lines.vertex_index(number, earlier, vertex_count).map(i => u32(i)),
-  )
+  ) else panic("corners make a face")
+  if fourth is some(last) { corners[..] + [last] } else { corners.list() }
 }
 
 fn count_vertices(text: [u8]) -> Int {
@@ -70,7 +71,12 @@ fn read_lines(text: [u8], vertex_count: Int, most: Size) -> Lines fails BadLine 
       ['v'] => lines.vertices.push(read_vertex(rest))
       ['f'] => {
         corners = read_face(rest, lines.vertices.size, vertex_count)
-        lines.triangles.push(Triangle { corners, material: 0 })
+        for i in 2..corners.size {
+          lines.triangles.push(Triangle {
+            corners: [corners[0], corners[i - 1], corners[i]],
+            material: 0,
+          })
+        }
       }
       else => lines.read_other_line(keyword, rest, lines.triangles.size)
     }

@@ -149,8 +149,8 @@ pub fn file_of(city: packed.Packed, piece_size: Size = 100) -> List<u8> {
 }
 
 const mistakes: List<Text> = [
-  "v 1 2", "V 1 2 3", "f 0 1 1", "f -0 1 1", "f 1 1 99", "f -99 1 x", "f 1 1 1 1", "l 1 2", "o \r ",
-  "vt 0.5 1g", "s 1 f 1 1 1",
+  "v 1 2", "V 1 2 3", "f 0 1 1", "f -0 1 1", "f 1 1 99", "f -99 1 x", "f 1 1 1 99", "f 1 1 1 1 1",
+  "l 1 2", "o \r ", "vt 0.5 1g", "s 1 f 1 1 1",
 ]
 
 // Lines of every kind in any order. A face mostly names vertices of its own object.
@@ -167,7 +167,7 @@ pub fn jumble(edit rng: random.Rng, has_mistakes: Bool = false) -> List<u8> {
     lines.insert([0, count][rng.below(2)], "o part")
     written += count
     for _ in 0..rng.below(5) {
-      [a, b, c] = plain.map_three([0; 3], _ => {
+      corners = List.filled_by(3 + rng.below(2), _ => {
         back = 1 + rng.below(count)
         if reaches_far {
           1 + rng.below(counts.sum())
@@ -178,7 +178,7 @@ pub fn jumble(edit rng: random.Rng, has_mistakes: Bool = false) -> List<u8> {
         }
       })
 
-      lines.push("f {a} {b} {c}")
+      lines.push("f " + corners.map(number => "{number}").join(" "))
     }
 
     for _ in 0..rng.below(3) {

@@ -134,7 +134,18 @@ test "any lines are read as the plain reader reads them" (seed: Int) {
 
 test "a last line of any kind needs a line feed, wherever the sections begin" {
   // The same line comes before it, so that it fits a known layout.
-  line = each("v 1 2 3", "f 1 1 1", "f 1 1 1 # a", " o", "g a", "usemtl", "mtllib a", "vn 0", "s 1")
+  line = each(
+    "v 1 2 3",
+    "f 1 1 1",
+    "f 1 1 1 1",
+    "f 1 1 1 # a",
+    " o",
+    "g a",
+    "usemtl",
+    "mtllib a",
+    "vn 0",
+    "s 1",
+  )
   ending = each("", "\r")
   text = "v 0 0 0\n{line}{ending}\n{line}{ending}"
   for size in 1..=text.size {
@@ -179,7 +190,7 @@ test "a model that's cut off anywhere is refused, or has only the whole one's tr
 test "a lost line break is refused or harmless, except after a name or a comment" (seed: Int) {
   keywords = ["vt", "vn", "s", "v", "f", ""]
   words = [" 1", " 1", "\t-1", " 1e", " nan", " in", " on", " of", " "]
-  next_lines = ["v 1 1 1", "f 1 1 1", "usemtl", "usemtl 1", "mtllib 1", "o", "g 1"]
+  next_lines = ["v 1 1 1", "f 1 1 1", "f 1 1 1 1", "usemtl", "usemtl 1", "mtllib 1", "o", "g 1"]
   var rng = random.new(seed)
   for _ in 0..100 {
     var above = "v 0 0 0\nusemtl brick\nf 1 1 1\n" + keywords[rng.below(keywords.size)]

@@ -15,6 +15,8 @@ MISTAKES = [
     ("v 1.5 0 0", BAD_VERTEX),
     ("f 1 2", "a face needs three vertex numbers"),
     ("f 1 2 99999999", "a face names a vertex that doesn't exist"),
+    ("f 1 1 1 99999999", "a face names a vertex that doesn't exist"),
+    ("f 1 1 1 1 1", "a face has more than four corners, so export the model as triangles or quads"),
     ("vn 0 0 1f 1 2 3", "vt and vn take at most three numbers, and nothing else"),
     ("s off f 1 2 3", "s takes only on, off or a group's number"),
 ]
@@ -46,7 +48,7 @@ expect_refusal(model, 500_000, UNKNOWN_KEYWORD)
 
 model = ["v 0 0 0"] * 2_000_000
 model[500_000 - 1] = "v 1.5 0 0"
-model[530_000 - 1] = "f 1 2 3 4"
+model[530_000 - 1] = "f 1 2 3 4 5"
 expect_refusal(model, 500_000, BAD_VERTEX)
 
 # The city's faces name only vertices above them, so no spoiled line makes an earlier one bad.
