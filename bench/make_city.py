@@ -1,6 +1,7 @@
-"""Prints the city that TICKET.md times the program on: make_city.py [BUILDINGS] > city.obj
+"""Prints the city that TICKET.md times the program on: make_city.py [BUILDINGS [quads]] > city.obj
 
-The default of 20,000 buildings makes about 2 GB of text and 47 million triangles."""
+The default of 20,000 buildings makes about 2 GB of text and 47 million triangles. With `quads`,
+each pair of triangles that a quad would be cut into is written as that quad."""
 import random
 import sys
 
@@ -42,6 +43,18 @@ def mirrored(part):
     return [(-x, y, z) for x, y, z in points], [(material, ns[::-1]) for material, ns in coats]
 
 
+def as_triangles(numbers):
+    return "f %d %d %d\n" * (len(numbers) // 3) % tuple(numbers)
+
+
+def as_quads(numbers):
+    pairs = (numbers[i : i + 6] for i in range(0, len(numbers), 6))
+    return "".join(
+        f"f {a} {b} {c} {f}\n" if (d, e) == (a, c) else as_triangles([a, b, c, d, e, f])
+        for a, b, c, d, e, f in pairs
+    )
+
+
 def write(part, east, north, up):
     global vertices_written
     points, coats = part
@@ -50,12 +63,13 @@ def write(part, east, north, up):
     first = vertices_written + 1
     for material, numbers in coats:
         lines.append(f"usemtl {material}\n")
-        lines.append("f %d %d %d\n" * (len(numbers) // 3) % tuple([first + n for n in numbers]))
+        lines.append((as_quads if has_quads else as_triangles)([first + n for n in numbers]))
     sys.stdout.write("".join(lines))
     vertices_written += len(points)
 
 
 buildings = int(sys.argv[1]) if sys.argv[1:] else 20_000
+has_quads = sys.argv[2:] == ["quads"]
 roofs = [sheet(6, 5, 3000, "tile") for _ in range(200)]
 windows = [box("glass") for _ in range(20)] + [sheet(5, 4, 300, "frame", "glass") for _ in range(20)]
 balconies = [sheet(15, 10, 200, "concrete", "steel") for _ in range(10)]

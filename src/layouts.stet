@@ -6,9 +6,9 @@ import masks
 // The longest line that has a layout. This many bytes are loaded from the start of every line.
 pub const row_size = 64
 
-pub type Kind = vertex | face | material(u32) | shading
+pub type Kind = vertex | triangle | quad | material(u32) | shading
 
-// A line's three numbers, and a 0.
+// A quad's four numbers, or another line's three and a 0.
 pub type Numbers = [Int; 4]
 
 // Byte k of a text fits if it's from `least[k]` to `least[k] + spread[k]`. `picks` says where to
@@ -42,16 +42,18 @@ pub fn layout_of(line: [u8], kind: Kind) -> Layout? {
   // The line feed stands for a digit that isn't there, as it's always 0 above its least.
   var layout = Layout { kind, size: u8(line.size), one: Pattern { picks: [u8(line.size - 1); 64] } }
   for k, byte in line {
-    is_free = byte.is_digit() and kind is :face | :shading
+    is_free = byte.is_digit() and kind is :triangle | :quad | :shading
     (layout.one.least[k], layout.one.spread[k]) = if is_free { ('0', 9) } else { (byte, 0) }
   }
 
   if kind is :material(_) | :shading { return layout }
+  is_face = kind is :triangle | :quad
+  lanes = if kind == :quad { 4 } else { 3 }
   var at: Size = 0
-  for lane in 0..3 {
+  for lane in 0..lanes {
     start = at + (try line[at..].find_in(digits))
     end = line.skip(start, digits)
-    if end - start > (if kind == :face { 9 } else { 16 }) { return none }
+    if end - start > (if is_face { 9 } else { 16 }) { return none }
     for place in 0..end - start {
       k = end - 1 - place
       (layout.one.least[k], layout.one.spread[k]) = ('0', 9)
@@ -62,7 +64,7 @@ pub fn layout_of(line: [u8], kind: Kind) -> Layout? {
     if is_negative { (layout.signs[lane], layout.offsets[lane]) = (-1, 1) }
 
     // There's no vertex 0, so a face's first digits count from 1.
-    if kind == :face {
+    if is_face {
       (layout.one.least[start], layout.one.spread[start]) = ('1', 8)
       layout.offsets[lane] += Int(10).pow(end - start - 1) * (if is_negative { -1 } else { 1 })
     }

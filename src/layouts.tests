@@ -14,21 +14,27 @@ fn plain_numbers(line: [u8]) -> Numbers? {
 
   if keyword is not ['f'] { return none }
   _ = plain_reader.read_face(rest, 1 << 30, 1 << 30) catch _ { return none }
-  [a, b, c, ..] =
-    rest.words().filter_map(word => word.cut('/').0.cut('#').0.to_int()) else return none
-  [a, b, c, 0]
+  match rest.cut('#').0.words().filter_map(word => word.cut('/').0.to_int()) {
+    [a, b, c] => [a, b, c, 0]
+    [a, b, c, d] => [a, b, c, d]
+    else => none
+  }
 }
 
 test "a line with any byte changed fits only if the plain reader gives the same numbers" {
-  line = each(
-    "v 1 -2 +3\n",
-    "v 412345678 5812345678 -1234567890123456\r\n",
-    " v\t10.000  -0.0 007. # 12\n",
-    "f 12345678 987654321 7\n",
-    "f -1 -10 -234#5\n",
-    "f 1/4 22//7 -3/-1/-1\r\n",
-  ).bytes
-  layout = layout_of(line, if line.has('v') { :vertex } else { :face }) else panic("it's short")
+  (written, kind) = each(
+    ("v 1 -2 +3\n", Kind.vertex),
+    ("v 412345678 5812345678 -1234567890123456\r\n", Kind.vertex),
+    (" v\t10.000  -0.0 007. # 12\n", Kind.vertex),
+    ("f 12345678 987654321 7\n", Kind.triangle),
+    ("f -1 -10 -234#5\n", Kind.triangle),
+    ("f 1/4 22//7 -3/-1/-1\r\n", Kind.triangle),
+    ("f 1 2 3 # 4\n", Kind.triangle),
+    ("f 7 12345678 +1 987654321\n", Kind.quad),
+    ("f 1/4 -22//7 3/-1/-1\t-123456789/8#5\r\n", Kind.quad),
+  )
+  line = written.bytes
+  layout = layout_of(line, kind) else panic("it's short")
   expect layout.fits(padded(line), 0)
   for at in 0..line.size {
     for byte in "0159/:-. \n\rx".bytes {
@@ -43,7 +49,8 @@ test "a line with any byte changed fits only if the plain reader gives the same 
 
 test "long lines and long numbers have no layout" {
   expect layout_of("v 1 2 12345678901234567\n", :vertex) is none
-  expect layout_of("f 1 2 1000000000\n", :face) is none
+  expect layout_of("f 1 2 1000000000\n", :triangle) is none
+  expect layout_of("f 1 2 3 1000000000\n", :quad) is none
   expect layout_of("v 1 2 3".pad_end(64) + "\n", :vertex) is none
   expect layout_of("v 1 2 3".pad_end(63) + "\n", :vertex) is not none
 }
@@ -69,7 +76,7 @@ test "two lines at a time are read as each would be alone, and none past the end
     "f 1/4 22//7 -3/-1/-1\r\n",
     "f 1 2 3".pad_end(31) + "\n",
   ).bytes.list()
-  layout = layout_of(line, :face) else panic("it's short")
+  layout = layout_of(line, :triangle) else panic("it's short")
   var rows = [[u32(0); 4]; 4]
   expect layout.read_in_twos(line.repeat(9)[..3 * line.size + row_size], [0; 4], edit rows) == 2
   for at in 0..2 * line.size {

@@ -161,11 +161,16 @@ simd fn Reader.read_until_cut(edit self, edit position: Size, may_cut: Bool) -> 
 
     match layout.kind {
       :vertex => at = @state.block.read_vertices(text, at, layout)
-      :face => {
+      :triangle | :quad => {
         position = at
         if may_cut and @state.is_at_cut() { return true }
         @state.begin_faces()
-        at = @state.block.read_faces(text, at, layout, @state.paint)
+        at = if layout.kind is :quad {
+          @state.block.read_quads(text, at, layout, @state.paint)
+        } else {
+          @state.block.read_triangles(text, at, layout, @state.paint)
+        }
+
         @state.end_faces(@window.offset + at - layout.size)
       }
       :material(paint) => (@state.paint, at) = (paint, at + layout.size)
@@ -200,10 +205,13 @@ fn read_new_line(
     :face([a, b, c], fourth) => {
       if may_cut and state.is_at_cut() { return none }
       state.begin_faces()
-      state.block.add_face([a, b, c, state.paint])
-      if fourth is some(d) { state.block.add_face([a, c, d, state.paint]) }
+      match fourth {
+        none => state.block.add_face([a, b, c, state.paint])
+        some(d) => state.block.add_quad([a, b, c, d], state.paint)
+      }
+
       state.end_faces(window.line_offset(at))
-      if fourth is none { known.learn(text, at, end, :face) }
+      known.learn(text, at, end, if fourth is none { :triangle } else { :quad })
     }
     :use_material(name) => {
       state.use_paint(:named(copy name))
@@ -236,6 +244,12 @@ inline fn Block.add_face(edit self, face: Face) {
   @face_count += 1
 }
 
+inline fn Block.add_quad(edit self, corners: [u32; 4], paint: u32) {
+  [a, b, c, d] = corners
+  @add_face([a, b, c, paint])
+  @add_face([a, c, d, paint])
+}
+
 // Reads lines for as long as they fit the layout, and returns where they end.
 inline fn Block.read_vertices(edit self, text: [u8], from: Size, layout: Layout) -> Size {
   make_room(edit @vertex_room, @vertex_count, [0; 4])
@@ -251,7 +265,13 @@ inline fn Block.read_vertices(edit self, text: [u8], from: Size, layout: Layout)
   at
 }
 
-inline fn Block.read_faces(edit self, text: [u8], from: Size, layout: Layout, paint: u32) -> Size {
+inline fn Block.read_triangles(
+  edit self,
+  text: [u8],
+  from: Size,
+  layout: Layout,
+  paint: u32,
+) -> Size {
   make_room(edit @face_room, @face_count, [0; 4])
   var added = [0, 0, 0, Int(paint)]
   for k in 0..4 {
@@ -273,6 +293,22 @@ inline fn Block.read_faces(edit self, text: [u8], from: Size, layout: Layout, pa
   }
 
   @face_count = count
+  at
+}
+
+inline fn Block.read_quads(edit self, text: [u8], from: Size, layout: Layout, paint: u32) -> Size {
+  var added = [0; 4], at = from
+  for k in 0..4 { added[k] = layout.signs[k] & (relative_mark + @vertex_count) }
+  while at < text.size - row_size and layout.fits(text, at) {
+    numbers = layout.numbers(text, at)
+    var corners = [u32(0); 4]
+
+    // This fits, in any block that `end_block` doesn't refuse.
+    for k in 0..4 { corners[k] = u32.wrap(numbers[k] +% added[k]) }
+    @add_quad(corners, paint)
+    at += layout.size
+  }
+
   at
 }
 

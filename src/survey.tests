@@ -95,6 +95,31 @@ test "a vt, vn or s line with any byte changed is read as the plain reader reads
   }
 }
 
+test "a face with any byte changed is read as the plain reader reads it" {
+  line = each("f 1 2 3 4\n", "f 1 2 3/4\n", "f 1 2 3 #4\n", "f -1 2/1 3 -4/1\n")
+  model = "v 0 0 0\nv 4 0 0\nv 4 3 0\nv 0 3 1\n" + line.repeat(2)
+  for at in model.size - line.size..model.size {
+    for byte in "0145/#-+ \t\r\nx".bytes {
+      var text = copy model.bytes
+      text[at] = byte
+      _ = read_both_ways(text) catch _ {}
+    }
+  }
+}
+
+// After one triangle, a block's room runs out between a quad's halves. A long line has no layout.
+test "every quad of a long row is two triangles" {
+  triangles = each(0, 1)
+  quad = each("f 1 2 3 4", "f -4 2 -2 -1", "f 1 2 3 4".pad_end(64))
+  text =
+    "v 0 0 0\nv 4 0 0\nv 4 3 0\nv 0 3 1\n" + "f 4 3 2\n".repeat(triangles) + "{quad}\n".repeat(300)
+  halves = read_both_ways(text, each(99, text.size)).city.triangles[triangles..].list()
+  expect halves.size == 600
+  for i, half in halves {
+    expect half.corners == if i % 2 == 0 { [0, 1, 2] } else { [0, 2, 3] }
+  }
+}
+
 test "the first bad line is reported by its number" {
   expect read_both_ways(
     "v 0 0 0\n\n# fine\nf 1 1 2\nv 0.5 0 0\nf 1 1 9\n",
@@ -242,6 +267,13 @@ test "a face that names another object's vertices doesn't get its own object's" 
 }
 
 fn face_of_object(i: Int) -> Text { "f {3 * i + 1} {3 * i + 2} {3 * i + 3}\n" }
+
+test "a fourth corner may be the only one that's in another object" {
+  (own, fourth) = (each(0..4), each(1..=12))
+  face = face_of_object(own)
+  text = objects(4, false).replace(face, "{face.trim_end()} {fourth}\n")
+  for section_size in [7, 50, 90] { _ = read_both_ways(text, section_size) }
+}
 
 test "the parts are the same whichever cores get the sections" {
   simulate(() => { _ = read_both_ways(objects(8, false), 40) })
