@@ -27,3 +27,7 @@ expect_refusal "line 1002000002: $too_large"
 
 lines 1002005010 "$(echo o; echo 'v 0 0 0'; lines 1000 'f -1 -1 -1')" > city.obj
 expect_refusal "line 1002000003: $too_large"
+
+# Each object has 502 lines and a thousand triangles, as quads.
+lines 502002510 "$(echo o; echo 'v 0 0 0'; lines 500 'f -1 -1 -1 -1')" > city.obj
+expect_refusal "line 502000003: $too_large"

@@ -1,0 +1,60 @@
+#!/usr/bin/env python3
+"""Runs the built program, $PROGRAM, on models with quads that are long enough to be read on several
+cores. Each has to be packed exactly as its triangles are. It runs in an empty folder."""
+import itertools
+import os
+import random
+import re
+import subprocess
+import sys
+from pathlib import Path
+
+rng = random.Random(1)
+
+
+def make(script, buildings):
+    path = Path(__file__).parent / "../bench" / script
+    return subprocess.check_output([sys.executable, path, str(buildings)])
+
+
+def with_quads(model, share):
+    """Joins about that share of the pairs of triangles that a quad would be cut into."""
+    return re.sub(
+        rb"f (\d+) (\d+) (\d+)\nf \1 \3 (\d+)\n",
+        lambda pair: b"f %s %s %s %s\n" % pair.groups() if rng.random() < share else pair[0],
+        model,
+    )
+
+
+def pack(model, options, path="city.obj", cores="4"):
+    Path("city.obj").write_bytes(model)
+    run = subprocess.run(
+        [os.environ["PROGRAM"], "pack", path, "-o", "packed", *options],
+        input=model if path == "/dev/stdin" else b"",
+        env={**os.environ, "STET_CORES": cores},
+        capture_output=True,
+        check=True,
+    )
+    return run.stdout, run.stderr, Path("packed").read_bytes()
+
+
+def expect_same(triangles, share, *options):
+    quads, expected = with_quads(triangles, share), pack(triangles, options)
+    assert quads != triangles
+    for path, cores in itertools.product(["city.obj", "/dev/stdin"], ["1", "3", "16"]):
+        assert pack(quads, options, path, cores) == expected, f"{path} on {cores} cores"
+
+
+city = make("make_city.py", 200)
+expect_same(city, 1)
+expect_same(city, 0.5)
+expect_same(make("make_district.py", 600), 0.9, "--by-material")
+
+# With its vertices first, the file is one block.
+expect_same(b"".join(sorted(city.splitlines(True), key=lambda line: not line.startswith(b"v"))), 0.9)
+
+# A quad ends one core's section, has only its fourth corner in the next, or begins the next.
+PANE = b"o\nv 0 0 0\nv 6 0 0\nv 6 0 4\nv 0 0 4\n"
+for bytes_inside in [10, 7, 0]:
+    comment = b"#" * ((1 << 22) - len(PANE) - bytes_inside - 1) + b"\n"
+    expect_same(comment + PANE + b"f 1 2 3\nf 1 3 4\n" + PANE + b"f 5 6 7\nf 5 7 8\n", 1)
