@@ -29,9 +29,14 @@ placements, and reports the memory saved.
 Without `--out`, `pack` only reports, and `expand` prints. The exit code is 1 for input that's
 malformed or damaged, and 2 for a wrong command line or a file that can't be read or written.
 
-The model is a Wavefront OBJ file of triangles, whose coordinates are whole numbers of up to 18
-digits. Triangles and materials are kept. Texture coordinates and normals are dropped, with a
+The model is a Wavefront OBJ file of triangles or quads, whose coordinates are whole numbers of up to
+18 digits. Triangles and materials are kept. Texture coordinates and normals are dropped, with a
 warning. [FORMAT.md](FORMAT.md) describes the packed file, and [NOTES.md](NOTES.md) the finer rules.
+
+A model may mix the two. A quad is cut from its first corner, so `f 1 2 3 4` is read as `f 1 2 3` and
+`f 1 3 4`. It counts as two triangles, and `expand` writes it as those. Parts are copies only if they're
+cut into triangles in the same way, so two parts may not be matched if their quads begin at different
+corners. A face with more than four corners is refused.
 
 A model whose last line doesn't end in a line feed is refused, since it may have been cut off, unless
 that line is blank or only a comment. A model that's cut off exactly at the end of a line, or in a
@@ -93,7 +98,8 @@ four cores with AVX-512, with the input in the page cache:
 `pack` reads an object at a time on each core (src/survey.stet), if each object comes with its own
 vertices. If they all come first, or the file is one mesh, or a face names another object's vertex,
 it takes three to five times as long, and about the file's size in memory. Copies that are each listed
-in another order take about three times as long too. Input from a pipe is held in memory.
+in another order take about three times as long too. Input from a pipe is held in memory. The same city
+written as quads is packed just as fast.
 
 `--by-material` divides the parts on one core. bench/make_district.py writes 20,000 watertight buildings
 in 600 MB, and the option takes `pack` from 0.2 s and 77 MB to about 2 s and 450 MB on those. One
@@ -155,6 +161,9 @@ and src/obj_text.stet (the expanded text). Their lemmas are in src/proofs/.
 
 - The OBJ text is read as a plain reader reads it, wherever it's cut, and malformed lines are refused.
   That reader shares the code for a line's numbers, which is compared with a reader of whole words.
+- Each quad becomes exactly its two triangles, and counts as two toward the limit on a model's size.
+  The built program gives the same report and bytes for a model with quads as for its triangles, with
+  `--by-material` or without, from a file and a pipe on 1 to 16 cores.
 - A model that's cut off at any byte is refused, or has only the whole model's triangles, in their
   materials. A lost line break is refused or changes nothing, unless it's after a name or a comment.
 - A model that's written to while it's read is refused.
