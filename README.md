@@ -107,50 +107,50 @@ building with a million patches takes 2 to 3 s.
 
 ## What's proved
 
-The proofs begin at the vertices and faces that the OBJ reader hands over, and end at the pieces that
-are handed to src/output.stet. They're about runs that finish. Only the packed file's reader is also
-proved not to crash.
+The proofs begin once the model has been read as triangles, and end before the output is written. So
+reading the OBJ text, cutting quads in two, telling materials apart by name and saving the file are only
+tested. It's also only tested that each part and patch ends where it should, and has exactly one corner
+for each position that it uses.
+
+The rules for packing and expanding are about runs that succeed. That a valid model is accepted, and
+doesn't crash the program, is only tested.
 
 - **Expanding gives back exactly the triangles,** each as often, in its material and facing the same
-  way, wherever the work is cut into pieces. This is proved in two halves.
-  - Splitting meshes into parts keeps every triangle, whichever hashes collide, and when a part is
-    recalled from an earlier one (`Splitter.split`). That every face is in a mesh is checked on every call.
-  - So does all that follows: standardizing, grouping, taking out patches, encoding, decoding, placing
-    each copy, and writing the text, down to its digits (`pack_and_expand` in src/round_trip.stet).
-    That function makes the commands' calls with the file in memory, with `--by-material` or without.
-    It supposes that no name has a line break, and that at most one material has a blank name.
+  way. This is proved in two halves.
+  - Splitting meshes into parts keeps every triangle (`Splitter.split`). That every triangle is in a
+    mesh is checked on every call.
+  - Packing those parts and expanding them keeps every triangle too, down to the digits of the text,
+    with `--by-material` or without (`pack_and_expand`, which makes the commands' calls with the file in
+    memory). It supposes that no name has a line break, and that at most one material has a blank name.
 
-  Joining the cores' parts and numbering their materials comes between the halves, and is only tested.
+  Gathering the parts from all the cores comes between the halves, and is only tested.
 - **A mirror image or a repainted part isn't taken for a copy.** A part joins a shape only if one of
   the 24 turns in FORMAT.md and a move make that shape into exactly its triangles (`compare_forms`,
-  `group_copies`), and no such turn mirrors (`placing_keeps_the_front`). Patches go through
-  `compare_forms` too, and the placements that are taken out of a part make exactly the triangles that
-  it loses (`place_patches`). Materials are numbers here, and that different names get different numbers
-  is only tested.
-- **Parts that are copies are grouped together,** however they're moved, turned and listed. They get one signature
-  (`copies_have_one_signature`), one standard shape (`copies_have_one_shape`) and one group
-  (`compare_forms`, `group_copies`). That supposes that a part has exactly one corner for each position
-  that it uses, and that parts which are listed alike were counted rightly. Those two are only tested,
-  and so is where one part ends and the next begins.
+  `group_copies`). The same goes for a patch (`place_patches`), and no such turn mirrors
+  (`placing_keeps_the_front`).
+- **Parts that are copies are grouped together,** however they're moved and turned, and in whatever order
+  their triangles are listed (`compare_forms`, `group_copies`). Copies have the same triangles, so this
+  doesn't cover parts whose quads are cut differently. It relies on a count of the parts that are listed
+  exactly alike, which is only tested.
 - **A whole part is shared only if that saves bytes,** so it has at least two copies (`finder.pack`). The
   step that chooses among the groups keeps exactly those that save bytes (`share_what_pays`). That
   `finder.pack` gives it all the groups, and shares all that it keeps, is only tested.
 - **`--by-material` never makes the file larger** (`patch_finder.pack`), and parts that are shared whole
-  stay so (`share_patches`). A patch's own corners are exactly those that no other patch of its part has
-  (`patches.divide`). A group of patches is chosen exactly if its shape is shared already, or its total
-  worth is more than its shape's bytes (`choose_shapes`). Taking patches out shrinks the file by at least
-  their worth (`take_out`). Where one patch ends and the next begins, and that every copy of a patch is
-  in its group, are only tested.
-- **The sizes are the real ones.** The pieces and their checksum have the length that's worked out for
-  "bytes packed" (`encoder.plan`, `encoder.encode`, `Packed.file_size`). The saving is how much longer
-  FORMAT.md would make the file with nothing shared (`Packed.saving`). With `--by-material`, that
-  less the bytes lost to seams is measured from the same unshared file as without it
-  (`patch_finder.pack`). Printing them is only tested, and so is choosing the narrower coordinates when
-  they fit.
+  stay so (`share_patches`).
+- **Patches are shared when they're worth it.** A patch's worth is the bytes of its triangles and of the
+  corners that no other patch of its part has, less those of a placement. One that's worth 0 or less joins
+  no group. A group is chosen exactly if its shape is shared already, or its total worth is more than the
+  shape's bytes (`choose_shapes`). That no other copy is left out of its group is only tested.
+- **The sizes are the real ones.** `bytes packed` is the length of the encoded file (`encoder.plan`,
+  `encoder.encode`, `Packed.file_size`). The saving is how much longer FORMAT.md would make the file with
+  every part whole and nothing shared, with `--by-material` or without (`Packed.saving`,
+  `patch_finder.pack`). The report's own sums and its printing are only tested, and so is choosing the
+  narrower coordinates when they fit.
 - **No bytes can crash the reading of a packed file,** short of using up the memory
   (`packed_reader.open`, `PackedFile.read`, `PackedFile.placement`). A file that's accepted has all that
   its counts say, and its triangles name only corners and materials that exist. If it doesn't change
-  meanwhile, it's read as the one city that FORMAT.md says it holds (`reading_gives_the_city`).
+  meanwhile, it's read as the one city that FORMAT.md says it holds (`reading_gives_the_city`). That
+  the checksum catches damage, and that `expand` and `list` print the city without a crash, are only tested.
 - **`pack` and `expand` ask to save only to a path that the system has said isn't their input,** and no
   command changes a file except through `output.write`. That it saves to that path is only tested.
 
