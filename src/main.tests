@@ -124,6 +124,34 @@ test "a quad counts as two triangles, with no warning" with scenarios {
   })
 }
 
+test "a concave quad is a copy of its own two triangles, whichever corner it begins at"
+    with scenarios {
+  (model, option, expected) = each(
+    (quad_models.arrowheads, "", "10 5 5 1 5 457 229 228 (49.8%)"),
+    (quad_models.slivers, "--by-material", "8 4 4 2 4 569 449 120 (21.0%) 0 0"),
+  )
+  with_tool(() => {
+    write_file("city.obj", model)
+    result = run_command("pack city.obj {option}")
+    expect result.exit_code == 0 and result.stderr == "" and figures(result.stdout) == expected
+  })
+}
+
+test "any other quad is cut from its first corner, even a bow tie" with scenarios {
+  stdout = joined_models.model("""
+    o loose, v 0 0 0, v 6 0 0, v 1 4 0, v 5 5 0, v 20 0 0, v 23 0 0, v 28 0 0, v 24 6 0
+    v 40 0 0, v 44 0 1, v 48 0 0, v 44 6 0
+    f 1 2 3, f 1 3 4, f 5 6 7, f 5 7 8, f 9 10 11, f 9 11 12
+    """)
+  with_tool(() => {
+    write_file("city.obj", quad_models.borderline)
+    result = run_command("pack city.obj --out city.parts")
+    expect result.exit_code == 0 and result.stderr == ""
+    expect figures(result.stdout) == "6 3 0 0 0 297 297 0 (0.0%)"
+    expect run_command("expand city.parts") == CommandResult { stdout }
+  })
+}
+
 test "a fourth corner may be negative, have slashes or name a later vertex" with scenarios {
   with_tool(() => {
     write_file("city.obj", quad_models.textured_panes)

@@ -23,6 +23,35 @@ pub const bent_and_collapsed = model("""
   v 0 0 0, v 40 0 0, v 40 30 1, v 0 30 0, v 100 0 0, v 104 0 0, v 100 3 0, f 1 2 3 4, f 5 6 7 7
   """)
 
+// One notched quad from each of its corners, and then as its two triangles.
+pub const arrowheads = model("""
+  v 0 0 0, v 4 1 0, v 8 0 0, v 4 6 0, f 1 2 3 4
+  v 20 0 0, v 24 1 0, v 28 0 0, v 24 6 0, f 6 7 8 5
+  v 40 0 0, v 44 1 0, v 48 0 0, v 44 6 0, f 11 12 9 10
+  v 60 0 0, v 64 1 0, v 68 0 0, v 64 6 0, f 16 13 14 15
+  v 80 0 0, v 84 1 0, v 88 0 0, v 84 6 0, f 18 19 20, f 18 20 17
+  """)
+
+// A quad that's barely concave and one that's barely convex, each followed by its two triangles.
+pub const slivers = model("""
+  f 1 2 3 4, f 6 7 8, f 6 8 5, f 9 10 11 12, f 13 14 15, f 13 15 16
+  v 0 0 0, v 400000000000000000 400000000000000002 0
+  v 800000000000000000 800000000000000002 0, v 0 800000000000000000 0
+  v 0 0 5, v 400000000000000000 400000000000000002 5
+  v 800000000000000000 800000000000000002 5, v 0 800000000000000000 5
+  v 0 0 10, v 400000000000000000 400000000000000000 10
+  v 800000000000000000 800000000000000002 10, v 0 800000000000000000 10
+  v 0 0 15, v 400000000000000000 400000000000000000 15
+  v 800000000000000000 800000000000000002 15, v 0 800000000000000000 15
+  """)
+
+// A bow tie, a quad with three corners in line, and one that's bent by exactly a right angle.
+pub const borderline = model("""
+  v 0 0 0, v 6 0 0, v 1 4 0, v 5 5 0, f 1 2 3 4
+  v 20 0 0, v 23 0 0, v 28 0 0, v 24 6 0, f 5 6 7 8
+  v 40 0 0, v 44 0 1, v 48 0 0, v 44 6 0, f 9 10 11 12
+  """)
+
 // Three houses of different heights have one roof, of two quads and two triangles.
 pub const houses = model("""
   o b1, v 0 0 0, v 90 0 0, v 90 60 0, v 0 60 0, v 0 0 30, v 90 0 30, v 90 60 30, v 0 60 30
