@@ -22,6 +22,8 @@ None.
     makes the file smaller. The report's bytes are the real ones.
 12. Every quad that's packed counts as exactly two triangles, wherever it is in the model, from a file
     or a pipe, on any number of cores.
+13. A flat quad whose edges don't cross comes back with its own outline, and with no triangle facing
+    backward, whichever corner it begins at.
 
 ## Other rules
 - All 24 rotations that quarter turns about x, y and z can make are permitted, so a window may be a
@@ -35,8 +37,8 @@ None.
 - The report's saving is measured against the packed file that has every part whole and nothing
   shared, and not the OBJ text.
 - A coordinate may be written as `12.000`, but one with a fraction or an exponent is refused.
-- A quad is cut from its first corner into two triangles in its material, with no warning, even if it
-  isn't flat or repeats a corner. `f 1 2 3 4` is read as `f 1 2 3` and then `f 1 3 4`.
+- A quad is cut into two triangles in its material, with no warning, even if it isn't flat or repeats a
+  corner. Triangles that face exactly a right angle apart don't fold, and nor does one with no area.
 - A face's corners are checked from left to right, the fourth like the others. A fifth is refused as one
   too many, whether or not its vertex exists. A word that isn't written as a corner gets `a face needs
   three vertex numbers`, even in the fourth or fifth place.

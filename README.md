@@ -33,10 +33,14 @@ The model is a Wavefront OBJ file of triangles or quads, whose coordinates are w
 18 digits. Triangles and materials are kept. Texture coordinates and normals are dropped, with a
 warning. [FORMAT.md](FORMAT.md) describes the packed file, and [NOTES.md](NOTES.md) the finer rules.
 
-A model may mix the two. A quad is cut from its first corner, so `f 1 2 3 4` is read as `f 1 2 3` and
-`f 1 3 4`. It counts as two triangles, and `expand` writes it as those. Parts are copies only if they're
-cut into triangles in the same way, so two parts may not be matched if their quads begin at different
-corners. A face with more than four corners is refused.
+A model may mix the two. A quad counts as two triangles, and `expand` writes it as those. `f 1 2 3 4`
+is read as `f 1 2 3` and `f 1 3 4`, unless those fold, which means that they face more than a right angle
+apart. Then it's read as `f 2 3 4` and `f 2 4 1`, if those don't fold. So a concave quad keeps its outline.
+A quad that folds both ways, like a bow tie, is cut from its first corner with no warning, and its
+triangles may cover what it didn't, or face backward.
+
+Parts are copies only if they're cut into triangles in the same way, so two parts may not be matched if
+their quads begin at different corners. A face with more than four corners is refused.
 
 A model whose last line doesn't end in a line feed is refused, since it may have been cut off, unless
 that line is blank or only a comment. A model that's cut off exactly at the end of a line, or in a
@@ -99,7 +103,7 @@ four cores with AVX-512, with the input in the page cache:
 vertices. If they all come first, or the file is one mesh, or a face names another object's vertex,
 it takes three to five times as long, and about the file's size in memory. Copies that are each listed
 in another order take about three times as long too. Input from a pipe is held in memory. The same city
-written as quads is packed just as fast.
+written as quads takes about a fifth longer.
 
 `--by-material` divides the parts on one core. bench/make_district.py writes 20,000 watertight buildings
 in 600 MB, and the option takes `pack` from 0.2 s and 77 MB to about 2 s and 450 MB on those. One
@@ -107,14 +111,17 @@ building with a million patches takes 2 to 3 s.
 
 ## What's proved
 
-The proofs begin once the model has been read as triangles, and end before the output is written. So
-reading the OBJ text, cutting quads in two, telling materials apart by name and saving the file are only
-tested. It's also only tested that each part and patch ends where it should, and has exactly one corner
-for each position that it uses.
+Apart from the choice of where to cut a quad, the proofs begin once the model has been read as triangles,
+and end before the output is written. So reading the OBJ text, telling materials apart by name and saving
+the file are only tested. It's also only tested that each part and patch ends where it should, and has
+exactly one corner for each position that it uses.
 
 The rules for packing and expanding are about runs that succeed. That a valid model is accepted, and
 doesn't crash the program, is only tested.
 
+- **Where to cut a quad is decided exactly,** by the rule above, with no rounding
+  (`quads.is_cut_from_second`). That each quad is then cut there, and that a flat one keeps its outline,
+  are only tested.
 - **Expanding gives back exactly the triangles,** each as often, in its material and facing the same
   way. This is proved in two halves.
   - Splitting meshes into parts keeps every triangle (`Splitter.split`). That every triangle is in a
@@ -164,6 +171,8 @@ and src/obj_text.stet (the expanded text). Their lemmas are in src/proofs/.
 - Each quad becomes exactly its two triangles, and counts as two toward the limit on a model's size.
   The built program gives the same report and bytes for a model with quads as for its triangles, with
   `--by-material` or without, from a file and a pipe on 1 to 16 cores.
+- A flat quad whose edges don't cross keeps its outline, and no triangle faces backward. This is tried
+  from each corner, in any plane, with coordinates of up to 18 digits.
 - A model that's cut off at any byte is refused, or has only the whole model's triangles, in their
   materials. A lost line break is refused or changes nothing, unless it's after a name or a comment.
 - A model that's written to while it's read is refused.

@@ -1,7 +1,7 @@
 """Prints the city that TICKET.md times the program on: make_city.py [BUILDINGS [quads]] > city.obj
 
 The default of 20,000 buildings makes about 2 GB of text and 47 million triangles. With `quads`,
-each pair of triangles that a quad would be cut into is written as that quad."""
+each pair of triangles that are a quad's halves from its first corner is written as that quad."""
 import random
 import sys
 

@@ -4,10 +4,11 @@
 // vertex and the start of a mesh come before the next one. A section has the blocks that follow
 // such a face in its range of bytes, and the first section has the first block too.
 import io
-import ./geometry { max_count }
+import ./geometry { Point, max_count }
 import ./layouts { Layout, Layouts, row_size }
 import ./line_window { Window }
 import ./obj_lines
+import ./quads
 import ./source { Source }
 import ./surface { Facet, Spot }
 
@@ -55,12 +56,15 @@ pub data Section {
   has_shading: Bool = false,
 }
 
-// The lists are longer than their counts, so that there's room to write in.
+// The lists are longer than their counts, so that there's room to write in. A quad's vertices may
+// be further down, so it's cut from its first corner until `resolve`. `quads` has each one's first
+// face.
 pub type Block {
   vertex_room: List<Vertex> = [],
   vertex_count: Size = 0,
   face_room: List<Face> = [],
   face_count: Size = 0,
+  quads: List<Size> = [],
   pub readonly mesh_starts: List<Size> = [],
 }
 
@@ -79,8 +83,8 @@ pub simd fn Block.least_number(self) -> Size? {
   if number <= max_count { number } else { none }
 }
 
-// Turns the faces' vertices into indexes, given the file's number for the block's first vertex.
-// Returns false if any is outside the block.
+// Turns the faces' vertices into indexes, given the file's number for the block's first vertex,
+// and settles where each quad is cut. Returns false if any vertex is outside the block.
 pub simd fn Block.resolve(edit self, first_number: u32) -> Bool {
   firsts = [first_number, first_number, first_number, 0]
   var most = [u32(0); 4]
@@ -94,7 +98,24 @@ pub simd fn Block.resolve(edit self, first_number: u32) -> Bool {
     face = row
   }
 
-  @face_count == 0 or max(most[0], max(most[1], most[2])) < @vertex_count
+  if @face_count > 0 and max(most[0], max(most[1], most[2])) >= @vertex_count { return false }
+  @settle_quads()
+  true
+}
+
+fn Block.settle_quads(edit self) {
+  for at in @quads {
+    [a, b, c, paint] = @face_room[at]
+    d = @face_room[at + 1][2]
+    if quads.is_cut_from_second(@point(a), @point(b), @point(c), @point(d)) {
+      (@face_room[at], @face_room[at + 1]) = ([b, c, d, paint], [b, d, a, paint])
+    }
+  }
+}
+
+inline fn Block.point(self, index: u32) -> Point {
+  [x, y, z, _] = @vertex_room[index]
+  [x, y, z]
 }
 
 // What a core keeps from one section to the next. A face's material is an index into `paints`.
@@ -246,6 +267,7 @@ inline fn Block.add_face(edit self, face: Face) {
 
 inline fn Block.add_quad(edit self, corners: [u32; 4], paint: u32) {
   [a, b, c, d] = corners
+  @quads.push(@face_count)
   @add_face([a, b, c, paint])
   @add_face([a, c, d, paint])
 }
@@ -314,6 +336,7 @@ inline fn Block.read_quads(edit self, text: [u8], from: Size, layout: Layout, pa
 
 fn State.begin(edit self, offset: Size) {
   (@block.vertex_count, @block.face_count) = (0, 0)
+  @block.quads.clear()
   @block.mesh_starts.clear()
   (@section, @gap, @is_skipping) = (Section {}, Gap {}, offset > 0)
   @use_paint(:in_use_at(offset))
@@ -353,5 +376,6 @@ inline fn State.end_block<E>(
   if not replace(edit @is_skipping, false) { visit(edit @block) }
   @block.vertex_room.copy_items(vertex_count, 0, later)
   (@block.vertex_count, @block.face_count, @gap.first_vertex) = (later, 0, 0)
+  @block.quads.clear()
   @block.mesh_starts.clear()
 }

@@ -1,4 +1,5 @@
 // Reads a whole OBJ file into memory, a line at a time, for tests to compare with.
+import big { Integer }
 import ./geometry { Materials, Point, Triangle, max_count }
 import ./obj_checker { BadLine }
 import ./obj_lines { Problem, read_vertex, split_keyword }
@@ -19,10 +20,12 @@ pub data City {
 // A line that's about the triangles after it.
 type Directive = start_mesh | use_material(List<u8>) | add_library(List<u8>)
 
-// Each directive comes with the number of triangles that are above it.
+// Each directive comes with the number of triangles that are above it. `quads` has the number of
+// each quad's first triangle.
 data Lines {
   vertices: List<Point> = [],
   triangles: List<Triangle> = [],
+  quads: List<Int> = [],
   directives: List<(Int, Directive)> = [],
   has_shading: Bool = false,
 }
@@ -32,8 +35,37 @@ pub fn read(file: [u8], most: Size = max_count) -> Reading fails BadLine {
   text = file.strip_prefix("\u{feff}") else file
   lines = read_lines(text, count_vertices(text), most)
   var city = City { vertices: lines.vertices, triangles: lines.triangles }
+  for i in lines.quads {
+    ([a, b, c], [_, _, d]) = (city.triangles[i].corners, city.triangles[i + 1].corners)
+    if fold(city.vertices, [a, b, c], [a, c, d]) and not fold(city.vertices, [b, c, d], [b, d, a]) {
+      (city.triangles[i].corners, city.triangles[i + 1].corners) = ([b, c, d], [b, d, a])
+    }
+  }
+
   apply_directives(edit city, lines.directives)
   Reading { city, dropped_shading: lines.has_shading }
+}
+
+// Whether two triangles face more than a right angle apart.
+fn fold(vertices: [Point], one: [u32; 3], other: [u32; 3]) -> Bool {
+  var total = Integer.from_int(0)
+  for axis in 0..3 {
+    total = total.add(front(vertices, one, axis).mul(front(vertices, other, axis)))
+  }
+
+  total.sign() < 0
+}
+
+// How far a triangle faces along an axis, which is twice the area of its shadow.
+fn front(vertices: [Point], corners: [u32; 3], axis: Int) -> Integer {
+  var area = i128(0)
+  (x, y) = ((axis + 1) % 3, (axis + 2) % 3)
+  for i in 0..3 {
+    (from, to) = (vertices[corners[i]], vertices[corners[(i + 1) % 3]])
+    area += i128(from[x]) * to[y] - i128(to[x]) * from[y]
+  }
+
+  Integer.from_i128(area)
 }
 
 // Calls `visit` with each line, without its LF or CR LF.
@@ -71,6 +103,7 @@ fn read_lines(text: [u8], vertex_count: Int, most: Size) -> Lines fails BadLine 
       ['v'] => lines.vertices.push(read_vertex(rest))
       ['f'] => {
         corners = read_face(rest, lines.vertices.size, vertex_count)
+        if corners.size == 4 { lines.quads.push(lines.triangles.size) }
         for i in 2..corners.size {
           lines.triangles.push(Triangle {
             corners: [corners[0], corners[i - 1], corners[i]],

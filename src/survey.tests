@@ -120,6 +120,25 @@ test "every quad of a long row is two triangles" {
   }
 }
 
+// Stretching a small quad and nudging its corners leaves many within a hair of folding.
+test "any quads are cut as the plain reader cuts them, however large" (seed: Int) {
+  var rng = random.new(seed), text = ""
+  for i in 0..20 {
+    most = geometry.max_coordinate - 1
+    stretch = [1, 1 << 29, 1 << 30, most, most >> rng.below(60)][rng.below(5)]
+    vertices = List
+      .filled_by(4, _ => {
+        [x, y, z] = plain.map_three([0; 3], _ => (rng.below(3) - 1) * stretch + rng.below(3) - 1)
+        "v {x} {y} {z}\n"
+      })
+      .join("")
+    face = "f {4 * i + 1} {4 * i + 2} {4 * i + 3} {4 * i + 4}\n"
+    text.add("o\nusemtl {i % 3}\n" + if seed % 4 == 0 { face + vertices } else { vertices + face })
+  }
+
+  _ = read_both_ways(text, 1 + rng.below(500))
+}
+
 test "the first bad line is reported by its number" {
   expect read_both_ways(
     "v 0 0 0\n\n# fine\nf 1 1 2\nv 0.5 0 0\nf 1 1 9\n",

@@ -18,12 +18,34 @@ def make(script, buildings):
 
 
 def with_quads(model, share):
-    """Joins about that share of the pairs of triangles that a quad would be cut into."""
+    """Joins about that share of the pairs that are a quad's halves from its first corner."""
     return re.sub(
         rb"f (\d+) (\d+) (\d+)\nf \1 \3 (\d+)\n",
         lambda pair: b"f %s %s %s %s\n" % pair.groups() if rng.random() < share else pair[0],
         model,
     )
+
+
+def front(a, b, c):
+    (ux, uy, uz), (vx, vy, vz) = ([to - start for start, to in zip(a, corner)] for corner in (b, c))
+    return uy * vz - uz * vy, uz * vx - ux * vz, ux * vy - uy * vx
+
+
+def halves_fold(a, b, c, d):
+    return sum(one * other for one, other in zip(front(a, b, c), front(a, c, d))) < 0
+
+
+def with_triangles(model):
+    """Cuts each quad as README.md says."""
+    points = [list(map(int, line.split())) for line in re.findall(rb"(?m)^v (.*)", model)]
+
+    def halves(quad):
+        a, b, c, d = (points[int(number) - 1] for number in quad.groups())
+        first = int(halves_fold(a, b, c, d) and not halves_fold(b, c, d, a))
+        a, b, c, d = quad.groups()[first:] + quad.groups()[:first]
+        return b"f %s %s %s\nf %s %s %s\n" % (a, b, c, a, c, d)
+
+    return re.sub(rb"f (\d+) (\d+) (\d+) (\d+)\n", halves, model)
 
 
 def pack(model, options, path="city.obj", cores="4"):
@@ -39,7 +61,8 @@ def pack(model, options, path="city.obj", cores="4"):
 
 
 def expect_same(triangles, share, *options):
-    quads, expected = with_quads(triangles, share), pack(triangles, options)
+    quads = with_quads(triangles, share)
+    expected = pack(with_triangles(quads), options)
     assert quads != triangles
     for path, cores in itertools.product(["city.obj", "/dev/stdin"], ["1", "3", "16"]):
         assert pack(quads, options, path, cores) == expected, f"{path} on {cores} cores"
@@ -52,6 +75,13 @@ expect_same(make("make_district.py", 600), 0.9, "--by-material")
 
 # With its vertices first, the file is one block.
 expect_same(b"".join(sorted(city.splitlines(True), key=lambda line: not line.startswith(b"v"))), 0.9)
+
+# Concave quads, with coordinates of every size.
+NOTCHED = b"o\nv 0 0 0\nv %d 1 0\nv %d 0 0\nv 1 6 0\nf %d %d %d\nf %d %d %d\n"
+notched = b"".join(
+    NOTCHED % (1 << i % 58, 2 << i % 58, *(4 * i + n for n in (1, 2, 3, 1, 3, 4))) for i in range(100_000)
+)
+expect_same(notched, 0.9, "--by-material")
 
 # A quad ends one core's section, has only its fourth corner in the next, or begins the next.
 PANE = b"o\nv 0 0 0\nv 6 0 0\nv 6 0 4\nv 0 0 4\n"
