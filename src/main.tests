@@ -185,6 +185,13 @@ test "a bad model is refused, and the old output stays" with scenarios {
   })
 }
 
+test "an empty model is refused, and the old output stays" with scenarios {
+  with_tool(() => {
+    expect run_command("pack empty.obj --out old.parts") == refusal(1, "the model has no faces")
+    expect read_file("old.parts") == "old"
+  })
+}
+
 test "a refusal names the first bad line, and what's wrong with it" with scenarios {
   (model, message) = each(
     (

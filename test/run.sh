@@ -25,6 +25,10 @@ expect_text out ' 8 (4.9%)'
 cat city.obj | expect_exit 0 "$PROGRAM" pack /dev/stdin -o piped.parts
 cmp city.parts piped.parts
 
+: | expect_exit 1 "$PROGRAM" pack /dev/stdin -o piped.parts
+expect_text err 'the model has no faces'
+cmp city.parts piped.parts
+
 # The report moves to standard error when the packed file goes to standard output.
 expect_exit 0 "$PROGRAM" pack city.obj -o /dev/stdout
 cmp city.parts out
