@@ -1,10 +1,13 @@
 // These tests run the real main on a simulated machine.
+import random
 import server/scenarios {
   CommandResult, check_all_or_nothing, check_concurrent, read_file, read_file_bytes, run_command,
   write_file,
 }
 import ./joined_models
+import ./plain_reader
 import ./quad_models
+import ./samples
 
 // A pane, a copy that's turned, and one in another material.
 const panes = """
@@ -189,6 +192,36 @@ test "an empty model is refused, and the old output stays" with scenarios {
   with_tool(() => {
     expect run_command("pack empty.obj --out old.parts") == refusal(1, "the model has no faces")
     expect read_file("old.parts") == "old"
+  })
+}
+
+fn problem_with(model: [u8]) -> Text? {
+  reading = plain_reader.read(model) catch line {
+    return "line {line.number}: {line.problem.message}"
+  }
+
+  if reading.city.triangles.is_empty() { "the model has no faces" } else { none }
+}
+
+// The models have lines of every kind, and many have few faces or none.
+test "a model is packed exactly if it has a face and no bad line" (seed: Int) with scenarios {
+  var rng = random.new(seed)
+  lines = samples.jumble(edit rng, has_mistakes: rng.below(4) == 0).split('\n').list()
+  faces_end = rng.below(lines.size)
+  model = concat([
+    lines[..faces_end].flat_map(line => line + "\n".bytes),
+    lines[faces_end..].filter(line => not line.starts_with("f ")).join("\n"),
+  ])
+
+  options = ["", "-o old.parts"][rng.below(2)] + ["", " --by-material"][rng.below(2)]
+  with_tool(() => {
+    write_file("city.obj", model)
+    result = run_command("pack city.obj {options}")
+    if problem_with(model) is some(message) {
+      expect result == refusal(1, message) and read_file("old.parts") == "old"
+    } else {
+      expect result.exit_code == 0
+    }
   })
 }
 
