@@ -62,6 +62,7 @@ fn read_model(model: cli.File) -> Inventory {
     fail BadInput { message: "line {number}: {problem.message}" }
   }
 
+  if reading.inventory.forms.is_empty() { fail BadInput { message: "the model has no faces" } }
   if reading.dropped_shading {
     io.print_error("partfinder: warning: texture coordinates and normals aren't kept")
   }

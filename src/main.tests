@@ -105,7 +105,7 @@ test "--by-material shares the patches that are worth it" with scenarios {
     (joined_models.small_panes, "7 4 2 1 3 348 328 20 (5.7%) 1 24"),
     (joined_models.far_panes, "7 4 2 1 3 516 484 32 (6.2%) 1 48"),
     (panes, "3 3 3 1 2 232 224 8 (3.4%) 0 0"),
-    ("", "0 0 0 0 0 56 56 0 (0.0%) 0 0"),
+    ("v 0 0 0\nf 1 1 1\n", "1 1 0 0 0 85 85 0 (0.0%) 0 0"),
   )
   with_tool(() => {
     write_file("city.obj", model)
@@ -353,7 +353,11 @@ test "whatever fails, the packed file is the old one or the new one" with scenar
 }
 
 test "two runs with one output act as if one ran after the other" with scenarios {
-  with_tool(() => check_concurrent("pack panes.obj -o old.parts", "pack empty.obj -o old.parts"))
+  other = each("empty.obj", "slopes.obj")
+  with_tool(() => {
+    write_file("slopes.obj", quad_models.slopes)
+    check_concurrent("pack panes.obj -o old.parts", "pack {other} -o old.parts")
+  })
 }
 
 test "expand prints the triangles, or saves them" with scenarios {
@@ -384,6 +388,14 @@ test "expand prints the triangles, or saves them" with scenarios {
     expect run_command("expand city -o out") == CommandResult {}
     expect read_file("out") == stdout
     expect run_command("expand city -o city") == refusal(2, "the output would overwrite the input")
+  })
+}
+
+test "a packed file of 0 triangles still opens" with scenarios {
+  with_tool(() => {
+    write_file("city", concat(["PARTS 1\n\u{4}", List.filled(43, u8(0)), "|;[j"]))
+    expect run_command("expand city") == CommandResult {}
+    expect run_command("list city") == CommandResult {}
   })
 }
 
