@@ -278,6 +278,21 @@ test "a last line with no line break is refused, and nothing is saved" with scen
   })
 }
 
+test "a line with a zero byte is refused for that, and the old output stays" with scenarios {
+  (lines, number) = each(
+    ("usemtl br" + "\u{0}".repeat(8) + "2 3\nf 1 3 2\n", 4),
+    ("f 1 2 3\nf 1 2 9 # a\u{0}b\nl 1 2\n", 5),
+    ("f 1 2 3\nf 1\r2\u{0}", 5),
+  )
+  option = each("", "--by-material")
+  with_tool(() => {
+    write_file("city.obj", "v 0 0 0\nv 4 0 0\nv 0 3 0\n{lines}")
+    expect run_command("pack city.obj -o old.parts {option}")
+      == refusal(1, "line {number}: a line has a zero byte, so the model may be damaged")
+    expect read_file("old.parts") == "old"
+  })
+}
+
 test "a last comment needs no line break" with scenarios {
   stdout = """
     triangles                          2
