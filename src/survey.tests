@@ -230,6 +230,25 @@ test "a model that's cut off anywhere is refused, or has only the whole one's tr
   }
 }
 
+test "a model with zeros anywhere is refused, at their line or above it" (seed: Int) {
+  var rng = random.new(seed)
+  whole = samples.jumble(edit rng)
+  for start in 0..whole.size {
+    var text = whole
+    for at in start..min(start + 1 + rng.below(1 << rng.below(8)), text.size) { text[at] = 0 }
+    damaged = 1 + text[..start].count(byte => byte == '\n')
+    _ = survey(:memory(text), 1 + rng.below(120)) catch BadLine { number, problem } {
+      // A face above the zeros may name a vertex that they've swallowed.
+      if number < damaged and problem == :missing_vertex { continue }
+      expect (number, problem.message)
+        == (damaged, "a line has a zero byte, so the model may be damaged")
+      continue
+    }
+
+    panic("the zeros in line {damaged} weren't noticed")
+  }
+}
+
 // A point in a quad's own plane.
 type Flat = (Int, Int)
 
