@@ -24,7 +24,7 @@ None.
     or a pipe, on any number of cores.
 13. A flat quad whose edges don't cross comes back with its own outline, and with no triangle facing
     backward, whichever corner it begins at.
-14. A model with no faces never replaces my packed file.
+14. A model with a zero byte or no faces never replaces my packed file.
 
 ## Other rules
 - All 24 rotations that quarter turns about x, y and z can make are permitted, so a window may be a
@@ -48,6 +48,8 @@ None.
   numbers. A quad counts as two. The line with the first vertex or triangle over that limit is bad, and
   a face that names such a vertex isn't.
 - A model with no faces gets no warning beside its refusal. One whose only faces have no area is packed.
+- A zero byte comes before any other fault of its line. An earlier bad line still comes first, such as a
+  face that names a vertex which the zeros have swallowed.
 - A carriage return alone doesn't end a line. A last line that has no line break, and something else
   wrong with it, is refused for that other fault, even if it's `s of`.
 - Before any comment, `vt` and `vn` may have up to three words. Each is made only of digits, `+`, `-`,

@@ -45,6 +45,9 @@ their quads begin at different corners. A face with more than four corners is re
 A model with no faces is refused, so an empty input never replaces a packed file. A packed file of 0
 triangles still opens.
 
+A line with a zero byte is refused, even in a name or a comment, since a disk fault can leave a block of
+zeros where there were faces.
+
 A model whose last line doesn't end in a line feed is refused, since it may have been cut off, unless
 that line is blank or only a comment. A model that's cut off exactly at the end of a line, or in a
 blank or comment line, can't be told from a whole one.
@@ -178,7 +181,7 @@ and src/obj_text.stet (the expanded text). Their lemmas are in src/proofs/.
   from each corner, in any plane, with coordinates of up to 18 digits.
 - A model that's cut off at any byte is refused, or has only the whole model's triangles, in their
   materials. A lost line break is refused or changes nothing, unless it's after a name or a comment.
-- A model with no faces is refused, and the old output stays.
+- A model with no faces, or with zeros at any place, is refused, and the old output stays.
 - A model that's written to while it's read is refused.
 - A valid model is packed and expanded without a crash, and its packed file is accepted. This is tried
   on generated models, and by the built program on a city with ten thousand balconies.

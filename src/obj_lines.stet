@@ -12,6 +12,7 @@ pub table Problem | message: Str {
   bad_smoothing   | "s takes only on, off or a group's number"
   unknown_keyword | "expected v, f, o, g, usemtl, mtllib, vt, vn, s or a comment"
   stray_return    | "a carriage return is in the middle of the line"
+  zero_byte       | "a line has a zero byte, so the model may be damaged"
   too_large       | "the model has more than a billion vertices or triangles"
   cut_off         | "the last line has no line break, so the model may be cut off; if it's whole, add one"
 }
@@ -35,7 +36,8 @@ pub type Line =
 pub inline fn read_line(line: [u8], look_up: fn(Int) -> u32?) -> Line fails Problem {
   text = without_return(line)
 
-  // A file whose lines end with CR alone would otherwise be read as one long comment or name.
+  // A block of zeros, or lines that end with CR alone, could be read as one long comment or name.
+  if text.has(0) { fail :zero_byte }
   if text.has('\r') { fail :stray_return }
   (keyword, rest) = split_keyword(text)
   match keyword {

@@ -97,6 +97,7 @@ fn read_lines(text: [u8], vertex_count: Int, most: Size) -> Lines fails BadLine 
   var lines = Lines {}, number = 0
   each_line(text, line => {
     number += 1
+    if line.has(0) { fail Problem.zero_byte }
     if line.has('\r') { fail Problem.stray_return }
     (keyword, rest) = split_keyword(line)
     match keyword {

@@ -62,7 +62,7 @@ test "a name with any byte in it is refused or comes back" {
   for byte in 0..256 {
     name: List<u8> = ['a', u8(byte), 'b']
     text = concat(["v 0 0 0\n{keyword} ", name, "\nf 1 1 1\n"])
-    if byte is 10 | 13 {
+    if byte is 0 | 10 | 13 {
       expect survey.survey(:memory(text)) fails obj_checker.BadLine(_)
     } else {
       expanded = pack_and_expand(survey.survey(:memory(text), 99).inventory, 5).text
@@ -74,7 +74,7 @@ test "a name with any byte in it is refused or comes back" {
 test "only a space or a tab is dropped from either end of a name" {
   keyword = each("usemtl", "mtllib")
   for byte in 0..256 {
-    if byte is 10 | 13 { continue }
+    if byte is 0 | 10 | 13 { continue }
     name: List<u8> = [u8(byte), 'a', u8(byte)]
     text = concat(["v 0 0 0\n{keyword} ", name, "\nf 1 1 1\n"])
     expanded = pack_and_expand(survey.survey(:memory(text), 99).inventory, 5).text

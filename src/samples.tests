@@ -149,8 +149,20 @@ pub fn file_of(city: packed.Packed, piece_size: Size = 100) -> List<u8> {
 }
 
 const mistakes: List<Text> = [
-  "v 1 2", "V 1 2 3", "f 0 1 1", "f -0 1 1", "f 1 1 99", "f -99 1 x", "f 1 1 1 99", "f 1 1 1 1 1",
-  "l 1 2", "o \r ", "vt 0.5 1g", "s 1 f 1 1 1",
+  "v 1 2",
+  "V 1 2 3",
+  "f 0 1 1",
+  "f -0 1 1",
+  "f 1 1 99",
+  "f -99 1 x",
+  "f 1 1 1 99",
+  "f 1 1 1 1 1",
+  "l 1 2",
+  "o \r ",
+  "vt 0.5 1g",
+  "s 1 f 1 1 1",
+  "# \u{0}",
+  "v 1\r\u{0}",
 ]
 
 // Lines of every kind in any order. A face mostly names vertices of its own object.

@@ -19,6 +19,7 @@ MISTAKES = [
     ("f 1 1 1 1 1", "a face has more than four corners, so export the model as triangles or quads"),
     ("vn 0 0 1f 1 2 3", "vt and vn take at most three numbers, and nothing else"),
     ("s off f 1 2 3", "s takes only on, off or a group's number"),
+    ("usemtl br" + "\0" * 512, "a line has a zero byte, so the model may be damaged"),
 ]
 
 
