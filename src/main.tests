@@ -363,6 +363,22 @@ test "pack warns of what it drops" with scenarios {
   })
 }
 
+const several_libraries = "partfinder: warning: the model has several material libraries, "
+  + "and materials with the same name are taken as one\n"
+
+test "two districts' roofs in one material's name are shared, with a warning" with scenarios {
+  model = joined_models.model("""
+    mtllib north.mtl, o a, v 0 0 0, v 4 0 0, v 0 3 0, usemtl Material, f -3 -2 -1
+    mtllib south.mtl, o b, v 10 0 0, v 14 0 0, v 10 3 0, usemtl Material, f -3 -2 -1
+    """)
+  with_tool(() => {
+    write_file("city.obj", model)
+    result = run_command("pack city.obj")
+    expect result.exit_code == 0 and figures(result.stdout) == "2 2 2 1 2 189 181 8 (4.2%)"
+    expect result.stderr == several_libraries
+  })
+}
+
 test "whatever fails, the packed file is the old one or the new one" with scenarios {
   with_tool(() => check_all_or_nothing("pack panes.obj -o old.parts"))
 }
