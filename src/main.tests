@@ -379,6 +379,33 @@ test "two districts' roofs in one material's name are shared, with a warning" wi
   })
 }
 
+test "libraries get one last warning exactly if a packed model names several" (seed: Int)
+    with scenarios {
+  var rng = random.new(seed), named = Set<Text>()
+  var lines: List<Text> = ["v 0 0 0", "f 1 1 1", "o", "v 1 0 0", "usemtl a", "f 2 2 2"]
+  for _ in 0..rng.below(5) {
+    name = ["a", "a", "A", "a b", ""][rng.below(5)]
+    if name != "" { named.add(name) }
+    lines.insert(rng.below(lines.size + 1), "mtllib {name}" + ["", " \t", "\r"][rng.below(3)])
+  }
+
+  (has_shading, is_bad) = (rng.below(2) == 0, rng.below(4) == 0)
+  if has_shading { lines.insert(rng.below(lines.size + 1), "vt 0 0") }
+  if is_bad { lines.push("f") }
+  shading = "partfinder: warning: texture coordinates and normals aren't kept\n"
+  warnings = shading.repeat(Int(has_shading)) + several_libraries.repeat(Int(named.size > 1))
+  option = ["", "--by-material"][rng.below(2)]
+  with_tool(() => {
+    write_file("city.obj", lines.join("\n") + "\n")
+    result = run_command("pack city.obj {option}")
+    if is_bad {
+      expect result == refusal(1, "line {lines.size}: a face needs three vertex numbers")
+    } else {
+      expect result.exit_code == 0 and result.stderr == warnings
+    }
+  })
+}
+
 test "whatever fails, the packed file is the old one or the new one" with scenarios {
   with_tool(() => check_all_or_nothing("pack panes.obj -o old.parts"))
 }
