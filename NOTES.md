@@ -47,7 +47,7 @@ None.
 - A model has at most a billion vertices and a billion triangles, as packed corners have 32-bit
   numbers. A quad counts as two. The line with the first vertex or triangle over that limit is bad, and
   a face that names such a vertex isn't.
-- A model with no faces gets no warning beside its refusal. One whose only faces have no area is packed.
+- A model whose only faces have no area still has faces, and is packed.
 - A zero byte comes before any other fault of its line. An earlier bad line still comes first, such as a
   face that names a vertex which the zeros have swallowed.
 - A carriage return alone doesn't end a line. A last line that has no line break, and something else
@@ -65,6 +65,8 @@ None.
 - A part may have several materials. Materials are the same if their names are, byte for byte, and
   `usemtl` with no name means none. `mtllib` lines are kept, but their files aren't read.
 - A name is the rest of its line, even after a `#`, less any spaces and tabs at its ends.
+- For the warning about several libraries, `mtllib` with no name names none, and `mtllib a.mtl b.mtl`
+  names one. A model that's refused gets no warning.
 - Parts are copies only if they're cut into triangles in the same way. So two parts may not be matched
   if their quads begin at different corners.
 - Two copies are enough to save bytes for any part with corners at three or more positions.

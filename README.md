@@ -42,6 +42,10 @@ triangles may cover what it didn't, or face backward.
 Parts are copies only if they're cut into triangles in the same way, so two parts may not be matched if
 their quads begin at different corners. A face with more than four corners is refused.
 
+Materials are told apart only by their names, and their libraries aren't read. If two districts are joined
+and each has its own `Material`, those are taken as one, and their parts may be shared as copies. `pack`
+warns of that whenever a model's `mtllib` lines give two or more different names.
+
 A model with no faces is refused, so an empty input never replaces a packed file. A packed file of 0
 triangles still opens.
 

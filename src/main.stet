@@ -67,6 +67,13 @@ fn read_model(model: cli.File) -> Inventory {
     io.print_error("partfinder: warning: texture coordinates and normals aren't kept")
   }
 
+  if reading.inventory.materials.libraries.count(name => not name.is_empty()) > 1 {
+    io.print_error(
+      "partfinder: warning: the model has several material libraries, "
+        + "and materials with the same name are taken as one"
+    )
+  }
+
   take reading.inventory
 }
 
