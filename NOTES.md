@@ -29,8 +29,6 @@ None.
 ## Other rules
 - All 24 rotations that quarter turns about x, y and z can make are permitted, so a window may be a
   copy of a skylight.
-- A model is a Wavefront OBJ file. Its triangles and materials are kept. Texture coordinates,
-  normals, smoothing groups and the names of objects are dropped.
 - Triangles are connected when they're in the same mesh (an `o` or `g` line starts one) and have a
   corner at the same position, whatever its vertex number. So a roof that shares corners with its
   walls is a part of its own only if it's a mesh of its own.

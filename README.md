@@ -31,7 +31,9 @@ malformed or damaged, and 2 for a wrong command line or a file that can't be rea
 
 The model is a Wavefront OBJ file of triangles or quads, whose coordinates are whole numbers of up to
 18 digits. Triangles and materials are kept. Texture coordinates and normals are dropped, with a
-warning. [FORMAT.md](FORMAT.md) describes the packed file, and [NOTES.md](NOTES.md) the finer rules.
+warning. The names of objects and groups, smoothing groups and unused vertices are dropped without a
+warning, so `o town_hall_4711` may come back as `o loose`.
+[FORMAT.md](FORMAT.md) describes the packed file, and [NOTES.md](NOTES.md) the finer rules.
 
 A model may mix the two. A quad counts as two triangles, and `expand` writes it as those. `f 1 2 3 4`
 is read as `f 1 2 3` and `f 1 3 4`, unless those fold, which means that they face more than a right angle
