@@ -20,6 +20,7 @@ pub table Problem | message: Str {
 pub const byte_order_mark: [u8; 3] = [0xef, 0xbb, 0xbf]
 
 const blanks = ascii_set(" \t")
+const strays = ascii_set("\u{0}\r")
 const digits = ascii_set("0123456789")
 const numerals = ascii_set("0123456789+-.eE")
 
@@ -37,8 +38,10 @@ pub inline fn read_line(line: [u8], look_up: fn(Int) -> u32?) -> Line fails Prob
   text = without_return(line)
 
   // A block of zeros, or lines that end with CR alone, could be read as one long comment or name.
-  if text.has(0) { fail :zero_byte }
-  if text.has('\r') { fail :stray_return }
+  if text.find_in(strays) is not none {
+    fail if text.has(0) { Problem.zero_byte } else { Problem.stray_return }
+  }
+
   (keyword, rest) = split_keyword(text)
   match keyword {
     ['v'] => :vertex(read_vertex(rest))
