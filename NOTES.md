@@ -1,7 +1,8 @@
 # Notes
 
 ## Open questions
-None.
+- Should `mtllib a.mtl b.mtl` get the warning about several libraries? OBJ allows several files on that
+  line, but here a name is the rest of its line and may have spaces. So today it's one name, and gets none.
 
 ## Rules that must always hold
 1. Expanding gives me back exactly my triangles: none lost, added or moved, each with its material
@@ -63,8 +64,8 @@ None.
 - A part may have several materials. Materials are the same if their names are, byte for byte, and
   `usemtl` with no name means none. `mtllib` lines are kept, but their files aren't read.
 - A name is the rest of its line, even after a `#`, less any spaces and tabs at its ends.
-- For the warning about several libraries, `mtllib` with no name names none, and `mtllib a.mtl b.mtl`
-  names one. A model that's refused gets no warning.
+- `mtllib` with no name doesn't count toward the warning about several libraries. A model that's refused
+  gets no warning.
 - Parts are copies only if they're cut into triangles in the same way. So two parts may not be matched
   if their quads begin at different corners.
 - Two copies are enough to save bytes for any part with corners at three or more positions.

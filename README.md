@@ -35,11 +35,11 @@ warning. The names of objects and groups, smoothing groups and unused vertices a
 warning, so `o town_hall_4711` may come back as `o loose`.
 [FORMAT.md](FORMAT.md) describes the packed file, and [NOTES.md](NOTES.md) the finer rules.
 
-A model may mix the two. A quad counts as two triangles, and `expand` writes it as those. `f 1 2 3 4`
-is read as `f 1 2 3` and `f 1 3 4`, unless those fold, which means that they face more than a right angle
-apart. Then it's read as `f 2 3 4` and `f 2 4 1`, if those don't fold. So a concave quad keeps its outline.
-A quad that folds both ways, like a bow tie, is cut from its first corner with no warning, and its
-triangles may cover what it didn't, or face backward.
+A model may mix triangles and quads. A quad counts as two triangles, and `expand` writes it as those.
+`f 1 2 3 4` is read as `f 1 2 3` and `f 1 3 4`, unless those fold, which means that they face more than a
+right angle apart. Then it's read as `f 2 3 4` and `f 2 4 1`, if those don't fold. So a flat quad keeps its
+outline, even if it's concave, unless its edges cross. A quad that folds both ways, like a bow tie, is cut
+from its first corner with no warning, and its triangles may cover what it didn't, or face backward.
 
 Parts are copies only if they're cut into triangles in the same way, so two parts may not be matched if
 their quads begin at different corners. A face with more than four corners is refused.
