@@ -46,7 +46,8 @@ their quads begin at different corners. A face with more than four corners is re
 
 Materials are told apart only by their names, and their libraries aren't read. If two districts are joined
 and each has its own `Material`, those are taken as one, and their parts may be shared as copies. `pack`
-warns of that whenever a model's `mtllib` lines give two or more different names.
+warns of that whenever a model's `mtllib` lines give two or more different names. A name may have spaces,
+so `mtllib a.mtl b.mtl` is one name, and alone gets no warning.
 
 A model with no faces is refused, so an empty input never replaces a packed file. A packed file of 0
 triangles still opens.
