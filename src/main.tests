@@ -9,6 +9,30 @@ import ./plain_reader
 import ./quad_models
 import ./samples
 
+// The messages are spelled out here, and not taken from the program, so that a change is noticed.
+const bad_vertex = "a vertex needs exactly three whole numbers"
+const bad_face = "a face needs three vertex numbers"
+const polygon = "a face has more than four corners, so export the model as triangles or quads"
+const missing_vertex = "a face names a vertex that doesn't exist"
+const bad_shading = "vt and vn take at most three numbers, and nothing else"
+const bad_smoothing = "s takes only on, off or a group's number"
+const unknown_keyword = "expected v, f, o, g, usemtl, mtllib, vt, vn, s or a comment"
+const stray_return = "a carriage return is in the middle of the line"
+const zero_byte = "a line has a zero byte, so the model may be damaged"
+
+const cut_off =
+  "the last line has no line break, so the model may be cut off; if it's whole, add one"
+
+const no_faces = "the model has no faces"
+const not_packed = "this isn't a packed city"
+const wrong_checksum = "the file is damaged or incomplete: its checksum is wrong"
+const overwrites_input = "the output would overwrite the input"
+
+const shading_warning = "partfinder: warning: texture coordinates and normals aren't kept\n"
+
+const libraries_warning = "partfinder: warning: the model has several material libraries, "
+  + "and materials with the same name are taken as one\n"
+
 // A pane, a copy that's turned, and one in another material.
 const panes = """
   mtllib city.mtl
@@ -36,6 +60,22 @@ fn with_tool(scene: fn()) {
 
 fn refusal(exit_code: u8, message: Str) -> CommandResult {
   CommandResult { exit_code, stderr: "partfinder: {message}\n" }
+}
+
+// The report's rows, without their labels.
+fn figures(summary: Str) -> Text { summary.lines().map(row => row[21..].trim()).join(" ") }
+
+fn expect_packed(model: Str, options: Str, expected_figures: Str, warnings: Str = "") {
+  write_file("city.obj", model)
+  result = run_command("pack city.obj {options}")
+  expect result.exit_code == 0 and result.stderr == warnings
+  expect figures(result.stdout) == expected_figures
+}
+
+fn expect_refused_unsaved(model: Str, message: Str) {
+  write_file("city.obj", model)
+  expect run_command("pack city.obj -o out") == refusal(1, message)
+  expect read_file_bytes("out") is none
 }
 
 test "pack reports the memory saved, and writes a file of that size" with scenarios {
@@ -93,9 +133,6 @@ test "roofs that are joined to their walls are found only with --by-material" wi
   })
 }
 
-// The report's rows, without their labels.
-fn figures(summary: Str) -> Text { summary.lines().map(row => row[21..].trim()).join(" ") }
-
 test "--by-material shares the patches that are worth it" with scenarios {
   (model, expected) = each(
     (joined_models.facade, "108 1 0 2 12 2,546 1,818 728 (28.5%) 12 576"),
@@ -107,11 +144,7 @@ test "--by-material shares the patches that are worth it" with scenarios {
     (panes, "3 3 3 1 2 232 224 8 (3.4%) 0 0"),
     ("v 0 0 0\nf 1 1 1\n", "1 1 0 0 0 85 85 0 (0.0%) 0 0"),
   )
-  with_tool(() => {
-    write_file("city.obj", model)
-    result = run_command("pack city.obj --by-material")
-    expect result.exit_code == 0 and result.stderr == "" and figures(result.stdout) == expected
-  })
+  with_tool(() => expect_packed(model, "--by-material", expected))
 }
 
 test "a quad counts as two triangles, with no warning" with scenarios {
@@ -120,11 +153,7 @@ test "a quad counts as two triangles, with no warning" with scenarios {
     (quad_models.bent_and_collapsed, "", "4 2 0 0 0 205 205 0 (0.0%)"),
     (quad_models.houses, "--by-material", "42 3 0 1 3 1,099 967 132 (12.0%) 3 144"),
   )
-  with_tool(() => {
-    write_file("city.obj", model)
-    result = run_command("pack city.obj {option}")
-    expect result.exit_code == 0 and result.stderr == "" and figures(result.stdout) == expected
-  })
+  with_tool(() => expect_packed(model, option, expected))
 }
 
 test "a concave quad is a copy of its own two triangles, whichever corner it begins at"
@@ -133,11 +162,7 @@ test "a concave quad is a copy of its own two triangles, whichever corner it beg
     (quad_models.arrowheads, "", "10 5 5 1 5 457 229 228 (49.8%)"),
     (quad_models.slivers, "--by-material", "8 4 4 2 4 569 449 120 (21.0%) 0 0"),
   )
-  with_tool(() => {
-    write_file("city.obj", model)
-    result = run_command("pack city.obj {option}")
-    expect result.exit_code == 0 and result.stderr == "" and figures(result.stdout) == expected
-  })
+  with_tool(() => expect_packed(model, option, expected))
 }
 
 test "any other quad is cut from its first corner, even a bow tie" with scenarios {
@@ -147,42 +172,29 @@ test "any other quad is cut from its first corner, even a bow tie" with scenario
     f 1 2 3, f 1 3 4, f 5 6 7, f 5 7 8, f 9 10 11, f 9 11 12
     """)
   with_tool(() => {
-    write_file("city.obj", quad_models.borderline)
-    result = run_command("pack city.obj --out city.parts")
-    expect result.exit_code == 0 and result.stderr == ""
-    expect figures(result.stdout) == "6 3 0 0 0 297 297 0 (0.0%)"
+    expect_packed(quad_models.borderline, "--out city.parts", "6 3 0 0 0 297 297 0 (0.0%)")
     expect run_command("expand city.parts") == CommandResult { stdout }
   })
 }
 
 test "a fourth corner may be negative, have slashes or name a later vertex" with scenarios {
   with_tool(() => {
-    write_file("city.obj", quad_models.textured_panes)
-    result = run_command("pack city.obj")
-    expect result.exit_code == 0 and figures(result.stdout) == "6 3 3 1 2 308 272 36 (11.6%)"
+    expect_packed(quad_models.textured_panes, "", "6 3 3 1 2 308 272 36 (11.6%)", shading_warning)
   })
 }
 
 test "a fifth corner or a missing fourth is refused, and nothing is saved" with scenarios {
-  (fourth, message) = each(
-    (5, "line 7: a face has more than four corners, so export the model as triangles or quads"),
-    (6, "line 6: a face names a vertex that doesn't exist"),
-  )
+  (fourth, message) = each((5, "line 7: {polygon}"), (6, "line 6: {missing_vertex}"))
   vertices = "v 0 0 0\nv 6 0 0\nv 6 0 4\nv 3 0 6\nv 0 0 4\n"
-  with_tool(() => {
-    write_file("city.obj", "{vertices}f 1 2 3 {fourth}\nf 1 2 3 4 5\n")
-    expect run_command("pack city.obj -o out") == refusal(1, message)
-    expect read_file_bytes("out") is none
-  })
+  with_tool(() => expect_refused_unsaved("{vertices}f 1 2 3 {fourth}\nf 1 2 3 4 5\n", message))
 }
 
 test "a bad model is refused, and the old output stays" with scenarios {
   with_tool(() => {
     write_file("bad.obj", "v 0 0 0\nv 1.5 0 0")
-    expect run_command("pack bad.obj -o old.parts")
-      == refusal(1, "line 2: a vertex needs exactly three whole numbers")
+    expect run_command("pack bad.obj -o old.parts") == refusal(1, "line 2: {bad_vertex}")
     expect run_command("pack bad.obj --by-material -o old.parts")
-      == refusal(1, "line 2: a vertex needs exactly three whole numbers")
+      == refusal(1, "line 2: {bad_vertex}")
     expect run_command("pack x -o old.parts") == refusal(2, "\"x\": no such file or folder")
     expect read_file("old.parts") == "old"
   })
@@ -190,7 +202,7 @@ test "a bad model is refused, and the old output stays" with scenarios {
 
 test "an empty model is refused, and the old output stays" with scenarios {
   with_tool(() => {
-    expect run_command("pack empty.obj --out old.parts") == refusal(1, "the model has no faces")
+    expect run_command("pack empty.obj --out old.parts") == refusal(1, no_faces)
     expect read_file("old.parts") == "old"
   })
 }
@@ -200,7 +212,7 @@ fn problem_with(model: [u8]) -> Text? {
     return "line {line.number}: {line.problem.message}"
   }
 
-  if reading.city.triangles.is_empty() { "the model has no faces" } else { none }
+  if reading.city.triangles.is_empty() { no_faces } else { none }
 }
 
 // The models have lines of every kind, and many have few faces or none.
@@ -227,38 +239,23 @@ test "a model is packed exactly if it has a face and no bad line" (seed: Int) wi
 
 test "a refusal names the first bad line, and what's wrong with it" with scenarios {
   (model, message) = each(
-    (
-      "v 0 0 0\nV 4 0 0\nv 0 3 0\nf 1 2 3\n",
-      "line 2: expected v, f, o, g, usemtl, mtllib, vt, vn, s or a comment",
-    ),
-    (
-      "v 0 0 0\nv 4 0 0\nv 0 3 0\nv 1.5 0 0\nf 1 2 3 4\n",
-      "line 4: a vertex needs exactly three whole numbers",
-    ),
-    (
-      "v 0 0 0\nv 4 0 0\nv 0 3 0\nf 1 2 9\nv 1 2\n",
-      "line 4: a face names a vertex that doesn't exist",
-    ),
-    (
-      "f 1 2 3\nv 0 0 0\nv 4 0 0\nv 0 3 0\nf 1 2 3 1\nl 1 2\n",
-      "line 6: expected v, f, o, g, usemtl, mtllib, vt, vn, s or a comment",
-    ),
+    ("v 0 0 0\nV 4 0 0\nv 0 3 0\nf 1 2 3\n", "line 2: {unknown_keyword}"),
+    ("v 0 0 0\nv 4 0 0\nv 0 3 0\nv 1.5 0 0\nf 1 2 3 4\n", "line 4: {bad_vertex}"),
+    ("v 0 0 0\nv 4 0 0\nv 0 3 0\nf 1 2 9\nv 1 2\n", "line 4: {missing_vertex}"),
+    ("f 1 2 3\nv 0 0 0\nv 4 0 0\nv 0 3 0\nf 1 2 3 1\nl 1 2\n", "line 6: {unknown_keyword}"),
     (
       "# a city\r\n\r\nv 0 0 0\r\nv 4 0 0\r\nf -1 -2 -3\r\nv 0 3 0\r\nf 1 2",
-      "line 5: a face names a vertex that doesn't exist",
+      "line 5: {missing_vertex}",
     ),
-    ("v 0 0 0\nf 1 1 1 ;\n", "line 2: a face needs three vertex numbers"),
-    ("v 0 0 0\nf 1 1 1 \r\r\n", "line 2: a carriage return is in the middle of the line"),
-    ("v 0 0 0\r\r\n", "line 1: a carriage return is in the middle of the line"),
+    ("v 0 0 0\nf 1 1 1 ;\n", "line 2: {bad_face}"),
+    ("v 0 0 0\nf 1 1 1 \r\r\n", "line 2: {stray_return}"),
+    ("v 0 0 0\r\r\n", "line 1: {stray_return}"),
   )
   with_tool(() => {
     write_file("city.obj", model)
     expect run_command("pack city.obj") == refusal(1, message)
   })
 }
-
-const cut_off =
-  "the last line has no line break, so the model may be cut off; if it's whole, add one"
 
 const four_vertices = "v 0 0 0\nv 4 0 0\nv 0 3 0\nv 4 3 0\n"
 const twelve_vertices = [0, 10, 20, 30].map(x => "v {x} 0 0\nv {x + 4} 0 0\nv {x} 3 0\n").join("")
@@ -267,15 +264,11 @@ test "a last line with no line break is refused, and nothing is saved" with scen
   (model, message) = each(
     ("{twelve_vertices}f 1 2 3\nf 10 11 1", "line 14: {cut_off}"),
     ("f 1 2 3\r\nv 0 0 0\r\nv 4 0 0\r\nv 0 3 0\r", "line 4: {cut_off}"),
-    ("{four_vertices}f 1 2 3\nf 2 4", "line 6: a face needs three vertex numbers"),
+    ("{four_vertices}f 1 2 3\nf 2 4", "line 6: {bad_face}"),
     ("v 0 0 0\nv 6 0 0\nv 6 0 4\nv 0 0 4\nf 1 2 3 4", "line 5: {cut_off}"),
-    ("{four_vertices}s of", "line 5: s takes only on, off or a group's number"),
+    ("{four_vertices}s of", "line 5: {bad_smoothing}"),
   )
-  with_tool(() => {
-    write_file("city.obj", model)
-    expect run_command("pack city.obj -o out") == refusal(1, message)
-    expect read_file_bytes("out") is none
-  })
+  with_tool(() => expect_refused_unsaved(model, message))
 }
 
 test "a line with a zero byte is refused for that, and the old output stays" with scenarios {
@@ -288,7 +281,7 @@ test "a line with a zero byte is refused for that, and the old output stays" wit
   with_tool(() => {
     write_file("city.obj", "v 0 0 0\nv 4 0 0\nv 0 3 0\n{lines}")
     expect run_command("pack city.obj -o old.parts {option}")
-      == refusal(1, "line {number}: a line has a zero byte, so the model may be damaged")
+      == refusal(1, "line {number}: {zero_byte}")
     expect read_file("old.parts") == "old"
   })
 }
@@ -312,23 +305,17 @@ test "a last comment needs no line break" with scenarios {
 }
 
 test "a line that hides in a vt, vn or s line is refused, and nothing is saved" with scenarios {
-  bad_shading = "vt and vn take at most three numbers, and nothing else"
   (lines, message) = each(
-    ("s off f 1 2 3\nf 2 4 3\n", "line 5: s takes only on, off or a group's number"),
+    ("s off f 1 2 3\nf 2 4 3\n", "line 5: {bad_smoothing}"),
     ("vn 0 0 1f 1 2 3\nf 2 4 3 1\n", "line 5: {bad_shading}"),
     ("usemtl brick\nf 1 2 3\nvt 0 1usemtl glass\nf 2 4 3", "line 7: {bad_shading}"),
   )
-  with_tool(() => {
-    write_file("city.obj", four_vertices + lines)
-    expect run_command("pack city.obj -o out") == refusal(1, message)
-    expect read_file_bytes("out") is none
-  })
+  with_tool(() => expect_refused_unsaved(four_vertices + lines, message))
 }
 
 test "the vt, vn and s lines that exporters write are accepted" with scenarios {
   lines = "vt 0.5\nvt\t1e-05 .5 0 # f 1 2 3\nvn NaN -nan(ind) +Infinity\n"
     + "vn -1.#IND00 -1.#IND00 -1.#IND00\ns\ns 12\nf 1/1/1 2/2/1 3/1/2\ns off # flat\nf 2 4 3\n  "
-  stderr = "partfinder: warning: texture coordinates and normals aren't kept\n"
   stdout = """
     triangles                          2
     connected parts                    1
@@ -342,14 +329,13 @@ test "the vt, vn and s lines that exporters write are accepted" with scenarios {
     """
   with_tool(() => {
     write_file("city.obj", four_vertices + lines)
-    expect run_command("pack city.obj") == CommandResult { stdout, stderr }
+    expect run_command("pack city.obj") == CommandResult { stdout, stderr: shading_warning }
   })
 }
 
 test "the input is never overwritten" with scenarios {
   with_tool(() => {
-    expect run_command("pack panes.obj -o ./panes.obj")
-      == refusal(2, "the output would overwrite the input")
+    expect run_command("pack panes.obj -o ./panes.obj") == refusal(2, overwrites_input)
     expect read_file("panes.obj") == panes
   })
 }
@@ -359,24 +345,16 @@ test "pack warns of what it drops" with scenarios {
     write_file("textured.obj", "v 0 0 0\nvt 0 0\nf 1/1 1/1 1/1\n")
     result = run_command("pack textured.obj")
     expect result.exit_code == 0
-    expect result.stderr == "partfinder: warning: texture coordinates and normals aren't kept\n"
+    expect result.stderr == shading_warning
   })
 }
-
-const several_libraries = "partfinder: warning: the model has several material libraries, "
-  + "and materials with the same name are taken as one\n"
 
 test "two districts' roofs in one material's name are shared, with a warning" with scenarios {
   model = joined_models.model("""
     mtllib north.mtl, o a, v 0 0 0, v 4 0 0, v 0 3 0, usemtl Material, f -3 -2 -1
     mtllib south.mtl, o b, v 10 0 0, v 14 0 0, v 10 3 0, usemtl Material, f -3 -2 -1
     """)
-  with_tool(() => {
-    write_file("city.obj", model)
-    result = run_command("pack city.obj")
-    expect result.exit_code == 0 and figures(result.stdout) == "2 2 2 1 2 189 181 8 (4.2%)"
-    expect result.stderr == several_libraries
-  })
+  with_tool(() => expect_packed(model, "", "2 2 2 1 2 189 181 8 (4.2%)", libraries_warning))
 }
 
 test "libraries get one last warning exactly if a packed model names several" (seed: Int)
@@ -392,14 +370,14 @@ test "libraries get one last warning exactly if a packed model names several" (s
   (has_shading, is_bad) = (rng.below(2) == 0, rng.below(4) == 0)
   if has_shading { lines.insert(rng.below(lines.size + 1), "vt 0 0") }
   if is_bad { lines.push("f") }
-  shading = "partfinder: warning: texture coordinates and normals aren't kept\n"
-  warnings = shading.repeat(Int(has_shading)) + several_libraries.repeat(Int(named.size > 1))
+  warnings =
+    shading_warning.repeat(Int(has_shading)) + libraries_warning.repeat(Int(named.size > 1))
   option = ["", "--by-material"][rng.below(2)]
   with_tool(() => {
     write_file("city.obj", lines.join("\n") + "\n")
     result = run_command("pack city.obj {option}")
     if is_bad {
-      expect result == refusal(1, "line {lines.size}: a face needs three vertex numbers")
+      expect result == refusal(1, "line {lines.size}: {bad_face}")
     } else {
       expect result.exit_code == 0 and result.stderr == warnings
     }
@@ -445,7 +423,7 @@ test "expand prints the triangles, or saves them" with scenarios {
     expect run_command("expand city") == CommandResult { stdout }
     expect run_command("expand city -o out") == CommandResult {}
     expect read_file("out") == stdout
-    expect run_command("expand city -o city") == refusal(2, "the output would overwrite the input")
+    expect run_command("expand city -o city") == refusal(2, overwrites_input)
   })
 }
 
@@ -459,10 +437,9 @@ test "a packed file of 0 triangles still opens" with scenarios {
 
 test "expand refuses what pack didn't write" with scenarios {
   with_tool(() => {
-    expect run_command("expand panes.obj") == refusal(1, "this isn't a packed city")
+    expect run_command("expand panes.obj") == refusal(1, not_packed)
     write_file("cut", "PARTS 1\nand no more")
-    expect run_command("expand cut -o out")
-      == refusal(1, "the file is damaged or incomplete: its checksum is wrong")
+    expect run_command("expand cut -o out") == refusal(1, wrong_checksum)
     expect read_file("out") is none
   })
 }
@@ -485,7 +462,7 @@ test "list prints each shape and its placements" with scenarios {
   with_tool(() => {
     expect run_command("pack panes.obj -o city").exit_code == 0
     expect run_command("list city") == CommandResult { stdout }
-    expect run_command("list panes.obj") == refusal(1, "this isn't a packed city")
+    expect run_command("list panes.obj") == refusal(1, not_packed)
   })
 }
 
