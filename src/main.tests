@@ -11,6 +11,7 @@ import ./samples
 
 // The messages are spelled out here, and not taken from the program, so that a change is noticed.
 const bad_vertex = "a vertex needs exactly three whole numbers"
+const far_vertex = "a coordinate has more than 18 digits"
 const bad_face = "a face needs three vertex numbers"
 const polygon = "a face has more than four corners, so export the model as triangles or quads"
 const missing_vertex = "a face names a vertex that doesn't exist"
@@ -247,6 +248,7 @@ test "a refusal names the first bad line, and what's wrong with it" with scenari
       "# a city\r\n\r\nv 0 0 0\r\nv 4 0 0\r\nf -1 -2 -3\r\nv 0 3 0\r\nf 1 2",
       "line 5: {missing_vertex}",
     ),
+    ("v 0 0 999999999999999999\nv 0 0 -1000000000000000000\nf 1 1 2\n", "line 2: {far_vertex}"),
     ("v 0 0 0\nf 1 1 1 ;\n", "line 2: {bad_face}"),
     ("v 0 0 0\nf 1 1 1 \r\r\n", "line 2: {stray_return}"),
     ("v 0 0 0\r\r\n", "line 1: {stray_return}"),
@@ -357,6 +359,15 @@ test "two districts' roofs in one material's name are shared, with a warning" wi
   with_tool(() => expect_packed(model, "", "2 2 2 1 2 189 181 8 (4.2%)", libraries_warning))
 }
 
+// The city spans exactly 2^32, so its coordinates are wide.
+test "two words after mtllib are one name, and get no warning" with scenarios {
+  model = joined_models.model("""
+    mtllib a.mtl b.mtl, v 0.000 0 0, v 4 0 0, v 0 3 0, f 1 2 3
+    v 4294967292 0 0, v 4294967296 0 0, v 4294967292 3 0, f 4 5 6
+    """)
+  with_tool(() => expect_packed(model, "", "2 2 2 1 2 245 225 20 (8.1%)"))
+}
+
 test "libraries get one last warning exactly if a packed model names several" (seed: Int)
     with scenarios {
   var rng = random.new(seed), named = Set<Text>()
@@ -427,6 +438,40 @@ test "expand prints the triangles, or saves them" with scenarios {
   })
 }
 
+test "a wedge, a turned copy and a mirror image are packed, listed and expanded" with scenarios {
+  model = joined_models.model("""
+    mtllib city.mtl, vn 0 0 1
+    o a, v 0 0 0, v 0 4 0, v 6 0 0, v 0 0 3
+    usemtl tile, f -4 -3 -2, f -4 -2 -1, f -4 -1 -3, f -2 -3 -1
+    o b, v 20 -7 5, v 16 -7 5, v 20 -1 5, v 20 -7 8
+    usemtl tile, f -4 -3 -2, f -4 -2 -1, f -4 -1 -3, f -2 -3 -1
+    o mirror, v 40 0 0, v 46 4 0, v 46 0 0, v 46 0 3
+    usemtl tile, f -4 -3 -2, f -1 -4 -2, f -3 -1 -2, f -1 -3 -4
+    """)
+  listing = """
+    shape 1: 4 triangles, 3 x 4 x 6, in tile, saves 68 bytes
+      copy 1: turned to z y -x, moved by 0 0 3
+      copy 2: turned to -y z -x, moved by 20 -7 8
+
+    """
+  expanded = joined_models.model("""
+    mtllib city.mtl
+    o loose, v 46 0 3, v 40 0 0, v 46 0 0, v 46 4 0, usemtl tile, f 1 2 3, f 1 3 4, f 1 4 2, f 2 4 3
+    o shape1_copy1, v 0 0 3, v 0 0 0, v 6 0 0, v 0 4 0, f 5 6 7, f 5 7 8, f 5 8 6, f 6 8 7
+    o shape1_copy2, v 20 -7 8, v 20 -7 5, v 20 -1 5, v 16 -7 5
+    f 9 10 11, f 9 11 12, f 9 12 10, f 10 12 11
+    """)
+  with_tool(() => {
+    expect_packed(model, "--out city.parts", "12 3 3 1 2 406 338 68 (16.7%)", shading_warning)
+    file = read_file_bytes("city.parts")
+    expect run_command("expand city.parts --out ./city.parts") == refusal(2, overwrites_input)
+    expect read_file_bytes("city.parts") == file
+    expect run_command("list city.parts") == CommandResult { stdout: listing }
+    expect run_command("expand city.parts") == CommandResult { stdout: expanded }
+    expect run_command("list city.obj") == refusal(1, not_packed)
+  })
+}
+
 test "a packed file of 0 triangles still opens" with scenarios {
   with_tool(() => {
     write_file("city", concat(["PARTS 1\n\u{4}", List.filled(43, u8(0)), "|;[j"]))
@@ -439,6 +484,7 @@ test "expand refuses what pack didn't write" with scenarios {
   with_tool(() => {
     expect run_command("expand panes.obj") == refusal(1, not_packed)
     write_file("cut", "PARTS 1\nand no more")
+    expect run_command("expand cut") == refusal(1, wrong_checksum)
     expect run_command("expand cut -o out") == refusal(1, wrong_checksum)
     expect read_file("out") is none
   })
