@@ -4,7 +4,7 @@ part proofs/parts
 
 import ./catalog { Catalog, Sighting }
 import ./geometry { Mesh, Point, Triangle }
-import ./obj_reader { Face, Vertex, facets_of }
+import ./obj_mesh { Face, Vertex, facets_of }
 import ./repeats { Listing, Repeats }
 import ./runs { Run, Welder }
 import ./surface { Facet, are_same, spot }

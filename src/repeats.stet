@@ -4,7 +4,7 @@ part proofs/repeats
 
 import ./catalog { Sighting, Surfaces }
 import ./geometry { Point }
-import ./obj_reader { Face, Vertex }
+import ./obj_mesh { Face, Vertex }
 import ./surface { Facet, Spot, spot }
 
 // A run's faces, and the vertices from its lowest to its highest, of which `first` is the index.

@@ -2,7 +2,7 @@
 // another, so a run is usually one part, but it may be any number of them.
 part proofs/runs
 
-import ./obj_reader { Face, Vertex }
+import ./obj_mesh { Face, Vertex }
 
 // The faces from `first_face` up to `end_face`, whose vertices are all from `low` to `high`.
 pub data Run { first_face: Size, end_face: Size, low: u32, high: u32 }

@@ -72,7 +72,7 @@ spec fn are_numbered(run: Run, numbers: [u32], vertices: [Vertex], corners: [Poi
 }
 
 spec fn is_at(corners: [Point], corner: u32, vertices: [Vertex], vertex: Int) -> Bool {
-  corner < corners.size and spot(corners[corner]) == obj_reader.spot_of(vertices, vertex)
+  corner < corners.size and spot(corners[corner]) == obj_mesh.spot_of(vertices, vertex)
 }
 
 spec fn has_faces(mesh: Mesh, vertices: [Vertex], faces: [Face]) -> Bool {

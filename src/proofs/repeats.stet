@@ -1,7 +1,7 @@
 part of repeats
 
 pub spec fn Listing.facets(self) -> List<Facet> {
-  @faces.map(face => obj_reader.facet_of(@vertices, face, @first))
+  @faces.map(face => obj_mesh.facet_of(@vertices, face, @first))
 }
 
 pub spec fn Listing.has_its_vertices(self) -> Bool {
