@@ -17,6 +17,9 @@ pub table Problem | message: Str {
   cut_off         | "the last line has no line break, so the model may be cut off; if it's whole, add one"
 }
 
+// The file has a bad line, or is too large. obj_checker.stet says which.
+pub data Refused {}
+
 pub const byte_order_mark: [u8; 3] = [0xef, 0xbb, 0xbf]
 
 const blanks = ascii_set(" \t")

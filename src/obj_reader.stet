@@ -4,23 +4,14 @@
 // vertex and the start of a mesh come before the next one. A section has the blocks that follow
 // such a face in its range of bytes, and the first section has the first block too.
 import io
-import ./geometry { Point, max_count }
-import ./layouts { Layout, Layouts, row_size }
+import ./layouts { Layouts, row_size }
 import ./line_window { Window }
-import ./obj_lines
-import ./obj_mesh { Face, Vertex }
-import ./quads
+import ./obj_block { Block }
+import ./obj_lines { Refused }
 import ./source { Source }
-
-// A face's vertex is first kept as the file's own number. If that's negative, it's kept as its
-// index in the block, plus this.
-const relative_mark = 3 << 30
 
 // A section can't know which material is in use at its start.
 pub type Paint = named(List<u8>) | in_use_at(offset: Size)
-
-// The file has a bad line, or is too large. obj_checker.stet says which.
-pub data Refused {}
 
 // `new_paints` are those of the section's faces that no earlier face of this reader had.
 pub data Section {
@@ -30,73 +21,11 @@ pub data Section {
   has_shading: Bool = false,
 }
 
-// The lists are longer than their counts, so that there's room to write in. A quad's vertices may
-// be further down, so it's cut from its first corner until `resolve`. `quads` has each one's first
-// face.
-pub type Block {
-  vertex_room: List<Vertex> = [],
-  vertex_count: Size = 0,
-  face_room: List<Face> = [],
-  face_count: Size = 0,
-  quads: List<Size> = [],
-  pub readonly mesh_starts: List<Size> = [],
-}
-
-pub fn Block.vertices(self) -> [Vertex] { @vertex_room[..@vertex_count] }
-
-pub fn Block.faces(self) -> [Face] { @face_room[..@face_count] }
-
-// The least positive vertex number that a face has.
-pub simd fn Block.least_number(self) -> Size? {
-  var least = [u32.max_value(); 4]
-  for face in @faces() {
-    for k in 0..4 { least[k] = min(least[k], face[k]) }
-  }
-
-  number = min(least[0], min(least[1], least[2]))
-  if number <= max_count { number } else { none }
-}
-
-// Turns the faces' vertices into indexes, given the file's number for the block's first vertex,
-// and settles where each quad is cut. Returns false if any vertex is outside the block.
-pub simd fn Block.resolve(edit self, first_number: u32) -> Bool {
-  firsts = [first_number, first_number, first_number, 0]
-  var most = [u32(0); 4]
-  for edit face in @face_room[..@face_count] {
-    var row = face
-    for k in 0..4 {
-      row[k] -%= if row[k] >= 1 << 31 { relative_mark } else { firsts[k] }
-    }
-
-    for k in 0..4 { most[k] = max(most[k], row[k]) }
-    face = row
-  }
-
-  if @face_count > 0 and max(most[0], max(most[1], most[2])) >= @vertex_count { return false }
-  @settle_quads()
-  true
-}
-
-fn Block.settle_quads(edit self) {
-  for at in @quads {
-    [a, b, c, paint] = @face_room[at]
-    d = @face_room[at + 1][2]
-    if quads.is_cut_from_second(@point(a), @point(b), @point(c), @point(d)) {
-      (@face_room[at], @face_room[at + 1]) = ([b, c, d, paint], [b, d, a, paint])
-    }
-  }
-}
-
-inline fn Block.point(self, index: u32) -> Point {
-  [x, y, z, _] = @vertex_room[index]
-  [x, y, z]
-}
-
 // What a core keeps from one section to the next. A face's material is an index into `paints`.
 pub type Reader { window: Window, layouts: Layouts = Layouts(), state: State = State {} }
 
 type State {
-  block: Block = Block {},
+  block: Block = Block(),
   paints: Map<Paint, u32> = Map(),
   is_paint_used: List<Bool> = [],
   paint: u32 = 0,
@@ -192,9 +121,7 @@ fn read_new_line(
 
   match line {
     :vertex([x, y, z]) => {
-      make_room(edit state.block.vertex_room, state.block.vertex_count, [0; 4])
-      state.block.vertex_room[state.block.vertex_count] = [x, y, z, 0]
-      state.block.vertex_count += 1
+      state.block.add_vertex([x, y, z, 0])
       known.learn(text, at, end, :vertex)
     }
     :face([a, b, c], fourth) => {
@@ -224,94 +151,8 @@ fn read_new_line(
   end
 }
 
-fn Block.kept_number(self, number: Int) -> u32? {
-  if number == 0 or max(number.abs(), @vertex_count) > max_count { return none }
-  u32(if number < 0 { relative_mark + @vertex_count + number } else { number })
-}
-
-inline fn make_room<T: Plain>(edit items: List<T>, count: Size, filler: T) {
-  if count == items.size { items.grow_by(256, filler) }
-}
-
-inline fn Block.add_face(edit self, face: Face) {
-  make_room(edit @face_room, @face_count, [0; 4])
-  @face_room[@face_count] = face
-  @face_count += 1
-}
-
-inline fn Block.add_quad(edit self, corners: [u32; 4], paint: u32) {
-  [a, b, c, d] = corners
-  @quads.push(@face_count)
-  @add_face([a, b, c, paint])
-  @add_face([a, c, d, paint])
-}
-
-// Reads lines for as long as they fit the layout, and returns where they end.
-inline fn Block.read_vertices(edit self, text: [u8], from: Size, layout: Layout) -> Size {
-  make_room(edit @vertex_room, @vertex_count, [0; 4])
-  edit room = @vertex_room[..]
-  var at = from, count = @vertex_count
-  while count < room.size and at < text.size - row_size and layout.fits(text, at) {
-    room[count] = layout.numbers(text, at)
-    count += 1
-    at += layout.size
-  }
-
-  @vertex_count = count
-  at
-}
-
-inline fn Block.read_triangles(
-  edit self,
-  text: [u8],
-  from: Size,
-  layout: Layout,
-  paint: u32,
-) -> Size {
-  make_room(edit @face_room, @face_count, [0; 4])
-  var added = [0, 0, 0, Int(paint)]
-  for k in 0..4 {
-    added[k] |= layout.signs[k] & (relative_mark + @vertex_count)
-  }
-
-  edit room = @face_room[..]
-  in_twos = layout.read_in_twos(text[from..], added, edit room[@face_count..])
-  var at: Size = from + in_twos * layout.size, count: Size = @face_count + in_twos
-  while count < room.size and at < text.size - row_size and layout.fits(text, at) {
-    numbers = layout.numbers(text, at)
-    var face = [u32(0); 4]
-
-    // This fits, in any block that `end_block` doesn't refuse.
-    for k in 0..4 { face[k] = u32.wrap(numbers[k] +% added[k]) }
-    room[count] = face
-    count += 1
-    at += layout.size
-  }
-
-  @face_count = count
-  at
-}
-
-inline fn Block.read_quads(edit self, text: [u8], from: Size, layout: Layout, paint: u32) -> Size {
-  var added = [0; 4], at = from
-  for k in 0..4 { added[k] = layout.signs[k] & (relative_mark + @vertex_count) }
-  while at < text.size - row_size and layout.fits(text, at) {
-    numbers = layout.numbers(text, at)
-    var corners = [u32(0); 4]
-
-    // This fits, in any block that `end_block` doesn't refuse.
-    for k in 0..4 { corners[k] = u32.wrap(numbers[k] +% added[k]) }
-    @add_quad(corners, paint)
-    at += layout.size
-  }
-
-  at
-}
-
 fn State.begin(edit self, offset: Size) {
-  (@block.vertex_count, @block.face_count) = (0, 0)
-  @block.quads.clear()
-  @block.mesh_starts.clear()
+  @block.clear()
   (@section, @gap, @is_skipping) = (Section {}, Gap {}, offset > 0)
   @use_paint(:in_use_at(offset))
 }
@@ -329,7 +170,7 @@ fn State.is_at_cut(self) -> Bool {
 fn State.is_past(self, end: Size) -> Bool { @gap.face_offset is some(offset) and offset >= end }
 
 inline fn State.begin_faces(edit self) {
-  if @gap.starts_mesh { @block.mesh_starts.push(@block.face_count) }
+  if @gap.starts_mesh { @block.start_mesh() }
   if @is_skipping { return }
   if not replace(edit @is_paint_used[@paint], true) { @section.new_paints.push(@paint) }
   @section.last_paint = @paint
@@ -345,11 +186,7 @@ inline fn State.end_block<E>(
   vertex_count: Size,
   visit: fn(edit Block) fails E | Refused | io.Error,
 ) fails E | Refused | io.Error {
-  later = replace(edit @block.vertex_count, vertex_count) - vertex_count
-  if max(vertex_count, @block.face_count) > max_count { fail Refused {} }
-  if not replace(edit @is_skipping, false) { visit(edit @block) }
-  @block.vertex_room.copy_items(vertex_count, 0, later)
-  (@block.vertex_count, @block.face_count, @gap.first_vertex) = (later, 0, 0)
-  @block.quads.clear()
-  @block.mesh_starts.clear()
+  is_own = not replace(edit @is_skipping, false)
+  @block.hand_over(vertex_count, (edit block) => if is_own { visit(edit block) })
+  @gap.first_vertex = 0
 }

@@ -8,8 +8,10 @@ import cores
 import io
 import ./catalog { Batch, Catalog, Inventory }
 import ./geometry { Materials, max_count }
+import ./obj_block { Block }
 import ./obj_checker { BadLine }
-import ./obj_reader { Block, Paint, Reader, Refused, Section }
+import ./obj_lines { Refused }
+import ./obj_reader { Paint, Reader, Section }
 import ./parts { Splitter }
 import ./source { Source }
 

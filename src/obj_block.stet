@@ -1,0 +1,195 @@
+// A block is the vertices and faces of one or more whole meshes. The reader adds them and hands the
+// block over, and `resolve` then makes its faces ready to use.
+import ./geometry { Point, max_count }
+import ./layouts { Layout, row_size }
+import ./obj_lines { Refused }
+import ./obj_mesh { Face, Vertex }
+import ./quads
+
+// A face's vertex is first kept as the file's own number. If that's negative, it's kept as its
+// index in the block, plus this.
+const relative_mark = 3 << 30
+
+// The lists are longer than their counts, so that there's room to write in. A quad's vertices may
+// be further down, so it's cut from its first corner until `resolve`. `quads` has each one's first
+// face.
+pub type Block {
+  vertex_room: List<Vertex> = [],
+  pub readonly vertex_count: Size = 0,
+  face_room: List<Face> = [],
+  pub readonly face_count: Size = 0,
+  quads: List<Size> = [],
+  pub readonly mesh_starts: List<Size> = [],
+}
+
+pub fn Block.new() -> Block { Block {} }
+
+pub fn Block.vertices(self) -> [Vertex] { @vertex_room[..@vertex_count] }
+
+pub fn Block.faces(self) -> [Face] { @face_room[..@face_count] }
+
+pub fn Block.clear(edit self) {
+  (@vertex_count, @face_count) = (0, 0)
+  @quads.clear()
+  @mesh_starts.clear()
+}
+
+// Makes the next face the first of a mesh.
+pub inline fn Block.start_mesh(edit self) { @mesh_starts.push(@face_count) }
+
+pub fn Block.kept_number(self, number: Int) -> u32? {
+  if number == 0 or max(number.abs(), @vertex_count) > max_count { return none }
+  u32(if number < 0 { relative_mark + @vertex_count + number } else { number })
+}
+
+inline fn make_room<T: Plain>(edit items: List<T>, count: Size, filler: T) {
+  if count == items.size { items.grow_by(256, filler) }
+}
+
+pub inline fn Block.add_vertex(edit self, vertex: Vertex) {
+  make_room(edit @vertex_room, @vertex_count, [0; 4])
+  @vertex_room[@vertex_count] = vertex
+  @vertex_count += 1
+}
+
+pub inline fn Block.add_face(edit self, face: Face) {
+  make_room(edit @face_room, @face_count, [0; 4])
+  @face_room[@face_count] = face
+  @face_count += 1
+}
+
+pub inline fn Block.add_quad(edit self, corners: [u32; 4], material: u32) {
+  [a, b, c, d] = corners
+  @quads.push(@face_count)
+  @add_face([a, b, c, material])
+  @add_face([a, c, d, material])
+}
+
+// Reads lines for as long as they fit the layout, and returns where they end.
+pub inline fn Block.read_vertices(edit self, text: [u8], from: Size, layout: Layout) -> Size {
+  make_room(edit @vertex_room, @vertex_count, [0; 4])
+  edit room = @vertex_room[..]
+  var at = from, count = @vertex_count
+  while count < room.size and at < text.size - row_size and layout.fits(text, at) {
+    room[count] = layout.numbers(text, at)
+    count += 1
+    at += layout.size
+  }
+
+  @vertex_count = count
+  at
+}
+
+pub inline fn Block.read_triangles(
+  edit self,
+  text: [u8],
+  from: Size,
+  layout: Layout,
+  material: u32,
+) -> Size {
+  make_room(edit @face_room, @face_count, [0; 4])
+  var added = [0, 0, 0, Int(material)]
+  for k in 0..4 {
+    added[k] |= layout.signs[k] & (relative_mark + @vertex_count)
+  }
+
+  edit room = @face_room[..]
+  in_twos = layout.read_in_twos(text[from..], added, edit room[@face_count..])
+  var at: Size = from + in_twos * layout.size, count: Size = @face_count + in_twos
+  while count < room.size and at < text.size - row_size and layout.fits(text, at) {
+    numbers = layout.numbers(text, at)
+    var face = [u32(0); 4]
+
+    // This fits, in any block that `hand_over` doesn't refuse.
+    for k in 0..4 { face[k] = u32.wrap(numbers[k] +% added[k]) }
+    room[count] = face
+    count += 1
+    at += layout.size
+  }
+
+  @face_count = count
+  at
+}
+
+pub inline fn Block.read_quads(
+  edit self,
+  text: [u8],
+  from: Size,
+  layout: Layout,
+  material: u32,
+) -> Size {
+  var added = [0; 4], at = from
+  for k in 0..4 { added[k] = layout.signs[k] & (relative_mark + @vertex_count) }
+  while at < text.size - row_size and layout.fits(text, at) {
+    numbers = layout.numbers(text, at)
+    var corners = [u32(0); 4]
+
+    // This fits, in any block that `hand_over` doesn't refuse.
+    for k in 0..4 { corners[k] = u32.wrap(numbers[k] +% added[k]) }
+    @add_quad(corners, material)
+    at += layout.size
+  }
+
+  at
+}
+
+// Calls `visit` with the faces and the first `vertex_count` vertices, and then drops those. Any
+// later vertices stay, and begin the next block.
+pub inline fn Block.hand_over<E>(
+  edit self,
+  vertex_count: Size,
+  visit: fn(edit Block) fails E | Refused,
+) fails E | Refused {
+  later = replace(edit @vertex_count, vertex_count) - vertex_count
+  if max(vertex_count, @face_count) > max_count { fail Refused {} }
+  visit(edit self)
+  @clear()
+  @vertex_room.copy_items(vertex_count, 0, later)
+  @vertex_count = later
+}
+
+// The least positive vertex number that a face has.
+pub simd fn Block.least_number(self) -> Size? {
+  var least = [u32.max_value(); 4]
+  for face in @faces() {
+    for k in 0..4 { least[k] = min(least[k], face[k]) }
+  }
+
+  number = min(least[0], min(least[1], least[2]))
+  if number <= max_count { number } else { none }
+}
+
+// Turns the faces' vertices into indexes, given the file's number for the block's first vertex,
+// and settles where each quad is cut. Returns false if any vertex is outside the block.
+pub simd fn Block.resolve(edit self, first_number: u32) -> Bool {
+  firsts = [first_number, first_number, first_number, 0]
+  var most = [u32(0); 4]
+  for edit face in @face_room[..@face_count] {
+    var row = face
+    for k in 0..4 {
+      row[k] -%= if row[k] >= 1 << 31 { relative_mark } else { firsts[k] }
+    }
+
+    for k in 0..4 { most[k] = max(most[k], row[k]) }
+    face = row
+  }
+
+  if @face_count > 0 and max(most[0], max(most[1], most[2])) >= @vertex_count { return false }
+  @settle_quads()
+  true
+}
+
+fn Block.settle_quads(edit self) {
+  for at in @quads {
+    [a, b, c, material] = @face_room[at]
+    d = @face_room[at + 1][2]
+    if quads.is_cut_from_second(@point(a), @point(b), @point(c), @point(d)) {
+      (@face_room[at], @face_room[at + 1]) = ([b, c, d, material], [b, d, a, material])
+    }
+  }
+}
+
+inline fn Block.point(self, index: u32) -> Point {
+  [x, y, z, _] = @vertex_room[index]
+  [x, y, z]
+}
