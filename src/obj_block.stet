@@ -52,17 +52,25 @@ pub inline fn Block.add_vertex(edit self, vertex: Vertex) {
   @vertex_count += 1
 }
 
-pub inline fn Block.add_face(edit self, face: Face) {
+inline fn Block.push_face(edit self, face: Face) {
   make_room(edit @face_room, @face_count, [0; 4])
   @face_room[@face_count] = face
   @face_count += 1
 }
 
-pub inline fn Block.add_quad(edit self, corners: [u32; 4], material: u32) {
+pub inline fn Block.add_face(edit self, corners: [u32; 3], fourth: u32?, material: u32) {
+  [a, b, c] = corners
+  match fourth {
+    none => @push_face([a, b, c, material])
+    some(d) => @add_quad([a, b, c, d], material)
+  }
+}
+
+inline fn Block.add_quad(edit self, corners: [u32; 4], material: u32) {
   [a, b, c, d] = corners
   @quads.push(@face_count)
-  @add_face([a, b, c, material])
-  @add_face([a, c, d, material])
+  @push_face([a, b, c, material])
+  @push_face([a, c, d, material])
 }
 
 // Reads lines for as long as they fit the layout, and returns where they end.
@@ -80,7 +88,22 @@ pub inline fn Block.read_vertices(edit self, text: [u8], from: Size, layout: Lay
   at
 }
 
-pub inline fn Block.read_triangles(
+// The same, for a layout of triangles or of quads.
+pub inline fn Block.read_faces(
+  edit self,
+  text: [u8],
+  from: Size,
+  layout: Layout,
+  material: u32,
+) -> Size {
+  if layout.kind is :quad {
+    @read_quads(text, from, layout, material)
+  } else {
+    @read_triangles(text, from, layout, material)
+  }
+}
+
+inline fn Block.read_triangles(
   edit self,
   text: [u8],
   from: Size,
@@ -111,7 +134,7 @@ pub inline fn Block.read_triangles(
   at
 }
 
-pub inline fn Block.read_quads(
+inline fn Block.read_quads(
   edit self,
   text: [u8],
   from: Size,

@@ -11,8 +11,9 @@ import ./geometry { Materials, max_count }
 import ./obj_block { Block }
 import ./obj_checker { BadLine }
 import ./obj_lines { Refused }
-import ./obj_reader { Paint, Reader, Section }
+import ./obj_reader { Reader }
 import ./parts { Splitter }
+import ./section_state { MaterialKey, Summary }
 import ./source { Source }
 
 // `dropped_shading` says whether the file had texture coordinates or normals, which aren't kept.
@@ -27,9 +28,9 @@ data Tangled {}
 // What was found in a section. `above` is the count of earlier vertices that it went by, if any.
 data Tally { above: Int?, is_misnumbered: Bool = false, vertices: Size = 0, triangles: Size = 0 }
 
-data Result { number: Size, core: Size, section: Section, tally: Tally, batches: List<Batch> }
+data Result { number: Size, core: Size, summary: Summary, tally: Tally, batches: List<Batch> }
 
-data Harvest { seen: Catalog, paints: List<Paint>, results: List<Result> }
+data Harvest { seen: Catalog, material_keys: List<MaterialKey>, results: List<Result> }
 
 // The results are in the order of the file.
 data Reading { harvests: List<Harvest>, results: List<Result> }
@@ -100,7 +101,10 @@ fn read_sections(core: Size, input: Source, section_size: Size, method: Method) 
   loop {
     number = Sections.next()
     from = number * section_size
-    if from >= input.size() { return Harvest { seen, paints: reader.paints(), results } }
+    if from >= input.size() {
+      return Harvest { seen, material_keys: reader.material_keys(), results }
+    }
+
     known: Int? = if method is :counted(above) {
       above[number]
     } else if number == 0 {
@@ -110,11 +114,11 @@ fn read_sections(core: Size, input: Source, section_size: Size, method: Method) 
     }
 
     var tally = Tally { above: known }
-    section = reader.read(
+    summary = reader.read(
       input,
       from,
       min(from + section_size, input.size()),
-      method is not :one_block,
+      method is :one_block,
       (edit block) => {
         if tally.resolve(edit block) {
           splitter.split(block.vertices(), block.faces(), block.mesh_starts, edit seen)
@@ -123,7 +127,7 @@ fn read_sections(core: Size, input: Source, section_size: Size, method: Method) 
         }
       },
     )
-    results.push(Result { number, core, section, tally, batches: seen.take_batches() })
+    results.push(Result { number, core, summary, tally, batches: seen.take_batches() })
   }
 }
 
@@ -140,21 +144,21 @@ fn Tally.resolve(edit self, edit block: Block) -> Bool {
 // Numbers the materials in the order of their first triangles, and joins the cores' catalogs.
 fn gather(take reading: Reading) -> Survey {
   Reading { harvests, results } = take reading
-  var palettes = harvests.map(harvest => List.filled(harvest.paints.size, u32(0)))
+  var palettes = harvests.map(harvest => List.filled(harvest.material_keys.size, u32(0)))
   var numbers = Map<List<u8>, u32>(), libraries = Set<List<u8>>(), in_use = List<u8>()
   for result in results {
-    paints = harvests[result.core].paints
-    for paint in result.section.new_paints {
+    keys = harvests[result.core].material_keys
+    for material in result.summary.new_materials {
       next_number = u32(numbers.size)
-      name = if paints[paint] is :named(own) { own } else { in_use }
-      palettes[result.core][paint] = numbers.get_or_insert(name, next_number)
+      name = if keys[material] is :named(own) { own } else { in_use }
+      palettes[result.core][material] = numbers.get_or_insert(name, next_number)
     }
 
-    if result.section.last_paint is some(last) and paints[last] is :named(name) { in_use = name }
-    libraries.add_all(result.section.libraries)
+    if result.summary.last_material is some(last) and keys[last] is :named(name) { in_use = name }
+    libraries.add_all(result.summary.libraries)
   }
 
-  dropped_shading = results.any(result => result.section.has_shading)
+  dropped_shading = results.any(result => result.summary.has_shading)
   var inventory = Inventory(Materials { names: numbers.keys(), libraries: libraries.keys() })
   for core, harvest in take harvests {
     inventory.add_catalog(take harvest.seen, palettes[core].take())
