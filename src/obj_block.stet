@@ -5,10 +5,7 @@ import ./layouts { Layout, row_size }
 import ./obj_lines { Refused }
 import ./obj_mesh { Face, Vertex }
 import ./quads
-
-// A face's vertex is first kept as the file's own number. If that's negative, it's kept as its
-// index in the block, plus this.
-const relative_mark = 3 << 30
+import ./vertex_refs { VertexRef }
 
 // The lists are longer than their counts, so that there's room to write in. A quad's vertices may
 // be further down, so it's cut from its first corner until `resolve`. `quads` has each one's first
@@ -37,11 +34,6 @@ pub fn Block.clear(edit self) {
 // Makes the next face the first of a mesh.
 pub inline fn Block.start_mesh(edit self) { @mesh_starts.push(@face_count) }
 
-pub fn Block.kept_number(self, number: Int) -> u32? {
-  if number == 0 or max(number.abs(), @vertex_count) > max_count { return none }
-  u32(if number < 0 { relative_mark + @vertex_count + number } else { number })
-}
-
 inline fn make_room<T: Plain>(edit items: List<T>, count: Size, filler: T) {
   if count == items.size { items.grow_by(256, filler) }
 }
@@ -58,7 +50,12 @@ inline fn Block.push_face(edit self, face: Face) {
   @face_count += 1
 }
 
-pub inline fn Block.add_face(edit self, corners: [u32; 3], fourth: u32?, material: u32) {
+pub inline fn Block.add_face(
+  edit self,
+  corners: [VertexRef; 3],
+  fourth: VertexRef?,
+  material: u32,
+) {
   [a, b, c] = corners
   match fourth {
     none => @push_face([a, b, c, material])
@@ -66,7 +63,7 @@ pub inline fn Block.add_face(edit self, corners: [u32; 3], fourth: u32?, materia
   }
 }
 
-inline fn Block.add_quad(edit self, corners: [u32; 4], material: u32) {
+inline fn Block.add_quad(edit self, corners: [VertexRef; 4], material: u32) {
   [a, b, c, d] = corners
   @quads.push(@face_count)
   @push_face([a, b, c, material])
@@ -111,11 +108,8 @@ inline fn Block.read_triangles(
   material: u32,
 ) -> Size {
   make_room(edit @face_room, @face_count, [0; 4])
-  var added = [0, 0, 0, Int(material)]
-  for k in 0..4 {
-    added[k] |= layout.signs[k] & (relative_mark + @vertex_count)
-  }
-
+  var added = vertex_refs.offsets(layout.signs, @vertex_count)
+  added[3] = material
   edit room = @face_room[..]
   in_twos = layout.read_in_twos(text[from..], added, edit room[@face_count..])
   var at: Size = from + in_twos * layout.size, count: Size = @face_count + in_twos
@@ -141,8 +135,8 @@ inline fn Block.read_quads(
   layout: Layout,
   material: u32,
 ) -> Size {
-  var added = [0; 4], at = from
-  for k in 0..4 { added[k] = layout.signs[k] & (relative_mark + @vertex_count) }
+  added = vertex_refs.offsets(layout.signs, @vertex_count)
+  var at = from
   while at < text.size - row_size and layout.fits(text, at) {
     numbers = layout.numbers(text, at)
     var corners = [u32(0); 4]
@@ -178,21 +172,17 @@ pub simd fn Block.least_number(self) -> Size? {
     for k in 0..4 { least[k] = min(least[k], face[k]) }
   }
 
-  number = min(least[0], min(least[1], least[2]))
-  if number <= max_count { number } else { none }
+  vertex_refs.file_number(min(least[0], min(least[1], least[2])))
 }
 
 // Turns the faces' vertices into indexes, given the file's number for the block's first vertex,
 // and settles where each quad is cut. Returns false if any vertex is outside the block.
 pub simd fn Block.resolve(edit self, first_number: u32) -> Bool {
-  firsts = [first_number, first_number, first_number, 0]
+  firsts = [first_number, first_number, first_number, 0]  // The 0 leaves the material as it is.
   var most = [u32(0); 4]
   for edit face in @face_room[..@face_count] {
     var row = face
-    for k in 0..4 {
-      row[k] -%= if row[k] >= 1 << 31 { relative_mark } else { firsts[k] }
-    }
-
+    for k in 0..4 { row[k] = vertex_refs.index(row[k], firsts[k]) }
     for k in 0..4 { most[k] = max(most[k], row[k]) }
     face = row
   }

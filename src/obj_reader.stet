@@ -7,6 +7,7 @@ import ./obj_block { Block }
 import ./obj_lines { Refused }
 import ./section_state { MaterialKey, SectionState, Summary }
 import ./source { Source }
+import ./vertex_refs
 
 // What a core keeps from one section to the next.
 pub type Reader {
@@ -87,7 +88,8 @@ fn read_new_line(window: Window, at: Size, edit known: Layouts, edit state: Sect
     fails Refused {
   text = window.text
   end = at + text[at..].find_or_end('\n') + 1
-  line = obj_lines.read_line(text[at..end - 1], number => state.block.kept_number(number)) catch _ {
+  earlier = state.block.vertex_count
+  line = obj_lines.read_line(text[at..end - 1], number => vertex_refs.of(number, earlier)) catch _ {
     fail Refused {}
   }
 
