@@ -1,21 +1,20 @@
 // A block is the vertices and faces of one or more whole meshes. The reader adds them and hands the
 // block over, and `resolve` then makes its faces ready to use.
-import ./geometry { Point, max_count }
-import ./layouts { Layout, row_size }
+import ./geometry { max_count }
+import ./layouts { Layout, Numbers, row_size }
 import ./obj_lines { Refused }
 import ./obj_mesh { Face, Vertex }
 import ./quads
 import ./vertex_refs { VertexRef }
 
-// The lists are longer than their counts, so that there's room to write in. A quad's vertices may
-// be further down, so it's cut from its first corner until `resolve`. `quads` has each one's first
-// face.
+// The lists are longer than their counts, so that there's room to write in. Until `resolve`, a
+// face's corners are VertexRefs, and `uncut_quads` says where each quad is among the faces.
 pub type Block {
   vertex_room: List<Vertex> = [],
   pub readonly vertex_count: Size = 0,
   face_room: List<Face> = [],
   pub readonly face_count: Size = 0,
-  quads: List<Size> = [],
+  uncut_quads: List<Size> = [],
   pub readonly mesh_starts: List<Size> = [],
 }
 
@@ -27,15 +26,16 @@ pub fn Block.faces(self) -> [Face] { @face_room[..@face_count] }
 
 pub fn Block.clear(edit self) {
   (@vertex_count, @face_count) = (0, 0)
-  @quads.clear()
+  @uncut_quads.clear()
   @mesh_starts.clear()
 }
 
 // Makes the next face the first of a mesh.
 pub inline fn Block.start_mesh(edit self) { @mesh_starts.push(@face_count) }
 
+// Makes room for at least two more items, which is what a quad needs.
 inline fn make_room<T: Plain>(edit items: List<T>, count: Size, filler: T) {
-  if count == items.size { items.grow_by(256, filler) }
+  if count + 2 > items.size { items.grow_by(256, filler) }
 }
 
 pub inline fn Block.add_vertex(edit self, vertex: Vertex) {
@@ -44,30 +44,29 @@ pub inline fn Block.add_vertex(edit self, vertex: Vertex) {
   @vertex_count += 1
 }
 
-inline fn Block.push_face(edit self, face: Face) {
-  make_room(edit @face_room, @face_count, [0; 4])
-  @face_room[@face_count] = face
-  @face_count += 1
-}
-
 pub inline fn Block.add_face(
   edit self,
   corners: [VertexRef; 3],
   fourth: VertexRef?,
   material: u32,
 ) {
-  [a, b, c] = corners
-  match fourth {
-    none => @push_face([a, b, c, material])
-    some(d) => @add_quad([a, b, c, d], material)
+  ([a, b, c], at) = (corners, @face_count)
+  make_room(edit @face_room, at, [0; 4])
+  if fourth is some(d) {
+    (@face_room[at], @face_room[at + 1]) = uncut([a, b, c, d], material)
+    @uncut_quads.push(at)
+    @face_count += 2
+  } else {
+    @face_room[at] = [a, b, c, material]
+    @face_count += 1
   }
 }
 
-inline fn Block.add_quad(edit self, corners: [VertexRef; 4], material: u32) {
+// A quad can't be cut as it's read, since its vertices may be further down. So its corners wait in
+// the two faces that will be its triangles.
+inline fn uncut(corners: [VertexRef; 4], material: u32) -> (Face, Face) {
   [a, b, c, d] = corners
-  @quads.push(@face_count)
-  @push_face([a, b, c, material])
-  @push_face([a, c, d, material])
+  ([a, b, c, material], [d, d, d, d])
 }
 
 // Reads lines for as long as they fit the layout, and returns where they end.
@@ -114,12 +113,7 @@ inline fn Block.read_triangles(
   in_twos = layout.read_in_twos(text[from..], added, edit room[@face_count..])
   var at: Size = from + in_twos * layout.size, count: Size = @face_count + in_twos
   while count < room.size and at < text.size - row_size and layout.fits(text, at) {
-    numbers = layout.numbers(text, at)
-    var face = [u32(0); 4]
-
-    // This fits, in any block that `hand_over` doesn't refuse.
-    for k in 0..4 { face[k] = u32.wrap(numbers[k] +% added[k]) }
-    room[count] = face
+    room[count] = read_row(text, at, layout, added)
     count += 1
     at += layout.size
   }
@@ -135,19 +129,27 @@ inline fn Block.read_quads(
   layout: Layout,
   material: u32,
 ) -> Size {
+  make_room(edit @face_room, @face_count, [0; 4])
   added = vertex_refs.offsets(layout.signs, @vertex_count)
-  var at = from
-  while at < text.size - row_size and layout.fits(text, at) {
-    numbers = layout.numbers(text, at)
-    var corners = [u32(0); 4]
-
-    // This fits, in any block that `hand_over` doesn't refuse.
-    for k in 0..4 { corners[k] = u32.wrap(numbers[k] +% added[k]) }
-    @add_quad(corners, material)
+  edit room = @face_room[..]
+  var at = from, count = @face_count
+  while count + 1 < room.size and at < text.size - row_size and layout.fits(text, at) {
+    (room[count], room[count + 1]) = uncut(read_row(text, at, layout, added), material)
+    @uncut_quads.push(count)
+    count += 2
     at += layout.size
   }
 
+  @face_count = count
   at
+}
+
+// A face's numbers plus `added`. These fit, in any block that `hand_over` doesn't refuse.
+inline fn read_row(text: [u8], at: Size, layout: Layout, added: Numbers) -> [u32; 4] {
+  numbers = layout.numbers(text, at)
+  var row = [u32(0); 4]
+  for k in 0..4 { row[k] = u32.wrap(numbers[k] +% added[k]) }
+  row
 }
 
 // Calls `visit` with the faces and the first `vertex_count` vertices, and then drops those. Any
@@ -176,7 +178,7 @@ pub simd fn Block.least_number(self) -> Size? {
 }
 
 // Turns the faces' vertices into indexes, given the file's number for the block's first vertex,
-// and settles where each quad is cut. Returns false if any vertex is outside the block.
+// and cuts the quads. Returns false if any vertex is outside the block.
 pub simd fn Block.resolve(edit self, first_number: u32) -> Bool {
   firsts = [first_number, first_number, first_number, 0]  // The 0 leaves the material as it is.
   var most = [u32(0); 4]
@@ -188,21 +190,16 @@ pub simd fn Block.resolve(edit self, first_number: u32) -> Bool {
   }
 
   if @face_count > 0 and max(most[0], max(most[1], most[2])) >= @vertex_count { return false }
-  @settle_quads()
+  @cut_quads()
   true
 }
 
-fn Block.settle_quads(edit self) {
-  for at in @quads {
-    [a, b, c, material] = @face_room[at]
-    d = @face_room[at + 1][2]
-    if quads.is_cut_from_second(@point(a), @point(b), @point(c), @point(d)) {
-      (@face_room[at], @face_room[at + 1]) = ([b, c, d, material], [b, d, a, material])
-    }
+fn Block.cut_quads(edit self) {
+  vertices = @vertex_room[..]
+  edit faces = @face_room[..]
+  for at in @uncut_quads {
+    [a, b, c, material] = faces[at]
+    d = faces[at + 1][0]
+    (faces[at], faces[at + 1]) = quads.cut([a, b, c, d], material, vertices)
   }
-}
-
-inline fn Block.point(self, index: u32) -> Point {
-  [x, y, z, _] = @vertex_room[index]
-  [x, y, z]
 }

@@ -1,9 +1,27 @@
-// Chooses where to cut a quad into two triangles.
+// Cuts a quad into two triangles.
 import ./geometry { Point, difference }
+import ./obj_mesh { Face, Vertex }
 import ./surface { Spot, spot }
 
+// `corners` are indexes into `vertices`.
+pub inline fn cut(corners: [u32; 4], material: u32, vertices: [Vertex]) -> (Face, Face) {
+  [a, b, c, d] = corners
+  if is_cut_from_second(
+    point(vertices[a]),
+    point(vertices[b]),
+    point(vertices[c]),
+    point(vertices[d]),
+  ) {
+    ([b, c, d, material], [b, d, a, material])
+  } else {
+    ([a, b, c, material], [a, c, d, material])
+  }
+}
+
+inline fn point(vertex: Vertex) -> Point { [vertex[0], vertex[1], vertex[2]] }
+
 // Whether the quad is read as b c d and b d a, in place of a b c and a c d.
-pub inline fn is_cut_from_second(a: Point, b: Point, c: Point, d: Point) -> Bool {
+inline fn is_cut_from_second(a: Point, b: Point, c: Point, d: Point) -> Bool {
   claim result
     == (fold(front(a, b, c), front(a, c, d)) and not fold(front(b, c, d), front(b, d, a)))
 
@@ -41,8 +59,12 @@ inline fn halves_fold(a: Point, b: Point, c: Point, d: Point) -> Bool {
   }
 }
 
-// The dot product of two short steps fits an Int.
-inline fn is_short(step: Point) -> Bool { step.all(length => -(1 << 30) <= length < 1 << 30) }
+// The dot product of two short steps fits an Int. With the axes written out, the compiler sees that
+// too, and `dot` needs no guards.
+inline fn is_short(step: Point) -> Bool {
+  limit = 1 << 30
+  -limit <= step[0] < limit and -limit <= step[1] < limit and -limit <= step[2] < limit
+}
 
 inline fn dot(u: Point, v: Point) -> Int { u[0] * v[0] + u[1] * v[1] + u[2] * v[2] }
 
