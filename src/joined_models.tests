@@ -1,7 +1,5 @@
 // Models whose parts have several materials, for tests of `--by-material`.
-
-// A comma also ends a line here, to keep the models short.
-pub fn model(text: Str) -> Text { text.replace(", ", "\n") + "\n" }
+import ./samples { model }
 
 // Three houses of different heights have one roof. The last is turned, and listed in another order.
 pub const houses = model("""

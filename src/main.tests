@@ -167,7 +167,7 @@ test "a concave quad is a copy of its own two triangles, whichever corner it beg
 }
 
 test "any other quad is cut from its first corner, even a bow tie" with scenarios {
-  stdout = joined_models.model("""
+  stdout = samples.model("""
     o loose, v 0 0 0, v 6 0 0, v 1 4 0, v 5 5 0, v 20 0 0, v 23 0 0, v 28 0 0, v 24 6 0
     v 40 0 0, v 44 0 1, v 48 0 0, v 44 6 0
     f 1 2 3, f 1 3 4, f 5 6 7, f 5 7 8, f 9 10 11, f 9 11 12
@@ -352,7 +352,7 @@ test "pack warns of what it drops" with scenarios {
 }
 
 test "two districts' roofs in one material's name are shared, with a warning" with scenarios {
-  model = joined_models.model("""
+  model = samples.model("""
     mtllib north.mtl, o a, v 0 0 0, v 4 0 0, v 0 3 0, usemtl Material, f -3 -2 -1
     mtllib south.mtl, o b, v 10 0 0, v 14 0 0, v 10 3 0, usemtl Material, f -3 -2 -1
     """)
@@ -361,7 +361,7 @@ test "two districts' roofs in one material's name are shared, with a warning" wi
 
 // The city spans exactly 2^32, so its coordinates are wide.
 test "two words after mtllib are one name, and get no warning" with scenarios {
-  model = joined_models.model("""
+  model = samples.model("""
     mtllib a.mtl b.mtl, v 0.000 0 0, v 4 0 0, v 0 3 0, f 1 2 3
     v 4294967292 0 0, v 4294967296 0 0, v 4294967292 3 0, f 4 5 6
     """)
@@ -439,7 +439,7 @@ test "expand prints the triangles, or saves them" with scenarios {
 }
 
 test "a wedge, a turned copy and a mirror image are packed, listed and expanded" with scenarios {
-  model = joined_models.model("""
+  model = samples.model("""
     mtllib city.mtl, vn 0 0 1
     o a, v 0 0 0, v 0 4 0, v 6 0 0, v 0 0 3
     usemtl tile, f -4 -3 -2, f -4 -2 -1, f -4 -1 -3, f -2 -3 -1
@@ -454,7 +454,7 @@ test "a wedge, a turned copy and a mirror image are packed, listed and expanded"
       copy 2: turned to -y z -x, moved by 20 -7 8
 
     """
-  expanded = joined_models.model("""
+  expanded = samples.model("""
     mtllib city.mtl
     o loose, v 46 0 3, v 40 0 0, v 46 0 0, v 46 4 0, usemtl tile, f 1 2 3, f 1 3 4, f 1 4 2, f 2 4 3
     o shape1_copy1, v 0 0 3, v 0 0 0, v 6 0 0, v 0 4 0, f 5 6 7, f 5 7 8, f 5 8 6, f 6 8 7

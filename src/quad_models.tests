@@ -1,5 +1,5 @@
 // Models that have faces with four corners.
-import ./joined_models { model }
+import ./samples { model }
 
 // A roof slope, a copy that's turned, and one that's written as two triangles.
 pub const slopes = model("""

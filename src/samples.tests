@@ -1,4 +1,4 @@
-// Parts for tests.
+// Parts and models for tests.
 import random
 import ./catalog { Inventory }
 import ./finder
@@ -10,6 +10,9 @@ import ./plain_packed
 import ./round_trip
 import ./survey
 import ./turns { Placement }
+
+// A comma also ends a line here, to keep the models short.
+pub fn model(text: Str) -> Text { text.replace(", ", "\n") + "\n" }
 
 // A tetrahedron whose fronts point outward. If its three legs differ, it has no mirror symmetry.
 pub fn wedge(legs: Point, material: Int = 0) -> List<Face> {
@@ -67,6 +70,16 @@ pub fn packed_city(width: packed.Width) -> plain_packed.Packed {
   }
 }
 
+// One of the originals, or now and then its mirror image or a repainted copy.
+fn variation(originals: [List<Face>], edit rng: random.Rng) -> List<Face> {
+  original = originals[rng.below(originals.size)]
+  match rng.below(6) {
+    0 => plain.mirrored(original)
+    1 => original.map(face => Face { ..face, material: 2 })
+    else => original
+  }
+}
+
 // A few meshes, which hold copies, mirror images and repainted copies of a few parts. The parts of
 // a mesh sometimes touch, and meshes may be as far apart as coordinates allow.
 pub fn town(edit rng: random.Rng) -> List<List<Face>> {
@@ -75,13 +88,7 @@ pub fn town(edit rng: random.Rng) -> List<List<Face>> {
   List.filled_by(rng.below(4), _ => {
     List
       .filled_by(1 + rng.below(4), _ => {
-        original = originals[rng.below(3)]
-        part = match rng.below(6) {
-          0 => plain.mirrored(original)
-          1 => original.map(face => Face { ..face, material: 2 })
-          else => original
-        }
-
+        part = variation(originals, edit rng)
         disguised(part, reach, edit rng)
       })
       .flatten()
@@ -97,13 +104,7 @@ pub fn district(edit rng: random.Rng) -> List<List<Face>> {
   for _ in 0..1 + rng.below(6) {
     var faces = List<Face>()
     for _ in 0..1 + rng.below(5) {
-      original = originals[rng.below(3)]
-      piece = match rng.below(6) {
-        0 => plain.mirrored(original)
-        1 => original.map(face => Face { ..face, material: 2 })
-        else => original
-      }
-
+      piece = variation(originals, edit rng)
       turned = disguised(piece, 0, edit rng)
       joint = rng.choice(plain.positions_of(faces)) else [0, 0, 0]
       step = geometry.difference(joint, turned[0].corners[0])
