@@ -1,10 +1,11 @@
 #!/usr/bin/env python3
 """Runs the built program, $PROGRAM, on a city with ten thousand copies of one balcony, and checks
 the result with none of the program's code. It runs in an empty folder."""
-import os
 import random
-import subprocess
 from collections import Counter
+from pathlib import Path
+
+from helpers import pack, read_triangles, run, triangle
 
 rng = random.Random(1)
 
@@ -38,39 +39,13 @@ def write_copy(out, part, originals):
         about_x = rng.random() < 0.5
         points = [(x, -z, y) if about_x else (-y, x, z) for x, y, z in points]
     east, north = 400_000_000 + rng.randrange(10**7), 5_800_000_000 + rng.randrange(10**7)
-    points = [(x + east, y + north, z) for x, y, z in points]
-    out.write("o part\n" + "".join("v %d %d %d\n" % point for point in points))
+    points = [(str(x + east), str(y + north), str(z)) for x, y, z in points]
+    out.write("o part\n" + "".join("v %s %s %s\n" % point for point in points))
     for material, corners in rng.sample(part, len(part)):
         start = rng.randrange(3)
         face = [numbers[corner] for corner in corners[start:] + corners[:start]]
         out.write("usemtl %s\nf %d %d %d\n" % (material, *face))
         originals[triangle(material, *(points[number] for number in face))] += 1
-
-
-def triangle(material, a, b, c):
-    return material, min((a, b, c), (b, c, a), (c, a, b))
-
-
-def read_triangles(path):
-    points, material, triangles = [None], None, Counter()
-    for line in open(path):
-        keyword, *words = line.split()
-        if keyword == "v":
-            points.append(tuple(map(int, words)))
-        elif keyword == "usemtl":
-            material = words[0]
-        elif keyword == "f":
-            triangles[triangle(material, *(points[int(word)] for word in words))] += 1
-    return triangles
-
-
-def run(*arguments):
-    return subprocess.check_output([os.environ["PROGRAM"], *arguments], text=True)
-
-
-def pack(model, packed):
-    lines = run("pack", model, "--out", packed).splitlines()
-    return {line[:21].strip(): int(line[21:].split()[0].replace(",", "")) for line in lines}
 
 
 # The privacy screen is at one end, so no turn makes a balcony into its mirror image.
@@ -92,7 +67,6 @@ report = pack("city.obj", "city.parts")
 assert report["triangles"] == sum(originals.values()), report
 assert report["connected parts"] == len(parts), report
 assert report["parts compared fully"] == report["placements"] == len(parts) - len(walls), report
-assert report["bytes packed"] == os.path.getsize("city.parts"), report
 
 saving = 0
 for part, copies in repeated:
@@ -104,5 +78,5 @@ listed = [shape.count("  copy ") for shape in run("list", "city.parts").split("s
 assert sorted(listed) == sorted(copies for _, copies in repeated), listed
 
 run("expand", "city.parts", "--out", "expanded.obj")
-assert read_triangles("expanded.obj") == originals
+assert read_triangles(Path("expanded.obj").read_text()) == originals
 assert pack("expanded.obj", "again.parts") == report

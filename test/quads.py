@@ -1,20 +1,13 @@
 #!/usr/bin/env python3
 """Runs the built program, $PROGRAM, on models with quads that are long enough to be read on several
 cores. Each has to be packed exactly as its triangles are. It runs in an empty folder."""
-import itertools
-import os
 import random
 import re
-import subprocess
-import sys
 from pathlib import Path
 
+from helpers import expect_every_way, generate, outcome_of_pack
+
 rng = random.Random(1)
-
-
-def make(script, buildings):
-    path = Path(__file__).parent / "../bench" / script
-    return subprocess.check_output([sys.executable, path, str(buildings)])
 
 
 def with_quads(model, share):
@@ -48,30 +41,19 @@ def with_triangles(model):
     return re.sub(rb"f (\d+) (\d+) (\d+) (\d+)\n", halves, model)
 
 
-def pack(model, options, path="city.obj", cores="4"):
-    Path("city.obj").write_bytes(model)
-    run = subprocess.run(
-        [os.environ["PROGRAM"], "pack", path, "-o", "packed", *options],
-        input=model if path == "/dev/stdin" else b"",
-        env={**os.environ, "STET_CORES": cores},
-        capture_output=True,
-        check=True,
-    )
-    return run.stdout, run.stderr, Path("packed").read_bytes()
-
-
 def expect_same(triangles, share, *options):
     quads = with_quads(triangles, share)
-    expected = pack(with_triangles(quads), options)
-    assert quads != triangles
-    for path, cores in itertools.product(["city.obj", "/dev/stdin"], ["1", "3", "16"]):
-        assert pack(quads, options, path, cores) == expected, f"{path} on {cores} cores"
+    Path("quads.obj").write_bytes(quads)
+    Path("triangles.obj").write_bytes(with_triangles(quads))
+    expected = outcome_of_pack("triangles.obj", *options)
+    assert expected.code == 0 and expected.packed and quads != triangles
+    expect_every_way(expected, "quads.obj", *options)
 
 
-city = make("make_city.py", 200)
+city = generate("make_city.py", 200)
 expect_same(city, 1)
 expect_same(city, 0.5)
-expect_same(make("make_district.py", 600), 0.9, "--by-material")
+expect_same(generate("make_district.py", 600), 0.9, "--by-material")
 
 # With its vertices first, the file is one block.
 expect_same(b"".join(sorted(city.splitlines(True), key=lambda line: not line.startswith(b"v"))), 0.9)

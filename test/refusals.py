@@ -1,11 +1,10 @@
 #!/usr/bin/env python3
 """Runs the built program, $PROGRAM, on bad models that are long enough to be checked on several
 cores. It runs in an empty folder."""
-import itertools
-import os
 import random
-import subprocess
-import sys
+from pathlib import Path
+
+from helpers import Outcome, expect_every_way, generate
 
 UNKNOWN_KEYWORD = "expected v, f, o, g, usemtl, mtllib, vt, vn, s or a comment"
 BAD_VERTEX = "a vertex needs exactly three whole numbers"
@@ -24,21 +23,9 @@ MISTAKES = [
 
 
 def expect_refusal(lines, number, problem, ending="\n"):
-    text = "\n".join(lines) + ending
-    with open("bad.obj", "w") as file:
-        file.write(text)
-    for path, cores in itertools.product(["bad.obj", "/dev/stdin"], ["1", "2", "4", "16"]):
-        run = subprocess.run(
-            [os.environ["PROGRAM"], "pack", path, "-o", "bad.parts"],
-            input=text if path == "/dev/stdin" else "",
-            env={**os.environ, "STET_CORES": cores},
-            capture_output=True,
-            text=True,
-        )
-        expected = (1, "", f"partfinder: line {number}: {problem}\n")
-        found = (run.returncode, run.stdout, run.stderr)
-        assert found == expected, f"{path} on {cores} cores, expected {expected}, but got {found}"
-        assert os.listdir() == ["bad.obj"]
+    Path("bad.obj").write_text("\n".join(lines) + ending)
+    expected = Outcome(1, b"", f"partfinder: line {number}: {problem}\n".encode(), packed=None)
+    expect_every_way(expected, "bad.obj", core_counts=(1, 2, 4, 16))
 
 
 # In both models, the first bad line is near the end of one core's section, and another is near the
@@ -54,8 +41,7 @@ expect_refusal(model, 500_000, BAD_VERTEX)
 
 # The city's faces name only vertices above them, so no spoiled line makes an earlier one bad.
 rng = random.Random(1)
-make_city = os.path.join(os.path.dirname(__file__), "../bench/make_city.py")
-city = subprocess.check_output([sys.executable, make_city, "200"], text=True).splitlines()
+city = generate("make_city.py", 200).decode().splitlines()
 for _ in range(10):
     model, problems = city.copy(), {}
     for index in rng.sample(range(len(city)), rng.randint(2, 30)):
