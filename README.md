@@ -155,7 +155,7 @@ doesn't crash the program, is only tested.
 - **A whole part is shared only if that saves bytes,** so it has at least two copies (`finder.pack`). The
   step that chooses among the groups keeps exactly those that save bytes (`share_what_pays`). That
   `finder.pack` gives it all the groups, and shares all that it keeps, is only tested.
-- **`--by-material` never makes the file larger** (`patch_finder.pack`), and parts that are shared whole
+- **`--by-material` never makes the file larger** (`packer.pack`), and parts that are shared whole
   stay so (`share_patches`).
 - **Patches are shared when they're worth it.** A patch's worth is the bytes of its triangles and of the
   corners that no other patch of its part has, less those of a placement. One that's worth 0 or less joins
@@ -163,8 +163,8 @@ doesn't crash the program, is only tested.
   shape's bytes (`choose_shapes`). That no other copy is left out of its group is only tested.
 - **The sizes are the real ones.** `bytes packed` is the length of the encoded file (`encoder.plan`,
   `encoder.encode`, `Packed.file_size`). The saving is how much longer FORMAT.md would make the file with
-  every part whole and nothing shared, with `--by-material` or without (`Packed.saving`,
-  `patch_finder.pack`). The report's own sums and its printing are only tested, and so is choosing the
+  every part whole and nothing shared, with `--by-material` or without (`Findings.saving`,
+  `packer.pack`). The report's own sums and its printing are only tested, and so is choosing the
   narrower coordinates when they fit.
 - **No bytes can crash the reading of a packed file,** short of using up the memory
   (`packed_reader.open`, `PackedFile.read`, `PackedFile.placement`). A file that's accepted has all that

@@ -37,7 +37,7 @@ test "a shape's patches are placed after its whole copies" {
   city = Packed(frame, inventory, turned_forms, loose, [Shared { ..shapes[0], patches: [patch] }])
   file = samples.file_of(city)
   expect plain_packed.decode(file).shapes[0].placements.get(2) == patch
-  expect file.size == city.file_size() and city.saving() == 3 * 112 - (12 + 112 + 3 * 16)
+  expect file.size == city.file_size() and city.shape_savings() == 3 * 112 - (12 + 112 + 3 * 16)
 }
 
 test "coordinates are narrow for as long as the city's span fits 32 bits" {

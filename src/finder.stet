@@ -10,9 +10,24 @@ import ./standard { Standard }
 import ./surface { Facet, are_same, spot }
 import ./turns { Placement }
 
-// `compared` is how many of the parts had a signature that collided. If patches were looked for,
-// `lost_to_seams` is how much the shapes' savings overstate the file's.
-pub data Findings { city: Packed, parts: Size, compared: Size, lost_to_seams: Int? = none }
+// `compared` is how many of the parts had a signature that collided. `unshared_size` is the size of
+// a file that has every part whole, and nothing shared.
+pub data Findings { city: Packed, parts: Size, compared: Size, unshared_size: Int }
+
+// The saving that's reported.
+pub fn Findings.saving(self) -> Int {
+  claim result == @unshared_size - packed.size_in_format(@city)
+
+  @unshared_size - @city.file_size()
+}
+
+// How much the shapes' savings overstate the file's. Where a patch has been taken out of a part, it
+// and its neighbours each need the corners that they had in common.
+pub fn Findings.lost_to_seams(self) -> Int {
+  claim result == packed.size_unshared(@city) - @unshared_size
+
+  @city.shape_savings() - @saving()
+}
 
 pub fn pack(take inventory: Inventory) -> Findings {
   // The loose parts and the placed shapes have exactly the triangles of the parts that were read.
@@ -24,6 +39,8 @@ pub fn pack(take inventory: Inventory) -> Findings {
     pays(shared, result.city.frame.width) and shared.copies.size >= 2
   }
 
+  claim result.unshared_size == packed.size_unshared(result.city)
+
   frame = packed.frame_around(inventory.bounds else geometry.bounds_of([]))
   Comparison { shapes, shape_of_form, turned_forms } = take compare_forms(inventory)
   var loose = Loose {}, unshared = List<Shared>()
@@ -34,11 +51,9 @@ pub fn pack(take inventory: Inventory) -> Findings {
   part_count = compared + loose.parts.size
   paying = share_what_pays(groups, frame.width, edit unshared)
   loosen(unshared, turned_forms, edit inventory, edit loose)
-  Findings {
-    city: Packed(frame, inventory, turned_forms, loose, paying),
-    parts: part_count,
-    compared,
-  }
+  city = Packed(frame, inventory, turned_forms, loose, paying)
+  unshared_size = city.file_size() + city.shape_savings()
+  Findings { city, parts: part_count, compared, unshared_size }
 }
 
 // A form has a shape only if its parts' signature collides.

@@ -25,8 +25,8 @@ test "exactly the copies that a plain search finds are shared, if that saves byt
 
 test "the saving is how much longer the file is with nothing shared" (seed: Int) {
   var rng = random.new(seed)
-  found = pack_meshes(samples.town(edit rng)).city
-  file = samples.file_of(found)
+  found = pack_meshes(samples.town(edit rng))
+  file = samples.file_of(found.city)
   city = decode(file)
   var unshared = plain_packed.Packed { ..city, shapes: [] }
   for shared in city.shapes {
@@ -36,6 +36,7 @@ test "the saving is how much longer the file is with nothing shared" (seed: Int)
   }
 
   expect found.saving() == encode(unshared).size - file.size
+  expect found.city.shape_savings() == found.saving()
 }
 
 test "only parts whose signatures collide are compared" {
@@ -47,7 +48,7 @@ test "only parts whose signatures collide are compared" {
 test "a tiny shape is shared only once it has enough copies to pay" {
   sliver: List<Face> = [Face { corners: [[0, 0, 0], [0, 0, 0], [1, 0, 0]], material: 0 }]
   expect pack_meshes([sliver, sliver]).city.shapes.is_empty()
-  expect pack_meshes([sliver, sliver, sliver]).city.saving() == 20
+  expect pack_meshes([sliver, sliver, sliver]).saving() == 20
 }
 
 test "vertices that no triangle uses don't widen the file" {

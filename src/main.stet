@@ -9,7 +9,7 @@ import ./obj_checker
 import ./obj_writer
 import ./output
 import ./packed_reader
-import ./patch_finder
+import ./packer
 import ./report
 import ./source
 import ./survey
@@ -81,14 +81,14 @@ fn pack(model: cli.File, out: cli.File?, by_material: Bool) {
   // The report is about the city that's written, and the file gets every piece and a checksum.
   claim before output.write(_, count, ending, _) {
     ending == :checksum
-      and last patch_finder.pack returned found
+      and last packer.pack returned found
       and any encoder.plan(planned, _) returned pieces {
         identical(planned, found.city) and count == pieces.size
       }
   }
 
-  claim before report.summary(reported) {
-    last patch_finder.pack returned found and identical(reported, found)
+  claim before report.summary(reported, _) {
+    last packer.pack returned found and identical(reported, found)
   }
 
   // No path is saved to until it's known to be another file than the input.
@@ -98,14 +98,14 @@ fn pack(model: cli.File, out: cli.File?, by_material: Bool) {
 
   refuse_to_overwrite(model, out)
   is_piped = out is some(file) and io.is_same_file(file.path(), "/dev/stdout")
-  findings = patch_finder.pack(read_model(model), by_material)
+  findings = packer.pack(read_model(model), by_material)
   if out is some(file) {
     pieces = encoder.plan(findings.city)
     output.write(file.path(), pieces.size, :checksum, i => encoder.encode(findings.city, pieces[i]))
   }
 
   // The report mustn't end up inside the packed file.
-  summary = report.summary(findings)
+  summary = report.summary(findings, by_material)
   if is_piped { io.print_error(summary) } else { io.write_stdout(summary) }
 }
 

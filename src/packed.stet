@@ -157,8 +157,9 @@ pub fn Packed.file_size(self) -> Int {
     + checksum_size
 }
 
-// How many bytes more the file would take if nothing were shared.
-pub fn Packed.saving(self) -> Int {
+// How many bytes more the file would take if each copy of each shape were stored separately. It's
+// the total of the savings that `list` prints.
+pub fn Packed.shape_savings(self) -> Int {
   claim result == size_unshared(self) - size_in_format(self)
 
   @shapes.sum(shared => @frame.width.saving(shared.shape, shared.placement_count()))

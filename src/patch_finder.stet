@@ -3,39 +3,17 @@
 part proofs/patch_finder
 
 import ./catalog { Catalog, Inventory, Sighting }
-import ./finder { Comparison, Findings }
+import ./finder { Comparison }
 import ./geometry { Mesh }
 import ./packed { Loose, LoosePart, Packed, Shared, Width }
 import ./patches { Extractor, Patch }
 import ./surface { Facet, are_same }
 import ./turns { Placement }
 
-// Shares whole parts, and then patches if `by_material`.
-pub fn pack(take inventory: Inventory, by_material: Bool) -> Findings {
-  // What's loose and the placed shapes have exactly the triangles of the parts that were read.
-  claim are_same(result.city.facets(), (old inventory).facets())
-  claim result.city.inventory.materials == (old inventory).materials
-
-  // The option never makes the file larger, and the report's saving is still measured from the file
-  // that has every part whole.
-  claim last finder.pack returned whole
-    and packed.size_in_format(result.city) <= packed.size_in_format(whole.city)
-    and packed.size_unshared(result.city) - (result.lost_to_seams else 0)
-      == packed.size_unshared(whole.city)
-    and (by_material or identical(result, whole))
-
-  found = finder.pack(inventory)
-  if not by_material { return found }
-  unshared_size = found.city.file_size() + found.city.saving()
-  city = share_patches(take found.city)
-  lost_to_seams = city.file_size() + city.saving() - unshared_size
-  Findings { city, parts: found.parts, compared: found.compared, lost_to_seams }
-}
-
 // A patch, with its form and its position.
 data Seen { patch: Patch, sighting: Sighting }
 
-fn share_patches(take city: Packed) -> Packed {
+pub fn share_patches(take city: Packed) -> Packed {
   claim are_same(result.facets(), (old city).facets())
   claim result.inventory.materials == (old city).inventory.materials
   claim packed.size_in_format(result) <= packed.size_in_format(old city)

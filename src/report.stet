@@ -6,29 +6,28 @@ import ./packed_reader { PackedFile }
 import ./text_buffer { make_room, number_room, put_bytes, put_number, put_three }
 import ./turns { Placement, Turn }
 
-pub fn summary(findings: Findings) -> Text {
+pub fn summary(findings: Findings, by_material: Bool) -> Text {
   city = findings.city
   triangles = Int(city.loose.triangles)
     + city.shapes.sum(shared => shared.shape.triangles.size * shared.placement_count())
   placements = city.shapes.sum(shared => shared.placement_count())
-  saved = city.saving() - (findings.lost_to_seams else 0)
-  unshared = city.file_size() + saved
+  saved = findings.saving()
 
   // This rounds down, so that it never says more was saved than really was.
-  permille = saved * 1000 / unshared
+  permille = saved * 1000 / findings.unshared_size
   var rows: List<Text> = [
     row("triangles", triangles),
     row("connected parts", findings.parts),
     row("parts compared fully", findings.compared),
     row("shared shapes", city.shapes.size),
     row("placements", placements),
-    row("bytes with no sharing", unshared),
+    row("bytes with no sharing", findings.unshared_size),
     row("bytes packed", city.file_size()),
     row("bytes saved", saved) + " ({permille / 10}.{permille % 10}%)",
   ]
-  if findings.lost_to_seams is some(lost) {
+  if by_material {
     rows.push(row("patches shared", city.shapes.sum(shared => shared.patches.size)))
-    rows.push(row("bytes lost to seams", lost))
+    rows.push(row("bytes lost to seams", findings.lost_to_seams()))
   }
 
   rows.join("\n") + "\n"

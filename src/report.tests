@@ -29,7 +29,8 @@ test "sharing patches leaves four rows alone, and the others describe the file" 
   var rng = random.new(seed)
   obj = samples.obj_of(samples.district(edit rng))
   found = samples.findings_of(obj, true)
-  (before, after) = (rows_of(summary(samples.findings_of(obj))), rows_of(summary(found)))
+  (before, after) =
+    (rows_of(summary(samples.findings_of(obj), false)), rows_of(summary(found, true)))
   for label in ["triangles", "connected parts", "parts compared fully", "bytes with no sharing"] {
     expect after.get(label) == before.get(label)
   }

@@ -9,7 +9,7 @@ import ./obj_text { Line }
 import ./obj_writer
 import ./packed { Packed }
 import ./packed_reader
-import ./patch_finder
+import ./packer
 import ./surface
 
 pub data Expanded { text: List<u8>, lines: ProofOnly<List<Line>> }
@@ -28,7 +28,7 @@ pub fn pack_and_expand(
       and surface.are_same(obj_text.facets_in(result.lines), (old inventory).facets())
   }
 
-  found = patch_finder.pack(inventory, by_material).city
+  found = packer.pack(inventory, by_material).city
   bytes = file_of(found, piece_size)
   city = packed_reader.open(:memory(copy bytes), piece_size)
   meshes = city.loose.map(stretch => city.read(stretch))

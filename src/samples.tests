@@ -4,7 +4,7 @@ import ./catalog { Inventory }
 import ./finder
 import ./geometry { Materials, Mesh, Point }
 import ./packed
-import ./patch_finder
+import ./packer
 import ./plain { Face, Spin }
 import ./plain_packed
 import ./round_trip
@@ -141,7 +141,7 @@ pub fn named_faces(city: plain_packed.Packed, mesh: Mesh) -> List<Face> {
 
 // What the program finds in an OBJ file.
 pub fn findings_of(obj: [u8], by_material: Bool = false) -> finder.Findings {
-  patch_finder.pack(survey.survey(:memory(copy obj), 300).inventory, by_material)
+  packer.pack(survey.survey(:memory(copy obj), 300).inventory, by_material)
 }
 
 // The file that the program writes.
