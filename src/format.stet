@@ -199,7 +199,7 @@ pub spec fn placement_size(width: Width) -> Int {
   if width == :narrow { 16 } else { 28 }
 }
 
-pub spec fn mesh_size(mesh: Mesh, width: Width) -> Int { 8 + packed.mesh_size(mesh, width) }
+pub spec fn mesh_size(mesh: Mesh, width: Width) -> Int { 8 + packed.mesh_items_size(mesh, width) }
 
 pub spec fn Shape.size(self, width: Width) -> Int {
   mesh_size(@mesh, width) + 4 + @placements.size * placement_size(width)

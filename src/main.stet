@@ -58,23 +58,25 @@ fn prints_into(input: cli.File, stream: Path) -> Bool {
 }
 
 fn read_model(model: cli.File) -> Inventory {
-  reading = survey.survey(source.open(model.path())) catch obj_checker.BadLine { number, problem } {
+  surveyed = survey.survey(
+    source.open(model.path())
+  ) catch obj_checker.BadLine { number, problem } {
     fail BadInput { message: "line {number}: {problem.message}" }
   }
 
-  if reading.inventory.forms.is_empty() { fail BadInput { message: "the model has no faces" } }
-  if reading.dropped_shading {
+  if surveyed.inventory.forms.is_empty() { fail BadInput { message: "the model has no faces" } }
+  if surveyed.dropped_shading {
     io.print_error("partfinder: warning: texture coordinates and normals aren't kept")
   }
 
-  if reading.inventory.materials.libraries.count(name => not name.is_empty()) > 1 {
+  if surveyed.inventory.materials.libraries.count(name => not name.is_empty()) > 1 {
     io.print_error(
       "partfinder: warning: the model has several material libraries, "
         + "and materials with the same name are taken as one"
     )
   }
 
-  take reading.inventory
+  take surveyed.inventory
 }
 
 fn pack(model: cli.File, out: cli.File?, by_material: Bool) {

@@ -227,7 +227,7 @@ pub spec fn size_unshared(city: Packed) -> Int {
   44
     + 8
     + items_size(loose.corners, loose.triangles, frame.width)
-    + shapes.sum(shared => times_placed(shared) * mesh_size(shared.shape, frame.width))
+    + shapes.sum(shared => times_placed(shared) * mesh_items_size(shared.shape, frame.width))
     + names_size(inventory.materials.names)
     + names_size(inventory.materials.libraries)
     + 4
@@ -237,7 +237,8 @@ pub spec fn items_size(corners: Int, triangles: Int, width: Width) -> Int {
   (if width == :narrow { 12 * corners } else { 24 * corners }) + 16 * triangles
 }
 
-pub spec fn mesh_size(mesh: Mesh, width: Width) -> Int {
+// A mesh's corners and triangles, without its two counts.
+pub spec fn mesh_items_size(mesh: Mesh, width: Width) -> Int {
   items_size(mesh.corners.size, mesh.triangles.size, width)
 }
 
@@ -245,7 +246,9 @@ pub spec fn times_placed(shared: Shared) -> Int { shared.copies.size + shared.pa
 
 pub spec fn shape_size(shared: Shared, width: Width) -> Int {
   copies = times_placed(shared)
-  12 + mesh_size(shared.shape, width) + if width == :narrow { 16 * copies } else { 28 * copies }
+  12
+    + mesh_items_size(shared.shape, width)
+    + if width == :narrow { 16 * copies } else { 28 * copies }
 }
 
 pub spec fn shapes_size(shapes: [Shared], width: Width) -> Int {

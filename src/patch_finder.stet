@@ -119,7 +119,8 @@ fn choose_shapes(
   claim result.size == comparison.shapes.size and every group, shape in comparison.shapes {
     (result[group] is not none)
       == ((old shapes).any(shared => shared.shape == shape)
-        or worth_of_group(group, all, comparison, width) > 12 + packed.mesh_size(shape, width))
+        or worth_of_group(group, all, comparison, width)
+          > 12 + packed.mesh_items_size(shape, width))
   }
 
   claim packed.shapes_size(shapes, width)
@@ -141,7 +142,7 @@ fn choose_shapes(
     invariant every i, shape_index in shape_of_group {
       (shape_index is not none)
         == (known.has(comparison.shapes[i])
-          or worths[i] > 12 + packed.mesh_size(comparison.shapes[i], width))
+          or worths[i] > 12 + packed.mesh_items_size(comparison.shapes[i], width))
     }
 
     invariant packed.shapes_size(shapes, width)

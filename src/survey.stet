@@ -32,13 +32,13 @@ data Result { number: Size, core: Size, summary: Summary, tally: Tally, batches:
 
 data Harvest { seen: Catalog, material_keys: List<MaterialKey>, results: List<Result> }
 
-// The results are in the order of the file.
-data Reading { harvests: List<Harvest>, results: List<Result> }
+// What one pass over the file found. The results are in the order of the file.
+data Pass { harvests: List<Harvest>, results: List<Result> }
 
 const window_size = 1 << 17
 
 pub fn survey(input: Source, section_size: Size = 1 << 22) -> Survey fails BadLine | io.Error {
-  reading = (read_in_blocks(input, section_size) catch Tangled(_) {
+  pass = (read_in_blocks(input, section_size) catch Tangled(_) {
     read(input, input.size(), :one_block)
   }) catch failure {
     if failure is io.Error(e) { fail e }
@@ -53,13 +53,13 @@ pub fn survey(input: Source, section_size: Size = 1 << 22) -> Survey fails BadLi
   }
 
   if input.has_changed() { fail input.changed() }
-  gather(reading)
+  gather(pass)
 }
 
-fn read_in_blocks(input: Source, section_size: Size) -> Reading {
-  reading = read(input, section_size, :guessing)
+fn read_in_blocks(input: Source, section_size: Size) -> Pass {
+  pass = read(input, section_size, :guessing)
   var above = List<Size>(), vertices = 0, triangles = 0, was_right = true
-  for result in reading.results {
+  for result in pass.results {
     tally = result.tally
     if tally.is_misnumbered or (tally.above else vertices) != vertices { was_right = false }
     above.push(vertices)
@@ -68,8 +68,8 @@ fn read_in_blocks(input: Source, section_size: Size) -> Reading {
   }
 
   if max(vertices, triangles) > max_count { fail Refused {} }
-  if was_right { return reading }
-  _ = take reading
+  if was_right { return pass }
+  _ = take pass
   read(input, section_size, :counted(above))
 }
 
@@ -80,7 +80,7 @@ type Counter { dealt: Size = 0 }
 
 fn Counter.next(edit self) -> Size { replace(edit @dealt, @dealt + 1) }
 
-fn read(input: Source, section_size: Size, method: Method) -> Reading {
+fn read(input: Source, section_size: Size, method: Method) -> Pass {
   count = input.size().ceil_div(section_size)
   var harvests = List<Harvest>(), results = List<Result>()
   with Sections = Counter {} {
@@ -92,7 +92,7 @@ fn read(input: Source, section_size: Size, method: Method) -> Reading {
 
   for edit harvest in harvests { results.append(harvest.results.take()) }
   results.sort_by_int(result => result.number)
-  Reading { harvests, results }
+  Pass { harvests, results }
 }
 
 fn read_sections(core: Size, input: Source, section_size: Size, method: Method) -> Harvest {
@@ -142,8 +142,8 @@ fn Tally.resolve(edit self, edit block: Block) -> Bool {
 }
 
 // Numbers the materials in the order of their first triangles, and joins the cores' catalogs.
-fn gather(take reading: Reading) -> Survey {
-  Reading { harvests, results } = take reading
+fn gather(take pass: Pass) -> Survey {
+  Pass { harvests, results } = take pass
   var palettes = harvests.map(harvest => List.filled(harvest.material_keys.size, u32(0)))
   var numbers = Map<List<u8>, u32>(), libraries = Set<List<u8>>(), in_use = List<u8>()
   for result in results {

@@ -8,16 +8,16 @@ part proofs/text_buffer
 pub const number_room = 20
 
 // Each number below 10,000 as four digits from 0 to 9, one in each byte, with the first one lowest.
-type Quads { words: List<u32> }
+type DigitGroups { words: List<u32> }
   claim @words.size == 10_000 and every number, word in @words { has_digits(word, number) }
 
-const quads = Quads()
+const digit_groups = DigitGroups()
 
-fn Quads.new() -> Quads {
-  Quads { words: List.filled_by(10_000, number => quad(number)) }
+fn DigitGroups.new() -> DigitGroups {
+  DigitGroups { words: List.filled_by(10_000, number => digit_group(number)) }
 }
 
-fn quad(n: Int) -> u32 {
+fn digit_group(n: Int) -> u32 {
   require 0 <= n < 10_000
   claim has_digits(result, n)
 
@@ -174,5 +174,5 @@ inline fn eight_digits(number: u64) -> u64 {
 inline fn four_digits(number: u64) -> u32 {
   claim has_digits(result, Int(number))
 
-  quads.words[Int(number)]
+  digit_groups.words[Int(number)]
 }
