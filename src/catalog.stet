@@ -95,7 +95,7 @@ pub simd fn Catalog.identify(edit self, corners: [Point], triangles: [Triangle])
   summary = signature.signature_of(corners, triangles)
   prove spots_in(corner_rows).map(corner => surface.plus(corner, spot(low)))
     == surface.spots(corners)
-  proof signature.position_and_paint_are_ignored(
+  proof signature.position_and_materials_are_ignored(
     summary,
     spots_in(corner_rows),
     triangles,
@@ -194,7 +194,7 @@ pub type PartId = u32
 pub fn Inventory.new(take materials: Materials) -> Inventory { Inventory { materials } }
 
 pub fn Inventory.add_catalog(edit self, take catalog: Catalog, take palette: List<u32>) {
-  claim @surfaces() == (old self).surfaces() + (old catalog).painted_surfaces(old palette)
+  claim @surfaces() == (old self).surfaces() + (old catalog).surfaces_through(old palette)
   claim corner_counts(@forms) == corner_counts(old @forms) + (old catalog).corner_counts()
   claim (old @forms).is_prefix_of(@forms)
   claim every id: PartId { @sighting(id) == (old self).sighting(id) }
@@ -207,7 +207,7 @@ pub fn Inventory.add_catalog(edit self, take catalog: Catalog, take palette: Lis
 }
 
 // Adds a catalog whose materials already have the city's numbers.
-pub fn Inventory.add_painted(edit self, take catalog: Catalog) {
+pub fn Inventory.add_without_palette(edit self, take catalog: Catalog) {
   claim @surfaces() == (old self).surfaces() + (old catalog).surfaces()
   claim corner_counts(@forms) == corner_counts(old @forms) + (old catalog).corner_counts()
   claim (old @forms).is_prefix_of(@forms)

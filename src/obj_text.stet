@@ -1,4 +1,7 @@
 // What the text of an expanded city says, for claims. None of this is compiled.
+//
+// The text knows a material only by its name. Here and in obj_writer.stet's claims that name is
+// called a paint, to tell it from a `material`, which is an index.
 part proofs/obj_text
 
 import ./format

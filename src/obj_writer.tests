@@ -31,9 +31,9 @@ fn plain_expanded(city: Packed) -> Text {
     text.add(named_line("o", name))
     for [x, y, z] in mesh.corners { text.add("v {x} {y} {z}\n") }
     for triangle in mesh.triangles {
-      paint = city.materials.names[triangle.material]
-      if material != triangle.material and not (material is none and paint.is_empty()) {
-        text.add(named_line("usemtl", paint))
+      material_name = city.materials.names[triangle.material]
+      if material != triangle.material and not (material is none and material_name.is_empty()) {
+        text.add(named_line("usemtl", material_name))
         material = triangle.material
       }
 

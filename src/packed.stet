@@ -102,7 +102,7 @@ pub fn Loose.add_relisted(
 
   first_form = u32(inventory.forms.size)
   spec before = @facets(inventory.surfaces())
-  inventory.add_painted(relisted)
+  inventory.add_without_palette(relisted)
   prove @facets(inventory.surfaces()) == before
   for i, each in sightings {
     invariant @is_laid_out(inventory.forms)

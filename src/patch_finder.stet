@@ -57,8 +57,8 @@ fn divide_parts(city: Packed) -> (List<List<SightedPatch>>, Inventory) {
     _ = shape_catalog.identify(shared.shape.corners, shared.shape.triangles)
   }
 
-  forms.add_painted(patch_catalog)
-  forms.add_painted(shape_catalog)
+  forms.add_without_palette(patch_catalog)
+  forms.add_without_palette(shape_catalog)
   (divided, forms)
 }
 

@@ -23,9 +23,9 @@ test "triangles of one material aren't connected through another" {
 type Small = Int where 0 <= it < 20
 
 test "the patches and their own corners are those of a plain search" (numbers: List<[Small; 4]>) {
-  faces = numbers.map(([a, b, c, paint]) => Face {
+  faces = numbers.map(([a, b, c, material]) => Face {
     corners: plain.map_three([a, b, c], n => [n % 4, n / 4, 0]),
-    material: paint % 3,
+    material: material % 3,
   })
 
   (part, expected) = (plain.mesh_of(faces), plain.patches_of(faces))

@@ -59,7 +59,7 @@ pub spec fn Catalog.parts(self) -> List<Sighting> { parts_in(@batches) + @unbatc
 
 pub spec fn Catalog.facets(self) -> List<Facet> { facets_of(@parts(), @surfaces()) }
 
-pub spec fn painted(triangles: [Triangle], palette: [u32]) -> List<Triangle> {
+pub spec fn through_palette(triangles: [Triangle], palette: [u32]) -> List<Triangle> {
   triangles.map(each => Triangle {
     ..each,
     material: palette.get(each.material) else each.material,
@@ -68,7 +68,7 @@ pub spec fn painted(triangles: [Triangle], palette: [u32]) -> List<Triangle> {
 
 // A form's triangles, in the city's materials.
 pub spec fn Inventory.listed(self, form: Form) -> List<Triangle> {
-  painted(form.listed(), @palettes.get(form.palette) else [])
+  through_palette(form.listed(), @palettes.get(form.palette) else [])
 }
 
 pub spec fn Inventory.surfaces(self) -> List<List<Facet>> {
@@ -85,8 +85,8 @@ pub spec fn Inventory.sighting(self, id: PartId) -> Sighting {
 // All the city's triangles.
 pub spec fn Inventory.facets(self) -> List<Facet> { facets_of(@parts(), @surfaces()) }
 
-pub spec fn Catalog.painted_surfaces(self, palette: [u32]) -> List<List<Facet>> {
-  @forms.map(form => surface.of(form.spots(), painted(form.listed(), palette)))
+pub spec fn Catalog.surfaces_through(self, palette: [u32]) -> List<List<Facet>> {
+  @forms.map(form => surface.of(form.spots(), through_palette(form.listed(), palette)))
 }
 
 pub proof fn new_forms_change_no_part(
@@ -115,7 +115,7 @@ pub proof fn mesh_has_the_signature(inventory: Inventory, form: Form, mesh: Mesh
   require inventory.has_mesh(form, mesh)
   claim form.signature.describes(surface.spots(mesh.corners), mesh.triangles)
 
-  signature.position_and_paint_are_ignored(
+  signature.position_and_materials_are_ignored(
     form.signature,
     form.spots(),
     form.listed(),

@@ -35,7 +35,7 @@ proof fn placing_keeps_edges(facets: [Facet], turn: Turn, offset: Spot) {
   }
 }
 
-pub proof fn position_and_paint_are_ignored(
+pub proof fn position_and_materials_are_ignored(
   signature: Signature,
   corners: [Spot],
   triangles: [Triangle],
