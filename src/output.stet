@@ -1,4 +1,4 @@
-// Writes an output whose pieces are made on all cores.
+// Writes an output that's made in pieces. `Route` says which output is written in which way.
 import cores
 import crc
 import file_changes { SaveOptions }
@@ -10,6 +10,14 @@ import tasks
 
 // What follows the last piece. The checksum is the CRC-32 of all the pieces, in four bytes.
 pub type Ending = nothing | checksum
+
+// `io.save_or_print` can write to anything, but the cores can't call its `add`, so they stand idle
+// while it writes. The two usual kinds of long output have quicker routes of their own.
+type Route =
+  | short                        // to anywhere, and made on one core
+  | standard_output              // printed while later pieces are made
+  | plain_file(io.Folder, Path)  // written and synced while later pieces are made
+  | other_path                   // a link, a pipe, a device or a bad path
 
 // An output with no more pieces than this isn't worth starting the cores for.
 const few_pieces = 8
@@ -75,22 +83,47 @@ fn write_pieces<E: Copy>(
   ending: Ending,
   make: concurrent fn(Int) -> List<u8> fails E | io.Error,
 ) fails E | io.Error {
-  if count > few_pieces {
-    path = out else return print(count, ending, make)
-    if folder_of_plain_file(path) is some(folder) { return save(folder, path, count, ending, make) }
+  match route_for(out, count) {
+    :short => write_in_batches(out, count, ending, batch => batch.map(i => make(i)))
+    :standard_output => print(count, ending, make)
+    :plain_file(folder, path) => save(folder, path, count, ending, make)
+    :other_path => write_in_batches(out, count, ending, batch => cores.map(batch, i => make(i)))
   }
+}
 
+fn route_for(out: Path?, count: Size) -> Route {
+  if count <= few_pieces { return :short }
+  path = out else return :standard_output
+  folder = folder_of_plain_file(path) else return :other_path
+  :plain_file(folder, path)
+}
+
+// Returns none for a link, a pipe or a device, and if anything is wrong with the path, since
+// `io.save_or_print` knows what to do or say about those.
+fn folder_of_plain_file(path: Path) -> io.Folder? {
+  (if io.stat_no_follow(path) is some(stat) and stat.kind != :file {
+    none
+  } else if Disk.open_to_change(:path(path)) is :ok(handle) {
+    some(file_details.folder_of(io.File.of(handle, "")))
+  } else {
+    none
+  }) catch _ {
+    none
+  }
+}
+
+// Takes turns at making a batch of pieces from their numbers, and writing it.
+fn write_in_batches<E>(
+  out: Path?,
+  count: Size,
+  ending: Ending,
+  make_batch: fn(List<Int>) -> List<List<u8>> fails E | io.Error,
+) fails E | io.Error {
   io.save_or_print(out, add => {
     var progress = Progress { ending }
     for first in 0..count by batch_size {
       batch = List.filled_by(min(batch_size, count - first), i => first + i)
-      pieces = if count > few_pieces {
-        cores.map(batch, i => make(i))
-      } else {
-        batch.map(i => make(i))
-      }
-
-      for piece in pieces {
+      for piece in make_batch(batch) {
         add(piece)
         progress.count(piece)
       }
@@ -128,20 +161,6 @@ fn print<E: Copy>(
   })
 
   io.with_stdout(add => add(done.last_bytes()))
-}
-
-// Returns none for a link, a pipe or a device, and if anything is wrong with the path, since
-// `io.save_or_print` knows what to do or say about those.
-fn folder_of_plain_file(path: Path) -> io.Folder? {
-  (if io.stat_no_follow(path) is some(stat) and stat.kind != :file {
-    none
-  } else if Disk.open_to_change(:path(path)) is :ok(handle) {
-    some(file_details.folder_of(io.File.of(handle, "")))
-  } else {
-    none
-  }) catch _ {
-    none
-  }
 }
 
 fn save<E: Copy>(
