@@ -1,4 +1,4 @@
-"""Prints the city that TICKET.md times the program on: make_city.py [BUILDINGS [quads]] > city.obj
+"""Prints the city that README.md gives the times for: make_city.py [BUILDINGS [quads]] > city.obj
 
 The default of 20,000 buildings makes about 2 GB of text and 47 million triangles. With `quads`,
 each pair of triangles that are a quad's halves from its first corner is written as that quad."""

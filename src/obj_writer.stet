@@ -12,6 +12,9 @@ import ./turns { Placement }
 
 // The first piece is a heading. Then comes one for each stretch of the loose mesh, and the rest
 // hold the copies. A copy counts as one line for its name, and one for each corner and triangle.
+//
+// `has_two_blank_names` is only for files that `pack` doesn't write. It gives each material its own
+// name, but FORMAT.md doesn't ask for that, so a file from elsewhere may have several with none.
 pub type Expansion {
   loose_starts: List<Material>,
   shape_starts: List<Start>,
