@@ -108,11 +108,6 @@ pub spec fn Placement.facets(self, shape: Mesh) -> List<surface.Facet> {
   surface.placed(surface.of_mesh(shape), @turn, spot(@offset))
 }
 
-// A corner that's taken into a shape is put back exactly where it was.
-pub proof fn placing_restores_a_corner(placement: Placement, corner: Point) {
-  claim placement.to_city(placement.to_shape(corner)) == corner
-}
-
 // No placement mirrors a shape or turns it inside out: a triangle's front turns along with it.
 pub proof fn placing_keeps_the_front(placement: Placement, a: Point, b: Point, c: Point) {
   spec axes = rotation(placement.turn).axes

@@ -10,17 +10,6 @@ pub proof fn triangles_join(a: [u8], these: [Triangle], b: [u8], those: [Triangl
   claim spells_triangles(a + b, these + those)
 }
 
-pub proof fn placements_join(
-  a: [u8],
-  these: [Placement],
-  b: [u8],
-  those: [Placement],
-  frame: Frame,
-) {
-  require spells_placements(a, these, frame), spells_placements(b, those, frame)
-  claim spells_placements(a + b, these + those, frame)
-}
-
 pub proof fn shapes_join(a: [u8], these: [Shape], b: [u8], those: [Shape], frame: Frame) {
   require spells_shapes(a, these, frame), spells_shapes(b, those, frame)
   decreases those.size
@@ -81,16 +70,6 @@ pub proof fn shape_is_at(
   require bytes.load_le32(count_at) == shape.placements.size
   require spells_placements(bytes[count_at + 4..to], shape.placements, frame)
   claim spells_shape(bytes[from..to], shape, frame)
-}
-
-pub proof fn corners_are_unique(bytes: [u8], these: [Spot], those: [Spot], frame: Frame) {
-  require spells_corners(bytes, these, frame), spells_corners(bytes, those, frame)
-  claim these == those
-}
-
-pub proof fn triangles_are_unique(bytes: [u8], these: [Triangle], those: [Triangle]) {
-  require spells_triangles(bytes, these), spells_triangles(bytes, those)
-  claim these == those
 }
 
 proof fn shape_is_unique(bytes: [u8], a: Int, one: Shape, b: Int, other: Shape, frame: Frame) {

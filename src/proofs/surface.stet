@@ -5,11 +5,6 @@ pub proof fn alike_are_same(these: [Facet], those: [Facet]) {
   claim are_same(these, those)
 }
 
-pub proof fn reordered_are_same(these: [Facet], those: [Facet]) {
-  require is_permutation(these, those)
-  claim are_same(these, those)
-}
-
 // A total is the same for the same facets, if it doesn't depend on which corner comes first.
 pub proof fn same_have_one_sum(these: [Facet], those: [Facet], value: fn(Facet) -> Int) {
   require are_same(these, those)
