@@ -51,8 +51,6 @@ pub inline fn filled_by<n>(size: Size, row: fn(Size) -> [Int; n]) -> Rows<n> {
 
   var widths = [Width(0); n], stride: Size = 0
   for k in 0..n {
-    invariant every c in 0..k { distance(least[c], most[c]) <= masks[widths[c]] }
-
     widths[k] = width_of(distance(least[k], most[k]))
     stride += widths[k]
   }

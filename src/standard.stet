@@ -190,7 +190,6 @@ fn sorted_small_shape(part: Mesh, placement: Placement) -> Mesh? {
     }
   }
 
-  proof permutation_map(keys, unsorted, key => triangle_in(key))
   proof relisting_keeps_triangles(
     part,
     placement,

@@ -26,10 +26,7 @@ proof fn stretches_join(file: PackedFile, contents: [u8], meshes: [Mesh], count:
     and format.spells_triangles(contents[middle..max(end, middle)], triangles_in(meshes[..count]))
 
   ranges = file.loose.map(stretch => stretch.range)
-  if count == 0 {
-    prove end == loose_start
-    return
-  }
+  if count == 0 { return }
 
   (range, mesh, earlier) = (ranges[count - 1], meshes[count - 1], meshes[..count - 1])
   stretches_join(file, contents, meshes, count - 1)

@@ -28,10 +28,6 @@ spec fn is_stored(bytes: [u8], at: Int, width: Width, distance: u64, end: Int) -
 proof fn only_its_width_matters(a: [u8], b: [u8], at: Int, width: Width) {
   require a.size == b.size, every i in at..at + width { a.get(i) == b.get(i) }
   claim stored(a, at, width) == stored(b, at, width)
-
-  if not 0 <= at <= a.size - 8 { return }
-  loaded_word_has_bytes(a, at)
-  loaded_word_has_bytes(b, at)
 }
 
 spec fn Rows.has_layout<n>(self, layout: Layout<n>) -> Bool {

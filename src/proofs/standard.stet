@@ -35,8 +35,6 @@ proof fn relisting_keeps_triangles(
   require is_permutation(shape.triangles, unsorted)
   claim is_shape_of(shape, placement, part)
 
-  prove surface.has_corners(shape.corners.size, unsorted)
-
   corners = surface.spots(shape.corners)
   before = surface.placed(surface.of(corners, unsorted), placement.turn, spot(placement.offset))
   surface.alike_are_same(before, surface.of_mesh(part))

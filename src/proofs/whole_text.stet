@@ -98,7 +98,6 @@ proof fn paint_after_stretches(city: PackedFile, contents: [u8], meshes: [Mesh],
     packed_reader.corners_come_first(city, contents, meshes, count - 1)
   }
 
-  prove material_above(city, count) == triangles.last()?.material
   if triangles.is_empty() {
     obj_text.only_faces_count([], top_lines(city, meshes[..count]), [])
   }
@@ -138,7 +137,6 @@ proof fn pieces_show_the_lines(
 
   last = count - 1
   (earlier, above) = (written[..last].flat_map(text => text), whole.lines_of(city, meshes, last))
-  prove written[..count].flat_map(text => text) == earlier + written[last]
   if last == 0 {
     prove whole.lines_of(city, meshes, count) == heading_lines(city)
     return
