@@ -23,10 +23,10 @@ are copies, the fourth is their mirror image, and the fifth is in another materi
     bytes packed                     463
     bytes saved                      164 (26.1%)
 
-Each roof is a *part*, which is a set of one object's triangles that are connected by their corners. The
-three copies now share one *shape*, and each has a *placement*, which says how to turn the shape and where
-to move it. The other two roofs are stored as they are, and are called *loose*. The `list` command shows
-the shapes and their placements.
+Each object or group in a model is a *mesh*, and a mesh's triangles that are connected by their corners make
+a *part*. Here each roof is one part. The three copies now share one *shape*, and each has a *placement*,
+which says how to turn the shape and where to move it. The other two roofs are stored as they are, and are
+called *loose*. The `list` command shows the shapes and their placements.
 
     $ tmp/partfinder list tmp/roofs.parts
     shape 1: 4 triangles, 30 x 40 x 60, in tile, saves 164 bytes
